@@ -1,0 +1,13 @@
+// Short ways to write dates in tests.
+import time
+import ./dates { Day, Span }
+
+pub fn day(text: Str) -> Day {
+  (time.Date.parse(text) else panic("not a date")).day_number()
+}
+
+pub fn span(first: Str, last: Str) -> Span { Span { first: day(first), last: day(last) } }
+
+pub fn on(text: Str) -> Span { span(text, text) }
+
+pub fn year(number: Int) -> Span { span("{number}-01-01", "{number}-12-31") }

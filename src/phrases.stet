@@ -1,0 +1,185 @@
+// Reads dates as people and cameras write them, such as 03-04-2005, "14 June 1998" or "1970s".
+import ./dates { Span }
+import ./tokens { Token, is_gap_before, is_word_at, number_at }
+import ./wording
+
+// A date's readings, earliest first, and the position of the token that follows it.
+pub data Phrase { readings: List<Span>, end: Int }
+
+// Reads dates in a list of tokens. No year after `this_year` is accepted.
+pub data Reader { tokens: [Token], this_year: Int }
+
+// Reads a text that's a date and nothing else.
+pub fn read_whole(text: Str, this_year: Int) -> List<Span>? {
+  words = tokens.split(text)
+  phrase = try Reader { tokens: words, this_year }.read_at(0)
+  if phrase.end == words.size { phrase.readings } else { none }
+}
+
+// Reads the longest date that begins at this token.
+pub fn Reader.read_at(self, at: Int) -> Phrase? {
+  @day_in_digits(at) else @month_in_digits(at) else @in_words(at)
+}
+
+fn one_reading(span: Span, end: Int) -> Phrase { Phrase { readings: [span], end } }
+
+fn Reader.is_year(self, year: Int) -> Bool { dates.first_year <= year <= @this_year }
+
+fn Reader.year_at(self, at: Int) -> Int? {
+  year = try number_at(@tokens, at, 4, 4)
+  if @is_year(year) { year } else { none }
+}
+
+// Takes two digits for the latest such year that has begun.
+fn Reader.full_year(self, short: Int) -> Int { @this_year - (@this_year - short).floor_mod(100) }
+
+// Reads a day that's all digits, with every order of day, month and year that makes a real date.
+pub fn Reader.day_in_digits(self, at: Int) -> Phrase? {
+  (orders, end) = try (@packed_orders(at) else @separated_orders(at))
+  var readings = List<Span>()
+  for (year, month, day) in orders {
+    if @is_year(year) and dates.day_span(year, month, day) is some(span) {
+      readings.push_unique(span)
+    }
+  }
+
+  readings.sort_by(span => span.first)
+  if readings.is_empty() { none } else { Phrase { readings, end: @after_time(end) } }
+}
+
+// Each way to take some digits as a year, a month and a day.
+type Orders = List<(Int, Int, Int)>
+
+// Reads 20040304 or 03042004, or the first of those with a time joined to it.
+fn Reader.packed_orders(self, at: Int) -> (Orders, Int)? {
+  token = try @tokens.get(at)
+  if not token.is_number or token.text.size is not 8 | 12 | 14 | 17 { return none }
+  digits = try token.text.first_bytes(8).to_int()
+  var orders: Orders = [(digits / 10_000, digits / 100 % 100, digits % 100)]
+  if token.text.size == 8 {
+    orders.append(both_orders(digits / 1_000_000, digits / 10_000 % 100, digits % 10_000))
+  }
+
+  (orders, at + 1)
+}
+
+fn Reader.separated_orders(self, at: Int) -> (Orders, Int)? {
+  middle = try number_at(@tokens, at + 1, 1, 2)
+  gap = @tokens[at + 1].gap
+  if gap is not "-" | "." | "_" | "/" | " " or not is_gap_before(@tokens, at + 2, [gap]) {
+    return none
+  }
+
+  if @year_at(at) is some(year) {
+    return ([(year, middle, try number_at(@tokens, at + 2, 1, 2))], at + 3)
+  }
+
+  first = try number_at(@tokens, at, 1, 2)
+  if @year_at(at + 2) is some(year) { return (both_orders(first, middle, year), at + 3) }
+
+  // Three short numbers with only spaces between them could be anything.
+  if gap == " " { return none }
+  last = try number_at(@tokens, at + 2, 2, 2)
+  var orders = both_orders(first, middle, @full_year(last))
+  if @tokens[at].text.size == 2 and @tokens[at + 1].text.size == 2 {
+    orders.push((@full_year(first), middle, last))
+  }
+
+  (orders, at + 3)
+}
+
+fn both_orders(first: Int, second: Int, year: Int) -> Orders {
+  [(year, first, second), (year, second, first)]
+}
+
+// Steps over a time of day, so that 10.11.12 isn't read as another date.
+fn Reader.after_time(self, end: Int) -> Int {
+  at = if is_word_at(@tokens, end, ["at", "t"]) { end + 1 } else { end }
+  is_separated = number_at(@tokens, at, 1, 2) is some(hour)
+    and hour < 24
+    and [1, 2].all(part => number_at(@tokens, at + part, 2, 2) is some(value) and value < 60)
+  if is_separated { return at + 3 }
+  if number_at(@tokens, at, 6, 9) is not none { return at + 1 }
+
+  // In 20040304_1945, the last number is a time or a count, but not a year.
+  if number_at(@tokens, at, 4, 4) is not none and is_gap_before(@tokens, at, ["", "_"]) {
+    at + 1
+  } else {
+    end
+  }
+}
+
+// Reads 1998-06 or 06-1998.
+fn Reader.month_in_digits(self, at: Int) -> Phrase? {
+  if not is_gap_before(@tokens, at + 1, ["-", ".", "/"]) { return none }
+  (year_position, month_position) = if @year_at(at) is none { (at + 1, at) } else { (at, at + 1) }
+  month = try number_at(@tokens, month_position, 2, 2)
+  one_reading(try dates.month_span(try @year_at(year_position), month), at + 2)
+}
+
+// What's written of a date that has its month in words. Any of the parts may be missing.
+data Parts { day: Int? = none, month: Int? = none, year: Int? = none, end: Int }
+
+fn Parts.span(self) -> Span? {
+  year = try @year
+  if @day is some(day) { return dates.day_span(year, try @month, day) }
+  if @month is some(month) { dates.month_span(year, month) } else { dates.years_span(year, year) }
+}
+
+fn Reader.in_words(self, at: Int) -> Phrase? {
+  parts = @parts_at(at)
+  one_reading(try parts.span(), parts.end)
+}
+
+fn Reader.parts_at(self, at: Int) -> Parts {
+  var parts = Parts { end: at }
+  if @year_at(at) is some(year) { return @year_first_parts(at, year) }
+
+  @read_day(edit parts)
+  if parts.day is not none and is_word_at(@tokens, parts.end, ["of"]) { parts.end += 1 }
+
+  // In "01 - June 1998", the number counts pictures.
+  is_apart = parts.day is not none and is_gap_before(@tokens, parts.end, [" - "])
+  if not is_apart and @month_at(parts.end) is some(month) {
+    parts.month = month
+    parts.end += 1
+    if parts.day is none { @read_day(edit parts) }
+  }
+
+  if parts.end > at and @year_at(parts.end) is some(year) {
+    parts.year = year
+    parts.end += 1
+  }
+
+  parts
+}
+
+// Reads 1998, "1998 June" or 1998-June-14.
+fn Reader.year_first_parts(self, at: Int, year: Int) -> Parts {
+  month = @month_at(at + 1) else return Parts { year, end: at + 1 }
+  var parts = Parts { year, month, end: at + 2 }
+  if is_gap_before(@tokens, at + 2, ["-"]) { @read_day(edit parts) }
+  parts
+}
+
+fn Reader.read_day(self, edit parts: Parts) {
+  day = number_at(@tokens, parts.end, 1, 2) else return
+  parts.day = day
+  parts.end += if is_word_at(@tokens, parts.end + 1, ["st", "nd", "rd", "th"]) { 2 } else { 1 }
+}
+
+// After one of these words, April, May or June is somebody's name.
+const titles: [Str] = [
+  "aunt", "auntie", "aunty", "cousin", "grandma", "granny", "nana", "with", "and",
+]
+
+fn Reader.month_at(self, at: Int) -> Int? {
+  word = (try @tokens.get(at)).text
+  if word is "april" | "may" | "june" and is_word_at(@tokens, at - 1, titles) { return none }
+  if word == "sept" { return 9 }
+  index = try wording.month_names.find_where(name => {
+    word.equals_no_case_ascii(name) or word.equals_no_case_ascii(name.first_bytes(3))
+  })
+
+  index + 1
+}

@@ -16,9 +16,13 @@ pub fn read_whole(text: Str, this_year: Int) -> List<Span>? {
   if phrase.end == words.size { phrase.readings } else { none }
 }
 
-// Reads the longest date that begins at this token.
+// Reads the longest date, or stretch of dates, that begins at this token.
 pub fn Reader.read_at(self, at: Int) -> Phrase? {
-  @day_in_digits(at) else @month_in_digits(at) else @in_words(at)
+  @qualified(at) else @shortened_range(at) else @range_or_single(at)
+}
+
+fn Reader.single(self, at: Int) -> Phrase? {
+  @day_in_digits(at) else @month_in_digits(at) else @decade(at) else @in_words(at)
 }
 
 fn one_reading(span: Span, end: Int) -> Phrase { Phrase { readings: [span], end } }
@@ -182,4 +186,79 @@ fn Reader.month_at(self, at: Int) -> Int? {
   })
 
   index + 1
+}
+
+fn Reader.decade(self, at: Int) -> Phrase? {
+  year = try @year_at(at)
+  if year % 10 != 0 or not is_word_at(@tokens, at + 1, ["s"]) { return none }
+  one_reading(try dates.years_span(year, year + 9), at + 2)
+}
+
+// How many years "about 1975" reaches to each side.
+const rough_years = 2
+
+// Reads "about 1975", "before 1980" or "after June 1998".
+fn Reader.qualified(self, at: Int) -> Phrase? {
+  word = (try @tokens.get(at)).text
+  if word is not "about" | "around" | "circa" | "before" | "after" { return none }
+  phrase = try @single(at + 1)
+  whole = dates.hull(phrase.readings)
+
+  // The date itself is kept, since "before 14 June" may mean that morning.
+  if word == "before" {
+    return one_reading(Span { first: dates.no_start, last: whole.last }, phrase.end)
+  }
+
+  if word == "after" {
+    return one_reading(Span { first: whole.first, last: dates.no_end }, phrase.end)
+  }
+
+  year = dates.year_of(whole.first)
+  if whole != dates.years_span(year, year) { return none }
+  one_reading(try dates.years_span(year - rough_years, year + rough_years), phrase.end)
+}
+
+// Returns where the second date of a range would begin, if the first ends here.
+fn Reader.after_joiner(self, end: Int) -> Int? {
+  if is_word_at(@tokens, end, ["to", "until", "through"]) { return end + 1 }
+  if is_gap_before(@tokens, end, ["-", " - ", "–", " – ", ".."]) { end } else { none }
+}
+
+fn Reader.range_or_single(self, at: Int) -> Phrase? {
+  from = try @single(at)
+  to = @single(@after_joiner(from.end) else return from) else return from
+  (start, finish) = (dates.hull(from.readings), dates.hull(to.readings))
+
+  // "1998 - 14 June 1998" gives one date twice, and isn't a range.
+  if finish.first <= start.first or finish.last <= start.last { return from }
+  one_reading(Span { first: start.first, last: finish.last }, to.end)
+}
+
+// Reads a range whose ends share a part, such as 1998-99, "14-16 June 1998" or "June 28 to July 2,
+// 1998".
+fn Reader.shortened_range(self, at: Int) -> Phrase? {
+  from = @parts_at(at)
+  second = try @after_joiner(from.end)
+  if from.year is some(year) {
+    short = try number_at(@tokens, second, 2, 2)
+    years_on = (short - year).floor_mod(100)
+    is_range = from.month is none and short is not 1..=12 and 1 <= years_on <= 9
+    return if is_range {
+      one_reading(try dates.years_span(year, year + years_on), second + 1)
+    } else {
+      none
+    }
+  }
+
+  to = @parts_at(second)
+  year = try to.year
+  if from.end == at or (from.month is none and to.day is none) { return none }
+  if to.month is none and to.day is none { return none }
+  finish = try Parts { ..to, month: to.month else from.month }.span()
+  var start = try Parts { ..from, month: from.month else to.month, year }.span()
+  if start.first > finish.last and from.month is not none {
+    start = try Parts { ..from, year: year - 1 }.span()
+  }
+
+  one_reading(try dates.between(start.first, finish.last), to.end)
 }

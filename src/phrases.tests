@@ -56,3 +56,35 @@ test "day first or month first, the real day is always a reading" {
     }
   }
 }
+
+test "stretches of time" {
+  expect reading(each("1970s", "1970's", "1970-1979", "1970 to 1979", "1970-79")) == "1970 to 1979"
+  expect reading("1999-00") == "1999 to 2000"
+  expect reading(each("14-16 June 1998", "June 14-16, 1998", "1998-06-14 to 1998-06-16"))
+    == "14 June 1998 to 16 June 1998"
+  expect reading("28 June to 2 July 1998") == "28 June 1998 to 2 July 1998"
+  expect reading("June-August 1998") == "June 1998 to August 1998"
+  expect reading("December to February 1999") == "December 1998 to February 1999"
+  expect reading("June 1998 to 1998") == "not a date"
+  expect reading("1999 to 1998") == "not a date"
+}
+
+test "rough dates" {
+  expect reading("about 1975") == "1973 to 1977"
+  expect reading("before 1980") == "1980 or earlier"
+  expect reading("after June 1998") == "June 1998 or later"
+}
+
+test "a span that's put into words reads back the same" (start: u16, length: u16, grain: u8) {
+  first = time.Date.from_day_number(Int(start) % 9000)
+  last = time.Date.from_day_number(first.day_number() + Int(length) % 800)
+  made = match grain % 4 {
+    0 => dates.between(first.day_number(), last.day_number())
+    1 => dates.between(first.with_day(1).day_number(), last.day_number())
+    2 => dates.between(first.day_number(), last.year_month().last_day().day_number())
+    else => dates.years_span(first.year, last.year)
+  }
+
+  span = made else panic("backward")
+  expect read_whole(wording.span_text(span), 2027) == [span]
+}

@@ -1,0 +1,94 @@
+// Finds the dates in the name of a picture or a folder.
+import ./dates { Span }
+import ./phrases { Phrase }
+import ./tokens { Token, is_gap_before, is_word_at, number_at }
+
+// A date in a name, as it's written there.
+pub data Mention {
+  text: Text,
+  readings: List<Span>,
+  is_about_copying: Bool,  // as in "Backup 2015", which says nothing of when a picture was taken
+}
+
+pub data Name { mentions: List<Mention> = [] }
+
+// The number after one of these counts pictures, even if it's 1998.
+const camera_words: [Str] = [
+  "cimg", "dcp", "dsc", "dscf", "dscn", "gopr", "hpim", "imag", "img", "imgp", "pict", "sam",
+  "scan", "wa",
+]
+
+const picture_extensions: [Str] = [
+  "arw", "avif", "bmp", "cr2", "cr3", "dng", "gif", "heic", "heif", "jpe", "jpeg", "jpg", "jxl",
+  "nef", "orf", "png", "raf", "rw2", "tif", "tiff", "webp",
+]
+
+pub fn is_picture(name: Str) -> Bool {
+  name.cut_last('.').1 is some(extension) and picture_extensions.has(extension.lower_ascii())
+}
+
+// Returns a picture's name without its folders and its extension.
+pub fn stem(path: Str) -> Str { (path.cut_last('/').1 else path).cut_last('.').0 }
+
+pub fn read(name: Str, this_year: Int) -> Name {
+  words = tokens.split(name)
+  var found = Name {}
+  if is_made_by_machine(name) { return found }
+
+  reader = phrases.Reader { tokens: words, this_year }
+  var at = 0
+  while at < words.size {
+    phrase = date_at(reader, at) else {
+      at += 1
+      continue
+    }
+
+    found.mentions.push(Mention {
+      text: name[words[at].start..words[phrase.end - 1].end],
+      readings: phrase.readings,
+      is_about_copying: is_about_copying(words, at, phrase),
+    })
+
+    at = phrase.end
+  }
+
+  found
+}
+
+fn date_at(reader: phrases.Reader, at: Int) -> Phrase? {
+  if follows_camera_word(reader.tokens, at) and reader.day_in_digits(at) is none { return none }
+  if is_measure(reader.tokens, at) { return none }
+  reader.read_at(at)
+}
+
+// Some cameras use a folder's number for a word, as in 100_1998.
+fn follows_camera_word(words: [Token], at: Int) -> Bool {
+  if number_at(words, at, 1, 17) is none { return false }
+  is_word_at(words, at - 1, camera_words)
+    or (at == 1
+      and number_at(words, 0, 3, 3) is some(folder)
+      and folder >= 100
+      and words[1].gap == "_"
+      and words[1].text.size == 4)
+}
+
+// Says whether the number is a size in pixels, as in 1920x1080 or 2000px.
+fn is_measure(words: [Token], at: Int) -> Bool {
+  (is_word_at(words, at + 1, ["x", "px"]) and is_gap_before(words, at + 1, [""]))
+    or (is_word_at(words, at - 1, ["x"]) and is_gap_before(words, at, [""]))
+}
+
+// Websites name their files with long numbers and hashes, where any date is an accident.
+fn is_made_by_machine(name: Str) -> Bool {
+  name.bytes.split_where(c => not c.is_digit() and not c.is_letter()).any(chunk => {
+    if chunk.all(c => c.is_digit()) { return chunk.size >= 15 and chunk.size != 17 }
+    chunk.chunks_by(c => c.is_digit()).size >= 4 and chunk.all(c => c.to_digit(16) is not none)
+  })
+}
+
+fn is_about_copying(words: [Token], at: Int, phrase: Phrase) -> Bool {
+  before = if is_word_at(words, at - 1, ["on", "in"]) { at - 2 } else { at - 1 }
+  is_word_at(words, before, [
+    "backup", "copied", "downloaded", "import", "imported", "scan", "scanned",
+  ]) or is_word_at(words, phrase.end, ["backup"])
+}

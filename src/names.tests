@@ -1,0 +1,67 @@
+import ./wording
+
+fn dates_in(name: Str) -> Text {
+  read(name, 2027).mentions
+    .map(mention => {
+      text = wording.readings_text(mention.readings)
+      if mention.is_about_copying { "copied {text}" } else { text }
+    })
+    .join("; ")
+}
+
+expect is_picture(each("a.JPG", "b.c.tiff"))
+expect not is_picture(each("dates.txt", "jpg"))
+expect stem("1998.5/beach 2.jpg") == "beach 2"
+
+test "dates among other words" {
+  expect dates_in(each("IMG_20050304_101112", "IMG-20050304-WA1998", "Lake 2005-03-04 10.11.12"))
+    == "4 March 2005"
+  expect dates_in(each("xmas1998", "Tom 5 1998", "Aunt June 1998", "101 dalmatians 1998")) == "1998"
+  expect dates_in("01 - June 1998") == "June 1998"
+  expect dates_in("Ann 1974 and 1998") == "1974; 1998"
+  expect read("Zoë, 3 Mar 1998!", 2027).mentions[0].text == "3 Mar 1998"
+}
+
+test "numbers that only look like dates" {
+  expect dates_in(
+    each(
+      "IMG_1998",
+      "DSC01998",
+      "100_1998",
+      "scan1998",
+      "sunset 1920x1080",
+      "small 1024x2000",
+      "Room 2050",
+      "550e8400-1987-41d4-a716-44a655b40c00",
+      "10152004_102033445566778899_n",
+    )
+  ) == ""
+}
+
+test "the day of a scan or a backup isn't the day of a picture" {
+  expect dates_in("Fair 1974 scanned in 2009") == "1974; copied 2009"
+  expect dates_in("Scan 2009-05-01 0001") == "copied 1 May 2009"
+  expect dates_in(each("Backup 2015", "2015 backup")) == "copied 2015"
+  expect dates_in("Scans 1970s") == "1970 to 1979"
+}
+
+table Piece | text: Str {
+  day       | "03"
+  late_day  | "31"
+  year      | "1998"
+  packed    | "19980304"
+  month     | "June"
+  to        | "to"
+  before    | "before"
+  camera    | "IMG"
+  plural    | "s"
+  dash      | "-"
+  space     | " "
+  accent    | "é"
+}
+
+test "any name can be read, and each date in it has a reading" (pieces: List<Piece>, extra: Text) {
+  for mention in read(pieces.map(piece => piece.text).join("") + extra, 2027).mentions {
+    expect not mention.readings.is_empty()
+  }
+}

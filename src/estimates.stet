@@ -1,0 +1,64 @@
+// Weighs clues, strongest first, into the dates that a picture may have.
+//
+// Only this module can change an estimate, so its claims hold for every date that's reported.
+import ./dates { Span }
+
+pub type Source =
+  | told(line: Int)  // the owner's own date for this picture
+  | name(text: Text)
+  | folder(name: Text)
+
+pub data Clue { source: Source, readings: List<Span> }
+
+pub type Effect = narrows | agrees | conflicts
+
+pub data Finding { clue: Clue, effect: Effect }
+
+pub type Estimate {
+  pub readonly told: List<Span>,  // empty if the owner gave no date
+  pub readonly readings: List<Span>,
+  pub readonly findings: List<Finding>,
+}
+  claim @readings.size > 0
+
+  // The owner's date wins. Other clues can choose among its readings, and do nothing more.
+  claim @told.is_empty() or every span in @readings { @told.has(span) }
+
+pub fn Estimate.unknown() -> Estimate {
+  Estimate { told: [], readings: [dates.any_time], findings: [] }
+}
+
+pub fn Estimate.from_owner(line: Int, readings: [Span]) -> Estimate {
+  require readings.size > 0
+  claim result.told == readings and result.readings == readings
+
+  finding = Finding { clue: Clue { source: :told(line), readings }, effect: :narrows }
+  Estimate { told: readings, readings, findings: [finding] }
+}
+
+// Narrows the estimate by a clue that's no stronger than those before it. A clue that leaves no day
+// possible is recorded as a conflict, and changes nothing.
+pub fn Estimate.weigh(edit self, take clue: Clue) {
+  left = if @told.is_empty() {
+    dates.common(@readings, clue.readings)
+  } else {
+    dates.supported(@readings, clue.readings)
+  }
+
+  effect: Effect = if left.is_empty() {
+    :conflicts
+  } else if left == @readings {
+    :agrees
+  } else {
+    :narrows
+  }
+
+  if effect is :narrows { @readings = left }
+  @findings.push(Finding { clue, effect })
+}
+
+pub fn Estimate.hull(self) -> Span { dates.hull(@readings) }
+
+pub fn Estimate.has_conflict(self) -> Bool {
+  @findings.any(finding => finding.effect is :conflicts)
+}

@@ -62,3 +62,6 @@ pub fn Estimate.hull(self) -> Span { dates.hull(@readings) }
 pub fn Estimate.has_conflict(self) -> Bool {
   @findings.any(finding => finding.effect is :conflicts)
 }
+
+// Says whether the date rests on a judgment that could well be wrong.
+pub fn Estimate.is_guess(self) -> Bool { @told.is_empty() and @has_conflict() }

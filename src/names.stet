@@ -1,4 +1,5 @@
 // Finds the dates in the name of a picture or a folder.
+import system
 import ./dates { Span }
 import ./phrases { Phrase }
 import ./tokens { Token, is_gap_before, is_word_at, number_at }
@@ -91,4 +92,26 @@ fn is_about_copying(words: [Token], at: Int, phrase: Phrase) -> Bool {
   is_word_at(words, before, [
     "backup", "copied", "downloaded", "import", "imported", "scan", "scanned",
   ]) or is_word_at(words, phrase.end, ["backup"])
+}
+
+// Returns a path that's safe to print. Two different paths never look the same.
+pub fn shown(path: Str) -> Text {
+  var text = ""
+  for c in path.chars {
+    if c.is_unsafe_to_print() or c == '\\' {
+      for byte in system.raw_name_bytes("{c}") { text.add("\\x{Int(byte).hex(2)}") }
+    } else {
+      text.push_char(c)
+    }
+  }
+
+  text
+}
+
+// Returns a key that sorts "scan 9" before "scan 10".
+pub fn sort_key(name: Str) -> List<(Int, Text)> {
+  tokens.split(name).map(token => {
+    digits = token.text.bytes[token.text.skip(0, "0")..]
+    if token.is_number { (digits.size, digits.utf8_lossy()) } else { (Int.max_value(), token.text) }
+  })
 }

@@ -65,3 +65,6 @@ test "any name can be read, and each date in it has a reading" (pieces: List<Pie
     expect not mention.readings.is_empty()
   }
 }
+
+expect shown("a\nb\\" + system.decode_file_name([0xe9])) == `a\x0ab\x5c\xe9`
+expect sort_key("scan 9") < sort_key("Scan 010")

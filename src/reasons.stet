@@ -1,0 +1,38 @@
+// Says in plain words why a picture got its date.
+import ./estimates { Clue, Finding }
+import ./names { shown }
+import ./survey { Entry, Remark }
+import ./wording { readings_text }
+
+pub data Reason { text: Text, is_conflict: Bool = false }
+
+pub fn reasons(entry: Entry) -> List<Reason> {
+  entry.estimate.findings.map(finding_reason) + entry.remarks.map(remark_reason)
+}
+
+fn finding_reason(finding: Finding) -> Reason {
+  says = clue_text(finding.clue)
+  if finding.effect is not :conflicts { return Reason { text: "{says}." } }
+  Reason { text: "{says}. That doesn't fit, and was set aside.", is_conflict: true }
+}
+
+fn clue_text(clue: Clue) -> Text {
+  date = readings_text(clue.readings)
+  match clue.source {
+    :told(line) => "You gave it the date {date}, on line {line} of your list"
+    :name(text) => if text == date {
+      "Its name says {date}"
+    } else {
+      "Its name has \"{shown(text)}\", which is {date}"
+    }
+    :folder(name) => "The folder \"{shown(name)}\" says {date}"
+  }
+}
+
+fn remark_reason(remark: Remark) -> Reason {
+  match remark {
+    :about_copying(text) => Reason {
+      text: "\"{shown(text)}\" looks like the date of a scan or a backup, so it's not used.",
+    }
+  }
+}

@@ -1,0 +1,86 @@
+// Lays a survey out as text.
+import ./dates
+import ./gather { Omission }
+import ./names { shown }
+import ./reasons { Reason }
+import ./survey { Entry, Survey }
+import ./wording
+
+pub fn report(found: Survey, omissions: [Omission]) -> Text {
+  order = in_time_order(found.entries)
+  placed = order.filter(at => is_placed(found.entries[at]))
+  unplaced = order.filter(at => not is_placed(found.entries[at]))
+  disputed =
+    order.filter(at => reasons.reasons(found.entries[at]).any(reason => reason.is_conflict))
+
+  var text =
+    "{found.entries.size.with_noun("picture", "pictures")}: {placed.size} on the timeline, "
+  text.add("{unplaced.size} not yet placed, {disputed.size} with conflicting clues.\n")
+  add_section(edit text, "TIMELINE", by_date(found.entries, placed))
+  add_section(edit text, "NOT YET PLACED", by_date(found.entries, unplaced))
+  add_section(
+    edit text,
+    "CONFLICTING CLUES (marked ! above)",
+    disputed
+      .map(at => {
+        "  {shown(found.entries[at].picture.path)}, under \"{heading(found.entries[at])}\"\n"
+      })
+      .join(""),
+  )
+  add_section(edit text, "LEFT OUT", omissions.map(omission_line).join(""))
+  text
+}
+
+fn add_section(edit text: Text, title: Str, body: Str) {
+  if not body.is_empty() { text.add("\n== {title} ==\n\n{body}") }
+}
+
+fn is_placed(entry: Entry) -> Bool {
+  whole = entry.estimate.hull()
+  whole.first != dates.no_start and whole.last != dates.no_end
+}
+
+// Returns the entries' positions, by their earliest days. A year comes before its months, and the
+// pictures that have no earliest day come last.
+fn in_time_order(entries: [Entry]) -> List<Int> {
+  keys = entries.map(entry => {
+    whole = entry.estimate.hull()
+    is_open = whole.first == dates.no_start
+    (is_open, whole.first, if is_open { whole.last } else { -whole.last }, heading(entry))
+  })
+
+  var order = List.filled_by(entries.size, at => Int(at))
+  order.sort_with((a, b) => keys[a] < keys[b])
+  order
+}
+
+fn heading(entry: Entry) -> Text {
+  date = wording.readings_text(entry.estimate.readings)
+  if entry.estimate.is_guess() { "{date} (probably)" } else { date }
+}
+
+// Pictures that follow each other and have the same reasons share one copy of them.
+fn by_date(entries: [Entry], order: [Int]) -> Text {
+  var text = ""
+  for group in order.chunks_by(at => heading(entries[at])) {
+    if not text.is_empty() { text.add("\n") }
+    text.add("{heading(entries[group[0]])}\n")
+    for alike in group.chunks_by(at => reasons.reasons(entries[at])) {
+      for at in alike { text.add("  {shown(entries[at].picture.path)}\n") }
+      for reason in reasons.reasons(entries[alike[0]]) { text.add(reason_line(reason)) }
+    }
+  }
+
+  text
+}
+
+fn reason_line(reason: Reason) -> Text {
+  "      {if reason.is_conflict { "!" } else { "-" }} {reason.text}\n"
+}
+
+fn omission_line(omission: Omission) -> Text {
+  match omission {
+    :link(path) => "  {shown(path)} is a link, and wasn't followed.\n"
+    :unreadable(path, why) => "  {shown(path)} couldn't be read: {why}.\n"
+  }
+}

@@ -1,8 +1,9 @@
 // Works out a date for each picture in a collection. This uses no ports.
 import time
-import ./estimates { Estimate }
+import ./estimates { Clue, Estimate, Source }
+import ./folders { Level }
 import ./gather { Collection, Picture }
-import ./names
+import ./names { Mention, Name }
 
 // Something that's worth telling the owner, but isn't weighed.
 pub type Remark =
@@ -15,32 +16,32 @@ pub data Survey { entries: List<Entry> = [] }
 
 pub fn survey(collection: Collection, today: time.Date) -> Survey {
   var found = Survey {}
-  for _, pictures in collection.pictures.group_by(picture => folder_of(picture.path)) {
+  for folder, pictures in collection.pictures.group_by(picture => folders.parent(picture.path)) {
+    levels = folders.levels(collection.top_name, folder, today.year)
     for picture in pictures.sorted_by(picture => names.sort_key(picture.path)) {
-      found.entries.push(read_names(picture, names.read(names.stem(picture.path), today.year)))
+      name = names.read(names.stem(picture.path), today.year)
+      found.entries.push(weigh_writing(picture, name, levels))
     }
   }
 
   found
 }
 
-fn folder_of(path: Str) -> Text {
-  (folder, name) = path.cut_last('/')
-  if name is none { "" } else { folder }
-}
-
-fn read_names(picture: Picture, name: names.Name) -> Entry {
+// Weighs all that's written about a picture, strongest first.
+fn weigh_writing(picture: Picture, name: Name, levels: [Level]) -> Entry {
   var entry = Entry { picture, estimate: Estimate.unknown() }
-  for mention in name.mentions {
-    if mention.is_about_copying {
-      entry.remarks.push(:about_copying(mention.text))
-    } else {
-      entry.estimate.weigh(estimates.Clue {
-        source: :name(mention.text),
-        readings: mention.readings,
-      })
-    }
+  for mention in name.mentions { entry.weigh_mention(mention, :name(mention.text)) }
+  for level in levels {
+    for mention in level.mentions { entry.weigh_mention(mention, :folder(level.name)) }
   }
 
   entry
+}
+
+fn Entry.weigh_mention(edit self, mention: Mention, take source: Source) {
+  if mention.is_about_copying {
+    @remarks.push(:about_copying(mention.text))
+  } else {
+    @estimate.weigh(Clue { source, readings: mention.readings })
+  }
 }

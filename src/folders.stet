@@ -1,0 +1,48 @@
+// Reads the names of the folders that a picture is in.
+import ./dates { Span }
+import ./names { Mention }
+import ./phrases
+import ./tokens
+
+// One of those folders. `path` is below the top folder, and tells apart two that have one name.
+pub data Level { path: Text, name: Text, mentions: List<Mention> }
+
+pub fn parent(path: Str) -> Text {
+  (folder, name) = path.cut_last('/')
+  if name is none { "" } else { folder }
+}
+
+// Returns the folder and those above it up to the top, nearest first.
+pub fn levels(top_name: Str, folder: Str, this_year: Int) -> List<Level> {
+  var chain: List<Text> = [top_name]
+  if not folder.is_empty() { chain.append(folder.split('/').map(name => Text(name))) }
+
+  var found = List<Level>()
+  for depth in reverse 0..chain.size {
+    path = chain[1..depth + 1].join("/")
+    found.push(
+      if nested_date(chain[..depth + 1], this_year) is some(mention) {
+        Level { path, name: mention.text, mentions: [mention] }
+      } else {
+        Level { path, name: chain[depth], mentions: names.read(chain[depth], this_year).mentions }
+      }
+    )
+  }
+
+  found
+}
+
+// Reads a date that's spread over the last folders of a chain, as in 1998/June or 1998/06/14.
+fn nested_date(chain: [Text], this_year: Int) -> Mention? {
+  for count in [3, 2] {
+    parts = chain.last_items(count)
+    if parts.size < count or parts[0].size != 4 or parts[0].to_u64() is none { continue }
+    if parts.any(part => tokens.split(part).size != 1) { continue }
+    readings = phrases.read_whole(parts.join("-"), this_year) else continue
+    if dates.hull(readings).day_count() <= 31 {
+      return Mention { text: parts.join("/"), readings, is_about_copying: false }
+    }
+  }
+
+  none
+}

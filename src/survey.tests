@@ -1,0 +1,44 @@
+import ./reasons
+import ./wording
+
+const today = time.Date { year: 2027, month: 1, day: 7 }
+
+fn surveyed(paths: [Str]) -> Survey {
+  pictures = paths.map(path => Picture { path, modified: Moment.epoch() })
+  survey(Collection { top_name: "Pictures", pictures }, today)
+}
+
+fn Survey.entry(self, path: Str) -> Entry {
+  @entries.first_where(entry => entry.picture.path == path) else panic("no such picture")
+}
+
+// Ends with "?" for a guess, and with "!" if a conflict is shown.
+fn Survey.date(self, path: Str) -> Text {
+  entry = @entry(path)
+  var text = wording.readings_text(entry.estimate.readings)
+  if entry.estimate.is_guess() { text.add("?") }
+  if reasons.reasons(entry).any(reason => reason.is_conflict) { text.add("!") }
+  text
+}
+
+fn date_alone(path: Str) -> Text { surveyed([path]).date(path) }
+
+test "folders date their pictures, and the nearest name counts most" {
+  expect date_alone("1970s/Summer 1974/a.jpg") == "1974"
+  expect date_alone("March 2005/03-04-2005.jpg") == "4 March 2005"
+  expect date_alone("2005/03-04-2005.jpg") == "4 March 2005 or 3 April 2005"
+  expect date_alone("2003/beach 1998.jpg") == "1998?!"
+  expect date_alone("2003/1998/beach.jpg") == "1998?!"
+  expect date_alone("Backup 2015/1998/beach.jpg") == "1998"
+}
+
+test "a date may be spread over folders" {
+  expect date_alone(each("1998/06/a.jpg", "1998/June/a.jpg", "1998/06/77/a.jpg")) == "June 1998"
+  expect date_alone("1998/06/14/a.jpg") == "14 June 1998"
+  expect date_alone(each("1998/99/a.jpg", "1998/6/a.jpg", "1998/03-04/a.jpg")) == "1998"
+}
+
+test "the top folder's name is a clue" {
+  pictures: List<Picture> = [Picture { path: "06/a.jpg", modified: Moment.epoch() }]
+  expect survey(Collection { top_name: "1998", pictures }, today).date("06/a.jpg") == "June 1998"
+}

@@ -5,27 +5,53 @@ import cli
 import io
 import system
 import zone
-import ./gather
+import ./family_list { FamilyList }
+import ./gather { Collection }
 import ./report
 import ./survey
 
 // Gives each picture in a folder an honest range of dates, and prints a timeline with the reasons.
 data Options {
   folder: cli.File,  // the folder of pictures, which is never changed
+  list: cli.File?,   // your dates and family occasions (FOLDER/dates.txt if you don't say)
 }
 
-Options is cli.Cli { folder as "FOLDER" }
+Options is cli.Cli { folder as "FOLDER", list as "--list FILE" }
 
 fn complain(exit_code: u8, message: Str) -> u8 {
   io.report(exit_code, "when-was: {system.unquoted_line(message)}")
+}
+
+// It's fine to have no list, unless one was named.
+fn read_list(options: Options, collection: Collection, this_year: Int) -> FamilyList {
+  text = if options.list is some(file) {
+    io.read_text(file.path())
+  } else {
+    io.read_text("{options.folder.path()}/dates.txt") catch io.Error { reason: :missing, .. } { "" }
+  }
+
+  family_list.parse(text, collection.pictures.map(picture => picture.path), this_year)
 }
 
 fn main() -> u8 {
   options = cli.read<Options>("when-was") catch e { return cli.report(e) }
   local_zone = zone.local(system.time_zone()) catch e { return complain(2, "{e}") }
   collection = gather.gather(options.folder.path()) catch e { return complain(2, "{e}") }
+  today = local_zone.to_local(Clock.now()).date
+  list = read_list(options, collection, today.year) catch e {
+    match e {
+      io.Error(failure) => return complain(2, "{failure}")
+      family_list.Mistakes(mistakes) => {
+        for mistake in mistakes.all {
+          _ = complain(2, "line {mistake.line} of your list: {mistake.message()}")
+        }
 
-  found = survey.survey(collection, local_zone.to_local(Clock.now()).date)
+        return 2
+      }
+    }
+  }
+
+  found = survey.survey(collection, list, today)
   text = report.report(found, collection.omissions)
   io.with_stdout(add => add(text)) catch e { return complain(3, "the report is incomplete: {e}") }
 

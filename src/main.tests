@@ -60,3 +60,26 @@ test "a reader that goes away ends the tool with 141" with scenarios {
     expect process.wait_for_exit(1m) == 141
   })
 }
+
+test "her list is dates.txt, or the file that she names" with scenarios {
+  with_pictures(["a.jpg"], () => {
+    write_file("pics/dates.txt", "a.jpg = 1974")
+    write_file("other.txt", "a.jpg = 1975")
+    expect run_command("pics").stdout
+      .contains("\n1974\n  a.jpg\n      - You gave it the date 1974, on line 1")
+    expect run_command("pics --list other.txt").stdout.contains("\n1975\n  a.jpg\n")
+    expect run_command("pics --list none.txt")
+      == CommandResult { exit_code: 2, stderr: "when-was: \"none.txt\": no such file or folder\n" }
+  })
+}
+
+test "a mistake in her list stops the survey" with scenarios {
+  with_pictures(["a.jpg"], () => {
+    write_file("pics/dates.txt", "b.jpg = 1974\na.jpg")
+    expect run_command("pics") == CommandResult {
+      exit_code: 2,
+      stderr: "when-was: line 1 of your list: there's no picture \"b.jpg\"\n"
+        + "when-was: line 2 of your list: expected a name, an equals sign and a date\n",
+    }
+  })
+}

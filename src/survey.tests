@@ -3,9 +3,10 @@ import ./wording
 
 const today = time.Date { year: 2027, month: 1, day: 7 }
 
-fn surveyed(paths: [Str]) -> Survey {
+fn surveyed(paths: [Str], list: Str = "") -> Survey {
   pictures = paths.map(path => Picture { path, modified: Moment.epoch() })
-  survey(Collection { top_name: "Pictures", pictures }, today)
+  parsed = family_list.parse(list, pictures.map(picture => picture.path), today.year)
+  survey(Collection { top_name: "Pictures", pictures }, parsed, today)
 }
 
 fn Survey.entry(self, path: Str) -> Entry {
@@ -21,7 +22,7 @@ fn Survey.date(self, path: Str) -> Text {
   text
 }
 
-fn date_alone(path: Str) -> Text { surveyed([path]).date(path) }
+fn date_alone(path: Str, list: Str = "") -> Text { surveyed([path], list).date(path) }
 
 test "folders date their pictures, and the nearest name counts most" {
   expect date_alone("1970s/Summer 1974/a.jpg") == "1974"
@@ -40,5 +41,12 @@ test "a date may be spread over folders" {
 
 test "the top folder's name is a clue" {
   pictures: List<Picture> = [Picture { path: "06/a.jpg", modified: Moment.epoch() }]
-  expect survey(Collection { top_name: "1998", pictures }, today).date("06/a.jpg") == "June 1998"
+  expect survey(Collection { top_name: "1998", pictures }, FamilyList {}, today).date("06/a.jpg")
+    == "June 1998"
+}
+
+test "her date wins, and what disagrees is still shown" {
+  expect date_alone("2003/1998-06-14.jpg", "1998-06-14.jpg = 1974") == "1974!"
+  expect date_alone("1998-06-14.jpg", "1998-06-14.jpg = 1998") == "1998"
+  expect date_alone("April 2005/a.jpg", "a.jpg = 3/4/2005") == "3 April 2005"
 }

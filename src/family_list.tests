@@ -1,0 +1,40 @@
+import ./samples { on, year }
+
+const paths: List<Text> = [
+  "#1.jpg", "a=b.jpg", "box/cat.jpg", "box/dog.jpg", "tin/dog.jpg", "x\ny.jpg",
+]
+
+fn parsed(text: Str) -> FamilyList { parse(text, paths, 2027) }
+
+test "a picture is named by its path, or by a name of its own" {
+  list =
+    parsed("\u{feff}# Mine\r\n\r\n cat.jpg=1998 \r\ntin/dog.jpg = 3/4/2005\r\nbox/dog.jpg =\r\n")
+  expect list.told == Map.of_pairs([
+    ("box/cat.jpg", Told { line: 3, readings: [year(1998)] }),
+    ("tin/dog.jpg", Told { line: 4, readings: [on("2005-03-04"), on("2005-04-03")] }),
+  ])
+}
+
+test "awkward names" {
+  expect parsed("./#1.jpg = 1998\na=b.jpg = 1998\nx\\x0ay.jpg = 1998").told.keys()
+    == ["#1.jpg", "a=b.jpg", "x\ny.jpg"]
+}
+
+test "every mistake is reported" {
+  text = "cat.jpg = 1998\ncat.jpg 1998\ncat.jpg = 2998\ncow.jpg = 1998\ndog.jpg = 1998\n"
+    + "box/cat.jpg = 1999\nbox/cat.jpg = 1998"
+  problems = {
+    _ = parsed(text)
+    List<(Int, Problem)>()
+  } catch e {
+    e.all.map(mistake => (mistake.line, mistake.problem))
+  }
+
+  expect problems == [
+    (2, :no_equals),
+    (3, :not_a_date("2998")),
+    (4, :no_such_picture("cow.jpg")),
+    (5, :several_pictures("dog.jpg", "box/dog.jpg")),
+    (6, :told_twice(1)),
+  ]
+}

@@ -5,6 +5,8 @@ import ./dates { Span }
 
 pub type Source =
   | told(line: Int)  // the owner's own date for this picture
+  | occasion(name: Text, folder: Text?)
+  | yearly_occasion(name: Text, folder: Text?)
   | name(text: Text)
   | folder(name: Text)
 
@@ -59,9 +61,11 @@ pub fn Estimate.weigh(edit self, take clue: Clue) {
 
 pub fn Estimate.hull(self) -> Span { dates.hull(@readings) }
 
-pub fn Estimate.has_conflict(self) -> Bool {
-  @findings.any(finding => finding.effect is :conflicts)
-}
-
 // Says whether the date rests on a judgment that could well be wrong.
-pub fn Estimate.is_guess(self) -> Bool { @told.is_empty() and @has_conflict() }
+pub fn Estimate.is_guess(self) -> Bool {
+  @told.is_empty() and @findings.any(finding => match finding.effect {
+    :conflicts => true
+    :agrees => false
+    :narrows => finding.clue.source is :yearly_occasion(_, _)
+  })
+}

@@ -1,20 +1,23 @@
-// Reads the owner's list, in which each line is `picture = date`.
+// Reads the owner's list, in which each line is `picture = date` or `occasion = date`.
 //
 // A line that can't be used is a mistake, and stops the survey. Skipping it would let a weaker clue
 // beat a date that the owner gave.
 import unicode
 import ./dates { Span }
 import ./names { shown }
+import ./occasions { Occasion }
 import ./phrases
 
 pub data Told { line: Int, readings: List<Span> }
 
 pub data FamilyList {
   told: Map<Text, Told> = Map(),  // by the picture's path
+  occasions: List<Occasion> = [],
 }
 
 pub type Problem =
   | no_equals
+  | no_name
   | not_a_date(text: Text)
   | no_such_picture(name: Text)
   | several_pictures(name: Text, example: Text)
@@ -27,6 +30,7 @@ pub data Mistakes { all: List<Mistake> }
 pub fn Mistake.message(self) -> Text {
   match @problem {
     :no_equals => "expected a name, an equals sign and a date"
+    :no_name => "expected a picture or an occasion before the equals sign"
     :not_a_date(text) =>
       "\"{text}\" isn't a date that I can read. Try 14 June 1998, June 1998, 1970s or about 1975"
     :no_such_picture(name) => "there's no picture \"{name}\""
@@ -55,11 +59,22 @@ fn FamilyList.add_line(edit self, line: Int, text: Str, index: Index, this_year:
   (left, some(right)) = text.cut_last('=') else fail Problem.no_equals
   (name, date) = (unicode.trim(left), unicode.trim(right))
   if date.is_empty() { return }  // This is a question that she hasn't answered yet.
+  if not names.is_picture(name) { return @add_occasion(name, date, this_year) }
 
   path = index.find(name)
   readings = phrases.read_whole(date, this_year) else fail Problem.not_a_date(date)
   earlier = @told.get_or_insert(path, Told { line, readings })
   if earlier.readings != readings { fail Problem.told_twice(earlier.line) }
+}
+
+fn FamilyList.add_occasion(edit self, name: Str, date: Str, this_year: Int) {
+  occasion = Occasion.read(name, date, this_year) else fail Problem.not_a_date(date)
+  if occasion.words.is_empty() { fail Problem.no_name }
+  if @occasions.find_where(other => other.words == occasion.words) is some(at) {
+    @occasions[at].merge(occasion)
+  } else {
+    @occasions.push(occasion)
+  }
 }
 
 // Finds a picture by its path as the report shows it, or by its name if no other has that name.

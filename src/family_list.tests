@@ -38,3 +38,10 @@ test "every mistake is reported" {
     (6, :told_twice(1)),
   ]
 }
+
+test "an occasion needs a name and a date" {
+  expect parsed(
+    each("the = 1998", "Fair = soon", "Fair = about", "Fair = 30 February")
+  ) fails Mistakes { .. }
+  expect parsed("Leap day = 29 February").occasions[0].readings.last() == on("2024-02-29")
+}

@@ -1,11 +1,12 @@
 // Reads the names of the folders that a picture is in.
 import ./dates { Span }
 import ./names { Mention }
+import ./occasions { Occasion, Sighting }
 import ./phrases
 import ./tokens
 
 // One of those folders. `path` is below the top folder, and tells apart two that have one name.
-pub data Level { path: Text, name: Text, mentions: List<Mention> }
+pub data Level { path: Text, name: Text, mentions: List<Mention>, sightings: List<Sighting> }
 
 pub fn parent(path: Str) -> Text {
   (folder, name) = path.cut_last('/')
@@ -13,20 +14,24 @@ pub fn parent(path: Str) -> Text {
 }
 
 // Returns the folder and those above it up to the top, nearest first.
-pub fn levels(top_name: Str, folder: Str, this_year: Int) -> List<Level> {
+pub fn levels(top_name: Str, folder: Str, listed: [Occasion], this_year: Int) -> List<Level> {
   var chain: List<Text> = [top_name]
   if not folder.is_empty() { chain.append(folder.split('/').map(name => Text(name))) }
 
   var found = List<Level>()
   for depth in reverse 0..chain.size {
-    path = chain[1..depth + 1].join("/")
-    found.push(
-      if nested_date(chain[..depth + 1], this_year) is some(mention) {
-        Level { path, name: mention.text, mentions: [mention] }
+    nested = nested_date(chain[..depth + 1], this_year)
+    name = nested?.text else chain[depth]
+    found.push(Level {
+      path: chain[1..depth + 1].join("/"),
+      name,
+      mentions: if nested is some(mention) {
+        [mention]
       } else {
-        Level { path, name: chain[depth], mentions: names.read(chain[depth], this_year).mentions }
-      }
-    )
+        names.read(name, this_year).mentions
+      },
+      sightings: occasions.sightings(listed, name, name),
+    })
   }
 
   found

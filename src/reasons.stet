@@ -17,8 +17,12 @@ fn finding_reason(finding: Finding) -> Reason {
 }
 
 fn clue_text(clue: Clue) -> Text {
-  date = readings_text(clue.readings)
+  date = if clue.source is :yearly_occasion(_, _) { "" } else { readings_text(clue.readings) }
   match clue.source {
+    :occasion(name, folder) =>
+      "{naming(folder)} mentions {shown(name)}, which your list puts at {date}"
+    :yearly_occasion(name, folder) =>
+      "{naming(folder)} mentions {shown(name)}, which your list has every year"
     :told(line) => "You gave it the date {date}, on line {line} of your list"
     :name(text) => if text == date {
       "Its name says {date}"
@@ -29,8 +33,13 @@ fn clue_text(clue: Clue) -> Text {
   }
 }
 
+fn naming(folder: Text?) -> Text {
+  if folder is some(name) { "The folder \"{shown(name)}\"" } else { "Its name" }
+}
+
 fn remark_reason(remark: Remark) -> Reason {
   match remark {
+    :no_year(name) => Reason { text: "It looks like {shown(name)}, but nothing says which year." }
     :about_copying(text) => Reason {
       text: "\"{shown(text)}\" looks like the date of a scan or a backup, so it's not used.",
     }

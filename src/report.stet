@@ -27,7 +27,10 @@ pub fn report(found: Survey, omissions: [Omission]) -> Text {
       })
       .join(""),
   )
-  add_section(edit text, "LEFT OUT", omissions.map(omission_line).join(""))
+  unseen = found.unseen_occasions.map(
+    name => "  {shown(name)} is in your list, but no picture was matched to it.\n"
+  )
+  add_section(edit text, "LEFT OUT", (omissions.map(omission_line) + unseen).join(""))
   text
 }
 

@@ -50,3 +50,29 @@ test "her date wins, and what disagrees is still shown" {
   expect date_alone("1998-06-14.jpg", "1998-06-14.jpg = 1998") == "1998"
   expect date_alone("April 2005/a.jpg", "a.jpg = 3/4/2005") == "3 April 2005"
 }
+
+const family = """
+  wedding = 1950
+  Ruth's wedding = 12 June 1976
+  Lake trip = July 1998
+  Trip to the lake = August 2001
+  Christmas = 25 December
+  """
+
+test "an occasion dates the pictures and folders that name it" {
+  expect date_alone(each("ruth wedding 3.jpg", "Ruths Wedding/wedding cake.jpg"), family)
+    == "12 June 1976"
+  expect date_alone("Ruth wedding 1975.jpg", family) == "12 June 1976?!"
+  expect date_alone("Ruth.jpg", family) == "no date"
+  expect date_alone("lake trip.jpg", family) == "July 1998 or August 2001"
+  expect date_alone("2001/lake trip.jpg", family) == "August 2001"
+  expect surveyed(["lake trip.jpg"], family).unseen_occasions
+    == ["wedding", "Ruth's wedding", "Christmas"]
+}
+
+test "a yearly occasion needs a year from somewhere else" {
+  expect date_alone("1998/Christmas.jpg", family) == "25 December 1998?"
+  expect date_alone("1970s/Christmas.jpg", family) == "25 December, in a year from 1970 to 1979?"
+  expect date_alone("Christmas 1998-12-24.jpg", family) == "24 December 1998?!"
+  expect date_alone("Christmas.jpg", family) == "no date"
+}

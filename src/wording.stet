@@ -41,4 +41,26 @@ pub fn span_text(span: Span) -> Text {
   "{from} to {to}"
 }
 
-pub fn readings_text(readings: [Span]) -> Text { readings.map(span_text).join(" or ") }
+pub fn readings_text(readings: [Span]) -> Text {
+  if readings.size > 3 and every_year_text(readings) is some(date) {
+    whole = dates.hull(readings)
+    return "{date}, in a year from {dates.year_of(whole.first)} to {dates.year_of(whole.last)}"
+  }
+
+  readings.map(span_text).join(" or ")
+}
+
+// Returns "25 December" if that's all that the readings are, in one year after another.
+fn every_year_text(readings: [Span]) -> Text? {
+  first_year = dates.year_of((try readings.first()).first)
+  date = without_years(readings[0])
+  for at, span in readings {
+    if dates.year_of(span.first) != first_year + at or without_years(span) != date { return none }
+  }
+
+  if date.is_empty() { none } else { date }
+}
+
+fn without_years(span: Span) -> Text {
+  span_text(span).words().filter(word => word.size != 4 or word.to_int() is none).join(" ")
+}

@@ -1,0 +1,87 @@
+// Recognizes the family's occasions in the names of pictures and folders.
+import unicode
+import ./dates { Span }
+import ./phrases
+import ./tokens
+
+pub data Occasion {
+  name: Text,
+  words: List<Text>,
+  readings: List<Span>,  // one for each time that it took place
+  is_yearly: Bool,       // such as Christmas, which can give a day but never a year
+}
+
+// Returns none if the date can't be read. A date with no year comes around every year.
+pub fn Occasion.read(name: Str, date: Str, this_year: Int) -> Occasion? {
+  words = key_words(name)
+  if phrases.read_whole(date, this_year) is some(readings) {
+    return Occasion { name, words, readings, is_yearly: false }
+  }
+
+  var readings = List<Span>()
+  for year in dates.first_year..=this_year {
+    // It may be 29 February.
+    in_year = phrases.read_whole("{date} {year}", this_year) else continue
+    if dates.hull(in_year).day_count() >= 365 { return none }
+    readings.append(in_year)
+  }
+
+  if readings.is_empty() { none } else { Occasion { name, words, readings, is_yearly: true } }
+}
+
+// Adds another time that the occasion took place.
+pub fn Occasion.merge(edit self, other: Occasion) {
+  for span in other.readings { @readings.push_unique(span) }
+  @readings.sort_by(span => span.first)
+  @is_yearly = @is_yearly or other.is_yearly
+}
+
+// Returns the words that matter in a name, sorted, so that "Ruth's wedding" and "wedding of RUTH"
+// have the same ones.
+pub fn key_words(name: Str) -> List<Text> {
+  var words = List<Text>()
+  for token in tokens.split(unicode.nfc(name)) {
+    if token.text is "the" | "and" | "of" | "at" | "in" | "to" | "s" { continue }
+    words.push_unique(token.text.trim_suffix("s"))
+  }
+
+  words.sorted()
+}
+
+// An occasion, by its position in the list, and the folder that names it. If there's no folder,
+// it's the picture's own name that does.
+pub data Sighting { occasion: Int, folder: Text? }
+
+pub fn sightings(occasions: [Occasion], name: Str, folder: Text?) -> List<Sighting> {
+  var found = List<Sighting>()
+  if occasions.is_empty() { return found }
+  words = key_words(name)
+  for at, occasion in occasions {
+    if occasion.words.all(word => words.has(word)) { found.push(Sighting { occasion: at, folder }) }
+  }
+
+  found
+}
+
+// Keeps the first sighting of each occasion, and drops "wedding" if there's "Ruth's wedding".
+pub fn most_specific(occasions: [Occasion], all: [Sighting]) -> List<Sighting> {
+  var kept = List<Sighting>()
+  for sighting in all {
+    words = occasions[sighting.occasion].words
+    is_covered = all.any(other => {
+      other.occasion != sighting.occasion
+        and words.all(word => occasions[other.occasion].words.has(word))
+    })
+
+    if not is_covered and kept.all(other => other.occasion != sighting.occasion) {
+      kept.push(sighting)
+    }
+  }
+
+  kept
+}
+
+expect key_words(each("Ruth's wedding", "the wedding of RUTH", "RuthsWedding"))
+  == ["ruth", "wedding"]
+
+expect key_words("Zoe\u{308}") == key_words("Zoë")

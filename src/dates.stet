@@ -45,6 +45,13 @@ pub fn between(first: Day, last: Day) -> Span? {
 
 pub fn year_of(day: Day) -> Int { time.Date.from_day_number(day).year }
 
+// Cuts off the years after this one. What's left of a span that loses any still ends with a year.
+pub fn Span.up_to_year(self, year: Int) -> Span {
+  if not year_of(@first) <= year < year_of(@last) { return self }
+  between(@first, (day_span(year, 12, 31) else panic("the year is between two others")).last)
+    else panic("a year ends after each of its days")
+}
+
 // Returns the smallest span that covers every reading.
 pub fn hull(readings: [Span]) -> Span {
   require readings.size > 0

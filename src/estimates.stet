@@ -2,6 +2,7 @@
 //
 // Only this module can change an estimate, so its claims hold for every date that's reported.
 import ./dates { Span }
+import ./stamps { Stamp }
 
 pub type Source =
   | told(line: Int)  // the owner's own date for this picture
@@ -9,6 +10,8 @@ pub type Source =
   | yearly_occasion(name: Text, folder: Text?)
   | name(text: Text)
   | folder(name: Text)
+  | saved_on(Stamp)  // a file time that may be the day of the picture
+  | saved_by(Stamp)  // a file time that only shows that the picture existed
 
 pub data Clue { source: Source, readings: List<Span> }
 
@@ -41,12 +44,7 @@ pub fn Estimate.from_owner(line: Int, readings: [Span]) -> Estimate {
 // Narrows the estimate by a clue that's no stronger than those before it. A clue that leaves no day
 // possible is recorded as a conflict, and changes nothing.
 pub fn Estimate.weigh(edit self, take clue: Clue) {
-  left = if @told.is_empty() {
-    dates.common(@readings, clue.readings)
-  } else {
-    dates.supported(@readings, clue.readings)
-  }
-
+  left = @left_by(clue)
   effect: Effect = if left.is_empty() {
     :conflicts
   } else if left == @readings {
@@ -59,6 +57,21 @@ pub fn Estimate.weigh(edit self, take clue: Clue) {
   @findings.push(Finding { clue, effect })
 }
 
+fn Estimate.left_by(self, clue: Clue) -> List<Span> {
+  if not @told.is_empty() { return dates.supported(@readings, clue.readings) }
+  match clue.source {
+    :saved_on(_) if @findings.is_empty() => dates.common(@readings, clue.readings)
+    // A file time is too weak to pick a day out of a reading, so it only takes away whole years.
+    :saved_on(stamp) | :saved_by(stamp) => {
+      year = dates.year_of(stamp.day + 1)
+      dates.supported(@readings, clue.readings).map(span => span.up_to_year(year))
+    }
+    else => dates.common(@readings, clue.readings)
+  }
+}
+
+pub fn Estimate.has_start(self) -> Bool { @hull().first != dates.no_start }
+
 pub fn Estimate.hull(self) -> Span { dates.hull(@readings) }
 
 // Says whether the date rests on a judgment that could well be wrong.
@@ -66,6 +79,6 @@ pub fn Estimate.is_guess(self) -> Bool {
   @told.is_empty() and @findings.any(finding => match finding.effect {
     :conflicts => true
     :agrees => false
-    :narrows => finding.clue.source is :yearly_occasion(_, _)
+    :narrows => finding.clue.source is :yearly_occasion(_, _) | :saved_on(_)
   })
 }

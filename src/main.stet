@@ -8,15 +8,19 @@ import zone
 import ./family_list { FamilyList }
 import ./gather { Collection }
 import ./report
+import ./stamps { Circumstances, CrowdSize }
 import ./survey
 
 // Gives each picture in a folder an honest range of dates, and prints a timeline with the reasons.
 data Options {
   folder: cli.File,  // the folder of pictures, which is never changed
-  list: cli.File?,   // your dates and family occasions (FOLDER/dates.txt if you don't say)
+  list: cli.File?,  // your dates and family occasions (FOLDER/dates.txt if you don't say)
+  crowd: CrowdSize = stamps.usual_crowd,  // take N files saved within 5 minutes for a copy
 }
 
-Options is cli.Cli { folder as "FOLDER", list as "--list FILE" }
+Options is cli.Cli {
+  folder as "FOLDER", list as "--list FILE", crowd as "--crowd N"
+}
 
 fn complain(exit_code: u8, message: Str) -> u8 {
   io.report(exit_code, "when-was: {system.unquoted_line(message)}")
@@ -51,7 +55,8 @@ fn main() -> u8 {
     }
   }
 
-  found = survey.survey(collection, list, today)
+  found =
+    survey.survey(collection, list, Circumstances { local_zone, today, crowd_size: options.crowd })
   text = report.report(found, collection.omissions)
   io.with_stdout(add => add(text)) catch e { return complain(3, "the report is incomplete: {e}") }
 

@@ -1,10 +1,20 @@
 // These tests run the real main on a simulated machine.
 import file_details
+import system
 import server/scenarios { CommandResult, main_host, run_command, start_command, write_file }
 
 fn with_pictures(paths: [Str], scene: fn()) {
   scenarios.run(main, autostart: false, () => {
     for path in paths { write_file("pics/{path}", "") }
+    main_host().run_function(
+      () => for path in paths {
+        time = system.FileTime.from_seconds(1_426_161_600)  // 12 March 2015
+        file_details.set_times(system.any_path("pics/{path}"), time, time) catch _ {
+          panic("can't set a time")
+        }
+      }
+    )
+
     scene()
   })
 }
@@ -13,7 +23,7 @@ test "prints a timeline" with scenarios {
   with_pictures(["03-04-2005.jpg", "cat.jpg", "Ann 1974 and 1998.jpg"], () => {
     expect run_command("pics") == CommandResult {
       stdout: """
-        3 pictures: 2 on the timeline, 1 not yet placed, 1 with conflicting clues.
+        3 pictures: 3 on the timeline, 0 not yet placed, 1 with conflicting clues.
 
         == TIMELINE ==
 
@@ -21,15 +31,16 @@ test "prints a timeline" with scenarios {
           Ann 1974 and 1998.jpg
               - Its name says 1974.
               ! Its name says 1998. That doesn't fit, and was set aside.
+              - The file was saved on 12 March 2015, which only shows that it existed by then.
 
         4 March 2005 or 3 April 2005
           03-04-2005.jpg
               - Its name has "03-04-2005", which is 4 March 2005 or 3 April 2005.
+              - The file was saved on 12 March 2015, which only shows that it existed by then.
 
-        == NOT YET PLACED ==
-
-        no date
+        12 March 2015 (probably)
           cat.jpg
+              - The file was saved on 12 March 2015, which may be the day it was taken.
 
         == CONFLICTING CLUES (marked ! above) ==
 
@@ -81,5 +92,27 @@ test "a mistake in her list stops the survey" with scenarios {
       stderr: "when-was: line 1 of your list: there's no picture \"b.jpg\"\n"
         + "when-was: line 2 of your list: expected a name, an equals sign and a date\n",
     }
+  })
+}
+
+test "a crowd is a copying day" with scenarios {
+  with_pictures(["a.jpg", "b.jpg", "c.jpg"], () => {
+    expect run_command("pics --crowd 3").stdout == """
+      3 pictures: 0 on the timeline, 3 not yet placed, 0 with conflicting clues.
+
+      == COPYING DAYS ==
+
+        12 March 2015: 3 files saved, in or near a crowd.
+
+      == NOT YET PLACED ==
+
+      2015 or earlier
+        a.jpg
+        b.jpg
+        c.jpg
+            - The file was saved on 12 March 2015, a copying day, which only shows that it existed by then.
+
+      """
+    expect run_command("pics --crowd 1").exit_code == 2
   })
 }

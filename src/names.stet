@@ -13,6 +13,12 @@ pub data Mention {
 
 pub data Name { mentions: List<Mention> = [] }
 
+pub fn Name.exact_day(self) -> dates.Day? {
+  mention = try @mentions.first()
+  whole = dates.hull(mention.readings)
+  if whole.day_count() == 1 and not mention.is_about_copying { whole.first } else { none }
+}
+
 // The number after one of these counts pictures, even if it's 1998.
 const camera_words: [Str] = [
   "cimg", "dcp", "dsc", "dscf", "dscn", "gopr", "hpim", "imag", "img", "imgp", "pict", "sam",
@@ -92,6 +98,10 @@ fn is_about_copying(words: [Token], at: Int, phrase: Phrase) -> Bool {
   is_word_at(words, before, [
     "backup", "copied", "downloaded", "import", "imported", "scan", "scanned",
   ]) or is_word_at(words, phrase.end, ["backup"])
+}
+
+pub fn mentions_scanning(path: Str) -> Bool {
+  tokens.split(path).any(token => token.text is "scan" | "scans" | "scanned" | "scanner" | "slides")
 }
 
 // Returns a path that's safe to print. Two different paths never look the same.

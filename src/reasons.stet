@@ -1,8 +1,8 @@
 // Says in plain words why a picture got its date.
+import ./entries { Entry, Remark }
 import ./estimates { Clue, Finding }
 import ./names { shown }
-import ./survey { Entry, Remark }
-import ./wording { readings_text }
+import ./wording { day_text, readings_text }
 
 pub data Reason { text: Text, is_conflict: Bool = false }
 
@@ -12,6 +12,10 @@ pub fn reasons(entry: Entry) -> List<Reason> {
 
 fn finding_reason(finding: Finding) -> Reason {
   says = clue_text(finding.clue)
+  if finding.effect is not :conflicts and file_time_worth(finding.clue) is some(worth) {
+    return Reason { text: "{says}, {worth}." }
+  }
+
   if finding.effect is not :conflicts { return Reason { text: "{says}." } }
   Reason { text: "{says}. That doesn't fit, and was set aside.", is_conflict: true }
 }
@@ -30,6 +34,17 @@ fn clue_text(clue: Clue) -> Text {
       "Its name has \"{shown(text)}\", which is {date}"
     }
     :folder(name) => "The folder \"{shown(name)}\" says {date}"
+    :saved_on(stamp) | :saved_by(stamp) => "The file was saved on {day_text(stamp.day)}"
+  }
+}
+
+fn file_time_worth(clue: Clue) -> Str? {
+  match clue.source {
+    :saved_on(_) => "which may be the day it was taken"
+    :saved_by(stamp) if stamp.kind is :copied =>
+      "a copying day, which only shows that it existed by then"
+    :saved_by(_) => "which only shows that it existed by then"
+    else => none
   }
 }
 
@@ -39,6 +54,9 @@ fn naming(folder: Text?) -> Text {
 
 fn remark_reason(remark: Remark) -> Reason {
   match remark {
+    :wrong_clock(day) => Reason {
+      text: "The file's time, {day_text(day)}, is from a clock that was wrong.",
+    }
     :no_year(name) => Reason { text: "It looks like {shown(name)}, but nothing says which year." }
     :about_copying(text) => Reason {
       text: "\"{shown(text)}\" looks like the date of a scan or a backup, so it's not used.",

@@ -1,9 +1,10 @@
 // Lays a survey out as text.
 import ./dates
+import ./entries { Entry }
 import ./gather { Omission }
 import ./names { shown }
 import ./reasons { Reason }
-import ./survey { Entry, Survey }
+import ./survey { Survey }
 import ./wording
 
 pub fn report(found: Survey, omissions: [Omission]) -> Text {
@@ -16,6 +17,7 @@ pub fn report(found: Survey, omissions: [Omission]) -> Text {
   var text =
     "{found.entries.size.with_noun("picture", "pictures")}: {placed.size} on the timeline, "
   text.add("{unplaced.size} not yet placed, {disputed.size} with conflicting clues.\n")
+  add_section(edit text, "COPYING DAYS", copying_days(found.entries))
   add_section(edit text, "TIMELINE", by_date(found.entries, placed))
   add_section(edit text, "NOT YET PLACED", by_date(found.entries, unplaced))
   add_section(
@@ -23,7 +25,7 @@ pub fn report(found: Survey, omissions: [Omission]) -> Text {
     "CONFLICTING CLUES (marked ! above)",
     disputed
       .map(at => {
-        "  {shown(found.entries[at].picture.path)}, under \"{heading(found.entries[at])}\"\n"
+        "  {shown(found.entries[at].path)}, under \"{heading(found.entries[at])}\"\n"
       })
       .join(""),
   )
@@ -38,6 +40,16 @@ fn add_section(edit text: Text, title: Str, body: Str) {
   if not body.is_empty() { text.add("\n== {title} ==\n\n{body}") }
 }
 
+fn copying_days(all: [Entry]) -> Text {
+  days = all.filter_map(entry => if entry.stamp.kind is :copied { entry.stamp.day } else { none })
+  days.sorted()
+    .chunks_by(day => day)
+    .map(same => {
+      "  {wording.day_text(same[0])}: {same.size.with_noun("file", "files")} saved, in or near a crowd.\n"
+    })
+    .join("")
+}
+
 fn is_placed(entry: Entry) -> Bool {
   whole = entry.estimate.hull()
   whole.first != dates.no_start and whole.last != dates.no_end
@@ -45,14 +57,14 @@ fn is_placed(entry: Entry) -> Bool {
 
 // Returns the entries' positions, by their earliest days. A year comes before its months, and the
 // pictures that have no earliest day come last.
-fn in_time_order(entries: [Entry]) -> List<Int> {
-  keys = entries.map(entry => {
+fn in_time_order(all: [Entry]) -> List<Int> {
+  keys = all.map(entry => {
     whole = entry.estimate.hull()
     is_open = whole.first == dates.no_start
     (is_open, whole.first, if is_open { whole.last } else { -whole.last }, heading(entry))
   })
 
-  var order = List.filled_by(entries.size, at => Int(at))
+  var order = List.filled_by(all.size, at => Int(at))
   order.sort_with((a, b) => keys[a] < keys[b])
   order
 }
@@ -63,14 +75,14 @@ fn heading(entry: Entry) -> Text {
 }
 
 // Pictures that follow each other and have the same reasons share one copy of them.
-fn by_date(entries: [Entry], order: [Int]) -> Text {
+fn by_date(all: [Entry], order: [Int]) -> Text {
   var text = ""
-  for group in order.chunks_by(at => heading(entries[at])) {
+  for group in order.chunks_by(at => heading(all[at])) {
     if not text.is_empty() { text.add("\n") }
-    text.add("{heading(entries[group[0]])}\n")
-    for alike in group.chunks_by(at => reasons.reasons(entries[at])) {
-      for at in alike { text.add("  {shown(entries[at].picture.path)}\n") }
-      for reason in reasons.reasons(entries[alike[0]]) { text.add(reason_line(reason)) }
+    text.add("{heading(all[group[0]])}\n")
+    for alike in group.chunks_by(at => reasons.reasons(all[at])) {
+      for at in alike { text.add("  {shown(all[at].path)}\n") }
+      for reason in reasons.reasons(all[alike[0]]) { text.add(reason_line(reason)) }
     }
   }
 

@@ -1,16 +1,31 @@
+import time
+import zone { Zone }
+import ./gather { Picture }
 import ./reasons
 import ./wording
 
 const today = time.Date { year: 2027, month: 1, day: 7 }
 
-fn surveyed(paths: [Str], list: Str = "") -> Survey {
-  pictures = paths.map(path => Picture { path, modified: Moment.epoch() })
-  parsed = family_list.parse(list, pictures.map(picture => picture.path), today.year)
-  survey(Collection { top_name: "Pictures", pictures }, parsed, today)
+// A path may end with its file's day, as in "a.jpg@2009-06-14". Otherwise its clock was wrong.
+fn picture(description: Str) -> Picture {
+  (path, day) = description.cut('@')
+  Picture {
+    path,
+    modified: time.parse("{day else "1970-01-01"}T12:00:00Z") else panic("not a day"),
+  }
+}
+
+fn surveyed(paths: [Str], list: Str = "", top_name: Str = "Pictures") -> Survey {
+  pictures = paths.map(picture)
+  parsed = family_list.parse(list, pictures.map(each_one => each_one.path), today.year)
+  survey(Collection { top_name, pictures }, parsed, Circumstances {
+    local_zone: Zone.new_utc(),
+    today,
+  })
 }
 
 fn Survey.entry(self, path: Str) -> Entry {
-  @entries.first_where(entry => entry.picture.path == path) else panic("no such picture")
+  @entries.first_where(entry => entry.path == path) else panic("no such picture")
 }
 
 // Ends with "?" for a guess, and with "!" if a conflict is shown.
@@ -22,7 +37,7 @@ fn Survey.date(self, path: Str) -> Text {
   text
 }
 
-fn date_alone(path: Str, list: Str = "") -> Text { surveyed([path], list).date(path) }
+fn date_alone(path: Str, list: Str = "") -> Text { surveyed([path], list).date(path.cut('@').0) }
 
 test "folders date their pictures, and the nearest name counts most" {
   expect date_alone("1970s/Summer 1974/a.jpg") == "1974"
@@ -40,9 +55,7 @@ test "a date may be spread over folders" {
 }
 
 test "the top folder's name is a clue" {
-  pictures: List<Picture> = [Picture { path: "06/a.jpg", modified: Moment.epoch() }]
-  expect survey(Collection { top_name: "1998", pictures }, FamilyList {}, today).date("06/a.jpg")
-    == "June 1998"
+  expect surveyed(["06/a.jpg"], top_name: "1998").date("06/a.jpg") == "June 1998"
 }
 
 test "her date wins, and what disagrees is still shown" {
@@ -75,4 +88,38 @@ test "a yearly occasion needs a year from somewhere else" {
   expect date_alone("1970s/Christmas.jpg", family) == "25 December, in a year from 1970 to 1979?"
   expect date_alone("Christmas 1998-12-24.jpg", family) == "24 December 1998?!"
   expect date_alone("Christmas.jpg", family) == "no date"
+}
+
+// Dates a picture that was saved in a crowd on this day.
+fn date_if_copied(path: Str, day: Str) -> Text {
+  paths = [path, "b.png", "c.png", "d.png", "e.png"].map(name => "{name}@{day}")
+  surveyed(paths.map(text => text[..])).date(path)
+}
+
+test "a lone file time dates a picture that has nothing else" {
+  expect date_alone("a.jpg@2009-06-14") == "14 June 2009?"
+  expect date_alone(each("Scans/a.jpg@2009-06-14", "Backup 2009/a.jpg@2009-06-14"))
+    == "2009 or earlier"
+  expect date_alone("Christmas.jpg@2009-12-25", family) == "25 December 2009?"
+  expect date_alone("Christmas.jpg@2009-06-14", family) == "2009 or earlier"
+}
+
+test "a file time never turns a year into a day" {
+  expect date_alone(each("2009/a.jpg@2009-06-14", "2009/a.jpg@2009-01-01", "2009/a.jpg@2015-01-01"))
+    == "2009"
+  expect date_if_copied("2009/a.jpg", each("2008-12-31", "2009-01-01", "2009-06-14")) == "2009"
+  expect date_if_copied("2010s/a.jpg", "2015-03-12") == "2010 to 2015"
+}
+
+test "a copying day only says how late a picture can be" {
+  expect date_if_copied("a.jpg", "2015-03-12") == "2015 or earlier"
+  expect date_if_copied("03-04-2005.jpg", "2005-04-03") == "4 March 2005 or 3 April 2005"
+  expect date_if_copied("03-04-2005.jpg", "2005-03-20") == "4 March 2005"
+}
+
+test "a file time can settle two readings, or conflict with a name" {
+  expect date_alone("03-04-2005.jpg@2005-04-03") == "3 April 2005?"
+  expect date_alone("03-04-2005.jpg@2005-04-09") == "4 March 2005 or 3 April 2005"
+  expect date_alone("2019.jpg@2015-03-12") == "2019?!"
+  expect date_alone("2015-03-13.jpg@2015-03-12") == "13 March 2015"
 }

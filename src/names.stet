@@ -1,4 +1,4 @@
-// Finds the dates in the name of a picture or a folder.
+// Finds the dates and the running number in the name of a picture or a folder.
 import system
 import ./dates { Span }
 import ./phrases { Phrase }
@@ -11,7 +11,10 @@ pub data Mention {
   is_about_copying: Bool,  // as in "Backup 2015", which says nothing of when a picture was taken
 }
 
-pub data Name { mentions: List<Mention> = [] }
+// A picture's place in a series, such as 12 in "img" for IMG_0012.
+pub data Counter { series: Text, number: Int }
+
+pub data Name { mentions: List<Mention> = [], counter: Counter? = none }
 
 pub fn Name.exact_day(self) -> dates.Day? {
   mention = try @mentions.first()
@@ -43,9 +46,10 @@ pub fn read(name: Str, this_year: Int) -> Name {
   if is_made_by_machine(name) { return found }
 
   reader = phrases.Reader { tokens: words, this_year }
-  var at = 0
+  var at = 0, undated = List<Int>()
   while at < words.size {
     phrase = date_at(reader, at) else {
+      undated.push(at)
       at += 1
       continue
     }
@@ -59,7 +63,40 @@ pub fn read(name: Str, this_year: Int) -> Name {
     at = phrase.end
   }
 
+  found.counter = counter_among(words, undated)
   found
+}
+
+// `undated` has the positions of the tokens that aren't part of a date.
+fn counter_among(words: [Token], undated: [Int]) -> Counter? {
+  numbers = undated.filter(at => number_at(words, at, 1, 9) is not none)
+  if numbers.first_where(at => follows_camera_word(words, at)) is some(at) {
+    return counter_at(words[at - 1..], 1)
+  }
+
+  // A number among words, as in "Ann 5 years", only counts pictures if it's padded with zeros.
+  at = try (numbers.first_where(at => words[at].text.starts_with("0")) else numbers.last())
+  is_last = at == words.size - 1
+  is_counter = is_last or words[at].text.starts_with("0") or (at == 0 and words[0].text.size >= 3)
+  if is_counter { counter_at(words, at) } else { none }
+}
+
+fn counter_at(words: [Token], at: Int) -> Counter? {
+  Counter {
+    series: words[..at].map(word => word.text).join(" "),
+    number: try number_at(words, at, 1, 9),
+  }
+}
+
+// If a name ends in a year or a month that's all digits, reads it again with its last number as a
+// count. `usual` is what `read` made of it.
+pub fn read_as_counted(name: Str, usual: Name, this_year: Int) -> Name? {
+  mention = try usual.mentions.last()
+  if usual.counter is not none or not name.ends_with(mention.text) { return none }
+  if mention.text.size > 7 or dates.hull(mention.readings).day_count() == 1 { return none }
+  words = tokens.split(name)
+  counter = try counter_at(words, words.size - 1)
+  Name { mentions: read(name[..words[words.size - 1].start], this_year).mentions, counter }
 }
 
 fn date_at(reader: phrases.Reader, at: Int) -> Phrase? {

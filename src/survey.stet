@@ -4,6 +4,7 @@ import ./family_list { FamilyList }
 import ./folders
 import ./gather { Collection }
 import ./names
+import ./numbering
 import ./stamps { Circumstances }
 
 // The entries are in order of their folders and names.
@@ -26,11 +27,15 @@ fn read_entries(collection: Collection, list: FamilyList, given: Circumstances) 
     (folders.parent(picture.path), names.sort_key(names.stem(picture.path)))
   })
 
-  own_names = pictures.map(picture => names.read(names.stem(picture.path), this_year))
+  by_folder = pictures.chunks_by(picture => folders.parent(picture.path))
+  own_names = by_folder.flat_map(in_folder => {
+    numbering.read_together(in_folder.map(picture => names.stem(picture.path)), this_year)
+  })
+
   times = stamps.stamps(pictures, own_names.map(name => name.exact_day()), given)
 
   var all = List<Entry>()
-  for in_folder in pictures.chunks_by(picture => folders.parent(picture.path)) {
+  for in_folder in by_folder {
     folder = folders.parent(in_folder[0].path)
     levels = folders.levels(collection.top_name, folder, list.occasions, this_year)
     for picture in in_folder {

@@ -1,0 +1,48 @@
+// Finds the pictures in a folder that were numbered one after another.
+import ./names { Counter, Name }
+
+// A bigger jump in the numbers suggests another camera, or another box of prints.
+const widest_gap = 20
+
+// Returns the positions of the pictures in each run, in order of their numbers.
+pub fn runs(counters: [Counter?]) -> List<List<Int>> {
+  var numbered = List<(Counter, Int)>()
+  for at, counter in counters {
+    if counter is some(present) { numbered.push((present, at)) }
+  }
+
+  numbered.sort_by(((counter, _)) => (counter.series[..], counter.number))
+  var found = List<List<Int>>()
+  for index, (counter, at) in numbered {
+    if index == 0 or not follows(numbered[index - 1].0, counter) { found.push([]) }
+    found[found.size - 1].push(at)
+  }
+
+  found.filter(run => run.size > 1)
+}
+
+fn follows(before: Counter, next: Counter) -> Bool {
+  before.series == next.series and next.number - before.number <= widest_gap
+}
+
+// Reads the names of one folder's pictures. "Holiday 1998-06" is June, unless it's in a run with
+// one like "Holiday 1998-13", whose number can only be a count.
+pub fn read_together(stems: [Str], this_year: Int) -> List<Name> {
+  var found = stems.map(stem => names.read(stem, this_year))
+  recounted =
+    List.filled_by(stems.size, at => names.read_as_counted(stems[at], found[at], this_year))
+  counters = List.filled_by(stems.size, at => if recounted[at] is some(name) {
+    name.counter
+  } else {
+    found[at].counter
+  })
+
+  for run in runs(counters) {
+    if run.all(at => recounted[at] is not none) { continue }
+    for at in run {
+      if recounted[at] is some(name) { found[at] = name }
+    }
+  }
+
+  found
+}

@@ -1,0 +1,31 @@
+import ./wording
+
+fn runs_of(stems: [Str]) -> List<List<Int>> {
+  runs(read_together(stems, 2027).map(name => name.counter))
+}
+
+fn first_date(stems: [Str]) -> Text {
+  wording.readings_text(
+    (read_together(stems, 2027)[0].mentions.first() else return "none").readings
+  )
+}
+
+test "a run is one series, without a big jump" {
+  expect runs_of(["IMG_0010", "DSC_0011", "Fair 1998 img_9", "IMG_0030 (2)", "IMG_0051", "cat"])
+    == [[2, 0, 3]]
+  expect runs_of(["Fair (2)", "Fair (1)", "Lake (3)"]) == [[1, 0]]
+  expect runs_of(["002 Tom at 5", "001 Ann", "3 dogs"]) == [[1, 0]]
+  expect runs_of(["100_1998", "100_1999", "101_2000"]) == [[0, 1]]
+}
+
+test "dates and ages aren't counts" {
+  expect runs_of(["IMG_20050304_101112", "IMG_20050304_101113"]).is_empty()
+  expect runs_of(["Tom 1998", "Tom 1999", "Ann 5 years", "Ann 6 years"]).is_empty()
+}
+
+test "the other names show whether a number is a date" {
+  expect first_date(["Holiday 1998-06", "Holiday 1998-07"]) == "June 1998"
+  expect first_date(["Holiday 1998-06", "Holiday 1998-13"]) == "1998"
+  expect first_date(["Picture 2020", "Picture 2021"]) == "2020"
+  expect first_date(["Picture 2020", "Picture 2031"]) == "none"
+}

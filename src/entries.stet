@@ -12,9 +12,11 @@ pub type Remark =
   | about_copying(text: Text)  // a date in a name, such as "Backup 2015"
   | no_year(occasion: Text)
   | wrong_clock(day: dates.Day)
+  | out_of_order(earlier: Text, later: Text)  // the paths of two pictures in its run
 
 pub data Entry {
   path: Text,
+  counter: names.Counter?,
   stamp: Stamp,
   estimate: Estimate,
   sightings: List<Sighting>,
@@ -34,7 +36,7 @@ pub fn Entry.new(path: Str, stamp: Stamp, name: Name, levels: [Level], list: Fam
   in_name = occasions.sightings(list.occasions, names.stem(path), none)
   sightings =
     occasions.most_specific(list.occasions, in_name + levels.flat_map(level => level.sightings))
-  var entry = Entry { path, stamp, estimate, sightings }
+  var entry = Entry { path, counter: name.counter, stamp, estimate, sightings }
   for sighting in sightings {
     occasion = list.occasions[sighting.occasion]
     readings = occasion.readings
@@ -69,6 +71,8 @@ pub fn Entry.can_go_by_file_time(self) -> Bool {
     and not @is_copy_of_older()
     and @yearly.all(clue => clue.readings.any(span => span.has(@stamp.day)))
 }
+
+pub fn Entry.is_older_than_its_file(self) -> Bool { @estimate.hull().last + 1 < @stamp.day }
 
 fn Entry.is_copy_of_older(self) -> Bool {
   names.mentions_scanning(@path) or @remarks.any(remark => remark is :about_copying(_))

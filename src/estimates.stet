@@ -10,8 +10,9 @@ pub type Source =
   | yearly_occasion(name: Text, folder: Text?)
   | name(text: Text)
   | folder(name: Text)
-  | saved_on(Stamp)  // a file time that may be the day of the picture
-  | saved_by(Stamp)  // a file time that only shows that the picture existed
+  | neighbors(earlier: Text?, later: Text?)  // the paths of the pictures that bound this one
+  | saved_on(Stamp)                          // a file time that may be the day of the picture
+  | saved_by(Stamp)                          // a file time that only shows that the picture existed
 
 pub data Clue { source: Source, readings: List<Span> }
 
@@ -70,6 +71,8 @@ fn Estimate.left_by(self, clue: Clue) -> List<Span> {
   }
 }
 
+pub fn Estimate.would_narrow(self, clue: Clue) -> Bool { @left_by(clue) != @readings }
+
 pub fn Estimate.has_start(self) -> Bool { @hull().first != dates.no_start }
 
 pub fn Estimate.hull(self) -> Span { dates.hull(@readings) }
@@ -79,6 +82,6 @@ pub fn Estimate.is_guess(self) -> Bool {
   @told.is_empty() and @findings.any(finding => match finding.effect {
     :conflicts => true
     :agrees => false
-    :narrows => finding.clue.source is :yearly_occasion(_, _) | :saved_on(_)
+    :narrows => finding.clue.source is :yearly_occasion(_, _) | :neighbors(_, _) | :saved_on(_)
   })
 }

@@ -83,7 +83,7 @@ type Index { by_path: Map<Text, Text>, by_name: Map<Text, List<Text>> }
 fn Index.new(paths: [Text]) -> Index {
   Index {
     by_path: Map.of(paths, path => (shown(path), path)),
-    by_name: paths.group_by(path => shown(path.cut_last('/').1 else path)),
+    by_name: paths.group_by(path => shown(names.file_name(path))),
   }
 }
 

@@ -37,8 +37,10 @@ pub fn is_picture(name: Str) -> Bool {
   name.cut_last('.').1 is some(extension) and picture_extensions.has(extension.lower_ascii())
 }
 
+pub fn file_name(path: Str) -> Str { path.cut_last('/').1 else path }
+
 // Returns a picture's name without its folders and its extension.
-pub fn stem(path: Str) -> Str { (path.cut_last('/').1 else path).cut_last('.').0 }
+pub fn stem(path: Str) -> Str { file_name(path).cut_last('.').0 }
 
 pub fn read(name: Str, this_year: Int) -> Name {
   words = tokens.split(name)

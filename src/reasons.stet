@@ -34,6 +34,8 @@ fn clue_text(clue: Clue) -> Text {
       "Its name has \"{shown(text)}\", which is {date}"
     }
     :folder(name) => "The folder \"{shown(name)}\" says {date}"
+    :neighbors(earlier, later) =>
+      "It's numbered {place_text(earlier, later)}, which suggests {date}"
     :saved_on(stamp) | :saved_by(stamp) => "The file was saved on {day_text(stamp.day)}"
   }
 }
@@ -48,12 +50,26 @@ fn file_time_worth(clue: Clue) -> Str? {
   }
 }
 
+fn neighbor_text(path: Str) -> Text { shown(names.file_name(path)) }
+
+fn place_text(earlier: Text?, later: Text?) -> Text {
+  var sides = List<Text>()
+  if earlier is some(path) { sides.push("after {neighbor_text(path)}") }
+  if later is some(path) { sides.push("before {neighbor_text(path)}") }
+  sides.join(" and ")
+}
+
 fn naming(folder: Text?) -> Text {
   if folder is some(name) { "The folder \"{shown(name)}\"" } else { "Its name" }
 }
 
 fn remark_reason(remark: Remark) -> Reason {
   match remark {
+    :out_of_order(earlier, later) => Reason {
+      text: "{neighbor_text(earlier)} is numbered before {neighbor_text(later)} but dated after it, "
+        + "so the numbers between them aren't used.",
+      is_conflict: true,
+    }
     :wrong_clock(day) => Reason {
       text: "The file's time, {day_text(day)}, is from a clock that was wrong.",
     }

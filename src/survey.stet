@@ -5,6 +5,7 @@ import ./folders
 import ./gather { Collection }
 import ./names
 import ./numbering
+import ./runs
 import ./stamps { Circumstances }
 
 // The entries are in order of their folders and names.
@@ -12,10 +13,17 @@ pub data Survey { entries: List<Entry>, unseen_occasions: List<Text> }
 
 pub fn survey(collection: Collection, list: FamilyList, given: Circumstances) -> Survey {
   var all = read_entries(collection, list, given)
-  for edit entry in all {
-    if entry.can_go_by_file_time() { entry.go_by_file_time() }
-    entry.finish()
+  numbered = numbered_runs(all)
+  in_a_run = Set.of(numbered.flat_map(run => run))
+  for at, edit entry in all {
+    if entry.can_go_by_file_time() and not in_a_run.has(at) { entry.go_by_file_time() }
+
+    // A picture that has a date settles it now, for its neighbors to use. The rest wait for theirs.
+    if entry.estimate.has_start() { entry.finish() }
   }
+
+  for run in numbered { _ = runs.place(edit all, run) }
+  for edit entry in all { entry.finish() }
 
   Survey { unseen_occasions: unseen_occasions(all, list), entries: all }
 }
@@ -44,6 +52,19 @@ fn read_entries(collection: Collection, list: FamilyList, given: Circumstances) 
   }
 
   all
+}
+
+fn numbered_runs(all: [Entry]) -> List<List<Int>> {
+  var found = List<List<Int>>(), start = 0
+  for in_folder in all.chunks_by(entry => folders.parent(entry.path)) {
+    for run in numbering.runs(in_folder.map(entry => entry.counter)) {
+      found.push(run.map(at => start + at))
+    }
+
+    start += in_folder.size
+  }
+
+  found
 }
 
 fn unseen_occasions(all: [Entry], list: FamilyList) -> List<Text> {

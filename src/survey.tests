@@ -123,3 +123,39 @@ test "a file time can settle two readings, or conflict with a name" {
   expect date_alone("2019.jpg@2015-03-12") == "2019?!"
   expect date_alone("2015-03-13.jpg@2015-03-12") == "13 March 2015"
 }
+
+// Returns the pictures' dates, in the order given.
+fn dates_of(paths: [Str], list: Str = "") -> List<Text> {
+  found = surveyed(paths, list)
+  paths.map(path => found.date(path.cut('@').0))
+}
+
+test "numbered neighbors bound a picture" {
+  expect dates_of(
+    ["IMG_1.jpg", "IMG_2 1998.jpg", "IMG_3.jpg", "IMG_4.jpg", "IMG_5.jpg"],
+    "IMG_4.jpg = May 2001",
+  ) == ["1998 or earlier?", "1998", "1998 to May 2001?", "May 2001", "May 2001 or later?"]
+  expect dates_of(["IMG_1 1998.jpg", "IMG_2.jpg@2015-03-12", "IMG_3 1998.jpg"])
+    == ["1998", "1998?", "1998"]
+  expect dates_of(["a/IMG_1 1998.jpg", "b/IMG_2.jpg"]) == ["1998", "no date"]
+}
+
+test "neighbors settle two readings, and give a yearly occasion its year" {
+  expect dates_of(["IMG_1 20 March 2005.jpg", "IMG_2 03-04-2005.jpg"])[1] == "3 April 2005?"
+  expect dates_of(["IMG_1 4 March 2005.jpg", "IMG_2 03-04-2005.jpg"])[1]
+    == "4 March 2005 or 3 April 2005"
+  expect dates_of(["IMG_1 1998.jpg", "IMG_2 Christmas.jpg", "IMG_3 June 1999.jpg"], family)[1]
+    == "25 December 1998?"
+}
+
+test "numbers that are out of order are shown, and date nothing" {
+  expect dates_of(["scan1 1980.jpg", "scan2.jpg", "scan3 1960.jpg"])
+    == ["1980!", "no date!", "1960!"]
+}
+
+test "file times in a run date their neighbors, unless they're out of step" {
+  expect dates_of(["IMG_1.jpg@2009-06-14", "IMG_2.jpg@2012-01-05", "IMG_3.jpg@2009-06-20"])
+    == ["14 June 2009?", "14 June 2009 to 20 June 2009?", "20 June 2009?"]
+  expect dates_of(["IMG_1.jpg@2009-06-14", "IMG_2.jpg@2009-06-15"], "IMG_1.jpg = 1974")
+    == ["1974", "1974 to 2009?"]
+}

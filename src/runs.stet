@@ -1,0 +1,62 @@
+// Dates the pictures of a numbered run by each other. A run is a list of positions among the
+// entries.
+import ./dates { Span }
+import ./entries { Entry }
+import ./estimates { Clue }
+import ./neighbors
+
+// Returns the stretches of the run that are in order.
+pub fn place(edit all: [Entry], run: [Int]) -> List<List<Int>> {
+  // File times have to fit the written dates before they can date their own neighbors.
+  for stretch in stretches(all, run) { go_by_file_times(edit all, stretch) }
+
+  for clash in neighbors.clashes(readings_of(all, run)) {
+    remark = entries.Remark.out_of_order(all[run[clash.earlier]].path, all[run[clash.later]].path)
+    for at in run[clash.earlier..clash.later + 1] { all[at].remarks.push(remark) }
+  }
+
+  in_order = stretches(all, run)
+  for stretch in in_order { narrow(edit all, stretch) }
+  in_order
+}
+
+fn readings_of(all: [Entry], run: [Int]) -> List<List<Span>> {
+  run.map(at => all[at].estimate.readings)
+}
+
+fn stretches(all: [Entry], run: [Int]) -> List<List<Int>> {
+  found = neighbors.clashes(readings_of(all, run))
+  neighbors.stretches(run.size, found).map(((start, end)) => copy run[start..end])
+}
+
+fn go_by_file_times(edit all: [Entry], stretch: [Int]) {
+  // A file that's newer than one with a higher number was edited or copied after it was taken.
+  var in_step = List<Int>(), oldest_ahead: Int = dates.no_end
+  for place in reverse 0..stretch.size {
+    stamp = all[stretch[place]].stamp
+    if stamp.kind is :wrong_clock or stamp.day > oldest_ahead { continue }
+    oldest_ahead = stamp.day
+    if stamp.kind is :lone { in_step.push(place) }
+  }
+
+  // If one of the rest is known to be older than its file, these were scanned one by one.
+  if in_step.any(place => all[stretch[place]].is_older_than_its_file()) { return }
+
+  windows = neighbors.windows(readings_of(all, stretch))
+  for place in in_step {
+    edit entry = all[stretch[place]]
+    if entry.can_go_by_file_time() and windows[place].span().has(entry.stamp.day) {
+      entry.go_by_file_time()
+    }
+  }
+}
+
+fn narrow(edit all: [Entry], stretch: [Int]) {
+  for place, window in neighbors.windows(readings_of(all, stretch)) {
+    earlier = window.floor.set_by.map(other => all[stretch[other]].path)
+    later = window.ceiling.set_by.map(other => all[stretch[other]].path)
+    edit estimate = all[stretch[place]].estimate
+    clue = Clue { source: :neighbors(earlier, later), readings: [window.span()] }
+    if estimate.would_narrow(clue) { estimate.weigh(clue) }
+  }
+}

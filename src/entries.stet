@@ -49,7 +49,9 @@ pub fn Entry.new(path: Str, stamp: Stamp, name: Name, levels: [Level], list: Fam
 
   for mention in name.mentions { entry.weigh_mention(mention, :name(mention.text)) }
   for level in levels {
-    for mention in level.mentions { entry.weigh_mention(mention, :folder(level.name)) }
+    for mention in level.mentions {
+      entry.weigh_mention(mention, :folder(level.name, level.path))
+    }
   }
 
   entry

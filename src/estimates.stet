@@ -9,10 +9,11 @@ pub type Source =
   | occasion(name: Text, folder: Text?)
   | yearly_occasion(name: Text, folder: Text?)
   | name(text: Text)
-  | folder(name: Text)
+  | folder(name: Text, path: Text)
+  | folder_mate(path: Text)  // a picture that shows which way their folder's date is read
   | neighbors(earlier: Text?, later: Text?)  // the paths of the pictures that bound this one
-  | saved_on(Stamp)                          // a file time that may be the day of the picture
-  | saved_by(Stamp)                          // a file time that only shows that the picture existed
+  | saved_on(Stamp)  // a file time that may be the day of the picture
+  | saved_by(Stamp)  // a file time that only shows that the picture existed
 
 pub data Clue { source: Source, readings: List<Span> }
 
@@ -82,6 +83,9 @@ pub fn Estimate.is_guess(self) -> Bool {
   @told.is_empty() and @findings.any(finding => match finding.effect {
     :conflicts => true
     :agrees => false
-    :narrows => finding.clue.source is :yearly_occasion(_, _) | :neighbors(_, _) | :saved_on(_)
+    :narrows => finding.clue.source is :yearly_occasion(_, _)
+      | :folder_mate(_)
+      | :neighbors(_, _)
+      | :saved_on(_)
   })
 }

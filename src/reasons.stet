@@ -33,7 +33,8 @@ fn clue_text(clue: Clue) -> Text {
     } else {
       "Its name has \"{shown(text)}\", which is {date}"
     }
-    :folder(name) => "The folder \"{shown(name)}\" says {date}"
+    :folder_mate(path) => "{neighbor_text(path)} shows that the folder's date means {date}"
+    :folder(name, _) => "The folder \"{shown(name)}\" says {date}"
     :neighbors(earlier, later) =>
       "It's numbered {place_text(earlier, later)}, which suggests {date}"
     :saved_on(stamp) | :saved_by(stamp) => "The file was saved on {day_text(stamp.day)}"

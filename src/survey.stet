@@ -1,6 +1,7 @@
 // Works out a date for each picture in a collection. This uses no ports.
 import ./entries { Entry }
 import ./family_list { FamilyList }
+import ./folder_mates
 import ./folders
 import ./gather { Collection }
 import ./names
@@ -22,6 +23,7 @@ pub fn survey(collection: Collection, list: FamilyList, given: Circumstances) ->
     if entry.estimate.has_start() { entry.finish() }
   }
 
+  _ = folder_mates.settle(edit all)
   for run in numbered { _ = runs.place(edit all, run) }
   for edit entry in all { entry.finish() }
 

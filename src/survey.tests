@@ -159,3 +159,14 @@ test "file times in a run date their neighbors, unless they're out of step" {
   expect dates_of(["IMG_1.jpg@2009-06-14", "IMG_2.jpg@2009-06-15"], "IMG_1.jpg = 1974")
     == ["1974", "1974 to 2009?"]
 }
+
+test "one picture settles its folder's date, unless another disagrees" {
+  paths: List<Str> = [
+    "03-04-2005/a.jpg", "03-04-2005/b.jpg", "03-04-2005/more/c.jpg", "x/03-04-2005/d.jpg",
+  ]
+  both = "4 March 2005 or 3 April 2005"
+  expect dates_of(paths, "a.jpg = 3 April 2005")
+    == ["3 April 2005", "3 April 2005?", "3 April 2005?", both]
+  expect dates_of(paths, "a.jpg = 3 April 2005\nb.jpg = March 2005")[2] == both
+  expect dates_of(paths, "a.jpg = 1974")[1] == both
+}

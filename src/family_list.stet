@@ -77,6 +77,12 @@ fn FamilyList.add_occasion(edit self, name: Str, date: Str, this_year: Int) {
   }
 }
 
+// Returns a picture's path as it has to be written at the start of a line.
+pub fn spelling(path: Str) -> Text {
+  text = shown(path)
+  if text.starts_with("#") or unicode.trim(text) != text { "./{text}" } else { text }
+}
+
 // Finds a picture by its path as the report shows it, or by its name if no other has that name.
 type Index { by_path: Map<Text, Text>, by_name: Map<Text, List<Text>> }
 

@@ -45,3 +45,8 @@ test "an occasion needs a name and a date" {
   ) fails Mistakes { .. }
   expect parsed("Leap day = 29 February").occasions[0].readings.last() == on("2024-02-29")
 }
+
+test "any picture can be named by its spelling" (stem: Text) {
+  path = "{stem.replace("/", "")}.jpg"
+  expect parse("# Mine\n  {spelling(path)} = 1998", [path], 2027).told.has(path)
+}

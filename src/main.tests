@@ -116,3 +116,20 @@ test "a crowd is a copying day" with scenarios {
     expect run_command("pics --crowd 1").exit_code == 2
   })
 }
+
+test "a question can be copied to her list and answered" with scenarios {
+  with_pictures(["scan1.jpg", "scan2.jpg", "scan3.jpg"], () => {
+    asked =
+      run_command("pics").stdout.cut_text("== WORTH ASKING ABOUT ==\n").1 else panic("no questions")
+    expect asked.ends_with(
+      "  # This could help place 2 other pictures. So far: 2015 or earlier.\n  scan2.jpg =\n"
+    )
+
+    write_file("pics/dates.txt", "{asked.trim_end()} 1974\n")
+    expect run_command("pics").stdout.contains("""
+      1974 to 2015 (probably)
+        scan3.jpg
+            - It's numbered after scan2.jpg, which suggests 1974 or later.
+      """)
+  })
+}

@@ -1,6 +1,7 @@
 // Lays a survey out as text.
 import ./dates
 import ./entries { Entry }
+import ./family_list
 import ./gather { Omission }
 import ./names { shown }
 import ./reasons { Reason }
@@ -33,6 +34,7 @@ pub fn report(found: Survey, omissions: [Omission]) -> Text {
     name => "  {shown(name)} is in your list, but no picture was matched to it.\n"
   )
   add_section(edit text, "LEFT OUT", (omissions.map(omission_line) + unseen).join(""))
+  add_section(edit text, "WORTH ASKING ABOUT", questions_text(found))
   text
 }
 
@@ -48,6 +50,21 @@ fn copying_days(all: [Entry]) -> Text {
       "  {wording.day_text(same[0])}: {same.size.with_noun("file", "files")} saved, in or near a crowd.\n"
     })
     .join("")
+}
+
+// Each question is laid out as lines of the owner's list, so that she can copy it there.
+fn questions_text(found: Survey) -> Text {
+  if found.questions.is_empty() { return "" }
+  var text =
+    "  # Copy these lines to your list (dates.txt), and write what you remember after each =.\n"
+  for question in found.questions {
+    entry = found.entries[question.entry]
+    others = question.helps.with_noun("other picture", "other pictures")
+    text.add("\n  # This could help place {others}. So far: {heading(entry)}.\n")
+    text.add("  {family_list.spelling(entry.path)} =\n")
+  }
+
+  text
 }
 
 fn is_placed(entry: Entry) -> Bool {

@@ -6,11 +6,12 @@ import ./folders
 import ./gather { Collection }
 import ./names
 import ./numbering
+import ./questions { Group, Question }
 import ./runs
 import ./stamps { Circumstances }
 
 // The entries are in order of their folders and names.
-pub data Survey { entries: List<Entry>, unseen_occasions: List<Text> }
+pub data Survey { entries: List<Entry>, questions: List<Question>, unseen_occasions: List<Text> }
 
 pub fn survey(collection: Collection, list: FamilyList, given: Circumstances) -> Survey {
   var all = read_entries(collection, list, given)
@@ -23,11 +24,18 @@ pub fn survey(collection: Collection, list: FamilyList, given: Circumstances) ->
     if entry.estimate.has_start() { entry.finish() }
   }
 
-  _ = folder_mates.settle(edit all)
-  for run in numbered { _ = runs.place(edit all, run) }
+  open_folders = folder_mates.settle(edit all)
+  var stretches = List<List<Int>>()
+  for run in numbered { stretches.append(runs.place(edit all, run)) }
   for edit entry in all { entry.finish() }
 
-  Survey { unseen_occasions: unseen_occasions(all, list), entries: all }
+  groups = stretches.map(members => Group.of_stretch(all, members))
+    + open_folders.map(members => Group.of_folder(members))
+  Survey {
+    questions: questions.choose(all, groups),
+    unseen_occasions: unseen_occasions(all, list),
+    entries: all,
+  }
 }
 
 // Returns an entry for each picture, with its written clues weighed.

@@ -170,3 +170,28 @@ test "one picture settles its folder's date, unless another disagrees" {
   expect dates_of(paths, "a.jpg = 3 April 2005\nb.jpg = March 2005")[2] == both
   expect dates_of(paths, "a.jpg = 1974")[1] == both
 }
+
+fn asked(paths: [Text], list: Str = "") -> List<Text> {
+  found = surveyed(paths.map(path => path[..]), list)
+  found.questions.map(question => "{found.entries[question.entry].path} {question.helps}")
+}
+
+fn series(prefix: Str, count: Size) -> List<Text> {
+  List.filled_by(count, at => "{prefix}{at + 1}.jpg")
+}
+
+test "asks about the middle of the longest stretches first" {
+  paths = series("a", 3) + series("b", 9) + ["alone.jpg", "03-04-2005/x.jpg", "03-04-2005/y.jpg"]
+  expect asked(paths) == ["b5.jpg 8", "a2.jpg 2", "03-04-2005/x.jpg 1"]
+}
+
+test "an answer splits its stretch, and isn't asked for again" {
+  expect asked(series("b", 9), "b4.jpg = 14 June 1998") == ["b7.jpg 4", "b2.jpg 2"]
+  expect asked(series("b", 3), "b2.jpg = 1998") == ["b1.jpg 1"]
+  expect asked(series("June 1998/b", 9)).is_empty()
+}
+
+test "asks only a few questions" {
+  paths = ["a", "b", "c", "d", "e", "f", "g"].flat_map(prefix => series(prefix, 2))
+  expect asked(paths).size == 5
+}

@@ -41,7 +41,10 @@ pub fn Entry.new(path: Str, stamp: Stamp, name: Name, levels: [Level], list: Fam
     occasion = list.occasions[sighting.occasion]
     readings = occasion.readings
     if occasion.is_yearly {
-      entry.yearly.push(Clue { source: :yearly_occasion(occasion.name, sighting.folder), readings })
+      entry.yearly.push(Clue {
+        source: :yearly_occasion(occasion.name, occasion.date, sighting.folder),
+        readings,
+      })
     } else {
       entry.estimate.weigh(Clue { source: :occasion(occasion.name, sighting.folder), readings })
     }
@@ -110,7 +113,7 @@ fn Entry.weigh_yearly_occasions(edit self) {
   for clue in replace(edit @yearly, []) {
     if @estimate.has_start() {
       @estimate.weigh(clue)
-    } else if clue.source is :yearly_occasion(name, _) {
+    } else if clue.source is :yearly_occasion(name, _, _) {
       @remarks.push(:no_year(name))
     }
   }

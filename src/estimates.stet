@@ -7,7 +7,7 @@ import ./stamps { Stamp }
 pub type Source =
   | told(line: Int)  // the owner's own date for this picture
   | occasion(name: Text, folder: Text?)
-  | yearly_occasion(name: Text, folder: Text?)
+  | yearly_occasion(name: Text, date: Text, folder: Text?)
   | name(text: Text)
   | folder(name: Text, path: Text)
   | folder_mate(path: Text)  // a picture that shows which way their folder's date is read
@@ -78,12 +78,22 @@ pub fn Estimate.has_start(self) -> Bool { @hull().first != dates.no_start }
 
 pub fn Estimate.hull(self) -> Span { dates.hull(@readings) }
 
+// A program that imports pictures may name them, or their folder, after the day of the import.
+pub fn Estimate.is_on_copying_day(self) -> Bool {
+  @told.is_empty() and @findings.any(finding => {
+    finding.clue.source is :saved_by(stamp)
+      and stamp.kind is :copied
+      and @readings == [dates.only(stamp.day)]
+  })
+}
+
 // Says whether the date rests on a judgment that could well be wrong.
 pub fn Estimate.is_guess(self) -> Bool {
-  @told.is_empty() and @findings.any(finding => match finding.effect {
+  if not @told.is_empty() { return false }
+  @is_on_copying_day() or @findings.any(finding => match finding.effect {
     :conflicts => true
     :agrees => false
-    :narrows => finding.clue.source is :yearly_occasion(_, _)
+    :narrows => finding.clue.source is :yearly_occasion(_, _, _)
       | :folder_mate(_)
       | :neighbors(_, _)
       | :saved_on(_)

@@ -102,7 +102,8 @@ test "a crowd is a copying day" with scenarios {
 
       == COPYING DAYS ==
 
-        12 March 2015: 3 files saved, in or near a crowd.
+      Crowds of files were saved within minutes on these days, so their times are discounted.
+        12 March 2015 (3 files)
 
       == NOT YET PLACED ==
 
@@ -131,5 +132,15 @@ test "a question can be copied to her list and answered" with scenarios {
         scan3.jpg
             - It's numbered after scan2.jpg, which suggests 1974 or later.
       """)
+  })
+}
+
+test "the timeline keeps a run in its order" with scenarios {
+  with_pictures(["scan1 1968.jpg", "scan2.jpg", "scan3 1981.jpg"], () => {
+    lines = run_command("pics").stdout
+      .lines()
+      .filter(line => line.starts_with("  scan"))
+      .map(line => Text(line))
+    expect lines == ["  scan1 1968.jpg", "  scan2.jpg", "  scan3 1981.jpg", "  scan2.jpg ="]
   })
 }

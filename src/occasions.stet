@@ -6,6 +6,7 @@ import ./tokens
 
 pub data Occasion {
   name: Text,
+  date: Text,  // as it's written in the list
   words: List<Text>,
   readings: List<Span>,  // one for each time that it took place
   is_yearly: Bool,       // such as Christmas, which can give a day but never a year
@@ -15,7 +16,7 @@ pub data Occasion {
 pub fn Occasion.read(name: Str, date: Str, this_year: Int) -> Occasion? {
   words = key_words(name)
   if phrases.read_whole(date, this_year) is some(readings) {
-    return Occasion { name, words, readings, is_yearly: false }
+    return Occasion { name, date, words, readings, is_yearly: false }
   }
 
   var readings = List<Span>()
@@ -26,13 +27,14 @@ pub fn Occasion.read(name: Str, date: Str, this_year: Int) -> Occasion? {
     readings.append(in_year)
   }
 
-  if readings.is_empty() { none } else { Occasion { name, words, readings, is_yearly: true } }
+  if readings.is_empty() { none } else { Occasion { name, date, words, readings, is_yearly: true } }
 }
 
 // Adds another time that the occasion took place.
 pub fn Occasion.merge(edit self, other: Occasion) {
   for span in other.readings { @readings.push_unique(span) }
   @readings.sort_by(span => span.first)
+  @date.add(" or {other.date}")
   @is_yearly = @is_yearly or other.is_yearly
 }
 

@@ -7,7 +7,12 @@ import ./wording { day_text, readings_text }
 pub data Reason { text: Text, is_conflict: Bool = false }
 
 pub fn reasons(entry: Entry) -> List<Reason> {
-  entry.estimate.findings.map(finding_reason) + entry.remarks.map(remark_reason)
+  var all = entry.estimate.findings.map(finding_reason) + entry.remarks.map(remark_reason)
+  if entry.estimate.is_on_copying_day() {
+    all.push(Reason { text: "Its date is that same day, so it may only be the date of the copy." })
+  }
+
+  all
 }
 
 fn finding_reason(finding: Finding) -> Reason {
@@ -21,12 +26,11 @@ fn finding_reason(finding: Finding) -> Reason {
 }
 
 fn clue_text(clue: Clue) -> Text {
-  date = if clue.source is :yearly_occasion(_, _) { "" } else { readings_text(clue.readings) }
+  date = if clue.source is :yearly_occasion(_, _, _) { "" } else { readings_text(clue.readings) }
   match clue.source {
     :occasion(name, folder) =>
       "{naming(folder)} mentions {shown(name)}, which your list puts at {date}"
-    :yearly_occasion(name, folder) =>
-      "{naming(folder)} mentions {shown(name)}, which your list has every year"
+    :yearly_occasion(name, each_year, folder) => "{naming(folder)} mentions {shown(name)}, which your list puts at {shown(each_year)} each year"
     :told(line) => "You gave it the date {date}, on line {line} of your list"
     :name(text) => if text == date {
       "Its name says {date}"

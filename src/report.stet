@@ -15,9 +15,10 @@ pub fn report(found: Survey, omissions: [Omission]) -> Text {
   disputed =
     order.filter(at => reasons.reasons(found.entries[at]).any(reason => reason.is_conflict))
 
-  var text =
-    "{found.entries.size.with_noun("picture", "pictures")}: {placed.size} on the timeline, "
-  text.add("{unplaced.size} not yet placed, {disputed.size} with conflicting clues.\n")
+  var text = "{found.entries.size.with_noun("picture", "pictures")}: {placed.size.with_commas()} on the timeline, "
+  text.add(
+    "{unplaced.size.with_commas()} not yet placed, {disputed.size.with_commas()} with conflicting clues.\n"
+  )
   add_section(edit text, "COPYING DAYS", copying_days(found.entries))
   add_section(edit text, "TIMELINE", by_date(found.entries, placed))
   add_section(edit text, "NOT YET PLACED", by_date(found.entries, unplaced))
@@ -44,12 +45,14 @@ fn add_section(edit text: Text, title: Str, body: Str) {
 
 fn copying_days(all: [Entry]) -> Text {
   days = all.filter_map(entry => if entry.stamp.kind is :copied { entry.stamp.day } else { none })
-  days.sorted()
-    .chunks_by(day => day)
-    .map(same => {
-      "  {wording.day_text(same[0])}: {same.size.with_noun("file", "files")} saved, in or near a crowd.\n"
-    })
-    .join("")
+  if days.is_empty() { return "" }
+  var text =
+    "Crowds of files were saved within minutes on these days, so their times are discounted.\n"
+  for same in days.sorted().chunks_by(day => day) {
+    text.add("  {wording.day_text(same[0])} ({same.size.with_noun("file", "files")})\n")
+  }
+
+  text
 }
 
 // Each question is laid out as lines of the owner's list, so that she can copy it there.
@@ -72,13 +75,13 @@ fn is_placed(entry: Entry) -> Bool {
   whole.first != dates.no_start and whole.last != dates.no_end
 }
 
-// Returns the entries' positions, by their earliest days. A year comes before its months, and the
+// Returns the entries' positions, by their earliest days. That keeps a run in its order. The
 // pictures that have no earliest day come last.
 fn in_time_order(all: [Entry]) -> List<Int> {
   keys = all.map(entry => {
     whole = entry.estimate.hull()
     is_open = whole.first == dates.no_start
-    (is_open, whole.first, if is_open { whole.last } else { -whole.last }, heading(entry))
+    (is_open, whole.first, whole.last, heading(entry))
   })
 
   var order = List.filled_by(all.size, at => Int(at))

@@ -113,6 +113,7 @@ test "a file time never turns a year into a day" {
 
 test "a copying day only says how late a picture can be" {
   expect date_if_copied("a.jpg", "2015-03-12") == "2015 or earlier"
+  expect date_if_copied("2015-03-12/a.jpg", "2015-03-12") == "12 March 2015?"
   expect date_if_copied("03-04-2005.jpg", "2005-04-03") == "4 March 2005 or 3 April 2005"
   expect date_if_copied("03-04-2005.jpg", "2005-03-20") == "4 March 2005"
 }

@@ -45,16 +45,35 @@ pub fn between(first: Day, last: Day) -> Span? {
 
 pub fn year_of(day: Day) -> Int { time.Date.from_day_number(day).year }
 
-// Cuts off the years after this one. What's left of a span that loses any still ends with a year.
-pub fn Span.up_to_year(self, year: Int) -> Span {
-  if not year_of(@first) <= year < year_of(@last) { return self }
-  between(@first, (day_span(year, 12, 31) else panic("the year is between two others")).last)
-    else panic("a year ends after each of its days")
+pub fn end_of_year(day: Day) -> Day {
+  claim result >= day
+
+  time.Date { year: time.Date.from_day_number(day).year, month: 12, day: 31 }.day_number()
+}
+
+pub fn Span.is_within_a_year(self) -> Bool { year_of(@first) == year_of(@last) }
+
+// Cuts off the years after the one that has this day.
+pub fn Span.up_to_year_of(self, day: Day) -> Span {
+  claim result.first == @first and min(@last, day) <= result.last <= @last
+  claim result == self or (result.last == end_of_year(day) and not @is_within_a_year())
+
+  limit = end_of_year(day)
+  if @first <= limit < @last and not @is_within_a_year() {
+    Span { first: @first, last: limit }
+  } else {
+    self
+  }
+}
+
+pub spec fn allows(readings: [Span], day: Int) -> Bool {
+  any span in readings { span.first <= day <= span.last }
 }
 
 // Returns the smallest span that covers every reading.
 pub fn hull(readings: [Span]) -> Span {
   require readings.size > 0
+  claim every span in readings { result.first <= span.first and span.last <= result.last }
 
   var whole = readings[0]
   for span in readings {
@@ -66,6 +85,10 @@ pub fn hull(readings: [Span]) -> Span {
 
 // Returns the days that are in both lists.
 pub fn common(readings: [Span], others: [Span]) -> List<Span> {
+  claim every day: Int {
+    allows(result, day) == (allows(readings, day) and allows(others, day))
+  }
+
   var shared = List<Span>()
   for span in readings {
     for other in others {
@@ -83,5 +106,10 @@ pub fn common(readings: [Span], others: [Span]) -> List<Span> {
 
 // Returns the readings that the others leave possible, each of them whole.
 pub fn supported(readings: [Span], others: [Span]) -> List<Span> {
+  claim every span in result { readings.has(span) }
+  claim every day: Int {
+    if allows(readings, day) and allows(others, day) { allows(result, day) }
+  }
+
   readings.filter(span => others.any(other => span.overlaps(other)))
 }

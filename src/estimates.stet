@@ -1,7 +1,8 @@
 // Weighs clues, strongest first, into the dates that a picture may have.
 //
 // Only this module can change an estimate, so its claims hold for every date that's reported.
-import ./dates { Span }
+import time
+import ./dates { Span, allows }
 import ./stamps { Stamp }
 
 pub type Source =
@@ -15,7 +16,7 @@ pub type Source =
   | saved_on(Stamp)  // a file time that may be the day of the picture
   | saved_by(Stamp)  // a file time that only shows that the picture existed
 
-pub data Clue { source: Source, readings: List<Span> }
+pub data Clue { source: Source, readings: List<Span> } where readings.size > 0
 
 pub type Effect = narrows | agrees | conflicts
 
@@ -46,6 +47,32 @@ pub fn Estimate.from_owner(line: Int, readings: [Span]) -> Estimate {
 // Narrows the estimate by a clue that's no stronger than those before it. A clue that leaves no day
 // possible is recorded as a conflict, and changes nothing.
 pub fn Estimate.weigh(edit self, take clue: Clue) {
+  // Every clue is recorded, and it's a conflict exactly when it shares no day with the estimate.
+  claim @findings.size == (old @findings).size + 1
+    and @findings[..@findings.size - 1] == old @findings
+  claim @findings[@findings.size - 1].clue == old clue
+  claim (@findings[@findings.size - 1].effect is :conflicts)
+    == are_apart(old @readings, (old clue).readings)
+  claim if are_apart(old @readings, (old clue).readings) { @readings == old @readings }
+  claim @told == old @told
+
+  // A day is only lost if the clue rules it out, and no day is ever made up.
+  claim every day: Int {
+    if allows(old @readings, day) and allows((old clue).readings, day) { allows(@readings, day) }
+  }
+
+  claim every day: Int {
+    if allows(@readings, day) { allows(old @readings, day) }
+  }
+
+  // A file time can drop a reading, or whole years from the end of one, but can't pick a day out of
+  // it. The one exception is a lone file time when there's nothing else.
+  claim if is_weak_file_time((old clue).source, old @findings) {
+    every span in @readings {
+      any before in old @readings { is_cut_by_years(span, before) }
+    }
+  }
+
   left = @left_by(clue)
   effect: Effect = if left.is_empty() {
     :conflicts
@@ -59,14 +86,37 @@ pub fn Estimate.weigh(edit self, take clue: Clue) {
   @findings.push(Finding { clue, effect })
 }
 
+spec fn are_apart(readings: [Span], others: [Span]) -> Bool {
+  every span in readings {
+    every other in others { span.last < other.first or other.last < span.first }
+  }
+}
+
+spec fn is_weak_file_time(source: Source, earlier: [Finding]) -> Bool {
+  match source {
+    :saved_on(stamp) => stamp.kind is not :lone or earlier.size > 0
+    :saved_by(_) => true
+    else => false
+  }
+}
+
+spec fn is_cut_by_years(span: Span, before: Span) -> Bool {
+  span == before
+    or (span.first == before.first
+      and not before.is_within_a_year()
+      and time.Date.from_day_number(span.last).month == 12
+      and time.Date.from_day_number(span.last).day == 31)
+}
+
 fn Estimate.left_by(self, clue: Clue) -> List<Span> {
   if not @told.is_empty() { return dates.supported(@readings, clue.readings) }
   match clue.source {
-    :saved_on(_) if @findings.is_empty() => dates.common(@readings, clue.readings)
+    :saved_on(stamp) if stamp.kind is :lone and @findings.is_empty() =>
+      dates.common(@readings, clue.readings)
     // A file time is too weak to pick a day out of a reading, so it only takes away whole years.
-    :saved_on(stamp) | :saved_by(stamp) => {
-      year = dates.year_of(stamp.day + 1)
-      dates.supported(@readings, clue.readings).map(span => span.up_to_year(year))
+    :saved_on(_) | :saved_by(_) => {
+      latest = dates.hull(clue.readings).last
+      dates.supported(@readings, clue.readings).map(span => span.up_to_year_of(latest))
     }
     else => dates.common(@readings, clue.readings)
   }

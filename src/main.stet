@@ -38,6 +38,9 @@ fn read_list(options: Options, collection: Collection, this_year: Int) -> Family
 }
 
 fn main() -> u8 {
+  // No file is ever written, renamed or removed.
+  claim never uses files except [files.read]
+
   options = cli.read<Options>("when-was") catch e { return cli.report(e) }
   local_zone = zone.local(system.time_zone()) catch e { return complain(2, "{e}") }
   collection = gather.gather(options.folder.path()) catch e { return complain(2, "{e}") }

@@ -2,7 +2,7 @@
 // lower number.
 //
 // A run is given as each picture's own readings, and pictures are named by their places in it.
-import ./dates { Day, Span }
+import ./dates { Day, Span, allows }
 
 // The earliest or the latest day that a picture's neighbors allow, and the nearest one that says
 // so.
@@ -13,8 +13,19 @@ pub data Window { floor: Bound, ceiling: Bound }
 // Two pictures whose dates are the opposite way around from their numbers.
 pub data Clash { earlier: Int, later: Int }
 
+// Says whether the pictures could really have been taken on these days.
+spec fn is_history(days: [Int], run: [List<Span>]) -> Bool {
+  days.size == run.size
+    and (every at in 0..run.size { allows(run[at], days[at]) })
+    and every at in 1..run.size { days[at - 1] <= days[at] }
+}
+
 // Returns the floor for the pictures after this one, or none if this one is wholly below the floor.
 fn raised(floor: Bound, readings: [Span], at: Int) -> Bound? {
+  claim every day: Int {
+    if allows(readings, day) and day >= floor.day { result is some(next) and next.day <= day }
+  }
+
   first = (try readings.filter(span => span.last >= floor.day).min_by(span => span.first)).first
   if first < floor.day or first == dates.no_start {
     floor
@@ -24,6 +35,10 @@ fn raised(floor: Bound, readings: [Span], at: Int) -> Bound? {
 }
 
 fn lowered(ceiling: Bound, readings: [Span], at: Int) -> Bound? {
+  claim every day: Int {
+    if allows(readings, day) and day <= ceiling.day { result is some(next) and next.day >= day }
+  }
+
   last = (try readings.filter(span => span.first <= ceiling.day).max_by(span => span.last)).last
   if last > ceiling.day or last == dates.no_end { ceiling } else { Bound { day: last, set_by: at } }
 }
@@ -60,13 +75,36 @@ pub fn stretches(size: Int, found: [Clash]) -> List<(Int, Int)> {
 
 // Returns what the others allow for each picture of a stretch.
 pub fn windows(stretch: [List<Span>]) -> List<Window> {
+  // Whatever the real days were, each is inside its window.
+  claim result.size == stretch.size
+  claim every days: List<Int> {
+    if is_history(days, stretch) {
+      every at in 0..stretch.size { result[at].floor.day <= days[at] <= result[at].ceiling.day }
+    }
+  }
+
   (below, above) = (floors(stretch), ceilings(stretch))
   List.filled_by(stretch.size, at => Window { floor: below[at], ceiling: above[at] })
 }
 
 fn floors(stretch: [List<Span>]) -> List<Bound> {
+  claim result.size == stretch.size
+  claim every days: List<Int> {
+    if is_history(days, stretch) {
+      every at in 0..stretch.size { result[at].day <= days[at] }
+    }
+  }
+
   var found = List<Bound>(), floor = Bound { day: dates.no_start }
   for at, readings in stretch {
+    invariant found.size == at
+    invariant every days: List<Int> {
+      if is_history(days, stretch) {
+        (at == stretch.size or floor.day <= days[at])
+          and every done in 0..at { found[done].day <= days[done] }
+      }
+    }
+
     found.push(floor)
     floor = raised(floor, readings, at) else panic("a stretch is in order")
   }
@@ -75,9 +113,24 @@ fn floors(stretch: [List<Span>]) -> List<Bound> {
 }
 
 fn ceilings(stretch: [List<Span>]) -> List<Bound> {
+  claim result.size == stretch.size
+  claim every days: List<Int> {
+    if is_history(days, stretch) {
+      every at in 0..stretch.size { result[at].day >= days[at] }
+    }
+  }
+
   var ceiling = Bound { day: dates.no_end }
   var found = List.filled(stretch.size, ceiling)
   for at in reverse 0..stretch.size {
+    invariant found.size == stretch.size
+    invariant every days: List<Int> {
+      if is_history(days, stretch) {
+        (at == 0 or ceiling.day >= days[at - 1])
+          and every done in at..stretch.size { found[done].day >= days[done] }
+      }
+    }
+
     found[at] = ceiling
     ceiling = lowered(ceiling, stretch[at], at) else panic("a stretch is in order")
   }

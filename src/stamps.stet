@@ -66,11 +66,30 @@ fn stamp_alone(picture: Picture, given: Circumstances) -> Stamp {
   Stamp { day, kind: if birth_here(picture) is none { :lone } else { :saved_here } }
 }
 
+spec fn begins_crowd(files: [(Moment, Day)], start: Int, crowd_size: Int) -> Bool {
+  0 <= start < start + crowd_size <= files.size
+    and files[start + crowd_size - 1].0 - files[start].0 <= 5m
+}
+
 // Returns the days of the files that are in a crowd. `files` are in order of time.
 fn copying_days(files: [(Moment, Day)], crowd_size: CrowdSize) -> Set<Day> {
+  // No file in a crowd is missed.
+  claim every start in 0..files.size {
+    if begins_crowd(files, start, crowd_size) {
+      every at in start..start + crowd_size { result.has(files[at].1) }
+    }
+  }
+
   var days = Set<Day>()
   var crowd_end = 0
   for at, (moment, day) in files {
+    invariant every start in 0..at {
+      if begins_crowd(files, start, crowd_size) {
+        start + crowd_size <= crowd_end
+          and every done in start..min(at, start + crowd_size) { days.has(files[done].1) }
+      }
+    }
+
     if crowd_size <= files.size - at and files[at + crowd_size - 1].0 - moment <= crowd_window {
       crowd_end = at + crowd_size
     }

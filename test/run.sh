@@ -29,6 +29,25 @@ expect_text out 'caf\xe9 1998.jpg'
 expect_text out 'two\x0alines\x1b.jpg'
 expect_text out "loop is a link, and wasn't followed."
 
+# A file's day is the local one.
+mkdir zones
+touch -d '2009-06-14 20:00 UTC' zones/a.jpg
+expect_exit 0 env TZ=JST-9 "$PROGRAM" zones
+expect_text out '15 June 2009 (probably)'
+
+# A file that was born here with its time only says how late it is, where the disk keeps births.
+mkdir fresh
+touch fresh/a.jpg
+if [ "$(stat -c %W fresh/a.jpg)" != 0 ]; then
+  expect_exit 0 "$PROGRAM" fresh
+  expect_text out ' or earlier'
+fi
+
+# A survey changes nothing, not even when a picture was last read.
+before=$(stat -c '%x %y %z' zones/a.jpg; ls -A zones)
+expect_exit 0 "$PROGRAM" zones
+[ "$before" = "$(stat -c '%x %y %z' zones/a.jpg; ls -A zones)" ]
+
 expect_exit 2 "$PROGRAM" missing
 expect_text err 'no such file or folder'
 

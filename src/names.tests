@@ -16,8 +16,12 @@ expect stem("1998.5/beach 2.jpg") == "beach 2"
 test "dates among other words" {
   expect dates_in(each("IMG_20050304_101112", "IMG-20050304-WA1998", "Lake 2005-03-04 10.11.12"))
     == "4 March 2005"
-  expect dates_in(each("xmas1998", "Tom 5 1998", "Aunt June 1998", "101 dalmatians 1998")) == "1998"
+  expect dates_in(
+    each("xmas1998", "Tom 5 1998", "Aunt June 1998", "Aunt Jan 1998", "101 dalmatians 1998")
+  ) == "1998"
   expect dates_in("01 - June 1998") == "June 1998"
+  expect dates_in(each("Fair 14 and 15 June 1998", "Fair June 14 & 15, 1998"))
+    == "14 June 1998 to 15 June 1998"
   expect dates_in("Ann 1974 and 1998") == "1974; 1998"
   expect read("Zoë, 3 Mar 1998!", 2027).mentions[0].text == "3 Mar 1998"
 }

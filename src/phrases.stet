@@ -172,14 +172,17 @@ fn Reader.read_day(self, edit parts: Parts) {
   parts.end += if is_word_at(@tokens, parts.end + 1, ["st", "nd", "rd", "th"]) { 2 } else { 1 }
 }
 
-// After one of these words, April, May or June is somebody's name.
+// After one of these words, Jan, April, May or June is somebody's name.
 const titles: [Str] = [
   "aunt", "auntie", "aunty", "cousin", "grandma", "granny", "nana", "with", "and",
 ]
 
 fn Reader.month_at(self, at: Int) -> Int? {
   word = (try @tokens.get(at)).text
-  if word is "april" | "may" | "june" and is_word_at(@tokens, at - 1, titles) { return none }
+  if word is "jan" | "april" | "may" | "june" and is_word_at(@tokens, at - 1, titles) {
+    return none
+  }
+
   if word == "sept" { return 9 }
   index = try wording.month_names.find_where(name => {
     word.equals_no_case_ascii(name) or word.equals_no_case_ascii(name.first_bytes(3))
@@ -234,11 +237,18 @@ fn Reader.range_or_single(self, at: Int) -> Phrase? {
   one_reading(Span { first: start.first, last: finish.last }, to.end)
 }
 
+// "14 and 15 June 1998" covers both days.
+fn Reader.after_and(self, from: Parts) -> Int? {
+  if from.day is none or from.year is not none { return none }
+  if is_word_at(@tokens, from.end, ["and"]) { return from.end + 1 }
+  if is_gap_before(@tokens, from.end, ["&", " & "]) { from.end } else { none }
+}
+
 // Reads a range whose ends share a part, such as 1998-99, "14-16 June 1998" or "June 28 to July 2,
 // 1998".
 fn Reader.shortened_range(self, at: Int) -> Phrase? {
   from = @parts_at(at)
-  second = try @after_joiner(from.end)
+  second = try (@after_joiner(from.end) else @after_and(from))
   if from.year is some(year) {
     short = try number_at(@tokens, second, 2, 2)
     years_on = (short - year).floor_mod(100)

@@ -13,3 +13,34 @@
 5. The day that my files were copied is never passed off as the day of a picture.
 6. If the clues are true, the real date is inside the range that I'm given.
 7. My pictures are never changed.
+
+## Other rules
+Her list:
+- Her date is shown as she gave it. A name that's more exact doesn't narrow it.
+- A line that can't be read, names a missing picture, or gives a picture a second date stops the survey. A line with nothing after its `=` is skipped.
+- An occasion that's listed twice may be either date. If "wedding" and "Ruth's wedding" both match, only the longer counts. One that matches nothing is reported.
+- A yearly occasion is only used once something else says how early the picture can be.
+
+Names:
+- A year is from 1826 to this year. Two digits mean the latest such year, and 03-04-05 may also have its year first.
+- A date that begins with four digits of year is year, month, day. "about 1975" is two years either way. "before" and "after" include the date itself. Seasons aren't read.
+- IMG_1998 is a count, and a date beside "scanned", "backup" or the like isn't used.
+- "Holiday 1998-06" is June, unless it's in a run with one like "Holiday 1998-13".
+- The surveyed folder's own name is a clue, and those above it aren't. 1998/06/14 may be three folders.
+- A picture with a date of its own settles which way its folder's date is read, unless another disagrees. How other names in the folder are written settles nothing.
+
+Neighbors:
+- A run is in one folder, has one prefix, and skips no more than 20 numbers at a time.
+- Where numbers and dates are out of order, that's a conflict, and the pictures between get nothing from their neighbors.
+
+File times:
+- Days are in the local time zone. A name may be one day later than its file without a conflict.
+- A file's time is the earlier of its birth and its last change. One before 1990 or after tomorrow is from a wrong clock, and isn't used.
+- A file whose own name gives the day that it was saved doesn't count toward a crowd.
+- A file time becomes the date only if nothing is written, it's not on a copying day, the file brought it from another disk (or the disk keeps no births), and the path doesn't speak of scans. In a run, it also has to be in step with the others.
+- A date that's the same as its file's copying day is marked "probably", since it may be the day of an import.
+
+Files and questions:
+- Pictures are known by their extensions. Hidden files and folders are skipped, and links are listed but not followed.
+- Control characters, backslashes and bytes that aren't UTF-8 are shown as `\xNN`, and are written that way in the list.
+- There are at most five questions. They count pictures that have two readings or a range of over 31 days, and never ask about one that she has dated.

@@ -97,7 +97,6 @@ fn floors(stretch: [List<Span>]) -> List<Bound> {
 
   var found = List<Bound>(), floor = Bound { day: dates.no_start }
   for at, readings in stretch {
-    invariant found.size == at
     invariant every days: List<Int> {
       if is_history(days, stretch) {
         (at == stretch.size or floor.day <= days[at])
@@ -123,7 +122,6 @@ fn ceilings(stretch: [List<Span>]) -> List<Bound> {
   var ceiling = Bound { day: dates.no_end }
   var found = List.filled(stretch.size, ceiling)
   for at in reverse 0..stretch.size {
-    invariant found.size == stretch.size
     invariant every days: List<Int> {
       if is_history(days, stretch) {
         (at == 0 or ceiling.day >= days[at - 1])

@@ -90,11 +90,13 @@ test "a yearly occasion needs a year from somewhere else" {
   expect date_alone("Christmas.jpg", family) == "no date"
 }
 
-// Dates a picture that was saved in a crowd on this day.
-fn date_if_copied(path: Str, day: Str) -> Text {
+// Surveys a picture that was saved in a crowd on this day.
+fn surveyed_if_copied(path: Str, day: Str, list: Str = "") -> Survey {
   paths = [path, "b.png", "c.png", "d.png", "e.png"].map(name => "{name}@{day}")
-  surveyed(paths.map(text => text[..])).date(path)
+  surveyed(paths.map(text => text[..]), list)
 }
+
+fn date_if_copied(path: Str, day: Str) -> Text { surveyed_if_copied(path, day).date(path) }
 
 test "a lone file time dates a picture that has nothing else" {
   expect date_alone("a.jpg@2009-06-14") == "14 June 2009?"
@@ -195,4 +197,58 @@ test "an answer splits its stretch, and isn't asked for again" {
 test "asks only a few questions" {
   paths = ["a", "b", "c", "d", "e", "f", "g"].flat_map(prefix => series(prefix, 2))
   expect asked(paths).size == 5
+}
+
+const her_list = """
+  Ruth's wedding = 12 June 1976
+  Tom's birthday = 3 May
+  Christmas = 25 December
+
+  """
+
+const bobs_wedding = "Bob's wedding = 4 September 1982\n"
+
+const ruth_as_guest: [Str] = [
+  "Ruth at Bob's wedding.jpg",
+  "Bob's wedding - Ruth.jpg",
+  "Ruth at Bob's wedding/cake.jpg",
+]
+
+fn date_by(list: Str, path: Str) -> Text { surveyed_if_copied(path, "2015-03-12", list).date(path) }
+
+test "a guest isn't given the date of her own occasion" {
+  path = each(ruth_as_guest)
+  expect date_by(her_list, path) == "2015 or earlier"
+  expect surveyed([path], her_list).unseen_occasions.has("Ruth's wedding")
+  expect date_by(her_list, "Tom at Ann's birthday 1991.jpg") == "1991"
+}
+
+test "a guest is given the date of her host's occasion" {
+  list = each(her_list + bobs_wedding, bobs_wedding + her_list)
+  expect date_by(list, each(ruth_as_guest)) == "4 September 1982"
+  expect date_by(list, "Bob at Ruth's wedding.jpg") == "12 June 1976"
+}
+
+test "only little words and numbers may come between an occasion's words" {
+  expect date_by(her_list, "Tom's 5th birthday 1985.jpg") == "3 May 1985?"
+  expect date_by(
+    her_list,
+    each("RuthsWedding.jpg", "Ruth's wedding/cake.jpg", "Ruth - the 1976 wedding.jpg"),
+  ) == "12 June 1976"
+  expect date_by(her_list, each("Ruth and Tom's wedding.jpg", "Ruth 21 St wedding.jpg"))
+    == "2015 or earlier"
+  expect date_by(her_list + "Ruth and Tom's wedding = 12 June 1976", "Ruth and Tom's wedding.jpg")
+    == "12 June 1976"
+}
+
+test "X of Y and X to Y also count as Y X" {
+  list = her_list + "Lake trip = July 1998\nVisit to Rome = 2003"
+  expect date_by(list, "the wedding of Ruth.jpg") == "12 June 1976"
+  expect date_by(list, "trip to the lake.jpg") == "July 1998"
+  expect date_by(list, "Rome visit.jpg") == "2003"
+}
+
+test "an occasion that's listed twice is mentioned in either line's order" {
+  list = "Lake trip = July 1998\nTrip, lake = August 2001"
+  expect date_by(list, each("lake trip.jpg", "trip lake.jpg")) == "July 1998 or August 2001"
 }

@@ -19,6 +19,9 @@ Her list:
 - Her date is shown as she gave it. A name that's more exact doesn't narrow it.
 - A line that can't be read, names a missing picture, or gives a picture a second date stops the survey. A line with nothing after its `=` is skipped.
 - An occasion that's listed twice may be either date. If "wedding" and "Ruth's wedding" both match, only the longer counts. One that matches nothing is reported.
+- Lines with the same words in any order are one occasion, and a name may follow the order of either.
+- A number in an occasion's line is one of its words, so "1985 reunion" doesn't mention "Reunion 1985".
+- In "X of Y", X and Y may be several words and have an "of" or a "to" of their own, but only the occasion's words are turned around. "wedding of Bob - Ruth" and "wedding cake of Ruth" don't mention Ruth's wedding.
 - A yearly occasion is only used once something else says how early the picture can be.
 
 Names:

@@ -34,7 +34,7 @@ Put it in `dates.txt` in the folder, or name it with `--list`.
     # A picture, by its path, or by its name if no other has that name.
     Shoebox/scan014.jpg = about 1975
 
-    # An occasion dates each picture or folder whose name has all of its words.
+    # An occasion dates each picture or folder whose name mentions it.
     Ruth's wedding = 12 June 1976
     Lake trip = 14-21 July 1998
 
@@ -42,6 +42,13 @@ Put it in `dates.txt` in the folder, or name it with `--list`.
     Christmas = 25 December
 
 A date may also be written as `1998`, `June 1998`, `1998-06-14`, `14/6/1998`, `1970s`, `1974 to 1978`, `before 1980` or `after 1980`.
+
+## When a name mentions an occasion
+
+The rule is the same for pictures and folders, and for yearly occasions.
+
+- The occasion's words have to stand together, in the order that a line of your list has them. Punctuation, little words (the, and, of, at, in, to, 's) and numbers such as "5th" or "1976" may come between. So `Tom's 5th birthday` mentions Tom's birthday, and `Tom at Ann's birthday` doesn't.
+- "X of Y" and "X to Y" also count as "Y X", in a name or in your list, as in `the wedding of Ruth` or `trip to the lake`.
 
 ## How clues are weighed
 

@@ -1,22 +1,23 @@
 // Recognizes the family's occasions in the names of pictures and folders.
-import unicode
+import ./captions { Word }
 import ./dates { Span }
 import ./phrases
-import ./tokens
 
 pub data Occasion {
   name: Text,
-  date: Text,  // as it's written in the list
-  words: List<Text>,
-  readings: List<Span>,  // one for each time that it took place
-  is_yearly: Bool,       // such as Christmas, which can give a day but never a year
+  date: Text,               // as it's written in the list
+  words: List<Text>,        // its key words, by which it's told from the others
+  lines: List<List<Word>>,  // those words in order, as each of its lines in the list has them
+  readings: List<Span>,     // one for each time that it took place
+  is_yearly: Bool,          // such as Christmas, which can give a day but never a year
 }
 
 // Returns none if the date can't be read. A date with no year comes around every year.
 pub fn Occasion.read(name: Str, date: Str, this_year: Int) -> Occasion? {
-  words = key_words(name)
+  line = captions.words(name)
+  words = key_words(line)
   if phrases.read_whole(date, this_year) is some(readings) {
-    return Occasion { name, date, words, readings, is_yearly: false }
+    return Occasion { name, date, words, lines: [line], readings, is_yearly: false }
   }
 
   var readings = List<Span>()
@@ -27,24 +28,29 @@ pub fn Occasion.read(name: Str, date: Str, this_year: Int) -> Occasion? {
     readings.append(in_year)
   }
 
-  if readings.is_empty() { none } else { Occasion { name, date, words, readings, is_yearly: true } }
+  if readings.is_empty() {
+    none
+  } else {
+    Occasion { name, date, words, lines: [line], readings, is_yearly: true }
+  }
 }
 
 // Adds another time that the occasion took place.
 pub fn Occasion.merge(edit self, other: Occasion) {
   for span in other.readings { @readings.push_unique(span) }
   @readings.sort_by(span => span.first)
+  for line in other.lines { @lines.push_unique(line) }
   @date.add(" or {other.date}")
   @is_yearly = @is_yearly or other.is_yearly
 }
 
 // Returns the words that matter in a name, sorted, so that "Ruth's wedding" and "wedding of RUTH"
 // have the same ones.
-pub fn key_words(name: Str) -> List<Text> {
+fn key_words(name: [Word]) -> List<Text> {
   var words = List<Text>()
-  for token in tokens.split(unicode.nfc(name)) {
-    if token.text is "the" | "and" | "of" | "at" | "in" | "to" | "s" { continue }
-    words.push_unique(token.text.trim_suffix("s"))
+  for word in name {
+    words.push_unique(word.text)
+    if not word.ending.is_empty() { words.push_unique(word.ending) }
   }
 
   words.sorted()
@@ -57,9 +63,13 @@ pub data Sighting { occasion: Int, folder: Text? }
 pub fn sightings(occasions: [Occasion], name: Str, folder: Text?) -> List<Sighting> {
   var found = List<Sighting>()
   if occasions.is_empty() { return found }
-  words = key_words(name)
+  caption = captions.words(name)
+  words = key_words(caption)
   for at, occasion in occasions {
-    if occasion.words.all(word => words.has(word)) { found.push(Sighting { occasion: at, folder }) }
+    if not occasion.words.all(word => words.has(word)) { continue }
+    if occasion.lines.any(line => captions.mentions(caption, line)) {
+      found.push(Sighting { occasion: at, folder })
+    }
   }
 
   found
@@ -83,7 +93,7 @@ pub fn most_specific(occasions: [Occasion], all: [Sighting]) -> List<Sighting> {
   kept
 }
 
-expect key_words(each("Ruth's wedding", "the wedding of RUTH", "RuthsWedding"))
+expect key_words(captions.words(each("Ruth's wedding", "the wedding of RUTH", "RuthsWedding")))
   == ["ruth", "wedding"]
 
-expect key_words("Zoe\u{308}") == key_words("Zoë")
+expect key_words(captions.words("Zoe\u{308}")) == key_words(captions.words("Zoë"))

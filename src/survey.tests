@@ -252,3 +252,23 @@ test "an occasion that's listed twice is mentioned in either line's order" {
   list = "Lake trip = July 1998\nTrip, lake = August 2001"
   expect date_by(list, each("lake trip.jpg", "trip lake.jpg")) == "July 1998 or August 2001"
 }
+
+test "an anniversary, or a time before or after, isn't the occasion itself" {
+  anniversary = each(
+    "Ruth's wedding anniversary 2001.jpg",
+    "25th anniversary of Ruth's wedding 2001.jpg",
+    "Ruth's wedding, 25th anniversary 2001/cake.jpg",
+  )
+
+  expect date_by(her_list, anniversary) == "2001"
+  expect date_by(her_list, "before Ruth's wedding.jpg") == "2015 or earlier"
+}
+
+test "Christmas Eve isn't Christmas, but can be an occasion of its own" {
+  expect date_by(her_list, "Christmas Eve 1990.jpg") == "1990"
+
+  list = her_list + "Christmas Eve = 24 December"
+  expect date_by(list, each("Christmas Eve 1990.jpg", "the eve of Christmas 1990.jpg"))
+    == "24 December 1990?"
+  expect date_by(list, "day before Christmas Eve 1990.jpg") == "1990"
+}

@@ -25,7 +25,8 @@ const lines: List<Line> = [
   },
 ]
 
-const vocabulary: List<Text> = ["Ruth", "trip", "Rome", "Bob"]
+// A * stands for a word that points to another day.
+const vocabulary: List<Text> = ["Ruth", "trip", "Rome", "Bob", "*"]
 
 // Returns each row of up to four words, with and without a > between each two.
 fn all_captions() -> List<List<Text>> {
@@ -44,7 +45,9 @@ fn Line.is_meant_by(self, caption: [Text]) -> Bool {
   @spellings.any(spelling => {
     wanted = spelling.words().list()
     any start in 0..caption.size - wanted.size + 1 {
-      every at in 0..wanted.size { caption[start + at].ends_with(wanted[at]) }
+      not [start - 1, start + wanted.size].any(
+        at => caption.get(at) is some(word) and word.ends_with("*")
+      ) and every at in 0..wanted.size { caption[start + at].ends_with(wanted[at]) }
     }
   })
 }
@@ -60,7 +63,8 @@ fn written(caption: [Text], edit rng: random.Rng) -> Text {
       name.add(one_of([" of", " to", " OF THE", " to the 5th"], edit rng))
     }
 
-    name.add(" {word.trim_prefix(">")}{one_of(["", "s", "'s"], edit rng)}")
+    other_day = one_of(["anniversary", "Eve", "before", "AFTER"], edit rng)
+    name.add(" {word.trim_prefix(">").replace("*", other_day)}{one_of(["", "s", "'s"], edit rng)}")
   }
 
   name

@@ -36,12 +36,20 @@ pub fn words(name: Str) -> List<Word> {
 }
 
 // Says whether the line's words stand together in the name, in order, with only numbers between
-// them. In either of the two, "X of Y" and "X to Y" also count as "Y X".
+// them. In either of the two, "X of Y" and "X to Y" also count as "Y X". A place doesn't count if
+// the word just before or after it points to another day.
 pub fn mentions(name: [Word], line: [Word]) -> Bool {
   require line.size > 0
 
-  not places(name, line).is_empty()
+  places(name, line).any(place => {
+    before = name[..place.start].last_where(word => not word.is_number)
+    after = name[place.end..].first_where(word => not word.is_number)
+    not (before is some(word) and word.points_to_another_day())
+      and not (after is some(word) and word.points_to_another_day())
+  })
 }
+
+fn Word.points_to_another_day(self) -> Bool { @text is "anniversary" | "eve" | "before" | "after" }
 
 // The words name[start..end].
 data Place { start: Int, end: Int }

@@ -4,6 +4,8 @@
 - **Should it read the dates that cameras put inside pictures (EXIF)?** SPEC.md names only names, neighbors, occasions and file times, so it doesn't.
 - **When two clues conflict, should the range cover both?** For now the stronger clue decides, the date is marked "probably", and the conflict is shown.
 - **Is an occasion "a date that she supplies"?** For now it beats every date in a name, but not a date that she gives to the picture itself.
+- **Should "Ruth at the wedding of Bob" mention Ruth's wedding?** By her rule it does, since only little words come between "Ruth" and "wedding". So that guest still gets her own date.
+- **Should "wedding cake of Ruth" count as "Ruth wedding cake"?** For now it doesn't, since the same turn would make Ruth's wedding out of "wedding of Bob - Ruth".
 
 ## Rules that must always hold
 1. A date that I give a picture always wins.
@@ -13,6 +15,7 @@
 5. The day that my files were copied is never passed off as the day of a picture.
 6. If the clues are true, the real date is inside the range that I'm given.
 7. My pictures are never changed.
+8. An occasion dates only the pictures whose name or folder mentions it, by the rule in README.md, and their neighbors through them.
 
 ## Other rules
 Her list:
@@ -21,7 +24,7 @@ Her list:
 - An occasion that's listed twice may be either date. If "wedding" and "Ruth's wedding" both match, only the longer counts. One that matches nothing is reported.
 - Lines with the same words in any order are one occasion, and a name may follow the order of either.
 - A number in an occasion's line is one of its words, so "1985 reunion" doesn't mention "Reunion 1985".
-- In "X of Y", X and Y may be several words and have an "of" or a "to" of their own, but only the occasion's words are turned around. "wedding of Bob - Ruth" and "wedding cake of Ruth" don't mention Ruth's wedding.
+- In "X of Y", X and Y may be several words and have an "of" or a "to" of their own, but only the occasion's words are turned around.
 - A yearly occasion is only used once something else says how early the picture can be.
 
 Names:

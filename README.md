@@ -51,6 +51,14 @@ The rule is the same for pictures and folders, and for yearly occasions.
 - "X of Y" and "X to Y" also count as "Y X", in a name or in your list, as in `the wedding of Ruth` or `trip to the lake`.
 - That place in the name doesn't count if the word just before or after it is "anniversary", "eve", "before" or "after", again skipping little words and numbers. An occasion may still have such a word in its own name, as `Christmas Eve = 24 December` does.
 
+Where a name has all of an occasion's words but doesn't mention it, the occasion gives no date and no conflict from that name. If the picture is matched to no occasion at all, its reasons say, once for each such occasion:
+
+    - It may not be Ruth's wedding itself, so that date isn't used.
+
+If it was meant, add a line in the name's own words, such as `Ruth and Tom's wedding = 12 June 1976`.
+
+No rule will understand every caption, and this one only looks at where the words stand. It still takes `Ruth at the wedding of Bob` and `Ruth's wedding dress in the attic` for Ruth's wedding, and passes over `Eve at Ruth's wedding`. Give such a picture its own date in your list.
+
 ## How clues are weighed
 
 Strongest first: your date for the picture, your occasions, its name, and its folders from the nearest outward. Then come its neighbors, its file time and yearly occasions. A weaker clue narrows the range if it fits. If it doesn't, it's set aside and marked `!`. A date that rests on a conflict, a neighbor, a yearly occasion or a file time that was taken for the day says "(probably)".

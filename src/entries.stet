@@ -11,6 +11,7 @@ import ./stamps { Stamp }
 pub type Remark =
   | about_copying(text: Text)  // a date in a name, such as "Backup 2015"
   | no_year(occasion: Text)
+  | near_miss(occasion: Text)  // A name has all of its words, but doesn't mention it.
   | wrong_clock(day: dates.Day)
   | out_of_order(earlier: Text, later: Text)  // the paths of two pictures in its run
 
@@ -33,10 +34,14 @@ pub fn Entry.new(path: Str, stamp: Stamp, name: Name, levels: [Level], list: Fam
     Estimate.unknown()
   }
 
-  in_name = occasions.sightings(list.occasions, names.stem(path), none)
-  sightings =
-    occasions.most_specific(list.occasions, in_name + levels.flat_map(level => level.sightings))
+  var matches = occasions.search(list.occasions, names.stem(path), none)
+  for level in levels { matches.add(level.matches) }
+  sightings = occasions.most_specific(list.occasions, matches.sightings)
   var entry = Entry { path, counter: name.counter, stamp, estimate, sightings }
+  if sightings.is_empty() {
+    for at in matches.near_misses { entry.remarks.push(:near_miss(list.occasions[at].name)) }
+  }
+
   for sighting in sightings {
     occasion = list.occasions[sighting.occasion]
     readings = occasion.readings

@@ -1,12 +1,12 @@
 // Reads the names of the folders that a picture is in.
 import ./dates { Span }
 import ./names { Mention }
-import ./occasions { Occasion, Sighting }
+import ./occasions { Matches, Occasion }
 import ./phrases
 import ./tokens
 
 // One of those folders. `path` is below the top folder, and tells apart two that have one name.
-pub data Level { path: Text, name: Text, mentions: List<Mention>, sightings: List<Sighting> }
+pub data Level { path: Text, name: Text, mentions: List<Mention>, matches: Matches }
 
 pub fn parent(path: Str) -> Text {
   (folder, name) = path.cut_last('/')
@@ -30,7 +30,7 @@ pub fn levels(top_name: Str, folder: Str, listed: [Occasion], this_year: Int) ->
       } else {
         names.read(name, this_year).mentions
       },
-      sightings: occasions.sightings(listed, name, name),
+      matches: occasions.search(listed, name, name),
     })
   }
 

@@ -144,3 +144,21 @@ test "the timeline keeps a run in its order" with scenarios {
     expect lines == ["  scan1 1968.jpg", "  scan2.jpg", "  scan3 1981.jpg", "  scan2.jpg ="]
   })
 }
+
+test "says why an occasion's date isn't used" with scenarios {
+  with_pictures(["Ruth at Bob's wedding.jpg", "Ruth at Bob's wedding/cake.jpg"], () => {
+    write_file("pics/dates.txt", "Ruth's wedding = 12 June 1976")
+    expect run_command("pics --crowd 2").stdout.ends_with("""
+      2015 or earlier
+        Ruth at Bob's wedding.jpg
+        Ruth at Bob's wedding/cake.jpg
+            - The file was saved on 12 March 2015, a copying day, which only shows that it existed by then.
+            - It may not be Ruth's wedding itself, so that date isn't used.
+
+      == LEFT OUT ==
+
+        Ruth's wedding is in your list, but no picture was matched to it.
+
+      """)
+  })
+}

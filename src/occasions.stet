@@ -60,19 +60,32 @@ fn key_words(name: [Word]) -> List<Text> {
 // it's the picture's own name that does.
 pub data Sighting { occasion: Int, folder: Text? }
 
-pub fn sightings(occasions: [Occasion], name: Str, folder: Text?) -> List<Sighting> {
-  var found = List<Sighting>()
+pub data Matches {
+  sightings: List<Sighting> = [],
+  // The name has all of these occasions' words, but doesn't mention them.
+  near_misses: List<Int> = [],
+}
+
+pub fn search(occasions: [Occasion], name: Str, folder: Text?) -> Matches {
+  var found = Matches {}
   if occasions.is_empty() { return found }
   caption = captions.words(name)
   words = key_words(caption)
   for at, occasion in occasions {
     if not occasion.words.all(word => words.has(word)) { continue }
     if occasion.lines.any(line => captions.mentions(caption, line)) {
-      found.push(Sighting { occasion: at, folder })
+      found.sightings.push(Sighting { occasion: at, folder })
+    } else {
+      found.near_misses.push(at)
     }
   }
 
   found
+}
+
+pub fn Matches.add(edit self, other: Matches) {
+  @sightings.extend(other.sightings)
+  for at in other.near_misses { @near_misses.push_unique(at) }
 }
 
 // Keeps the first sighting of each occasion, and drops "wedding" if there's "Ruth's wedding".

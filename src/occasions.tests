@@ -99,5 +99,11 @@ test "a picture of a known year gets an occasion's day exactly when the occasion
     expect "{entry.path}: {wording.readings_text(entry.estimate.readings)}"
       == "{entry.path}: {expected}"
     expect not reasons.reasons(entry).any(reason => reason.is_conflict)
+
+    // If its words are all there but its date isn't used, she's told so once.
+    has_words = line.spellings[0].words().all(wanted => caption.any(word => word.ends_with(wanted)))
+    doubts =
+      reasons.reasons(entry).count(reason => reason.text.starts_with("It may not be {line.name} "))
+    expect doubts == if has_words and not line.is_meant_by(caption) { 1 } else { 0 }
   }
 }

@@ -79,6 +79,9 @@ fn remark_reason(remark: Remark) -> Reason {
       text: "The file's time, {day_text(day)}, is from a clock that was wrong.",
     }
     :no_year(name) => Reason { text: "It looks like {shown(name)}, but nothing says which year." }
+    :near_miss(name) => Reason {
+      text: "It may not be {shown(name)} itself, so that date isn't used.",
+    }
     :about_copying(text) => Reason {
       text: "\"{shown(text)}\" looks like the date of a scan or a backup, so it's not used.",
     }

@@ -272,3 +272,51 @@ test "Christmas Eve isn't Christmas, but can be an occasion of its own" {
     == "24 December 1990?"
   expect date_by(list, "day before Christmas Eve 1990.jpg") == "1990"
 }
+
+// Returns the occasions that a picture's reasons say it may not be.
+fn doubts_by(list: Str, path: Str) -> List<Text> {
+  reasons.reasons(surveyed_if_copied(path, "2015-03-12", list).entry(path)).filter_map(reason => {
+    rest = try reason.text.strip_prefix("It may not be ")
+    Text(try rest.strip_suffix(" itself, so that date isn't used."))
+  })
+}
+
+test "she's told when a name has an occasion's words but doesn't mention it" {
+  expect doubts_by(her_list, each(ruth_as_guest)) == ["Ruth's wedding"]
+  expect doubts_by(her_list, "Tom at Ann's birthday 1991.jpg") == ["Tom's birthday"]
+  expect doubts_by(her_list, "Christmas Eve 1990.jpg") == ["Christmas"]
+
+  path = each(
+    "Ruth's wedding anniversary 2001.jpg",
+    "25th anniversary of Ruth's wedding 2001.jpg",
+    "before Ruth's wedding.jpg",
+    "Ruth and Tom's wedding.jpg",
+  )
+
+  expect doubts_by(her_list, path) == ["Ruth's wedding"]
+}
+
+test "she's told once for each occasion whose words are all in one name" {
+  expect doubts_by(her_list, "Christmas Eve/before Ruth's wedding/wedding - Ruth.jpg")
+    == ["Ruth's wedding", "Christmas"]
+  expect doubts_by(family, "lake before the trip.jpg") == ["Lake trip"]
+  expect doubts_by(her_list, "Ruth/wedding.jpg").is_empty()
+}
+
+test "she isn't told about a picture that's matched to an occasion" {
+  list = each(her_list + bobs_wedding, bobs_wedding + her_list)
+  expect doubts_by(list, each(ruth_as_guest)).is_empty()
+  expect doubts_by(list, "Bob at Ruth's wedding.jpg").is_empty()
+  expect doubts_by(her_list + "Christmas Eve = 24 December", "Christmas Eve 1990.jpg").is_empty()
+}
+
+test "a folder's mention counts, whatever the picture's own name has" {
+  path = "Ruth's wedding/Ruth cuts the wedding cake.jpg"
+  expect date_by(her_list, path) == "12 June 1976" and doubts_by(her_list, path).is_empty()
+}
+
+test "only a picture that mentions an occasion passes its date to its neighbors" {
+  expect dates_of(["IMG_1 Ruth's wedding.jpg", "IMG_2.jpg"], her_list)[1]
+    == "12 June 1976 or later?"
+  expect dates_of(["IMG_1 Ruth at Bob's wedding.jpg", "IMG_2.jpg"], her_list)[1] == "no date"
+}

@@ -19,7 +19,16 @@ pub table Wait | days: Int {
   a_year       | 363
 }
 
-pub type Writing = nothing | decade | year | month | iso | day_first | month_first | short_year
+pub type Writing =
+  | nothing
+  | decade
+  | year
+  | month
+  | iso
+  | day_first
+  | month_first
+  | short_year
+  | week(is_day_first: Bool)  // from three days before to three days after
 
 // How a name gives a date: by itself, or by an occasion that's in her list.
 pub type Label = plain(Writing) | occasion(Writing) | held_twice | yearly_day | yearly_month
@@ -49,6 +58,10 @@ fn written(writing: Writing, date: time.Date) -> Text {
     :day_first => "{day}-{month}-{date.year}"
     :month_first => "{month}.{day}.{date.year}"
     :short_year => "{day}-{month}-{(date.year % 100).zero_pad(2)}"
+    :week(is_day_first) => {
+      style: Writing = if is_day_first { :day_first } else { :month_first }
+      "{written(style, moved(date, -3))} to {written(style, moved(date, 3))}"
+    }
   }
 }
 

@@ -230,11 +230,24 @@ fn Reader.after_joiner(self, end: Int) -> Int? {
 fn Reader.range_or_single(self, at: Int) -> Phrase? {
   from = try @single(at)
   to = @single(@after_joiner(from.end) else return from) else return from
-  (start, finish) = (dates.hull(from.readings), dates.hull(to.readings))
+  if spells_out(from, to) or spells_out(to, from) { return from }
+
+  // An end that could be day first or month first is read in each way that puts the two in order.
+  starts = from.readings.filter(start => to.readings.any(finish => is_before(start, finish)))
+  finishes = to.readings.filter(finish => from.readings.any(start => is_before(start, finish)))
 
   // "1998 - 14 June 1998" gives one date twice, and isn't a range.
-  if finish.first <= start.first or finish.last <= start.last { return from }
-  one_reading(Span { first: start.first, last: finish.last }, to.end)
+  if starts.is_empty() { return from }
+  one_reading(Span { first: dates.hull(starts).first, last: dates.hull(finishes).last }, to.end)
+}
+
+// "3 April 2005" spells out 03-04-2005.
+fn spells_out(plain: Phrase, other: Phrase) -> Bool {
+  plain.readings is [reading] and other.readings.has(reading)
+}
+
+fn is_before(span: Span, other: Span) -> Bool {
+  span.first < other.first and span.last < other.last
 }
 
 // "14 and 15 June 1998" covers both days.

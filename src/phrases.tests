@@ -69,6 +69,31 @@ test "stretches of time" {
   expect reading("1999 to 1998") == "not a date"
 }
 
+test "a stretch whose ends could be day first or month first" {
+  expect reading("12-03-2005 to 14-03-2005") == "12 March 2005 to 14 March 2005"
+  expect reading("28/3/2005 - 2/4/2005") == "28 March 2005 to 2 April 2005"
+  expect reading("01-02-2005 to 02-01-2005") == "2 January 2005 to 1 February 2005"
+  expect reading("03-04-2005 to 05-04-2005") == "4 March 2005 to 4 May 2005"
+
+  // These give one date twice.
+  expect reading(each("03-04-2005 - 3 April 2005", "4 March 2005 - 03-04-2005")) == "not a date"
+}
+
+test "written either way, such a stretch has all of its real days" {
+  start = time.Date { year: 2004, month: 1, day: 1 }
+  length = each(1, 2, 7, 30, 59, 200)
+  for first in start.through(time.Date { ..start, month: 12, day: 31 }) {
+    last = first.plus_days(length) else panic("too late")
+    for text in [
+      "{first.day}/{first.month}/{first.year} to {last.day}/{last.month}/{last.year}",
+      "{first.month}/{first.day}/{first.year} to {last.month}/{last.day}/{last.year}",
+    ] {
+      readings = read_whole(text, 2027) else panic("{text} isn't read")
+      expect readings.any(span => span.has(first.day_number()) and span.has(last.day_number()))
+    }
+  }
+}
+
 test "rough dates" {
   expect reading("about 1975") == "1973 to 1977"
   expect reading("before 1980") == "1980 or earlier"

@@ -1,3 +1,4 @@
+import ./samples { on }
 import ./wording
 
 fn dates_in(name: Str) -> Text {
@@ -24,6 +25,24 @@ test "dates among other words" {
     == "14 June 1998 to 15 June 1998"
   expect dates_in("Ann 1974 and 1998") == "1974; 1998"
   expect read("Zoë, 3 Mar 1998!", 2027).mentions[0].text == "3 Mar 1998"
+}
+
+test "a count before a date doesn't hide the date's two readings" {
+  expect dates_in("5-03-04-2005") == "5 March 2004 or 3 May 2004 or 4 March 2005 or 3 April 2005"
+  expect dates_in("IMG_25_12_25_1998") == "25 December 1998 or 25 December 2025"
+  expect dates_in("25-12-98-1999") == "25 December 1998 to 1999"
+  expect dates_in("3-4-05 1998") == "4 March 2005 or 3 April 2005; 1998"
+}
+
+test "whatever count comes before a date, both of its readings are kept" {
+  (prefix, width, gap) = (each("", "IMG_", "Lake "), each(1, 2, 4), each("-", "_", "."))
+  either_way = [on("2005-03-04"), on("2005-04-03")]
+  for count in 0..100 {
+    name = "{prefix}{count.zero_pad(width)}{gap}03{gap}04{gap}2005"
+    found = read(name, 2027).mentions
+    expect found.size == 1 and not found[0].is_about_copying
+    expect dates.common(found[0].readings, either_way) == either_way
+  }
 }
 
 test "numbers that only look like dates" {

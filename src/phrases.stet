@@ -89,6 +89,12 @@ fn Reader.separated_orders(self, at: Int) -> (Orders, Int)? {
     orders.push((@full_year(first), middle, last))
   }
 
+  // In 5-03-04-2005, the first number may be a count.
+  if is_gap_before(@tokens, at + 3, [gap]) and @year_at(at + 3) is some(year) {
+    is_date = dates.day_span(year, min(middle, last), max(middle, last)) is not none
+    if is_date { return (orders + both_orders(middle, last, year), at + 4) }
+  }
+
   (orders, at + 3)
 }
 

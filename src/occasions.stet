@@ -20,12 +20,13 @@ pub fn Occasion.read(name: Str, date: Str, this_year: Int) -> Occasion? {
     return Occasion { name, date, words, lines: [line], readings, is_yearly: false }
   }
 
+  // One that runs from December into January is read by the year in which it ends.
   var readings = List<Span>()
-  for year in dates.first_year..=this_year {
+  for year in dates.first_year..=this_year + 1 {
     // It may be 29 February.
-    in_year = phrases.read_whole("{date} {year}", this_year) else continue
+    in_year = phrases.read_whole("{date} {year}", this_year + 1) else continue
     if dates.hull(in_year).day_count() >= 365 { return none }
-    readings.append(in_year)
+    readings.append(in_year.filter(span => dates.year_of(span.first) <= this_year))
   }
 
   if readings.is_empty() {

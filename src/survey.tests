@@ -90,6 +90,13 @@ test "a yearly occasion needs a year from somewhere else" {
   expect date_alone("Christmas.jpg", family) == "no date"
 }
 
+test "a yearly occasion that runs into January also begins in this year" {
+  list = "Holidays = 20 December to 5 January"
+  expect date_alone("2026/holidays.jpg", list)
+    == "1 January 2026 to 5 January 2026 or 20 December 2026 to 31 December 2026?"
+  expect date_alone("December 2027/holidays.jpg", list) == "20 December 2027 to 31 December 2027?"
+}
+
 // Surveys a picture that was saved in a crowd on this day.
 fn surveyed_if_copied(path: Str, day: Str, list: Str = "") -> Survey {
   paths = [path, "b.png", "c.png", "d.png", "e.png"].map(name => "{name}@{day}")

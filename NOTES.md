@@ -40,6 +40,7 @@ Names:
 Neighbors:
 - A run is in one folder, has one prefix, and skips no more than 20 numbers at a time.
 - Where numbers and dates are out of order, that's a conflict, and the pictures between get nothing from their neighbors.
+- If only yearly occasions, the days of file times, or names that say more than her date put two pictures out of order, both are marked, and no date changes.
 
 File times:
 - Days are in the local time zone. A name may be one day later than its file without a conflict.

@@ -61,7 +61,7 @@ No rule will understand every caption, and this one only looks at where the word
 
 ## How clues are weighed
 
-Strongest first: your date for the picture, your occasions, its name, and its folders from the nearest outward. Then come its neighbors, its file time and yearly occasions. A weaker clue narrows the range if it fits. If it doesn't, it's set aside and marked `!`. A date that rests on a conflict, a neighbor, a yearly occasion or a file time that was taken for the day says "(probably)".
+Strongest first: your date for the picture, your occasions, its name, and its folders from the nearest outward. Then come its neighbors, its file time and yearly occasions. A weaker clue narrows the range if it fits. If it doesn't, it's set aside and marked `!`. Clues that each fit the range but not each other are marked too, as when you say 1998, the name says June and the folder says July. A date that rests on a conflict, a neighbor, a yearly occasion or a file time that was taken for the day says "(probably)".
 
 A day on which 5 files were saved within 5 minutes is a copying day, and only shows that its pictures existed by then. If a camera's bursts are taken for copies, raise the 5 files with `--crowd`.
 

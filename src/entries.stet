@@ -1,5 +1,5 @@
 // Gathers the clues that belong to one picture, and weighs them in order of strength.
-import ./dates { Span }
+import ./dates
 import ./estimates { Clue, Estimate, Source }
 import ./family_list { FamilyList }
 import ./folders { Level }
@@ -13,7 +13,8 @@ pub type Remark =
   | no_year(occasion: Text)
   | near_miss(occasion: Text)  // A name has all of its words, but doesn't mention it.
   | wrong_clock(day: dates.Day)
-  | out_of_order(earlier: Text, later: Text)  // the paths of two pictures in its run
+  | out_of_order(earlier: Text, later: Text)        // the paths of two pictures in its run
+  | still_out_of_order(earlier: Text, later: Text)  // the same, found once every clue was weighed
 
 pub data Entry {
   path: Text,
@@ -108,9 +109,7 @@ fn Entry.weigh_file_time(edit self) {
   if @stamp.kind is :lone and is_near and not @is_copy_of_older() {
     @estimate.weigh(Clue { source: :saved_on(@stamp), readings: [dates.only(@stamp.day)] })
   } else {
-    // The extra day allows for a picture that was taken in another time zone.
-    so_far = Span { first: dates.no_start, last: @stamp.day + 1 }
-    @estimate.weigh(Clue { source: :saved_by(@stamp), readings: [so_far] })
+    @estimate.weigh(Clue { source: :saved_by(@stamp), readings: [@stamp.so_far()] })
   }
 }
 

@@ -124,6 +124,22 @@ fn Estimate.left_by(self, clue: Clue) -> List<Span> {
 
 pub fn Estimate.would_narrow(self, clue: Clue) -> Bool { @left_by(clue) != @readings }
 
+// Returns the days in the range that fit every clue that wasn't set aside. There may be none, since
+// the range is kept wider than the clues under the owner's date, and beside a file time.
+pub fn Estimate.fitting_days(self) -> List<Span> {
+  var days = copy @readings
+  for finding in @findings {
+    if finding.effect is :conflicts { continue }
+    days = if finding.clue.source is :saved_on(stamp) {
+      dates.common(days, [stamp.so_far()])
+    } else {
+      dates.common(days, finding.clue.readings)
+    }
+  }
+
+  days
+}
+
 pub fn Estimate.has_start(self) -> Bool { @hull().first != dates.no_start }
 
 pub fn Estimate.hull(self) -> Span { dates.hull(@readings) }

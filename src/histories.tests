@@ -1,7 +1,7 @@
 // Makes up a family's real history, and leaves clues to it for a survey to find.
 import time
 import zone { Zone }
-import ./dates
+import ./dates { Span }
 import ./family_list
 import ./gather { Collection, Picture }
 import ./stamps { Circumstances }
@@ -67,7 +67,88 @@ fn written(writing: Writing, date: time.Date) -> Text {
 
 fn moved(date: time.Date, days: Int) -> time.Date { date.plus_days(days) else panic("too far") }
 
+fn year_days(first: Int, last: Int) -> Span {
+  Span {
+    first: time.Date { year: first, month: 1, day: 1 }.day_number(),
+    last: time.Date { year: last, month: 12, day: 31 }.day_number(),
+  }
+}
+
+fn month_days(date: time.Date) -> Span {
+  Span { first: date.with_day(1).day_number(), last: date.year_month().last_day().day_number() }
+}
+
+fn one_day(date: time.Date) -> Span { Span { first: date.day_number(), last: date.day_number() } }
+
+// Returns the date, and the one with its day and month swapped if there's such a date.
+pub fn both_ways(date: time.Date) -> List<time.Date> {
+  var ways: List<time.Date> = [date]
+  if time.Date.of(date.year, date.day, date.month) is some(swapped) { ways.push_unique(swapped) }
+  ways.sorted()
+}
+
+// Returns the days that `written` may stand for, worked out without the program's help.
+fn meaning(writing: Writing, date: time.Date) -> List<Span> {
+  match writing {
+    :nothing => []
+    :decade => [year_days(date.year / 10 * 10, date.year / 10 * 10 + 9)]
+    :year => [year_days(date.year, date.year)]
+    :month => [month_days(date)]
+    :iso => [one_day(date)]
+    :day_first | :month_first => both_ways(date).map(one_day)
+    :short_year => {
+      year = date.day + if 2000 + date.day <= today.year { 2000 } else { 1900 }
+      year_first = time.Date.of(year, date.month, date.year % 100)
+      (both_ways(date) + [year_first else date]).map(one_day)
+    }
+    :week(_) => {
+      (starts, ends) = (both_ways(moved(date, -3)), both_ways(moved(date, 3)))
+      [Span { first: starts[0].day_number(), last: ends[ends.size - 1].day_number() }]
+    }
+  }
+}
+
+fn label_meaning(label: Label, date: time.Date) -> List<Span> {
+  years = List.filled_by(today.year - 1899, at => 1900 + at)
+  match label {
+    :plain(writing) | :occasion(writing) => meaning(writing, date)
+    :held_twice => [month_days(moved(date, -400)), month_days(date)]
+    :yearly_day => years.filter_map(year => time.Date.of(year, date.month, date.day)).map(one_day)
+    :yearly_month => years.map(year => month_days(time.Date { year, month: date.month, day: 1 }))
+  }
+}
+
+// What the clues say of one picture. Its day is in one of the spans of each clue.
+pub data Clues {
+  path: Text,
+  run: Text?,  // its folder, if it's numbered
+  dated: List<List<Span>> = [],
+  yearly: List<List<Span>> = [],
+  latest: Int = dates.no_end,  // by its file's time
+}
+
+fn Clues.add(edit self, label: Label, date: time.Date) {
+  spans = label_meaning(label, date)
+  if spans.is_empty() { return }
+  if label is :yearly_day | :yearly_month { @yearly.push(spans) } else { @dated.push(spans) }
+}
+
+// Returns the first day that fits all of the clues, and isn't before `floor`. A yearly occasion
+// only counts once something says how early the picture can be.
+pub fn Clues.first_day(self, floor: Int = dates.no_start) -> Int? {
+  if @dated.is_empty() and floor == dates.no_start { return floor }
+  all = @dated + @yearly
+  candidates = all.flat_map(spans => spans.map(span => Int(span.first))) + [floor]
+  candidates
+    .filter(day => {
+      floor <= day <= @latest
+        and all.all(spans => spans.any(span => span.first <= day <= span.last))
+    })
+    .min()
+}
+
 pub data World {
+  clues: List<Clues> = [],
   pictures: List<Picture> = [],
   list: Text = "",
   real_days: Map<Text, dates.Day> = Map(),
@@ -81,12 +162,8 @@ pub fn World.new(history: History, lie: Int = 0) -> World {
     date = moved(date, shot.wait.days)
     said = [at % 3, -(at % 2), at % 4 - 1].map(times => moved(date, lie * times))
     name = if shot.is_numbered { "IMG_{at.zero_pad(4)} taken" } else { "a".repeat(at + 1) }
-    folder = if shot.is_numbered {
-      world.label(history.roll, date)
-    } else {
-      world.label(shot.folder, said[1])
-    }
-
+    (label, labeled) = if shot.is_numbered { (history.roll, date) } else { (shot.folder, said[1]) }
+    folder = world.label(label, labeled)
     path = "Box {folder}/{name} {world.label(shot.name, said[0])}.jpg"
     modified = match shot.file_time {
       :real => said[2].start_of_day()
@@ -99,6 +176,13 @@ pub fn World.new(history: History, lie: Int = 0) -> World {
     world.pictures.push(Picture { path, modified, created })
     world.list.add("{path} = {written(shot.told, date)}\n")
     world.real_days[path] = date.day_number()
+
+    var clues = Clues { path, run: if shot.is_numbered { folder } else { none } }
+    clues.add(:plain(shot.told), date)
+    clues.add(shot.name, said[0])
+    clues.add(label, labeled)
+    if shot.file_time is not :unset { clues.latest = time.date(modified).day_number() + 1 }
+    world.clues.push(clues)
   }
 
   for filler in ["v", "w", "x", "y", "z"] {

@@ -145,6 +145,21 @@ test "the timeline keeps a run in its order" with scenarios {
   })
 }
 
+test "says when clues that each fit her date don't fit each other" with scenarios {
+  paths: List<Str> = ["July 1998/a June 1998.jpg", "scan1 May 1998.jpg", "scan2 March 1998.jpg"]
+  with_pictures(paths, () => {
+    write_file("pics/dates.txt", "a June 1998.jpg = 1998\nscan1 May 1998.jpg = 1998")
+    printed = run_command("pics").stdout
+    expect printed.starts_with(
+      "3 pictures: 3 on the timeline, 0 not yet placed, 3 with conflicting"
+    )
+    expect printed.count("      ! No one day fits all of these clues.\n") == 1
+    expect printed.count(
+      "! scan1 May 1998.jpg is numbered before scan2 March 1998.jpg, but their other clues put it after."
+    ) == 2
+  })
+}
+
 test "says why an occasion's date isn't used" with scenarios {
   with_pictures(["Ruth at Bob's wedding.jpg", "Ruth at Bob's wedding/cake.jpg"], () => {
     write_file("pics/dates.txt", "Ruth's wedding = 12 June 1976")

@@ -12,6 +12,10 @@ pub fn reasons(entry: Entry) -> List<Reason> {
     all.push(Reason { text: "Its date is that same day, so it may only be the date of the copy." })
   }
 
+  if entry.estimate.fitting_days().is_empty() {
+    all.push(Reason { text: "No one day fits all of these clues.", is_conflict: true })
+  }
+
   all
 }
 
@@ -73,6 +77,11 @@ fn remark_reason(remark: Remark) -> Reason {
     :out_of_order(earlier, later) => Reason {
       text: "{neighbor_text(earlier)} is numbered before {neighbor_text(later)} but dated after it, "
         + "so the numbers between them aren't used.",
+      is_conflict: true,
+    }
+    :still_out_of_order(earlier, later) => Reason {
+      text: "{neighbor_text(earlier)} is numbered before {neighbor_text(later)}, "
+        + "but their other clues put it after.",
       is_conflict: true,
     }
     :wrong_clock(day) => Reason {

@@ -20,6 +20,21 @@ pub fn place(edit all: [Entry], run: [Int]) -> List<List<Int>> {
   in_order
 }
 
+// Shows where a finished stretch is out of order by clues that `place` didn't go by. Those are
+// yearly occasions, the days of file times, and names that say more than the owner's date does.
+pub fn check_order(edit all: [Entry], stretch: [Int]) {
+  fitting = stretch.map(at => {
+    days = all[at].estimate.fitting_days()
+    if days.is_empty() { all[at].estimate.readings } else { days }  // That's shown already.
+  })
+
+  for clash in neighbors.clashes(fitting) {
+    (earlier, later) = (stretch[clash.earlier], stretch[clash.later])
+    remark = entries.Remark.still_out_of_order(all[earlier].path, all[later].path)
+    for at in [earlier, later] { all[at].remarks.push(remark) }
+  }
+}
+
 fn readings_of(all: [Entry], run: [Int]) -> List<List<Span>> {
   run.map(at => all[at].estimate.readings)
 }

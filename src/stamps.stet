@@ -1,7 +1,7 @@
 // Decides what each file's time is worth, and finds the days on which files were copied.
 import time
 import zone { Zone }
-import ./dates { Day }
+import ./dates { Day, Span }
 import ./gather { Picture }
 
 // How many files make a crowd.
@@ -20,6 +20,10 @@ pub type Kind =
   | wrong_clock
 
 pub data Stamp { day: Day, kind: Kind }
+
+// Returns the days on which the file's picture can have been taken. The extra day allows for one
+// that was taken in another time zone.
+pub fn Stamp.so_far(self) -> Span { Span { first: dates.no_start, last: @day + 1 } }
 
 pub data Circumstances { local_zone: Zone, today: time.Date, crowd_size: CrowdSize = usual_crowd }
 

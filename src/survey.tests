@@ -163,6 +163,27 @@ test "numbers that are out of order are shown, and date nothing" {
     == ["1980!", "no date!", "1960!"]
 }
 
+test "clues that each fit the range, but not each other, are shown and change no date" {
+  expect date_alone("July 1998/a June 1998.jpg", "a June 1998.jpg = 1998") == "1998!"
+  expect date_alone("Christmas 2009.jpg@2009-03-12", family) == "25 December 2009?!"
+  expect date_alone("Christmas 2009.jpg@2009-12-28", family) == "25 December 2009?"
+  expect dates_of(["IMG_1 June 2009.jpg", "IMG_2 2009.jpg@2009-03-12"])
+    == ["June 2009", "June 2009 to December 2009?!"]
+}
+
+test "so are two pictures that their weaker clues put out of order" {
+  expect dates_of(
+    ["1990/IMG_1 Christmas.jpg", "1990/IMG_2 fair.jpg"],
+    "Christmas = 25 December\nFair = 3 May",
+  ) == ["25 December 1990?!", "3 May 1990?!"]
+  expect dates_of(
+    ["IMG_1 1990.jpg", "IMG_2 Christmas.jpg", "IMG_3.jpg", "IMG_4 fair.jpg", "IMG_5 1990.jpg"],
+    "Christmas = 25 December\nFair = 3 May",
+  ) == ["1990", "25 December 1990?!", "1990?", "3 May 1990?!", "1990"]
+  expect dates_of(["IMG_1 Dec 1998.jpg", "IMG_2 June 1998.jpg"], "IMG_1 Dec 1998.jpg = 1998")
+    == ["1998!", "June 1998!"]
+}
+
 test "file times in a run date their neighbors, unless they're out of step" {
   expect dates_of(["IMG_1.jpg@2009-06-14", "IMG_2.jpg@2012-01-05", "IMG_3.jpg@2009-06-20"])
     == ["14 June 2009?", "14 June 2009 to 20 June 2009?", "20 June 2009?"]

@@ -47,6 +47,38 @@ pub data Shot {
 // `roll` labels the folders of the numbered pictures. Those whose labels come out alike are a run.
 pub data History { shots: List<Shot>, roll: Label = :plain(:nothing) }
 
+// A generated Shot nearly always has an exact date somewhere. A Sketch has one vague clue at most,
+// so it leaves more to its neighbors.
+pub table Hint    | name: Label        | told: Writing {
+  blank           | :plain(:nothing)   | :nothing
+  decade          | :plain(:decade)    | :nothing
+  year            | :plain(:year)      | :nothing
+  month           | :occasion(:month)  | :nothing
+  either_way      | :plain(:day_first) | :nothing
+  held_twice      | :held_twice        | :nothing
+  yearly          | :yearly_day        | :nothing
+  told_year       | :plain(:nothing)   | :year
+  told_either_way | :plain(:nothing)   | :day_first
+}
+
+// One in four has no number, and is in a folder whose date could be read either way.
+pub data Sketch { hint: Hint, wait: Wait, file_time: FileTime, is_loose: (Bool, Bool) }
+
+pub fn Sketch.is_numbered(self) -> Bool { @is_loose != (true, true) }
+
+pub fn History.sketched(sketches: [Sketch], roll: Label) -> History {
+  shots = sketches.map(sketch => Shot {
+    wait: sketch.wait,
+    name: sketch.hint.name,
+    folder: :plain(:day_first),
+    told: sketch.hint.told,
+    file_time: sketch.file_time,
+    is_numbered: sketch.is_numbered(),
+  })
+
+  History { shots, roll }
+}
+
 fn written(writing: Writing, date: time.Date) -> Text {
   (day, month) = (date.day.zero_pad(2), date.month.zero_pad(2))
   match writing {

@@ -1,5 +1,6 @@
 // Chooses the few pictures whose dates would help place the most others.
 import ./entries { Entry }
+import ./estimates { Estimate }
 
 const most_questions = 5
 
@@ -19,20 +20,86 @@ pub fn Group.of_folder(members: [Int]) -> Group {
 }
 
 // A date narrows the earlier pictures that could be later than it, and the later ones that could be
-// earlier.
+// earlier. If it rules out one of their readings, the reading that's left narrows others in turn.
 pub fn Group.of_stretch(all: [Entry], members: [Int]) -> Group {
-  var firsts = members.map(at => all[at].estimate.hull().first)
-  var lasts = members.map(at => all[at].estimate.hull().last)
-  for place in 1..members.size { firsts[place] = max(firsts[place], firsts[place - 1]) }
-  for place in reverse 1..members.size { lasts[place - 1] = min(lasts[place - 1], lasts[place]) }
+  var ranges = members.map(at => Range.of(all[at].estimate))
+  for place in 1..ranges.size {
+    ranges[place].first = max(ranges[place].first, ranges[place - 1].first)
+  }
 
-  reaches = List.filled_by(members.size, place => {
-    start: Int = lasts[..place].partition_point(last => last <= firsts[place])
-    end: Int = place + 1 + firsts[place + 1..].partition_point(first => first < lasts[place])
-    (start, end)
-  })
+  for place in reverse 1..ranges.size {
+    ranges[place - 1].last = min(ranges[place - 1].last, ranges[place].last)
+  }
+
+  ends = reach_ends(ranges)
+  mirrored_ends = reach_ends(ranges.reversed().map(range => range.mirrored()))
+  size: Int = members.size
+  reaches =
+    List.filled_by(members.size, place => { (size - mirrored_ends[size - 1 - place], ends[place]) })
 
   Group { members, reaches }
+}
+
+// A picture's days. `parts` has the first and last day of each reading, if there are several.
+data Range { first: Int, last: Int, parts: List<(Int, Int)> = [] }
+
+fn Range.of(estimate: Estimate) -> Range {
+  whole = estimate.hull()
+  var range = Range { first: whole.first, last: whole.last }
+  if estimate.readings.size > 1 and not has_year_from_neighbors(estimate) {
+    range.parts = estimate.readings.map(span => (Int(span.first), Int(span.last)))
+  }
+
+  range
+}
+
+// Such a picture's yearly occasion is weighed after its run, so its days don't narrow the others.
+fn has_year_from_neighbors(estimate: Estimate) -> Bool {
+  estimate.findings.last()?.clue.source is some(:yearly_occasion(_, _, _))
+    and estimate.findings.any(finding => finding.clue.source is :neighbors(_, _))
+}
+
+// Turns time around, so that what's earlier can be worked out like what's later.
+fn Range.mirrored(self) -> Range {
+  Range { first: -@last, last: -@first, parts: @parts.map(((first, last)) => (-last, -first)) }
+}
+
+// Returns the first day from this one on that isn't between two readings.
+fn Range.skip_gap(self, day: Int) -> Int {
+  starts = @parts.filter_map(((first, last)) => if last >= day { max(first, day) } else { none })
+  min(starts.min() else day, @last)
+}
+
+// The latest answers for the pictures before `end` that are still narrowing others. They allow
+// nothing before `floor`.
+data Push { floor: Int, end: Int }
+
+// Returns, for each picture, the first one after it that even its latest answer leaves alone.
+fn reach_ends(ranges: [Range]) -> List<Int> {
+  var ends = List<Int>(), pushes = Deque<Push>()
+  for place, range in ranges {
+    while pushes.first() is some(push) and push.floor <= range.first {
+      ends.grow_to(push.end, place)
+      _ = pushes.pop_front()
+    }
+
+    if not range.parts.is_empty() {
+      for push in replace(edit pushes, Deque<Push>()) {
+        add_push(edit pushes, Push { ..push, floor: range.skip_gap(push.floor) })
+      }
+    }
+
+    add_push(edit pushes, Push { floor: range.last, end: place + 1 })
+  }
+
+  ends.grow_to(ranges.size, ranges.size)
+  ends
+}
+
+// Pushes that have one floor are joined, which keeps them few in a long run.
+fn add_push(edit pushes: Deque<Push>, push: Push) {
+  if pushes.last()?.floor == push.floor { _ = pushes.pop_back() }
+  pushes.push_back(push)
 }
 
 // Returns the questions, most helpful first.

@@ -222,6 +222,26 @@ test "an answer splits its stretch, and isn't asked for again" {
   expect asked(series("June 1998/b", 9)).is_empty()
 }
 
+test "an answer that rules out a reading also helps those that the other reading narrows" {
+  paths: List<Text> = [
+    "IMG_1 January-February 2005.jpg",
+    "IMG_2 1 January to 20 March 2005.jpg",
+    "IMG_3 03-04-2005.jpg",
+    "IMG_4 25 March to 30 June 2005.jpg",
+  ]
+  expect asked(paths) == ["IMG_2 1 January to 20 March 2005.jpg 3"]
+}
+
+test "but not through a yearly occasion that takes its year from its neighbors" {
+  paths: List<Text> = [
+    "IMG_1 January-March 1999.jpg",
+    "IMG_2 1999.jpg",
+    "IMG_3 fair.jpg",
+    "IMG_4 2000s.jpg",
+  ]
+  expect asked(paths, "Fair = 3 May") == ["IMG_2 1999.jpg 2"]
+}
+
 test "asks only a few questions" {
   paths = ["a", "b", "c", "d", "e", "f", "g"].flat_map(prefix => series(prefix, 2))
   expect asked(paths).size == 5

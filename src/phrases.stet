@@ -269,6 +269,9 @@ fn Reader.shortened_range(self, at: Int) -> Phrase? {
   from = @parts_at(at)
   second = try (@after_joiner(from.end) else @after_and(from))
   if from.year is some(year) {
+    // In "2005 to 13 December 2007", the 13 isn't a year, as it is in "2012-13 March 2013".
+    is_joined = is_gap_before(@tokens, second, ["-", "–"])
+    if not is_joined and @single(second) is not none { return none }
     short = try number_at(@tokens, second, 2, 2)
     years_on = (short - year).floor_mod(100)
     is_range = from.month is none and short is not 1..=12 and 1 <= years_on <= 9

@@ -65,6 +65,8 @@ test "stretches of time" {
   expect reading("28 June to 2 July 1998") == "28 June 1998 to 2 July 1998"
   expect reading("June-August 1998") == "June 1998 to August 1998"
   expect reading("December to February 1999") == "December 1998 to February 1999"
+  expect reading(each("2005 to 13 December 2007", "2005 to 13/12/2007"))
+    == "2005 to 13 December 2007"
   expect reading("June 1998 to 1998") == "not a date"
   expect reading("1999 to 1998") == "not a date"
 }

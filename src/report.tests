@@ -1,15 +1,19 @@
 // These tests survey made-up histories, and compare the report with what really happened.
 import time
-import ./histories { FileTime, History, Label, Shot, World, Writing }
+import ./histories { FileTime, History, Label, Shot, Sketch, World, Writing }
+import ./phrases
 
 fn expect_the_truth(history: History) {
   world = World.new(history)
   found = world.survey()
-  expect report(found, []).contains(" 0 with conflicting clues")
+  text = report(found, [])
+  expect text.contains(" 0 with conflicting clues")
+  printed = read_report(text)
   for entry in found.entries {
     expect not heading(entry).contains("12 March 2026")
     real_day = world.real_days.get(entry.path) else continue
     expect entry.estimate.readings.any(span => span.has(real_day))
+    expect printed.get(entry.path) is some(picture) and picture.has(real_day)
   }
 }
 
@@ -19,6 +23,10 @@ test "true clues never conflict, and the real day is always in the range" (histo
 
 test "nor do they in one long run, under any folder" (shots: List<Shot>, roll: Label) {
   expect_the_truth(History { shots: shots.map(shot => Shot { ..shot, is_numbered: true }), roll })
+}
+
+test "nor where few pictures have dates of their own" (sketches: List<Sketch>, roll: Label) {
+  for label in [roll, :plain(:nothing)] { expect_the_truth(History.sketched(sketches, label)) }
 }
 
 test "however wrong the other clues are, her date wins and each picture is listed once" (
@@ -69,6 +77,25 @@ test "pictures that are known only by their years get no month or day" (history:
 
 // What she reads of one picture.
 data Printed { heading: Text, is_marked: Bool = false, is_listed_as_conflict: Bool = false }
+
+// Reads the heading as she would, and says whether it allows this day.
+fn Printed.has(self, day: dates.Day) -> Bool {
+  date = @heading.trim_suffix(" (probably)")
+  if date == "no date" { return true }
+  if date.cut_text(", in a year from ") is (each_year, some(years)) {
+    return spans_of(years).any(span => span.has(day))
+      and spans_of("{each_year} {dates.year_of(day)}").any(span => span.has(day))
+  }
+
+  parts = date.replace(" or earlier", "<").replace(" or later", ">")
+  parts.split_text(" or ").any(part => spans_of(part).any(span => span.has(day)))
+}
+
+fn spans_of(text: Str) -> List<dates.Span> {
+  if text.strip_suffix("<") is some(end) { return spans_of("before {end}") }
+  if text.strip_suffix(">") is some(start) { return spans_of("after {start}") }
+  phrases.read_whole(text, 9999) else panic("{text} is no date")
+}
 
 fn read_report(text: Str) -> Map<Text, Printed> {
   var pictures = Map<Text, Printed>(), section = "", title = ""
@@ -126,6 +153,11 @@ test "so are those of a run that can't be in order" (shots: List<Shot>, roll: La
   expect_disagreements_shown(World.new(History { shots: numbered, roll }, Int(lie)))
 }
 
+test "and where few pictures have dates of their own" (sketches: List<Sketch>, lie: u8) {
+  history = History.sketched(sketches.first_items(6), :plain(:nothing))
+  expect_disagreements_shown(World.new(history, Int(lie)))
+}
+
 const labels: [Label] = [
   :plain(:nothing),
   :plain(:year),
@@ -147,5 +179,51 @@ test "every mix of one picture's clues shows a conflict if no day fits them" {
 
   for lie in [2, 60, 400] {
     expect_disagreements_shown(World.new(History { shots: [Shot {}, shot] }, lie))
+  }
+}
+
+// None of the other clues can tell 2 January from 1 February.
+test "both readings reach the timeline from wherever the date is written" {
+  (style, beside) = (each(Writing.day_first, :month_first), each(Writing.nothing, :decade, :year))
+  vague = Shot {
+    name: :plain(beside),
+    folder: :plain(beside),
+    file_time: each(FileTime.copied, :brought_later, :unset),
+    is_numbered: each(false, true),
+  }
+
+  (shot, roll) = each(
+    (Shot { ..vague, name: :plain(style) }, vague.folder),
+    (Shot { ..vague, name: :occasion(style) }, vague.folder),
+    (Shot { ..vague, folder: :plain(style) }, Label.plain(style)),
+    (Shot { ..vague, folder: :occasion(style) }, Label.occasion(style)),
+    (Shot { ..vague, told: style }, vague.folder),
+  )
+
+  wait = Shot { wait: :next_day }
+  world = World.new(History { shots: [wait, wait, wait, shot, shot, shot], roll })
+  printed = read_report(report(world.survey(), []))
+  for picture in world.pictures[3..6] {
+    expect printed.get(picture.path) == Printed { heading: "2 January 2000 or 1 February 2000" }
+  }
+}
+
+test "a heading allows each reading that fits a picture's clues" (sketches: List<Sketch>) {
+  // A picture that's alone in its folder and has no lone file time is dated by nothing else.
+  for count in 1..=min(sketches.size, 8) {
+    var history = History.sketched(sketches[..count], :plain(:nothing))
+    for edit shot in history.shots[..count - 1] { shot = Shot { wait: shot.wait } }
+    edit last = history.shots[count - 1]
+    if last.file_time is :real { last.file_time = :brought_later }
+
+    world = World.new(history)
+    clues = world.clues[count - 1]
+    printed = read_report(report(world.survey(), []))
+    picture = printed.get(clues.path) else panic("it was lost")
+    real_day = world.real_days.get(clues.path) else panic("no real day")
+    for date in histories.both_ways(time.Date.from_day_number(real_day)) {
+      day = date.day_number()
+      if clues.first_day(day) == day { expect picture.has(day) }
+    }
   }
 }

@@ -1,4 +1,6 @@
 // Decides what each file's time is worth, and finds the days on which files were copied.
+part proofs/stamps
+
 import time
 import zone { Zone }
 import ./dates { Day, Span }
@@ -31,26 +33,85 @@ pub data Circumstances { local_zone: Zone, today: time.Date, crowd_size: CrowdSi
 // name gives, if there is one.
 pub fn stamps(pictures: [Picture], named_days: [Day?], given: Circumstances) -> List<Stamp> {
   require named_days.size == pictures.size
+  claim result.size == pictures.size
+
+  // A file is taken for a copy exactly when some crowd has a file of the same day.
+  claim every stamp in result {
+    (stamp.kind is :copied) == is_copying_day(
+      suspects_among(pictures, named_days, result, result.size),
+      stamp.day,
+      given.crowd_size,
+    )
+  }
+
+  // Nothing else about a stamp depends on the other files.
+  claim every at, stamp in result {
+    alone = stamp_alone(pictures[at], given)
+    stamp.day == alone.day
+      and (stamp.kind == alone.kind or stamp.kind is :copied)
+      and (stamp.kind is :wrong_clock) == (alone.kind is :wrong_clock)
+  }
 
   var found = pictures.map(picture => stamp_alone(picture, given))
 
   // Files that are stamped with the day in their names are a burst from a camera, not a copy.
   var suspects = List<(Moment, Day)>()
   for at, stamp in found {
+    invariant suspects == suspects_among(pictures, named_days, found, at)
+
     if stamp.kind is not :wrong_clock and named_days[at] != stamp.day {
       suspects.push((earliest_time(pictures[at]), stamp.day))
     }
   }
 
-  mark_copying_days(
-    edit found,
-    copying_days(suspects.sorted_by(suspect => suspect.0), given.crowd_size),
-  )
+  spec alone = found
+  mark_copying_days(edit found, copying_days(suspects, given.crowd_size))
+  proof same_suspects(pictures, named_days, alone, found, found.size)
   found
+}
+
+// The time and the day of each of the first `count` files that could be part of a copy.
+spec fn suspects_among(
+  pictures: [Picture],
+  named_days: [Day?],
+  found: [Stamp],
+  count: Int,
+) -> List<(Moment, Day)> {
+  decreases count
+  claim every file in result {
+    any stamp in found { stamp.day == file.1 and stamp.kind is not :wrong_clock }
+  }
+
+  at = count - 1
+  if not 0 <= at < min(pictures.size, min(named_days.size, found.size)) { return [] }
+  before = suspects_among(pictures, named_days, found, at)
+  if found[at].kind is :wrong_clock or named_days[at] == found[at].day { return before }
+  before + [(saved_at(pictures[at]), found[at].day)]
+}
+
+// The earlier of a file's birth and its last change. A birth before 1990 is from a wrong clock.
+spec fn saved_at(picture: Picture) -> Moment {
+  birth = picture.created else return picture.modified
+  if time.date(birth).year >= 1990 and birth < picture.modified { birth } else { picture.modified }
+}
+
+// Says whether a file was saved in the five minutes that begin with `first`.
+spec fn is_soon_after(first: (Moment, Day), file: (Moment, Day)) -> Bool {
+  first.0 <= file.0 and file.0 - first.0 <= 5m
+}
+
+// Says whether some five minutes hold a crowd, and a file of this day. The files are in any order.
+spec fn is_copying_day(files: [(Moment, Day)], day: Int, crowd_size: Int) -> Bool {
+  any first in files {
+    files.count(file => is_soon_after(first, file)) >= crowd_size
+      and any file in files { is_soon_after(first, file) and file.1 == day }
+  }
 }
 
 // Editing a picture changes its modification time, but the file was here from its birth.
 fn earliest_time(picture: Picture) -> Moment {
+  claim result == saved_at(picture)
+
   if birth_here(picture) is some(birth) { min(birth, picture.modified) } else { picture.modified }
 }
 
@@ -62,6 +123,19 @@ fn birth_here(picture: Picture) -> Moment? {
 }
 
 fn stamp_alone(picture: Picture, given: Circumstances) -> Stamp {
+  claim result.day == given.local_zone.to_local(saved_at(picture)).date.day_number()
+  claim result.kind is not :copied
+  claim (result.kind is :wrong_clock)
+    == (dates.year_of(result.day) < 1990 or result.day > given.today.day_number() + 1)
+
+  // The time at which a file came to this disk is never taken for its picture's.
+  claim if result.kind is not :wrong_clock {
+    (result.kind is :saved_here)
+      == (picture.created is some(birth)
+        and time.date(birth).year >= 1990
+        and birth <= picture.modified + 2s)
+  }
+
   day = given.local_zone.to_local(earliest_time(picture)).date.day_number()
   if not earliest_real_day <= day <= given.today.day_number() + 1 {
     return Stamp { day, kind: :wrong_clock }
@@ -75,14 +149,38 @@ spec fn begins_crowd(files: [(Moment, Day)], start: Int, crowd_size: Int) -> Boo
     and files[start + crowd_size - 1].0 - files[start].0 <= 5m
 }
 
-// Returns the days of the files that are in a crowd. `files` are in order of time.
 fn copying_days(files: [(Moment, Day)], crowd_size: CrowdSize) -> Set<Day> {
+  claim every day: Day { result.has(day) == is_copying_day(files, day, crowd_size) }
+
+  in_order = files.sorted_by(file => file.0)
+  days = crowded_days(in_order, crowd_size)
+  prove every day: Day { days.has(day) == is_copying_day(files, day, crowd_size) } by {
+    crowds_are_neighbors(in_order, day, crowd_size)
+    order_is_ignored(in_order, files, day, crowd_size)
+    order_is_ignored(files, in_order, day, crowd_size)
+  }
+
+  days
+}
+
+spec fn has_crowd_on(files: [(Moment, Day)], day: Int, crowd_size: Int) -> Bool {
+  any start in 0..files.size {
+    begins_crowd(files, start, crowd_size)
+      and any at in start..start + crowd_size { files[at].1 == day }
+  }
+}
+
+// Returns the days of the files that are in a crowd. `files` are in order of time.
+fn crowded_days(files: [(Moment, Day)], crowd_size: CrowdSize) -> Set<Day> {
   // No file in a crowd is missed.
   claim every start in 0..files.size {
     if begins_crowd(files, start, crowd_size) {
       every at in start..start + crowd_size { result.has(files[at].1) }
     }
   }
+
+  // No day is added without one.
+  claim every day in result { has_crowd_on(files, day, crowd_size) }
 
   var days = Set<Day>()
   var crowd_end = 0
@@ -93,6 +191,10 @@ fn copying_days(files: [(Moment, Day)], crowd_size: CrowdSize) -> Set<Day> {
           and every done in start..min(at, start + crowd_size) { days.has(files[done].1) }
       }
     }
+
+    invariant crowd_end == 0
+      or (begins_crowd(files, crowd_end - crowd_size, crowd_size) and crowd_end - crowd_size < at)
+    invariant every added in days { has_crowd_on(files, added, crowd_size) }
 
     if crowd_size <= files.size - at and files[at + crowd_size - 1].0 - moment <= crowd_window {
       crowd_end = at + crowd_size
@@ -106,6 +208,11 @@ fn copying_days(files: [(Moment, Day)], crowd_size: CrowdSize) -> Set<Day> {
 
 // The whole day is discounted, since a large copy has pauses and stragglers.
 fn mark_copying_days(edit found: List<Stamp>, days: Set<Day>) {
+  claim found.size == (old found).size
+  claim every at, before in old found {
+    found[at] == if days.has(before.day) { Stamp { ..before, kind: :copied } } else { before }
+  }
+
   for edit stamp in found {
     if days.has(stamp.day) { stamp.kind = :copied }
   }

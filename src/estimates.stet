@@ -2,7 +2,7 @@
 //
 // Only this module can change an estimate, so its claims hold for every date that's reported.
 import time
-import ./dates { Span, allows }
+import ./dates { Day, Span, allows }
 import ./stamps { Stamp }
 
 pub type Source =
@@ -31,6 +31,13 @@ pub type Estimate {
 
   // The owner's date wins. Other clues can choose among its readings, and do nothing more.
   claim @told.is_empty() or every span in @readings { @told.has(span) }
+
+  // A day, and so a reading, is only ever missing because a clue on record rules it out.
+  claim every day: Day {
+    allows(@readings, day) or any finding in @findings {
+      finding.effect is :narrows and not allows(finding.clue.readings, day)
+    }
+  }
 
 pub fn Estimate.unknown() -> Estimate {
   Estimate { told: [], readings: [dates.any_time], findings: [] }
@@ -127,8 +134,16 @@ pub fn Estimate.would_narrow(self, clue: Clue) -> Bool { @left_by(clue) != @read
 // Returns the days in the range that fit every clue that wasn't set aside. There may be none, since
 // the range is kept wider than the clues under the owner's date, and beside a file time.
 pub fn Estimate.fitting_days(self) -> List<Span> {
+  claim every day: Int {
+    allows(result, day) == (allows(@readings, day) and fits_all(@findings, day))
+  }
+
   var days = copy @readings
-  for finding in @findings {
+  for at, finding in @findings {
+    invariant every day: Int {
+      allows(days, day) == (allows(@readings, day) and fits_all(@findings[..at], day))
+    }
+
     if finding.effect is :conflicts { continue }
     days = if finding.clue.source is :saved_on(stamp) {
       dates.common(days, [stamp.so_far()])
@@ -138,6 +153,18 @@ pub fn Estimate.fitting_days(self) -> List<Span> {
   }
 
   days
+}
+
+// A file's time only says for sure that its picture wasn't taken later.
+pub spec fn fits(clue: Clue, day: Int) -> Bool {
+  match clue.source {
+    :saved_on(stamp) => dates.no_start <= day <= stamp.day + 1
+    else => allows(clue.readings, day)
+  }
+}
+
+pub spec fn fits_all(findings: [Finding], day: Int) -> Bool {
+  every finding in findings { finding.effect is :conflicts or fits(finding.clue, day) }
 }
 
 pub fn Estimate.has_start(self) -> Bool { @hull().first != dates.no_start }

@@ -1,12 +1,23 @@
 // Says in plain words why a picture got its date.
+import ./dates { allows }
 import ./entries { Entry, Remark }
-import ./estimates { Clue, Finding }
+import ./estimates { Clue, Finding, fits_all }
 import ./names { shown }
 import ./wording { day_text, readings_text }
 
 pub data Reason { text: Text, is_conflict: Bool = false }
 
 pub fn reasons(entry: Entry) -> List<Reason> {
+  // Each clue has its line, which is marked if the clue was set aside.
+  claim result.size >= entry.estimate.findings.size
+  claim every at, finding in entry.estimate.findings {
+    result[at].is_conflict == (finding.effect is :conflicts)
+      and result[at].text.starts_with(clue_text(finding.clue))
+  }
+
+  // Something is marked exactly when the clues disagree.
+  claim result.any(reason => reason.is_conflict) == is_disputed(entry)
+
   var all = entry.estimate.findings.map(finding_reason) + entry.remarks.map(remark_reason)
   if entry.estimate.is_on_copying_day() {
     all.push(Reason { text: "Its date is that same day, so it may only be the date of the copy." })
@@ -17,6 +28,15 @@ pub fn reasons(entry: Entry) -> List<Reason> {
   }
 
   all
+}
+
+// Says whether a clue was set aside, the picture is out of order, or no day fits all of its clues.
+pub spec fn is_disputed(entry: Entry) -> Bool {
+  (any finding in entry.estimate.findings { finding.effect is :conflicts })
+    or (any remark in entry.remarks { remark is :out_of_order(_, _) | :still_out_of_order(_, _) })
+    or not any day: Int {
+      allows(entry.estimate.readings, day) and fits_all(entry.estimate.findings, day)
+    }
 }
 
 fn finding_reason(finding: Finding) -> Reason {

@@ -41,6 +41,15 @@ fn main() -> u8 {
   // No file is ever written, renamed or removed.
   claim never uses files except [files.read]
 
+  // What's printed is the whole report, of the survey that was made with her list.
+  claim before survey.survey(_, used, _) { last read_list returned list and identical(list, used) }
+  claim before report.report(shown, _) {
+    last survey.survey returned made and identical(made, shown)
+  }
+
+  claim if result <= 1 { report.report called }
+  claim every report.report returned whole { result == 3 or io.printed() == whole.bytes }
+
   options = cli.read<Options>("when-was") catch e { return cli.report(e) }
   local_zone = zone.local(system.time_zone()) catch e { return complain(2, "{e}") }
   collection = gather.gather(options.folder.path()) catch e { return complain(2, "{e}") }

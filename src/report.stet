@@ -9,6 +9,20 @@ import ./survey { Survey }
 import ./wording
 
 pub fn report(found: Survey, omissions: [Omission]) -> Text {
+  // No picture is left out, and nor is its date or any of its reasons.
+  claim every entry in found.entries {
+    result.contains(picture_line(entry)) and result.contains(heading(entry))
+  }
+
+  claim every entry in found.entries {
+    every reason in reasons.reasons(entry) { result.contains(reason_line(reason)) }
+  }
+
+  // Each picture whose clues disagree is also named among the conflicts.
+  claim every entry in found.entries {
+    if reasons.is_disputed(entry) { result.contains(conflict_line(entry)) }
+  }
+
   order = in_time_order(found.entries)
   placed = order.filter(at => is_placed(found.entries[at]))
   unplaced = order.filter(at => not is_placed(found.entries[at]))
@@ -22,15 +36,7 @@ pub fn report(found: Survey, omissions: [Omission]) -> Text {
   add_section(edit text, "COPYING DAYS", copying_days(found.entries))
   add_section(edit text, "TIMELINE", by_date(found.entries, placed))
   add_section(edit text, "NOT YET PLACED", by_date(found.entries, unplaced))
-  add_section(
-    edit text,
-    "CONFLICTING CLUES (marked ! above)",
-    disputed
-      .map(at => {
-        "  {shown(found.entries[at].path)}, under \"{heading(found.entries[at])}\"\n"
-      })
-      .join(""),
-  )
+  add_section(edit text, "CONFLICTING CLUES (marked ! above)", conflicts(found.entries, disputed))
   unseen = found.unseen_occasions.map(
     name => "  {shown(name)} is in your list, but no picture was matched to it.\n"
   )
@@ -39,9 +45,56 @@ pub fn report(found: Survey, omissions: [Omission]) -> Text {
   text
 }
 
-fn add_section(edit text: Text, title: Str, body: Str) {
-  if not body.is_empty() { text.add("\n== {title} ==\n\n{body}") }
+// Says whether a text still has all that an earlier one had.
+spec fn keeps(text: [u8], earlier: [u8]) -> Bool {
+  every part: Text {
+    if earlier.contains(part) { text.contains(part) }
+  }
 }
+
+fn add(edit text: Text, more: Str) {
+  claim keeps(text, old text) and keeps(text, more) and text.contains(more)
+
+  proof both_are_kept(text, more)
+  text.add(more)
+}
+
+proof fn both_are_kept(text: [u8], more: [u8]) {
+  claim keeps(text + more, text) and keeps(text + more, more) and (text + more).contains(more)
+
+  prove appears_at(text + more, more, text.size)
+  prove every part: Text {
+    every at in 0..text.size + 1 {
+      if appears_at(text, part, at) { appears_at(text + more, part, at) }
+    }
+  }
+
+  prove every part: Text {
+    every at in 0..more.size + 1 {
+      if appears_at(more, part, at) { appears_at(text + more, part, text.size + at) }
+    }
+  }
+}
+
+fn add_section(edit text: Text, title: Str, body: Str) {
+  claim keeps(text, old text) and keeps(text, body)
+
+  if body.is_empty() { return }
+  add(edit text, "\n== {title} ==\n\n")
+  add(edit text, body)
+}
+
+fn conflicts(all: [Entry], disputed: [Int]) -> Text {
+  claim every at in disputed {
+    0 <= at < all.size and result.contains(conflict_line(all[at]))
+  }
+
+  var text = ""
+  for at in disputed { add(edit text, conflict_line(all[at])) }
+  text
+}
+
+fn conflict_line(entry: Entry) -> Text { "  {shown(entry.path)}, under \"{heading(entry)}\"\n" }
 
 fn copying_days(all: [Entry]) -> Text {
   days = all.filter_map(entry => if entry.stamp.kind is :copied { entry.stamp.day } else { none })
@@ -78,6 +131,8 @@ fn is_placed(entry: Entry) -> Bool {
 // Returns the entries' positions, by their earliest days. That keeps a run in its order. The
 // pictures that have no earliest day come last.
 fn in_time_order(all: [Entry]) -> List<Int> {
+  claim every at in 0..all.size { result.has(at) }
+
   keys = all.map(entry => {
     whole = entry.estimate.hull()
     is_open = whole.first == dates.no_start
@@ -94,22 +149,95 @@ fn heading(entry: Entry) -> Text {
   if entry.estimate.is_guess() { "{date} (probably)" } else { date }
 }
 
-// Pictures that follow each other and have the same reasons share one copy of them.
 fn by_date(all: [Entry], order: [Int]) -> Text {
+  claim every at in order {
+    0 <= at < all.size
+      and result.contains(picture_line(all[at]))
+      and result.contains(heading(all[at]))
+  }
+
+  claim every at in order {
+    every reason in reasons.reasons(all[at]) { result.contains(reason_line(reason)) }
+  }
+
   var text = ""
-  for group in order.chunks_by(at => heading(all[at])) {
-    if not text.is_empty() { text.add("\n") }
-    text.add("{heading(all[group[0]])}\n")
-    for alike in group.chunks_by(at => reasons.reasons(all[at])) {
-      for at in alike { text.add("  {shown(all[at].path)}\n") }
-      for reason in reasons.reasons(all[alike[0]]) { text.add(reason_line(reason)) }
+  groups = order.chunks_by(at => heading(all[at]))
+  for count, group in groups {
+    invariant every done in groups[..count] {
+      every at in done {
+        0 <= at < all.size
+          and text.contains(picture_line(all[at]))
+          and text.contains(heading(all[at]))
+          and every reason in reasons.reasons(all[at]) { text.contains(reason_line(reason)) }
+      }
     }
+
+    if not text.is_empty() { add(edit text, "\n") }
+    add(edit text, heading(all[group[0]]))
+    add(edit text, "\n")
+    add(edit text, with_reasons(all, group))
+  }
+
+  prove every at in order {
+    any group in groups { group.has(at) }
   }
 
   text
 }
 
+// Pictures that follow each other and have the same reasons share one copy of them.
+fn with_reasons(all: [Entry], group: [Int]) -> Text {
+  claim every at in group {
+    0 <= at < all.size
+      and result.contains(picture_line(all[at]))
+      and every reason in reasons.reasons(all[at]) { result.contains(reason_line(reason)) }
+  }
+
+  var text = ""
+  runs = group.chunks_by(at => reasons.reasons(all[at]))
+  for count, alike in runs {
+    invariant every done in runs[..count] {
+      every at in done {
+        0 <= at < all.size
+          and text.contains(picture_line(all[at]))
+          and every reason in reasons.reasons(all[at]) { text.contains(reason_line(reason)) }
+      }
+    }
+
+    add(edit text, picture_lines(all, alike))
+    add(edit text, reason_lines(reasons.reasons(all[alike[0]])))
+  }
+
+  prove every at in group {
+    any alike in runs { alike.has(at) }
+  }
+
+  text
+}
+
+fn picture_lines(all: [Entry], alike: [Int]) -> Text {
+  claim every at in alike {
+    0 <= at < all.size and result.contains(picture_line(all[at]))
+  }
+
+  var text = ""
+  for at in alike { add(edit text, picture_line(all[at])) }
+  text
+}
+
+fn reason_lines(given: [Reason]) -> Text {
+  claim every reason in given { result.contains(reason_line(reason)) }
+
+  var text = ""
+  for reason in given { add(edit text, reason_line(reason)) }
+  text
+}
+
+fn picture_line(entry: Entry) -> Text { "  {shown(entry.path)}\n" }
+
 fn reason_line(reason: Reason) -> Text {
+  claim result.starts_with("      ! ") == reason.is_conflict and result.contains(reason.text)
+
   "      {if reason.is_conflict { "!" } else { "-" }} {reason.text}\n"
 }
 

@@ -42,9 +42,39 @@ pub fn Mistake.message(self) -> Text {
 
 // `paths` are those of all the pictures. Fails with every mistake in the list.
 pub fn parse(text: Str, paths: [Text], this_year: Int) -> FamilyList {
+  // No line that gives a date is skipped or overwritten.
+  claim if succeeds {
+    every line in text.trim_prefix("\u{feff}").lines() {
+      if sides(unicode.trim(line)) is some((name, date)) {
+        if names.is_picture(name) {
+          meaning(Index.new(paths), name, date, this_year) is some((path, readings))
+            and result.told.get(path)?.readings == readings
+        } else {
+          Occasion.read(name, date, this_year) is some(occasion)
+            and is_listed(occasion, result.occasions)
+        }
+      }
+    }
+  }
+
   index = Index.new(paths)
   var list = FamilyList {}, mistakes = List<Mistake>()
-  for at, line in text.trim_prefix("\u{feff}").lines() {
+  lines = text.trim_prefix("\u{feff}").lines()
+  for at, line in lines {
+    invariant if mistakes.is_empty() {
+      every done in lines[..at] {
+        if sides(unicode.trim(done)) is some((name, date)) {
+          if names.is_picture(name) {
+            meaning(index, name, date, this_year) is some((path, readings))
+              and list.told.get(path)?.readings == readings
+          } else {
+            Occasion.read(name, date, this_year) is some(occasion)
+              and is_listed(occasion, list.occasions)
+          }
+        }
+      }
+    }
+
     list.add_line(at + 1, unicode.trim(line), index, this_year) catch problem {
       mistakes.push(Mistake { line: at + 1, problem })
     }
@@ -54,7 +84,40 @@ pub fn parse(text: Str, paths: [Text], this_year: Int) -> FamilyList {
   list
 }
 
+// Returns the name and the date of a line that gives a date. Only claims use this.
+fn sides(line: Str) -> (Str, Str)? {
+  (left, right) = line.cut_last('=')
+  (name, date) = (unicode.trim(left), unicode.trim(try right))
+  if line.starts_with("#") or date.is_empty() { none } else { (name, date) }
+}
+
+spec fn is_listed(occasion: Occasion, listed: [Occasion]) -> Bool {
+  any other in listed {
+    other.words == occasion.words and every span in occasion.readings { other.readings.has(span) }
+  }
+}
+
+// Returns the picture and the readings that those two sides stand for. Only claims use this.
+fn meaning(index: Index, name: Str, date: Str, this_year: Int) -> (Text, List<Span>)? {
+  path = index.find(name) catch _ { return none }
+  (path, try phrases.read_whole(date, this_year))
+}
+
 fn FamilyList.add_line(edit self, line: Int, text: Str, index: Index, this_year: Int) {
+  claim every path, told in old @told { @told.get(path) == told }
+  claim every occasion: Occasion {
+    if is_listed(occasion, old @occasions) { is_listed(occasion, @occasions) }
+  }
+
+  claim if succeeds and sides(text) is some((name, date)) {
+    if names.is_picture(name) {
+      meaning(index, name, date, this_year) is some((path, readings))
+        and @told.get(path)?.readings == readings
+    } else {
+      Occasion.read(name, date, this_year) is some(occasion) and is_listed(occasion, @occasions)
+    }
+  }
+
   if text.is_empty() or text.starts_with("#") { return }
   (left, some(right)) = text.cut_last('=') else fail Problem.no_equals
   (name, date) = (unicode.trim(left), unicode.trim(right))
@@ -68,6 +131,15 @@ fn FamilyList.add_line(edit self, line: Int, text: Str, index: Index, this_year:
 }
 
 fn FamilyList.add_occasion(edit self, name: Str, date: Str, this_year: Int) {
+  claim identical(@told, old @told)
+  claim every other: Occasion {
+    if is_listed(other, old @occasions) { is_listed(other, @occasions) }
+  }
+
+  claim if succeeds {
+    Occasion.read(name, date, this_year) is some(added) and is_listed(added, @occasions)
+  }
+
   occasion = Occasion.read(name, date, this_year) else fail Problem.not_a_date(date)
   if occasion.words.is_empty() { fail Problem.no_name }
   if @occasions.find_where(other => other.words == occasion.words) is some(at) {
@@ -85,8 +157,20 @@ pub fn spelling(path: Str) -> Text {
 
 // Finds a picture by its path as the report shows it, or by its name if no other has that name.
 type Index { by_path: Map<Text, Text>, by_name: Map<Text, List<Text>> }
+  claim every key, path in @by_path { key == shown(path) }
+  claim every key, paths in @by_name {
+    every path in paths { key == shown(names.file_name(path)) }
+  }
+
+spec fn Index.has(self, path: Str) -> Bool {
+  (any _, listed in @by_path { listed == path }) or any _, paths in @by_name { paths.has(path) }
+}
 
 fn Index.new(paths: [Text]) -> Index {
+  claim every path: Text {
+    if result.has(path) { paths.has(path) }
+  }
+
   Index {
     by_path: Map.of(paths, path => (shown(path), path)),
     by_name: paths.group_by(path => shown(names.file_name(path))),
@@ -94,6 +178,11 @@ fn Index.new(paths: [Text]) -> Index {
 }
 
 fn Index.find(self, name: Str) -> Text {
+  claim if succeeds {
+    @has(result)
+      and (shown(result) == name.trim_prefix("./") or shown(names.file_name(result)) == name)
+  }
+
   if @by_path.get(name.trim_prefix("./")) is some(path) { return path }
   paths = @by_name.get(name) else fail Problem.no_such_picture(name)
   if paths.size > 1 { fail Problem.several_pictures(name, shown(paths[0])) }

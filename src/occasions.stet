@@ -38,6 +38,9 @@ pub fn Occasion.read(name: Str, date: Str, this_year: Int) -> Occasion? {
 
 // Adds another time that the occasion took place.
 pub fn Occasion.merge(edit self, other: Occasion) {
+  claim @words == old @words
+  claim every span in (old @readings) + other.readings { @readings.has(span) }
+
   for span in other.readings { @readings.push_unique(span) }
   @readings.sort_by(span => span.first)
   for line in other.lines { @lines.push_unique(line) }

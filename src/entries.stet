@@ -1,10 +1,10 @@
 // Gathers the clues that belong to one picture, and weighs them in order of strength.
-import ./dates
+import ./dates { Day, allows }
 import ./estimates { Clue, Estimate, Source }
 import ./family_list { FamilyList }
 import ./folders { Level }
 import ./names { Mention, Name }
-import ./occasions { Sighting }
+import ./occasions { Occasion, Sighting }
 import ./stamps { Stamp }
 
 // Something that's worth telling the owner, but isn't weighed.
@@ -12,7 +12,7 @@ pub type Remark =
   | about_copying(text: Text)  // a date in a name, such as "Backup 2015"
   | no_year(occasion: Text)
   | near_miss(occasion: Text)  // A name has all of its words, but doesn't mention it.
-  | wrong_clock(day: dates.Day)
+  | wrong_clock(day: Day)
   | out_of_order(earlier: Text, later: Text)        // the paths of two pictures in its run
   | still_out_of_order(earlier: Text, later: Text)  // the same, found once every clue was weighed
 
@@ -27,8 +27,63 @@ pub data Entry {
   is_finished: Bool = false,
 }
 
+// Says whether this is the same picture as before, with the owner's date and every clue that it
+// had.
+pub spec fn Entry.continues(self, before: Entry) -> Bool {
+  @path == before.path and @stamp == before.stamp and @estimate.continues(before.estimate)
+}
+
+pub spec fn all_continue(all: [Entry], before: [Entry]) -> Bool {
+  all.size == before.size and every at in 0..all.size { all[at].continues(before[at]) }
+}
+
+pub spec fn Entry.has_her_date(self, list: FamilyList) -> Bool {
+  @estimate.told == if list.told.get(@path) is some(told) { told.readings } else { [] }
+}
+
+spec fn Entry.has_occasion(self, occasion: Occasion) -> Bool {
+  if occasion.is_yearly {
+    any clue in @yearly { clue.readings == occasion.readings }
+  } else {
+    @estimate.has_clue(occasion.readings)
+  }
+}
+
+spec fn are_weighed(mentions: [Mention], estimate: Estimate) -> Bool {
+  every mention in mentions {
+    mention.is_about_copying or estimate.has_clue(mention.readings)
+  }
+}
+
+spec fn all_allow(mentions: [Mention], day: Int) -> Bool {
+  every mention in mentions { mention.is_about_copying or allows(mention.readings, day) }
+}
+
 // Weighs all that's written about a picture.
 pub fn Entry.new(path: Str, stamp: Stamp, name: Name, levels: [Level], list: FamilyList) -> Entry {
+  claim result.path == path and result.stamp == stamp and result.has_her_date(list)
+
+  // Every date in its name and its folders is weighed, with all of its readings.
+  claim are_weighed(name.mentions, result.estimate)
+  claim every level in levels { are_weighed(level.mentions, result.estimate) }
+
+  // So is every occasion that it's matched to, unless that has to wait for a year.
+  claim every sighting in result.sightings {
+    result.has_occasion(list.occasions[sighting.occasion])
+  }
+
+  // A day stays possible unless one of those rules it out.
+  claim every day: Day {
+    if (list.told.get(path) is none or allows(result.estimate.told, day))
+        and (every sighting in result.sightings {
+          allows(list.occasions[sighting.occasion].readings, day)
+        })
+        and all_allow(name.mentions, day)
+        and every level in levels { all_allow(level.mentions, day) } {
+      allows(result.estimate.readings, day)
+    }
+  }
+
   estimate = if list.told.get(path) is some(told) {
     Estimate.from_owner(told.line, told.readings)
   } else {
@@ -43,34 +98,95 @@ pub fn Entry.new(path: Str, stamp: Stamp, name: Name, levels: [Level], list: Fam
     for at in matches.near_misses { entry.remarks.push(:near_miss(list.occasions[at].name)) }
   }
 
-  for sighting in sightings {
-    occasion = list.occasions[sighting.occasion]
+  entry.weigh_occasions(list.occasions)
+  entry.weigh_names(name, levels)
+  entry
+}
+
+fn Entry.weigh_occasions(edit self, listed: [Occasion]) {
+  claim @continues(old self) and @sightings == old @sightings
+  claim every sighting in @sightings {
+    0 <= sighting.occasion < listed.size and @has_occasion(listed[sighting.occasion])
+  }
+
+  claim every day: Day {
+    if allows((old self).estimate.readings, day)
+        and every sighting in @sightings { allows(listed[sighting.occasion].readings, day) } {
+      allows(@estimate.readings, day)
+    }
+  }
+
+  for at, sighting in @sightings {
+    invariant @continues(old self) and @sightings == old @sightings
+    invariant every done in @sightings[..at] {
+      0 <= done.occasion < listed.size and @has_occasion(listed[done.occasion])
+    }
+
+    invariant every day: Day {
+      if allows((old self).estimate.readings, day)
+          and every done in @sightings[..at] { allows(listed[done.occasion].readings, day) } {
+        allows(@estimate.readings, day)
+      }
+    }
+
+    occasion = listed[sighting.occasion]
     readings = occasion.readings
     if occasion.is_yearly {
-      entry.yearly.push(Clue {
+      @yearly.push(Clue {
         source: :yearly_occasion(occasion.name, occasion.date, sighting.folder),
         readings,
       })
     } else {
-      entry.estimate.weigh(Clue { source: :occasion(occasion.name, sighting.folder), readings })
+      @estimate.weigh(Clue { source: :occasion(occasion.name, sighting.folder), readings })
     }
   }
-
-  for mention in name.mentions { entry.weigh_mention(mention, :name(mention.text)) }
-  for level in levels {
-    for mention in level.mentions {
-      entry.weigh_mention(mention, :folder(level.name, level.path))
-    }
-  }
-
-  entry
 }
 
-fn Entry.weigh_mention(edit self, mention: Mention, take source: Source) {
-  if mention.is_about_copying {
-    @remarks.push(:about_copying(mention.text))
-  } else {
-    @estimate.weigh(Clue { source, readings: mention.readings })
+fn Entry.weigh_names(edit self, name: Name, levels: [Level]) {
+  claim @continues(old self) and @sightings == old @sightings and @yearly == old @yearly
+  claim are_weighed(name.mentions, @estimate)
+    and every level in levels { are_weighed(level.mentions, @estimate) }
+  claim every day: Day {
+    if allows((old self).estimate.readings, day)
+        and all_allow(name.mentions, day)
+        and every level in levels { all_allow(level.mentions, day) } {
+      allows(@estimate.readings, day)
+    }
+  }
+
+  @weigh_mentions(name.mentions, none)
+  for at, level in levels {
+    invariant @continues(old self) and @sightings == old @sightings and @yearly == old @yearly
+    invariant are_weighed(name.mentions, @estimate)
+      and every done in levels[..at] { are_weighed(done.mentions, @estimate) }
+    invariant every day: Day {
+      if allows((old self).estimate.readings, day)
+          and all_allow(name.mentions, day)
+          and every done in levels[..at] { all_allow(done.mentions, day) } {
+        allows(@estimate.readings, day)
+      }
+    }
+
+    @weigh_mentions(level.mentions, :folder(level.name, level.path))
+  }
+}
+
+// If there's no folder, the dates are in the picture's own name.
+fn Entry.weigh_mentions(edit self, mentions: [Mention], folder: Source?) {
+  claim @continues(old self) and @sightings == old @sightings and @yearly == old @yearly
+  claim are_weighed(mentions, @estimate)
+  claim every day: Day {
+    if allows((old self).estimate.readings, day) and all_allow(mentions, day) {
+      allows(@estimate.readings, day)
+    }
+  }
+
+  for mention in mentions {
+    if mention.is_about_copying {
+      @remarks.push(:about_copying(mention.text))
+    } else {
+      @estimate.weigh(Clue { source: folder else :name(mention.text), readings: mention.readings })
+    }
   }
 }
 
@@ -90,6 +206,8 @@ fn Entry.is_copy_of_older(self) -> Bool {
 }
 
 pub fn Entry.go_by_file_time(edit self) {
+  claim @continues(old self)
+
   @estimate.weigh(Clue { source: :saved_on(@stamp), readings: [dates.only(@stamp.day)] })
   @weigh_yearly_occasions()
   @is_finished = true
@@ -97,6 +215,8 @@ pub fn Entry.go_by_file_time(edit self) {
 
 // Weighs the weakest clues, if that hasn't been done.
 pub fn Entry.finish(edit self) {
+  claim @continues(old self)
+
   if @is_finished { return }
   @weigh_file_time()
   @weigh_yearly_occasions()
@@ -114,6 +234,8 @@ fn Entry.weigh_file_time(edit self) {
 }
 
 fn Entry.weigh_yearly_occasions(edit self) {
+  claim @continues(old self)
+
   for clue in replace(edit @yearly, []) {
     if @estimate.has_start() {
       @estimate.weigh(clue)

@@ -39,6 +39,15 @@ pub type Estimate {
     }
   }
 
+// Says whether this estimate has the same date from the owner as an earlier one, and all its clues.
+pub spec fn Estimate.continues(self, earlier: Estimate) -> Bool {
+  @told == earlier.told and earlier.findings.is_prefix_of(@findings)
+}
+
+pub spec fn Estimate.has_clue(self, readings: [Span]) -> Bool {
+  any finding in @findings { finding.clue.readings == readings }
+}
+
 pub fn Estimate.unknown() -> Estimate {
   Estimate { told: [], readings: [dates.any_time], findings: [] }
 }

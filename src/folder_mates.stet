@@ -1,10 +1,12 @@
 // Settles which way a folder's date is read, by the pictures in it that have dates of their own.
 import ./dates { Span }
-import ./entries { Entry }
+import ./entries { Entry, all_continue }
 import ./estimates { Clue }
 
 // Returns the positions of the pictures in each folder whose date is still open.
 pub fn settle(edit all: [Entry]) -> List<List<Int>> {
+  claim all_continue(all, old all)
+
   var still_open = List<List<Int>>()
   for (_, readings), members in ambiguous_folders(all) {
     votes = members.filter_map(at => {

@@ -1,12 +1,14 @@
 // Dates the pictures of a numbered run by each other. A run is a list of positions among the
 // entries.
 import ./dates { Span }
-import ./entries { Entry }
+import ./entries { Entry, all_continue }
 import ./estimates { Clue }
 import ./neighbors
 
 // Returns the stretches of the run that are in order.
 pub fn place(edit all: [Entry], run: [Int]) -> List<List<Int>> {
+  claim all_continue(all, old all)
+
   // File times have to fit the written dates before they can date their own neighbors.
   for stretch in stretches(all, run) { go_by_file_times(edit all, stretch) }
 
@@ -23,6 +25,8 @@ pub fn place(edit all: [Entry], run: [Int]) -> List<List<Int>> {
 // Shows where a finished stretch is out of order by clues that `place` didn't go by. Those are
 // yearly occasions, the days of file times, and names that say more than the owner's date does.
 pub fn check_order(edit all: [Entry], stretch: [Int]) {
+  claim all_continue(all, old all)
+
   fitting = stretch.map(at => {
     days = all[at].estimate.fitting_days()
     if days.is_empty() { all[at].estimate.readings } else { days }  // That's shown already.
@@ -45,6 +49,8 @@ fn stretches(all: [Entry], run: [Int]) -> List<List<Int>> {
 }
 
 fn go_by_file_times(edit all: [Entry], stretch: [Int]) {
+  claim all_continue(all, old all)
+
   // A file that's newer than one with a higher number was edited or copied after it was taken.
   var in_step = List<Int>(), oldest_ahead: Int = dates.no_end
   for place in reverse 0..stretch.size {
@@ -67,6 +73,8 @@ fn go_by_file_times(edit all: [Entry], stretch: [Int]) {
 }
 
 fn narrow(edit all: [Entry], stretch: [Int]) {
+  claim all_continue(all, old all)
+
   for place, window in neighbors.windows(readings_of(all, stretch)) {
     earlier = window.floor.set_by.map(other => all[stretch[other]].path)
     later = window.ceiling.set_by.map(other => all[stretch[other]].path)

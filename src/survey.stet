@@ -1,5 +1,5 @@
 // Works out a date for each picture in a collection. This uses no ports.
-import ./entries { Entry }
+import ./entries { Entry, all_continue }
 import ./family_list { FamilyList }
 import ./folder_mates
 import ./folders
@@ -14,6 +14,16 @@ import ./stamps { Circumstances }
 pub data Survey { entries: List<Entry>, questions: List<Question>, unseen_occasions: List<Text> }
 
 pub fn survey(collection: Collection, list: FamilyList, given: Circumstances) -> Survey {
+  // Every picture is there, and has the date that her list gives it.
+  claim every picture in collection.pictures {
+    any entry in result.entries { entry.path == picture.path }
+  }
+
+  claim every entry in result.entries { entry.has_her_date(list) }
+
+  // No written clue is dropped on the way.
+  claim all_continue(result.entries, read_entries(collection, list, given))
+
   var all = read_entries(collection, list, given)
   numbered = numbered_runs(all)
   in_a_run = Set.of(numbered.flat_map(run => run))
@@ -41,6 +51,12 @@ pub fn survey(collection: Collection, list: FamilyList, given: Circumstances) ->
 
 // Returns an entry for each picture, with its written clues weighed.
 fn read_entries(collection: Collection, list: FamilyList, given: Circumstances) -> List<Entry> {
+  claim every picture in collection.pictures {
+    any entry in result { entry.path == picture.path }
+  }
+
+  claim every entry in result { entry.has_her_date(list) }
+
   this_year = Int(given.today.year)
   pictures = collection.pictures.sorted_by(picture => {
     (folders.parent(picture.path), names.sort_key(names.stem(picture.path)))
@@ -54,11 +70,33 @@ fn read_entries(collection: Collection, list: FamilyList, given: Circumstances) 
   times = stamps.stamps(pictures, own_names.map(name => name.exact_day()), given)
 
   var all = List<Entry>()
-  for in_folder in by_folder {
+  for count, in_folder in by_folder {
+    invariant every done in by_folder[..count] {
+      every picture in done {
+        any entry in all { entry.path == picture.path }
+      }
+    }
+
     folder = folders.parent(in_folder[0].path)
     levels = folders.levels(collection.top_name, folder, list.occasions, this_year)
-    for picture in in_folder {
+    for at, picture in in_folder {
+      invariant every done in by_folder[..count] {
+        every other in done {
+          any entry in all { entry.path == other.path }
+        }
+      }
+
+      invariant every other in in_folder[..at] {
+        any entry in all { entry.path == other.path }
+      }
+
       all.push(Entry.new(picture.path, times[all.size], own_names[all.size], levels, list))
+    }
+  }
+
+  prove every picture in pictures {
+    any in_folder in by_folder {
+      any other in in_folder { other.path == picture.path }
     }
   }
 

@@ -205,8 +205,21 @@ fn Entry.is_copy_of_older(self) -> Bool {
   names.mentions_scanning(@path) or @remarks.any(remark => remark is :about_copying(_))
 }
 
+pub spec fn Entry.went_by_file_time(self) -> Bool {
+  @estimate.findings.size > 0 and @estimate.findings[0].clue.source is :saved_on(_)
+}
+
 pub fn Entry.go_by_file_time(edit self) {
   claim @continues(old self)
+  claim every day: Int {
+    if allows(@estimate.readings, day) { allows((old self).estimate.readings, day) }
+  }
+
+  claim if (old self).estimate.findings.is_empty() { @went_by_file_time() }
+  claim if allows((old self).estimate.readings, @stamp.day)
+      and every clue in old @yearly { allows(clue.readings, @stamp.day) } {
+    allows(@estimate.readings, @stamp.day)
+  }
 
   @estimate.weigh(Clue { source: :saved_on(@stamp), readings: [dates.only(@stamp.day)] })
   @weigh_yearly_occasions()
@@ -235,6 +248,16 @@ fn Entry.weigh_file_time(edit self) {
 
 fn Entry.weigh_yearly_occasions(edit self) {
   claim @continues(old self)
+  claim every day: Int {
+    if allows(@estimate.readings, day) { allows((old self).estimate.readings, day) }
+  }
+
+  claim every day: Int {
+    if allows((old self).estimate.readings, day)
+        and every clue in old @yearly { allows(clue.readings, day) } {
+      allows(@estimate.readings, day)
+    }
+  }
 
   for clue in replace(edit @yearly, []) {
     if @estimate.has_start() {

@@ -81,6 +81,15 @@ pub fn Estimate.weigh(edit self, take clue: Clue) {
     if allows(@readings, day) { allows(old @readings, day) }
   }
 
+  // Without a date from the owner, a clue that fits takes away all that it rules out.
+  claim if @told.is_empty()
+      and (old clue).source is not :saved_on(_) | :saved_by(_)
+      and not are_apart(old @readings, (old clue).readings) {
+    every day: Int {
+      if allows(@readings, day) { allows((old clue).readings, day) }
+    }
+  }
+
   // A file time can drop a reading, or whole years from the end of one, but can't pick a day out of
   // it. The one exception is a lone file time when there's nothing else.
   claim if is_weak_file_time((old clue).source, old @findings) {

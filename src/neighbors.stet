@@ -14,10 +14,18 @@ pub data Window { floor: Bound, ceiling: Bound }
 pub data Clash { earlier: Int, later: Int }
 
 // Says whether the pictures could really have been taken on these days.
-spec fn is_history(days: [Int], run: [List<Span>]) -> Bool {
+pub spec fn is_history(days: [Int], run: [List<Span>]) -> Bool {
   days.size == run.size
     and (every at in 0..run.size { allows(run[at], days[at]) })
     and every at in 1..run.size { days[at - 1] <= days[at] }
+}
+
+pub spec fn starts_by(readings: [Span], day: Int) -> Bool {
+  any span in readings { span.first <= day }
+}
+
+pub spec fn lasts_until(readings: [Span], day: Int) -> Bool {
+  any span in readings { span.last >= day }
 }
 
 // Returns the floor for the pictures after this one, or none if this one is wholly below the floor.
@@ -25,6 +33,8 @@ fn raised(floor: Bound, readings: [Span], at: Int) -> Bound? {
   claim every day: Int {
     if allows(readings, day) and day >= floor.day { result is some(next) and next.day <= day }
   }
+
+  claim if result is some(next) { next.day >= floor.day and starts_by(readings, next.day) }
 
   first = (try readings.filter(span => span.last >= floor.day).min_by(span => span.first)).first
   if first < floor.day or first == dates.no_start {
@@ -39,14 +49,26 @@ fn lowered(ceiling: Bound, readings: [Span], at: Int) -> Bound? {
     if allows(readings, day) and day <= ceiling.day { result is some(next) and next.day >= day }
   }
 
+  claim if result is some(next) { next.day <= ceiling.day and lasts_until(readings, next.day) }
+
   last = (try readings.filter(span => span.first <= ceiling.day).max_by(span => span.last)).last
   if last > ceiling.day or last == dates.no_end { ceiling } else { Bound { day: last, set_by: at } }
 }
 
 // Finds where the order breaks down. After each clash, it starts afresh from the later picture.
 pub fn clashes(run: [List<Span>]) -> List<Clash> {
+  claim every days: List<Int> {
+    if is_history(days, run) { result.is_empty() }
+  }
+
   var found = List<Clash>(), floor = Bound { day: dates.no_start }
   for at, readings in run {
+    invariant every days: List<Int> {
+      if is_history(days, run) {
+        found.is_empty() and (at == run.size or floor.day <= days[at])
+      }
+    }
+
     floor = raised(floor, readings, at) else {
       found.push(Clash {
         earlier: floor.set_by else panic("only a picture raises the floor"),
@@ -83,6 +105,14 @@ pub fn windows(stretch: [List<Span>]) -> List<Window> {
     }
   }
 
+  // A window begins no sooner than any earlier picture does, and ends no later than any later one.
+  claim every at in 0..stretch.size {
+    (every earlier in 0..at { starts_by(stretch[earlier], result[at].floor.day) })
+      and every later in at + 1..stretch.size {
+        lasts_until(stretch[later], result[at].ceiling.day)
+      }
+  }
+
   (below, above) = (floors(stretch), ceilings(stretch))
   List.filled_by(stretch.size, at => Window { floor: below[at], ceiling: above[at] })
 }
@@ -95,8 +125,17 @@ fn floors(stretch: [List<Span>]) -> List<Bound> {
     }
   }
 
+  claim every at in 0..stretch.size {
+    every earlier in 0..at { starts_by(stretch[earlier], result[at].day) }
+  }
+
   var found = List<Bound>(), floor = Bound { day: dates.no_start }
   for at, readings in stretch {
+    invariant every earlier in 0..at { starts_by(stretch[earlier], floor.day) }
+    invariant every done in 0..at {
+      every earlier in 0..done { starts_by(stretch[earlier], found[done].day) }
+    }
+
     invariant every days: List<Int> {
       if is_history(days, stretch) {
         (at == stretch.size or floor.day <= days[at])
@@ -119,9 +158,18 @@ fn ceilings(stretch: [List<Span>]) -> List<Bound> {
     }
   }
 
+  claim every at in 0..stretch.size {
+    every later in at + 1..stretch.size { lasts_until(stretch[later], result[at].day) }
+  }
+
   var ceiling = Bound { day: dates.no_end }
   var found = List.filled(stretch.size, ceiling)
   for at in reverse 0..stretch.size {
+    invariant every later in at..stretch.size { lasts_until(stretch[later], ceiling.day) }
+    invariant every done in at..stretch.size {
+      every later in done + 1..stretch.size { lasts_until(stretch[later], found[done].day) }
+    }
+
     invariant every days: List<Int> {
       if is_history(days, stretch) {
         (at == 0 or ceiling.day >= days[at - 1])

@@ -11,13 +11,62 @@ pub data Reader { tokens: [Token], this_year: Int }
 
 // Reads a text that's a date and nothing else.
 pub fn read_whole(text: Str, this_year: Int) -> List<Span>? {
+  // A date that could be day first or month first is read both ways.
+  claim if tokens.split(text) returns parts {
+    if either_way(parts, 0, this_year) is some(date) and date.end == parts.size {
+      result is some(readings) and date.is_in(readings)
+    }
+  }
+
   words = tokens.split(text)
   phrase = try Reader { tokens: words, this_year }.read_at(0)
   if phrase.end == words.size { phrase.readings } else { none }
 }
 
+// The two days that some digits may stand for, and the position of the token that follows them.
+data EitherWay { day_first: Span, month_first: Span, end: Int }
+
+spec fn EitherWay.is_in(self, readings: [Span]) -> Bool {
+  readings.has(@day_first) and readings.has(@month_first)
+}
+
+// Recognizes 03-04-2005, 3/4/05, 03042005 and the like. Only claims use this.
+fn either_way(words: [Token], at: Int, this_year: Int) -> EitherWay? {
+  if number_at(words, at, 8, 8) is some(digits) {
+    return both_days(digits / 1_000_000, digits / 10_000 % 100, digits % 10_000, this_year, at + 1)
+  }
+
+  if not 0 <= at < words.size - 2 { return none }
+  gap = words[at + 1].gap
+  if gap is not "-" | "." | "_" | "/" | " " or words[at + 2].gap != gap { return none }
+  (first, second) = (try number_at(words, at, 1, 2), try number_at(words, at + 1, 1, 2))
+  if number_at(words, at + 2, 4, 4) is some(year) {
+    return both_days(first, second, year, this_year, at + 3)
+  }
+
+  short = try number_at(words, at + 2, 2, 2)
+  if gap == " " or not 0 <= short < 100 or not 1826 <= this_year <= 9999 { return none }
+  year = this_year / 100 * 100 + short
+  both_days(first, second, if year > this_year { year - 100 } else { year }, this_year, at + 3)
+}
+
+fn both_days(first: Int, second: Int, year: Int, this_year: Int, end: Int) -> EitherWay? {
+  if not 1826 <= year <= this_year { return none }
+  EitherWay {
+    day_first: try dates.day_span(year, second, first),
+    month_first: try dates.day_span(year, first, second),
+    end,
+  }
+}
+
 // Reads the longest date, or stretch of dates, that begins at this token.
 pub fn Reader.read_at(self, at: Int) -> Phrase? {
+  // Among other words too, it keeps both readings, unless a stretch of dates may begin with it.
+  claim if either_way(@tokens, at, @this_year) is some(date) {
+    @day_in_digits(at) is some(day)
+      and (@after_joiner(day.end) is not none or (result == day and date.is_in(day.readings)))
+  }
+
   @qualified(at) else @shortened_range(at) else @range_or_single(at)
 }
 
@@ -39,7 +88,25 @@ fn Reader.full_year(self, short: Int) -> Int { @this_year - (@this_year - short)
 
 // Reads a day that's all digits, with every order of day, month and year that makes a real date.
 pub fn Reader.day_in_digits(self, at: Int) -> Phrase? {
+  claim if either_way(@tokens, at, @this_year) is some(date) {
+    result is some(phrase)
+      and date.is_in(phrase.readings)
+      and (date.end < @tokens.size or phrase.end == date.end)
+  }
+
   (orders, end) = try (@packed_orders(at) else @separated_orders(at))
+  readings = @real_days(orders)
+  if readings.is_empty() { none } else { Phrase { readings, end: @after_time(end) } }
+}
+
+// Returns the days that those orders make, earliest first.
+fn Reader.real_days(self, orders: Orders) -> List<Span> {
+  claim every order in orders {
+    if @is_year(order.0) and dates.day_span(order.0, order.1, order.2) is some(span) {
+      result.has(span)
+    }
+  }
+
   var readings = List<Span>()
   for (year, month, day) in orders {
     if @is_year(year) and dates.day_span(year, month, day) is some(span) {
@@ -48,7 +115,7 @@ pub fn Reader.day_in_digits(self, at: Int) -> Phrase? {
   }
 
   readings.sort_by(span => span.first)
-  if readings.is_empty() { none } else { Phrase { readings, end: @after_time(end) } }
+  readings
 }
 
 // Each way to take some digits as a year, a month and a day.
@@ -184,7 +251,9 @@ const titles: [Str] = [
 ]
 
 fn Reader.month_at(self, at: Int) -> Int? {
-  word = (try @tokens.get(at)).text
+  token = try @tokens.get(at)
+  if token.is_number { return none }
+  word = token.text
   if word is "jan" | "april" | "may" | "june" and is_word_at(@tokens, at - 1, titles) {
     return none
   }
@@ -266,6 +335,8 @@ fn Reader.after_and(self, from: Parts) -> Int? {
 // Reads a range whose ends share a part, such as 1998-99, "14-16 June 1998" or "June 28 to July 2,
 // 1998".
 fn Reader.shortened_range(self, at: Int) -> Phrase? {
+  claim if either_way(@tokens, at, @this_year) is not none { result is none }
+
   from = @parts_at(at)
   second = try (@after_joiner(from.end) else @after_and(from))
   if from.year is some(year) {

@@ -145,6 +145,8 @@ fn in_time_order(all: [Entry]) -> List<Int> {
 }
 
 fn heading(entry: Entry) -> Text {
+  claim result.starts_with(wording.readings_text(entry.estimate.readings))
+
   date = wording.readings_text(entry.estimate.readings)
   if entry.estimate.is_guess() { "{date} (probably)" } else { date }
 }

@@ -42,6 +42,11 @@ pub fn span_text(span: Span) -> Text {
 }
 
 pub fn readings_text(readings: [Span]) -> Text {
+  // A date in digits has three readings at most, and each of them is shown.
+  claim if readings.size <= 3 {
+    every span in readings { result.contains(span_text(span)) }
+  }
+
   if readings.size > 3 and every_year_text(readings) is some(date) {
     whole = dates.hull(readings)
     return "{date}, in a year from {dates.year_of(whole.first)} to {dates.year_of(whole.last)}"

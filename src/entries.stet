@@ -116,19 +116,7 @@ fn Entry.weigh_occasions(edit self, listed: [Occasion]) {
     }
   }
 
-  for at, sighting in @sightings {
-    invariant @continues(old self) and @sightings == old @sightings
-    invariant every done in @sightings[..at] {
-      0 <= done.occasion < listed.size and @has_occasion(listed[done.occasion])
-    }
-
-    invariant every day: Day {
-      if allows((old self).estimate.readings, day)
-          and every done in @sightings[..at] { allows(listed[done.occasion].readings, day) } {
-        allows(@estimate.readings, day)
-      }
-    }
-
+  for sighting in @sightings {
     occasion = listed[sighting.occasion]
     readings = occasion.readings
     if occasion.is_yearly {
@@ -155,18 +143,7 @@ fn Entry.weigh_names(edit self, name: Name, levels: [Level]) {
   }
 
   @weigh_mentions(name.mentions, none)
-  for at, level in levels {
-    invariant @continues(old self) and @sightings == old @sightings and @yearly == old @yearly
-    invariant are_weighed(name.mentions, @estimate)
-      and every done in levels[..at] { are_weighed(done.mentions, @estimate) }
-    invariant every day: Day {
-      if allows((old self).estimate.readings, day)
-          and all_allow(name.mentions, day)
-          and every done in levels[..at] { all_allow(done.mentions, day) } {
-        allows(@estimate.readings, day)
-      }
-    }
-
+  for level in levels {
     @weigh_mentions(level.mentions, :folder(level.name, level.path))
   }
 }

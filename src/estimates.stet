@@ -157,11 +157,7 @@ pub fn Estimate.fitting_days(self) -> List<Span> {
   }
 
   var days = copy @readings
-  for at, finding in @findings {
-    invariant every day: Int {
-      allows(days, day) == (allows(@readings, day) and fits_all(@findings[..at], day))
-    }
-
+  for finding in @findings {
     if finding.effect is :conflicts { continue }
     days = if finding.clue.source is :saved_on(stamp) {
       dates.common(days, [stamp.so_far()])

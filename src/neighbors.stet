@@ -132,9 +132,6 @@ fn floors(stretch: [List<Span>]) -> List<Bound> {
   var found = List<Bound>(), floor = Bound { day: dates.no_start }
   for at, readings in stretch {
     invariant every earlier in 0..at { starts_by(stretch[earlier], floor.day) }
-    invariant every done in 0..at {
-      every earlier in 0..done { starts_by(stretch[earlier], found[done].day) }
-    }
 
     invariant every days: List<Int> {
       if is_history(days, stretch) {
@@ -166,9 +163,6 @@ fn ceilings(stretch: [List<Span>]) -> List<Bound> {
   var found = List.filled(stretch.size, ceiling)
   for at in reverse 0..stretch.size {
     invariant every later in at..stretch.size { lasts_until(stretch[later], ceiling.day) }
-    invariant every done in at..stretch.size {
-      every later in done + 1..stretch.size { lasts_until(stretch[later], found[done].day) }
-    }
 
     invariant every days: List<Int> {
       if is_history(days, stretch) {

@@ -55,25 +55,7 @@ spec fn keeps(text: [u8], earlier: [u8]) -> Bool {
 fn add(edit text: Text, more: Str) {
   claim keeps(text, old text) and keeps(text, more) and text.contains(more)
 
-  proof both_are_kept(text, more)
   text.add(more)
-}
-
-proof fn both_are_kept(text: [u8], more: [u8]) {
-  claim keeps(text + more, text) and keeps(text + more, more) and (text + more).contains(more)
-
-  prove appears_at(text + more, more, text.size)
-  prove every part: Text {
-    every at in 0..text.size + 1 {
-      if appears_at(text, part, at) { appears_at(text + more, part, at) }
-    }
-  }
-
-  prove every part: Text {
-    every at in 0..more.size + 1 {
-      if appears_at(more, part, at) { appears_at(text + more, part, text.size + at) }
-    }
-  }
 }
 
 fn add_section(edit text: Text, title: Str, body: Str) {

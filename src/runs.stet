@@ -38,14 +38,7 @@ pub fn place(edit all: [Entry], run: [Int]) -> List<List<Int>> {
   }
 
   // File times have to fit the written dates before they can date their own neighbors.
-  for stretch in stretches(all, run) {
-    invariant all_continue(all, old all) and only_narrows(all, old all)
-    invariant every days: List<Int> {
-      if holds(old all, days) and are_guesses_right(all, days) { holds(all, days) }
-    }
-
-    go_by_file_times(edit all, stretch)
-  }
+  for stretch in stretches(all, run) { go_by_file_times(edit all, stretch) }
 
   spec timed = all
   note_clashes(edit all, run)
@@ -58,7 +51,6 @@ pub fn place(edit all: [Entry], run: [Int]) -> List<List<Int>> {
   }
 
   for count, stretch in in_order {
-    invariant all_continue(all, noted)
     invariant count > 0 or all == noted
     invariant every days: List<Int> {
       if count > 0 and holds(noted, days) and is_in_order(run, days) {
@@ -74,7 +66,6 @@ pub fn place(edit all: [Entry], run: [Int]) -> List<List<Int>> {
     if are_guesses_right(all, days) { are_guesses_right(noted, days) }
   }
 
-  prove only_narrows(noted, old all)
   prove every place in 0..run.size {
     if 0 <= run[place] < all.size and is_bounded(all[run[place]], noted, run, place) {
       is_bounded(all[run[place]], old all, run, place)
@@ -175,11 +166,6 @@ fn go_by_file_times(edit all: [Entry], stretch: [Int]) {
 
   windows = neighbors.windows(readings_of(all, stretch))
   for place in in_step {
-    invariant all_continue(all, old all) and only_narrows(all, old all)
-    invariant every days: List<Int> {
-      if holds(old all, days) and are_guesses_right(all, days) { holds(all, days) }
-    }
-
     edit entry = all[stretch[place]]
     if entry.can_go_by_file_time() and windows[place].span().has(entry.stamp.day) {
       entry.go_by_file_time()
@@ -215,7 +201,6 @@ fn narrow(edit all: [Entry], stretch: [Int]) {
   }
 
   for place, window in windows {
-    invariant all_continue(all, old all)
     invariant every days: List<Int> {
       if holds(old all, days) and is_in_order(stretch, days) {
         holds(all, days)

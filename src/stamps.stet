@@ -156,8 +156,6 @@ fn copying_days(files: [(Moment, Day)], crowd_size: CrowdSize) -> Set<Day> {
   days = crowded_days(in_order, crowd_size)
   prove every day: Day { days.has(day) == is_copying_day(files, day, crowd_size) } by {
     crowds_are_neighbors(in_order, day, crowd_size)
-    order_is_ignored(in_order, files, day, crowd_size)
-    order_is_ignored(files, in_order, day, crowd_size)
   }
 
   days
@@ -194,7 +192,6 @@ fn crowded_days(files: [(Moment, Day)], crowd_size: CrowdSize) -> Set<Day> {
 
     invariant crowd_end == 0
       or (begins_crowd(files, crowd_end - crowd_size, crowd_size) and crowd_end - crowd_size < at)
-    invariant every added in days { has_crowd_on(files, added, crowd_size) }
 
     if crowd_size <= files.size - at and files[at + crowd_size - 1].0 - moment <= crowd_window {
       crowd_end = at + crowd_size

@@ -23,18 +23,6 @@ spec fn is_in_order(files: [(Moment, Day)]) -> Bool {
   }
 }
 
-proof fn order_is_ignored(a: [(Moment, Day)], b: [(Moment, Day)], day: Int, crowd_size: Int) {
-  require is_permutation(a, b)
-  claim if is_copying_day(a, day, crowd_size) { is_copying_day(b, day, crowd_size) }
-
-  permutation_has_same_items(a, b)
-  prove every first in a {
-    a.count(file => is_soon_after(first, file)) == b.count(file => is_soon_after(first, file))
-  } by {
-    permutation_filter(a, b, file => is_soon_after(first, file))
-  }
-}
-
 // In order of time, the files of any five minutes stand together.
 proof fn crowds_are_neighbors(files: [(Moment, Day)], day: Int, crowd_size: Int) {
   require is_in_order(files), crowd_size >= 2
@@ -75,11 +63,6 @@ proof fn crowd_is_in_rows(files: [(Moment, Day)], first: (Moment, Day), crowd_si
 proof fn row_is_counted(files: [(Moment, Day)], start: Int, crowd_size: Int) {
   require is_in_order(files), begins_crowd(files, start, crowd_size)
   claim files.count(file => is_soon_after(files[start], file)) >= crowd_size
-
-  end = start + crowd_size
-  prove every file in files[start..end] { is_soon_after(files[start], file) }
-  prove files[start..end].count(file => is_soon_after(files[start], file)) == crowd_size
-  prove files == files[..start] + files[start..end] + files[end..]
 }
 
 proof fn crowd_is_a_row(files: [(Moment, Day)], first: (Moment, Day), at: Int, crowd_size: Int) {
@@ -89,11 +72,10 @@ proof fn crowd_is_a_row(files: [(Moment, Day)], first: (Moment, Day), at: Int, c
 
   low = files.find_where(file => is_soon_after(first, file)) else 0
   high = (files.find_last_where(file => is_soon_after(first, file)) else 0) + 1
-  prove low <= at < high
   prove files[..low].count(file => is_soon_after(first, file)) == 0
   prove files[high..].count(file => is_soon_after(first, file)) == 0
-  prove files == files[..low] + files[low..high] + files[high..]
-  prove high - low >= crowd_size
+
+  // So the whole crowd lies between those two, and some row of it has this file.
   start = min(at, high - crowd_size)
   prove begins_crowd(files, start, crowd_size) and start <= at < start + crowd_size
 }

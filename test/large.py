@@ -14,14 +14,24 @@ def add(folder, count):
         os.utime(path, (COPIED, COPIED + number // 50))
 
 
+def survey(folder):
+    return subprocess.run(
+        [os.environ["PROGRAM"], folder],
+        env={"TZ": "UTC"}, capture_output=True, text=True, check=True, timeout=60,
+    ).stdout
+
+
 add("pics/Camera", 30_000)
 for trip in range(200):
     add(f"pics/{1970 + trip % 40}/Trip {trip}", 100)
 
-report = subprocess.run(
-    [os.environ["PROGRAM"], "pics"],
-    env={"TZ": "UTC"}, capture_output=True, text=True, check=True, timeout=60,
-).stdout
+report = survey("pics")
 assert report.startswith("50,000 pictures: 20,000 on the timeline, 30,000 not yet placed, 0 with")
 assert "12 March 2015 (50,000 files)" in report
 assert "29,999 other pictures. So far: 2015 or earlier.\n  Camera/IMG_15000.jpg =" in report
+
+# In a long run with two readings, every answer reaches every picture.
+add("either/03-04-2005", 30_000)
+report = survey("either")
+assert report.count("\n4 March 2005 or 3 April 2005\n") == 1
+assert "29,999 other pictures. So far: 4 March 2005 or 3 April 2005." in report

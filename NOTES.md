@@ -53,4 +53,4 @@ Files and questions:
 - Pictures are known by their extensions. Hidden files and folders are skipped, and links are listed but not followed.
 - Control characters, backslashes and bytes that aren't UTF-8 are shown as `\xNN`, and are written that way in the list.
 - There are at most five questions. They count pictures that have two readings or a range of over 31 days, and never ask about one that she has dated.
-- A question counts the others that some answer in its range would narrow, leaving out those of earlier questions. The count may be low beside a numbered picture that has no year of its own, but has a yearly occasion or an earlier file time than its neighbors suggest.
+- A question counts the others that some answer in its range would narrow, leaving out those of earlier questions. The count may be low in a run that's out of order, or beside a numbered picture that has no year of its own, but has a yearly occasion or an earlier file time than its neighbors suggest.

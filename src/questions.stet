@@ -31,8 +31,12 @@ pub fn Group.of_stretch(all: [Entry], members: [Int]) -> Group {
     ranges[place - 1].last = min(ranges[place - 1].last, ranges[place].last)
   }
 
-  ends = reach_ends(ranges)
   mirrored_ends = reach_ends(ranges.reversed().map(range => range.mirrored()))
+  if members.last() is some(at) and begins_clash(all[at]) {
+    stop_short(edit ranges[..ranges.size - 1], all[at].estimate.hull().first)
+  }
+
+  ends = reach_ends(ranges)
   size: Int = members.size
   reaches =
     List.filled_by(members.size, place => { (size - mirrored_ends[size - 1 - place], ends[place]) })
@@ -40,13 +44,31 @@ pub fn Group.of_stretch(all: [Entry], members: [Int]) -> Group {
   Group { members, reaches }
 }
 
+fn begins_clash(entry: Entry) -> Bool {
+  entry.remarks.any(remark => remark is :out_of_order(earlier, _) and earlier == entry.path)
+}
+
+// If the last picture clashes with a later one, then an answer that narrowed it would take its
+// place in the clash, and help none of those between. So this leaves out the answers that are that
+// late.
+fn stop_short(edit ranges: [Range], last_start: Int) {
+  var ceiling = last_start
+  for place in reverse 0..ranges.size {
+    edit range = ranges[place]
+    ceiling = min(ceiling, range.last)
+    ceiling = min(ceiling, -range.mirrored().skip_gap(-ceiling))
+    range.last = ceiling
+  }
+}
+
 // A picture's days. `parts` has the first and last day of each reading, if there are several.
-data Range { first: Int, last: Int, parts: List<(Int, Int)> = [] }
+data Range { first: Int, last: Int, parts: List<(Int, Int)> = [], passes_gaps_on: Bool = false }
 
 fn Range.of(estimate: Estimate) -> Range {
   whole = estimate.hull()
   var range = Range { first: whole.first, last: whole.last }
-  if estimate.readings.size > 1 and not has_year_from_neighbors(estimate) {
+  if estimate.readings.size > 1 {
+    range.passes_gaps_on = not has_year_from_neighbors(estimate)
     range.parts = estimate.readings.map(span => (Int(span.first), Int(span.last)))
   }
 
@@ -61,7 +83,12 @@ fn has_year_from_neighbors(estimate: Estimate) -> Bool {
 
 // Turns time around, so that what's earlier can be worked out like what's later.
 fn Range.mirrored(self) -> Range {
-  Range { first: -@last, last: -@first, parts: @parts.map(((first, last)) => (-last, -first)) }
+  Range {
+    first: -@last,
+    last: -@first,
+    parts: @parts.map(((first, last)) => (-last, -first)),
+    passes_gaps_on: @passes_gaps_on,
+  }
 }
 
 // Returns the first day from this one on that isn't between two readings.
@@ -83,7 +110,7 @@ fn reach_ends(ranges: [Range]) -> List<Int> {
       _ = pushes.pop_front()
     }
 
-    if not range.parts.is_empty() {
+    if range.passes_gaps_on {
       for push in replace(edit pushes, Deque<Push>()) {
         add_push(edit pushes, Push { ..push, floor: range.skip_gap(push.floor) })
       }

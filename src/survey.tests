@@ -127,6 +127,13 @@ test "a copying day only says how late a picture can be" {
   expect date_if_copied("03-04-2005.jpg", "2005-03-20") == "4 March 2005"
 }
 
+test "a camera's burst isn't a copy, but files that are named for another day are" {
+  for (named, kind) in [("20150312", stamps.Kind.lone), ("20150311", :copied)] {
+    paths = List.filled_by(5, at => "IMG_{named}_WA000{at}.jpg@2015-03-12")
+    expect surveyed(paths.map(path => path[..])).entries.all(entry => entry.stamp.kind == kind)
+  }
+}
+
 test "a file time can settle two readings, or conflict with a name" {
   expect date_alone("03-04-2005.jpg@2005-04-03") == "3 April 2005?"
   expect date_alone("03-04-2005.jpg@2005-04-09") == "4 March 2005 or 3 April 2005"
@@ -240,6 +247,36 @@ test "but not through a yearly occasion that takes its year from its neighbors" 
     "IMG_4 2000s.jpg",
   ]
   expect asked(paths, "Fair = 3 May") == ["IMG_2 1999.jpg 2"]
+}
+
+test "no question offers an answer that would only move a conflict" {
+  expect asked(["IMG_1 03-04-2005.jpg", "IMG_2 25 March to 30 June 2005.jpg", "IMG_3 1990.jpg"])
+    == ["IMG_2 25 March to 30 June 2005.jpg 1"]
+  expect asked(series("b", 7), "b6.jpg = 1980\nb7.jpg = 1960") == ["b3.jpg 4"]
+
+  paths: List<Text> = [
+    "IMG_1.jpg", "IMG_2 2000.jpg", "IMG_3 fair.jpg", "IMG_4 2000.jpg", "IMG_5 1999.jpg",
+  ]
+  expect asked(paths, "Fair = 17 January") == ["IMG_2 2000.jpg 1"]
+}
+
+test "nor does it count on an answer that lies between the picture's readings" {
+  paths: List<Text> = [
+    "IMG_1 1998.jpg",
+    "IMG_2 fair.jpg",
+    "IMG_3 2000s.jpg",
+    "IMG_4 February 2000.jpg",
+    "IMG_5 1990.jpg",
+  ]
+  expect asked(paths, "Fair = 2 February") == ["IMG_1 1998.jpg 1"]
+}
+
+test "each folder that could be read either way gets a question" {
+  paths = series("03-04-2005/a", 1)
+    + series("03-04-2005/b", 1)
+    + series("05-06-2005/a", 2)
+    + series("05-06-2005/b", 1)
+  expect asked(paths) == ["05-06-2005/a2.jpg 2", "03-04-2005/a1.jpg 1"]
 }
 
 test "asks only a few questions" {

@@ -3,6 +3,7 @@
 ## Open questions
 - **Should it read the dates that cameras put inside pictures (EXIF)?** SPEC.md names only names, neighbors, occasions and file times, so it doesn't.
 - **When two clues conflict, should the range cover both?** For now the stronger clue decides, the date is marked "probably", and the conflict is shown.
+- **Should Christmas narrow its neighbors when it took its year from them?** For now it doesn't, and nor does the file time of a picture with no year of its own, unless that's taken for its day. Their ranges stay wider than they could be, and a wrong order is still shown.
 - **Is an occasion "a date that she supplies"?** For now it beats every date in a name, but not a date that she gives to the picture itself.
 - **Should "Ruth at the wedding of Bob" mention Ruth's wedding?** By her rule it does, since only little words come between "Ruth" and "wedding". So that guest still gets her own date.
 - **Should "wedding cake of Ruth" count as "Ruth wedding cake"?** For now it doesn't, since the same turn would make Ruth's wedding out of "wedding of Bob - Ruth".

@@ -69,15 +69,44 @@ The exit code is 0, or 1 if part of the folder couldn't be read, 2 for a mistake
 
 ## What's proved, and what's tested
 
-Proved:
-- Once your date is attached to a picture, other clues can only choose among its readings. They can't move or narrow it.
-- Weighing a clue never adds a day, and never loses one that the clue allows. So a second reading stays until something rules it out.
-- Each clue that's weighed is recorded, as a conflict exactly when it shares no day with the range so far. A conflict changes nothing.
-- A file time can only drop a reading, or cut whole years off its end, so it can't pick a day out of a year. The one exception is a file time that's classed as lone, for a picture with no earlier clue.
-- If the pictures of a run were taken in order, and their own clues are true, the bounds that they set for each other hold the real days.
-- In a sorted list of file times, no crowd is missed.
+Each proof is about one step, and says nothing of a survey that crashes. The steps are tested together.
+
+### Proved
+
+**Your list**
+- A list is only accepted if every line that gives a date is kept, under a picture that has that path or name, or under its occasion. What the date's words mean is only tested, apart from the two readings below.
+- Every picture that was found is in the survey, and carries the date that your list gives it. Other clues can only choose among that date's readings. They can't move or narrow it.
+
+**Two readings**
+- A date like 03-04-2005, 3/4/05 or 03042005 is read both ways, if both are real days. That holds for a whole date in your list, and for one that the reader reaches in a name, unless what follows could make it the start of a stretch, as a dash or "to" can. Finding it among the other words and numbers of a name is only tested.
+- Each date that's found in a picture's name or folders is weighed with all of its readings, unless it's taken for the date of a scan or a backup. So is each occasion that it's matched to. A yearly one is only proved to be put aside until there's a year.
+- A day is only ever missing from a range because a clue among the picture's reasons rules it out. That the right clues are drawn from file times and from the other pictures in a folder is only tested.
+- A heading shows every reading, if there are no more than three.
+
+**Conflicts**
+- Each clue that's weighed is recorded, and stays so. It's set aside exactly when it shares no day with the range so far, and then it changes nothing.
+- A picture has a `!` exactly when one of its clues was set aside, no one day fits them all, or it was found to be out of order in its run. Finding every place where a run is out of order is only tested.
+- The report has each picture's line, its heading and all of its reasons, and names each picture that has a `!` among the conflicts. Once it's made, the whole report is printed, or the exit code is 3. That a reason or a heading stands by the right picture is only tested.
+
+**File times**
+- A file is marked as copied exactly when a crowd has a file of the same day, whatever order the files come in. Files with a wrong clock, or whose names give that day, don't count toward a crowd. Reading the day in a name is only tested.
+- A file time can only drop a reading, or cut whole years off its end, so it can't pick a day out of a year. The one exception is for a picture with no earlier clue, whose file time is neither on a copying day nor from its arrival on this disk.
+
+**Neighbors**
+- Suppose that a run was taken in order, that each picture's range holds its real day, and that any file time which is taken for a day is right. Then no picture loses its real day to its neighbors. And unless you dated it, it keeps no day that's before all of an earlier picture's days, or after all of a later one's. Finding the runs is only tested, and so is that the bounds are as tight as they can be.
+
+**Your files**
 - No file is written, renamed or removed. The runtime enforces that too.
 
-Only tested: reading dates, numbers and your list; finding the files; classing their times; matching occasions; applying the neighbors' bounds; choosing the questions; and the wording, including that a year is shown as a year and that each conflict is printed. The tests also make up family histories, and check that true clues always give a range that holds the real day.
+### Only tested
+
+Besides what's named above: finding the files and your list, handing each picture its own names and file time, reading numbers, matching occasions, choosing the questions, and the wording, including that a year is shown as a year.
+
+The tests make up family histories, with dated names and folders, numbered runs under dated folders, occasions (yearly or not) and file times. They read the printed report, and check these:
+- True clues give no conflict, and a range that holds the real day.
+- If no day fits a picture's clues, or no order fits a run's, a conflict is shown.
+- Both readings are printed when nothing settles them.
+
+They also answer for each picture in turn, survey again, and see which others were narrowed. No question may promise more than that. Except in the runs that NOTES.md names, each has to give the exact count, and be one that helps the most.
 
 200,000 pictures took under 3 seconds and 340 MB.

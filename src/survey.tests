@@ -170,6 +170,18 @@ test "numbers that are out of order are shown, and date nothing" {
     == ["1980!", "no date!", "1960!"]
 }
 
+test "pictures that were counted separately aren't neighbors" {
+  expect dates_of(["IMG-20150312-WA0005.jpg", "IMG-20150313-WA0001.jpg"])
+    == ["12 March 2015", "13 March 2015"]
+}
+
+test "nor are two boxes of scans that each count from 1" {
+  expect dates_of(
+    ["Dad scan 1.jpg", "Dad scan 2.jpg", "Mum scan 1.jpg", "Mum scan 2.jpg", "Mum scan 3.jpg"],
+    "Mum scan 1.jpg = 1950\nMum scan 3.jpg = 1950",
+  ) == ["no date", "no date", "1950", "1950?", "1950"]
+}
+
 test "clues that each fit the range, but not each other, are shown and change no date" {
   expect date_alone("July 1998/a June 1998.jpg", "a June 1998.jpg = 1998") == "1998!"
   expect date_alone("Christmas 2009.jpg@2009-03-12", family) == "25 December 2009?!"

@@ -29,3 +29,20 @@ test "the other names show whether a number is a date" {
   expect first_date(["Picture 2020", "Picture 2021"]) == "2020"
   expect first_date(["Picture 2020", "Picture 2031"]) == "none"
 }
+
+test "two sets that each count from 1 are two runs, whatever word stands before the count" {
+  (one, other) = each(("Mum", "Dad"), ("1998", "1999"), ("Box A", "Box B"), ("", "Fair"))
+  (word, size) = (each("scan ", "IMG_", "DSC", "WA", "photo "), each(2..5))
+  stems = List.filled_by(size, at => "{one} {word}000{at + 1}")
+    + List.filled_by(3, at => "{other} {word}000{at + 1}")
+  expect runs_of(stems.map(stem => stem[..])).sorted()
+    == [List.filled_by(size, at => Int(at)), List.filled_by(3, at => size + at)]
+}
+
+test "a count that starts again each day makes a run of each day, whichever numbers were kept" {
+  (first, second) = (each(0..8), each(0..8))
+  stems = [(12, first), (12, first + 2), (13, second), (13, second + 2)].map(
+    ((day, number)) => "IMG-201503{day}-WA000{number}"
+  )
+  expect runs_of(stems.map(stem => stem[..])) == [[0, 1], [2, 3]]
+}

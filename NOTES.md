@@ -39,7 +39,8 @@ Names:
 - A picture with a date of its own settles which way its folder's date is read, unless another disagrees. How other names in the folder are written settles nothing.
 
 Neighbors:
-- A run is in one folder, has one prefix, and skips no more than 20 numbers at a time.
+- A run is in one folder, has one prefix, and skips no more than 20 numbers at a time. Pictures with the same number are taken in order of their names.
+- Words before IMG, scan or the like don't part a run, unless one number comes twice under different words ("Mum scan 1", "Dad scan 1"). Then each wording is a run. So is each day of WhatsApp's pictures.
 - Where numbers and dates are out of order, that's a conflict, and the pictures between get nothing from their neighbors.
 - If only yearly occasions, the days of file times, or names that say more than her date put two pictures out of order, both are marked, and no date changes.
 

@@ -11,8 +11,8 @@ pub data Mention {
   is_about_copying: Bool,  // as in "Backup 2015", which says nothing of when a picture was taken
 }
 
-// A picture's place in a series, such as 12 in "img" for IMG_0012.
-pub data Counter { series: Text, number: Int }
+// A picture's place in a series. "Fair IMG_0012" is 12 in "img", and has the label "fair".
+pub data Counter { series: Text, number: Int, label: Text = "" }
 
 pub data Name { mentions: List<Mention> = [], counter: Counter? = none }
 
@@ -73,7 +73,10 @@ pub fn read(name: Str, this_year: Int) -> Name {
 fn counter_among(words: [Token], undated: [Int]) -> Counter? {
   numbers = undated.filter(at => number_at(words, at, 1, 9) is not none)
   if numbers.first_where(at => follows_camera_word(words, at)) is some(at) {
-    return counter_at(words[at - 1..], 1)
+    // WhatsApp counts afresh each day, so the date in IMG-20150312-WA0001 is part of its series.
+    if words[at - 1].text == "wa" { return counter_at(words, at) }
+    counter = try counter_at(words[at - 1..], 1)
+    return Counter { ..counter, label: joined(words[..at - 1]) }
   }
 
   // A number among words, as in "Ann 5 years", only counts pictures if it's padded with zeros.
@@ -84,11 +87,10 @@ fn counter_among(words: [Token], undated: [Int]) -> Counter? {
 }
 
 fn counter_at(words: [Token], at: Int) -> Counter? {
-  Counter {
-    series: words[..at].map(word => word.text).join(" "),
-    number: try number_at(words, at, 1, 9),
-  }
+  Counter { series: joined(words[..at]), number: try number_at(words, at, 1, 9) }
 }
+
+fn joined(words: [Token]) -> Text { words.map(word => word.text).join(" ") }
 
 // If a name ends in a year or a month that's all digits, reads it again with its last number as a
 // count. `usual` is what `read` made of it.

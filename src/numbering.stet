@@ -4,21 +4,42 @@ import ./names { Counter, Name }
 // A bigger jump in the numbers suggests another camera, or another box of prints.
 const widest_gap = 20
 
+// A picture's counter, and its position in its folder.
+type Numbered = (Counter, Int)
+
 // Returns the positions of the pictures in each run, in order of their numbers.
 pub fn runs(counters: [Counter?]) -> List<List<Int>> {
-  var numbered = List<(Counter, Int)>()
+  var numbered = List<Numbered>()
   for at, counter in counters {
     if counter is some(present) { numbered.push((present, at)) }
   }
 
   numbered.sort_by(((counter, _)) => (counter.series[..], counter.number))
-  var found = List<List<Int>>()
-  for index, (counter, at) in numbered {
-    if index == 0 or not follows(numbered[index - 1].0, counter) { found.push([]) }
-    found[found.size - 1].push(at)
+  split_at_jumps(numbered)
+    .flat_map(run => split_by_label(run))
+    .filter(run => run.size > 1)
+    .map(run => run.map(((_, at)) => at))
+}
+
+fn split_at_jumps(numbered: [Numbered]) -> List<List<Numbered>> {
+  var found = List<List<Numbered>>()
+  for index, picture in numbered {
+    if index == 0 or not follows(numbered[index - 1].0, picture.0) { found.push([]) }
+    found[found.size - 1].push(picture)
   }
 
-  found.filter(run => run.size > 1)
+  found
+}
+
+// A label is usually a caption that was added to a camera's name. But if two labels have the same
+// number, as "Mum scan 1" and "Dad scan 1" do, then each label has a count of its own.
+fn split_by_label(run: [Numbered]) -> List<List<Numbered>> {
+  is_one_count = every at in 1..run.size {
+    run[at].0.number != run[at - 1].0.number or run[at].0.label == run[at - 1].0.label
+  }
+
+  if is_one_count { return [run] }
+  run.group_by(((counter, _)) => counter.label).values().flat_map(part => split_at_jumps(part))
 }
 
 fn follows(before: Counter, next: Counter) -> Bool {

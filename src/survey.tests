@@ -64,6 +64,16 @@ test "her date wins, and what disagrees is still shown" {
   expect date_alone("April 2005/a.jpg", "a.jpg = 3/4/2005") == "3 April 2005"
 }
 
+test "a stretch in digits keeps its last day, in her list or in a name" {
+  expect date_alone("a.jpg", "a.jpg = 13/6/05 - 20/06/2005") == "13 June 2005 to 20 June 2005"
+  expect date_alone("a.jpg", "a.jpg = 13/06/55 - 20/06/55") == "13 June 1955 to 20 June 1955"
+  expect date_alone("20050304-20050310/a.jpg") == "4 March 2005 to 10 March 2005"
+}
+
+test "a time of day isn't a second date" {
+  expect date_alone("Mar 4, 2005 at 10.11.12 PM.jpg") == "4 March 2005"
+}
+
 const family = """
   wedding = 1950
   Ruth's wedding = 12 June 1976

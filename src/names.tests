@@ -46,6 +46,27 @@ test "whatever count comes before a date, both of its readings are kept" {
   }
 }
 
+// Each way to write a day of June 1955, whose year could also be the seconds of a time.
+fn spellings(day: Int) -> List<Text> {
+  ["195506{day}", "{day}061955", "1955-06-{day}", "{day}.06.1955", "{day}.06.55", "06_{day}_55"]
+    + ["{day}/06/55", "{day} June 1955", "Jun {day}, 1955"]
+}
+
+test "a stretch has both of its ends, however they're written and joined" {
+  (style, joiner) = (each(0..spellings(13).size), each("-", " - ", "–", "..", " to "))
+  for last in 14..=30 {
+    expect dates_in("{spellings(13)[style]}{joiner}{spellings(last)[style]}")
+      == "13 June 1955 to {last} June 1955"
+  }
+}
+
+test "a time of day adds nothing to its date, however they're written" {
+  (date, joiner) = (each(spellings(13)), each(" ", "_", ", ", " at "))
+  for time in ["10.11.12", "9.05.01 PM", "10-11-12", "10_11_12", "101112", "10111234"] {
+    expect dates_in("{date}{joiner}{time}") == "13 June 1955"
+  }
+}
+
 test "numbers that only look like dates" {
   expect dates_in(
     each(

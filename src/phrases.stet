@@ -96,7 +96,7 @@ pub fn Reader.day_in_digits(self, at: Int) -> Phrase? {
 
   (orders, end) = try (@packed_orders(at) else @separated_orders(at))
   readings = @real_days(orders)
-  if readings.is_empty() { none } else { Phrase { readings, end: @after_time(end) } }
+  if readings.is_empty() { none } else { Phrase { readings, end: @after_time(end, readings[0]) } }
 }
 
 // Returns the days that those orders make, earliest first.
@@ -169,14 +169,18 @@ fn both_orders(first: Int, second: Int, year: Int) -> Orders {
   [(year, first, second), (year, second, first)]
 }
 
-// Steps over a time of day, so that 10.11.12 isn't read as another date.
-fn Reader.after_time(self, end: Int) -> Int {
-  at = if is_word_at(@tokens, end, ["at", "t"]) { end + 1 } else { end }
-  is_separated = number_at(@tokens, at, 1, 2) is some(hour)
-    and hour < 24
-    and [1, 2].all(part => number_at(@tokens, at + part, 2, 2) is some(value) and value < 60)
-  if is_separated { return at + 3 }
-  if number_at(@tokens, at, 6, 9) is not none { return at + 1 }
+// Returns the days that the digits here could stand for, if any.
+fn Reader.days_at(self, at: Int) -> List<Span> {
+  (orders, _) = (@packed_orders(at) else @separated_orders(at)) else return []
+  @real_days(orders)
+}
+
+// Steps over a time of day that follows this day's digits, so that it isn't read as another date.
+fn Reader.after_time(self, end: Int, day: Span) -> Int {
+  if @is_second_date(end, day) { return end }
+  if @after_clock_time(end) is some(next) { return next }
+  at = @time_start(end)
+  if number_at(@tokens, at, 6, 9) is not none and @days_at(at).is_empty() { return at + 1 }
 
   // In 20040304_1945, the last number is a time or a count, but not a year.
   if number_at(@tokens, at, 4, 4) is not none and is_gap_before(@tokens, at, ["", "_"]) {
@@ -184,6 +188,29 @@ fn Reader.after_time(self, end: Int) -> Int {
   } else {
     end
   }
+}
+
+// In 13.06.55-20.06.55, what could be a time is a later day that's written just like the first.
+fn Reader.is_second_date(self, at: Int, first: Span) -> Bool {
+  if @after_joiner(at) != at or not @days_at(at).any(day => is_before(first, day)) { return false }
+  gap = @tokens[at - 1].gap
+  [1, 2, 3].all(back => number_at(@tokens, at - back, 1, 2) is not none)
+    and is_gap_before(@tokens, at + 1, [gap])
+    and @tokens[at].gap != gap
+}
+
+fn Reader.time_start(self, end: Int) -> Int {
+  if is_word_at(@tokens, end, ["at", "t"]) { end + 1 } else { end }
+}
+
+// Returns the end of a time such as 10.11.12, if one follows the date that ends here.
+fn Reader.after_clock_time(self, end: Int) -> Int? {
+  at = @time_start(end)
+  is_time = number_at(@tokens, at, 1, 2) is some(hour)
+    and hour < 24
+    and [1, 2].all(part => number_at(@tokens, at + part, 2, 2) is some(value) and value < 60)
+    and not is_gap_before(@tokens, at + 1, ["/"])
+  if is_time { at + 3 } else { none }
 }
 
 // Reads 1998-06 or 06-1998.
@@ -205,7 +232,12 @@ fn Parts.span(self) -> Span? {
 
 fn Reader.in_words(self, at: Int) -> Phrase? {
   parts = @parts_at(at)
-  one_reading(try parts.span(), parts.end)
+  span = try parts.span()
+  if parts.day is none or @after_joiner(parts.end) is not none {
+    return one_reading(span, parts.end)
+  }
+
+  one_reading(span, @after_clock_time(parts.end) else parts.end)
 }
 
 fn Reader.parts_at(self, at: Int) -> Parts {

@@ -74,6 +74,13 @@ test "a time of day isn't a second date" {
   expect date_alone("Mar 4, 2005 at 10.11.12 PM.jpg") == "4 March 2005"
 }
 
+test "a folder that names a stretch isn't dated by just one end of it" {
+  expect date_alone("July and August 1998/a.jpg") == "July 1998 to August 1998"
+  expect date_alone("1998 June-August/a.jpg") == "June 1998 to August 1998"
+  expect date_alone("14-21.07.1998/a.jpg") == "14 July 1998 to 21 July 1998"
+  expect date_alone("Family 1960-75/a.jpg") == "1960 to 1975"
+}
+
 const family = """
   wedding = 1950
   Ruth's wedding = 12 June 1976

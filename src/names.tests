@@ -60,6 +60,82 @@ test "a stretch has both of its ends, however they're written and joined" {
   }
 }
 
+// Returns the names that give no date, or one that leaves out some of these days.
+fn too_narrow(written: [Text], first: Str, last: Str) -> List<Text> {
+  whole = samples.span(first, last)
+  written.filter(name => {
+    [mention] = read(name, 2027).mentions else return true
+    not mention.readings.any(span => span.has(whole.first) and span.has(whole.last))
+  })
+}
+
+test "a stretch of days is whole, whichever end leaves out what they share" {
+  for first in 1..28 {
+    for last in first + 1..=28 {
+      (a, b) = (first.zero_pad(2), last.zero_pad(2))
+      written: List<Text> = [
+        "{a}-{b} July 1998",
+        "July {a} & {b}, 1998",
+        "{a}-{b}.07.1998",
+        "{a}.-{b}.7.98",
+        "{a} to {b}-07-1998",
+        "1998-07-{a} to {b}",
+        "1998-07-{a} to 07-{b}",
+        "{a} July 1998 - {b} July",
+      ]
+      expect too_narrow(written, "1998-07-{a}", "1998-07-{b}") == []
+    }
+  }
+}
+
+test "so is a stretch of months" {
+  for first in 1..12 {
+    for last in first + 1..=12 {
+      (a, b) = (wording.month_names[first - 1], wording.month_names[last - 1])
+      (from, to) = (first.zero_pad(2), last.zero_pad(2))
+      written: List<Text> = [
+        "{a}-{b} 1998",
+        "{a} and {b} 1998",
+        "{a} & {b} 1998",
+        "{a}_{b}_1998",
+        "{a}, {b} 1998",
+        "1998 {a}-{b}",
+        "1998 {a} & {b}",
+        "1998 {a} {b}",
+        "{a} 1998 to {b}",
+        "1998-{from} to {to}",
+      ]
+      expect too_narrow(written, "1998-{from}-01", "1998-{to}-28") == []
+    }
+  }
+}
+
+test "so is a stretch of years or decades" {
+  for first in 13..99 {
+    for last in first + 1..=99 {
+      var written: List<Text> = ["19{first}-{last}", "19{first} to {last}"]
+      if first / 10 < last / 10 {
+        for joiner in ["-", " and "] { written.push("19{first / 10}0s{joiner}{last / 10}0s") }
+      }
+
+      expect too_narrow(written, "19{first}-01-01", "19{last}-12-31") == []
+    }
+  }
+}
+
+test "so is one that runs into the next month, year or century" {
+  expect dates_in("1998-07-28 to 02") == "28 July 1998 to 2 August 1998"
+  expect dates_in("1998-12-28 to 02") == "28 December 1998 to 2 January 1999"
+  expect dates_in("1998 December-January") == "December 1998 to January 1999"
+  expect dates_in("1990s-00s") == "1990 to 2009"
+}
+
+test "a count, an age or a person after a date doesn't make it a stretch" {
+  expect dates_in(each("1998-07-14-21", "1998-07-14 - Jan visits", "14 July 1998 and 2 dogs"))
+    == "14 July 1998"
+  expect dates_in(each("2005 - 25 years married", "2005-40")) == "2005"
+}
+
 test "a time of day adds nothing to its date, however they're written" {
   (date, joiner) = (each(spellings(13)), each(" ", "_", ", ", " at "))
   for time in ["10.11.12", "9.05.01 PM", "10-11-12", "10_11_12", "101112", "10111234"] {

@@ -32,6 +32,7 @@ Names:
 - A year is from 1826 to this year. Two digits mean the latest such year, and 03-04-05 may also have its year first.
 - A date that begins with four digits of year is year, month, day. "about 1975" is two years either way. "before" and "after" include the date itself. Seasons aren't read.
 - The ends of "12-03-2005 to 14-03-2005" are read in each way that puts them in order, and the stretch covers all of those.
+- Either end of a stretch may leave out what they share: 14-21.07.1998, "1998-07-14 to 21", "July and August 1998", "1998 June-August", 1960-75, 1970s-80s. But the 21 of 1998-07-14-21 and the 14 of 14-21-07-1998 are counts.
 - 10.11.12 after a day is its time, unless the two are written alike and a dash sets them apart, as in 13.06.05-20.06.05.
 - 5-03-04-2005 is read both as 5-03-04, and as a count before 03-04-2005.
 - IMG_1998 is a count, and a date beside "scanned", "backup" or the like isn't used.

@@ -124,7 +124,8 @@ test "so is a stretch of years or decades" {
 }
 
 test "so is one that runs into the next month, year or century" {
-  expect dates_in("1998-07-28 to 02") == "28 July 1998 to 2 August 1998"
+  expect dates_in(each("1998-07-28 to 02", "1998-07-28 to 02 (7)"))
+    == "28 July 1998 to 2 August 1998"
   expect dates_in("1998-12-28 to 02") == "28 December 1998 to 2 January 1999"
   expect dates_in("1998 December-January") == "December 1998 to January 1999"
   expect dates_in("1990s-00s") == "1990 to 2009"

@@ -1,4 +1,5 @@
 // Reads dates as people and cameras write them, such as 03-04-2005, "14 June 1998" or "1970s".
+import time
 import ./dates { Span }
 import ./tokens { Token, is_gap_before, is_word_at, number_at }
 import ./wording
@@ -67,7 +68,7 @@ pub fn Reader.read_at(self, at: Int) -> Phrase? {
       and (@after_joiner(day.end) is not none or (result == day and date.is_in(day.readings)))
   }
 
-  @qualified(at) else @shortened_range(at) else @range_or_single(at)
+  @qualified(at) else @shortened_range(at) else @days_in_digits(at) else @range_or_single(at)
 }
 
 fn Reader.single(self, at: Int) -> Phrase? {
@@ -328,15 +329,17 @@ fn Reader.qualified(self, at: Int) -> Phrase? {
   one_reading(try dates.years_span(year - rough_years, year + rough_years), phrase.end)
 }
 
+const joining_words: [Str] = ["to", "until", "through"]
+
 // Returns where the second date of a range would begin, if the first ends here.
 fn Reader.after_joiner(self, end: Int) -> Int? {
-  if is_word_at(@tokens, end, ["to", "until", "through"]) { return end + 1 }
-  if is_gap_before(@tokens, end, ["-", " - ", "–", " – ", ".."]) { end } else { none }
+  if is_word_at(@tokens, end, joining_words) { return end + 1 }
+  if is_gap_before(@tokens, end, ["-", " - ", "–", " – ", "..", ".-"]) { end } else { none }
 }
 
 fn Reader.range_or_single(self, at: Int) -> Phrase? {
   from = try @single(at)
-  to = @single(@after_joiner(from.end) else return from) else return from
+  to = @other_end(from) else return from
   if spells_out(from, to) or spells_out(to, from) { return from }
 
   // An end that could be day first or month first is read in each way that puts the two in order.
@@ -348,6 +351,63 @@ fn Reader.range_or_single(self, at: Int) -> Phrase? {
   one_reading(Span { first: dates.hull(starts).first, last: dates.hull(finishes).last }, to.end)
 }
 
+// Reads the end of a range, which may leave out what it shares with the start.
+fn Reader.other_end(self, from: Phrase) -> Phrase? {
+  joined = @after_joiner(from.end)
+  if joined is some(at) and @single(at) is some(whole) { return whole }
+  [start] = from.readings else return none
+  if start.first == start.last { return @last_day(start, try joined) }
+  at = try (joined else @after_and(from.end))
+  if start.day_count() <= 31 { @last_month(start, at) } else { @last_decade(start, at) }
+}
+
+// A number after a dash may be a count, so it only ends a range after a word such as "to".
+fn Reader.number_after_word(self, at: Int) -> Int? {
+  if is_word_at(@tokens, at - 1, joining_words) { number_at(@tokens, at, 1, 2) } else { none }
+}
+
+// Reads the end of "14 July 1998 - 2 August", "1998-07-14 to 08-02" or "1998-07-14 to 21".
+fn Reader.last_day(self, start: Span, at: Int) -> Phrase? {
+  parts = @parts_at(at)
+  if parts.month is not none and parts.day is not none { return parts.next_from(start) }
+  number = try @number_after_word(at)
+  if number_at(@tokens, at + 1, 1, 2) is some(day) and @tokens[at + 1].gap is "-" | "." | "/" {
+    return Parts { month: number, day, end: at + 2 }.next_from(start)
+  }
+
+  first = time.Date.from_day_number(start.first)
+  month: Int = if number < first.day { first.month % 12 + 1 } else { first.month }
+  Parts { ..parts, month }.next_from(start)
+}
+
+// Reads the end of "1998 June-August" or "1998-06 to 08".
+fn Reader.last_month(self, start: Span, at: Int) -> Phrase? {
+  parts = @parts_at(at)
+  if parts.month is not none { return parts.next_from(start) }
+  Parts { month: try @number_after_word(at), end: at + 1 }.next_from(start)
+}
+
+// Reads the end of "1970s-80s".
+fn Reader.last_decade(self, start: Span, at: Int) -> Phrase? {
+  short = try number_at(@tokens, at, 2, 2)
+  if short % 10 != 0 or not is_word_at(@tokens, at + 1, ["s"]) { return none }
+  year = next_year_ending(short, dates.year_of(start.first))
+  if @is_year(year) { one_reading(try dates.years_span(year, year + 9), at + 2) } else { none }
+}
+
+// Returns the first year from this one on that ends in those two digits.
+fn next_year_ending(short: Int, year: Int) -> Int { year + (short - year).floor_mod(100) }
+
+// Puts a day or a month in the year of a range's start, or in the next if it would come too early.
+fn Parts.next_from(self, start: Span) -> Phrase? {
+  year = dates.year_of(start.first)
+  if Parts { ..self, year }.span() is some(span) and span.last >= start.first {
+    return one_reading(span, @end)
+  }
+
+  one_reading(try Parts { ..self, year: year + 1 }.span(), @end)
+}
+
 // "3 April 2005" spells out 03-04-2005.
 fn spells_out(plain: Phrase, other: Phrase) -> Bool {
   plain.readings is [reading] and other.readings.has(reading)
@@ -357,11 +417,33 @@ fn is_before(span: Span, other: Span) -> Bool {
   span.first < other.first and span.last < other.last
 }
 
-// "14 and 15 June 1998" covers both days.
-fn Reader.after_and(self, from: Parts) -> Int? {
-  if from.day is none or from.year is not none { return none }
-  if is_word_at(@tokens, from.end, ["and"]) { return from.end + 1 }
-  if is_gap_before(@tokens, from.end, ["&", " & "]) { from.end } else { none }
+// "14 and 15 June 1998" covers both days, and "July August 1998" both months.
+fn Reader.after_and(self, end: Int) -> Int? {
+  if is_word_at(@tokens, end, ["and"]) { return end + 1 }
+  are_months = @month_at(end - 1) is not none and @month_at(end) is not none
+  if are_months or is_gap_before(@tokens, end, ["&", " & "]) { end } else { none }
+}
+
+// Reads 14-21.07.1998. If the date can have its month first, as in 02-04.06.1998, that reading is
+// kept as it is, since the first number may be a count.
+fn Reader.days_in_digits(self, at: Int) -> Phrase? {
+  claim if either_way(@tokens, at, @this_year) is not none { result is none }
+
+  if @day_in_digits(at) is not none { return none }
+  first = try number_at(@tokens, at, 1, 2)
+  second = try @after_joiner(at + 1)
+  last = try number_at(@tokens, second, 1, 2)
+  to = try @day_in_digits(second)
+
+  // In 14-21-07-1998 and "14 - 21.07.1998", the first number counts pictures.
+  is_count = second == at + 1 and is_gap_before(@tokens, second, [" - ", @tokens[second + 1].gap])
+  if is_count or not 1 <= first < last { return none }
+  readings = to.readings.map(span => {
+    date = time.Date.from_day_number(span.last)
+    if date.day == last { Span { ..span, first: date.with_day(first).day_number() } } else { span }
+  })
+
+  Phrase { readings, end: to.end }
 }
 
 // Reads a range whose ends share a part, such as 1998-99, "14-16 June 1998" or "June 28 to July 2,
@@ -370,21 +452,11 @@ fn Reader.shortened_range(self, at: Int) -> Phrase? {
   claim if either_way(@tokens, at, @this_year) is not none { result is none }
 
   from = @parts_at(at)
-  second = try (@after_joiner(from.end) else @after_and(from))
   if from.year is some(year) {
-    // In "2005 to 13 December 2007", the 13 isn't a year, as it is in "2012-13 March 2013".
-    is_joined = is_gap_before(@tokens, second, ["-", "–"])
-    if not is_joined and @single(second) is not none { return none }
-    short = try number_at(@tokens, second, 2, 2)
-    years_on = (short - year).floor_mod(100)
-    is_range = from.month is none and short is not 1..=12 and 1 <= years_on <= 9
-    return if is_range {
-      one_reading(try dates.years_span(year, year + years_on), second + 1)
-    } else {
-      none
-    }
+    return if from.month is none { @years_from(year, try @after_joiner(from.end)) } else { none }
   }
 
+  second = try (@after_joiner(from.end) else @after_and(from.end))
   to = @parts_at(second)
   year = try to.year
   if from.end == at or (from.month is none and to.day is none) { return none }
@@ -396,4 +468,18 @@ fn Reader.shortened_range(self, at: Int) -> Phrase? {
   }
 
   one_reading(try dates.between(start.first, finish.last), to.end)
+}
+
+// Reads the end of 1998-99 or 1960-75, and returns the whole range.
+fn Reader.years_from(self, year: Int, at: Int) -> Phrase? {
+  // In "2005 to 13 December 2007", the 13 isn't a year, as it is in "2012-13 March 2013".
+  if not is_gap_before(@tokens, at, ["-", "–"]) and @single(at) is not none { return none }
+  short = try number_at(@tokens, at, 2, 2)
+  last = next_year_ending(short, year)
+  if short is 1..=12 or last == year { return none }
+
+  // A long range has to be plainer, since 1998-13 and "2005 - 25 years" end in counts.
+  is_plain = last / 100 == year / 100 and @is_year(last) and not is_gap_before(@tokens, at, [" - "])
+  if last - year > 9 and not is_plain { return none }
+  one_reading(try dates.years_span(year, last), at + 1)
 }

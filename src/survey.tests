@@ -130,6 +130,11 @@ test "a lone file time dates a picture that has nothing else" {
   expect date_alone("Christmas.jpg@2009-06-14", family) == "2009 or earlier"
 }
 
+test "a person called Sam, or letters that could be a hash, don't hide a name's date" {
+  expect date_alone("Uncle Sam 1974.jpg@2009-06-14") == "1974"
+  expect date_alone("25Dec1998a.jpg@2009-06-14") == "25 December 1998"
+}
+
 test "a file time never turns a year into a day" {
   expect date_alone(each("2009/a.jpg@2009-06-14", "2009/a.jpg@2009-01-01", "2009/a.jpg@2015-01-01"))
     == "2009"

@@ -144,6 +144,31 @@ test "a time of day adds nothing to its date, however they're written" {
   }
 }
 
+test "a date is found after any short word, but those that only cameras use" {
+  letters = "abcdefghijklmnopqrstuvwxyz".char_list()
+  pairs = letters.flat_map(first => letters.map(second => "{first}{second}"))
+  months = wording.month_names.map(month => month.first_bytes(3).lower_ascii())
+  words = (pairs + pairs.flat_map(pair => letters.map(third => "{pair}{third}"))).filter(
+    word => not months.has(word)
+  )
+  date = each("1974", "14 June 1974")
+  expect words.filter(word => dates_in("{word} {date}") != date) == ["dcp", "dsc", "img"]
+}
+
+test "a hash elsewhere in a name doesn't hide its date" {
+  (date, hash) = (each(spellings(13) + ["1955"]), each("a1b2c3d4", "102033445566778899"))
+  expect dates_in(each("Fair {date} {hash}", "{hash} {date}")) == dates_in(date)
+  expect dates_in("Screenshot_1955-06-13-10-11-12_{hash}") == "13 June 1955"
+}
+
+test "a day is found whatever its month, and whatever letter follows it" {
+  for month in wording.month_names {
+    for letter in "abcdefg".chars {
+      expect dates_in("25{month.first_bytes(3)}1998{letter}") == "25 {month} 1998"
+    }
+  }
+}
+
 test "numbers that only look like dates" {
   expect dates_in(
     each(

@@ -35,7 +35,9 @@ Names:
 - Either end of a stretch may leave out what they share: 14-21.07.1998, "1998-07-14 to 21", "July and August 1998", "1998 June-August", 1960-75, 1970s-80s. But the 21 of 1998-07-14-21 and the 14 of 14-21-07-1998 are counts.
 - 10.11.12 after a day is its time, unless the two are written alike and a dash sets them apart, as in 13.06.05-20.06.05.
 - 5-03-04-2005 is read both as 5-03-04, and as a count before 03-04-2005.
-- IMG_1998 is a count, and a date beside "scanned", "backup" or the like isn't used.
+- IMG_1998, SAM_1998 and Sam_1998 are counts, but "Sam 1998" has a year.
+- In a name with a hash or a very long number, a date has to stand between spaces, or be a day in three parts.
+- A date beside "scanned", "backup" or the like isn't used.
 - "Holiday 1998-06" is June, unless it's in a run with one like "Holiday 1998-13".
 - The surveyed folder's own name is a clue, and those above it aren't. 1998/06/14 may be three folders.
 - A picture with a date of its own settles which way its folder's date is read, unless another disagrees. How other names in the folder are written settles nothing.

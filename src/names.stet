@@ -24,9 +24,11 @@ pub fn Name.exact_day(self) -> dates.Day? {
 
 // The number after one of these counts pictures, even if it's 1998.
 const camera_words: [Str] = [
-  "cimg", "dcp", "dsc", "dscf", "dscn", "gopr", "hpim", "imag", "img", "imgp", "pict", "sam",
-  "scan", "wa",
+  "cimg", "dcp", "dsc", "dscf", "dscn", "gopr", "hpim", "imag", "img", "imgp", "pict", "scan",
 ]
+
+// People write these too, as in "Sam 1998", so they only count as in SAM_1998 or WA1998.
+const shared_camera_words: [Str] = ["sam", "wa"]
 
 const picture_extensions: [Str] = [
   "arw", "avif", "bmp", "cr2", "cr3", "dng", "gif", "heic", "heif", "jpe", "jpeg", "jpg", "jxl",
@@ -45,8 +47,7 @@ pub fn stem(path: Str) -> Str { file_name(path).cut_last('.').0 }
 pub fn read(name: Str, this_year: Int) -> Name {
   words = tokens.split(name)
   var found = Name {}
-  if is_made_by_machine(name) { return found }
-
+  has_hash = is_made_by_machine(name)
   reader = phrases.Reader { tokens: words, this_year }
   var at = 0, undated = List<Int>()
   while at < words.size {
@@ -56,16 +57,18 @@ pub fn read(name: Str, this_year: Int) -> Name {
       continue
     }
 
-    found.mentions.push(Mention {
-      text: name[words[at].start..words[phrase.end - 1].end],
-      readings: phrase.readings,
-      is_about_copying: is_about_copying(words, at, phrase),
-    })
+    if not has_hash or is_deliberate(name, words[at..phrase.end], phrase.readings) {
+      found.mentions.push(Mention {
+        text: name[words[at].start..words[phrase.end - 1].end],
+        readings: phrase.readings,
+        is_about_copying: is_about_copying(words, at, phrase),
+      })
+    }
 
     at = phrase.end
   }
 
-  found.counter = counter_among(words, undated)
+  if not has_hash { found.counter = counter_among(words, undated) }
   found
 }
 
@@ -112,12 +115,10 @@ fn date_at(reader: phrases.Reader, at: Int) -> Phrase? {
 // Some cameras use a folder's number for a word, as in 100_1998.
 fn follows_camera_word(words: [Token], at: Int) -> Bool {
   if number_at(words, at, 1, 17) is none { return false }
-  is_word_at(words, at - 1, camera_words)
-    or (at == 1
-      and number_at(words, 0, 3, 3) is some(folder)
-      and folder >= 100
-      and words[1].gap == "_"
-      and words[1].text.size == 4)
+  if is_word_at(words, at - 1, camera_words) { return true }
+  if number_at(words, at, 4, 4) is none or not is_gap_before(words, at, ["", "_"]) { return false }
+  is_word_at(words, at - 1, shared_camera_words)
+    or (at == 1 and number_at(words, 0, 3, 3) is some(folder) and folder >= 100)
 }
 
 // Says whether the number is a size in pixels, as in 1920x1080 or 2000px.
@@ -126,12 +127,19 @@ fn is_measure(words: [Token], at: Int) -> Bool {
     or (is_word_at(words, at - 1, ["x"]) and is_gap_before(words, at, [""]))
 }
 
-// Websites name their files with long numbers and hashes, where any date is an accident.
+// Websites name their files with long numbers and hashes, where a date may be an accident.
 fn is_made_by_machine(name: Str) -> Bool {
   name.bytes.split_where(c => not c.is_digit() and not c.is_letter()).any(chunk => {
     if chunk.all(c => c.is_digit()) { return chunk.size >= 15 and chunk.size != 17 }
     chunk.chunks_by(c => c.is_digit()).size >= 4 and chunk.all(c => c.to_digit(16) is not none)
   })
+}
+
+// A date is no part of a hash if it's a day in three parts, or stands between spaces.
+fn is_deliberate(name: Str, date: [Token], readings: [Span]) -> Bool {
+  (start, end) = (date[0].start, date[date.size - 1].end)
+  (date.size >= 3 and readings.all(span => span.day_count() == 1))
+    or [start - 1, end].all(at => name.get(at) is none | some(' '))
 }
 
 fn is_about_copying(words: [Token], at: Int, phrase: Phrase) -> Bool {

@@ -174,6 +174,7 @@ test "numbers that only look like dates" {
     each(
       "IMG_1998",
       "DSC01998",
+      "SAM_1998",
       "100_1998",
       "scan1998",
       "sunset 1920x1080",

@@ -81,6 +81,12 @@ test "a folder that names a stretch isn't dated by just one end of it" {
   expect date_alone("Family 1960-75/a.jpg") == "1960 to 1975"
 }
 
+test "a count, a size or a person isn't taken for a date" {
+  expect date_alone(each("2019/IMG_E1998.jpg", "2019/sunset 1920×1080.jpg")) == "2019"
+  expect date_alone("1998 June's wedding.jpg") == "1998"
+  expect dates_of(["Holiday 2005-12.jpg", "Holiday 2005-13.jpg"]) == ["2005", "2005"]
+}
+
 const family = """
   wedding = 1950
   Ruth's wedding = 12 June 1976

@@ -186,6 +186,37 @@ test "numbers that only look like dates" {
   ) == ""
 }
 
+test "no camera's count and no size in pixels is a year" {
+  camera = each(
+    "IMG_",
+    "IMG_E",
+    "_MG_",
+    "DSC_",
+    "_DSC",
+    "DSCF",
+    "_DSF",
+    "DJI_",
+    "PIC_",
+    "SAM_",
+    "GOPR",
+    "100_",
+  )
+
+  for number in 1800..2100 {
+    name = read("{camera}{number}", 2027)
+    expect name.mentions == [] and name.counter?.number == number
+    for sign in ["x", "×", " x ", " × "] {
+      expect dates_in("sunset {number}{sign}1080") + dates_in("640{sign}{number}") == ""
+    }
+  }
+}
+
+test "somebody's name isn't a month, on either side of a date" {
+  person = "{each("Jan", "April", "May", "June", "August")}{each("'s", "’s")}"
+  date = each("1998", "March 1998")
+  expect dates_in(each("{date} {person} party", "{date} - {person}", "{person} {date}")) == date
+}
+
 test "the day of a scan or a backup isn't the day of a picture" {
   expect dates_in("Fair 1974 scanned in 2009") == "1974; copied 2009"
   expect dates_in("Scan 2009-05-01 0001") == "copied 1 May 2009"

@@ -46,3 +46,13 @@ test "a count that starts again each day makes a run of each day, whichever numb
   )
   expect runs_of(stems.map(stem => stem[..])) == [[0, 1], [2, 3]]
 }
+
+test "a count that passes 12 is no month and no range, in any year" {
+  size = each(13, 14, 21, 27)
+  for year in 1900..=2027 {
+    stems = List.filled_by(size, at => "Holiday {year}-{(at + 1).zero_pad(2)}")
+    for name in read_together(stems.map(stem => stem[..]), 2027) {
+      expect name.mentions.map(mention => wording.readings_text(mention.readings)) == ["{year}"]
+    }
+  }
+}

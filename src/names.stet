@@ -27,8 +27,8 @@ const camera_words: [Str] = [
   "cimg", "dcp", "dsc", "dscf", "dscn", "gopr", "hpim", "imag", "img", "imgp", "pict", "scan",
 ]
 
-// People write these too, as in "Sam 1998", so they only count as in SAM_1998 or WA1998.
-const shared_camera_words: [Str] = ["sam", "wa"]
+// These may be a name or initials, as in "Sam 1998", so they only count as in SAM_1998 or WA1998.
+const shared_camera_words: [Str] = ["dji", "dsf", "mg", "pic", "sam", "wa"]
 
 const picture_extensions: [Str] = [
   "arw", "avif", "bmp", "cr2", "cr3", "dng", "gif", "heic", "heif", "jpe", "jpeg", "jpg", "jxl",
@@ -112,19 +112,25 @@ fn date_at(reader: phrases.Reader, at: Int) -> Phrase? {
   reader.read_at(at)
 }
 
-// Some cameras use a folder's number for a word, as in 100_1998.
+// Some cameras use a folder's number for a word, as in 100_1998. A phone names an edit IMG_E1998.
 fn follows_camera_word(words: [Token], at: Int) -> Bool {
   if number_at(words, at, 1, 17) is none { return false }
   if is_word_at(words, at - 1, camera_words) { return true }
   if number_at(words, at, 4, 4) is none or not is_gap_before(words, at, ["", "_"]) { return false }
   is_word_at(words, at - 1, shared_camera_words)
+    or (is_word_at(words, at - 2, ["img"]) and is_word_at(words, at - 1, ["e"]))
     or (at == 1 and number_at(words, 0, 3, 3) is some(folder) and folder >= 100)
 }
 
 // Says whether the number is a size in pixels, as in 1920x1080 or 2000px.
 fn is_measure(words: [Token], at: Int) -> Bool {
+  if number_at(words, at, 4, 4) is none { return false }
   (is_word_at(words, at + 1, ["x", "px"]) and is_gap_before(words, at + 1, [""]))
     or (is_word_at(words, at - 1, ["x"]) and is_gap_before(words, at, [""]))
+    or [at, at + 1].any(next => is_gap_before(words, next, ["×", " × "]))
+    or [-1, 1].any(side => {
+      is_word_at(words, at + side, ["x"]) and number_at(words, at + 2 * side, 3, 4) is not none
+    })
 }
 
 // Websites name their files with long numbers and hashes, where a date may be an accident.

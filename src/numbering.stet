@@ -59,11 +59,18 @@ pub fn read_together(stems: [Str], this_year: Int) -> List<Name> {
   })
 
   for run in runs(counters) {
-    if run.all(at => recounted[at] is not none) { continue }
+    // "Holiday 2005-13" could be a range of years, but not beside "Holiday 2005-12".
+    are_dates = run.all(at => recounted[at] is not none)
+      and run.all(at => ends_in_month(found[at]) == ends_in_month(found[run[0]]))
+    if are_dates { continue }
     for at in run {
       if recounted[at] is some(name) { found[at] = name }
     }
   }
 
   found
+}
+
+fn ends_in_month(name: Name) -> Bool {
+  name.mentions.last() is some(mention) and mention.readings.all(span => span.day_count() <= 31)
 }

@@ -285,7 +285,8 @@ const titles: [Str] = [
 
 fn Reader.month_at(self, at: Int) -> Int? {
   token = try @tokens.get(at)
-  if token.is_number { return none }
+  is_possessive = is_word_at(@tokens, at + 1, ["s"]) and is_gap_before(@tokens, at + 1, ["'", "’"])
+  if token.is_number or is_possessive { return none }
   word = token.text
   if word is "jan" | "april" | "may" | "june" and is_word_at(@tokens, at - 1, titles) {
     return none

@@ -87,6 +87,11 @@ test "a count, a size or a person isn't taken for a date" {
   expect dates_of(["Holiday 2005-12.jpg", "Holiday 2005-13.jpg"]) == ["2005", "2005"]
 }
 
+test "both readings stay after a count that looks like a year, or with mixed separators" {
+  expect date_alone("IMG_1999_03_04_2005.jpg") == "4 March 1999 or 4 March 2005 or 3 April 2005"
+  expect date_alone("03.04-2005.jpg") == "2005"
+}
+
 const family = """
   wedding = 1950
   Ruth's wedding = 12 June 1976

@@ -46,6 +46,23 @@ test "whatever count comes before a date, both of its readings are kept" {
   }
 }
 
+fn keeps_both_readings(name: Str) -> Bool {
+  either_way = [on("2005-03-04"), on("2005-04-03")]
+  [mention] = read(name, 2027).mentions else return false
+  dates.common(mention.readings, either_way) == either_way
+}
+
+test "so they are after any camera's count, and whatever stands between their parts" {
+  gap = each("-", "_", ".")
+  for count in 0..3000 {
+    expect keeps_both_readings("IMG_{count.zero_pad(4)}{gap}03{gap}04{gap}2005")
+  }
+
+  for other in ["-", "_", ".", " ", ", ", " - "] {
+    expect keeps_both_readings("03{gap}04{other}2005")
+  }
+}
+
 // Each way to write a day of June 1955, whose year could also be the seconds of a time.
 fn spellings(day: Int) -> List<Text> {
   ["195506{day}", "{day}061955", "1955-06-{day}", "{day}.06.1955", "{day}.06.55", "06_{day}_55"]

@@ -34,7 +34,7 @@ Names:
 - The ends of "12-03-2005 to 14-03-2005" are read in each way that puts them in order, and the stretch covers all of those.
 - Either end of a stretch may leave out what they share: 14-21.07.1998, "1998-07-14 to 21", "July and August 1998", "1998 June-August", 1960-75, 1970s-80s. But the 21 of 1998-07-14-21 and the 14 of 14-21-07-1998 are counts.
 - 10.11.12 after a day is its time, unless the two are written alike and a dash sets them apart, as in 13.06.05-20.06.05.
-- 5-03-04-2005 is read both as 5-03-04, and as a count before 03-04-2005.
+- 5-03-04-2005 is read both as 5-03-04, and as a count before 03-04-2005. IMG_1999_03_04_2005 is read both ways too. In a name, 03.04-2005 only gives its year.
 - IMG_1998, IMG_E1998, DJI_1998, SAM_1998 and Sam_1998 are counts, but "Sam 1998" has a year.
 - "June's" and "Aunt June" are people, and 1920x1080 is a size.
 - In a name with a hash or a very long number, a date has to stand between spaces, or be a day in three parts.

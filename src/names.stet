@@ -107,9 +107,24 @@ pub fn read_as_counted(name: Str, usual: Name, this_year: Int) -> Name? {
 }
 
 fn date_at(reader: phrases.Reader, at: Int) -> Phrase? {
-  if follows_camera_word(reader.tokens, at) and reader.day_in_digits(at) is none { return none }
+  if follows_camera_word(reader.tokens, at) {
+    day = try reader.day_in_digits(at)
+    if day_after_count(reader, at) is some(other) {
+      readings = Set.of(day.readings + other.readings).keys().sorted_by(span => span.first)
+      return Phrase { readings, end: other.end }
+    }
+  }
+
   if is_measure(reader.tokens, at) { return none }
   reader.read_at(at)
+}
+
+// IMG_1999_03_04_2005 may be a day and a time, or a count and a day. This reads it the second way.
+fn day_after_count(reader: phrases.Reader, at: Int) -> Phrase? {
+  words = reader.tokens
+  has_two_years = [at, at + 3].all(place => number_at(words, place, 4, 4) is not none)
+    and words[at + 3].gap == words[at + 2].gap
+  if has_two_years { reader.day_in_digits(at + 1) } else { none }
 }
 
 // Some cameras use a folder's number for a word, as in 100_1998. A phone names an edit IMG_E1998.

@@ -219,6 +219,14 @@ fn Reader.month_in_digits(self, at: Int) -> Phrase? {
   if not is_gap_before(@tokens, at + 1, ["-", ".", "/"]) { return none }
   (year_position, month_position) = if @year_at(at) is none { (at + 1, at) } else { (at, at + 1) }
   month = try number_at(@tokens, month_position, 2, 2)
+
+  // In 03.04-2005, the month may be the number before.
+  if month_position == at
+      and number_at(@tokens, at - 1, 1, 2) is some(1..=12)
+      and is_gap_before(@tokens, at, ["-", ".", "_"]) {
+    return none
+  }
+
   one_reading(try dates.month_span(try @year_at(year_position), month), at + 2)
 }
 

@@ -46,6 +46,16 @@ test "an occasion needs a name and a date" {
   expect parsed("Leap day = 29 February").occasions[0].readings.last() == on("2024-02-29")
 }
 
+test "a sign that changes a date's meaning isn't passed over" {
+  expect parsed(each("cat.jpg = <1980", "Lake trip = July '08")) fails Mistakes { .. }
+}
+
+test "a picture's line that's mistyped isn't taken for an occasion, or skipped" {
+  expect parsed(each("cat.jpg = = 1975", `"cat.jpg" = 1975`, "cat.jpg 1975 =")) fails Mistakes {
+    ..,
+  }
+}
+
 test "any picture can be named by its spelling" (stem: Text) {
   path = "{stem.replace("/", "")}.jpg"
   expect parse("# Mine\n  {spelling(path)} = 1998", [path], 2027).told.has(path)

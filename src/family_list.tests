@@ -51,8 +51,41 @@ test "a sign that changes a date's meaning isn't passed over" {
 }
 
 test "a picture's line that's mistyped isn't taken for an occasion, or skipped" {
-  expect parsed(each("cat.jpg = = 1975", `"cat.jpg" = 1975`, "cat.jpg 1975 =")) fails Mistakes {
-    ..,
+  line = each("cat.jpg = = 1975", `"cat.jpg" = 1975`, "cat.jpg 1975 =")
+  expect parsed(line) fails Mistakes { .. }
+}
+
+const signs = `!"#$%&'()*+,-./:;<=>?@[\]^_{|}~±≈…`
+
+fn accepted(text: Str) -> FamilyList? {
+  parsed(text) catch _ { return none }
+}
+
+test "a date is accepted with the punctuation of a sentence around it, and with no other sign" {
+  (name, date) =
+    each(("cat.jpg", "1980"), ("cat.jpg", "3/4/05"), ("Fair", "May 1980"), ("Fair", "3 May"))
+  for sign in signs.replace("=", "").chars {
+    for written in ["{sign}{date}", "{sign} {date}", "{date}{sign}", "{date} {sign}"] {
+      expect (accepted("{name} = {written}") is not none) == `!"'(),.;?`.contains("{sign}")
+    }
+  }
+
+  expect accepted("{name} = {each("...{date}", "{date}..")}") is none
+}
+
+test "with any stray sign, a picture's line either dates it or stops the survey" {
+  for sign in signs.chars {
+    for line in [
+      "cat.jpg{sign} = 1975",
+      "cat.jpg {sign}= 1975",
+      "cat.jpg = {sign} 1975",
+      "cat.jpg = 1975 {sign}",
+      "cat.jpg {sign} 1975 =",
+    ] {
+      if accepted(line) is some(list) {
+        expect list.told.get("box/cat.jpg")?.readings == [year(1975)]
+      }
+    }
   }
 }
 

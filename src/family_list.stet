@@ -7,6 +7,7 @@ import ./dates { Span }
 import ./names { shown }
 import ./occasions { Occasion }
 import ./phrases
+import ./tokens
 
 pub data Told { line: Int, readings: List<Span> }
 
@@ -121,13 +122,29 @@ fn FamilyList.add_line(edit self, line: Int, text: Str, index: Index, this_year:
   if text.is_empty() or text.starts_with("#") { return }
   (left, some(right)) = text.cut_last('=') else fail Problem.no_equals
   (name, date) = (unicode.trim(left), unicode.trim(right))
+  if has_picture_inside(name) { fail Problem.no_such_picture(name) }
   if date.is_empty() { return }  // This is a question that she hasn't answered yet.
+  if has_sign(date) { fail Problem.not_a_date(date) }
   if not names.is_picture(name) { return @add_occasion(name, date, this_year) }
 
   path = index.find(name)
   readings = phrases.read_whole(date, this_year) else fail Problem.not_a_date(date)
   earlier = @told.get_or_insert(path, Told { line, readings })
   if earlier.readings != readings { fail Problem.told_twice(earlier.line) }
+}
+
+// Says whether something follows a picture's name, such as a quote or a second equals sign.
+fn has_picture_inside(name: Str) -> Bool {
+  not names.is_picture(name)
+    and tokens.split(name).any(token => names.is_picture(name[..token.end]))
+}
+
+// The reader only sees words and numbers, so it would take <1980, 1980+ or 1980... for 1980.
+fn has_sign(date: Str) -> Bool {
+  words = tokens.split(date)
+  if words.is_empty() { return true }
+  around = "{date[..words[0].start]} {date[words[words.size - 1].end..]}"
+  around.contains("..") or around.char_list().any(c => not ` !"'(),.;?`.char_list().has(c))
 }
 
 fn FamilyList.add_occasion(edit self, name: Str, date: Str, this_year: Int) {

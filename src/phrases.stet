@@ -282,6 +282,10 @@ fn Reader.year_first_parts(self, at: Int, year: Int) -> Parts {
 
 fn Reader.read_day(self, edit parts: Parts) {
   day = number_at(@tokens, parts.end, 1, 2) else return
+  if is_gap_before(@tokens, parts.end, ["'", " '", "’", " ’", " ‘"]) and parts.month is not none {
+    return  // July '08 has a year.
+  }
+
   parts.day = day
   parts.end += if is_word_at(@tokens, parts.end + 1, ["st", "nd", "rd", "th"]) { 2 } else { 1 }
 }

@@ -198,6 +198,14 @@ test "neighbors settle two readings, and give a yearly occasion its year" {
     == "25 December 1998?"
 }
 
+test "her date says probably if a guess chose between its readings" {
+  expect date_alone("a.jpg@2005-04-03", "a.jpg = 3/4/2005") == "3 April 2005?"
+  expect dates_of(["IMG_1 20 March 2005.jpg", "IMG_2.jpg"], "IMG_2.jpg = 3/4/2005")[1]
+    == "3 April 2005?"
+  expect date_alone("April 2005/a March 2005.jpg", "a March 2005.jpg = 3/4/2005")
+    == "4 March 2005?!"
+}
+
 test "numbers that are out of order are shown, and date nothing" {
   expect dates_of(["scan1 1980.jpg", "scan2.jpg", "scan3 1960.jpg"])
     == ["1980!", "no date!", "1960!"]

@@ -227,3 +227,26 @@ test "a heading allows each reading that fits a picture's clues" (sketches: List
     }
   }
 }
+
+// Only what's written of a picture, and the day by which its file existed, can be relied on.
+fn expect_guesses_marked(world: World) {
+  printed = read_report(report(world.survey(), []))
+  for clues in world.clues {
+    picture = printed.get(clues.path) else panic("it was lost")
+    real_day = world.real_days.get(clues.path) else panic("no real day")
+    for date in histories.both_ways(time.Date.from_day_number(real_day)) {
+      day = date.day_number()
+      if histories.Clues { ..clues, yearly: [] }.first_day(day) == day {
+        expect picture.has(day) or picture.heading.ends_with("(probably)")
+      }
+    }
+  }
+}
+
+test "a heading only drops a reading that's written if it says probably" (
+  sketches: List<Sketch>,
+  history: History,
+) {
+  expect_guesses_marked(World.new(History.sketched(sketches, :plain(:nothing))))
+  expect_guesses_marked(World.new(history))
+}

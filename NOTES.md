@@ -20,7 +20,7 @@
 
 ## Other rules
 Her list:
-- Her date is shown as she gave it. A name that's more exact doesn't narrow it.
+- Her date is shown as she gave it. A name that's more exact doesn't narrow it. It only says "probably" if one of its readings was dropped, by a guess or amid a conflict.
 - A line that can't be read, names a missing picture, or gives a picture a second date stops the survey. A line with nothing after its `=` is skipped.
 - A date with a sign before or after it (<1980, ~1975, 1975+) can't be read, and nor can a picture's name with anything after it. A sentence's punctuation is passed over, so "1975?" is 1975.
 - An occasion that's listed twice may be either date. If "wedding" and "Ruth's wedding" both match, only the longer counts. One that matches nothing is reported.

@@ -196,7 +196,7 @@ pub fn Estimate.is_on_copying_day(self) -> Bool {
 
 // Says whether the date rests on a judgment that could well be wrong.
 pub fn Estimate.is_guess(self) -> Bool {
-  if not @told.is_empty() { return false }
+  if @readings == @told { return false }
   @is_on_copying_day() or @findings.any(finding => match finding.effect {
     :conflicts => true
     :agrees => false

@@ -262,6 +262,11 @@ test "one picture settles its folder's date, unless another disagrees" {
   expect dates_of(paths, "a.jpg = 1974")[1] == both
 }
 
+test "pictures that read their folder's date in opposite ways are shown as a conflict" {
+  expect dates_of(["03-04-2005/a March 2005.jpg", "03-04-2005/b April 2005.jpg"])
+    == ["4 March 2005!", "3 April 2005!"]
+}
+
 fn asked(paths: [Text], list: Str = "") -> List<Text> {
   found = surveyed(paths.map(path => path[..]), list)
   found.questions.map(question => "{found.entries[question.entry].path} {question.helps}")

@@ -43,6 +43,7 @@ Names:
 - "Holiday 1998-06" is June, unless it's in a run with one like "Holiday 1998-13".
 - The surveyed folder's own name is a clue, and those above it aren't. 1998/06/14 may be three folders.
 - A picture with a date of its own settles which way its folder's date is read, unless another disagrees. How other names in the folder are written settles nothing.
+- If pictures need their folder's or their occasion's date read in different ways, the first on each side is marked, and no date changes.
 
 Neighbors:
 - A run is in one folder, has one prefix, and skips no more than 20 numbers at a time. Pictures with the same number are taken in order of their names.

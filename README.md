@@ -85,7 +85,7 @@ Each proof is about one step, and says nothing of a survey that crashes. The ste
 
 **Conflicts**
 - Each clue that's weighed is recorded, and stays so. It's set aside exactly when it shares no day with the range so far, and then it changes nothing.
-- A picture has a `!` exactly when one of its clues was set aside, no one day fits them all, or it was found to be out of order in its run. Finding every place where a run is out of order is only tested.
+- A picture has a `!` exactly when one of its clues was set aside, no one day fits them all, or it was found to disagree with another picture, about their order or a date that they share. Finding those disagreements is only tested.
 - The report has each picture's line, its heading and all of its reasons, and names each picture that has a `!` among the conflicts. Once it's made, the whole report is printed, or the exit code is 3. That a reason or a heading stands by the right picture is only tested.
 
 **File times**

@@ -1,5 +1,5 @@
 // Gathers the clues that belong to one picture, and weighs them in order of strength.
-import ./dates { Day, allows }
+import ./dates { Day, Span, allows }
 import ./estimates { Clue, Estimate, Source }
 import ./family_list { FamilyList }
 import ./folders { Level }
@@ -13,8 +13,9 @@ pub type Remark =
   | no_year(occasion: Text)
   | near_miss(occasion: Text)  // A name has all of its words, but doesn't mention it.
   | wrong_clock(day: Day)
-  | out_of_order(earlier: Text, later: Text)        // the paths of two pictures in its run
+  | out_of_order(earlier: Text, later: Text)  // the paths of two pictures in its run
   | still_out_of_order(earlier: Text, later: Text)  // the same, found once every clue was weighed
+  | read_differently(readings: List<Span>, paths: List<Text>)  // a date that those pictures share
 
 pub data Entry {
   path: Text,

@@ -5,11 +5,12 @@ import ./phrases
 
 pub data Occasion {
   name: Text,
-  date: Text,               // as it's written in the list
-  words: List<Text>,        // its key words, by which it's told from the others
-  lines: List<List<Word>>,  // those words in order, as each of its lines in the list has them
-  readings: List<Span>,     // one for each time that it took place
-  is_yearly: Bool,          // such as Christmas, which can give a day but never a year
+  date: Text,                     // as it's written in the list
+  words: List<Text>,              // its key words, by which it's told from the others
+  lines: List<List<Word>>,        // those words in order, as each of its lines in the list has them
+  readings: List<Span>,           // one for each time that it took place
+  is_yearly: Bool,                // such as Christmas, which can give a day but never a year
+  is_listed_twice: Bool = false,  // on different dates
 }
 
 // Returns none if the date can't be read. A date with no year comes around every year.
@@ -41,11 +42,17 @@ pub fn Occasion.merge(edit self, other: Occasion) {
   claim @words == old @words
   claim every span in (old @readings) + other.readings { @readings.has(span) }
 
+  if other.readings != @readings { @is_listed_twice = true }
   for span in other.readings { @readings.push_unique(span) }
   @readings.sort_by(span => span.first)
   for line in other.lines { @lines.push_unique(line) }
   @date.add(" or {other.date}")
   @is_yearly = @is_yearly or other.is_yearly
+}
+
+// Says whether it took place once, on a date that can be read in several ways.
+pub fn Occasion.is_ambiguous(self) -> Bool {
+  @readings.size > 1 and not @is_yearly and not @is_listed_twice
 }
 
 // Returns the words that matter in a name, sorted, so that "Ruth's wedding" and "wedding of RUTH"

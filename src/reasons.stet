@@ -30,10 +30,13 @@ pub fn reasons(entry: Entry) -> List<Reason> {
   all
 }
 
-// Says whether a clue was set aside, the picture is out of order, or no day fits all of its clues.
+// Says whether a clue was set aside, the picture is at odds with another, or no day fits all of its
+// clues.
 pub spec fn is_disputed(entry: Entry) -> Bool {
   (any finding in entry.estimate.findings { finding.effect is :conflicts })
-    or (any remark in entry.remarks { remark is :out_of_order(_, _) | :still_out_of_order(_, _) })
+    or (any remark in entry.remarks {
+      remark is :out_of_order(_, _) | :still_out_of_order(_, _) | :read_differently(_, _)
+    })
     or not any day: Int {
       allows(entry.estimate.readings, day) and fits_all(entry.estimate.findings, day)
     }
@@ -102,6 +105,11 @@ fn remark_reason(remark: Remark) -> Reason {
     :still_out_of_order(earlier, later) => Reason {
       text: "{neighbor_text(earlier)} is numbered before {neighbor_text(later)}, "
         + "but their other clues put it after.",
+      is_conflict: true,
+    }
+    :read_differently(readings, paths) => Reason {
+      text: "{paths.map(path => shown(path)).join(" and ")} share one date, "
+        + "{readings_text(readings)}, but their other clues disagree on which it is.",
       is_conflict: true,
     }
     :wrong_clock(day) => Reason {

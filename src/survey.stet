@@ -39,6 +39,7 @@ pub fn survey(collection: Collection, list: FamilyList, given: Circumstances) ->
   for run in numbered { stretches.append(runs.place(edit all, run)) }
   for edit entry in all { entry.finish() }
   for stretch in stretches { runs.check_order(edit all, stretch) }
+  folder_mates.check_agreement(edit all, list.occasions)
 
   groups = stretches.map(members => Group.of_stretch(all, members))
     + open_folders.map(members => Group.of_folder(members))

@@ -146,6 +146,11 @@ test "a person called Sam, or letters that could be a hash, don't hide a name's 
   expect date_alone("25Dec1998a.jpg@2009-06-14") == "25 December 1998"
 }
 
+test "the day of a scan or a backup isn't passed off as a picture's" {
+  expect surveyed(["a.jpg@2009-06-14"], top_name: "Scans").date("a.jpg") == "2009 or earlier"
+  expect date_alone(each("Backup of 2015-03-12/a.jpg", "2015-03-12 import/a.jpg")) == "no date"
+}
+
 test "a file time never turns a year into a day" {
   expect date_alone(each("2009/a.jpg@2009-06-14", "2009/a.jpg@2009-01-01", "2009/a.jpg@2015-01-01"))
     == "2009"

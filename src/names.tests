@@ -241,6 +241,15 @@ test "the day of a scan or a backup isn't the day of a picture" {
   expect dates_in("Scans 1970s") == "1970 to 1979"
 }
 
+test "a backup or an import may stand on either side of its date" {
+  (word, date) = (each("Backup", "backups", "Import", "imports"), each(spellings(13)))
+  link = each("", "of", "from", "on")
+  expect dates_in(each("{word} {link} {date}", "{date} {word}")) == "copied 13 June 1955"
+
+  // These are the dates of what was copied.
+  expect dates_in(each("Scan of {date}", "copied from {date} album")) == "13 June 1955"
+}
+
 table Piece | text: Str {
   day       | "03"
   late_day  | "31"

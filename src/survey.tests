@@ -151,6 +151,17 @@ test "the day of a scan or a backup isn't passed off as a picture's" {
   expect date_alone(each("Backup of 2015-03-12/a.jpg", "2015-03-12 import/a.jpg")) == "no date"
 }
 
+test "a folder's pictures get the same dates, whether it or its parent is surveyed" {
+  top = each("Scans", "Old slides", "Backup 2009", "2005", "03-04-2005", "Christmas", "Lake trip")
+  (below, name) = (each("", "06/", "1970s/", "scanned/"), each("", "2009", "03-04-2005", "wedding"))
+  saved = each("2005-04-03", "2009-12-25")
+  paths = ["{below}IMG_1 {name}.jpg@{saved}", "{below}IMG_2.jpg@2010-01-01", "a {name}.jpg@{saved}"]
+  from_above = paths.map(path => "{top}/{path}")
+  found = surveyed(paths.map(path => path[..]), family, top)
+  expect paths.map(path => found.date(path.cut('@').0))
+    == dates_of(from_above.map(path => path[..]), family)
+}
+
 test "a file time never turns a year into a day" {
   expect date_alone(each("2009/a.jpg@2009-06-14", "2009/a.jpg@2009-01-01", "2009/a.jpg@2015-01-01"))
     == "2009"

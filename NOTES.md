@@ -39,7 +39,7 @@ Names:
 - IMG_1998, IMG_E1998, DJI_1998, SAM_1998 and Sam_1998 are counts, but "Sam 1998" has a year.
 - "June's" and "Aunt June" are people, and 1920x1080 is a size.
 - In a name with a hash or a very long number, a date has to stand between spaces, or be a day in three parts.
-- A date beside "scanned", "backup" or the like isn't used.
+- A date isn't used after "scanned", "copied" or the like, or on either side of "backup" or "import". It is used in "1974 scan" and "Scan of 1974".
 - "Holiday 1998-06" is June, unless it's in a run with one like "Holiday 1998-13".
 - The surveyed folder's own name is a clue, and those above it aren't. 1998/06/14 may be three folders.
 - A picture with a date of its own settles which way its folder's date is read, unless another disagrees. How other names in the folder are written settles nothing.
@@ -55,7 +55,7 @@ File times:
 - Days are in the local time zone. A name may be one day later than its file without a conflict.
 - A file's time is the earlier of its birth and its last change. One before 1990 or after tomorrow is from a wrong clock, and isn't used.
 - A file whose own name gives the day that it was saved doesn't count toward a crowd.
-- A file time becomes the date only if nothing is written, it's not on a copying day, the file brought it from another disk (or the disk keeps no births), and the path doesn't speak of scans. In a run, it also has to be in step with the others.
+- A file time becomes the date only if nothing is written, it's not on a copying day, the file brought it from another disk (or the disk keeps no births), and neither its name nor a folder's speaks of scans. In a run, it also has to be in step with the others.
 - A date that's the same as its file's copying day is marked "probably", since it may be the day of an import.
 
 Files and questions:

@@ -23,6 +23,7 @@ pub data Entry {
   stamp: Stamp,
   estimate: Estimate,
   sightings: List<Sighting>,
+  is_in_scans: Bool,  // One of its folders speaks of scanning.
   remarks: List<Remark> = [],
   yearly: List<Clue> = [],  // These wait until the year is known.
   is_finished: Bool = false,
@@ -94,7 +95,8 @@ pub fn Entry.new(path: Str, stamp: Stamp, name: Name, levels: [Level], list: Fam
   var matches = occasions.search(list.occasions, names.stem(path), none)
   for level in levels { matches.add(level.matches) }
   sightings = occasions.most_specific(list.occasions, matches.sightings)
-  var entry = Entry { path, counter: name.counter, stamp, estimate, sightings }
+  is_in_scans = levels.any(level => level.mentions_scanning)
+  var entry = Entry { path, counter: name.counter, stamp, estimate, sightings, is_in_scans }
   if sightings.is_empty() {
     for at in matches.near_misses { entry.remarks.push(:near_miss(list.occasions[at].name)) }
   }
@@ -180,7 +182,9 @@ pub fn Entry.can_go_by_file_time(self) -> Bool {
 pub fn Entry.is_older_than_its_file(self) -> Bool { @estimate.hull().last + 1 < @stamp.day }
 
 fn Entry.is_copy_of_older(self) -> Bool {
-  names.mentions_scanning(@path) or @remarks.any(remark => remark is :about_copying(_))
+  @is_in_scans
+    or names.mentions_scanning(names.stem(@path))
+    or @remarks.any(remark => remark is :about_copying(_))
 }
 
 pub spec fn Entry.went_by_file_time(self) -> Bool {

@@ -6,7 +6,13 @@ import ./phrases
 import ./tokens
 
 // One of those folders. `path` is below the top folder, and tells apart two that have one name.
-pub data Level { path: Text, name: Text, mentions: List<Mention>, matches: Matches }
+pub data Level {
+  path: Text,
+  name: Text,
+  mentions: List<Mention>,
+  matches: Matches,
+  mentions_scanning: Bool,
+}
 
 pub fn parent(path: Str) -> Text {
   (folder, name) = path.cut_last('/')
@@ -31,6 +37,7 @@ pub fn levels(top_name: Str, folder: Str, listed: [Occasion], this_year: Int) ->
         names.read(name, this_year).mentions
       },
       matches: occasions.search(listed, name, name),
+      mentions_scanning: names.mentions_scanning(name),
     })
   }
 

@@ -61,7 +61,7 @@ pub fn read(name: Str, this_year: Int) -> Name {
       found.mentions.push(Mention {
         text: name[words[at].start..words[phrase.end - 1].end],
         readings: phrase.readings,
-        is_about_copying: is_about_copying(words, at, phrase),
+        is_about_copying: is_about_copying(reader, at, phrase),
       })
     }
 
@@ -163,15 +163,20 @@ fn is_deliberate(name: Str, date: [Token], readings: [Span]) -> Bool {
     or [start - 1, end].all(at => name.get(at) is none | some(' '))
 }
 
-fn is_about_copying(words: [Token], at: Int, phrase: Phrase) -> Bool {
+const backup_words: [Str] = ["backup", "backups", "import", "imports"]
+
+// "Backup of 2015" has the date of the copy, but "Scan of 1974" has that of the picture.
+fn is_about_copying(reader: phrases.Reader, at: Int, phrase: Phrase) -> Bool {
+  words = reader.tokens
   before = if is_word_at(words, at - 1, ["on", "in"]) { at - 2 } else { at - 1 }
-  is_word_at(words, before, [
-    "backup", "copied", "downloaded", "import", "imported", "scan", "scanned",
-  ]) or is_word_at(words, phrase.end, ["backup"])
+  is_word_at(words, before, ["copied", "downloaded", "imported", "scan", "scanned"])
+    or is_word_at(words, before, backup_words)
+    or (is_word_at(words, at - 1, ["of", "from"]) and is_word_at(words, at - 2, backup_words))
+    or (is_word_at(words, phrase.end, backup_words) and reader.read_at(phrase.end + 1) is none)
 }
 
-pub fn mentions_scanning(path: Str) -> Bool {
-  tokens.split(path).any(token => token.text is "scan" | "scans" | "scanned" | "scanner" | "slides")
+pub fn mentions_scanning(name: Str) -> Bool {
+  tokens.split(name).any(token => token.text is "scan" | "scans" | "scanned" | "scanner" | "slides")
 }
 
 // Returns a path that's safe to print. Two different paths never look the same.

@@ -248,6 +248,7 @@ test "a backup or an import may stand on either side of its date" {
 
   // These are the dates of what was copied.
   expect dates_in(each("Scan of {date}", "copied from {date} album")) == "13 June 1955"
+  expect dates_in("{date} {word} 2015") == "13 June 1955; copied 2015"
 }
 
 table Piece | text: Str {

@@ -25,6 +25,7 @@ pub fn survey(collection: Collection, list: FamilyList, given: Circumstances) ->
   claim all_continue(result.entries, read_entries(collection, list, given))
 
   var all = read_entries(collection, list, given)
+  spec written = all
   numbered = numbered_runs(all)
   in_a_run = Set.of(numbered.flat_map(run => run))
   for at, edit entry in all {
@@ -39,6 +40,7 @@ pub fn survey(collection: Collection, list: FamilyList, given: Circumstances) ->
   for run in numbered { stretches.append(runs.place(edit all, run)) }
   for edit entry in all { entry.finish() }
   for stretch in stretches { runs.check_order(edit all, stretch) }
+  prove all_continue(all, written)
   folder_mates.check_agreement(edit all, list.occasions)
 
   groups = stretches.map(members => Group.of_stretch(all, members))

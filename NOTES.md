@@ -1,6 +1,13 @@
 # Notes
 
 ## Open questions
+- **Is "Winter 2004-05" May 2004, or 2004 to 2005?** For now it's May, with no "probably", and so on from 2000-01 to 2011-12. Covering both would blur every folder that does mean the month.
+- **Should it know more words that loosen a date?** In a name, "pre-1980", "1980 onwards" and "c. 1980" are all just 1980, "about June 1975" is June, and "14, 15, 16 June 1998" is the 16th. The real day may be outside those. Her list refuses them.
+- **Is "Scan 14 June 2009" the day of the scan?** For now it's the 14th scan, of a picture from June 2009. A dated folder inside "Scans" or "Backup" dates its pictures too. Ignoring those would lose the dates that she gave her prints.
+- **Is a crowd a copy if its files are all named for that day?** For now it's a camera's burst, so pictures that an import renamed get the day of the import, with no "probably". The other choice is to doubt every burst.
+- **May neighbors' file times give a day to a picture whose name has only a year?** For now they may, with "probably", as when those on both sides were saved on one day.
+- **Should one picture settle which way an occasion's date is read, as it does a folder's?** For now the occasion's other pictures keep both readings.
+- **Should a last "s" tell two occasions apart?** For now it doesn't, so that "Ruths wedding" matches. But "Mrs Smith's funeral" then gets the date of Mr Smith's.
 - **Should it read the dates that cameras put inside pictures (EXIF)?** SPEC.md names only names, neighbors, occasions and file times, so it doesn't.
 - **When two clues conflict, should the range cover both?** For now the stronger clue decides, the date is marked "probably", and the conflict is shown.
 - **Should Christmas narrow its neighbors when it took its year from them?** For now it doesn't, and nor does the file time of a picture with no year of its own, unless that's taken for its day. Their ranges stay wider than they could be, and a wrong order is still shown.

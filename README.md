@@ -41,7 +41,7 @@ Put it in `dates.txt` in the folder, or name it with `--list`.
     # With no year, it comes around every year.
     Christmas = 25 December
 
-A date may also be written as `1998`, `June 1998`, `1998-06-14`, `14/6/1998`, `1970s`, `1974 to 1978`, `before 1980` or `after 1980`.
+A date may also be written as `1998`, `June 1998`, `1998-06-14`, `14/6/1998`, `1970s`, `1974 to 1978`, `before 1980` or `after 1980`. Signs, as in `<1980` or `~1975`, are refused. A name with no picture's extension is taken for an occasion.
 
 ## When a name mentions an occasion
 
@@ -61,20 +61,20 @@ No rule will understand every caption, and this one only looks at where the word
 
 ## How clues are weighed
 
-Strongest first: your date for the picture, your occasions, its name, and its folders from the nearest outward. Then come its neighbors, its file time and yearly occasions. A weaker clue narrows the range if it fits. If it doesn't, it's set aside and marked `!`. Clues that each fit the range but not each other are marked too, as when you say 1998, the name says June and the folder says July. A date that rests on a conflict, a neighbor, a yearly occasion or a file time that was taken for the day says "(probably)".
+Strongest first: your date for the picture, your occasions, its name, and its folders from the nearest outward. Then come its file time, yearly occasions and its neighbors, though the neighbors go first of those if nothing else says how early it can be. A weaker clue narrows the range if it fits. If it doesn't, it's set aside and marked `!`. Clues that each fit the range but not each other are marked too, as when you say 1998, the name says June and the folder says July. A date that rests on a conflict, a neighbor, a yearly occasion or a file time that was taken for the day says "(probably)".
 
 A day on which 5 files were saved within 5 minutes is a copying day, and only shows that its pictures existed by then. If a camera's bursts are taken for copies, raise the 5 files with `--crowd`.
 
-The exit code is 0, or 1 if part of the folder couldn't be read, 2 for a mistake in the command or the list, and 3 if output was lost.
+The exit code is 0, or 1 if part of the folder couldn't be read, 2 for a mistake in the command or the list, and 3 if output was lost. A closed pipe ends it with 141.
 
 ## What's proved, and what's tested
 
-Each proof is about one step, and says nothing of a survey that crashes. The steps are tested together.
+Each proof is about one step, and says nothing of a survey that crashes or is cut off by a closed pipe. The steps are tested together.
 
 ### Proved
 
 **Your list**
-- A list is only accepted if every line that gives a date is kept, under a picture that has that path or name, or under its occasion. What the date's words mean is only tested, apart from the two readings below.
+- A list is only accepted if every line that gives a date is kept, under a picture that has that path or name, or under its occasion. That a good list is accepted, and that a mistyped picture isn't taken for an occasion, are only tested. So is what the date's words mean, apart from the two readings below.
 - Every picture that was found is in the survey, and carries the date that your list gives it. Other clues can only choose among that date's readings. They can't move or narrow it.
 
 **Two readings**
@@ -90,7 +90,7 @@ Each proof is about one step, and says nothing of a survey that crashes. The ste
 
 **File times**
 - A file is marked as copied exactly when a crowd has a file of the same day, whatever order the files come in. Files with a wrong clock, or whose names give that day, don't count toward a crowd. Reading the day in a name is only tested.
-- A file time can only drop a reading, or cut whole years off its end, so it can't pick a day out of a year. The one exception is for a picture with no earlier clue, whose file time is neither on a copying day nor from its arrival on this disk.
+- A picture's own file time can only drop a reading, or cut whole years off its end, so it can't pick a day out of a year. The one exception is for a picture with no earlier clue, whose file time is neither on a copying day nor from its arrival on this disk.
 
 **Neighbors**
 - Suppose that a run was taken in order, that each picture's range holds its real day, and that any file time which is taken for a day is right. Then no picture loses its real day to its neighbors. And unless you dated it, it keeps no day that's before all of an earlier picture's days, or after all of a later one's. Finding the runs is only tested, and so is that the bounds are as tight as they can be.
@@ -100,13 +100,13 @@ Each proof is about one step, and says nothing of a survey that crashes. The ste
 
 ### Only tested
 
-Besides what's named above: finding the files and your list, handing each picture its own names and file time, reading numbers, matching occasions, choosing the questions, and the wording, including that a year is shown as a year.
+Besides what's named above: finding the files and your list, handing each picture its own names and file time, reading numbers, matching occasions, choosing the questions, and the wording, including that a year is shown as a year, and that a guess says "(probably)".
 
 The tests make up family histories, with dated names and folders, numbered runs under dated folders, occasions (yearly or not) and file times. They read the printed report, and check these:
 - True clues give no conflict, and a range that holds the real day.
 - If no day fits a picture's clues, or no order fits a run's, a conflict is shown.
-- Both readings are printed when nothing settles them.
+- Both readings are printed when nothing settles them, and "(probably)" when only a guess does.
 
 They also answer for each picture in turn, survey again, and see which others were narrowed. No question may promise more than that. Except in the runs that NOTES.md names, each has to give the exact count, and be one that helps the most.
 
-200,000 pictures took under 3 seconds and 340 MB.
+200,000 pictures took under 3 seconds and 340 MB. With 400 occasions that matched them all, they took about 4 seconds and 470 MB.

@@ -42,7 +42,7 @@ pub fn span_text(span: Span) -> Text {
 }
 
 pub fn readings_text(readings: [Span]) -> Text {
-  // A date in digits has three readings at most, and each of them is shown.
+  // Each reading of a date like 03-04-05 is shown.
   claim if readings.size <= 3 {
     every span in readings { result.contains(span_text(span)) }
   }

@@ -109,4 +109,4 @@ The tests make up family histories, with dated names and folders, numbered runs 
 
 They also answer for each picture in turn, survey again, and see which others were narrowed. No question may promise more than that. Except in the runs that NOTES.md names, each has to give the exact count, and be one that helps the most.
 
-200,000 pictures took under 3 seconds and 340 MB. With 400 occasions that matched them all, they took about 4 seconds and 470 MB.
+200,000 pictures took under 3 seconds and 340 MB, or 470 MB with 400 occasions that matched them all.

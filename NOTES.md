@@ -3,17 +3,8 @@
 ## Open questions
 - **Is "Winter 2004-05" May 2004, or 2004 to 2005?** For now it's May, with no "probably", and so on from 2000-01 to 2011-12. Covering both would blur every folder that does mean the month.
 - **Should it know more words that loosen a date?** In a name, "pre-1980", "1980 onwards" and "c. 1980" are all just 1980, "about June 1975" is June, and "14, 15, 16 June 1998" is the 16th. The real day may be outside those. Her list refuses them.
-- **Is "Scan 14 June 2009" the day of the scan?** For now it's the 14th scan, of a picture from June 2009. A dated folder inside "Scans" or "Backup" dates its pictures too. Ignoring those would lose the dates that she gave her prints.
-- **Is a crowd a copy if its files are all named for that day?** For now it's a camera's burst, so pictures that an import renamed get the day of the import, with no "probably". The other choice is to doubt every burst.
-- **May neighbors' file times give a day to a picture whose name has only a year?** For now they may, with "probably", as when those on both sides were saved on one day.
-- **Should one picture settle which way an occasion's date is read, as it does a folder's?** For now the occasion's other pictures keep both readings.
+- **Is "Scan 14 June 2009" the day of the scan?** For now it's the 14th scan, of a picture from June 2009.
 - **Should a last "s" tell two occasions apart?** For now it doesn't, so that "Ruths wedding" matches. But "Mrs Smith's funeral" then gets the date of Mr Smith's.
-- **Should it read the dates that cameras put inside pictures (EXIF)?** SPEC.md names only names, neighbors, occasions and file times, so it doesn't.
-- **When two clues conflict, should the range cover both?** For now the stronger clue decides, the date is marked "probably", and the conflict is shown.
-- **Should Christmas narrow its neighbors when it took its year from them?** For now it doesn't, and nor does the file time of a picture with no year of its own, unless that's taken for its day. Their ranges stay wider than they could be, and a wrong order is still shown.
-- **Is an occasion "a date that she supplies"?** For now it beats every date in a name, but not a date that she gives to the picture itself.
-- **Should "Ruth at the wedding of Bob" mention Ruth's wedding?** By her rule it does, since only little words come between "Ruth" and "wedding". So that guest still gets her own date.
-- **Should "wedding cake of Ruth" count as "Ruth wedding cake"?** For now it doesn't, since the same turn would make Ruth's wedding out of "wedding of Bob - Ruth".
 
 ## Rules that must always hold
 1. A date that I give a picture always wins.
@@ -33,7 +24,7 @@ Her list:
 - An occasion that's listed twice may be either date. If "wedding" and "Ruth's wedding" both match, only the longer counts. One that matches nothing is reported.
 - Lines with the same words in any order are one occasion, and a name may follow the order of either.
 - A number in an occasion's line is one of its words, so "1985 reunion" doesn't mention "Reunion 1985".
-- In "X of Y", X and Y may be several words and have an "of" or a "to" of their own, but only the occasion's words are turned around.
+- In "X of Y", X and Y may be several words and have an "of" or a "to" of their own, but only the occasion's words are turned around. So "wedding cake of Ruth" doesn't mention Ruth's wedding.
 - A yearly occasion is only used once something else says how early the picture can be.
 
 Names:
@@ -46,15 +37,17 @@ Names:
 - IMG_1998, IMG_E1998, DJI_1998, SAM_1998 and Sam_1998 are counts, but "Sam 1998" has a year.
 - "June's" and "Aunt June" are people, and 1920x1080 is a size.
 - In a name with a hash or a very long number, a date has to stand between spaces, or be a day in three parts.
-- A date isn't used after "scanned", "copied" or the like, or on either side of "backup" or "import". It is used in "1974 scan" and "Scan of 1974".
+- A date isn't used after "scanned", "copied" or the like, or on either side of "backup" or "import". It is used in "1974 scan" and "Scan of 1974", and a dated folder inside "Scans" or "Backup" dates its pictures.
 - "Holiday 1998-06" is June, unless it's in a run with one like "Holiday 1998-13".
 - The surveyed folder's own name is a clue, and those above it aren't. 1998/06/14 may be three folders.
-- A picture with a date of its own settles which way its folder's date is read, unless another disagrees. How other names in the folder are written settles nothing.
+- A picture with a date of its own settles which way its folder's date is read, unless another disagrees. How other names in the folder are written settles nothing, and no picture settles an occasion's date for the others.
 - If pictures need their folder's or their occasion's date read in different ways, the first on each side is marked, and no date changes.
 
 Neighbors:
 - A run is in one folder, has one prefix, and skips no more than 20 numbers at a time. Pictures with the same number are taken in order of their names.
 - Words before IMG, scan or the like don't part a run, unless one number comes twice under different words ("Mum scan 1", "Dad scan 1"). Then each wording is a run. So is each day of WhatsApp's pictures.
+- Neighbors may give a day, with "probably", to a picture whose name has only a year, as when those on both sides were saved on one day.
+- A yearly occasion doesn't narrow the neighbors that gave it its year. Nor does the file time of a picture with no year of its own, unless that's taken for its day.
 - Where numbers and dates are out of order, that's a conflict, and the pictures between get nothing from their neighbors.
 - If only yearly occasions, the days of file times, or names that say more than her date put two pictures out of order, both are marked, and no date changes.
 

@@ -1,6 +1,6 @@
 # When Was This Picture
 
-Surveys a folder of family pictures on Linux, and gives each an honest range of dates. It weighs file names, folder names, numbered neighbors, your own list of dates and occasions, and file times. You get a timeline with plain reasons, any conflicts, and the few pictures that are most worth dating by hand. It only reads.
+Surveys a folder of family pictures on Linux, and gives each an honest range of dates. It weighs file names, folder names, numbered neighbors, your own list of dates and occasions, and file times. You get a timeline with plain reasons, any conflicts, and the few pictures that are most worth dating by hand. It only reads, and doesn't yet look at the dates that cameras put inside pictures (EXIF).
 
     stet build && cp tmp/main tmp/when-was
     tmp/when-was [--list FILE] [--crowd N] FOLDER
@@ -64,6 +64,8 @@ No rule will understand every caption, and this one only looks at where the word
 Strongest first: your date for the picture, your occasions, its name, and its folders from the nearest outward. Then come its file time, yearly occasions and its neighbors, though the neighbors go first of those if nothing else says how early it can be. A weaker clue narrows the range if it fits. If it doesn't, it's set aside and marked `!`. Clues that each fit the range but not each other are marked too, as when you say 1998, the name says June and the folder says July. A date that rests on a conflict, a neighbor, a yearly occasion or a file time that was taken for the day says "(probably)".
 
 A day on which 5 files were saved within 5 minutes is a copying day, and only shows that its pictures existed by then. If a camera's bursts are taken for copies, raise the 5 files with `--crowd`.
+
+A crowd whose files are named for that very day is taken for a burst. **An import that renames your files can fool this:** they then get the day of the import, with no "(probably)".
 
 The exit code is 0, or 1 if part of the folder couldn't be read, 2 for a mistake in the command or the list, and 3 if output was lost. A closed pipe ends it with 141.
 

@@ -15,6 +15,13 @@ pub const first_year = 1826
 
 pub data Span { first: Day, last: Day } where first <= last
 
+// The smallest part of a date that's written. "1-30 June 1998" has days, and "June 1998" doesn't.
+pub type Grain = day | month | year
+
+pub fn Grain.finer(self, other: Grain) -> Grain {
+  if Int(self) <= Int(other) { self } else { other }
+}
+
 pub const any_time = Span { first: no_start, last: no_end }
 
 pub fn Span.has(self, day: Int) -> Bool { @first <= day <= @last }

@@ -51,8 +51,10 @@ fn nested_date(chain: [Text], this_year: Int) -> Mention? {
     if parts.size < count or parts[0].size != 4 or parts[0].to_u64() is none { continue }
     if parts.any(part => tokens.split(part).size != 1) { continue }
     readings = phrases.read_whole(parts.join("-"), this_year) else continue
-    if dates.hull(readings).day_count() <= 31 {
-      return Mention { text: parts.join("/"), readings, is_about_copying: false }
+    day_count = dates.hull(readings).day_count()
+    if day_count <= 31 {
+      grain: dates.Grain = if day_count == 1 { :day } else { :month }
+      return Mention { text: parts.join("/"), readings, grain, is_about_copying: false }
     }
   }
 

@@ -1,6 +1,6 @@
 // Finds the dates and the running number in the name of a picture or a folder.
 import system
-import ./dates { Span }
+import ./dates { Grain, Span }
 import ./phrases { Phrase }
 import ./tokens { Token, is_gap_before, is_word_at, number_at }
 
@@ -8,6 +8,7 @@ import ./tokens { Token, is_gap_before, is_word_at, number_at }
 pub data Mention {
   text: Text,
   readings: List<Span>,
+  grain: Grain,
   is_about_copying: Bool,  // as in "Backup 2015", which says nothing of when a picture was taken
 }
 
@@ -61,6 +62,7 @@ pub fn read(name: Str, this_year: Int) -> Name {
       found.mentions.push(Mention {
         text: name[words[at].start..words[phrase.end - 1].end],
         readings: phrase.readings,
+        grain: phrase.grain,
         is_about_copying: is_about_copying(reader, at, phrase),
       })
     }
@@ -111,7 +113,7 @@ fn date_at(reader: phrases.Reader, at: Int) -> Phrase? {
     day = try reader.day_in_digits(at)
     if day_after_count(reader, at) is some(other) {
       readings = Set.of(day.readings + other.readings).keys().sorted_by(span => span.first)
-      return Phrase { readings, end: other.end }
+      return Phrase { ..other, readings }
     }
   }
 

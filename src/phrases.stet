@@ -1,11 +1,11 @@
 // Reads dates as people and cameras write them, such as 03-04-2005, "14 June 1998" or "1970s".
 import time
-import ./dates { Span }
+import ./dates { Grain, Span }
 import ./tokens { Token, is_gap_before, is_word_at, number_at }
 import ./wording
 
 // A date's readings, earliest first, and the position of the token that follows it.
-pub data Phrase { readings: List<Span>, end: Int }
+pub data Phrase { readings: List<Span>, grain: Grain, end: Int }
 
 // Reads dates in a list of tokens. No year after `this_year` is accepted.
 pub data Reader { tokens: [Token], this_year: Int }
@@ -75,7 +75,9 @@ fn Reader.single(self, at: Int) -> Phrase? {
   @day_in_digits(at) else @month_in_digits(at) else @decade(at) else @in_words(at)
 }
 
-fn one_reading(span: Span, end: Int) -> Phrase { Phrase { readings: [span], end } }
+fn one_reading(span: Span, grain: Grain, end: Int) -> Phrase {
+  Phrase { readings: [span], grain, end }
+}
 
 fn Reader.is_year(self, year: Int) -> Bool { dates.first_year <= year <= @this_year }
 
@@ -97,7 +99,8 @@ pub fn Reader.day_in_digits(self, at: Int) -> Phrase? {
 
   (orders, end) = try (@packed_orders(at) else @separated_orders(at))
   readings = @real_days(orders)
-  if readings.is_empty() { none } else { Phrase { readings, end: @after_time(end, readings[0]) } }
+  if readings.is_empty() { return none }
+  Phrase { readings, grain: :day, end: @after_time(end, readings[0]) }
 }
 
 // Returns the days that those orders make, earliest first.
@@ -227,7 +230,7 @@ fn Reader.month_in_digits(self, at: Int) -> Phrase? {
     return none
   }
 
-  one_reading(try dates.month_span(try @year_at(year_position), month), at + 2)
+  one_reading(try dates.month_span(try @year_at(year_position), month), :month, at + 2)
 }
 
 // What's written of a date that has its month in words. Any of the parts may be missing.
@@ -239,14 +242,18 @@ fn Parts.span(self) -> Span? {
   if @month is some(month) { dates.month_span(year, month) } else { dates.years_span(year, year) }
 }
 
+fn Parts.grain(self) -> Grain {
+  if @day is not none { :day } else if @month is not none { :month } else { :year }
+}
+
 fn Reader.in_words(self, at: Int) -> Phrase? {
   parts = @parts_at(at)
   span = try parts.span()
   if parts.day is none or @after_joiner(parts.end) is not none {
-    return one_reading(span, parts.end)
+    return one_reading(span, parts.grain(), parts.end)
   }
 
-  one_reading(span, @after_clock_time(parts.end) else parts.end)
+  one_reading(span, :day, @after_clock_time(parts.end) else parts.end)
 }
 
 fn Reader.parts_at(self, at: Int) -> Parts {
@@ -315,7 +322,7 @@ fn Reader.month_at(self, at: Int) -> Int? {
 fn Reader.decade(self, at: Int) -> Phrase? {
   year = try @year_at(at)
   if year % 10 != 0 or not is_word_at(@tokens, at + 1, ["s"]) { return none }
-  one_reading(try dates.years_span(year, year + 9), at + 2)
+  one_reading(try dates.years_span(year, year + 9), :year, at + 2)
 }
 
 // How many years "about 1975" reaches to each side.
@@ -330,16 +337,16 @@ fn Reader.qualified(self, at: Int) -> Phrase? {
 
   // The date itself is kept, since "before 14 June" may mean that morning.
   if word == "before" {
-    return one_reading(Span { first: dates.no_start, last: whole.last }, phrase.end)
+    return one_reading(Span { first: dates.no_start, last: whole.last }, phrase.grain, phrase.end)
   }
 
   if word == "after" {
-    return one_reading(Span { first: whole.first, last: dates.no_end }, phrase.end)
+    return one_reading(Span { first: whole.first, last: dates.no_end }, phrase.grain, phrase.end)
   }
 
   year = dates.year_of(whole.first)
   if whole != dates.years_span(year, year) { return none }
-  one_reading(try dates.years_span(year - rough_years, year + rough_years), phrase.end)
+  one_reading(try dates.years_span(year - rough_years, year + rough_years), :year, phrase.end)
 }
 
 const joining_words: [Str] = ["to", "until", "through"]
@@ -361,7 +368,8 @@ fn Reader.range_or_single(self, at: Int) -> Phrase? {
 
   // "1998 - 14 June 1998" gives one date twice, and isn't a range.
   if starts.is_empty() { return from }
-  one_reading(Span { first: dates.hull(starts).first, last: dates.hull(finishes).last }, to.end)
+  whole = Span { first: dates.hull(starts).first, last: dates.hull(finishes).last }
+  one_reading(whole, from.grain.finer(to.grain), to.end)
 }
 
 // Reads the end of a range, which may leave out what it shares with the start.
@@ -405,7 +413,11 @@ fn Reader.last_decade(self, start: Span, at: Int) -> Phrase? {
   short = try number_at(@tokens, at, 2, 2)
   if short % 10 != 0 or not is_word_at(@tokens, at + 1, ["s"]) { return none }
   year = next_year_ending(short, dates.year_of(start.first))
-  if @is_year(year) { one_reading(try dates.years_span(year, year + 9), at + 2) } else { none }
+  if @is_year(year) {
+    one_reading(try dates.years_span(year, year + 9), :year, at + 2)
+  } else {
+    none
+  }
 }
 
 // Returns the first year from this one on that ends in those two digits.
@@ -415,10 +427,10 @@ fn next_year_ending(short: Int, year: Int) -> Int { year + (short - year).floor_
 fn Parts.next_from(self, start: Span) -> Phrase? {
   year = dates.year_of(start.first)
   if Parts { ..self, year }.span() is some(span) and span.last >= start.first {
-    return one_reading(span, @end)
+    return one_reading(span, @grain(), @end)
   }
 
-  one_reading(try Parts { ..self, year: year + 1 }.span(), @end)
+  one_reading(try Parts { ..self, year: year + 1 }.span(), @grain(), @end)
 }
 
 // "3 April 2005" spells out 03-04-2005.
@@ -456,7 +468,7 @@ fn Reader.days_in_digits(self, at: Int) -> Phrase? {
     if date.day == last { Span { ..span, first: date.with_day(first).day_number() } } else { span }
   })
 
-  Phrase { readings, end: to.end }
+  Phrase { ..to, readings }
 }
 
 // Reads a range whose ends share a part, such as 1998-99, "14-16 June 1998" or "June 28 to July 2,
@@ -480,7 +492,7 @@ fn Reader.shortened_range(self, at: Int) -> Phrase? {
     start = try Parts { ..from, year: year - 1 }.span()
   }
 
-  one_reading(try dates.between(start.first, finish.last), to.end)
+  one_reading(try dates.between(start.first, finish.last), from.grain().finer(to.grain()), to.end)
 }
 
 // Reads the end of 1998-99 or 1960-75, and returns the whole range.
@@ -494,5 +506,5 @@ fn Reader.years_from(self, year: Int, at: Int) -> Phrase? {
   // A long range has to be plainer, since 1998-13 and "2005 - 25 years" end in counts.
   is_plain = last / 100 == year / 100 and @is_year(last) and not is_gap_before(@tokens, at, [" - "])
   if last - year > 9 and not is_plain { return none }
-  one_reading(try dates.years_span(year, last), at + 1)
+  one_reading(try dates.years_span(year, last), :year, at + 1)
 }

@@ -96,6 +96,16 @@ test "written either way, such a stretch has all of its real days" {
   }
 }
 
+fn grain_of(text: Str) -> Grain? {
+  Reader { tokens: tokens.split(text), this_year: 2027 }.read_at(0)?.grain
+}
+
+test "a date's grain is the smallest part that's written, however long the date is" {
+  expect grain_of(each("3/4/05", "1-30 June 1998", "2005 to 31 December 2007")) == :day
+  expect grain_of(each("06-1998", "January-December 1998", "1998 June-August")) == :month
+  expect grain_of(each("1998", "1970s-80s", "1960-75", "1974 to 1978")) == :year
+}
+
 test "rough dates" {
   expect reading("about 1975") == "1973 to 1977"
   expect reading("before 1980") == "1980 or earlier"

@@ -512,3 +512,27 @@ test "only a picture that mentions an occasion passes its date to its neighbors"
     == "12 June 1976 or later?"
   expect dates_of(["IMG_1 Ruth at Bob's wedding.jpg", "IMG_2.jpg"], her_list)[1] == "no date"
 }
+
+test "a word or a sign that loosens a year isn't passed over" {
+  stem = each(
+    "Gran c. 1920",
+    "Gran c1920",
+    "Gran abt 1920",
+    "Gran ~1920",
+    "Gran 1920ish",
+    "ca 1920/Gran",
+  )
+  expect date_by("", "{stem}.jpg") == "1918 to 1922"
+  expect date_by("", each("house pre-1980.jpg", "house 1980 or earlier.jpg")) == "1980 or earlier"
+  expect date_by("", each("house post-1980.jpg", "house 1980 onwards.jpg")) == "1980 to 2015"
+  expect date_by("", "pre-school 1980.jpg") == "1980"
+}
+
+test "nor is one that loosens a month, a day or a stretch" {
+  expect date_by("", "Gran about June 1975.jpg") == "April 1975 to August 1975"
+  expect date_by("", "Gran about 1 March 1976.jpg") == "28 February 1976 to 3 March 1976"
+  expect date_by("", "Gran about 1970s.jpg") == "1968 to 1981"
+  expect date_by("", "Gran c. 1974-78.jpg") == "1972 to 1980"
+  expect date_by("", "picnic about 03-04-2005.jpg")
+    == "2 March 2005 to 6 March 2005 or 1 April 2005 to 5 April 2005"
+}

@@ -1,0 +1,134 @@
+// These tests put each loosening word around each way to write a date.
+import time { Date }
+import ./dates
+import ./family_list
+import ./names
+import ./wording
+
+// A date or a stretch as it's written, with its real days. A | marks each side of a joiner.
+data Written { text: Text, first: Date, last: Date, grain: dates.Grain }
+
+fn day_of(year: Int, month: Int, day: Int) -> Date {
+  Date.of(year, month, day) else panic("no such day")
+}
+
+fn moved(date: Date, days: Int) -> Date { date.plus_days(days) else panic("too far") }
+
+fn month_from(date: Date, months: Int) -> time.YearMonth {
+  date.year_month().plus_months(months) else panic("too far")
+}
+
+// Returns ways to write the day, its month and its year, and stretches that begin with them.
+fn writings(date: Date) -> List<Written> {
+  (year, month) = (Int(date.year), wording.month_names[date.month - 1])
+  (day, later_day) = (wording.day_text(date.day_number()), moved(date, 40))
+  later_month = wording.month_names[later_day.month - 1]
+  decade = year / 10 * 10
+
+  var all = List<Written>()
+  for (text, last) in [
+    (day, date),
+    ("{date}", date),
+    ("{month} {date.day}th, {year}", date),
+    ("{date}|..|{later_day}", later_day),
+    ("{date}| to |{moved(date, 5).day}", moved(date, 5)),
+    ("{day}| - |{later_day.day} {later_month}", later_day),
+    ("{date.day} {month}| to |{wording.day_text(later_day.day_number())}", later_day),
+  ] {
+    all.push(Written { text, first: date, last, grain: :day })
+  }
+
+  for (text, last) in [
+    ("{month} {year}", date),
+    ("{year} {month}", date),
+    ("{date.month.zero_pad(2)}.{year}", date),
+    ("{month}|-|{later_month} {later_day.year}", later_day),
+    ("{year} {month}| & |{later_month}", later_day),
+  ] {
+    all.push(Written {
+      text,
+      first: date.with_day(1),
+      last: last.year_month().last_day(),
+      grain: :month,
+    })
+  }
+
+  for (text, first, last) in [
+    ("{year}", year, year),
+    ("{decade}s", decade, decade + 9),
+    ("{year}|–|{year + 4}", year, year + 4),
+    ("{year}|-|{(year + 4) % 100}", year, year + 4),
+    ("{decade}s| to |{decade + 10}s", decade, decade + 19),
+  ] {
+    all.push(Written { text, first: day_of(first, 1, 1), last: day_of(last, 12, 31), grain: :year })
+  }
+
+  all
+}
+
+// Returns each wording, with a * for the date, and the days that it should give.
+fn Written.loosenings(self) -> List<(Text, dates.Span)> {
+  (early, late) = match @grain {
+    :day => (moved(@first, -2), moved(@last, 2))
+    :month => (month_from(@first, -2).first_day(), month_from(@last, 2).last_day())
+    :year => (day_of(@first.year - 2, 1, 1), day_of(@last.year + 2, 12, 31))
+  }
+
+  about =
+    "about *,around *,Circa *,c*,c *,C.*,c. *,ca *,ca. *,abt *,abt.*,approx *,approx. *,~*,~ *"
+      + ",*ish,*-ish,* ish,* or so,c. * or so"
+  var all = List<(Text, dates.Span)>()
+  for (wordings, first, last) in [
+    (about, early.day_number(), late.day_number()),
+    ("before *,pre *,Pre-*,* or earlier", dates.no_start, @last.day_number()),
+    ("after *,post-*,since *,* onwards,* or later", @first.day_number(), dates.no_end),
+    ("before about *,pre ~*,c. * or earlier", dates.no_start, late.day_number()),
+    ("since c. *,*ish onwards,about * or later", early.day_number(), dates.no_end),
+  ] {
+    for pattern in wordings.split(',') { all.push((pattern, dates.Span { first, last })) }
+  }
+
+  all
+}
+
+fn readings_in(name: Str) -> List<List<dates.Span>> {
+  names.read(name, 2027).mentions.map(mention => mention.readings)
+}
+
+fn told(date: Str) -> List<dates.Span>? {
+  list = family_list.parse("a.jpg = {date}", ["a.jpg"], 2027) catch _ { return none }
+  list.told.get("a.jpg")?.readings
+}
+
+fn expect_read_as(text: Str, span: dates.Span) {
+  expect (text, readings_in("Gran {text} at home")) == (text, [[span]])
+  expect (text, told(text)) == (text, if text.has('~') { none } else { [span] })
+}
+
+fn expect_loosened(date: Date) {
+  for written in writings(date) {
+    for (pattern, span) in written.loosenings() {
+      expect_read_as(pattern.replace("*", written.text.replace("|", "")), span)
+
+      // A word on either end of a stretch loosens all of it.
+      [from, joiner, to] = written.text.split('|').list() else continue
+      expect_read_as("{pattern.replace("*", from)}{joiner}{to}", span)
+      expect_read_as("{from}{joiner}{pattern.replace("*", to)}", span)
+    }
+  }
+}
+
+test "each word loosens each way to write a date, in a name and in her list" {
+  expect_loosened(moved(day_of(1913, 1, 1), 1217 * each(0..24)))
+}
+
+test "so it does at the edges of a month and a year" {
+  expect_loosened(each(day_of(1975, 12, 31), day_of(1976, 2, 29), day_of(1976, 4, 30)))
+}
+
+test "a yearly occasion is loosened in each year" {
+  (pattern, date) = (each("about *", "c. *", "*ish", "* or so"), each("1 March", "June", "May 3-5"))
+  occasion = family_list.parse("Fair = {pattern.replace("*", date)}", [], 2027).occasions[0]
+  expect occasion.is_yearly and occasion.readings.size == 2027 - 1825
+  expect told("about {date} 1976") == [occasion.readings[1976 - 1826]]
+}

@@ -2,9 +2,9 @@
 
 ## Open questions
 - **Is "Winter 2004-05" May 2004, or 2004 to 2005?** For now it's May, with no "probably", and so on from 2000-01 to 2011-12. Covering both would blur every folder that does mean the month.
-- **Should it know more words that loosen a date?** In a name, "pre-1980", "1980 onwards" and "c. 1980" are all just 1980, "about June 1975" is June, and "14, 15, 16 June 1998" is the 16th. The real day may be outside those. Her list refuses them.
 - **Is "Scan 14 June 2009" the day of the scan?** For now it's the 14th scan, of a picture from June 2009.
 - **Should a last "s" tell two occasions apart?** For now it doesn't, so that "Ruths wedding" matches. But "Mrs Smith's funeral" then gets the date of Mr Smith's.
+- **Should "c. 1974 to 14 June 1978" reach two years back?** For now a day is written in the stretch, so each end moves by two days.
 
 ## Rules that must always hold
 1. A date that I give a picture always wins.
@@ -15,12 +15,13 @@
 6. If the clues are true, the real date is inside the range that I'm given.
 7. My pictures are never changed.
 8. An occasion dates only the pictures whose name or folder mentions it, by the rule in README.md, and their neighbors through them.
+9. A word that loosens a date never takes a day away from it.
 
 ## Other rules
 Her list:
 - Her date is shown as she gave it. A name that's more exact doesn't narrow it. It only says "probably" if one of its readings was dropped, by a guess or amid a conflict.
 - A line that can't be read, names a missing picture, or gives a picture a second date stops the survey. A line with nothing after its `=` is skipped.
-- A date with a sign before or after it (<1980, ~1975, 1975+) can't be read, and nor can a picture's name with anything after it. A sentence's punctuation is passed over, so "1975?" is 1975.
+- A date with a sign before or after it (<1980, 1975+), or a ~ anywhere, can't be read, and nor can a picture's name with anything after it. A sentence's punctuation is passed over, so "1975?" is 1975.
 - An occasion that's listed twice may be either date. If "wedding" and "Ruth's wedding" both match, only the longer counts. One that matches nothing is reported.
 - Lines with the same words in any order are one occasion, and a name may follow the order of either.
 - A number in an occasion's line is one of its words, so "1985 reunion" doesn't mention "Reunion 1985".
@@ -29,15 +30,17 @@ Her list:
 
 Names:
 - A year is from 1826 to this year. Two digits mean the latest such year, and 03-04-05 may also have its year first.
-- A date that begins with four digits of year is year, month, day. "about 1975" is two years either way. "before" and "after" include the date itself. Seasons aren't read.
+- A date that begins with four digits of year is year, month, day. Seasons aren't read.
+- Loosening words add up, as in "before c. 1980", but "about" counts once. "After 1970 - before 1980" is 1970 to 1980. "Before" and "after" make one range of a date's readings.
+- In "June c. 1975" or "June pre-1980", the whole year is loosened. In "June-ish 1975", the month is.
 - The ends of "12-03-2005 to 14-03-2005" are read in each way that puts them in order, and the stretch covers all of those.
 - Either end of a stretch may leave out what they share: 14-21.07.1998, "1998-07-14 to 21", "July and August 1998", "1998 June-August", 1960-75, 1970s-80s. But the 21 of 1998-07-14-21 and the 14 of 14-21-07-1998 are counts.
 - 10.11.12 after a day is its time, unless the two are written alike and a dash sets them apart, as in 13.06.05-20.06.05.
 - 5-03-04-2005 is read both as 5-03-04, and as a count before 03-04-2005. IMG_1999_03_04_2005 is read both ways too. In a name, 03.04-2005 only gives its year.
 - IMG_1998, IMG_E1998, DJI_1998, SAM_1998 and Sam_1998 are counts, but "Sam 1998" has a year.
 - "June's" and "Aunt June" are people, and 1920x1080 is a size.
-- In a name with a hash or a very long number, a date has to stand between spaces, or be a day in three parts.
-- A date isn't used after "scanned", "copied" or the like, or on either side of "backup" or "import". It is used in "1974 scan" and "Scan of 1974", and a dated folder inside "Scans" or "Backup" dates its pictures.
+- In a name with a hash or a very long number, a date has to stand between spaces, or have a day in three parts.
+- A date isn't used after "scan", "scanned", "copied" or the like, even as "Scan c. 1920", or on either side of "backup" or "import". It is used in "1974 scan" and "Scan of 1974", and a dated folder inside "Scans" or "Backup" dates its pictures.
 - "Holiday 1998-06" is June, unless it's in a run with one like "Holiday 1998-13".
 - The surveyed folder's own name is a clue, and those above it aren't. 1998/06/14 may be three folders.
 - A picture with a date of its own settles which way its folder's date is read, unless another disagrees. How other names in the folder are written settles nothing, and no picture settles an occasion's date for the others.

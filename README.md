@@ -43,6 +43,23 @@ Put it in `dates.txt` in the folder, or name it with `--list`.
 
 A date may also be written as `1998`, `June 1998`, `1998-06-14`, `14/6/1998`, `1970s`, `1974 to 1978`, `before 1980` or `after 1980`. Signs, as in `<1980` or `~1975`, are refused. A name with no picture's extension is taken for an occasion.
 
+## Dates that say less
+
+These rules are the same for pictures, folders and your list.
+
+| Meaning | Just before a date | Just after it |
+|-|-|-|
+| about | about, around, circa, c, ca, abt, approx, and in a name `~` | ish, or so |
+| before | before, pre | or earlier |
+| after | after, post, since | onwards, or later |
+
+- "About" widens each end of each reading by two days if a day is written, else by two months if a month is, else by two years. "Before" and "after" include the date itself. A word on either end of a stretch applies to all of it, so `c. 1974-78` and `1974 to c. 1978` are 1972 to 1980.
+
+Their limits:
+
+- They sometimes say too little. `Washington D.C. 1980` is 1978 to 1982, and `Evening Post 1980` is 1980 or later.
+- In a name, any other word is passed over, and so is one that doesn't touch the date. `roughly 1975` and `about summer 1975` are just 1975. Your list refuses them.
+
 ## When a name mentions an occasion
 
 The rule is the same for pictures and folders, and for yearly occasions.

@@ -58,6 +58,13 @@ pub fn end_of_year(day: Day) -> Day {
   time.Date { year: time.Date.from_day_number(day).year, month: 12, day: 31 }.day_number()
 }
 
+pub fn Span.whole_years(self) -> Span {
+  claim result.first <= @first and @last <= result.last
+
+  first = time.Date { year: time.Date.from_day_number(@first).year, month: 1, day: 1 }.day_number()
+  Span { first, last: end_of_year(@last) }
+}
+
 pub fn Span.is_within_a_year(self) -> Bool { year_of(@first) == year_of(@last) }
 
 // Cuts off the years after the one that has this day.

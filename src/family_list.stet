@@ -140,9 +140,10 @@ fn has_picture_inside(name: Str) -> Bool {
 }
 
 // The reader only sees words and numbers, so it would take <1980, 1980+ or 1980... for 1980.
+// It does know ~, which is only for names.
 fn has_sign(date: Str) -> Bool {
   words = tokens.split(date)
-  if words.is_empty() { return true }
+  if words.is_empty() or date.has('~') { return true }
   around = "{date[..words[0].start]} {date[words[words.size - 1].end..]}"
   around.contains("..") or around.char_list().any(c => not ` !"'(),.;?`.char_list().has(c))
 }

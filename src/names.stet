@@ -1,6 +1,7 @@
 // Finds the dates and the running number in the name of a picture or a folder.
 import system
 import ./dates { Grain, Span }
+import ./loosening
 import ./phrases { Phrase }
 import ./tokens { Token, is_gap_before, is_word_at, number_at }
 
@@ -52,15 +53,16 @@ pub fn read(name: Str, this_year: Int) -> Name {
   reader = phrases.Reader { tokens: words, this_year }
   var at = 0, undated = List<Int>()
   while at < words.size {
-    phrase = date_at(reader, at) else {
+    phrase = date_at(reader, at, has_hash) else {
       undated.push(at)
       at += 1
       continue
     }
 
-    if not has_hash or is_deliberate(name, words[at..phrase.end], phrase.readings) {
+    date = words[at..phrase.end]
+    if not has_hash or is_deliberate(name, date, phrase.grain) {
       found.mentions.push(Mention {
-        text: name[words[at].start..words[phrase.end - 1].end],
+        text: name[start_of(date)..words[phrase.end - 1].end],
         readings: phrase.readings,
         grain: phrase.grain,
         is_about_copying: is_about_copying(reader, at, phrase),
@@ -102,22 +104,37 @@ fn joined(words: [Token]) -> Text { words.map(word => word.text).join(" ") }
 pub fn read_as_counted(name: Str, usual: Name, this_year: Int) -> Name? {
   mention = try usual.mentions.last()
   if usual.counter is not none or not name.ends_with(mention.text) { return none }
-  if mention.text.size > 7 or dates.hull(mention.readings).day_count() == 1 { return none }
+  date = without_leading_words(mention.text)
+  if date.size > 7 or read(date, this_year).exact_day() is not none { return none }
   words = tokens.split(name)
   counter = try counter_at(words, words.size - 1)
   Name { mentions: read(name[..words[words.size - 1].start], this_year).mentions, counter }
 }
 
-fn date_at(reader: phrases.Reader, at: Int) -> Phrase? {
+fn without_leading_words(date: Str) -> Str {
+  words = tokens.split(date)
+  date[words[loosening.after_leading(words, 0)].start..]
+}
+
+// Returns where a date's text begins in its name. That includes a ~.
+fn start_of(date: [Token]) -> Int {
+  date[0].start - date[0].gap.size + loosening.plain_gap(date[0]).size
+}
+
+fn date_at(reader: phrases.Reader, at: Int, has_hash: Bool) -> Phrase? {
+  // The c that ends a hash doesn't mean "about".
+  start = loosening.after_leading(reader.tokens, at)
+  if has_hash and 0 < at < start and is_gap_before(reader.tokens, at, [""]) { return none }
+
   if follows_camera_word(reader.tokens, at) {
     day = try reader.day_in_digits(at)
     if day_after_count(reader, at) is some(other) {
       readings = Set.of(day.readings + other.readings).keys().sorted_by(span => span.first)
-      return Phrase { ..other, readings }
+      return reader.loosened(at, Phrase { ..other, readings })
     }
   }
 
-  if is_measure(reader.tokens, at) { return none }
+  if is_measure(reader.tokens, start) { return none }
   reader.read_at(at)
 }
 
@@ -158,11 +175,10 @@ fn is_made_by_machine(name: Str) -> Bool {
   })
 }
 
-// A date is no part of a hash if it's a day in three parts, or stands between spaces.
-fn is_deliberate(name: Str, date: [Token], readings: [Span]) -> Bool {
-  (start, end) = (date[0].start, date[date.size - 1].end)
-  (date.size >= 3 and readings.all(span => span.day_count() == 1))
-    or [start - 1, end].all(at => name.get(at) is none | some(' '))
+// A date is no part of a hash if it has a day in three parts, or stands between spaces.
+fn is_deliberate(name: Str, date: [Token], grain: Grain) -> Bool {
+  (start, end) = (start_of(date), date[date.size - 1].end)
+  (date.size >= 3 and grain is :day) or [start - 1, end].all(at => name.get(at) is none | some(' '))
 }
 
 const backup_words: [Str] = ["backup", "backups", "import", "imports"]

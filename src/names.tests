@@ -161,7 +161,7 @@ test "a time of day adds nothing to its date, however they're written" {
   }
 }
 
-test "a date is found after any short word, but those that only cameras use" {
+test "a date is found after any short word, but those that loosen it or that only cameras use" {
   letters = "abcdefghijklmnopqrstuvwxyz".char_list()
   pairs = letters.flat_map(first => letters.map(second => "{first}{second}"))
   months = wording.month_names.map(month => month.first_bytes(3).lower_ascii())
@@ -169,7 +169,8 @@ test "a date is found after any short word, but those that only cameras use" {
     word => not months.has(word)
   )
   date = each("1974", "14 June 1974")
-  expect words.filter(word => dates_in("{word} {date}") != date) == ["dcp", "dsc", "img"]
+  expect words.filter(word => dates_in("{word} {date}") != date)
+    == ["ca", "abt", "dcp", "dsc", "img", "pre"]
 }
 
 test "a hash elsewhere in a name doesn't hide its date" {
@@ -251,6 +252,29 @@ test "a backup or an import may stand on either side of its date" {
   expect dates_in("{date} {word} 2015") == "13 June 1955; copied 2015"
 }
 
+test "a loosening word before the year puts the whole year in doubt" {
+  expect dates_in(each("June c. 1975", "14 June ~1975", "June 14-16, about 1975")) == "1973 to 1977"
+  expect dates_in("June pre-1980") == "1980 or earlier"
+  expect dates_in("1974 to June c. 1975") == "1972 to 1977"
+}
+
+test "after one date and before another is the time between them" {
+  expect dates_in(each("after 1970 - before 1980", "post-1970 to pre-1980")) == "1970 to 1980"
+}
+
+test "a loosening word makes no date of a count, a size, an age, a surname or a hash" {
+  expect dates_in(each("IMG_1998 or so", "post 1920x1080", "c1987a4f3")) == ""
+  expect dates_in(each("2005 - about 25 years", "Janish 2005", "9f3a7c 2005")) == "2005"
+  expect dates_in("scanned c. 2009") == "copied 2007 to 2011"
+}
+
+test "a date is loosened beside a hash, and after a camera's count" {
+  expect dates_in(each("a1b2c3d4 ~1920", "c1920 a1b2c3d4")) == "1918 to 1922"
+  expect dates_in("Gran_c14Dec1998") == "12 December 1998 to 16 December 1998"
+  expect dates_in("IMG_1999_03_04_2005 or earlier") == "3 April 2005 or earlier"
+  expect read("Gran ~1920", 2027).mentions[0].text == "~1920"
+}
+
 table Piece | text: Str {
   day       | "03"
   late_day  | "31"
@@ -259,6 +283,10 @@ table Piece | text: Str {
   month     | "June"
   to        | "to"
   before    | "before"
+  about     | "c"
+  tilde     | "~"
+  ish       | "ish"
+  or_later  | " or later"
   camera    | "IMG"
   plural    | "s"
   dash      | "-"

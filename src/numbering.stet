@@ -72,5 +72,5 @@ pub fn read_together(stems: [Str], this_year: Int) -> List<Name> {
 }
 
 fn ends_in_month(name: Name) -> Bool {
-  name.mentions.last() is some(mention) and mention.readings.all(span => span.day_count() <= 31)
+  name.mentions.last() is some(mention) and mention.grain is not :year
 }

@@ -28,6 +28,8 @@ test "the other names show whether a number is a date" {
   expect first_date(["Holiday 1998-06", "Holiday 1998-13"]) == "1998"
   expect first_date(["Picture 2020", "Picture 2021"]) == "2020"
   expect first_date(["Picture 2020", "Picture 2031"]) == "none"
+  expect first_date(["post 2020", "post 2031"]) == "none"
+  expect first_date(["Box C 1998-06", "Box C 1998-13"]) == "1996 to 2000"
 }
 
 test "two sets that each count from 1 are two runs, whatever word stands before the count" {

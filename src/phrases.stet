@@ -1,6 +1,7 @@
 // Reads dates as people and cameras write them, such as 03-04-2005, "14 June 1998" or "1970s".
 import time
 import ./dates { Grain, Span }
+import ./loosening
 import ./tokens { Token, is_gap_before, is_word_at, number_at }
 import ./wording
 
@@ -68,7 +69,11 @@ pub fn Reader.read_at(self, at: Int) -> Phrase? {
       and (@after_joiner(day.end) is not none or (result == day and date.is_in(day.readings)))
   }
 
-  @qualified(at) else @shortened_range(at) else @days_in_digits(at) else @range_or_single(at)
+  @loosened(at, try @date_or_range(loosening.after_leading(@tokens, at)))
+}
+
+fn Reader.date_or_range(self, at: Int) -> Phrase? {
+  @shortened_range(at) else @days_in_digits(at) else @range_or_single(at)
 }
 
 fn Reader.single(self, at: Int) -> Phrase? {
@@ -234,7 +239,13 @@ fn Reader.month_in_digits(self, at: Int) -> Phrase? {
 }
 
 // What's written of a date that has its month in words. Any of the parts may be missing.
-data Parts { day: Int? = none, month: Int? = none, year: Int? = none, end: Int }
+data Parts {
+  day: Int? = none,
+  month: Int? = none,
+  year: Int? = none,
+  has_loose_year: Bool = false,
+  end: Int,
+}
 
 fn Parts.span(self) -> Span? {
   year = try @year
@@ -271,12 +282,18 @@ fn Reader.parts_at(self, at: Int) -> Parts {
     if parts.day is none { @read_day(edit parts) }
   }
 
-  if parts.end > at and @year_at(parts.end) is some(year) {
-    parts.year = year
-    parts.end += 1
-  }
-
+  if parts.end > at { @read_year(edit parts) }
   parts
+}
+
+// Loosening words may stand before the year, as in "June-ish 1975" or "June c. 1975".
+fn Reader.read_year(self, edit parts: Parts) {
+  next = loosening.after_trailing(@tokens, parts.end)
+  at = loosening.after_leading(@tokens, next)
+  year = @year_at(at) else return
+  has_loose_year = at > next or loosening.has_tilde(@tokens[at])
+  if has_loose_year and parts.month is none { return }
+  parts = Parts { ..parts, year, has_loose_year, end: at + 1 }
 }
 
 // Reads 1998, "1998 June" or 1998-June-14.
@@ -312,49 +329,62 @@ fn Reader.month_at(self, at: Int) -> Int? {
   }
 
   if word == "sept" { return 9 }
+  full_name = word.trim_suffix("ish")
   index = try wording.month_names.find_where(name => {
-    word.equals_no_case_ascii(name) or word.equals_no_case_ascii(name.first_bytes(3))
+    full_name.equals_no_case_ascii(name) or word.equals_no_case_ascii(name.first_bytes(3))
   })
 
   index + 1
 }
 
+const decade_endings: [Str] = ["s", "sish"]
+
 fn Reader.decade(self, at: Int) -> Phrase? {
   year = try @year_at(at)
-  if year % 10 != 0 or not is_word_at(@tokens, at + 1, ["s"]) { return none }
+  if year % 10 != 0 or not is_word_at(@tokens, at + 1, decade_endings) { return none }
   one_reading(try dates.years_span(year, year + 9), :year, at + 2)
 }
 
-// How many years "about 1975" reaches to each side.
-const rough_years = 2
+// Applies the loosening words in and around a phrase. It starts at `at`, with any that lead it.
+pub fn Reader.loosened(self, at: Int, take phrase: Phrase) -> Phrase {
+  end = loosening.after_trailing(@tokens, phrase.end)
+  var ways = loosening.ways_in(@tokens[at..end])
+  if ways.is_empty() { return phrase }
 
-// Reads "about 1975", "before 1980" or "after June 1998".
-fn Reader.qualified(self, at: Int) -> Phrase? {
-  word = (try @tokens.get(at)).text
-  if word is not "about" | "around" | "circa" | "before" | "after" { return none }
-  phrase = try @single(at + 1)
-  whole = dates.hull(phrase.readings)
-
-  // The date itself is kept, since "before 14 June" may mean that morning.
-  if word == "before" {
-    return one_reading(Span { first: dates.no_start, last: whole.last }, phrase.grain, phrase.end)
+  // "After 1970 and before 1980" is closed at both ends.
+  start = loosening.after_leading(@tokens, at)
+  if ways.filter(way => way is not :about) == [:after, :before]
+      and loosening.ways_in(@tokens[start..phrase.end]).has(:before) {
+    ways.retain(way => way is :about)
   }
 
-  if word == "after" {
-    return one_reading(Span { first: whole.first, last: dates.no_end }, phrase.grain, phrase.end)
+  // In "June c. 1975", it's the year that's in doubt.
+  if any place in start..phrase.end { @parts_at(place).has_loose_year } {
+    years = dates.hull(phrase.readings).whole_years()
+    return Phrase { readings: loosening.loosen([years], :year, ways), grain: :year, end }
   }
 
-  year = dates.year_of(whole.first)
-  if whole != dates.years_span(year, year) { return none }
-  one_reading(try dates.years_span(year - rough_years, year + rough_years), :year, phrase.end)
+  Phrase { ..phrase, readings: loosening.loosen(phrase.readings, phrase.grain, ways), end }
 }
 
 const joining_words: [Str] = ["to", "until", "through"]
 
 // Returns where the second date of a range would begin, if the first ends here.
 fn Reader.after_joiner(self, end: Int) -> Int? {
-  if is_word_at(@tokens, end, joining_words) { return end + 1 }
-  if is_gap_before(@tokens, end, ["-", " - ", "–", " – ", "..", ".-"]) { end } else { none }
+  @after_link(end, joining_words, ["-", " - ", "–", " – ", "..", ".-"])
+}
+
+// Steps over one of these words or gaps, and over any loosening words on either side of it.
+fn Reader.after_link(self, end: Int, words: [Str], gaps: [Str]) -> Int? {
+  at = loosening.after_trailing(@tokens, end)
+  if is_word_at(@tokens, at, words) { return loosening.after_leading(@tokens, at + 1) }
+  if @follows_gap(at, gaps) { loosening.after_leading(@tokens, at) } else { none }
+}
+
+// Says whether one of these gaps stands before the date here, and any words that loosen it.
+fn Reader.follows_gap(self, start: Int, gaps: [Str]) -> Bool {
+  @tokens.get(loosening.before_leading(@tokens, start)) is some(token)
+    and gaps.has(loosening.plain_gap(token))
 }
 
 fn Reader.range_or_single(self, at: Int) -> Phrase? {
@@ -384,7 +414,8 @@ fn Reader.other_end(self, from: Phrase) -> Phrase? {
 
 // A number after a dash may be a count, so it only ends a range after a word such as "to".
 fn Reader.number_after_word(self, at: Int) -> Int? {
-  if is_word_at(@tokens, at - 1, joining_words) { number_at(@tokens, at, 1, 2) } else { none }
+  before = loosening.before_leading(@tokens, at) - 1
+  if is_word_at(@tokens, before, joining_words) { number_at(@tokens, at, 1, 2) } else { none }
 }
 
 // Reads the end of "14 July 1998 - 2 August", "1998-07-14 to 08-02" or "1998-07-14 to 21".
@@ -411,7 +442,7 @@ fn Reader.last_month(self, start: Span, at: Int) -> Phrase? {
 // Reads the end of "1970s-80s".
 fn Reader.last_decade(self, start: Span, at: Int) -> Phrase? {
   short = try number_at(@tokens, at, 2, 2)
-  if short % 10 != 0 or not is_word_at(@tokens, at + 1, ["s"]) { return none }
+  if short % 10 != 0 or not is_word_at(@tokens, at + 1, decade_endings) { return none }
   year = next_year_ending(short, dates.year_of(start.first))
   if @is_year(year) {
     one_reading(try dates.years_span(year, year + 9), :year, at + 2)
@@ -444,9 +475,9 @@ fn is_before(span: Span, other: Span) -> Bool {
 
 // "14 and 15 June 1998" covers both days, and "July August 1998" both months.
 fn Reader.after_and(self, end: Int) -> Int? {
-  if is_word_at(@tokens, end, ["and"]) { return end + 1 }
-  are_months = @month_at(end - 1) is not none and @month_at(end) is not none
-  if are_months or is_gap_before(@tokens, end, ["&", " & "]) { end } else { none }
+  if @after_link(end, ["and"], ["&", " & "]) is some(second) { return second }
+  next = loosening.after_leading(@tokens, loosening.after_trailing(@tokens, end))
+  if @month_at(end - 1) is not none and @month_at(next) is not none { next } else { none }
 }
 
 // Reads 14-21.07.1998. If the date can have its month first, as in 02-04.06.1998, that reading is
@@ -461,7 +492,8 @@ fn Reader.days_in_digits(self, at: Int) -> Phrase? {
   to = try @day_in_digits(second)
 
   // In 14-21-07-1998 and "14 - 21.07.1998", the first number counts pictures.
-  is_count = second == at + 1 and is_gap_before(@tokens, second, [" - ", @tokens[second + 1].gap])
+  is_count =
+    @number_after_word(second) is none and @follows_gap(second, [" - ", @tokens[second + 1].gap])
   if is_count or not 1 <= first < last { return none }
   readings = to.readings.map(span => {
     date = time.Date.from_day_number(span.last)
@@ -498,13 +530,13 @@ fn Reader.shortened_range(self, at: Int) -> Phrase? {
 // Reads the end of 1998-99 or 1960-75, and returns the whole range.
 fn Reader.years_from(self, year: Int, at: Int) -> Phrase? {
   // In "2005 to 13 December 2007", the 13 isn't a year, as it is in "2012-13 March 2013".
-  if not is_gap_before(@tokens, at, ["-", "–"]) and @single(at) is not none { return none }
+  if not @follows_gap(at, ["-", "–"]) and @single(at) is not none { return none }
   short = try number_at(@tokens, at, 2, 2)
   last = next_year_ending(short, year)
   if short is 1..=12 or last == year { return none }
 
   // A long range has to be plainer, since 1998-13 and "2005 - 25 years" end in counts.
-  is_plain = last / 100 == year / 100 and @is_year(last) and not is_gap_before(@tokens, at, [" - "])
+  is_plain = last / 100 == year / 100 and @is_year(last) and not @follows_gap(at, [" - "])
   if last - year > 9 and not is_plain { return none }
   one_reading(try dates.years_span(year, last), :year, at + 1)
 }

@@ -536,3 +536,19 @@ test "nor is one that loosens a month, a day or a stretch" {
   expect date_by("", "picnic about 03-04-2005.jpg")
     == "2 March 2005 to 6 March 2005 or 1 April 2005 to 5 April 2005"
 }
+
+test "a year and the next aren't taken for a month" {
+  expect date_by("", "School year 2009-10/class.jpg") == "2009 to 2010"
+  expect date_by("", "School year 2009-10/play 14 March 2010.jpg") == "14 March 2010"
+  path = each("Winter 2004–05/snow.jpg", "Winter 2004 to 05/snow.jpg", "2004-05 Rome/forum.jpg")
+  expect date_by("", path) == "2004 to 2005"
+  expect date_by("", "Winter 1904-05/snow.jpg") == "1904 to 1905"
+}
+
+test "but nested folders, other months, whole days and stretches of months are what they say" {
+  expect date_by("", "2004/05/forum.jpg") == "May 2004"
+  expect date_by("", "Rome 2004-06/forum.jpg") == "June 2004"
+  expect date_by("", "Family 2001-09/a.jpg") == "September 2001"
+  expect date_by("", "forum 2004-05-14.jpg") == "14 May 2004"
+  expect date_by("", "Rome 2004-05 to 2004-08/forum.jpg") == "May 2004 to August 2004"
+}

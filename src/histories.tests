@@ -125,6 +125,7 @@ fn meaning(writing: Writing, date: time.Date) -> List<Span> {
     :nothing => []
     :decade => [year_days(date.year / 10 * 10, date.year / 10 * 10 + 9)]
     :year => [year_days(date.year, date.year)]
+    :month if date.month == (date.year + 1) % 100 => [year_days(date.year, date.year + 1)]
     :month => [month_days(date)]
     :iso => [one_day(date)]
     :day_first | :month_first => both_ways(date).map(one_day)
@@ -144,7 +145,7 @@ fn label_meaning(label: Label, date: time.Date) -> List<Span> {
   years = List.filled_by(today.year - 1899, at => 1900 + at)
   match label {
     :plain(writing) | :occasion(writing) => meaning(writing, date)
-    :held_twice => [month_days(moved(date, -400)), month_days(date)]
+    :held_twice => meaning(:month, moved(date, -400)) + meaning(:month, date)
     :yearly_day => years.filter_map(year => time.Date.of(year, date.month, date.day)).map(one_day)
     :yearly_month => years.map(year => month_days(time.Date { year, month: date.month, day: 1 }))
   }

@@ -148,6 +148,38 @@ test "so is one that runs into the next month, year or century" {
   expect dates_in("1990s-00s") == "1990 to 2009"
 }
 
+fn short(year: Int) -> Text { (year % 100).zero_pad(2) }
+
+test "any year and the next cover both, alone or at an end of a stretch of years" {
+  joiner = each("-", "–", " - ", " to ")
+  for year in 1830..2020 {
+    both = "{year}{joiner}{short(year + 1)}"
+    expect dates_in("Winter {both} Rome") == "{year} to {year + 1}"
+    if (year + 1) % 100 is not 1..=12 { continue }
+    expect dates_in("{year - 2} to {both}") == "{year - 2} to {year + 1}"
+    expect dates_in("{both} to {year + 1}") == "{year} to {year + 1}"
+    expect dates_in("{both} to {year + 12}{joiner}{short(year + 13)}") == "{year} to {year + 13}"
+  }
+}
+
+test "any other month in digits is that month, and so is one in a day or a stretch of months" {
+  for year in 1995..2015 {
+    for at, name in wording.month_names {
+      month = "{year}-{short(at + 1)}"
+      if short(at + 1) != short(year + 1) { expect dates_in(month) == "{name} {year}" }
+      for day in ["{month}-14", "{year} - 14 {name} {year}", "{year} - {short(at + 1)}.14.{year}"] {
+        expect dates_in(day).trim_prefix("{year}; ") == "14 {name} {year}"
+      }
+
+      expect dates_in("{month} to 2020-08") == dates_in("{name} {year} to August 2020")
+      expect dates_in("1990-08 to {month}") == dates_in("August 1990 to {name} {year}")
+      if at < 11 {
+        expect dates_in("{month} to 12") == dates_in("{name}-December {year}")
+      }
+    }
+  }
+}
+
 test "a count, an age or a person after a date doesn't make it a stretch" {
   expect dates_in(each("1998-07-14-21", "1998-07-14 - Jan visits", "14 July 1998 and 2 dogs"))
     == "14 July 1998"

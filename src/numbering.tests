@@ -49,6 +49,14 @@ test "a count that starts again each day makes a run of each day, whichever numb
   expect runs_of(stems.map(stem => stem[..])) == [[0, 1], [2, 3]]
 }
 
+test "a year and the next make no counts of the months beside them, and no dates of the counts" {
+  expect first_date(["Trip 2009-10", "Trip 2009-09", "Trip 2009-11"]) == "2009 to 2010"
+  expect first_date(["Trip 2009-09", "Trip 2009-10", "Trip 2009-11"]) == "September 2009"
+  dash = each("-", "–", " - ")
+  stems = [10, 11, 12, 13].map(number => "Trip 2009{dash}{number}")
+  expect first_date(stems.map(stem => stem[..])) == "2009"
+}
+
 test "a count that passes 12 is no month and no range, in any year" {
   size = each(13, 14, 21, 27)
   for year in 1900..=2027 {

@@ -1,10 +1,10 @@
 # Notes
 
 ## Open questions
-- **Is "Winter 2004-05" May 2004, or 2004 to 2005?** For now it's May, with no "probably", and so on from 2000-01 to 2011-12. Covering both would blur every folder that does mean the month.
 - **Is "Scan 14 June 2009" the day of the scan?** For now it's the 14th scan, of a picture from June 2009.
 - **Should a last "s" tell two occasions apart?** For now it doesn't, so that "Ruths wedding" matches. But "Mrs Smith's funeral" then gets the date of Mr Smith's.
 - **Should "c. 1974 to 14 June 1978" reach two years back?** For now a day is written in the stretch, so each end moves by two days.
+- **Is "2004-05 to 2005-06" two school years?** For now it's a stretch of months, May 2004 to June 2005, so the real day may be outside it.
 
 ## Rules that must always hold
 1. A date that I give a picture always wins.
@@ -35,6 +35,7 @@ Names:
 - In "June c. 1975" or "June pre-1980", the whole year is loosened. In "June-ish 1975", the month is.
 - The ends of "12-03-2005 to 14-03-2005" are read in each way that puts them in order, and the stretch covers all of those.
 - Either end of a stretch may leave out what they share: 14-21.07.1998, "1998-07-14 to 21", "July and August 1998", "1998 June-August", 1960-75, 1970s-80s. But the 21 of 1998-07-14-21 and the 14 of 14-21-07-1998 are counts.
+- 2009-10 is also two years at either end of a stretch of years, as in "2007 to 2009-10", and after "about". 2009.10 and 2009/10 are October.
 - 10.11.12 after a day is its time, unless the two are written alike and a dash sets them apart, as in 13.06.05-20.06.05.
 - 5-03-04-2005 is read both as 5-03-04, and as a count before 03-04-2005. IMG_1999_03_04_2005 is read both ways too. In a name, 03.04-2005 only gives its year.
 - IMG_1998, IMG_E1998, DJI_1998, SAM_1998 and Sam_1998 are counts, but "Sam 1998" has a year.

@@ -54,11 +54,13 @@ These rules are the same for pictures, folders and your list.
 | after | after, post, since | onwards, or later |
 
 - "About" widens each end of each reading by two days if a day is written, else by two months if a month is, else by two years. "Before" and "after" include the date itself. A word on either end of a stretch applies to all of it, so `c. 1974-78` and `1974 to c. 1978` are 1972 to 1980.
+- `2009-10`, `2009–10` and `2009 to 10` cover 2009 and 2010, which holds October 2009 too. That's only where the two digits could be the very next year, so `2001-09` is September. `2009-10-14`, `2009-10 to 2009-12` and the folders `2009/10` have October, and in a run that counts on to `2009-13` the 10 is a count.
 
 Their limits:
 
 - They sometimes say too little. `Washington D.C. 1980` is 1978 to 1982, and `Evening Post 1980` is 1980 or later.
 - In a name, any other word is passed over, and so is one that doesn't touch the date. `roughly 1975` and `about summer 1975` are just 1975. Your list refuses them.
+- `2001-09` is never nine years, and `2004-05 to 2005-06` is May 2004 to June 2005. Write such years in full.
 
 ## When a name mentions an occasion
 

@@ -50,7 +50,10 @@ fn nested_date(chain: [Text], this_year: Int) -> Mention? {
     parts = chain.last_items(count)
     if parts.size < count or parts[0].size != 4 or parts[0].to_u64() is none { continue }
     if parts.any(part => tokens.split(part).size != 1) { continue }
-    readings = phrases.read_whole(parts.join("-"), this_year) else continue
+
+    // With a dash, 2009/10 would be two years.
+    readings =
+      phrases.read_whole(parts.join(if count == 2 { "/" } else { "-" }), this_year) else continue
     day_count = dates.hull(readings).day_count()
     if day_count <= 31 {
       grain: dates.Grain = if day_count == 1 { :day } else { :month }

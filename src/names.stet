@@ -104,16 +104,19 @@ fn joined(words: [Token]) -> Text { words.map(word => word.text).join(" ") }
 pub fn read_as_counted(name: Str, usual: Name, this_year: Int) -> Name? {
   mention = try usual.mentions.last()
   if usual.counter is not none or not name.ends_with(mention.text) { return none }
-  date = without_leading_words(mention.text)
-  if date.size > 7 or read(date, this_year).exact_day() is not none { return none }
+  if not may_end_in_count(mention) { return none }
   words = tokens.split(name)
   counter = try counter_at(words, words.size - 1)
   Name { mentions: read(name[..words[words.size - 1].start], this_year).mentions, counter }
 }
 
-fn without_leading_words(date: Str) -> Str {
-  words = tokens.split(date)
-  date[words[loosening.after_leading(words, 0)].start..]
+// That's a date no longer than 1998-06, or one like "2009 - 10", after any loosening words.
+fn may_end_in_count(mention: Mention) -> Bool {
+  if mention.grain is :day and mention.readings.size == 1 { return false }
+  words = tokens.split(mention.text)
+  date = words[loosening.after_leading(words, 0)..]
+  mention.text.size - date[0].start <= 7
+    or (date.size == 2 and number_at(date, 1, 2, 2) is some(1..=12))
 }
 
 // Returns where a date's text begins in its name. That includes a ~.

@@ -61,7 +61,10 @@ pub fn read_together(stems: [Str], this_year: Int) -> List<Name> {
   for run in runs(counters) {
     // "Holiday 2005-13" could be a range of years, but not beside "Holiday 2005-12".
     are_dates = run.all(at => recounted[at] is not none)
-      and run.all(at => ends_in_month(found[at]) == ends_in_month(found[run[0]]))
+      and run.all(
+        at => may_end_in_month(found[at], counters[at])
+          == may_end_in_month(found[run[0]], counters[run[0]])
+      )
     if are_dates { continue }
     for at in run {
       if recounted[at] is some(name) { found[at] = name }
@@ -71,6 +74,7 @@ pub fn read_together(stems: [Str], this_year: Int) -> List<Name> {
   found
 }
 
-fn ends_in_month(name: Name) -> Bool {
-  name.mentions.last() is some(mention) and mention.grain is not :year
+// "Holiday 2009-10" may, though it's read as two years.
+fn may_end_in_month(name: Name, counter: Counter?) -> Bool {
+  counter?.number is some(1..=12) or name.mentions.last()?.grain is some(:day | :month)
 }

@@ -389,15 +389,41 @@ fn Reader.follows_gap(self, start: Int, gaps: [Str]) -> Bool {
 
 fn Reader.range_or_single(self, at: Int) -> Phrase? {
   from = try @single(at)
-  to = @other_end(from) else return from
-  if spells_out(from, to) or spells_out(to, from) { return from }
+  years = @two_years(at) else return @range_from(from) else from
+
+  // 2004-05 is only taken for May if it begins a range that has months, as in "2004-05 to 2004-08".
+  start = if from.grain is :month { from } else { years }
+  @with_later_years(years) else @range_from(start) else years
+}
+
+// Reads a year and the next where they could also be a month, as in 2009-10. They hold that month.
+fn Reader.two_years(self, at: Int) -> Phrase? {
+  year = try @year_at(at)
+  second = try @after_joiner(at + 1)
+  short = try @short_year_at(second)
+  if short is not 1..=12 or short != (year + 1) % 100 { return none }
+  if [at, second].any(start => @day_in_digits(start) is not none) { return none }
+  one_reading(try dates.years_span(year, year + 1), :year, second + 1)
+}
+
+// Reads the rest of "2009-10 to 2010" or "2009-10 to 2012-13".
+fn Reader.with_later_years(self, from: Phrase) -> Phrase? {
+  at = try @after_joiner(from.end)
+  to = try (@two_years(at) else @shortened_range(at) else @single(at))
+  if to.grain is not :year or to.readings[0].first <= from.readings[0].first { return none }
+  one_reading(dates.hull(from.readings + to.readings), :year, to.end)
+}
+
+fn Reader.range_from(self, from: Phrase) -> Phrase? {
+  to = try @other_end(from)
+  if spells_out(from, to) or spells_out(to, from) { return none }
 
   // An end that could be day first or month first is read in each way that puts the two in order.
   starts = from.readings.filter(start => to.readings.any(finish => is_before(start, finish)))
   finishes = to.readings.filter(finish => from.readings.any(start => is_before(start, finish)))
 
   // "1998 - 14 June 1998" gives one date twice, and isn't a range.
-  if starts.is_empty() { return from }
+  if starts.is_empty() { return none }
   whole = Span { first: dates.hull(starts).first, last: dates.hull(finishes).last }
   one_reading(whole, from.grain.finer(to.grain), to.end)
 }
@@ -405,6 +431,7 @@ fn Reader.range_or_single(self, at: Int) -> Phrase? {
 // Reads the end of a range, which may leave out what it shares with the start.
 fn Reader.other_end(self, from: Phrase) -> Phrase? {
   joined = @after_joiner(from.end)
+  if from.grain is :year and joined is some(at) and @two_years(at) is some(years) { return years }
   if joined is some(at) and @single(at) is some(whole) { return whole }
   [start] = from.readings else return none
   if start.first == start.last { return @last_day(start, try joined) }
@@ -527,11 +554,16 @@ fn Reader.shortened_range(self, at: Int) -> Phrase? {
   one_reading(try dates.between(start.first, finish.last), from.grain().finer(to.grain()), to.end)
 }
 
-// Reads the end of 1998-99 or 1960-75, and returns the whole range.
-fn Reader.years_from(self, year: Int, at: Int) -> Phrase? {
+// Returns the two digits that may end a range of years here.
+fn Reader.short_year_at(self, at: Int) -> Int? {
   // In "2005 to 13 December 2007", the 13 isn't a year, as it is in "2012-13 March 2013".
   if not @follows_gap(at, ["-", "–"]) and @single(at) is not none { return none }
-  short = try number_at(@tokens, at, 2, 2)
+  number_at(@tokens, at, 2, 2)
+}
+
+// Reads the end of 1998-99 or 1960-75, and returns the whole range.
+fn Reader.years_from(self, year: Int, at: Int) -> Phrase? {
+  short = try @short_year_at(at)
   last = next_year_ending(short, year)
   if short is 1..=12 or last == year { return none }
 

@@ -552,3 +552,12 @@ test "but nested folders, other months, whole days and stretches of months are w
   expect date_by("", "forum 2004-05-14.jpg") == "14 May 2004"
   expect date_by("", "Rome 2004-05 to 2004-08/forum.jpg") == "May 2004 to August 2004"
 }
+
+test "a list of days, months or years isn't dated by just one of them" {
+  days = each("14, 15, 16 June 1998", "14, 15 and 16 June 1998", "June 14, 15, 16, 1998")
+  expect date_by("", "fair {days}.jpg") == "14 June 1998 to 16 June 1998"
+  expect date_by("", "fair June, July, August 1998.jpg") == "June 1998 to August 1998"
+  expect date_by("", "fair 1974 or 1975.jpg") == "1974 to 1975"
+  expect date_by("", "fair 1974, 1975 & 1978.jpg") == "1974 to 1978"
+  expect date_by("", each("IMG_14, 16 June 1998.jpg", "fair June 16, 1998.jpg")) == "16 June 1998"
+}

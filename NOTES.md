@@ -5,6 +5,7 @@
 - **Should a last "s" tell two occasions apart?** For now it doesn't, so that "Ruths wedding" matches. But "Mrs Smith's funeral" then gets the date of Mr Smith's.
 - **Should "c. 1974 to 14 June 1978" reach two years back?** For now a day is written in the stretch, so each end moves by two days.
 - **Is "2004-05 to 2005-06" two school years?** For now it's a stretch of months, May 2004 to June 2005, so the real day may be outside it.
+- **Should "30 June, 1 July 1998" be a stretch too?** Its days aren't of one month, so for now it's 1 July, with no warning. So is "30, 1 July 1998".
 
 ## Rules that must always hold
 1. A date that I give a picture always wins.
@@ -36,10 +37,11 @@ Names:
 - The ends of "12-03-2005 to 14-03-2005" are read in each way that puts them in order, and the stretch covers all of those.
 - Either end of a stretch may leave out what they share: 14-21.07.1998, "1998-07-14 to 21", "July and August 1998", "1998 June-August", 1960-75, 1970s-80s. But the 21 of 1998-07-14-21 and the 14 of 14-21-07-1998 are counts.
 - 2009-10 is also two years at either end of a stretch of years, as in "2007 to 2009-10", and after "about". 2009.10 and 2009/10 are October.
-- 10.11.12 after a day is its time, unless the two are written alike and a dash sets them apart, as in 13.06.05-20.06.05.
+- A member of a series may be in digits, or be a stretch or a decade: "14, 15.06.1998", "14, 16-18 June 1998", "1960s, 1970s". Two digits are only a year there if it's the very next, as in "1974 or 75". A reading that makes no series is kept beside the one that does.
+- 10.11.12 after a day is its time, unless the two are written alike and a dash sets them apart, as in 13.06.05-20.06.05, or a comma does and only one number differs.
 - 5-03-04-2005 is read both as 5-03-04, and as a count before 03-04-2005. IMG_1999_03_04_2005 is read both ways too. In a name, 03.04-2005 only gives its year.
 - IMG_1998, IMG_E1998, DJI_1998, SAM_1998 and Sam_1998 are counts, but "Sam 1998" has a year.
-- "June's" and "Aunt June" are people, and 1920x1080 is a size.
+- "June's", "Aunt June" and "Tom and June" are people, but "May and June 1998" has months, and 1920x1080 is a size.
 - In a name with a hash or a very long number, a date has to stand between spaces, or have a day in three parts.
 - A date isn't used after "scan", "scanned", "copied" or the like, even as "Scan c. 1920", or on either side of "backup" or "import". It is used in "1974 scan" and "Scan of 1974", and a dated folder inside "Scans" or "Backup" dates its pictures.
 - "Holiday 1998-06" is June, unless it's in a run with one like "Holiday 1998-13".

@@ -55,12 +55,14 @@ These rules are the same for pictures, folders and your list.
 
 - "About" widens each end of each reading by two days if a day is written, else by two months if a month is, else by two years. "Before" and "after" include the date itself. A word on either end of a stretch applies to all of it, so `c. 1974-78` and `1974 to c. 1978` are 1972 to 1980.
 - `2009-10`, `2009–10` and `2009 to 10` cover 2009 and 2010, which holds October 2009 too. That's only where the two digits could be the very next year, so `2001-09` is September. `2009-10-14`, `2009-10 to 2009-12` and the folders `2009/10` have October, and in a run that counts on to `2009-13` the 10 is a count.
+- Days of one month, months of one year, or years, in rising order and joined by commas, "and", "&" or "or", are one stretch from the first to the last: `14, 15, 16 June 1998`, `1974 or 1975`. The 14 of `IMG_14, 16 June 1998` stays a count.
 
 Their limits:
 
-- They sometimes say too little. `Washington D.C. 1980` is 1978 to 1982, and `Evening Post 1980` is 1980 or later.
+- They sometimes say too little. `Washington D.C. 1980` is 1978 to 1982, `Evening Post 1980` is 1980 or later, and `Tom aged 5, 16 June 1998` is 5 to 16 June.
 - In a name, any other word is passed over, and so is one that doesn't touch the date. `roughly 1975` and `about summer 1975` are just 1975. Your list refuses them.
 - `2001-09` is never nine years, and `2004-05 to 2005-06` is May 2004 to June 2005. Write such years in full.
+- A series that falls, or crosses a month or a year, isn't a stretch. In a name, `30 June, 1 July 1998` is just 1 July, and `1974 or 76` just 1974. Write those with "to". Two girls in `April and May 1998` are taken for months.
 
 ## When a name mentions an occasion
 

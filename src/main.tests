@@ -20,7 +20,7 @@ fn with_pictures(paths: [Str], scene: fn()) {
 }
 
 test "prints a timeline" with scenarios {
-  with_pictures(["03-04-2005.jpg", "cat.jpg", "Ann 1974 and 1998.jpg"], () => {
+  with_pictures(["03-04-2005.jpg", "cat.jpg", "Ann 1974 and Tom 1998.jpg"], () => {
     expect run_command("pics") == CommandResult {
       stdout: """
         3 pictures: 3 on the timeline, 0 not yet placed, 1 with conflicting clues.
@@ -28,7 +28,7 @@ test "prints a timeline" with scenarios {
         == TIMELINE ==
 
         1974 (probably)
-          Ann 1974 and 1998.jpg
+          Ann 1974 and Tom 1998.jpg
               - Its name says 1974.
               ! Its name says 1998. That doesn't fit, and was set aside.
               - The file was saved on 12 March 2015, which only shows that it existed by then.
@@ -44,7 +44,7 @@ test "prints a timeline" with scenarios {
 
         == CONFLICTING CLUES (marked ! above) ==
 
-          Ann 1974 and 1998.jpg, under "1974 (probably)"
+          Ann 1974 and Tom 1998.jpg, under "1974 (probably)"
 
         """,
     }

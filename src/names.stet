@@ -137,7 +137,7 @@ fn date_at(reader: phrases.Reader, at: Int, has_hash: Bool) -> Phrase? {
     }
   }
 
-  if is_measure(reader.tokens, start) { return none }
+  if tokens.is_measure(reader.tokens, start) { return none }
   reader.read_at(at)
 }
 
@@ -157,17 +157,6 @@ fn follows_camera_word(words: [Token], at: Int) -> Bool {
   is_word_at(words, at - 1, shared_camera_words)
     or (is_word_at(words, at - 2, ["img"]) and is_word_at(words, at - 1, ["e"]))
     or (at == 1 and number_at(words, 0, 3, 3) is some(folder) and folder >= 100)
-}
-
-// Says whether the number is a size in pixels, as in 1920x1080 or 2000px.
-fn is_measure(words: [Token], at: Int) -> Bool {
-  if number_at(words, at, 4, 4) is none { return false }
-  (is_word_at(words, at + 1, ["x", "px"]) and is_gap_before(words, at + 1, [""]))
-    or (is_word_at(words, at - 1, ["x"]) and is_gap_before(words, at, [""]))
-    or [at, at + 1].any(next => is_gap_before(words, next, ["×", " × "]))
-    or [-1, 1].any(side => {
-      is_word_at(words, at + side, ["x"]) and number_at(words, at + 2 * side, 3, 4) is not none
-    })
 }
 
 // Websites name their files with long numbers and hashes, where a date may be an accident.

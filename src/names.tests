@@ -24,7 +24,7 @@ test "dates among other words" {
   expect dates_in(each("Fair 14 and 15 June 1998", "Fair June 14 & 15, 1998"))
     == "14 June 1998 to 15 June 1998"
   expect dates_in("School 2012-13 March 2013") == "2012 to 2013; March 2013"
-  expect dates_in("Ann 1974 and 1998") == "1974; 1998"
+  expect dates_in("Ann 1974 and Tom 1998") == "1974; 1998"
   expect read("Zoë, 3 Mar 1998!", 2027).mentions[0].text == "3 Mar 1998"
 }
 
@@ -321,6 +321,8 @@ table Piece | text: Str {
   or_later  | " or later"
   camera    | "IMG"
   plural    | "s"
+  comma     | ", "
+  and_word  | " and "
   dash      | "-"
   space     | " "
   accent    | "é"

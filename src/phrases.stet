@@ -1,6 +1,8 @@
 // Reads dates as people and cameras write them, such as 03-04-2005, "14 June 1998" or "1970s".
+part series
+
 import time
-import ./dates { Grain, Span }
+import ./dates { Grain, Span, allows }
 import ./loosening
 import ./tokens { Token, is_gap_before, is_word_at, number_at }
 import ./wording
@@ -9,7 +11,11 @@ import ./wording
 pub data Phrase { readings: List<Span>, grain: Grain, end: Int }
 
 // Reads dates in a list of tokens. No year after `this_year` is accepted.
-pub data Reader { tokens: [Token], this_year: Int }
+pub data Reader {
+  tokens: [Token],
+  this_year: Int,
+  member_at: Int? = none,  // where a series such as "May and June" may go on
+}
 
 // Reads a text that's a date and nothing else.
 pub fn read_whole(text: Str, this_year: Int) -> List<Span>? {
@@ -69,7 +75,7 @@ pub fn Reader.read_at(self, at: Int) -> Phrase? {
       and (@after_joiner(day.end) is not none or (result == day and date.is_in(day.readings)))
   }
 
-  @loosened(at, try @date_or_range(loosening.after_leading(@tokens, at)))
+  @loosened(at, try @series_or_one(loosening.after_leading(@tokens, at)))
 }
 
 fn Reader.date_or_range(self, at: Int) -> Phrase? {
@@ -200,8 +206,15 @@ fn Reader.after_time(self, end: Int, day: Span) -> Int {
 }
 
 // In 13.06.55-20.06.55, what could be a time is a later day that's written just like the first.
+// After a comma, only its day may differ.
 fn Reader.is_second_date(self, at: Int, first: Span) -> Bool {
-  if @after_joiner(at) != at or not @days_at(at).any(day => is_before(first, day)) { return false }
+  is_joined = @after_joiner(at) == at
+    or (@after_comma(at) == at
+      and [0, 1, 2].count(part => {
+        number_at(@tokens, at + part, 1, 2) != number_at(@tokens, at + part - 3, 1, 2)
+      }) == 1)
+
+  if not is_joined or not @days_at(at).any(day => is_before(first, day)) { return false }
   gap = @tokens[at - 1].gap
   [1, 2, 3].all(back => number_at(@tokens, at - back, 1, 2) is not none)
     and is_gap_before(@tokens, at + 1, [gap])
@@ -219,6 +232,7 @@ fn Reader.after_clock_time(self, end: Int) -> Int? {
     and hour < 24
     and [1, 2].all(part => number_at(@tokens, at + part, 2, 2) is some(value) and value < 60)
     and not is_gap_before(@tokens, at + 1, ["/"])
+    and @after_comma(at + 1) is none
   if is_time { at + 3 } else { none }
 }
 
@@ -324,7 +338,9 @@ fn Reader.month_at(self, at: Int) -> Int? {
   is_possessive = is_word_at(@tokens, at + 1, ["s"]) and is_gap_before(@tokens, at + 1, ["'", "’"])
   if token.is_number or is_possessive { return none }
   word = token.text
-  if word is "jan" | "april" | "may" | "june" and is_word_at(@tokens, at - 1, titles) {
+  if word is "jan" | "april" | "may" | "june"
+      and is_word_at(@tokens, at - 1, titles)
+      and @member_at != at {
     return none
   }
 

@@ -96,3 +96,48 @@ test "so are years" {
     expect_stretch(text, "{years[0]}-01-01", "{years[years.size - 1]}-12-31")
   }
 }
+
+test "a member may be a stretch, the next year's two digits, or loosened" {
+  expect dates_in(
+    each("14, 16-18 June 1998", "14-16, 18 June 1998", "June 14, 16-18, 1998", "1998-06-14, 16-18")
+  ) == "14 June 1998 to 18 June 1998"
+  expect dates_in(each("2004, 05 or 06", "2004-05 and 2005-06", "2004, 2005-2006"))
+    == "2004 to 2006"
+  expect dates_in(each("1974 or c. 1975", "1974 or so, 1975", "1974, ~1975")) == "1972 to 1977"
+}
+
+test "a series keeps the readings that aren't part of it" {
+  expect dates_in("3, 4, 5.06.1998") == "6 May 1998 or 3 June 1998 to 5 June 1998"
+  expect dates_in(each("03-04-2005 and 05-04-2005", "3.04.05, 5.04.05"))
+    == "4 March 2005 or 3 April 2005 to 5 April 2005 or 4 May 2005"
+}
+
+test "dates that fall, are of different kinds or cross a month or a year are no series" {
+  expect dates_in("1975 or 1974") == "1975; 1974"
+  expect dates_in("1974, 1975, 1960") == "1974 to 1975; 1960"
+  expect dates_in("1974 or March 1975") == "1974; March 1975"
+  expect dates_in("March 1974 or March 1975") == "March 1974; March 1975"
+  expect dates_in("4 March 2005 or 3 April 2005") == "4 March 2005; 3 April 2005"
+}
+
+test "nor is a count, a time, an age, a size or a person a member" {
+  expect dates_in(
+    each(
+      "IMG_14, 16 June 1998",
+      "5, 1998-06-16",
+      "1998-06-16, 18:30",
+      "1998-06-16, 18-30-00",
+      "16 June 1998, 20 guests",
+    )
+  ) == "16 June 1998"
+  expect dates_in(
+    each(
+      "IMG_1974, 1998",
+      "1998, 25 years",
+      "1998, 2000x1500",
+      "Tom and June 1998",
+      "Aunt May and June 1998",
+    )
+  ) == "1998"
+  expect names.read("IMG_14, 16 June 1998", 2027).counter?.number == 14
+}

@@ -69,5 +69,16 @@ pub fn is_gap_before(tokens: [Token], at: Int, gaps: [Str]) -> Bool {
   tokens.get(at) is some(token) and gaps.has(token.gap)
 }
 
+// Says whether the number is a size in pixels, as in 1920x1080 or 2000px.
+pub fn is_measure(words: [Token], at: Int) -> Bool {
+  if number_at(words, at, 4, 4) is none { return false }
+  (is_word_at(words, at + 1, ["x", "px"]) and is_gap_before(words, at + 1, [""]))
+    or (is_word_at(words, at - 1, ["x"]) and is_gap_before(words, at, [""]))
+    or [at, at + 1].any(next => is_gap_before(words, next, ["×", " × "]))
+    or [-1, 1].any(side => {
+      is_word_at(words, at + side, ["x"]) and number_at(words, at + 2 * side, 3, 4) is not none
+    })
+}
+
 expect split("RuthWedding_IMG07").map(token => token.text) == ["ruth", "wedding", "img", "07"]
 expect split("Zoë - 3")[1] == Token { text: "3", gap: " - ", is_number: true, start: 7, end: 8 }

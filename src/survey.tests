@@ -561,3 +561,11 @@ test "a list of days, months or years isn't dated by just one of them" {
   expect date_by("", "fair 1974, 1975 & 1978.jpg") == "1974 to 1978"
   expect date_by("", each("IMG_14, 16 June 1998.jpg", "fair June 16, 1998.jpg")) == "16 June 1998"
 }
+
+test "Mrs Smith's funeral isn't Mr Smith's" {
+  his = "Mr Smith's funeral = 3 March 1981\n"
+  both = his + "Mrs Smith's funeral = 9 October 1994"
+  expect date_by(his, "Mrs Smith's funeral.jpg") == "2015 or earlier"
+  expect date_by(both, "Mrs Smith's funeral.jpg") == "9 October 1994"
+  expect date_by(each(his, both), "Mr Smiths funeral.jpg") == "3 March 1981"
+}

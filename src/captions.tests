@@ -36,3 +36,20 @@ test "many links don't make for a search of every order" {
   expect says("b " + "a to ".repeat(48), line)
   expect not says("a to ".repeat(48) + "c b", line)
 }
+
+test "a title only mentions the same title, however it's written, and whatever other s there is" {
+  titles: List<Str> = ["Mr", "Mrs", "Ms", "Miss", "Master", "Messrs", "Dr"]
+  (named, listed) = (each(titles), each(titles))
+  for title in [
+    "{named} ",
+    "{named}. ",
+    "{named}",
+    "{named.upper_ascii()}_",
+    "{named.lower_ascii()}-",
+  ] {
+    for rest in ["Smith's funeral", "Smiths funeral", "Smith funerals"] {
+      expect says("{title}{rest}", "{listed} Smith's funeral") == (named == listed)
+      expect says("the funeral of {listed} Smith", "{title}{rest}") == (named == listed)
+    }
+  }
+}

@@ -69,6 +69,7 @@ Their limits:
 The rule is the same for pictures and folders, and for yearly occasions.
 
 - The occasion's words have to stand together, in the order that a line of your list has them. Punctuation, little words (the, and, of, at, in, to, 's) and numbers such as "5th" or "1976" may come between. So `Tom's 5th birthday` mentions Tom's birthday, and `Tom at Ann's birthday` doesn't.
+- A last "s" tells nothing apart, so `Ruths wedding` mentions Ruth's wedding. But "Mr" and "Mrs" are different words.
 - "X of Y" and "X to Y" also count as "Y X", in a name or in your list, as in `the wedding of Ruth` or `trip to the lake`.
 - That place in the name doesn't count if the word just before or after it is "anniversary", "eve", "before" or "after", again skipping little words and numbers. An occasion may still have such a word in its own name, as `Christmas Eve = 24 December` does.
 

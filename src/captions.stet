@@ -4,7 +4,7 @@ import ./tokens
 
 // A word that matters in a name, or a number.
 pub data Word {
-  text: Text,  // in lower case, and without a last "s"
+  text: Text,  // in lower case, and without a last "s" unless it's "mrs"
   is_number: Bool,
   ending: Text = "",   // the "th" of 5th
   follows_link: Bool,  // There's an "of" or a "to" between it and the word before.
@@ -22,7 +22,7 @@ pub fn words(name: Str) -> List<Word> {
         found[found.size - 1].ending = token.text
       else => {
         found.push(Word {
-          text: token.text.trim_suffix("s"),
+          text: without_last_s(token.text),
           is_number: token.is_number,
           follows_link,
         })
@@ -33,6 +33,11 @@ pub fn words(name: Str) -> List<Word> {
   }
 
   found
+}
+
+// "Ruths" is "Ruth's", but Mrs Smith isn't Mr Smith.
+fn without_last_s(word: Str) -> Str {
+  if word == "mrs" { word } else { word.trim_suffix("s") }
 }
 
 // Says whether the line's words stand together in the name, in order, with only numbers between

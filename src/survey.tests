@@ -569,3 +569,11 @@ test "Mrs Smith's funeral isn't Mr Smith's" {
   expect date_by(both, "Mrs Smith's funeral.jpg") == "9 October 1994"
   expect date_by(each(his, both), "Mr Smiths funeral.jpg") == "3 March 1981"
 }
+
+test "the day in a scanner's name for a print isn't a count and a month" {
+  path = each("Scan 14 June 2009.jpg", "Scan 4th Jun 2009.jpg", "Scan 14 June 2009/Gran.jpg")
+  expect date_by("", path) == "2015 or earlier"
+
+  count = each("Scan 014", "scan14", "Scan 14 -", "Scan 45")
+  expect date_by("", "{count} June 1974.jpg") == "June 1974"
+}

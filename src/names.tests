@@ -274,6 +274,37 @@ test "the day of a scan or a backup isn't the day of a picture" {
   expect dates_in("Scans 1970s") == "1970 to 1979"
 }
 
+test "after scan and a space, each real day in words is the scan's, and any other number a count" {
+  (year, month) = (each(2008, 2009), each(1..=12))
+  name = wording.month_names[month - 1]
+  for day in 0..=40 {
+    is_real = dates.day_span(year, month, day) is not none
+    for date in ["{day} {name}", "{day.zero_pad(2)}-{name.first_bytes(3)}", "{day}th of {name}"] {
+      found = read("Scan {date} {year}", 2027)
+      expect found.mentions.map(mention => mention.is_about_copying) == [is_real]
+      expect found.counter?.number == if is_real { none } else { day }
+      expect found.exact_day() is none
+    }
+
+    for count in [
+      "Scan {day.zero_pad(3)}",
+      "scan{day}",
+      "Scan_{day}",
+      "Scan {day} -",
+      "IMG {day}",
+    ] {
+      expect dates_in("{count} {name} {year}") == "{name} {year}"
+      expect read("{count} {name} {year}", 2027).counter?.number == day
+    }
+  }
+}
+
+test "the day of a scan hides neither the print's own date nor its count" {
+  expect dates_in("Gran 1974 scan 14 June 2009") == "1974; copied 14 June 2009"
+  expect dates_in("Scan 14 June 2009 - Gran c. 1920") == "copied 14 June 2009; 1918 to 1922"
+  expect read("Scan 14 June 2009 (3)", 2027).counter?.number == 3
+}
+
 test "a backup or an import may stand on either side of its date" {
   (word, date) = (each("Backup", "backups", "Import", "imports"), each(spellings(13)))
   link = each("", "of", "from", "on")

@@ -1,7 +1,6 @@
 # Notes
 
 ## Open questions
-- **Is "Scan 14 June 2009" the day of the scan?** For now it's the 14th scan, of a picture from June 2009.
 - **Should "c. 1974 to 14 June 1978" reach two years back?** For now a day is written in the stretch, so each end moves by two days.
 - **Is "2004-05 to 2005-06" two school years?** For now it's a stretch of months, May 2004 to June 2005, so the real day may be outside it.
 - **Should "30 June, 1 July 1998" be a stretch too?** Its days aren't of one month, so for now it's 1 July, with no warning. So is "30, 1 July 1998".

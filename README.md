@@ -89,6 +89,8 @@ A day on which 5 files were saved within 5 minutes is a copying day, and only sh
 
 A crowd whose files are named for that very day is taken for a burst. **An import that renames your files can fool this:** they then get the day of the import, with no "(probably)".
 
+Where "scan" and a space are followed by a real day, as in `Scan 14 June 2009`, that's the day of the scan, and is used as neither a date nor a count. If you mean the 14th scan, of a print from June 1974, write `Scan 014 June 1974`, `scan14 June 1974` or `Scan 14 - June 1974`.
+
 The exit code is 0, or 1 if part of the folder couldn't be read, 2 for a mistake in the command or the list, and 3 if output was lost. A closed pipe ends it with 141.
 
 ## What's proved, and what's tested

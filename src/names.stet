@@ -129,7 +129,7 @@ fn date_at(reader: phrases.Reader, at: Int, has_hash: Bool) -> Phrase? {
   start = loosening.after_leading(reader.tokens, at)
   if has_hash and 0 < at < start and is_gap_before(reader.tokens, at, [""]) { return none }
 
-  if follows_camera_word(reader.tokens, at) {
+  if follows_camera_word(reader.tokens, at) and not is_day_of_scan(reader, at) {
     day = try reader.day_in_digits(at)
     if day_after_count(reader, at) is some(other) {
       readings = Set.of(day.readings + other.readings).keys().sorted_by(span => span.first)
@@ -139,6 +139,13 @@ fn date_at(reader: phrases.Reader, at: Int, has_hash: Bool) -> Phrase? {
 
   if tokens.is_measure(reader.tokens, start) { return none }
   reader.read_at(at)
+}
+
+// The 14 of "Scan 14 June 2009" is a day, though that of "scan14 June 1974" is a count.
+fn is_day_of_scan(reader: phrases.Reader, at: Int) -> Bool {
+  is_word_at(reader.tokens, at - 1, ["scan"])
+    and loosening.plain_gap(reader.tokens[at]) == " "
+    and reader.is_day_in_words(at)
 }
 
 // IMG_1999_03_04_2005 may be a day and a time, or a count and a day. This reads it the second way.

@@ -281,6 +281,12 @@ fn Reader.in_words(self, at: Int) -> Phrase? {
   one_reading(span, :day, @after_clock_time(parts.end) else parts.end)
 }
 
+// Says whether a real day is written here with its number first, as in "4th Jun 2009".
+pub fn Reader.is_day_in_words(self, at: Int) -> Bool {
+  parts = @parts_at(at)
+  number_at(@tokens, at, 1, 2) is not none and parts.span() is not none and not parts.has_loose_year
+}
+
 fn Reader.parts_at(self, at: Int) -> Parts {
   var parts = Parts { end: at }
   if @year_at(at) is some(year) { return @year_first_parts(at, year) }

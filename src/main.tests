@@ -95,6 +95,27 @@ test "a mistake in her list stops the survey" with scenarios {
   })
 }
 
+test "her list is read whatever ends its lines" with scenarios {
+  end = each("\r", "\n", "\r\n")
+  lines = ["# mine", "cake.jpg = c. 1975", "barn.jpg = 1974 or 1975", "snow.jpg = 2004-05"]
+  list = lines.join(end) + end
+  with_pictures(["cake.jpg", "barn.jpg", "snow.jpg"], () => {
+    write_file("pics/dates.txt", list)
+    printed = run_command("pics --crowd 3").stdout
+    expect printed.starts_with(
+      "3 pictures: 3 on the timeline, 0 not yet placed, 0 with conflicting"
+    )
+    expect printed.contains("\n1973 to 1977\n  cake.jpg\n")
+    expect printed.contains("\n1974 to 1975\n  barn.jpg\n")
+    expect printed.contains("\n2004 to 2005\n  snow.jpg\n")
+
+    write_file("pics/dates.txt", "{list}fair = ~1975{end}")
+    result = run_command("pics --crowd 3")
+    expect result.exit_code == 2 and result.stdout == ""
+    expect result.stderr.starts_with("when-was: line 5 of your list: \"~1975\" isn't a date")
+  })
+}
+
 test "a crowd is a copying day" with scenarios {
   with_pictures(["a.jpg", "b.jpg", "c.jpg"], () => {
     expect run_command("pics --crowd 3").stdout == """

@@ -93,3 +93,44 @@ test "any picture can be named by its spelling" (stem: Text) {
   path = "{stem.replace("/", "")}.jpg"
   expect parse("# Mine\n  {spelling(path)} = 1998", [path], 2027).told.has(path)
 }
+
+table Ending      | text: Str {
+  line_feed       | "\n"
+  carriage_return | "\r"
+  pair            | "\r\n"
+}
+
+type Kind = comment | blank | unanswered | picture | occasion | mistake
+
+test "each line is kept or reported by its number, whatever ends it" (
+  lines: List<(Kind, Ending)>,
+  is_last_ended: Bool,
+) {
+  for kinds in [lines, lines.filter(((kind, _)) => kind is not :mistake)] {
+    var text = "", pictures = List<(Text, Int)>(), fairs = List<Text>(), wrong = List<Int>()
+    for at, (kind, ending) in kinds {
+      text.add(match kind {
+        :comment => "# mine"
+        // not a pair
+        :blank => if text.ends_with("\r") and ending is :line_feed { " " } else { "" }
+        :unanswered => "Fair ="
+        :picture => "{at}.jpg = 1975"
+        :occasion => "Fair {at} = 1975"
+        :mistake => "Fair = soon"
+      })
+
+      if at < kinds.size - 1 or is_last_ended { text.add(ending.text) }
+      if kind is :picture { pictures.push(("{at}.jpg", at + 1)) }
+      if kind is :occasion { fairs.push("Fair {at}") }
+      if kind is :mistake { wrong.push(at + 1) }
+    }
+
+    list = parse(text, pictures.map(picture => picture.0), 2027) catch e {
+      expect e.all.map(mistake => mistake.line) == wrong
+      continue
+    }
+
+    expect wrong.is_empty() and list.occasions.map(occasion => occasion.name) == fairs
+    expect list.told.map((path, told) => (path, told.line)) == pictures
+  }
+}

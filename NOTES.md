@@ -15,6 +15,7 @@
 7. My pictures are never changed.
 8. An occasion dates only the pictures whose name or folder mentions it, by the rule in README.md, and their neighbors through them.
 9. A word that loosens a date never takes a day away from it.
+10. No line of my list is lost without my being told.
 
 ## Other rules
 Her list:

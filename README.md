@@ -29,7 +29,7 @@ Among other things, that prints:
 
 ## Your list
 
-Put it in `dates.txt` in the folder, or name it with `--list`.
+Put it in `dates.txt` in the folder, or name it with `--list`. Its lines may end with a line feed, a carriage return or the pair. If it's a pipe, the survey waits for its writer.
 
     # A picture, by its path, or by its name if no other has that name.
     Shoebox/scan014.jpg = about 1975

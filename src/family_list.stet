@@ -45,7 +45,7 @@ pub fn Mistake.message(self) -> Text {
 pub fn parse(text: Str, paths: [Text], this_year: Int) -> FamilyList {
   // No line that gives a date is skipped or overwritten.
   claim if succeeds {
-    every line in text.trim_prefix("\u{feff}").lines() {
+    every line in lines_of(text) {
       if sides(unicode.trim(line)) is some((name, date)) {
         if names.is_picture(name) {
           meaning(Index.new(paths), name, date, this_year) is some((path, readings))
@@ -60,7 +60,7 @@ pub fn parse(text: Str, paths: [Text], this_year: Int) -> FamilyList {
 
   index = Index.new(paths)
   var list = FamilyList {}, mistakes = List<Mistake>()
-  lines = text.trim_prefix("\u{feff}").lines()
+  lines = lines_of(text)
   for at, line in lines {
     invariant if mistakes.is_empty() {
       every done in lines[..at] {
@@ -83,6 +83,19 @@ pub fn parse(text: Str, paths: [Text], this_year: Int) -> FamilyList {
 
   if not mistakes.is_empty() { fail Mistakes { all: mistakes } }
   list
+}
+
+// A line ends with a carriage return, a line feed or the pair.
+fn lines_of(text: Str) -> List<Str> {
+  // No line can hide inside another, such as a comment.
+  claim every line in result { not line.has('\r') and not line.has('\n') }
+
+  // Nor is any left out.
+  claim every piece in text.trim_prefix("\u{feff}").lines() {
+    every line in piece.split('\r').list() { result.has(line) }
+  }
+
+  text.trim_prefix("\u{feff}").lines().flat_map(piece => piece.split('\r').list())
 }
 
 // Returns the name and the date of a line that gives a date. Only claims use this.

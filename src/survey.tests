@@ -577,3 +577,8 @@ test "the day in a scanner's name for a print isn't a count and a month" {
   count = each("Scan 014", "scan14", "Scan 14 -", "Scan 45")
   expect date_by("", "{count} June 1974.jpg") == "June 1974"
 }
+
+test "the year that's written on a stretch's last month isn't replaced" {
+  expect date_by("", "fair June 1998 and July 1999.jpg") == "June 1998 to July 1999"
+  expect date_by("a.jpg = June 1998 & July 1999", "a.jpg") == "June 1998 to July 1999"
+}

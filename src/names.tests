@@ -127,6 +127,19 @@ test "so is a stretch of months" {
   }
 }
 
+test "two months with their years are both kept, whatever their order and whatever joins them" {
+  joiner = each(" and ", " & ", ", ", " or ", " to ", "-", " ")
+  for year in 1996..=2001 {
+    for month in [2, 7, 8, 12] {
+      name = "July 1998{joiner}{wording.month_names[month - 1]} {year}"
+      found = read(name, 2027).mentions.flat_map(mention => mention.readings)
+      for day in [on("1998-07-15"), on("{year}-{month.zero_pad(2)}-15")] {
+        expect (name, dates.common(found, [day])) == (name, [day])
+      }
+    }
+  }
+}
+
 test "so is a stretch of years or decades" {
   for first in 13..99 {
     for last in first + 1..=99 {

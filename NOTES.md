@@ -35,6 +35,7 @@ Names:
 - In "June c. 1975" or "June pre-1980", the whole year is loosened. In "June-ish 1975", the month is.
 - The ends of "12-03-2005 to 14-03-2005" are read in each way that puts them in order, and the stretch covers all of those.
 - Either end of a stretch may leave out what they share: 14-21.07.1998, "1998-07-14 to 21", "July and August 1998", "1998 June-August", 1960-75, 1970s-80s. But the 21 of 1998-07-14-21 and the 14 of 14-21-07-1998 are counts.
+- Two months joined by "and" or "&" are a stretch even across years, as in "June 1998 and July 1999".
 - 2009-10 is also two years at either end of a stretch of years, as in "2007 to 2009-10", and after "about". 2009.10 and 2009/10 are October.
 - A member of a series may be in digits, or be a stretch or a decade: "14, 15.06.1998", "14, 16-18 June 1998", "1960s, 1970s". Two digits are only a year there if it's the very next, as in "1974 or 75". A reading that makes no series is kept beside the one that does.
 - 10.11.12 after a day is its time, unless the two are written alike and a dash sets them apart, as in 13.06.05-20.06.05, or a comma does and only one number differs.

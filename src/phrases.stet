@@ -481,10 +481,13 @@ fn Reader.last_day(self, start: Span, at: Int) -> Phrase? {
   Parts { ..parts, month }.next_from(start)
 }
 
-// Reads the end of "1998 June-August" or "1998-06 to 08".
+// Reads the end of "1998 June-August", "1998-06 to 08" or "June 1998 and July 1999".
 fn Reader.last_month(self, start: Span, at: Int) -> Phrase? {
   parts = @parts_at(at)
-  if parts.month is not none { return parts.next_from(start) }
+  if parts.month is not none {
+    return if parts.year is none { parts.next_from(start) } else { @in_words(at) }
+  }
+
   Parts { month: try @number_after_word(at), end: at + 1 }.next_from(start)
 }
 

@@ -3,13 +3,22 @@
 part of phrases
 
 fn Reader.series_or_one(self, at: Int) -> Phrase? {
-  @with_later_members(try (@two_months(at) else @date_or_range(at) else @up_to_year(at)))
+  var series = try (@two_months(at) else @date_or_range(at) else @up_to_year(at))
+  var has_comma = any place in at + 1..series.end { @after_comma(place) is not none }
+  while @with_next_member(series, has_comma) is some(longer) {
+    series = longer
+    has_comma = true
+  }
+
+  series
 }
 
+const series_gaps: [Str] = [
+  ",", ", ", " ,", " , ", ".,", "., ", "&", "& ", " &", " & ", ", & ", ". & ",
+]
+
 // Returns where the next member would begin, if one ends here.
-fn Reader.after_comma(self, end: Int) -> Int? {
-  @after_link(end, ["and", "or"], [",", ", ", " , ", "., ", "&", " & ", "& ", " &", ", & ", ". & "])
-}
+fn Reader.after_comma(self, end: Int) -> Int? { @after_link(end, ["and", "or"], series_gaps) }
 
 // In "May and June", June isn't somebody's name.
 fn Reader.for_member(self, at: Int) -> Reader { Reader { ..self, member_at: at } }
@@ -56,16 +65,6 @@ fn Reader.up_to_year(self, at: Int) -> Phrase? {
 fn Parts.day_in(self, month: Int?) -> Phrase? {
   if @day is none or @month is not none { return none }
   one_reading(try Parts { ..self, month }.span(), :day, @end)
-}
-
-fn Reader.with_later_members(self, take first: Phrase) -> Phrase {
-  var series = first, has_comma = false
-  while @with_next_member(series, has_comma) is some(longer) {
-    series = longer
-    has_comma = true
-  }
-
-  series
 }
 
 // Once there's been a comma, a dash goes on with the series too, as in "1998-06-14, 16-18".

@@ -7,6 +7,7 @@ import ./wording
 table Joiner      | text: Str {
   comma           | ", "
   bare_comma      | ","
+  late_comma      | " ,"
   and_word        | " and "
   comma_and       | ", and "
   ampersand       | " & "
@@ -104,6 +105,10 @@ test "a member may be a stretch, the next year's two digits, or loosened" {
   expect dates_in(each("2004, 05 or 06", "2004-05 and 2005-06", "2004, 2005-2006"))
     == "2004 to 2006"
   expect dates_in(each("1974 or c. 1975", "1974 or so, 1975", "1974, ~1975")) == "1972 to 1977"
+}
+
+test "a dash goes on with a series whose year comes first" {
+  expect dates_in("1998 June, August-September") == "June 1998 to September 1998"
 }
 
 test "a series keeps the readings that aren't part of it" {

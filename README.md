@@ -100,14 +100,18 @@ Each proof is about one step, and says nothing of a survey that crashes or is cu
 ### Proved
 
 **Your list**
-- A list is only accepted if every line that gives a date is kept, under a picture that has that path or name, or under its occasion. That a good list is accepted, and that a mistyped picture isn't taken for an occasion, are only tested. So is what the date's words mean, apart from the two readings below.
+- A list is only accepted if every line that gives a date is kept, under a picture that has that path or name, or under its occasion. No line holds a carriage return or a line feed, so none can hide behind one in a comment. That a good list is accepted, and that a mistyped picture isn't taken for an occasion, are only tested. So is what the date's words mean, apart from the two readings below.
 - Every picture that was found is in the survey, and carries the date that your list gives it. Other clues can only choose among that date's readings. They can't move or narrow it.
 
 **Two readings**
-- A date like 03-04-2005, 3/4/05 or 03042005 is read both ways, if both are real days. That holds for a whole date in your list, and for one that the reader reaches in a name, unless what follows could make it the start of a stretch, as a dash or "to" can. Finding it among the other words and numbers of a name is only tested.
+- A date like 03-04-2005, 3/4/05 or 03042005 is read both ways, if both are real days. That holds for a whole date in your list, and for one that the reader reaches in a name, unless what follows could make it the start of a stretch, as a dash or "to" can. If it's loosened, or begins a series, both days are still in the range. Finding it among the other words and numbers of a name is only tested.
 - Each date that's found in a picture's name or folders is weighed with all of its readings, unless it's taken for the date of a scan or a backup. So is each occasion that it's matched to. A yearly one is only proved to be put aside until there's a year.
 - A day is only ever missing from a range because a clue among the picture's reasons rules it out. That the right clues are drawn from file times and from the other pictures in a folder is only tested.
 - A heading shows every reading, if there are no more than three.
+
+**Dates that say less**
+- Once a date or a stretch has been read, the words that loosen it take no day from it. That those words don't change how it's read, and how far they widen it, are only tested.
+- When two members of a series are joined, no day of either is lost. Finding the members is only tested, and so is reading 2009-10.
 
 **Conflicts**
 - Each clue that's weighed is recorded, and stays so. It's set aside exactly when it shares no day with the range so far, and then it changes nothing.

@@ -21,11 +21,13 @@ table trailing_way(word: Str) -> Way? {
 }
 
 pub fn is_leading(words: [Token], at: Int) -> Bool {
-  words.get(at) is some(word) and leading_way(word.text) is not none
+  words.get(at) is some(word) and not word.is_number and leading_way(word.text) is not none
 }
 
 // Steps over any words here that loosen the date after them.
 pub fn after_leading(words: [Token], at: Int) -> Int {
+  claim is_leading(words, at) or result == at
+
   var start = at
   while is_leading(words, start) { start += 1 }
   start
@@ -40,6 +42,8 @@ pub fn before_leading(words: [Token], start: Int) -> Int {
 
 // Steps over any words here that loosen the date before them.
 pub fn after_trailing(words: [Token], at: Int) -> Int {
+  claim trailing_size(words, at) is not none or result == at
+
   var end = at
   while trailing_size(words, end) is some(size) { end += size }
   end
@@ -58,10 +62,15 @@ pub fn has_tilde(word: Token) -> Bool { word.gap.trim_end().ends_with("~") }
 
 // Returns the ways in which the tokens of one date loosen it, in order.
 pub fn ways_in(date: [Token]) -> List<Way> {
+  claim if every word in date { word.is_number and not has_tilde(word) } { result.is_empty() }
+
   var ways = List<Way>()
   for word in date {
+    if has_tilde(word) { ways.push(:about) }
+    if word.is_number { continue }
+
     // "Juneish" and the "sish" of "1970sish" are each one token.
-    if has_tilde(word) or word.text.ends_with("ish") { ways.push(:about) }
+    if word.text.ends_with("ish") { ways.push(:about) }
     if (leading_way(word.text) else trailing_way(word.text)) is some(way) { ways.push(way) }
   }
 

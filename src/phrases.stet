@@ -19,14 +19,24 @@ pub data Reader {
 
 // Reads a text that's a date and nothing else.
 pub fn read_whole(text: Str, this_year: Int) -> List<Span>? {
-  // A date that could be day first or month first is read both ways.
+  // A date that could be day first or month first is read both ways. Only a ~ widens those.
   claim if tokens.split(text) returns parts {
-    if either_way(parts, 0, this_year) is some(date) and date.end == parts.size {
+    if either_way(parts, 0, this_year) is some(date)
+        and date.end == parts.size
+        and not loosening.has_tilde(parts[0]) {
       result is some(readings) and date.is_in(readings)
     }
   }
 
   words = tokens.split(text)
+  prove if either_way(words, 0, this_year) is some(date) and date.end == words.size {
+    every word in words { word.is_number }
+  }
+
+  prove if either_way(words, 0, this_year) is some(date) and date.end == words.size {
+    every at in 1..words.size { not loosening.has_tilde(words[at]) }
+  }
+
   phrase = try Reader { tokens: words, this_year }.read_at(0)
   if phrase.end == words.size { phrase.readings } else { none }
 }
@@ -36,6 +46,10 @@ data EitherWay { day_first: Span, month_first: Span, end: Int }
 
 spec fn EitherWay.is_in(self, readings: [Span]) -> Bool {
   readings.has(@day_first) and readings.has(@month_first)
+}
+
+spec fn EitherWay.is_within(self, readings: [Span]) -> Bool {
+  allows(readings, @day_first.first) and allows(readings, @month_first.first)
 }
 
 // Recognizes 03-04-2005, 3/4/05, 03042005 and the like. Only claims use this.
@@ -72,13 +86,24 @@ pub fn Reader.read_at(self, at: Int) -> Phrase? {
   // Among other words too, it keeps both readings, unless a stretch of dates may begin with it.
   claim if either_way(@tokens, at, @this_year) is some(date) {
     @day_in_digits(at) is some(day)
-      and (@after_joiner(day.end) is not none or (result == day and date.is_in(day.readings)))
+      and date.is_in(day.readings)
+      and (@after_joiner(day.end) is not none
+        or (result is some(phrase) and date.is_within(phrase.readings)))
+  }
+
+  // It gives no other days, unless it's loosened or a series may begin with it.
+  claim if either_way(@tokens, at, @this_year) is not none and @day_in_digits(at) is some(day) {
+    @may_go_on(day.end) or not @ways_around(at, day.end).is_empty() or result == day
   }
 
   @loosened(at, try @series_or_one(loosening.after_leading(@tokens, at)))
 }
 
 fn Reader.date_or_range(self, at: Int) -> Phrase? {
+  claim if either_way(@tokens, at, @this_year) is not none and @day_in_digits(at) is some(day) {
+    @after_joiner(day.end) is not none or result == day
+  }
+
   @shortened_range(at) else @days_in_digits(at) else @range_or_single(at)
 }
 
@@ -369,8 +394,15 @@ fn Reader.decade(self, at: Int) -> Phrase? {
 
 // Applies the loosening words in and around a phrase. It starts at `at`, with any that lead it.
 pub fn Reader.loosened(self, at: Int, take phrase: Phrase) -> Phrase {
+  // The phrase loses no day, and doesn't change at all if there are no such words.
+  claim every day: Int {
+    if allows((old phrase).readings, day) { allows(result.readings, day) }
+  }
+
+  claim if @ways_around(at, (old phrase).end).is_empty() { result == old phrase }
+
   end = loosening.after_trailing(@tokens, phrase.end)
-  var ways = loosening.ways_in(@tokens[at..end])
+  var ways = @ways_around(at, phrase.end)
   if ways.is_empty() { return phrase }
 
   // "After 1970 and before 1980" is closed at both ends.
@@ -387,6 +419,10 @@ pub fn Reader.loosened(self, at: Int, take phrase: Phrase) -> Phrase {
   }
 
   Phrase { ..phrase, readings: loosening.loosen(phrase.readings, phrase.grain, ways), end }
+}
+
+fn Reader.ways_around(self, at: Int, end: Int) -> List<loosening.Way> {
+  loosening.ways_in(@tokens[at..loosening.after_trailing(@tokens, end)])
 }
 
 const joining_words: [Str] = ["to", "until", "through"]

@@ -3,6 +3,15 @@
 part of phrases
 
 fn Reader.series_or_one(self, at: Int) -> Phrase? {
+  // A date keeps its days as a series' first member, and is left alone if no comma follows it.
+  claim if @two_months(at) is none and @date_or_range(at) is some(first) {
+    result is some(whole)
+      and (every day: Int {
+        if allows(first.readings, day) { allows(whole.readings, day) }
+      })
+      and (@may_go_on(first.end) or whole == first)
+  }
+
   var series = try (@two_months(at) else @date_or_range(at) else @up_to_year(at))
   var has_comma = any place in at + 1..series.end { @after_comma(place) is not none }
   while @with_next_member(series, has_comma) is some(longer) {
@@ -19,6 +28,11 @@ const series_gaps: [Str] = [
 
 // Returns where the next member would begin, if one ends here.
 fn Reader.after_comma(self, end: Int) -> Int? { @after_link(end, ["and", "or"], series_gaps) }
+
+// Only claims use this.
+fn Reader.may_go_on(self, end: Int) -> Bool {
+  @after_comma(end) is not none or @after_joiner(end) is not none
+}
 
 // In "May and June", June isn't somebody's name.
 fn Reader.for_member(self, at: Int) -> Reader { Reader { ..self, member_at: at } }

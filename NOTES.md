@@ -26,7 +26,7 @@ Her list:
 - Lines with the same words in any order are one occasion, and a name may follow the order of either.
 - A number in an occasion's line is one of its words, so "1985 reunion" doesn't mention "Reunion 1985".
 - In "X of Y", X and Y may be several words and have an "of" or a "to" of their own, but only the occasion's words are turned around. So "wedding cake of Ruth" doesn't mention Ruth's wedding.
-- A yearly occasion is only used once something else says how early the picture can be.
+- A yearly occasion is only used once something else says how early the picture can be. It may be "about" its day, but one that's "before" or "after" it can't be read.
 
 Names:
 - A year is from 1826 to this year. Two digits mean the latest such year, and 03-04-05 may also have its year first.

@@ -62,7 +62,7 @@ Their limits:
 - They sometimes say too little. `Washington D.C. 1980` is 1978 to 1982, `Evening Post 1980` is 1980 or later, and `Tom aged 5, 16 June 1998` is 5 to 16 June.
 - In a name, any other word is passed over, and so is one that doesn't touch the date. `roughly 1975` and `about summer 1975` are just 1975. Your list refuses them.
 - `2001-09` is never nine years, and `2004-05 to 2005-06` is May 2004 to June 2005. Write such years in full.
-- A series that falls, or crosses a month or a year, isn't a stretch. In a name, `30 June, 1 July 1998` is just 1 July, and `1974 or 76` just 1974. Write those with "to". Two girls in `April and May 1998` are taken for months.
+- A series that falls, crosses a month or a year, or shortens a year may not be read whole. In a name, `30 June, 1 July 1998` is just 1 July, and `1974 or 76` just 1974. Write those with "to". Two girls in `April and May 1998` are taken for months.
 
 ## When a name mentions an occasion
 

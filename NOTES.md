@@ -1,9 +1,9 @@
 # Notes
 
 ## Open questions
-- **Should "c. 1974 to 14 June 1978" reach two years back?** For now a day is written in the stretch, so each end moves by two days.
-- **Is "2004-05 to 2005-06" two school years?** For now it's a stretch of months, May 2004 to June 2005, so the real day may be outside it.
-- **Should "30 June, 1 July 1998" be a stretch too?** Its days aren't of one month, so for now it's 1 July, with no warning. So is "30, 1 July 1998".
+- **Does a new "last read" time count as changing a picture?** Pictures are now read, so Linux may note that, as it does for any viewer. Stet can't ask it not to, and putting the time back would be a write. For now it doesn't count. A disk that's mounted `noatime` or read-only keeps the old time.
+- **Is a good day with a blank or impossible time a date?** For now "2004:06:14 25:00:00" is taken for damaged, and is no date.
+- **May the day after "was" be in the future?** For now one after tomorrow stops the survey, since it can only be a slip.
 
 ## Rules that must always hold
 1. A date that I give a picture always wins.
@@ -16,6 +16,9 @@
 8. An occasion dates only the pictures whose name or folder mentions it, by the rule in README.md, and their neighbors through them.
 9. A word that loosens a date never takes a day away from it.
 10. No line of my list is lost without my being told.
+11. Every date of taking that's found inside a picture is either weighed, or I'm told why it isn't.
+12. No picture's contents, however damaged, can stop or hang the survey.
+13. If every picture opens, none has a date inside, and my list names no camera, then what's in the pictures makes no difference to the report.
 
 ## Other rules
 Her list:
@@ -49,6 +52,22 @@ Names:
 - A picture with a date of its own settles which way its folder's date is read, unless another disagrees. How other names in the folder are written settles nothing, and no picture settles an occasion's date for the others.
 - If pictures need their folder's or their occasion's date read in different ways, the first on each side is marked, and no date changes.
 
+Inside pictures:
+- A date has to be in EXIF's own form, "2004:06:14 23:30:00". Anything after the seconds is passed over.
+- A picture has an exposure time if it has that field, whatever the value.
+- A model ends at its first zero byte, or after 4,096 bytes, and the spaces around it are padding. One that's blank or cut off is "unnamed".
+- Of a JPEG's EXIF blocks, the first that has a date counts. Of a HEIC's, only the first is read.
+- A picture is taken for damaged, and has no date, if 64 MB have been read in search of one. What's skipped, such as the image itself, doesn't count.
+- A picture that opens but can't be read is treated like one that can't be opened.
+
+Cameras:
+- "Wholly before 1990" goes by the days that fit all of the stronger clues, so a name's 1987 counts under her "about 1988".
+- A camera's day that's set aside as a conflict still keeps its file out of a crowd. One that isn't used doesn't.
+- A wrong or moved clock spoils the file time of a scan or an old print too. A clock that's moved by no days spoils none.
+- "camera:", "wrong" and "was" may be in any letter case. Models that differ only in case are listed apart, but one line of her list covers both.
+- A line like "camera: old.jpg = 1998" is still a picture's, unless a camera has that name.
+- Two digits of year before "was" mean the latest such year that has begun, so a future year is written in full.
+
 Neighbors:
 - A run is in one folder, has one prefix, and skips no more than 20 numbers at a time. Pictures with the same number are taken in order of their names.
 - Words before IMG, scan or the like don't part a run, unless one number comes twice under different words ("Mum scan 1", "Dad scan 1"). Then each wording is a run. So is each day of WhatsApp's pictures.
@@ -60,8 +79,8 @@ Neighbors:
 File times:
 - Days are in the local time zone. A name may be one day later than its file without a conflict.
 - A file's time is the earlier of its birth and its last change. One before 1990 or after tomorrow is from a wrong clock, and isn't used.
-- A file whose own name gives the day that it was saved doesn't count toward a crowd.
-- A file time becomes the date only if nothing is written, it's not on a copying day, the file brought it from another disk (or the disk keeps no births), and neither its name nor a folder's speaks of scans. In a run, it also has to be in step with the others.
+- A file whose own name or camera gives the day that it was saved doesn't count toward a crowd.
+- A file time becomes the date only if nothing is written, it's not on a copying day, the file brought it from another disk (or the disk keeps no births), and it isn't taken for a scan. In a run, it also has to be in step with the others.
 - A date that's the same as its file's copying day is marked "probably", since it may be the day of an import.
 
 Files and questions:

@@ -75,3 +75,14 @@ fn Tags.directory(self, fields: [Field], at: Int) -> List<u8> {
 
   bytes + number(0, 4) + values
 }
+
+pub fn segment(marker: u8, body: [u8]) -> List<u8> {
+  concat([[0xff, marker], number(body.size + 2, 2), body])
+}
+
+pub fn Tags.exif_segment(self) -> List<u8> { segment(0xe1, concat(["Exif", [0, 0], @tiff()])) }
+
+// `before` goes before the EXIF.
+pub fn Tags.jpeg(self, before: [u8] = []) -> List<u8> {
+  concat([[0xff, 0xd8], before, @exif_segment(), segment(0xda, "image"), [0xff, 0xd9]])
+}

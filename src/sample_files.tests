@@ -86,3 +86,66 @@ pub fn Tags.exif_segment(self) -> List<u8> { segment(0xe1, concat(["Exif", [0, 0
 pub fn Tags.jpeg(self, before: [u8] = []) -> List<u8> {
   concat([[0xff, 0xd8], before, @exif_segment(), segment(0xda, "image"), [0xff, 0xd9]])
 }
+
+// The ways in which a HEIC can say where its EXIF is.
+pub data Layout {
+  brand: Text = "heic",
+  version: u8 = 1,  // that of "iloc". With 2, "iinf" has its wider numbers too.
+  width: Size = 4,
+  has_base: Bool = false,
+  is_in_idat: Bool = false,
+  is_split: Bool = false,  // The EXIF is in two pieces, and the second is stored first.
+  has_long_sizes: Bool = false,
+}
+
+fn Layout.box(self, name: Str, body: [u8]) -> List<u8> {
+  if @has_long_sizes {
+    return concat([number(1, 4), name, number(body.size + 16, 8), body])
+  }
+
+  concat([number(body.size + 8, 4), name, body])
+}
+
+// Each item is given by its type, and the offset and the length of each piece. Those count from
+// `start`.
+fn Layout.tables(self, items: [(Text, List<(Int, Int)>)], start: Int) -> List<u8> {
+  (id_width, base_width) = (if @version == 2 { 4 } else { 2 }, if @has_base { @width } else { 0 })
+  index_width = if @version == 2 { 4 } else { 0 }
+  var iinf = concat([[@version / 2, 0, 0, 0], number(items.size, id_width)])
+  var iloc = concat([[@version, 0, 0, 0], number(@width * 17, 1)])
+  iloc += number(base_width * 16 + index_width, 1) + number(items.size, id_width)
+  for at, (kind, pieces) in items {
+    id = number(at + 1, id_width)
+    iinf += @box("infe", concat([[2 + @version / 2, 0, 0, 0], id, [0, 0], kind, [0]]))
+    iloc += id
+    if @version > 0 {
+      iloc += number(if @is_in_idat { 1 } else { 0 }, 2)
+    }
+
+    iloc += number(0, 2) + number(start, base_width) + number(pieces.size, 2)
+    for (offset, length) in pieces {
+      iloc += number(0, index_width)
+      iloc += number(if @has_base { offset } else { start + offset }, @width)
+      iloc += number(length, @width)
+    }
+  }
+
+  concat([number(0, 4), @box("hdlr", "pict"), @box("iloc", iloc), @box("iinf", iinf)])
+}
+
+pub fn Tags.heic(self, layout: Layout = Layout {}) -> List<u8> {
+  item = concat([number(6, 4), "Exif", [0, 0], @tiff()])
+  cut = if layout.is_split { item.size - 10 } else { item.size }
+  stored = concat([item[cut..], "image", item[..cut]])
+  var pieces: List<(Int, Int)> = [(stored.size - cut, cut)]
+  if layout.is_split { pieces.push((0, 10)) }
+  items: List<(Text, List<(Int, Int)>)> = [("hvc1", [(0, 2), (2, 3)]), ("Exif", pieces)]
+
+  head = layout.box("ftyp", concat([layout.brand, number(0, 4), "mif1"]))
+  if layout.is_in_idat {
+    return head + layout.box("meta", layout.tables(items, 0) + layout.box("idat", stored))
+  }
+
+  start = head.size + layout.box("meta", layout.tables(items, 0)).size + layout.box("mdat", []).size
+  head + layout.box("meta", layout.tables(items, start)) + layout.box("mdat", stored)
+}

@@ -3,6 +3,7 @@ import ./dates { Day, Span, allows }
 import ./estimates { Clue, Estimate, Source }
 import ./family_list { FamilyList }
 import ./folders { Level }
+import ./gather { Inside }
 import ./names { Mention, Name }
 import ./occasions { Occasion, Sighting }
 import ./stamps { Stamp }
@@ -13,6 +14,7 @@ pub type Remark =
   | no_year(occasion: Text)
   | near_miss(occasion: Text)  // A name has all of its words, but doesn't mention it.
   | wrong_clock(day: Day)
+  | unreadable(why: Text)
   | out_of_order(earlier: Text, later: Text)  // the paths of two pictures in its run
   | still_out_of_order(earlier: Text, later: Text)  // the same, found once every clue was weighed
   | read_differently(readings: List<Span>, paths: List<Text>)  // a date that those pictures share
@@ -168,6 +170,11 @@ fn Entry.weigh_mentions(edit self, mentions: [Mention], folder: Source?) {
       @estimate.weigh(Clue { source: folder else :name(mention.text), readings: mention.readings })
     }
   }
+}
+
+// This comes next after the folders.
+pub fn Entry.weigh_inside(edit self, inside: Inside) {
+  if inside is :unreadable(why) { @remarks.push(:unreadable(why)) }
 }
 
 // Says whether the file's time may stand as the picture's date. That's only when nothing is

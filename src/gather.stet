@@ -1,15 +1,20 @@
-// Finds the pictures below a folder, and asks the system for their times. No picture is read.
+// Finds the pictures below a folder, asks the system for their times, and reads the dates inside.
 import file_details
 import file_trees
 import io
 import system
 import unix { FileInfo }
+import ./exif { Exif }
 import ./names
+import ./picture_files
+
+pub type Inside = no_date | dated(Exif) | unreadable(why: Text)
 
 pub data Picture {
   path: Text,  // below the top folder
   modified: Moment,
   created: Moment? = none,  // when the file came to this disk, if the disk keeps that
+  inside: Inside = :no_date,
 }
 
 pub type Omission = link(path: Text) | unreadable(path: Text, why: Text)
@@ -20,7 +25,10 @@ pub data Collection {
   omissions: List<Omission> = [],
 }
 
-pub fn Collection.is_complete(self) -> Bool { @omissions.all(omission => omission is :link(_)) }
+pub fn Collection.is_complete(self) -> Bool {
+  @omissions.all(omission => omission is :link(_))
+    and @pictures.all(picture => picture.inside is not :unreadable(_))
+}
 
 // Fails only if the top folder can't be read.
 pub fn gather(top: Path) -> Collection {
@@ -44,7 +52,15 @@ fn Collection.visit(edit self, entry: file_trees.WalkEntry) {
   if not names.is_picture(path) { return }
 
   details = file_trees.metadata_of(entry) else return  // It has just been removed.
-  @pictures.push(Picture { path, modified: details.modified.moment(), created: birth_time(entry) })
+  var picture = Picture { path, modified: details.modified.moment() }
+  picture.look_inside(entry, details.size) catch e { picture.inside = :unreadable("{e.reason}") }
+  @pictures.push(picture)
+}
+
+fn Picture.look_inside(edit self, entry: file_trees.WalkEntry, size: Size) {
+  file = file_trees.open_entry(entry) else fail file_trees.error_at(entry, :missing)
+  @created = birth_time(file)
+  if picture_files.read(file, size) is some(found) { @inside = :dated(found) }
 }
 
 fn Collection.omit(edit self, entry: file_trees.WalkEntry, reason: system.FsError) {
@@ -54,8 +70,7 @@ fn Collection.omit(edit self, entry: file_trees.WalkEntry, reason: system.FsErro
 fn path_of(entry: file_trees.WalkEntry) -> Text { system.decode_file_name(entry.relative_path) }
 
 // The system only tells this of an open file. One that we may not open still has its other time.
-fn birth_time(entry: file_trees.WalkEntry) -> Moment? {
-  file = try (file_trees.open_entry(entry) catch io.Error { reason: :denied, .. } { none })
+fn birth_time(file: io.File) -> Moment? {
   match FileInfo.id_of(file.handle) {
     :ok(identity) => system.FileTime.from_nanos(try identity.created).moment()
     :unsupported => none

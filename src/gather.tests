@@ -1,5 +1,6 @@
 import system { Disk, FakeDisk, Fs }
 import unix { FileControl }
+import ./sample_files { Tags }
 
 with Fs, Disk, FileInfo, FileControl = FakeDisk.new()
 
@@ -39,3 +40,19 @@ test "goes on past a locked folder, and keeps a locked picture" {
 }
 
 test "a missing top folder fails" { expect gather("top") fails io.Error { reason: :missing, .. } }
+
+test "reads the date inside each picture" {
+  Fs.files["top/a.png"] = Tags {}.jpeg()
+  Fs.files["top/b.jpg"] = []
+  found = gather("top")
+  expect found.pictures.map(picture => picture.inside) == [:dated(sample_files.usual()), :no_date]
+  expect found.is_complete()
+}
+
+test "keeps a picture that a failing disk can't read" {
+  for path in ["a.jpg", "b.jpg"] { Fs.files["top/{path}"] = Tags {}.jpeg() }
+  Disk.read_at.answer_next(:failed(:other))
+  found = gather("top")
+  expect found.pictures.map(picture => picture.inside) is [:unreadable(_), :dated(_)]
+  expect not found.is_complete()
+}

@@ -64,6 +64,18 @@ test "a folder that can't be read" with scenarios {
   })
 }
 
+test "a picture that can't be opened keeps its other clues" with scenarios {
+  with_pictures(["a 1974.jpg"], () => {
+    main_host()
+      .run_function(() => file_details.chmod("pics/a 1974.jpg", 0) catch _ { panic("can't lock") })
+    result = run_command("pics")
+    expect result.exit_code == 1 and result.stdout.contains("\n1974\n  a 1974.jpg\n")
+    expect result.stdout.contains(
+      "      - It couldn't be opened to look for a date inside: access is denied.\n"
+    )
+  })
+}
+
 test "a reader that goes away ends the tool with 141" with scenarios {
   with_pictures(["a.jpg"], () => {
     process = start_command("pics")

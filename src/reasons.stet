@@ -115,6 +115,7 @@ fn remark_reason(remark: Remark) -> Reason {
     :wrong_clock(day) => Reason {
       text: "The file's time, {day_text(day)}, is from a clock that was wrong.",
     }
+    :unreadable(why) => Reason { text: "It couldn't be opened to look for a date inside: {why}." }
     :no_year(name) => Reason { text: "It looks like {shown(name)}, but nothing says which year." }
     :near_miss(name) => Reason {
       text: "It may not be {shown(name)} itself, so that date isn't used.",

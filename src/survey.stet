@@ -93,7 +93,9 @@ fn read_entries(collection: Collection, list: FamilyList, given: Circumstances) 
         any entry in all { entry.path == other.path }
       }
 
-      all.push(Entry.new(picture.path, times[all.size], own_names[all.size], levels, list))
+      var entry = Entry.new(picture.path, times[all.size], own_names[all.size], levels, list)
+      entry.weigh_inside(picture.inside)
+      all.push(entry)
     }
   }
 

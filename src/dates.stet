@@ -13,6 +13,14 @@ pub const no_end: Day = 2_932_896
 // The year of the oldest photograph. An earlier number in a name isn't taken for a year.
 pub const first_year = 1826
 
+// Disks and cameras whose clocks were never set count from 1970 or 1980.
+pub const earliest_real_day = time.Date { year: 1990, month: 1, day: 1 }.day_number()
+
+// Says whether a clock that was right can have shown this day.
+pub fn is_believable(day: Day, today: time.Date) -> Bool {
+  earliest_real_day <= day <= today.day_number() + 1
+}
+
 pub data Span { first: Day, last: Day } where first <= last
 
 // The smallest part of a date that's written. "1-30 June 1998" has days, and "June 1998" doesn't.

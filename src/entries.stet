@@ -1,4 +1,6 @@
 // Gathers the clues that belong to one picture, and weighs them in order of strength.
+import time
+import ./cameras { CameraDate, Doubt }
 import ./dates { Day, Span, allows }
 import ./estimates { Clue, Estimate, Source }
 import ./family_list { FamilyList }
@@ -15,6 +17,7 @@ pub type Remark =
   | near_miss(occasion: Text)  // A name has all of its words, but doesn't mention it.
   | wrong_clock(day: Day)
   | unreadable(why: Text)
+  | camera_unused(CameraDate, Doubt)
   | out_of_order(earlier: Text, later: Text)  // the paths of two pictures in its run
   | still_out_of_order(earlier: Text, later: Text)  // the same, found once every clue was weighed
   | read_differently(readings: List<Span>, paths: List<Text>)  // a date that those pictures share
@@ -173,8 +176,26 @@ fn Entry.weigh_mentions(edit self, mentions: [Mention], folder: Source?) {
 }
 
 // This comes next after the folders.
-pub fn Entry.weigh_inside(edit self, inside: Inside) {
-  if inside is :unreadable(why) { @remarks.push(:unreadable(why)) }
+pub fn Entry.weigh_inside(edit self, inside: Inside, today: time.Date) {
+  match inside {
+    :no_date => {}
+    :unreadable(why) => @remarks.push(:unreadable(why))
+    :dated(exif) => @weigh_camera(CameraDate { exif }, today)
+  }
+}
+
+fn Entry.weigh_camera(edit self, date: CameraDate, today: time.Date) {
+  if @sign_of_print(date) is some(doubt) { return @remarks.push(:camera_unused(date, doubt)) }
+  day = date.real_day(today) else return @remarks.push(:camera_unused(date, :wrong_clock))
+  @estimate.weigh(Clue { source: :camera(date), readings: [dates.only(day)] })
+}
+
+// A scan or a photograph of a print has the date on which that copy was made.
+fn Entry.sign_of_print(self, date: CameraDate) -> Doubt? {
+  if @is_named_as_scan() { return :named_as_scan }
+  if not date.exif.has_exposure { return :no_exposure }
+  is_old = @estimate.likely_days().all(span => span.last < dates.earliest_real_day)
+  if is_old { :old_print } else { none }
 }
 
 // Says whether the file's time may stand as the picture's date. That's only when nothing is
@@ -188,10 +209,13 @@ pub fn Entry.can_go_by_file_time(self) -> Bool {
 
 pub fn Entry.is_older_than_its_file(self) -> Bool { @estimate.hull().last + 1 < @stamp.day }
 
+fn Entry.is_named_as_scan(self) -> Bool {
+  @is_in_scans or names.mentions_scanning(names.stem(@path))
+}
+
 fn Entry.is_copy_of_older(self) -> Bool {
-  @is_in_scans
-    or names.mentions_scanning(names.stem(@path))
-    or @remarks.any(remark => remark is :about_copying(_))
+  @is_named_as_scan()
+    or @remarks.any(remark => remark is :about_copying(_) | :camera_unused(_, :no_exposure))
 }
 
 pub spec fn Entry.went_by_file_time(self) -> Bool {

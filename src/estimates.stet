@@ -2,6 +2,7 @@
 //
 // Only this module can change an estimate, so its claims hold for every date that's reported.
 import time
+import ./cameras { CameraDate }
 import ./dates { Day, Span, allows }
 import ./stamps { Stamp }
 
@@ -11,6 +12,7 @@ pub type Source =
   | yearly_occasion(name: Text, date: Text, folder: Text?)
   | name(text: Text)
   | folder(name: Text, path: Text)
+  | camera(CameraDate)
   | folder_mate(path: Text)  // a picture that shows which way their folder's date is read
   | neighbors(earlier: Text?, later: Text?)  // the paths of the pictures that bound this one
   | saved_on(Stamp)  // a file time that may be the day of the picture
@@ -167,6 +169,12 @@ pub fn Estimate.fitting_days(self) -> List<Span> {
   }
 
   days
+}
+
+// Returns those days, or the whole range if there are none. That's shown as a conflict already.
+pub fn Estimate.likely_days(self) -> List<Span> {
+  days = @fitting_days()
+  if days.is_empty() { @readings } else { days }
 }
 
 // A file's time only says for sure that its picture wasn't taken later.

@@ -1,4 +1,5 @@
 // Says in plain words why a picture got its date.
+import ./cameras { CameraDate, Doubt }
 import ./dates { allows }
 import ./entries { Entry, Remark }
 import ./estimates { Clue, Finding, fits_all }
@@ -66,9 +67,23 @@ fn clue_text(clue: Clue) -> Text {
     }
     :folder_mate(path) => "{neighbor_text(path)} shows that the folder's date means {date}"
     :folder(name, _) => "The folder \"{shown(name)}\" says {date}"
+    :camera(inside) => camera_text(inside)
     :neighbors(earlier, later) =>
       "It's numbered {place_text(earlier, later)}, which suggests {date}"
     :saved_on(stamp) | :saved_by(stamp) => "The file was saved on {day_text(stamp.day)}"
+  }
+}
+
+fn camera_text(date: CameraDate) -> Text {
+  "The camera \"{shown(date.exif.camera)}\" says {day_text(date.exif.day)}"
+}
+
+fn doubt_text(doubt: Doubt) -> Text {
+  match doubt {
+    :named_as_scan => "the picture's name or folder speaks of scans"
+    :no_exposure => "with no exposure time this looks like a scan"
+    :old_print => "this looks like a photograph of an old print, from before 1990"
+    :wrong_clock => "its clock seems to have been wrong"
   }
 }
 
@@ -116,6 +131,9 @@ fn remark_reason(remark: Remark) -> Reason {
       text: "The file's time, {day_text(day)}, is from a clock that was wrong.",
     }
     :unreadable(why) => Reason { text: "It couldn't be opened to look for a date inside: {why}." }
+    :camera_unused(date, doubt) => Reason {
+      text: "{camera_text(date)}, but {doubt_text(doubt)}, so that date isn't used.",
+    }
     :no_year(name) => Reason { text: "It looks like {shown(name)}, but nothing says which year." }
     :near_miss(name) => Reason {
       text: "It may not be {shown(name)} itself, so that date isn't used.",

@@ -114,11 +114,7 @@ fn note_clashes(edit all: [Entry], run: [Int]) {
 pub fn check_order(edit all: [Entry], stretch: [Int]) {
   claim all_continue(all, old all)
 
-  fitting = stretch.map(at => {
-    days = all[at].estimate.fitting_days()
-    if days.is_empty() { all[at].estimate.readings } else { days }  // That's shown already.
-  })
-
+  fitting = stretch.map(at => all[at].estimate.likely_days())
   for clash in neighbors.clashes(fitting) {
     (earlier, later) = (stretch[clash.earlier], stretch[clash.later])
     remark = entries.Remark.still_out_of_order(all[earlier].path, all[later].path)

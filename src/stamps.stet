@@ -3,7 +3,7 @@ part proofs/stamps
 
 import time
 import zone { Zone }
-import ./dates { Day, Span }
+import ./dates { Day, Span, earliest_real_day }
 import ./gather { Picture }
 
 // How many files make a crowd.
@@ -11,9 +11,6 @@ pub type CrowdSize = Int where it >= 2
 
 pub const usual_crowd: CrowdSize = 5
 pub const crowd_window = 5m
-
-// Disks and cameras whose clocks were never set count from 1970 or 1980.
-const earliest_real_day = time.Date { year: 1990, month: 1, day: 1 }.day_number()
 
 pub type Kind =
   | lone        // This may be when the picture was taken.
@@ -137,10 +134,7 @@ fn stamp_alone(picture: Picture, given: Circumstances) -> Stamp {
   }
 
   day = given.local_zone.to_local(earliest_time(picture)).date.day_number()
-  if not earliest_real_day <= day <= given.today.day_number() + 1 {
-    return Stamp { day, kind: :wrong_clock }
-  }
-
+  if not dates.is_believable(day, given.today) { return Stamp { day, kind: :wrong_clock } }
   Stamp { day, kind: if birth_here(picture) is none { :lone } else { :saved_here } }
 }
 

@@ -94,7 +94,7 @@ fn read_entries(collection: Collection, list: FamilyList, given: Circumstances) 
       }
 
       var entry = Entry.new(picture.path, times[all.size], own_names[all.size], levels, list)
-      entry.weigh_inside(picture.inside)
+      entry.weigh_inside(picture.inside, given.today)
       all.push(entry)
     }
   }

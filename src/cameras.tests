@@ -1,0 +1,145 @@
+// These tests survey pictures that have dates inside.
+import zone { Zone }
+import ./entries { Entry }
+import ./family_list
+import ./gather { Collection, Picture }
+import ./reasons
+import ./stamps { Circumstances }
+import ./survey { Survey }
+import ./wording
+
+const today = time.Date { year: 2027, month: 1, day: 7 }
+
+// Without a time, it's noon.
+fn moment(text: Str) -> Moment {
+  (day, hour) = text.cut(' ')
+  time.parse("{day}T{hour else "12:00"}:00Z") else panic("not a time")
+}
+
+// Unless it's given another time, a picture was saved on the copying day.
+fn plain(path: Str) -> Picture { Picture { path, modified: moment("2015-03-12") } }
+
+fn saved(picture: Picture, when: Str) -> Picture { Picture { ..picture, modified: moment(when) } }
+
+fn taken(
+  path: Str,
+  when: Str,
+  camera: Str = "PowerShot A70",
+  has_exposure: Bool = true,
+) -> Picture {
+  day = time.date(moment(when)).day_number()
+  ms_since_midnight = time.time_of_day(moment(when)).ms_since_midnight()
+  Picture { ..plain(path), inside: :dated(Exif { camera, day, ms_since_midnight, has_exposure }) }
+}
+
+fn surveyed(pictures: [Picture], list: Str = "") -> Survey {
+  all = pictures + ["v.png", "w.png", "x.png", "y.png", "z.png"].map(plain)
+  parsed = family_list.parse(list, all.map(picture => picture.path), today.year)
+  given = Circumstances { local_zone: Zone.new_utc(), today }
+  survey.survey(Collection { top_name: "Pictures", pictures: all }, parsed, given)
+}
+
+fn entries_of(pictures: [Picture], list: Str = "") -> List<Entry> {
+  all = surveyed(pictures, list).entries
+  pictures.map(picture => all.first_where(entry => entry.path == picture.path) else panic("lost"))
+}
+
+// Each ends with "?" for a guess, and with "!" if a conflict is shown.
+fn dates_of(pictures: [Picture], list: Str = "") -> List<Text> {
+  entries_of(pictures, list).map(entry => {
+    var text = wording.readings_text(entry.estimate.readings)
+    if entry.estimate.is_guess() { text.add("?") }
+    if reasons.reasons(entry).any(reason => reason.is_conflict) { text.add("!") }
+    text
+  })
+}
+
+fn date_of(picture: Picture, list: Str = "") -> Text { dates_of([picture], list)[0] }
+
+fn reasons_of(picture: Picture, list: Str = "") -> List<Text> {
+  reasons.reasons(entries_of([picture], list)[0]).map(reason => reason.text)
+}
+
+test "the camera's day dates a picture, and a reason names the camera safely" {
+  expect date_of(taken("a.jpg", "2004-06-14 23:30")) == "14 June 2004"
+  expect reasons_of(taken("a.jpg", "2004-06-14", "A\n70"))[0]
+    == `The camera "A\x0a70" says 14 June 2004.`
+}
+
+test "it narrows, settles readings and conflicts, just after the folders" {
+  (path, list, date) = each(
+    ("picnic 03-04-2005.jpg", "", "3 April 2005"),
+    ("2005/lake.jpg", "", "3 April 2005"),
+    ("Backup 2015/lake.jpg", "", "3 April 2005"),
+    ("beach 1999.jpg", "", "1999?!"),
+    ("1999/more/beach.jpg", "", "1999?!"),
+    ("cake.jpg", "cake.jpg = 2005", "2005"),
+    ("barn.jpg", "barn.jpg = 2003", "2003!"),
+    ("fair.jpg", "Fair = 2003", "2003?!"),
+    ("fair.jpg", "Fair = 3 May", "3 April 2005?!"),
+  )
+  expect date_of(taken(path, "2005-04-03"), list) == date
+}
+
+test "it bounds its neighbors, and settles its folder's date" {
+  run = [
+    taken("IMG_0001.jpg", "2004-06-14"),
+    plain("IMG_0002.jpg"),
+    taken("IMG_0003.jpg", "2004-06-20"),
+  ]
+  expect dates_of(run)[1] == "14 June 2004 to 20 June 2004?"
+  expect dates_of([taken("03-04-2005/a.jpg", "2005-04-03"), plain("03-04-2005/b.jpg")])
+    == ["3 April 2005", "3 April 2005?"]
+}
+
+test "like a name's day, it's doubted on the copying day and conflicts after it" {
+  expect date_of(taken("a.jpg", "2015-03-12")) == "12 March 2015?"
+  expect date_of(taken("a.jpg", "2015-03-14")) == "14 March 2015?!"
+}
+
+test "the date inside a scan or an old print isn't used, and a reason says why" {
+  scan = taken("Gran.jpg", "2009-06-14", has_exposure: false)
+  (picture, date, why) = each(
+    (taken("Scans/Gran.jpg", "2009-06-14"), "2015 or earlier", "speaks of scans"),
+    (taken("Gran scan.jpg", "2009-06-14"), "2015 or earlier", "speaks of scans"),
+    (scan, "2015 or earlier", "no exposure time"),
+    (
+      saved(Picture { ..scan, path: "Dad.jpg" }, "2009-06-14"),
+      "2009 or earlier",
+      "no exposure time",
+    ),
+    (taken("Gran 1952.jpg", "2009-06-14"), "1952", "an old print"),
+    (taken("Gran before 1989.jpg", "2009-06-14"), "1989 or earlier", "an old print"),
+  )
+  expect date_of(picture) == date
+  expect reasons_of(picture).any(text => {
+    text.starts_with(`The camera "PowerShot A70" says 14 June 2009, but `)
+      and text.contains(why)
+      and text.ends_with(", so that date isn't used.")
+  })
+}
+
+test "a scan's file time doesn't choose between its readings either" {
+  scan = taken("03-04-2005.jpg", "2005-04-03", has_exposure: false)
+  expect date_of(saved(scan, "2005-04-03")) == "4 March 2005 or 3 April 2005"
+}
+
+test "a picture that may be from 1990 isn't taken for an old print" {
+  expect date_of(taken("Mum c. 1988.jpg", "2009-06-14")) == "1986 to 1990?!"
+  expect date_of(taken("Mum.jpg", "2009-06-14"), "Mum.jpg = c. 1988") == "1986 to 1990!"
+  expect date_of(taken("1987/Mum.jpg", "2009-06-14"), "Mum.jpg = c. 1988") == "1986 to 1990"
+}
+
+test "a clock was wrong before 1990, after tomorrow and on any 1 January" {
+  picture =
+    taken("a.jpg", each("0001-02-03", "1989-12-31", "2009-01-01", "2027-01-09", "9999-12-31"))
+  expect date_of(picture) == "2015 or earlier"
+  expect reasons_of(picture)[1]
+    .ends_with("clock seems to have been wrong, so that date isn't used.")
+}
+
+test "it was right on the days next to those" {
+  expect date_of(taken("a.jpg", "1990-01-02")) == "2 January 1990"
+  expect date_of(taken("a.jpg", "2008-12-31")) == "31 December 2008"
+  expect date_of(saved(taken("a.jpg", "2027-01-08"), "2027-01-07")) == "8 January 2027"
+}

@@ -143,3 +143,43 @@ test "it was right on the days next to those" {
   expect date_of(taken("a.jpg", "2008-12-31")) == "31 December 2008"
   expect date_of(saved(taken("a.jpg", "2027-01-08"), "2027-01-07")) == "8 January 2027"
 }
+
+// Seven pictures that were saved 40 seconds apart on 2 August 2009.
+fn burst(prefix: Str, shown: Str = "2009-08-02", has_exposure: Bool = true) -> List<Picture> {
+  List.filled_by(7, at => Picture {
+    ..taken("{prefix}IMG_000{at + 1}.jpg", shown, has_exposure: has_exposure),
+    modified: moment("2009-08-02") + 40s * at,
+  })
+}
+
+fn copy_count(pictures: [Picture], list: Str = "") -> Int {
+  entries_of(pictures, list).count(entry => entry.stamp.kind is :copied)
+}
+
+test "pictures that were saved on their camera's day are no crowd" {
+  expect dates_of(burst("Party/")).all(date => date == "2 August 2009")
+  expect copy_count(burst(each("Party/", "1999/", "1 May 2003 "))) == 0
+  expect copy_count(burst("2 August 2009 ", "2003-05-01")) == 0
+}
+
+test "they are if that's another day, or isn't used" {
+  expect copy_count(burst("Party/", "2009-08-01")) == 7
+  expect copy_count(burst("Party/", has_exposure: false)) == 7
+  expect copy_count(burst(each("Scans/", "1952/"))) == 7
+}
+
+test "a file time on the day that a wrong clock showed isn't used" {
+  reset = taken("c.jpg", "2000-01-01", has_exposure: each(true, false))
+  expect date_of(saved(reset, "2000-01-01")) == "no date"
+  expect reasons_of(saved(reset, "2000-01-01"))
+    .has("The file's time, 1 January 2000, is from a clock that was wrong.")
+  expect entries_of([saved(reset, "2000-01-02")])[0].stamp.kind is :lone
+}
+
+test "such files make no crowd, and belong to no other" {
+  reset = burst("", "2000-01-01").map(picture => saved(picture, "2000-01-01"))
+  others = reset.map(picture => saved(plain("other/{picture.path}"), "2000-01-01"))
+  expect copy_count(reset + others[..4]) == 0
+  expect copy_count(reset + others) == 7
+  expect dates_of(reset + others)[0] == "no date"
+}

@@ -185,8 +185,13 @@ pub fn Entry.weigh_inside(edit self, inside: Inside, today: time.Date) {
 }
 
 fn Entry.weigh_camera(edit self, date: CameraDate, today: time.Date) {
+  real_day = date.real_day(today)
+
+  // A file time on the day that a wrong clock showed came from that clock too.
+  if @stamp.day == date.exif.day and real_day != date.exif.day { @stamp.kind = :wrong_clock }
+
   if @sign_of_print(date) is some(doubt) { return @remarks.push(:camera_unused(date, doubt)) }
-  day = date.real_day(today) else return @remarks.push(:camera_unused(date, :wrong_clock))
+  day = real_day else return @remarks.push(:camera_unused(date, :wrong_clock))
   @estimate.weigh(Clue { source: :camera(date), readings: [dates.only(day)] })
 }
 
@@ -196,6 +201,12 @@ fn Entry.sign_of_print(self, date: CameraDate) -> Doubt? {
   if not date.exif.has_exposure { return :no_exposure }
   is_old = @estimate.likely_days().all(span => span.last < dates.earliest_real_day)
   if is_old { :old_print } else { none }
+}
+
+// Returns the camera's day if that was used, even if it didn't fit.
+pub fn Entry.camera_day(self) -> Day? {
+  finding = try @estimate.findings.first_where(other => other.clue.source is :camera(_))
+  finding.clue.readings[0].first
 }
 
 // Says whether the file's time may stand as the picture's date. That's only when nothing is

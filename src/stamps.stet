@@ -26,32 +26,40 @@ pub fn Stamp.so_far(self) -> Span { Span { first: dates.no_start, last: @day + 1
 
 pub data Circumstances { local_zone: Zone, today: time.Date, crowd_size: CrowdSize = usual_crowd }
 
-// Returns a stamp for each picture. A picture's entry in `named_days` is the one day that its own
-// name gives, if there is one.
-pub fn stamps(pictures: [Picture], named_days: [Day?], given: Circumstances) -> List<Stamp> {
-  require named_days.size == pictures.size
+// Returns the pictures' stamps, with those on copying days marked. A picture's entry in
+// `named_days` is a day that its own name or its camera gives, if there is one.
+pub fn with_copying_days(
+  pictures: [Picture],
+  alone: [Stamp],
+  named_days: [Day?],
+  crowd_size: CrowdSize,
+) -> List<Stamp> {
+  require alone.size == pictures.size, named_days.size == pictures.size
+  require alone.all(stamp => stamp.kind is not :copied)
   claim result.size == pictures.size
 
-  // A file is taken for a copy exactly when some crowd has a file of the same day.
+  // A file is taken for a copy exactly when some crowd has a file of the same day, unless its own
+  // clock was wrong.
   claim every stamp in result {
-    (stamp.kind is :copied) == is_copying_day(
-      suspects_among(pictures, named_days, result, result.size),
-      stamp.day,
-      given.crowd_size,
-    )
+    (stamp.kind is :copied)
+      == (stamp.kind is not :wrong_clock
+        and is_copying_day(
+          suspects_among(pictures, named_days, result, result.size),
+          stamp.day,
+          crowd_size,
+        ))
   }
 
   // Nothing else about a stamp depends on the other files.
   claim every at, stamp in result {
-    alone = stamp_alone(pictures[at], given)
-    stamp.day == alone.day
-      and (stamp.kind == alone.kind or stamp.kind is :copied)
-      and (stamp.kind is :wrong_clock) == (alone.kind is :wrong_clock)
+    stamp.day == alone[at].day
+      and (stamp.kind == alone[at].kind or stamp.kind is :copied)
+      and (stamp.kind is :wrong_clock) == (alone[at].kind is :wrong_clock)
   }
 
-  var found = pictures.map(picture => stamp_alone(picture, given))
+  var found = copy alone
 
-  // Files that are stamped with the day in their names are a burst from a camera, not a copy.
+  // Files that are stamped with their own day are a burst from a camera, not a copy.
   var suspects = List<(Moment, Day)>()
   for at, stamp in found {
     invariant suspects == suspects_among(pictures, named_days, found, at)
@@ -61,8 +69,7 @@ pub fn stamps(pictures: [Picture], named_days: [Day?], given: Circumstances) -> 
     }
   }
 
-  spec alone = found
-  mark_copying_days(edit found, copying_days(suspects, given.crowd_size))
+  mark_copying_days(edit found, copying_days(suspects, crowd_size))
   proof same_suspects(pictures, named_days, alone, found, found.size)
   found
 }
@@ -119,7 +126,7 @@ fn birth_here(picture: Picture) -> Moment? {
   if is_real and birth <= picture.modified + 2s { birth } else { none }
 }
 
-fn stamp_alone(picture: Picture, given: Circumstances) -> Stamp {
+pub fn stamp_alone(picture: Picture, given: Circumstances) -> Stamp {
   claim result.day == given.local_zone.to_local(saved_at(picture)).date.day_number()
   claim result.kind is not :copied
   claim (result.kind is :wrong_clock)
@@ -201,10 +208,15 @@ fn crowded_days(files: [(Moment, Day)], crowd_size: CrowdSize) -> Set<Day> {
 fn mark_copying_days(edit found: List<Stamp>, days: Set<Day>) {
   claim found.size == (old found).size
   claim every at, before in old found {
-    found[at] == if days.has(before.day) { Stamp { ..before, kind: :copied } } else { before }
+    found[at]
+      == if days.has(before.day) and before.kind is not :wrong_clock {
+        Stamp { ..before, kind: :copied }
+      } else {
+        before
+      }
   }
 
   for edit stamp in found {
-    if days.has(stamp.day) { stamp.kind = :copied }
+    if days.has(stamp.day) and stamp.kind is not :wrong_clock { stamp.kind = :copied }
   }
 }

@@ -5,7 +5,8 @@ const today = time.Date { year: 2027, month: 1, day: 7 }
 fn moment(text: Str) -> Moment { time.parse("{text}Z") else panic("not a time") }
 
 fn stamps_in(local_zone: Zone, pictures: [Picture], named_day: Day? = none) -> List<Stamp> {
-  stamps(pictures, List.filled(pictures.size, named_day), Circumstances { local_zone, today })
+  alone = pictures.map(picture => stamp_alone(picture, Circumstances { local_zone, today }))
+  with_copying_days(pictures, alone, List.filled(pictures.size, named_day), usual_crowd)
 }
 
 fn kinds(times: [Moment], named_day: Day? = none) -> List<Kind> {

@@ -3,12 +3,12 @@ import ./entries { Entry, all_continue }
 import ./family_list { FamilyList }
 import ./folder_mates
 import ./folders
-import ./gather { Collection }
-import ./names
+import ./gather { Collection, Picture }
+import ./names { Name }
 import ./numbering
 import ./questions { Group, Question }
 import ./runs
-import ./stamps { Circumstances }
+import ./stamps { Circumstances, CrowdSize }
 
 // The entries are in order of their folders and names.
 pub data Survey { entries: List<Entry>, questions: List<Question>, unseen_occasions: List<Text> }
@@ -52,7 +52,7 @@ pub fn survey(collection: Collection, list: FamilyList, given: Circumstances) ->
   }
 }
 
-// Returns an entry for each picture, with its written clues weighed.
+// Returns an entry for each picture, with its written clues and the date inside it weighed.
 fn read_entries(collection: Collection, list: FamilyList, given: Circumstances) -> List<Entry> {
   claim every picture in collection.pictures {
     any entry in result { entry.path == picture.path }
@@ -69,8 +69,6 @@ fn read_entries(collection: Collection, list: FamilyList, given: Circumstances) 
   own_names = by_folder.flat_map(in_folder => {
     numbering.read_together(in_folder.map(picture => names.stem(picture.path)), this_year)
   })
-
-  times = stamps.stamps(pictures, own_names.map(name => name.exact_day()), given)
 
   var all = List<Entry>()
   for count, in_folder in by_folder {
@@ -93,7 +91,8 @@ fn read_entries(collection: Collection, list: FamilyList, given: Circumstances) 
         any entry in all { entry.path == other.path }
       }
 
-      var entry = Entry.new(picture.path, times[all.size], own_names[all.size], levels, list)
+      stamp = stamps.stamp_alone(picture, given)
+      var entry = Entry.new(picture.path, stamp, own_names[all.size], levels, list)
       entry.weigh_inside(picture.inside, given.today)
       all.push(entry)
     }
@@ -105,7 +104,19 @@ fn read_entries(collection: Collection, list: FamilyList, given: Circumstances) 
     }
   }
 
+  mark_copies(edit all, pictures, own_names, given.crowd_size)
   all
+}
+
+// This has to wait until it's known which cameras' days are used.
+fn mark_copies(edit all: [Entry], pictures: [Picture], own_names: [Name], crowd_size: CrowdSize) {
+  named_days = List.filled_by(all.size, at => {
+    camera_day = all[at].camera_day()
+    if camera_day == all[at].stamp.day { camera_day } else { own_names[at].exact_day() }
+  })
+
+  times = stamps.with_copying_days(pictures, all.map(entry => entry.stamp), named_days, crowd_size)
+  for at, edit entry in all { entry.stamp = times[at] }
 }
 
 fn numbered_runs(all: [Entry]) -> List<List<Int>> {

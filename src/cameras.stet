@@ -1,7 +1,10 @@
-// Decides whether the date inside a picture can be believed.
+// Decides whether the date inside a picture can be believed, and counts each camera's pictures.
 import time
-import ./dates { Day }
+import unicode
+import ./dates { Day, Span }
 import ./exif { Exif }
+import ./gather { Picture }
+import ./names
 
 // Why the date inside a picture isn't used.
 pub type Doubt = named_as_scan | no_exposure | old_print | wrong_clock
@@ -13,3 +16,23 @@ pub fn CameraDate.real_day(self, today: time.Date) -> Day? {
   is_reset = time.Date.from_day_number(@exif.day) is time.Date { month: 1, day: 1, .. }
   if not is_reset and dates.is_believable(@exif.day, today) { @exif.day } else { none }
 }
+
+// `days` runs from the first to the last that its clock showed.
+pub data Camera { name: Text, picture_count: Int, days: Span }
+
+// Returns the cameras in alphabetical order. What gives no exposure time is a scanner.
+pub fn among(pictures: [Picture]) -> List<Camera> {
+  var days = Map<Text, List<Span>>()
+  for picture in pictures {
+    if picture.inside is :dated(found) and found.has_exposure {
+      days.get_or_insert(found.camera, []).push(dates.only(found.day))
+    }
+  }
+
+  days
+    .map((name, shown) => Camera { name, picture_count: shown.size, days: dates.hull(shown) })
+    .sorted_by(camera => (key(camera.name), camera.name))
+}
+
+// Returns a camera's name as it's shown, but without its letter case.
+pub fn key(name: Str) -> Text { unicode.name_key(names.shown(name)) }

@@ -2,8 +2,9 @@
 import zone { Zone }
 import ./entries { Entry }
 import ./family_list
-import ./gather { Collection, Picture }
+import ./gather { Collection }
 import ./reasons
+import ./report
 import ./stamps { Circumstances }
 import ./survey { Survey }
 import ./wording
@@ -182,4 +183,32 @@ test "such files make no crowd, and belong to no other" {
   expect copy_count(reset + others[..4]) == 0
   expect copy_count(reset + others) == 7
   expect dates_of(reset + others)[0] == "no date"
+}
+
+fn printed(pictures: [Picture], list: Str = "") -> Text {
+  report.report(surveyed(pictures, list), [])
+}
+
+test "CAMERAS counts the pictures that have a date and an exposure time, used or not" {
+  pictures = [
+    taken("a.jpg", "2000-12-31"),
+    taken("b.jpg", "2000-01-01"),
+    taken("Scans/c.jpg", "2000-06-14"),
+    taken("d.jpg", "2009-06-14", has_exposure: false),
+    taken("e.jpg", "2009-06-14", "CanoScan", has_exposure: false),
+    taken("f.jpg", "2012-06-14", "iPhone\t4"),
+    taken("g.jpg", "2004-06-14", "FinePix A303"),
+  ]
+  expect printed(pictures).contains("""
+      12 March 2015 (12 files)
+
+    == CAMERAS ==
+
+      FinePix A303: 1 picture, 14 June 2004
+      iPhone\\x094: 1 picture, 14 June 2012
+      PowerShot A70: 3 pictures, 1 January 2000 to 31 December 2000
+
+    == TIMELINE ==
+    """)
+  expect not printed(pictures[3..5]).contains("CAMERAS")
 }

@@ -1,4 +1,5 @@
 // Lays a survey out as text.
+import ./cameras { Camera }
 import ./dates
 import ./entries { Entry }
 import ./family_list
@@ -34,6 +35,7 @@ pub fn report(found: Survey, omissions: [Omission]) -> Text {
     "{unplaced.size.with_commas()} not yet placed, {disputed.size.with_commas()} with conflicting clues.\n"
   )
   add_section(edit text, "COPYING DAYS", copying_days(found.entries))
+  add_section(edit text, "CAMERAS", found.cameras.map(camera_line).join(""))
   add_section(edit text, "TIMELINE", by_date(found.entries, placed))
   add_section(edit text, "NOT YET PLACED", by_date(found.entries, unplaced))
   add_section(edit text, "CONFLICTING CLUES (marked ! above)", conflicts(found.entries, disputed))
@@ -88,6 +90,12 @@ fn copying_days(all: [Entry]) -> Text {
   }
 
   text
+}
+
+fn camera_line(camera: Camera) -> Text {
+  var days = wording.day_text(camera.days.first)
+  if camera.days.day_count() > 1 { days.add(" to {wording.day_text(camera.days.last)}") }
+  "  {shown(camera.name)}: {camera.picture_count.with_noun("picture", "pictures")}, {days}\n"
 }
 
 // Each question is laid out as lines of the owner's list, so that she can copy it there.

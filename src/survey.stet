@@ -1,4 +1,5 @@
 // Works out a date for each picture in a collection. This uses no ports.
+import ./cameras { Camera }
 import ./entries { Entry, all_continue }
 import ./family_list { FamilyList }
 import ./folder_mates
@@ -11,7 +12,12 @@ import ./runs
 import ./stamps { Circumstances, CrowdSize }
 
 // The entries are in order of their folders and names.
-pub data Survey { entries: List<Entry>, questions: List<Question>, unseen_occasions: List<Text> }
+pub data Survey {
+  entries: List<Entry>,
+  cameras: List<Camera>,
+  questions: List<Question>,
+  unseen_occasions: List<Text>,
+}
 
 pub fn survey(collection: Collection, list: FamilyList, given: Circumstances) -> Survey {
   // Every picture is there, and has the date that her list gives it.
@@ -46,6 +52,7 @@ pub fn survey(collection: Collection, list: FamilyList, given: Circumstances) ->
   groups = stretches.map(members => Group.of_stretch(all, members))
     + open_folders.map(members => Group.of_folder(members))
   Survey {
+    cameras: cameras.among(collection.pictures),
     questions: questions.choose(all, groups),
     unseen_occasions: unseen_occasions(all, list),
     entries: all,

@@ -9,10 +9,14 @@ import ./names
 // Why the date inside a picture isn't used.
 pub type Doubt = named_as_scan | no_exposure | old_print | wrong_clock
 
-pub data CameraDate { exif: Exif }
+// What the owner's list says of a camera's clock.
+pub data Correction { line: Int }
+
+pub data CameraDate { exif: Exif, correction: Correction? }
 
 // Returns none if the clock was wrong. One that's reset starts on a 1 January.
 pub fn CameraDate.real_day(self, today: time.Date) -> Day? {
+  if @correction is not none { return none }
   is_reset = time.Date.from_day_number(@exif.day) is time.Date { month: 1, day: 1, .. }
   if not is_reset and dates.is_believable(@exif.day, today) { @exif.day } else { none }
 }

@@ -35,7 +35,7 @@ fn taken(
 
 fn surveyed(pictures: [Picture], list: Str = "") -> Survey {
   all = pictures + ["v.png", "w.png", "x.png", "y.png", "z.png"].map(plain)
-  parsed = family_list.parse(list, all.map(picture => picture.path), today.year)
+  parsed = family_list.parse(list, all.map(picture => picture.path), today.year, among(all))
   given = Circumstances { local_zone: Zone.new_utc(), today }
   survey.survey(Collection { top_name: "Pictures", pictures: all }, parsed, given)
 }
@@ -211,4 +211,34 @@ test "CAMERAS counts the pictures that have a date and an exposure time, used or
     == TIMELINE ==
     """)
   expect not printed(pictures[3..5]).contains("CAMERAS")
+}
+
+fn after_a_reset() -> List<Picture> {
+  [
+    taken("a.jpg", "2000-01-01"),
+    taken("b.jpg", "2000-01-03"),
+    saved(taken("c.jpg", "2000-01-01"), "2000-01-01"),
+    taken("d.jpg", "2000-01-03", "FinePix A303"),
+  ]
+}
+
+const reset_line = "\n  PowerShot A70: 3 pictures, 1 January 2000 to 3 January 2000\n"
+
+test "her list can call one camera's clock wrong" {
+  (pictures, list) = (after_a_reset(), "\ncamera: powershot a70 = wrong")
+  expect dates_of(pictures) == ["2015 or earlier", "3 January 2000", "no date", "3 January 2000"]
+  expect dates_of(pictures, list)
+    == ["2015 or earlier", "2015 or earlier", "no date", "3 January 2000"]
+  expect printed(pictures).contains(reset_line) and printed(pictures, list).contains(reset_line)
+  expect date_of(saved(pictures[1], "2000-01-03"), list) == "no date"
+  expect reasons_of(pictures[1], list)[1]
+    .contains("line 2 of your list says that its clock was wrong")
+}
+
+test "any camera can be named as CAMERAS shows it" (model: Text) {
+  for name in ["x{model}", "{model}.jpg", "a.jpg = #{model}", "unnamed"] {
+    picture = taken("a.jpg", "2004-06-14", name)
+    expect date_of(picture, "camera: {names.shown(name).upper_ascii()} = wrong")
+      == "2015 or earlier"
+  }
 }

@@ -176,11 +176,14 @@ fn Entry.weigh_mentions(edit self, mentions: [Mention], folder: Source?) {
 }
 
 // This comes next after the folders.
-pub fn Entry.weigh_inside(edit self, inside: Inside, today: time.Date) {
+pub fn Entry.weigh_inside(edit self, inside: Inside, list: FamilyList, today: time.Date) {
   match inside {
     :no_date => {}
     :unreadable(why) => @remarks.push(:unreadable(why))
-    :dated(exif) => @weigh_camera(CameraDate { exif }, today)
+    :dated(exif) => {
+      correction = list.clocks.get(cameras.key(exif.camera))
+      @weigh_camera(CameraDate { exif, correction }, today)
+    }
   }
 }
 

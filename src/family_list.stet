@@ -1,8 +1,10 @@
-// Reads the owner's list, in which each line is `picture = date` or `occasion = date`.
+// Reads the owner's list, in which each line is `picture = date`, `occasion = date` or
+// `camera: name = what its clock got wrong`.
 //
 // A line that can't be used is a mistake, and stops the survey. Skipping it would let a weaker clue
 // beat a date that the owner gave.
 import unicode
+import ./cameras { Camera, Correction }
 import ./dates { Span }
 import ./names { shown }
 import ./occasions { Occasion }
@@ -14,6 +16,7 @@ pub data Told { line: Int, readings: List<Span> }
 pub data FamilyList {
   told: Map<Text, Told> = Map(),  // by the picture's path
   occasions: List<Occasion> = [],
+  clocks: Map<Text, Correction> = Map(),  // by `cameras.key`
 }
 
 pub type Problem =
@@ -23,6 +26,9 @@ pub type Problem =
   | no_such_picture(name: Text)
   | several_pictures(name: Text, example: Text)
   | told_twice(earlier_line: Int)
+  | not_a_clock(text: Text)
+  | no_such_camera(name: Text)
+  | camera_twice(earlier_line: Int)
 
 pub data Mistake { line: Int, problem: Problem }
 
@@ -38,16 +44,21 @@ pub fn Mistake.message(self) -> Text {
     :several_pictures(name, example) =>
       "several pictures are named \"{name}\". Give its folder too, as in \"{example}\""
     :told_twice(earlier_line) => "line {earlier_line} gives this picture a different date"
+    :not_a_clock(text) => "expected \"wrong\" for a camera, and not \"{text}\""
+    :no_such_camera(name) => "there's no camera \"{name}\". Write its name as it is under CAMERAS"
+    :camera_twice(earlier_line) => "line {earlier_line} is already about this camera"
   }
 }
 
-// `paths` are those of all the pictures. Fails with every mistake in the list.
-pub fn parse(text: Str, paths: [Text], this_year: Int) -> FamilyList {
+// `paths` and `known` are all the pictures and cameras. Fails with every mistake in the list.
+pub fn parse(text: Str, paths: [Text], this_year: Int, known: [Camera] = []) -> FamilyList {
   // No line that gives a date is skipped or overwritten.
   claim if succeeds {
     every line in lines_of(text) {
       if sides(unicode.trim(line)) is some((name, date)) {
-        if names.is_picture(name) {
+        if camera_in(name, known) is some(camera) {
+          result.clocks.has(unicode.name_key(camera))
+        } else if names.is_picture(name) {
           meaning(Index.new(paths), name, date, this_year) is some((path, readings))
             and result.told.get(path)?.readings == readings
         } else {
@@ -65,7 +76,9 @@ pub fn parse(text: Str, paths: [Text], this_year: Int) -> FamilyList {
     invariant if mistakes.is_empty() {
       every done in lines[..at] {
         if sides(unicode.trim(done)) is some((name, date)) {
-          if names.is_picture(name) {
+          if camera_in(name, known) is some(camera) {
+            list.clocks.has(unicode.name_key(camera))
+          } else if names.is_picture(name) {
             meaning(index, name, date, this_year) is some((path, readings))
               and list.told.get(path)?.readings == readings
           } else {
@@ -76,7 +89,7 @@ pub fn parse(text: Str, paths: [Text], this_year: Int) -> FamilyList {
       }
     }
 
-    list.add_line(at + 1, unicode.trim(line), index, this_year) catch problem {
+    list.add_line(at + 1, unicode.trim(line), index, known, this_year) catch problem {
       mistakes.push(Mistake { line: at + 1, problem })
     }
   }
@@ -117,14 +130,24 @@ fn meaning(index: Index, name: Str, date: Str, this_year: Int) -> (Text, List<Sp
   (path, try phrases.read_whole(date, this_year))
 }
 
-fn FamilyList.add_line(edit self, line: Int, text: Str, index: Index, this_year: Int) {
+fn FamilyList.add_line(
+  edit self,
+  line: Int,
+  text: Str,
+  index: Index,
+  known: [Camera],
+  this_year: Int,
+) {
   claim every path, told in old @told { @told.get(path) == told }
+  claim every key, correction in old @clocks { @clocks.get(key) == correction }
   claim every occasion: Occasion {
     if is_listed(occasion, old @occasions) { is_listed(occasion, @occasions) }
   }
 
   claim if succeeds and sides(text) is some((name, date)) {
-    if names.is_picture(name) {
+    if camera_in(name, known) is some(camera) {
+      @clocks.has(unicode.name_key(camera))
+    } else if names.is_picture(name) {
       meaning(index, name, date, this_year) is some((path, readings))
         and @told.get(path)?.readings == readings
     } else {
@@ -135,6 +158,11 @@ fn FamilyList.add_line(edit self, line: Int, text: Str, index: Index, this_year:
   if text.is_empty() or text.starts_with("#") { return }
   (left, some(right)) = text.cut_last('=') else fail Problem.no_equals
   (name, date) = (unicode.trim(left), unicode.trim(right))
+  if camera_in(name, known) is some(camera) {
+    if not date.is_empty() { @add_clock(line, camera, date, known) }
+    return
+  }
+
   if has_picture_inside(name) { fail Problem.no_such_picture(name) }
   if date.is_empty() { return }  // This is a question that she hasn't answered yet.
   if has_sign(date) { fail Problem.not_a_date(date) }
@@ -162,7 +190,7 @@ fn has_sign(date: Str) -> Bool {
 }
 
 fn FamilyList.add_occasion(edit self, name: Str, date: Str, this_year: Int) {
-  claim identical(@told, old @told)
+  claim identical(@told, old @told) and identical(@clocks, old @clocks)
   claim every other: Occasion {
     if is_listed(other, old @occasions) { is_listed(other, @occasions) }
   }
@@ -178,6 +206,27 @@ fn FamilyList.add_occasion(edit self, name: Str, date: Str, this_year: Int) {
   } else {
     @occasions.push(occasion)
   }
+}
+
+// Returns the camera that a line's name is about. A picture's path may begin with "camera:" too.
+fn camera_in(name: Str, known: [Camera]) -> Text? {
+  (word, rest) = name.cut(':')
+  if not word.equals_no_case_ascii("camera") { return none }
+  camera = unicode.trim(try rest)
+  if names.is_picture(name) and not is_known(camera, known) { none } else { camera }
+}
+
+fn is_known(camera: Str, known: [Camera]) -> Bool {
+  key = unicode.name_key(camera)
+  known.any(other => cameras.key(other.name) == key)
+}
+
+fn FamilyList.add_clock(edit self, line: Int, camera: Str, value: Str, known: [Camera]) {
+  if not is_known(camera, known) { fail Problem.no_such_camera(camera) }
+  if not value.equals_no_case_ascii("wrong") { fail Problem.not_a_clock(value) }
+  key = unicode.name_key(camera)
+  if @clocks.get(key) is some(earlier) { fail Problem.camera_twice(earlier.line) }
+  @clocks[key] = Correction { line }
 }
 
 // Returns a picture's path as it has to be written at the start of a line.

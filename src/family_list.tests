@@ -134,3 +134,34 @@ test "each line is kept or reported by its number, whatever ends it" (
     expect list.told.map((path, told) => (path, told.line)) == pictures
   }
 }
+
+fn with_camera(text: Str) -> FamilyList {
+  camera = Camera { name: "PowerShot A70", picture_count: 1, days: on("2000-01-03") }
+  parse(text, ["camera: old.jpg"], 2027, [camera])
+}
+
+fn camera_mistakes(text: Str) -> List<(Int, Problem)> {
+  _ = with_camera(text) catch e { return e.all.map(mistake => (mistake.line, mistake.problem)) }
+  []
+}
+
+test "a camera's line has to name a camera, once, and say what was wrong" {
+  text = "camera: Brownie = wrong\ncamera: = wrong\ncamera: PowerShot A70 = 2004\n"
+    + "camera: PowerShot A70 = wrong\nCamera:POWERSHOT A70=Wrong"
+  expect camera_mistakes(text) == [
+    (1, :no_such_camera("Brownie")),
+    (2, :no_such_camera("")),
+    (3, :not_a_clock("2004")),
+    (5, :camera_twice(4)),
+  ]
+}
+
+test "a camera's line with no value is skipped" {
+  expect with_camera("camera: Brownie =\ncamera: PowerShot A70 =") == FamilyList {}
+}
+
+test "an occasion or a picture may still begin with camera" {
+  list = with_camera("camera club outing = 3 May 1998\ncamera = 1999\ncamera: old.jpg = 1974")
+  expect list.occasions.map(occasion => occasion.name) == ["camera club outing", "camera"]
+  expect list.told.keys() == ["camera: old.jpg"] and list.clocks.is_empty()
+}

@@ -5,6 +5,7 @@ import cli
 import io
 import system
 import zone
+import ./cameras
 import ./family_list { FamilyList }
 import ./gather { Collection }
 import ./report
@@ -34,7 +35,8 @@ fn read_list(options: Options, collection: Collection, this_year: Int) -> Family
     io.read_text("{options.folder.path()}/dates.txt") catch io.Error { reason: :missing, .. } { "" }
   }
 
-  family_list.parse(text, collection.pictures.map(picture => picture.path), this_year)
+  paths = collection.pictures.map(picture => picture.path)
+  family_list.parse(text, paths, this_year, cameras.among(collection.pictures))
 }
 
 fn main() -> u8 {

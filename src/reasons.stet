@@ -78,11 +78,13 @@ fn camera_text(date: CameraDate) -> Text {
   "The camera \"{shown(date.exif.camera)}\" says {day_text(date.exif.day)}"
 }
 
-fn doubt_text(doubt: Doubt) -> Text {
+fn doubt_text(date: CameraDate, doubt: Doubt) -> Text {
   match doubt {
     :named_as_scan => "the picture's name or folder speaks of scans"
     :no_exposure => "with no exposure time this looks like a scan"
     :old_print => "this looks like a photograph of an old print, from before 1990"
+    :wrong_clock if date.correction is some(correction) =>
+      "line {correction.line} of your list says that its clock was wrong"
     :wrong_clock => "its clock seems to have been wrong"
   }
 }
@@ -132,7 +134,7 @@ fn remark_reason(remark: Remark) -> Reason {
     }
     :unreadable(why) => Reason { text: "It couldn't be opened to look for a date inside: {why}." }
     :camera_unused(date, doubt) => Reason {
-      text: "{camera_text(date)}, but {doubt_text(doubt)}, so that date isn't used.",
+      text: "{camera_text(date)}, but {doubt_text(date, doubt)}, so that date isn't used.",
     }
     :no_year(name) => Reason { text: "It looks like {shown(name)}, but nothing says which year." }
     :near_miss(name) => Reason {

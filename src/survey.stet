@@ -100,7 +100,7 @@ fn read_entries(collection: Collection, list: FamilyList, given: Circumstances) 
 
       stamp = stamps.stamp_alone(picture, given)
       var entry = Entry.new(picture.path, stamp, own_names[all.size], levels, list)
-      entry.weigh_inside(picture.inside, given.today)
+      entry.weigh_inside(picture.inside, list, given.today)
       all.push(entry)
     }
   }

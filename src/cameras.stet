@@ -10,15 +10,24 @@ import ./names
 pub type Doubt = named_as_scan | no_exposure | old_print | wrong_clock
 
 // What the owner's list says of a camera's clock.
-pub data Correction { line: Int }
+pub data Correction { line: Int, fault: Fault }
+
+pub type Fault = wrong | behind_by(days: Int)  // The days are negative if it was ahead.
 
 pub data CameraDate { exif: Exif, correction: Correction? }
 
+// Returns the day as her list moves it, unless that's off the calendar.
+pub fn CameraDate.moved_day(self) -> Day? {
+  :behind_by(days) = (try @correction).fault else return none
+  Day.of(@exif.day + days)
+}
+
 // Returns none if the clock was wrong. One that's reset starts on a 1 January.
 pub fn CameraDate.real_day(self, today: time.Date) -> Day? {
-  if @correction is not none { return none }
   is_reset = time.Date.from_day_number(@exif.day) is time.Date { month: 1, day: 1, .. }
-  if not is_reset and dates.is_believable(@exif.day, today) { @exif.day } else { none }
+  if @correction is none and is_reset { return none }
+  day = if @correction is none { @exif.day } else { try @moved_day() }
+  if dates.is_believable(day, today) { day } else { none }
 }
 
 // `days` runs from the first to the last that its clock showed.

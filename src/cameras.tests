@@ -35,7 +35,7 @@ fn taken(
 
 fn surveyed(pictures: [Picture], list: Str = "") -> Survey {
   all = pictures + ["v.png", "w.png", "x.png", "y.png", "z.png"].map(plain)
-  parsed = family_list.parse(list, all.map(picture => picture.path), today.year, among(all))
+  parsed = family_list.parse(list, all.map(picture => picture.path), today, among(all))
   given = Circumstances { local_zone: Zone.new_utc(), today }
   survey.survey(Collection { top_name: "Pictures", pictures: all }, parsed, given)
 }
@@ -241,4 +241,45 @@ test "any camera can be named as CAMERAS shows it" (model: Text) {
     expect date_of(picture, "camera: {names.shown(name).upper_ascii()} = wrong")
       == "2015 or earlier"
   }
+}
+
+const moved = "camera: PowerShot A70 = 3 January 2000 was 14 June 2004"
+
+test "her list can move one camera's days" {
+  pictures = after_a_reset()
+  expect dates_of(pictures, moved)
+    == ["12 June 2004", "14 June 2004", "12 June 2004", "3 January 2000"]
+  expect printed(pictures, moved).contains(reset_line)
+  expect reasons_of(pictures[2], "\n{moved}") == [
+    `The camera "PowerShot A70" says 1 January 2000, which line 2 of your list moves to 12 June 2004.`,
+    "The file's time, 1 January 2000, is from a clock that was wrong.",
+  ]
+}
+
+// Where it is, the picture goes by its lone file time.
+test "a moved day is only wrong before 1990 or after tomorrow" {
+  (on_clock, value, date) = each(
+    ("2050-06-13", "14 June 2050 was 2 January 1990", "1 January 1990"),
+    ("2050-06-12", "14 June 2050 was 2 January 1990", "7 January 2027?"),
+    ("1980-01-02", "1 January 1980 was 7 January 2027", "8 January 2027"),
+    ("1980-01-03", "1 January 1980 was 7 January 2027", "7 January 2027?"),
+    ("9999-12-31", "1 January 1980 was 7 January 2027", "7 January 2027?"),
+    ("0001-01-01", "14 June 2050 was 2 January 1990", "7 January 2027?"),
+    ("2005-01-01", "3 May 2004 was 3 May 2004", "1 January 2005"),
+  )
+  (picture, list) =
+    (saved(taken("a.jpg", on_clock), "2027-01-07"), "camera: PowerShot A70 = {value}")
+  expect date_of(picture, list) == date
+  expect reasons_of(picture, list).any(text => text.contains("which line 1 of your list moves"))
+}
+
+test "a moved clock doesn't date a scan or an old print" {
+  pictures = [taken("Scans/a.jpg", "2000-01-03"), taken("Gran 1952.jpg", "2000-01-03")]
+  expect dates_of(pictures, moved) == ["2015 or earlier", "1952"]
+}
+
+test "it's the moved day that keeps a file out of a crowd" {
+  list = "camera: PowerShot A70 = 3 January 2000 was 2 August 2009"
+  expect copy_count(burst("", "2000-01-03"), list) == 0
+  expect copy_count(burst("", "2000-01-03"), moved) == 7
 }

@@ -3,13 +3,17 @@
 //
 // A line that can't be used is a mistake, and stops the survey. Skipping it would let a weaker clue
 // beat a date that the owner gave.
+import time
 import unicode
-import ./cameras { Camera, Correction }
-import ./dates { Span }
+import ./cameras { Camera, Correction, Fault }
+import ./dates { Day, Span }
 import ./names { shown }
 import ./occasions { Occasion }
 import ./phrases
 import ./tokens
+
+// A camera's clock may have been set this far ahead.
+const last_clock_year = 2099
 
 pub data Told { line: Int, readings: List<Span> }
 
@@ -44,25 +48,28 @@ pub fn Mistake.message(self) -> Text {
     :several_pictures(name, example) =>
       "several pictures are named \"{name}\". Give its folder too, as in \"{example}\""
     :told_twice(earlier_line) => "line {earlier_line} gives this picture a different date"
-    :not_a_clock(text) => "expected \"wrong\" for a camera, and not \"{text}\""
+    :not_a_clock(text) =>
+      "\"{text}\" isn't a clock that I can read. Try \"wrong\", or two exact days "
+        + "as in \"3 January 2000 was 14 June 2004\". Only the first may be in the future"
     :no_such_camera(name) => "there's no camera \"{name}\". Write its name as it is under CAMERAS"
     :camera_twice(earlier_line) => "line {earlier_line} is already about this camera"
   }
 }
 
 // `paths` and `known` are all the pictures and cameras. Fails with every mistake in the list.
-pub fn parse(text: Str, paths: [Text], this_year: Int, known: [Camera] = []) -> FamilyList {
+pub fn parse(text: Str, paths: [Text], today: time.Date, known: [Camera] = []) -> FamilyList {
   // No line that gives a date is skipped or overwritten.
   claim if succeeds {
     every line in lines_of(text) {
       if sides(unicode.trim(line)) is some((name, date)) {
         if camera_in(name, known) is some(camera) {
-          result.clocks.has(unicode.name_key(camera))
+          read_fault(date, today) is some(fault)
+            and result.clocks.get(unicode.name_key(camera))?.fault == fault
         } else if names.is_picture(name) {
-          meaning(Index.new(paths), name, date, this_year) is some((path, readings))
+          meaning(Index.new(paths), name, date, today.year) is some((path, readings))
             and result.told.get(path)?.readings == readings
         } else {
-          Occasion.read(name, date, this_year) is some(occasion)
+          Occasion.read(name, date, today.year) is some(occasion)
             and is_listed(occasion, result.occasions)
         }
       }
@@ -77,19 +84,20 @@ pub fn parse(text: Str, paths: [Text], this_year: Int, known: [Camera] = []) -> 
       every done in lines[..at] {
         if sides(unicode.trim(done)) is some((name, date)) {
           if camera_in(name, known) is some(camera) {
-            list.clocks.has(unicode.name_key(camera))
+            read_fault(date, today) is some(fault)
+              and list.clocks.get(unicode.name_key(camera))?.fault == fault
           } else if names.is_picture(name) {
-            meaning(index, name, date, this_year) is some((path, readings))
+            meaning(index, name, date, today.year) is some((path, readings))
               and list.told.get(path)?.readings == readings
           } else {
-            Occasion.read(name, date, this_year) is some(occasion)
+            Occasion.read(name, date, today.year) is some(occasion)
               and is_listed(occasion, list.occasions)
           }
         }
       }
     }
 
-    list.add_line(at + 1, unicode.trim(line), index, known, this_year) catch problem {
+    list.add_line(at + 1, unicode.trim(line), index, known, today) catch problem {
       mistakes.push(Mistake { line: at + 1, problem })
     }
   }
@@ -136,7 +144,7 @@ fn FamilyList.add_line(
   text: Str,
   index: Index,
   known: [Camera],
-  this_year: Int,
+  today: time.Date,
 ) {
   claim every path, told in old @told { @told.get(path) == told }
   claim every key, correction in old @clocks { @clocks.get(key) == correction }
@@ -146,12 +154,13 @@ fn FamilyList.add_line(
 
   claim if succeeds and sides(text) is some((name, date)) {
     if camera_in(name, known) is some(camera) {
-      @clocks.has(unicode.name_key(camera))
+      read_fault(date, today) is some(fault)
+        and @clocks.get(unicode.name_key(camera))?.fault == fault
     } else if names.is_picture(name) {
-      meaning(index, name, date, this_year) is some((path, readings))
+      meaning(index, name, date, today.year) is some((path, readings))
         and @told.get(path)?.readings == readings
     } else {
-      Occasion.read(name, date, this_year) is some(occasion) and is_listed(occasion, @occasions)
+      Occasion.read(name, date, today.year) is some(occasion) and is_listed(occasion, @occasions)
     }
   }
 
@@ -159,17 +168,17 @@ fn FamilyList.add_line(
   (left, some(right)) = text.cut_last('=') else fail Problem.no_equals
   (name, date) = (unicode.trim(left), unicode.trim(right))
   if camera_in(name, known) is some(camera) {
-    if not date.is_empty() { @add_clock(line, camera, date, known) }
+    if not date.is_empty() { @add_clock(line, camera, date, known, today) }
     return
   }
 
   if has_picture_inside(name) { fail Problem.no_such_picture(name) }
   if date.is_empty() { return }  // This is a question that she hasn't answered yet.
   if has_sign(date) { fail Problem.not_a_date(date) }
-  if not names.is_picture(name) { return @add_occasion(name, date, this_year) }
+  if not names.is_picture(name) { return @add_occasion(name, date, today.year) }
 
   path = index.find(name)
-  readings = phrases.read_whole(date, this_year) else fail Problem.not_a_date(date)
+  readings = phrases.read_whole(date, today.year) else fail Problem.not_a_date(date)
   earlier = @told.get_or_insert(path, Told { line, readings })
   if earlier.readings != readings { fail Problem.told_twice(earlier.line) }
 }
@@ -221,12 +230,39 @@ fn is_known(camera: Str, known: [Camera]) -> Bool {
   known.any(other => cameras.key(other.name) == key)
 }
 
-fn FamilyList.add_clock(edit self, line: Int, camera: Str, value: Str, known: [Camera]) {
+fn FamilyList.add_clock(
+  edit self,
+  line: Int,
+  camera: Str,
+  value: Str,
+  known: [Camera],
+  today: time.Date,
+) {
   if not is_known(camera, known) { fail Problem.no_such_camera(camera) }
-  if not value.equals_no_case_ascii("wrong") { fail Problem.not_a_clock(value) }
+  fault = read_fault(value, today) else fail Problem.not_a_clock(value)
   key = unicode.name_key(camera)
   if @clocks.get(key) is some(earlier) { fail Problem.camera_twice(earlier.line) }
-  @clocks[key] = Correction { line }
+  @clocks[key] = Correction { line, fault }
+}
+
+// Reads "wrong", or "3 January 2000 was 14 June 2004".
+fn read_fault(value: Str, today: time.Date) -> Fault? {
+  if value.equals_no_case_ascii("wrong") { return :wrong }
+  words = tokens.split(value)
+  was = try words.first_where(word => word.text == "was")
+  (left, right) = (value[..was.start], value[was.end..])
+
+  // The past is tried first, or 14/6/98 would be in 2098.
+  on_clock = try (one_day(left, today.year) else one_day(left, last_clock_year))
+  real = try one_day(right, today.year)
+  if real > today.day_number() + 1 { none } else { :behind_by(real - on_clock) }
+}
+
+fn one_day(text: Str, last_year: Int) -> Day? {
+  date = unicode.trim(text)
+  if has_sign(date) { return none }
+  [span] = (try phrases.read_whole(date, last_year)) else return none
+  if span.day_count() == 1 { span.first } else { none }
 }
 
 // Returns a picture's path as it has to be written at the start of a line.

@@ -4,7 +4,7 @@ const paths: List<Text> = [
   "#1.jpg", "a=b.jpg", "box/cat.jpg", "box/dog.jpg", "tin/dog.jpg", "x\ny.jpg",
 ]
 
-fn parsed(text: Str) -> FamilyList { parse(text, paths, 2027) }
+fn parsed(text: Str) -> FamilyList { parse(text, paths, samples.today) }
 
 test "a picture is named by its path, or by a name of its own" {
   list =
@@ -91,7 +91,7 @@ test "with any stray sign, a picture's line either dates it or stops the survey"
 
 test "any picture can be named by its spelling" (stem: Text) {
   path = "{stem.replace("/", "")}.jpg"
-  expect parse("# Mine\n  {spelling(path)} = 1998", [path], 2027).told.has(path)
+  expect parse("# Mine\n  {spelling(path)} = 1998", [path], samples.today).told.has(path)
 }
 
 table Ending      | text: Str {
@@ -125,7 +125,7 @@ test "each line is kept or reported by its number, whatever ends it" (
       if kind is :mistake { wrong.push(at + 1) }
     }
 
-    list = parse(text, pictures.map(picture => picture.0), 2027) catch e {
+    list = parse(text, pictures.map(picture => picture.0), samples.today) catch e {
       expect e.all.map(mistake => mistake.line) == wrong
       continue
     }
@@ -137,7 +137,7 @@ test "each line is kept or reported by its number, whatever ends it" (
 
 fn with_camera(text: Str) -> FamilyList {
   camera = Camera { name: "PowerShot A70", picture_count: 1, days: on("2000-01-03") }
-  parse(text, ["camera: old.jpg"], 2027, [camera])
+  parse(text, ["camera: old.jpg"], samples.today, [camera])
 }
 
 fn camera_mistakes(text: Str) -> List<(Int, Problem)> {
@@ -164,4 +164,40 @@ test "an occasion or a picture may still begin with camera" {
   list = with_camera("camera club outing = 3 May 1998\ncamera = 1999\ncamera: old.jpg = 1974")
   expect list.occasions.map(occasion => occasion.name) == ["camera club outing", "camera"]
   expect list.told.keys() == ["camera: old.jpg"] and list.clocks.is_empty()
+}
+
+test "a clock is moved by the days between the two sides of was" {
+  (value, on_clock, real) = each(
+    ("3 January 2000 was 14 June 2004", "2000-01-03", "2004-06-14"),
+    ("31 December 2099 WAS 2004-06-14.", "2099-12-31", "2004-06-14"),
+    ("14/6/98 was 14/6/04", "1998-06-14", "2004-06-14"),
+    ("01-01-1980 was 8 January 2027", "1980-01-01", "2027-01-08"),
+  )
+  expect with_camera("camera: PowerShot A70 = {value}").clocks.values()
+    == [Correction { line: 1, fault: :behind_by(samples.day(real) - samples.day(on_clock)) }]
+}
+
+test "each side of was has to be one day with one reading" {
+  side = each(
+    "",
+    "2000",
+    "June 2000",
+    "03-04-2000",
+    "about 3 May 2000",
+    "~3 May 2000",
+    "<3 May 2000",
+    "3-4 May 2000",
+    "3 May",
+    "30 February 2000",
+    "1 January 2100",
+    "wrong",
+    "3 May 2000 was 4 May 2000",
+  )
+  value = each("{side} was 14 June 2004", "14 June 2004 was {side}")
+  expect camera_mistakes("camera: PowerShot A70 = {value}") == [(1, :not_a_clock(value.trim()))]
+}
+
+test "the real day can't be after tomorrow" {
+  value = "3 January 2000 was {each("9 January 2027", "14 June 2030")}"
+  expect camera_mistakes("camera: PowerShot A70 = {value}") == [(1, :not_a_clock(value))]
 }

@@ -246,7 +246,7 @@ fn World.occasion(edit self, listed: List<Text>) -> Text {
 }
 
 pub fn World.survey(self) -> Survey {
-  list = family_list.parse(@list, @pictures.map(picture => picture.path), today.year)
+  list = family_list.parse(@list, @pictures.map(picture => picture.path), today)
   given = Circumstances { local_zone: Zone.new_utc(), today }
   survey.survey(Collection { top_name: "Pictures", pictures: @pictures }, list, given)
 }

@@ -4,6 +4,7 @@ import ./dates
 import ./family_list
 import ./names
 import ./wording
+import ./samples
 
 // A date or a stretch as it's written, with its real days. A | marks each side of a joiner.
 data Written { text: Text, first: Date, last: Date, grain: dates.Grain }
@@ -96,7 +97,7 @@ fn readings_in(name: Str) -> List<List<dates.Span>> {
 }
 
 fn told(date: Str) -> List<dates.Span>? {
-  list = family_list.parse("a.jpg = {date}", ["a.jpg"], 2027) catch _ { return none }
+  list = family_list.parse("a.jpg = {date}", ["a.jpg"], samples.today) catch _ { return none }
   list.told.get("a.jpg")?.readings
 }
 
@@ -128,7 +129,8 @@ test "so it does at the edges of a month and a year" {
 
 test "a yearly occasion is loosened in each year" {
   (pattern, date) = (each("about *", "c. *", "*ish", "* or so"), each("1 March", "June", "May 3-5"))
-  occasion = family_list.parse("Fair = {pattern.replace("*", date)}", [], 2027).occasions[0]
+  occasion =
+    family_list.parse("Fair = {pattern.replace("*", date)}", [], samples.today).occasions[0]
   expect occasion.is_yearly and occasion.readings.size == 2027 - 1825
   expect told("about {date} 1976") == [occasion.readings[1976 - 1826]]
 }

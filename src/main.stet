@@ -4,6 +4,7 @@
 import cli
 import io
 import system
+import time
 import zone
 import ./cameras
 import ./family_list { FamilyList }
@@ -28,7 +29,7 @@ fn complain(exit_code: u8, message: Str) -> u8 {
 }
 
 // It's fine to have no list, unless one was named.
-fn read_list(options: Options, collection: Collection, this_year: Int) -> FamilyList {
+fn read_list(options: Options, collection: Collection, today: time.Date) -> FamilyList {
   text = if options.list is some(file) {
     io.read_text(file.path())
   } else {
@@ -36,7 +37,7 @@ fn read_list(options: Options, collection: Collection, this_year: Int) -> Family
   }
 
   paths = collection.pictures.map(picture => picture.path)
-  family_list.parse(text, paths, this_year, cameras.among(collection.pictures))
+  family_list.parse(text, paths, today, cameras.among(collection.pictures))
 }
 
 fn main() -> u8 {
@@ -56,7 +57,7 @@ fn main() -> u8 {
   local_zone = zone.local(system.time_zone()) catch e { return complain(2, "{e}") }
   collection = gather.gather(options.folder.path()) catch e { return complain(2, "{e}") }
   today = local_zone.to_local(Clock.now()).date
-  list = read_list(options, collection, today.year) catch e {
+  list = read_list(options, collection, today) catch e {
     match e {
       io.Error(failure) => return complain(2, "{failure}")
       family_list.Mistakes(mistakes) => {

@@ -79,7 +79,7 @@ fn surveyed(paths: [Text], list: Str) -> Survey {
   given = Circumstances { local_zone: Zone.new_utc(), today }
   survey.survey(
     Collection { top_name: "1991", pictures },
-    family_list.parse(list, paths, today.year),
+    family_list.parse(list, paths, today),
     given,
   )
 }

@@ -1,5 +1,5 @@
 // Says in plain words why a picture got its date.
-import ./cameras { CameraDate, Doubt }
+import ./cameras { CameraDate, Correction, Doubt }
 import ./dates { allows }
 import ./entries { Entry, Remark }
 import ./estimates { Clue, Finding, fits_all }
@@ -75,7 +75,10 @@ fn clue_text(clue: Clue) -> Text {
 }
 
 fn camera_text(date: CameraDate) -> Text {
-  "The camera \"{shown(date.exif.camera)}\" says {day_text(date.exif.day)}"
+  says = "The camera \"{shown(date.exif.camera)}\" says {day_text(date.exif.day)}"
+  some(Correction { line, fault: :behind_by(_) }) = date.correction else return says
+  place = if date.moved_day() is some(day) { "to {day_text(day)}" } else { "off the calendar" }
+  "{says}, which line {line} of your list moves {place}"
 }
 
 fn doubt_text(date: CameraDate, doubt: Doubt) -> Text {
@@ -83,8 +86,8 @@ fn doubt_text(date: CameraDate, doubt: Doubt) -> Text {
     :named_as_scan => "the picture's name or folder speaks of scans"
     :no_exposure => "with no exposure time this looks like a scan"
     :old_print => "this looks like a photograph of an old print, from before 1990"
-    :wrong_clock if date.correction is some(correction) =>
-      "line {correction.line} of your list says that its clock was wrong"
+    :wrong_clock if date.correction is some(Correction { line, fault: :wrong }) =>
+      "line {line} of your list says that its clock was wrong"
     :wrong_clock => "its clock seems to have been wrong"
   }
 }

@@ -2,6 +2,8 @@
 import time
 import ./dates { Day, Span }
 
+pub const today = time.Date { year: 2027, month: 1, day: 7 }
+
 pub fn day(text: Str) -> Day {
   (time.Date.parse(text) else panic("not a date")).day_number()
 }

@@ -35,7 +35,8 @@ fn dates_in(name: Str) -> Text {
 fn expect_stretch(text: Str, first: Str, last: Str) {
   whole = samples.span(first, last)
   expect "{text}: {dates_in("fair {text} at home")}" == "{text}: {wording.span_text(whole)}"
-  expect family_list.parse("a.jpg = {text}", ["a.jpg"], 2027).told.get("a.jpg")?.readings == [whole]
+  expect family_list.parse("a.jpg = {text}", ["a.jpg"], samples.today).told.get("a.jpg")?.readings
+    == [whole]
 
   // A loosening word applies to all of it.
   expect names.read("pre {text}", 2027).mentions.map(date => date.readings[0].last) == [whole.last]

@@ -17,7 +17,7 @@ fn picture(description: Str) -> Picture {
 
 fn surveyed(paths: [Str], list: Str = "", top_name: Str = "Pictures") -> Survey {
   pictures = paths.map(picture)
-  parsed = family_list.parse(list, pictures.map(each_one => each_one.path), today.year)
+  parsed = family_list.parse(list, pictures.map(each_one => each_one.path), today)
   survey(Collection { top_name, pictures }, parsed, Circumstances {
     local_zone: Zone.new_utc(),
     today,

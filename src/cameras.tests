@@ -283,3 +283,38 @@ test "it's the moved day that keeps a file out of a crowd" {
   expect copy_count(burst("", "2000-01-03"), list) == 0
   expect copy_count(burst("", "2000-01-03"), moved) == 7
 }
+
+// Returns the pictures under a heading, in order.
+fn under(heading: Str, text: Str) -> List<Text> {
+  rest = text.cut_text("\n{heading}\n").1 else panic("no such heading")
+  lines = rest.cut_text("\n\n").0.lines()
+  lines.filter(line => not line.starts_with("      ")).map(line => Text(line.trim()))
+}
+
+test "two cameras at one wedding come out in order" {
+  text = printed([
+    taken("Tom/a.jpg", "2004-06-14 11:00"),
+    taken("Tom/b.jpg", "2004-06-14 09:00"),
+    plain("Ann/cake 14 June 2004.jpg"),
+    taken("Ann/z.jpg", "2004-06-14 10:00", "FinePix A303"),
+  ])
+  expect under("14 June 2004", text)
+    == ["Tom/b.jpg", "Ann/z.jpg", "Tom/a.jpg", "Ann/cake 14 June 2004.jpg"]
+  expect text.contains(
+    "  FinePix A303: 1 picture, 14 June 2004\n  PowerShot A70: 2 pictures, 14 June 2004\n"
+  )
+}
+
+test "a moved day counts, but ties and days that aren't used or don't fit keep their order" {
+  pictures = [
+    plain("a.jpg"),
+    taken("b.jpg", "2003-02-02", "Other"),
+    taken("c.jpg", "2004-02-02", "Other", has_exposure: false),
+    taken("d.jpg", "2000-01-03 01:00"),
+    taken("e.jpg", "2004-06-13 23:00", "Other"),
+    taken("f.jpg", "2004-06-13 23:00", "Another"),
+  ]
+  list = pictures.map(picture => "{picture.path} = 2004\n").join("") + moved
+  expect under("2004", printed(pictures, list))
+    == ["e.jpg", "f.jpg", "d.jpg", "a.jpg", "b.jpg", "c.jpg"]
+}

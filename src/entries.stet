@@ -212,6 +212,17 @@ pub fn Entry.camera_day(self) -> Day? {
   finding.clue.readings[0].first
 }
 
+// Returns the camera's day and time, if they were used and fit.
+pub fn Entry.camera_time(self) -> (Day, Int)? {
+  for finding in @estimate.findings {
+    if finding.clue.source is :camera(date) and finding.effect is not :conflicts {
+      return (finding.clue.readings[0].first, date.exif.ms_since_midnight)
+    }
+  }
+
+  none
+}
+
 // Says whether the file's time may stand as the picture's date. That's only when nothing is
 // written.
 pub fn Entry.can_go_by_file_time(self) -> Bool {

@@ -119,14 +119,15 @@ fn is_placed(entry: Entry) -> Bool {
 }
 
 // Returns the entries' positions, by their earliest days. That keeps a run in its order. The
-// pictures that have no earliest day come last.
+// pictures that have no earliest day come last. Under a heading, those with a camera's time are
+// first.
 fn in_time_order(all: [Entry]) -> List<Int> {
   claim every at in 0..all.size { result.has(at) }
 
   keys = all.map(entry => {
     whole = entry.estimate.hull()
     is_open = whole.first == dates.no_start
-    (is_open, whole.first, whole.last, heading(entry))
+    (is_open, whole.first, whole.last, heading(entry), entry.camera_time() else (dates.no_end, 0))
   })
 
   var order = List.filled_by(all.size, at => Int(at))

@@ -2,6 +2,7 @@
 import time
 import zone { Zone }
 import ./dates { Span }
+import ./exif { Exif }
 import ./family_list
 import ./gather { Collection, Picture }
 import ./stamps { Circumstances }
@@ -35,6 +36,9 @@ pub type Label = plain(Writing) | occasion(Writing) | held_twice | yearly_day | 
 
 pub type FileTime = real | copied | brought_later | unset
 
+// What put a date inside a picture.
+pub type Device = nothing | camera | reset_camera | scanner
+
 pub data Shot {
   wait: Wait = :same_day,
   name: Label = :plain(:nothing),
@@ -42,6 +46,7 @@ pub data Shot {
   told: Writing = :nothing,
   file_time: FileTime = :unset,
   is_numbered: Bool = false,
+  device: Device = :nothing,
 }
 
 // `roll` labels the folders of the numbered pictures. Those whose labels come out alike are a run.
@@ -166,6 +171,28 @@ fn Clues.add(edit self, label: Label, date: time.Date) {
   if label is :yearly_day | :yearly_month { @yearly.push(spans) } else { @dated.push(spans) }
 }
 
+fn Device.inside(self, date: time.Date) -> gather.Inside {
+  on_clock = match self {
+    :nothing => return :no_date
+    :camera => date
+    :reset_camera => time.Date { year: 2000, month: 1, day: 1 }
+    :scanner => moved(date, 30)
+  }
+
+  day = on_clock.day_number()
+  :dated(Exif { camera: @name, day, ms_since_midnight: 0, has_exposure: self is not :scanner })
+}
+
+// A 1 January says nothing, and nor does a file time on that day.
+fn Clues.add_inside(edit self, device: Device, day: dates.Day) {
+  date = time.Date.from_day_number(day)
+  if date.day_of_year() == 1 {
+    if @latest == day + 1 { @latest = dates.no_end }
+  } else if device is :camera {
+    @dated.push([one_day(date)])
+  }
+}
+
 // Returns the first day that fits all of the clues, and isn't before `floor`. A yearly occasion
 // only counts once something says how early the picture can be.
 pub fn Clues.first_day(self, floor: Int = dates.no_start) -> Int? {
@@ -206,7 +233,8 @@ pub fn World.new(history: History, lie: Int = 0) -> World {
     }
 
     created = if shot.file_time is :brought_later { modified } else { none }
-    world.pictures.push(Picture { path, modified, created })
+    inside = shot.device.inside(said[0])
+    world.pictures.push(Picture { path, modified, created, inside })
     world.list.add("{path} = {written(shot.told, date)}\n")
     world.real_days[path] = date.day_number()
 
@@ -215,6 +243,7 @@ pub fn World.new(history: History, lie: Int = 0) -> World {
     clues.add(shot.name, said[0])
     clues.add(label, labeled)
     if shot.file_time is not :unset { clues.latest = time.date(modified).day_number() + 1 }
+    if inside is :dated(found) { clues.add_inside(shot.device, found.day) }
     world.clues.push(clues)
   }
 

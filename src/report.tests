@@ -67,6 +67,7 @@ test "pictures that are known only by their years get no month or day" (history:
     },
     folder: decade_at_most(shot.folder),
     told: if shot.told is :year { :year } else { :nothing },
+    device: if shot.device is :camera { :nothing } else { shot.device },
   })
 
   roll = if history.roll is :plain(:nothing) { history.roll } else { blurred(history.roll, :year) }

@@ -2,6 +2,7 @@
 import file_details
 import system
 import server/scenarios { CommandResult, main_host, run_command, start_command, write_file }
+import ./sample_files { Tags }
 
 fn with_pictures(paths: [Str], scene: fn()) {
   scenarios.run(main, autostart: false, () => {
@@ -208,5 +209,29 @@ test "says why an occasion's date isn't used" with scenarios {
         Ruth's wedding is in your list, but no picture was matched to it.
 
       """)
+  })
+}
+
+test "reads the dates inside, and her lines about cameras" with scenarios {
+  with_pictures([], () => {
+    write_file("pics/a.jpg", Tags {}.jpeg())
+    write_file("pics/b.heic", Tags {}.heic())
+    write_file("pics/c.nef", Tags {}.tiff())
+    expect run_command("pics").stdout.contains("\n14 June 2004\n  a.jpg\n  b.heic\n  c.nef\n")
+
+    write_file("pics/dates.txt", "camera: PowerShot A70 = 15 June 2004 was 15 June 2003")
+    expect run_command("pics").stdout.contains("\n14 June 2003\n  a.jpg\n")
+
+    for (list, line) in [
+      ("camera: Brownie = wrong", 1),
+      ("camera: PowerShot A70 = 2000 was 2004", 1),
+      ("camera: PowerShot A70 = 03-04-2000 was 14 June 2004", 1),
+      ("camera: PowerShot A70 = wrong\ncamera: PowerShot A70 = wrong", 2),
+    ] {
+      write_file("pics/dates.txt", list)
+      result = run_command("pics")
+      expect result.exit_code == 2 and result.stdout == ""
+      expect result.stderr.starts_with("when-was: line {line} of your list: ")
+    }
   })
 }

@@ -43,7 +43,7 @@ if [ "$(stat -c %W fresh/a.jpg)" != 0 ]; then
   expect_text out ' or earlier'
 fi
 
-# A survey changes nothing, not even when a picture was last read.
+# A survey changes nothing, not even when an empty picture was last read. cameras.py tries a full one.
 before=$(stat -c '%x %y %z' zones/a.jpg; ls -A zones)
 expect_exit 0 "$PROGRAM" zones
 [ "$before" = "$(stat -c '%x %y %z' zones/a.jpg; ls -A zones)" ]

@@ -24,6 +24,18 @@ pub fn CameraDate.moved_day(self) -> Day? {
 
 // Returns none if the clock was wrong. One that's reset starts on a 1 January.
 pub fn CameraDate.real_day(self, today: time.Date) -> Day? {
+  claim every day: Day {
+    (result == day)
+      == (dates.year_of(day) >= 1990
+        and day <= today.day_number() + 1
+        and match @correction?.fault {
+          none => day == @exif.day
+            and (time.Date.from_day_number(day).month, time.Date.from_day_number(day).day) != (1, 1)
+          some(:wrong) => false
+          some(:behind_by(days)) => day == @exif.day + days
+        })
+  }
+
   is_reset = time.Date.from_day_number(@exif.day) is time.Date { month: 1, day: 1, .. }
   if @correction is none and is_reset { return none }
   day = if @correction is none { @exif.day } else { try @moved_day() }

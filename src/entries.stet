@@ -34,10 +34,13 @@ pub data Entry {
   is_finished: Bool = false,
 }
 
-// Says whether this is the same picture as before, with the owner's date and every clue that it
-// had.
+// Says whether this is the same picture as before, with the owner's date and every clue and remark
+// that it had.
 pub spec fn Entry.continues(self, before: Entry) -> Bool {
-  @path == before.path and @stamp == before.stamp and @estimate.continues(before.estimate)
+  @path == before.path
+    and @stamp == before.stamp
+    and @estimate.continues(before.estimate)
+    and before.remarks.is_prefix_of(@remarks)
 }
 
 pub spec fn all_continue(all: [Entry], before: [Entry]) -> Bool {
@@ -46,6 +49,17 @@ pub spec fn all_continue(all: [Entry], before: [Entry]) -> Bool {
 
 pub spec fn Entry.has_her_date(self, list: FamilyList) -> Bool {
   @estimate.told == if list.told.get(@path) is some(told) { told.readings } else { [] }
+}
+
+// Says whether the date inside the picture was weighed, or a remark says why it wasn't.
+pub spec fn Entry.accounts_for(self, inside: Inside) -> Bool {
+  match inside {
+    :no_date => true
+    :unreadable(why) => @remarks.has(:unreadable(why))
+    :dated(exif) => (any finding in @estimate.findings {
+      finding.clue.source is :camera(date) and date.exif == exif
+    }) or any remark in @remarks { remark is :camera_unused(date, _) and date.exif == exif }
+  }
 }
 
 spec fn Entry.has_occasion(self, occasion: Occasion) -> Bool {
@@ -177,6 +191,9 @@ fn Entry.weigh_mentions(edit self, mentions: [Mention], folder: Source?) {
 
 // This comes next after the folders.
 pub fn Entry.weigh_inside(edit self, inside: Inside, list: FamilyList, today: time.Date) {
+  claim @path == old @path and @estimate.continues(old @estimate) and @accounts_for(inside)
+  claim if inside is :no_date { self == old self }
+
   match inside {
     :no_date => {}
     :unreadable(why) => @remarks.push(:unreadable(why))
@@ -188,6 +205,21 @@ pub fn Entry.weigh_inside(edit self, inside: Inside, list: FamilyList, today: ti
 }
 
 fn Entry.weigh_camera(edit self, date: CameraDate, today: time.Date) {
+  // The day of a scan, of a photograph of an old print or of a wrong clock gives no date or
+  // conflict.
+  claim if @is_in_scans
+      or names.mentions_scanning(names.stem(@path))
+      or not date.exif.has_exposure
+      or (every span in (old self).estimate.readings { dates.year_of(span.last) < 1990 })
+      or date.real_day(today) is none {
+    @estimate == old @estimate
+  }
+
+  // A camera that was right never costs a picture its real day.
+  claim if date.real_day(today) is some(day) and allows((old self).estimate.readings, day) {
+    allows(@estimate.readings, day)
+  }
+
   real_day = date.real_day(today)
 
   // A file time on the day that a wrong clock showed came from that clock too.
@@ -200,6 +232,10 @@ fn Entry.weigh_camera(edit self, date: CameraDate, today: time.Date) {
 
 // A scan or a photograph of a print has the date on which that copy was made.
 fn Entry.sign_of_print(self, date: CameraDate) -> Doubt? {
+  claim if every span in @estimate.readings { dates.year_of(span.last) < 1990 } {
+    result is not none
+  }
+
   if @is_named_as_scan() { return :named_as_scan }
   if not date.exif.has_exposure { return :no_exposure }
   is_old = @estimate.likely_days().all(span => span.last < dates.earliest_real_day)

@@ -173,7 +173,10 @@ pub fn Estimate.fitting_days(self) -> List<Span> {
 
 // Returns those days, or the whole range if there are none. That's shown as a conflict already.
 pub fn Estimate.likely_days(self) -> List<Span> {
+  claim every span in result { allows(@readings, span.last) }
+
   days = @fitting_days()
+  prove every span in days { allows(days, span.last) }
   if days.is_empty() { @readings } else { days }
 }
 

@@ -1,4 +1,5 @@
 // Reads the date inside an open picture, going by its contents and not by its name.
+import cost
 import io
 import ./contents { Contents, Region }
 import ./exif { Exif }
@@ -13,12 +14,21 @@ const most_pages = 16_384
 
 // Fails only if the system can't read the file.
 pub fn read(take file: io.File, size: Size, page_limit: Size = most_pages) -> Exif? {
+  claim never panics
+
   var pages = Pages { file, size, pages_left: page_limit }
   found = with Contents = edit pages { search(Region { start: 0, end: size }) }
   if pages.gave_up { none } else { found }
 }
 
-fn search(file: Region) -> Exif? { jpeg.read(file) else heic.read(file) else exif.read(file) }
+fn search(file: Region) -> Exif? {
+  // No contents can crash the search, or keep it going forever.
+  claim never panics
+  claim terminates
+  claim cost.wait_time() <= 0s
+
+  jpeg.read(file) else heic.read(file) else exif.read(file)
+}
 
 // Keeps the page of the file that was last looked at.
 type Pages {

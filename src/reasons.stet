@@ -16,6 +16,9 @@ pub fn reasons(entry: Entry) -> List<Reason> {
       and result[at].text.starts_with(clue_text(finding.clue))
   }
 
+  // So does each remark.
+  claim every remark in entry.remarks { result.has(remark_reason(remark)) }
+
   // Something is marked exactly when the clues disagree.
   claim result.any(reason => reason.is_conflict) == is_disputed(entry)
 

@@ -19,10 +19,14 @@ pub data Survey {
   unseen_occasions: List<Text>,
 }
 
+spec fn stands_for(entry: Entry, picture: Picture) -> Bool {
+  entry.path == picture.path and entry.accounts_for(picture.inside)
+}
+
 pub fn survey(collection: Collection, list: FamilyList, given: Circumstances) -> Survey {
-  // Every picture is there, and has the date that her list gives it.
+  // Every picture is there, with what was found inside it and the date that her list gives it.
   claim every picture in collection.pictures {
-    any entry in result.entries { entry.path == picture.path }
+    any entry in result.entries { stands_for(entry, picture) }
   }
 
   claim every entry in result.entries { entry.has_her_date(list) }
@@ -62,7 +66,7 @@ pub fn survey(collection: Collection, list: FamilyList, given: Circumstances) ->
 // Returns an entry for each picture, with its written clues and the date inside it weighed.
 fn read_entries(collection: Collection, list: FamilyList, given: Circumstances) -> List<Entry> {
   claim every picture in collection.pictures {
-    any entry in result { entry.path == picture.path }
+    any entry in result { stands_for(entry, picture) }
   }
 
   claim every entry in result { entry.has_her_date(list) }
@@ -81,7 +85,7 @@ fn read_entries(collection: Collection, list: FamilyList, given: Circumstances) 
   for count, in_folder in by_folder {
     invariant every done in by_folder[..count] {
       every picture in done {
-        any entry in all { entry.path == picture.path }
+        any entry in all { stands_for(entry, picture) }
       }
     }
 
@@ -90,12 +94,12 @@ fn read_entries(collection: Collection, list: FamilyList, given: Circumstances) 
     for at, picture in in_folder {
       invariant every done in by_folder[..count] {
         every other in done {
-          any entry in all { entry.path == other.path }
+          any entry in all { stands_for(entry, other) }
         }
       }
 
       invariant every other in in_folder[..at] {
-        any entry in all { entry.path == other.path }
+        any entry in all { stands_for(entry, other) }
       }
 
       stamp = stamps.stamp_alone(picture, given)
@@ -107,7 +111,7 @@ fn read_entries(collection: Collection, list: FamilyList, given: Circumstances) 
 
   prove every picture in pictures {
     any in_folder in by_folder {
-      any other in in_folder { other.path == picture.path }
+      any other in in_folder { other == picture }
     }
   }
 

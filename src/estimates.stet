@@ -176,7 +176,6 @@ pub fn Estimate.likely_days(self) -> List<Span> {
   claim every span in result { allows(@readings, span.last) }
 
   days = @fitting_days()
-  prove every span in days { allows(days, span.last) }
   if days.is_empty() { @readings } else { days }
 }
 

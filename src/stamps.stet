@@ -70,7 +70,6 @@ pub fn with_copying_days(
   }
 
   mark_copying_days(edit found, copying_days(suspects, crowd_size))
-  proof same_suspects(pictures, named_days, alone, found, found.size)
   found
 }
 

@@ -1,22 +1,6 @@
 // Shows that the rows which are found in sorted files are the crowds among the files as they came.
 part of stamps
 
-proof fn same_suspects(
-  pictures: [Picture],
-  named_days: [Day?],
-  a: [Stamp],
-  b: [Stamp],
-  count: Int,
-) {
-  require a.size == b.size
-  require every at in 0..a.size {
-    a[at].day == b[at].day and (a[at].kind is :wrong_clock) == (b[at].kind is :wrong_clock)
-  }
-
-  claim suspects_among(pictures, named_days, a, count)
-    == suspects_among(pictures, named_days, b, count)
-}
-
 spec fn is_in_order(files: [(Moment, Day)]) -> Bool {
   every later in 0..files.size {
     every at in 0..later { files[at].0 <= files[later].0 }

@@ -1,6 +1,6 @@
 # When Was This Picture
 
-Surveys a folder of family pictures on Linux, and gives each an honest range of dates. It weighs file names, folder names, numbered neighbors, your own list of dates and occasions, and file times. You get a timeline with plain reasons, any conflicts, and the few pictures that are most worth dating by hand. It only reads, and doesn't yet look at the dates that cameras put inside pictures (EXIF).
+Surveys a folder of family pictures on Linux, and gives each an honest range of dates. It weighs file names, folder names, the dates that cameras put inside pictures, numbered neighbors, your own list of dates and occasions, and file times. You get a timeline with plain reasons, any conflicts, and the few pictures that are most worth dating by hand. It only reads, though Linux may note when each picture was last read.
 
     stet build && cp tmp/main tmp/when-was
     tmp/when-was [--list FILE] [--crowd N] FOLDER
@@ -41,7 +41,31 @@ Put it in `dates.txt` in the folder, or name it with `--list`. Its lines may end
     # With no year, it comes around every year.
     Christmas = 25 December
 
+    # A camera whose dates are no use, and one whose dates are all out by the same number of days.
+    camera: FinePix A303 = wrong
+    camera: PowerShot A70 = 3 January 2000 was 14 June 2004
+
 A date may also be written as `1998`, `June 1998`, `1998-06-14`, `14/6/1998`, `1970s`, `1974 to 1978`, `before 1980` or `after 1980`. Signs, as in `<1980` or `~1975`, are refused. A name with no picture's extension is taken for an occasion.
+
+Name a camera as the report does under CAMERAS, in any letter case, and only once. Each side of "was" has to be one day with one reading. The first may be as late as 2099, and the second as late as tomorrow.
+
+## Dates inside pictures
+
+The EXIF date of taking is read from JPEG, HEIC and TIFF, and from raw pictures that are TIFF inside (ARW, CR2, DNG, NEF, ORF and RW2), whichever picture's extension they have. It isn't read from other kinds, such as PNG, WebP, AVIF, BigTIFF, CR3 or RAF. The day is taken as written, with no time zone. A blank, impossible or damaged date is no date. A picture that can't be opened keeps its other clues, and a reason says so.
+
+CAMERAS lists each camera's pictures that have a date and an exposure time, with the first and last day that its clock showed. Under each heading, pictures whose camera's day was used and fits come first, by that day and its time.
+
+The date isn't used, and a reason says why, in three cases. Each is a guess:
+
+| Taken for | When | Its limits |
+|-|-|-|
+| A scan | Its name or a folder has "scan", "scans", "scanned", "scanner" or "slides", or it has no exposure time. Its file time isn't taken for its day either. | `Water slides.jpg` loses a good date, and so does a picture whose editor dropped the exposure time. A scanner that writes one is taken for a camera. |
+| A photograph of an old print | Your list, its name and its folders put it wholly before 1990. | **A photographed print with no such clue gets the day it was photographed, with no "(probably)".** One that may be from 1990 or later, like `Mum c. 1988`, gets a conflict. A new picture of `Our 1965 Mustang` is 1965, with no conflict. |
+| A wrong clock | The day is before 1990, after tomorrow or any 1 January, or your list says so. A day that your list moves may be a 1 January. | Real New Year's Day pictures lose their date. **A reset clock is believed from 2 January on,** and so is any other wrong day, so look at CAMERAS for days that can't be right. |
+
+Where a clock is wrong or moved, a file time on the very day that it showed isn't used either. One that a time zone has put on the next or the previous day still is.
+
+A line about a camera covers every picture of that model. It can't tell two such cameras apart, or a clock that was wrong only for a while, and it moves days but not hours.
 
 ## Dates that say less
 
@@ -61,8 +85,9 @@ Their limits:
 
 - They sometimes say too little. `Washington D.C. 1980` is 1978 to 1982, `Evening Post 1980` is 1980 or later, and `Tom aged 5, 16 June 1998` is 5 to 16 June.
 - In a name, any other word is passed over, and so is one that doesn't touch the date. `roughly 1975` and `about summer 1975` are just 1975. Your list refuses them.
+- `c. 1974 to 14 June 1978` has a day written in it, so each end moves by only two days.
 - `2001-09` is never nine years, and `2004-05 to 2005-06` is May 2004 to June 2005. Write such years in full.
-- A series that falls, crosses a month or a year, or shortens a year may not be read whole. In a name, `30 June, 1 July 1998` is just 1 July, and `1974 or 76` just 1974. Write those with "to". Two girls in `April and May 1998` are taken for months.
+- A series that falls, crosses a month or a year, or shortens a year may not be read whole. In a name, `30 June, 1 July 1998` and `30, 1 July 1998` are just 1 July, and `1974 or 76` just 1974. Write those with "to". Two girls in `April and May 1998` are taken for months.
 
 ## When a name mentions an occasion
 
@@ -83,15 +108,15 @@ No rule will understand every caption, and this one only looks at where the word
 
 ## How clues are weighed
 
-Strongest first: your date for the picture, your occasions, its name, and its folders from the nearest outward. Then come its file time, yearly occasions and its neighbors, though the neighbors go first of those if nothing else says how early it can be. A weaker clue narrows the range if it fits. If it doesn't, it's set aside and marked `!`. Clues that each fit the range but not each other are marked too, as when you say 1998, the name says June and the folder says July. A date that rests on a conflict, a neighbor, a yearly occasion or a file time that was taken for the day says "(probably)".
+Strongest first: your date for the picture, your occasions, its name, its folders from the nearest outward, and its camera's day. Then come its file time, yearly occasions and its neighbors, though the neighbors go first of those if nothing else says how early it can be. A weaker clue narrows the range if it fits. If it doesn't, it's set aside and marked `!`. Clues that each fit the range but not each other are marked too, as when you say 1998, the name says June and the folder says July. A date that rests on a conflict, a neighbor, a yearly occasion or a file time that was taken for the day says "(probably)".
 
 A day on which 5 files were saved within 5 minutes is a copying day, and only shows that its pictures existed by then. If a camera's bursts are taken for copies, raise the 5 files with `--crowd`.
 
-A crowd whose files are named for that very day is taken for a burst. **An import that renames your files can fool this:** they then get the day of the import, with no "(probably)".
+A crowd whose files are named for that very day, or whose camera's day it is, is taken for a burst. **An import that renames your files can fool this:** they then get the day of the import, with no "(probably)".
 
 Where "scan" and a space are followed by a real day, as in `Scan 14 June 2009`, that's the day of the scan, and is used as neither a date nor a count. If you mean the 14th scan, of a print from June 1974, write `Scan 014 June 1974`, `scan14 June 1974` or `Scan 14 - June 1974`.
 
-The exit code is 0, or 1 if part of the folder couldn't be read, 2 for a mistake in the command or the list, and 3 if output was lost. A closed pipe ends it with 141.
+The exit code is 0, or 1 if a picture or part of the folder couldn't be read, 2 for a mistake in the command or the list, and 3 if output was lost. A closed pipe ends it with 141.
 
 ## What's proved, and what's tested
 
@@ -100,7 +125,7 @@ Each proof is about one step, and says nothing of a survey that crashes or is cu
 ### Proved
 
 **Your list**
-- A list is only accepted if every line that gives a date is kept, under a picture that has that path or name, or under its occasion. No line holds a carriage return or a line feed, so none can hide behind one in a comment. That a good list is accepted, and that a mistyped picture isn't taken for an occasion, are only tested. So is what the date's words mean, apart from the two readings below.
+- A list is only accepted if every line that gives a date is kept, under a picture that has that path or name, or under its occasion or its camera. No line holds a carriage return or a line feed, so none can hide behind one in a comment. That a good list is accepted, and that a mistyped picture isn't taken for an occasion, are only tested. So is what the words of a date or a clock mean, apart from the two readings below.
 - Every picture that was found is in the survey, and carries the date that your list gives it. Other clues can only choose among that date's readings. They can't move or narrow it.
 
 **Two readings**
@@ -113,13 +138,19 @@ Each proof is about one step, and says nothing of a survey that crashes or is cu
 - Once a date or a stretch has been read, the words that loosen it take no day from it. That those words don't change how it's read, and how far they widen it, are only tested.
 - When two members of a series are joined, no day of either is lost. Finding the members is only tested, and so is reading 2009-10.
 
+**Dates inside pictures**
+- No contents can crash the search for a picture's date, or keep it going forever. That it's quick, that it finds the right date, and that the rest of the survey copes with any date and camera's name are only tested. The test pictures are made up, and none is from a real camera.
+- Once a picture has been gathered with its date, that date is weighed, or is recorded as not used. Either has a line in the report, and so has a picture that couldn't be opened.
+- A clock is taken for wrong exactly by the rule above, and otherwise gives its own day, or that day moved by its line's number of days. Matching a picture to that line is only tested.
+- The date inside a scan, a picture whose range is wholly before 1990, or one with a wrong clock is never weighed. That every other date is weighed is only tested, and so are CAMERAS and the order under a heading.
+
 **Conflicts**
 - Each clue that's weighed is recorded, and stays so. It's set aside exactly when it shares no day with the range so far, and then it changes nothing.
 - A picture has a `!` exactly when one of its clues was set aside, no one day fits them all, or it was found to disagree with another picture, about their order or a date that they share. Finding those disagreements is only tested.
 - The report has each picture's line, its heading and all of its reasons, and names each picture that has a `!` among the conflicts. Once it's made, the whole report is printed, or the exit code is 3. That a reason or a heading stands by the right picture is only tested.
 
 **File times**
-- A file is marked as copied exactly when a crowd has a file of the same day, whatever order the files come in. Files with a wrong clock, or whose names give that day, don't count toward a crowd. Reading the day in a name is only tested.
+- Unless its clock was wrong, a file is marked as copied exactly when a crowd has a file of the same day, whatever order the files come in. Files with a wrong clock, or whose own day it is, don't count toward a crowd. Taking that day from a name or a camera is only tested, and so is that a camera's wrong clock spoils a file time.
 - A picture's own file time can only drop a reading, or cut whole years off its end, so it can't pick a day out of a year. The one exception is for a picture with no earlier clue, whose file time is neither on a copying day nor from its arrival on this disk.
 
 **Neighbors**
@@ -132,11 +163,11 @@ Each proof is about one step, and says nothing of a survey that crashes or is cu
 
 Besides what's named above: finding the files and your list, handing each picture its own names and file time, reading numbers, matching occasions, choosing the questions, and the wording, including that a year is shown as a year, and that a guess says "(probably)".
 
-The tests make up family histories, with dated names and folders, numbered runs under dated folders, occasions (yearly or not) and file times. They read the printed report, and check these:
+The tests make up family histories, with dated names and folders, numbered runs under dated folders, occasions (yearly or not), cameras, scanners and file times. They read the printed report, and check these:
 - True clues give no conflict, and a range that holds the real day.
 - If no day fits a picture's clues, or no order fits a run's, a conflict is shown.
 - Both readings are printed when nothing settles them, and "(probably)" when only a guess does.
 
 They also answer for each picture in turn, survey again, and see which others were narrowed. No question may promise more than that. Except in the runs that NOTES.md names, each has to give the exact count, and be one that helps the most.
 
-200,000 pictures took under 3 seconds and 340 MB, or 470 MB with 400 occasions that matched them all.
+200,000 pictures took under 3 seconds and 340 MB, or 470 MB with 400 occasions that matched them all. With a date inside each, they took about 3 seconds. Those times are for files that the system already has in memory.

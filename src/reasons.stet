@@ -119,6 +119,9 @@ fn naming(folder: Text?) -> Text {
 }
 
 fn remark_reason(remark: Remark) -> Reason {
+  claim result.is_conflict
+    == (remark is :out_of_order(_, _) | :still_out_of_order(_, _) | :read_differently(_, _))
+
   match remark {
     :out_of_order(earlier, later) => Reason {
       text: "{neighbor_text(earlier)} is numbered before {neighbor_text(later)} but dated after it, "

@@ -139,7 +139,7 @@ Each proof is about one step, and says nothing of a survey that crashes or is cu
 - When two members of a series are joined, no day of either is lost. Finding the members is only tested, and so is reading 2009-10.
 
 **Dates inside pictures**
-- No contents can crash the search for a picture's date, or keep it going forever. That it's quick, that it finds the right date, and that the rest of the survey copes with any date and camera's name are only tested. The test pictures are made up, and none is from a real camera.
+- No contents can crash the search for a picture's date, or keep it going forever. The second is proved of the search over bytes in memory, and says nothing of a disk that stalls. That it's quick, that it finds the right date, and that the rest of the survey copes with any date and camera's name are only tested. The test pictures are made up, and none is from a real camera.
 - Once a picture has been gathered with its date, that date is weighed, or is recorded as not used. Either has a line in the report, and so has a picture that couldn't be opened.
 - A clock is taken for wrong exactly by the rule above, and otherwise gives its own day, or that day moved by its line's number of days. Matching a picture to that line is only tested.
 - The date inside a scan, a picture whose range is wholly before 1990, or one with a wrong clock is never weighed. That every other date is weighed is only tested, and so are CAMERAS and the order under a heading.

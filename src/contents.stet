@@ -8,6 +8,12 @@ pub port Contents {
   byte(at: Size) -> u8? fails io.Error
 }
 
+pub data InMemory { bytes: List<u8> }
+
+pub InMemory is Contents {
+  fn byte(self, at: Size) -> u8? { @bytes.get(at) }
+}
+
 // A stretch of the file. Its methods count from its start, and never look outside it.
 pub data Region { start: Size, end: Size } where start <= end
 

@@ -1,8 +1,8 @@
 import ./contents { Contents }
-import ./sample_files { InMemory, Tags, usual }
+import ./sample_files { Tags, usual }
 
 fn read_bytes(bytes: [u8]) -> Exif? {
-  with Contents = InMemory { bytes } { read(Region { start: 0, end: bytes.size }) }
+  with Contents = contents.InMemory { bytes } { read(Region { start: 0, end: bytes.size }) }
 }
 
 test "a TIFF or a raw picture gives its date, in either byte order and either directory" {

@@ -1,7 +1,7 @@
-import ./sample_files { InMemory, Layout, Tags, usual }
+import ./sample_files { Layout, Tags, usual }
 
 fn read_bytes(bytes: [u8]) -> Exif? {
-  with Contents = InMemory { bytes } { read(Region { start: 0, end: bytes.size }) }
+  with Contents = contents.InMemory { bytes } { read(Region { start: 0, end: bytes.size }) }
 }
 
 test "the EXIF is found in any layout" {

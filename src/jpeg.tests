@@ -1,8 +1,8 @@
 import ./contents { ByteOrder, Contents }
-import ./sample_files { InMemory, Tags, segment, usual }
+import ./sample_files { Tags, segment, usual }
 
 fn read_bytes(bytes: [u8]) -> Exif? {
-  with Contents = InMemory { bytes } { read(Region { start: 0, end: bytes.size }) }
+  with Contents = contents.InMemory { bytes } { read(Region { start: 0, end: bytes.size }) }
 }
 
 test "the EXIF is found after any other segments" {

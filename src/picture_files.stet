@@ -1,7 +1,6 @@
 // Reads the date inside an open picture, going by its contents and not by its name.
-import cost
 import io
-import ./contents { Contents, Region }
+import ./contents { Contents, InMemory, Region }
 import ./exif { Exif }
 import ./heic
 import ./jpeg
@@ -14,6 +13,7 @@ const most_pages = 16_384
 
 // Fails only if the system can't read the file.
 pub fn read(take file: io.File, size: Size, page_limit: Size = most_pages) -> Exif? {
+  // No contents can crash it.
   claim never panics
 
   var pages = Pages { file, size, pages_left: page_limit }
@@ -21,13 +21,13 @@ pub fn read(take file: io.File, size: Size, page_limit: Size = most_pages) -> Ex
   if pages.gave_up { none } else { found }
 }
 
-fn search(file: Region) -> Exif? {
-  // No contents can crash the search, or keep it going forever.
-  claim never panics
-  claim terminates
-  claim cost.wait_time() <= 0s
+fn search(file: Region) -> Exif? { jpeg.read(file) else heic.read(file) else exif.read(file) }
 
-  jpeg.read(file) else heic.read(file) else exif.read(file)
+// This is the same search without the disk, which may always stall. Only claims and tests use it.
+pub fn search_bytes(bytes: [u8]) -> Exif? {
+  claim terminates
+
+  with Contents = InMemory { bytes } { search(Region { start: 0, end: bytes.size }) }
 }
 
 // Keeps the page of the file that was last looked at.

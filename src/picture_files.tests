@@ -1,6 +1,6 @@
 import system { Disk, FakeDisk, Fs }
 import unix { FileControl, FileInfo }
-import ./sample_files { InMemory, Layout, Tags, segment, usual }
+import ./sample_files { Layout, Tags, segment, usual }
 
 with Fs, Disk, FileInfo, FileControl = FakeDisk.new()
 
@@ -43,7 +43,7 @@ test "with any one byte at an extreme, a picture has its own day or none" {
       for damage in [0, 1, 0x7f, 0xff] {
         var bytes = copy sound
         bytes[at] = u8(damage)
-        found = with Contents = InMemory { bytes } { search(Region { start: 0, end: sound.size }) }
+        found = search_bytes(bytes)
         expect found?.day == usual().day or (found is none and damage != byte)
       }
     }

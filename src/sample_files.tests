@@ -1,13 +1,7 @@
 // Makes the bytes of pictures for tests.
-import ./contents { ByteOrder, Contents }
+import ./contents { ByteOrder }
 import ./exif { Exif }
 import ./samples
-
-pub data InMemory { bytes: List<u8> }
-
-pub InMemory is Contents {
-  fn byte(self, at: Size) -> u8? { @bytes.get(at) }
-}
 
 pub fn number(value: Int, width: Size, order: ByteOrder = :big_endian) -> List<u8> {
   bytes = List.filled_by(width, at => u8.wrap(value >> (8 * at)))

@@ -1,9 +1,8 @@
 # Notes
 
 ## Open questions
-- **Does a new "last read" time count as changing a picture?** Pictures are now read, so Linux may note that, as it does for any viewer. Stet can't ask it not to, and putting the time back would be a write. For now it doesn't count. A disk that's mounted `noatime` or read-only keeps the old time.
-- **Is a good day with a blank or impossible time a date?** For now "2004:06:14 25:00:00" is taken for damaged, and is no date.
-- **May the day after "was" be in the future?** For now one after tomorrow stops the survey, since it can only be a slip.
+- **Should a picture that's known only by its year get an "about" label?** A year is under 400 days, so the rule for labels would make 1998 "about 2 July 1998", which rule 4 forbids. For now rule 4 wins: a range that's exactly one calendar year keeps its heading, "1998" or "1998 (probably)".
+- **May an "about" day be later than the day that the file was saved?** A file time only cuts whole years off a range, so "March 2015" is "about 16 March 2015" even if the file was copied on the 12th, and this year's labels may be in the future. For now it may, since it's the middle of the report's range.
 
 ## Rules that must always hold
 1. A date that I give a picture always wins.
@@ -12,13 +11,15 @@
 4. A picture known only by its year is never given a day.
 5. The day that my files were copied is never passed off as the day of a picture.
 6. If the clues are true, the real date is inside the range that I'm given.
-7. My pictures are never changed.
+7. My pictures are never changed. A new "last read" time doesn't count.
 8. An occasion dates only the pictures whose name or folder mentions it, by the rule in README.md, and their neighbors through them.
 9. A word that loosens a date never takes a day away from it.
 10. No line of my list is lost without my being told.
 11. Every date of taking that's found inside a picture is either weighed, or I'm told why it isn't.
 12. No picture's contents, however damaged, can stop or hang the survey.
 13. If every picture opens, none has a date inside, and my list names no camera, then what's in the pictures makes no difference to the report.
+14. With `--labels`, every picture has exactly one line.
+15. The day in an "about" label is always inside that picture's range.
 
 ## Other rules
 Her list:
@@ -53,7 +54,7 @@ Names:
 - If pictures need their folder's or their occasion's date read in different ways, the first on each side is marked, and no date changes.
 
 Inside pictures:
-- A date has to be in EXIF's own form, "2004:06:14 23:30:00". Anything after the seconds is passed over.
+- A date has to be in EXIF's own form, "2004:06:14 23:30:00". Anything after the seconds is passed over. A good day with a blank or impossible time is no date.
 - A picture has an exposure time if it has that field, whatever the value.
 - A model ends at its first zero byte, or after 4,096 bytes, and the spaces around it are padding. One that's blank or cut off is "unnamed".
 - Of a JPEG's EXIF blocks, the first that has a date counts. Of a HEIC's, only the first is read.
@@ -82,6 +83,10 @@ File times:
 - A file whose own name or camera gives the day that it was saved doesn't count toward a crowd.
 - A file time becomes the date only if nothing is written, it's not on a copying day, the file brought it from another disk (or the disk keeps no births), and it isn't taken for a scan. In a run, it also has to be in step with the others.
 - A date that's the same as its file's copying day is marked "probably", since it may be the day of an import.
+
+Labels:
+- Readings that touch or overlap are still several, so their picture keeps its heading.
+- A stretch whose ends could be day first or month first is one range, as in the report, so its label is the middle of all that it covers.
 
 Files and questions:
 - Pictures are known by their extensions. Hidden files and folders are skipped, and links are listed but not followed.

@@ -75,6 +75,8 @@ pub fn Span.whole_years(self) -> Span {
 
 pub fn Span.is_within_a_year(self) -> Bool { year_of(@first) == year_of(@last) }
 
+pub fn Span.is_one_whole_year(self) -> Bool { self == years_span(year_of(@first), year_of(@first)) }
+
 // Cuts off the years after the one that has this day.
 pub fn Span.up_to_year_of(self, day: Day) -> Span {
   claim result.first == @first and min(@last, day) <= result.last <= @last

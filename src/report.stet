@@ -135,7 +135,7 @@ fn in_time_order(all: [Entry]) -> List<Int> {
   order
 }
 
-fn heading(entry: Entry) -> Text {
+pub fn heading(entry: Entry) -> Text {
   claim result.starts_with(wording.readings_text(entry.estimate.readings))
 
   date = wording.readings_text(entry.estimate.readings)

@@ -2,10 +2,24 @@
 import ./dates { Day, allows }
 import ./entries { Entry }
 import ./estimates { Estimate }
+import ./names { shown }
+import ./reasons
 import ./report
 import ./wording
 
 const max_stretch_days = 400
+
+// Returns a line for each picture, in the report's order.
+pub fn sheet(all: [Entry]) -> Text {
+  var text = ""
+  for at in report.picture_order(all) { text.add(line(all[at])) }
+  text
+}
+
+fn line(entry: Entry) -> Text {
+  mark = if reasons.reasons(entry).any(reason => reason.is_conflict) { "\t!" } else { "" }
+  "{label(entry)}\t{shown(entry.path)}{mark}\n"
+}
 
 fn label(entry: Entry) -> Text {
   day = rough_day(entry.estimate) else return report.heading(entry)

@@ -1,6 +1,7 @@
 // when-was FOLDER
 //
-// Asks the system for the pictures, the time and the time zone, and prints the survey's report.
+// Asks the system for the pictures, the time and the time zone, and prints the survey's report
+// or its labels.
 import cli
 import io
 import system
@@ -9,6 +10,7 @@ import zone
 import ./cameras
 import ./family_list { FamilyList }
 import ./gather { Collection }
+import ./labels
 import ./report
 import ./stamps { Circumstances, CrowdSize }
 import ./survey
@@ -18,10 +20,11 @@ data Options {
   folder: cli.File,  // the folder of pictures, which is never changed
   list: cli.File?,  // your dates and family occasions (FOLDER/dates.txt if you don't say)
   crowd: CrowdSize = stamps.usual_crowd,  // take N files saved within 5 minutes for a copy
+  labels: Bool,  // print only a line for each picture: its label, its path, and ! if clues conflict
 }
 
 Options is cli.Cli {
-  folder as "FOLDER", list as "--list FILE", crowd as "--crowd N"
+  folder as "FOLDER", list as "--list FILE", crowd as "--crowd N", labels as "--labels"
 }
 
 fn complain(exit_code: u8, message: Str) -> u8 {
@@ -44,14 +47,23 @@ fn main() -> u8 {
   // No file is ever written, renamed or removed.
   claim never uses files except [files.read]
 
-  // What's printed is the whole report, of the survey that was made with her list.
+  // What's printed is the whole report or all of the labels, of the survey made with her list.
   claim before survey.survey(_, used, _) { last read_list returned list and identical(list, used) }
   claim before report.report(shown, _) {
     last survey.survey returned made and identical(made, shown)
   }
 
-  claim if result <= 1 { report.report called }
+  claim before labels.sheet(shown) {
+    last survey.survey returned made and identical(made.entries, shown)
+  }
+
+  claim if result <= 1 { report.report called or labels.sheet called }
+  claim every labels.sheet returned whole { result == 3 or io.printed() == whole.bytes }
   claim every report.report returned whole { result == 3 or io.printed() == whole.bytes }
+
+  // It's the labels exactly when she asks for them.
+  claim before report.report(_, _) { last cli.read<Options> returned asked and not asked.labels }
+  claim before labels.sheet(_) { last cli.read<Options> returned asked and asked.labels }
 
   options = cli.read<Options>("when-was") catch e { return cli.report(e) }
   local_zone = zone.local(system.time_zone()) catch e { return complain(2, "{e}") }
@@ -72,7 +84,12 @@ fn main() -> u8 {
 
   found =
     survey.survey(collection, list, Circumstances { local_zone, today, crowd_size: options.crowd })
-  text = report.report(found, collection.omissions)
+  text = if options.labels {
+    labels.sheet(found.entries)
+  } else {
+    report.report(found, collection.omissions)
+  }
+
   io.with_stdout(add => add(text)) catch e { return complain(3, "the report is incomplete: {e}") }
 
   if collection.is_complete() { 0 } else { complain(1, "some of the folder couldn't be read") }

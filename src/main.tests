@@ -6,17 +6,18 @@ import ./sample_files { Tags }
 
 fn with_pictures(paths: [Str], scene: fn()) {
   scenarios.run(main, autostart: false, () => {
-    for path in paths { write_file("pics/{path}", "") }
-    main_host().run_function(
-      () => for path in paths {
-        time = system.FileTime.from_seconds(1_426_161_600)  // 12 March 2015
-        file_details.set_times(system.any_path("pics/{path}"), time, time) catch _ {
-          panic("can't set a time")
-        }
-      }
-    )
-
+    for path in paths { save_picture(path, "") }
     scene()
+  })
+}
+
+fn save_picture(path: Str, contents: [u8]) {
+  write_file("pics/{path}", contents)
+  main_host().run_function(() => {
+    time = system.FileTime.from_seconds(1_426_161_600)  // 12 March 2015
+    file_details.set_times(system.any_path("pics/{path}"), time, time) catch _ {
+      panic("can't set a time")
+    }
   })
 }
 
@@ -233,5 +234,81 @@ test "reads the dates inside, and her lines about cameras" with scenarios {
       expect result.exit_code == 2 and result.stdout == ""
       expect result.stderr.starts_with("when-was: line {line} of your list: ")
     }
+  })
+}
+
+test "labels a picture between two that a camera dated" with scenarios {
+  with_pictures(["IMG_0002.jpg"], () => {
+    save_picture("IMG_0001.jpg", Tags { taken: "2004:06:14 10:00:00" }.jpeg())
+    save_picture("IMG_0003.jpg", Tags { taken: "2004:06:20 10:00:00" }.jpeg())
+    expect run_command("pics --labels --crowd 3") == CommandResult {
+      stdout: "14 June 2004\tIMG_0001.jpg\n"
+        + "about 17 June 2004\tIMG_0002.jpg\n"
+        + "20 June 2004\tIMG_0003.jpg\n",
+    }
+  })
+}
+
+test "labels go by her list, wherever it is" with scenarios {
+  (list, option) = each(("pics/dates.txt", ""), ("mine.txt", " --list mine.txt"))
+  with_pictures(["Lake trip/tent.jpg", "canoe.jpg"], () => {
+    write_file(list, "Lake trip = 14-21 July 1998\ncanoe.jpg = 14-21 July 1998\n")
+    expect run_command("pics --labels --crowd 2{option}") == CommandResult {
+      stdout: "14 July 1998 to 21 July 1998\tcanoe.jpg\nabout 17 July 1998\tLake trip/tent.jpg\n",
+    }
+  })
+}
+
+test "labels mark conflicts, and end with the pictures that aren't placed" with scenarios {
+  paths: List<Str> = [
+    "barn.jpg",
+    "gate.jpg",
+    "picnic 03-04-2005.jpg",
+    "2003/pier 14 August 1999.jpg",
+    "2003/beach June 1999.jpg",
+  ]
+
+  with_pictures(paths, () => {
+    write_file("pics/dates.txt", "gate.jpg = after 1980")
+    expect run_command("pics --labels") == CommandResult {
+      stdout: "about 15 June 1999\t2003/beach June 1999.jpg\t!\n"
+        + "14 August 1999 (probably)\t2003/pier 14 August 1999.jpg\t!\n"
+        + "4 March 2005 or 3 April 2005\tpicnic 03-04-2005.jpg\n"
+        + "1980 or later\tgate.jpg\n"
+        + "2015 or earlier\tbarn.jpg\n",
+    }
+  })
+}
+
+test "labels a picture with a tab in its name, and one that can't be opened" with scenarios {
+  with_pictures(["a\tb.jpg", "fair 14 June 2004.jpg"], () => {
+    main_host().run_function(() => file_details.chmod("pics/fair 14 June 2004.jpg", 0) catch _ {
+      panic("can't lock")
+    })
+
+    expect run_command("pics --labels --crowd 2") == CommandResult {
+      exit_code: 1,
+      stdout: "14 June 2004\tfair 14 June 2004.jpg\n2015 or earlier\ta\\x09b.jpg\n",
+      stderr: "when-was: some of the folder couldn't be read\n",
+    }
+  })
+}
+
+test "a folder with no pictures has no labels, but its list is still checked" with scenarios {
+  with_pictures([], () => {
+    write_file("pics/notes.txt", "")
+    expect run_command("pics --labels") == CommandResult {}
+
+    write_file("pics/dates.txt", "gone.jpg = 14 June 2004")
+    expect run_command("pics --labels") == CommandResult {
+      exit_code: 2,
+      stderr: "when-was: line 1 of your list: there's no picture \"gone.jpg\"\n",
+    }
+  })
+}
+
+test "the help describes the labels" with scenarios {
+  with_pictures([], () => {
+    expect run_command("--help").stdout.contains("--labels     print only a line for each picture")
   })
 }

@@ -118,6 +118,12 @@ fn is_placed(entry: Entry) -> Bool {
   whole.first != dates.no_start and whole.last != dates.no_end
 }
 
+// Returns the entries' positions as the report has them: the timeline, then those not yet placed.
+pub fn picture_order(all: [Entry]) -> List<Int> {
+  order = in_time_order(all)
+  order.filter(at => is_placed(all[at])) + order.filter(at => not is_placed(all[at]))
+}
+
 // Returns the entries' positions, by their earliest days. That keeps a run in its order. The
 // pictures that have no earliest day come last. Under a heading, those with a camera's time are
 // first.

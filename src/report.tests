@@ -1,6 +1,7 @@
 // These tests survey made-up histories, and compare the report with what really happened.
 import time
 import ./histories { FileTime, History, Label, Shot, Sketch, World, Writing }
+import ./labels as picture_labels
 import ./phrases
 
 fn expect_the_truth(history: History) {
@@ -71,9 +72,13 @@ test "pictures that are known only by their years get no month or day" (history:
   })
 
   roll = if history.roll is :plain(:nothing) { history.roll } else { blurred(history.roll, :year) }
-  for entry in World.new(History { shots, roll }, Int(lie) * 3).survey().entries {
+  found = World.new(History { shots, roll }, Int(lie) * 3).survey()
+  for entry in found.entries {
     expect not wording.month_names.any(month => heading(entry).contains(month))
   }
+
+  sheet = picture_labels.sheet(found.entries)
+  expect not wording.month_names.any(month => sheet.contains(month))
 }
 
 // What she reads of one picture.
@@ -250,4 +255,41 @@ test "a heading only drops a reading that's written if it says probably" (
 ) {
   expect_guesses_marked(World.new(History.sketched(sketches, :plain(:nothing))))
   expect_guesses_marked(World.new(history))
+}
+
+// Works a label out from the heading, as she did by hand, by counting in from both ends.
+fn Printed.label(self) -> Text {
+  date = @heading.trim_suffix(" (probably)")
+  if date == "no date" or date.contains(" or ") or date.contains("in a year") { return @heading }
+  span = spans_of(date)[0]
+  if date.to_int() is not none or span.day_count() is not 2..=400 { return @heading }
+
+  var early = span.first, late = span.last
+  while late - early > 1 {
+    early += 1
+    late -= 1
+  }
+
+  "about {wording.day_text(early)}"
+}
+
+fn expect_labels_match_report(world: World) {
+  found = world.survey()
+  expected = read_report(report(found, [])).map((path, picture) => {
+    is_told = world.list.lines().any(line => line.trim_end().starts_with("{path} = "))
+    label = if is_told { picture.heading } else { picture.label() }
+    "{label}\t{path}{if picture.is_listed_as_conflict { "\t!" } else { "" }}\n"
+  })
+
+  expect expected.size == world.pictures.size
+  expect picture_labels.sheet(found.entries) == expected.join("")
+}
+
+test "the labels are what she'd work out from the report, in its order" (
+  history: History,
+  sketches: List<Sketch>,
+  lie: u8,
+) {
+  expect_labels_match_report(World.new(history, Int(lie)))
+  expect_labels_match_report(World.new(History.sketched(sketches, :plain(:nothing))))
 }

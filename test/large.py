@@ -14,9 +14,9 @@ def add(folder, count):
         os.utime(path, (COPIED, COPIED + number // 50))
 
 
-def survey(folder):
+def survey(*arguments):
     return subprocess.run(
-        [os.environ["PROGRAM"], folder],
+        [os.environ["PROGRAM"], *arguments],
         env={"TZ": "UTC"}, capture_output=True, text=True, check=True, timeout=60,
     ).stdout
 
@@ -29,6 +29,11 @@ report = survey("pics")
 assert report.startswith("50,000 pictures: 20,000 on the timeline, 30,000 not yet placed, 0 with")
 assert "12 March 2015 (50,000 files)" in report
 assert "29,999 other pictures. So far: 2015 or earlier.\n  Camera/IMG_15000.jpg =" in report
+
+lines = survey("--labels", "pics").splitlines()
+assert len(lines) == len(set(lines)) == 50_000
+assert lines[0] == "1970\t1970/Trip 0/IMG_00001.jpg"
+assert lines[-1] == "2015 or earlier\tCamera/IMG_30000.jpg"
 
 # In a long run with two readings, every answer reaches every picture.
 add("either/03-04-2005", 30_000)

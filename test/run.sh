@@ -28,6 +28,13 @@ expect_text out '2 pictures: 1 on the timeline'
 expect_text out 'caf\xe9 1998.jpg'
 expect_text out 'two\x0alines\x1b.jpg'
 expect_text out "loop is a link, and wasn't followed."
+expect_exit 0 "$PROGRAM" --labels odd
+[ "$(cut -f 2- out)" = "$(printf '%s\n' 'caf\xe9 1998.jpg' 'two\x0alines\x1b.jpg')" ]
+
+mkdir empty
+expect_exit 0 "$PROGRAM" --labels empty
+[ ! -s err ]
+[ ! -s out ]
 
 # A file's day is the local one.
 mkdir zones

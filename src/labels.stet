@@ -11,12 +11,17 @@ const max_stretch_days = 400
 
 // Returns a line for each picture, in the report's order.
 pub fn sheet(all: [Entry]) -> Text {
+  claim result.bytes == report.picture_order(all).flat_map(at => line(all[at]).bytes)
+
   var text = ""
   for at in report.picture_order(all) { text.add(line(all[at])) }
   text
 }
 
 fn line(entry: Entry) -> Text {
+  claim result
+    == "{label(entry)}\t{shown(entry.path)}{if reasons.is_disputed(entry) { "\t!" } else { "" }}\n"
+
   mark = if reasons.reasons(entry).any(reason => reason.is_conflict) { "\t!" } else { "" }
   "{label(entry)}\t{shown(entry.path)}{mark}\n"
 }

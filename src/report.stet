@@ -120,6 +120,9 @@ fn is_placed(entry: Entry) -> Bool {
 
 // Returns the entries' positions as the report has them: the timeline, then those not yet placed.
 pub fn picture_order(all: [Entry]) -> List<Int> {
+  // No picture is left out, and none comes twice.
+  claim is_permutation(result, range_list(0, all.size))
+
   order = in_time_order(all)
   order.filter(at => is_placed(all[at])) + order.filter(at => not is_placed(all[at]))
 }
@@ -129,6 +132,7 @@ pub fn picture_order(all: [Entry]) -> List<Int> {
 // first.
 fn in_time_order(all: [Entry]) -> List<Int> {
   claim every at in 0..all.size { result.has(at) }
+  claim is_permutation(result, range_list(0, all.size))
 
   keys = all.map(entry => {
     whole = entry.estimate.hull()

@@ -198,6 +198,8 @@ pub fn mentions_scanning(name: Str) -> Bool {
 
 // Returns a path that's safe to print. Two different paths never look the same.
 pub fn shown(path: Str) -> Text {
+  claim not result.has('\n') and not result.has('\t')
+
   var text = ""
   for c in path.chars {
     if c.is_unsafe_to_print() or c == '\\' {

@@ -85,6 +85,7 @@ File times:
 - A date that's the same as its file's copying day is marked "probably", since it may be the day of an import.
 
 Labels:
+- A middle day that happens to be a copying day is still given, since it comes from the range and not from the copy.
 - Readings that touch or overlap are still several, so their picture keeps its heading.
 - A stretch whose ends could be day first or month first is one range, as in the report, so its label is the middle of all that it covers.
 

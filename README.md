@@ -3,7 +3,7 @@
 Surveys a folder of family pictures on Linux, and gives each an honest range of dates. It weighs file names, folder names, the dates that cameras put inside pictures, numbered neighbors, your own list of dates and occasions, and file times. You get a timeline with plain reasons, any conflicts, and the few pictures that are most worth dating by hand. It only reads, though Linux may note when each picture was last read.
 
     stet build && cp tmp/main tmp/when-was
-    tmp/when-was [--list FILE] [--crowd N] FOLDER
+    tmp/when-was [--list FILE] [--crowd N] [--labels] FOLDER
 
 ## An example
 
@@ -26,6 +26,21 @@ Among other things, that prints:
 
       # This could help place 2 other pictures. So far: 1968 to 2015 (probably).
       scan3.jpg =
+
+## Labels
+
+`--labels` makes the same survey, but prints only a line for each picture, in the report's order. It has a label to write under the picture, a tab and the path, and then a tab and a `!` if its clues conflict:
+
+    1998	barn 1998.jpg
+    about 15 June 1999	2003/beach June 1999.jpg	!
+    14 June 2004	IMG_0001.jpg
+    about 17 June 2004	IMG_0002.jpg
+
+- A range that's one stretch of 2 to 400 days, counting both ends, gets "about" and its middle day, or the earlier of two. That never adds "(probably)".
+- Any other picture's label is its heading in the report: one whose day is known, one that you dated yourself, and one whose range is longer, is open at an end or has several readings. An occasion's date does get a middle day.
+- **A range that's exactly one calendar year keeps its heading too,** since a picture known only by its year is never given a day.
+
+Mistakes, messages and exit codes are as without the option. A folder with no pictures prints nothing.
 
 ## Your list
 
@@ -156,6 +171,11 @@ Each proof is about one step, and says nothing of a survey that crashes or is cu
 **Neighbors**
 - Suppose that a run was taken in order, that each picture's range holds its real day, and that any file time which is taken for a day is right. Then no picture loses its real day to its neighbors. And unless you dated it, it keeps no day that's before all of an earlier picture's days, or after all of a later one's. Finding the runs is only tested, and so is that the bounds are as tight as they can be.
 
+**Labels**
+- The labels are one line for each picture in the survey, and nothing else. Each has that picture's label and path, and the `!` exactly when its clues conflict. No path can put a tab or a line feed in it. That a label has neither, and that the order is the report's, are only tested.
+- A picture gets an "about" day exactly by the rules above. That day is the middle of its range, and is inside it. A picture that you dated, or whose range is one calendar year, never gets one. Putting the day into words is only tested.
+- The labels are only printed with `--labels`, and the report only without it. Once they're made, all of them are printed, or the exit code is 3.
+
 **Your files**
 - No file is written, renamed or removed. The runtime enforces that too.
 
@@ -167,7 +187,8 @@ The tests make up family histories, with dated names and folders, numbered runs 
 - True clues give no conflict, and a range that holds the real day.
 - If no day fits a picture's clues, or no order fits a run's, a conflict is shown.
 - Both readings are printed when nothing settles them, and "(probably)" when only a guess does.
+- The labels are what you would work out from the report by hand.
 
 They also answer for each picture in turn, survey again, and see which others were narrowed. No question may promise more than that. Except in the runs that NOTES.md names, each has to give the exact count, and be one that helps the most.
 
-200,000 pictures took under 3 seconds and 340 MB, or 470 MB with 400 occasions that matched them all. With a date inside each, they took about 3 seconds. Those times are for files that the system already has in memory.
+200,000 pictures took under 3 seconds and 340 MB, or 470 MB with 400 occasions that matched them all. With a date inside each, they took about 3 seconds. Labels take no longer than the report. Those times are for files that the system already has in memory.

@@ -75,7 +75,14 @@ pub fn Span.whole_years(self) -> Span {
 
 pub fn Span.is_within_a_year(self) -> Bool { year_of(@first) == year_of(@last) }
 
-pub fn Span.is_one_whole_year(self) -> Bool { self == years_span(year_of(@first), year_of(@first)) }
+pub fn Span.is_one_whole_year(self) -> Bool {
+  claim result
+    == (@is_within_a_year()
+      and time.Date.from_day_number(@first) is time.Date { month: 1, day: 1, .. }
+      and time.Date.from_day_number(@last) is time.Date { month: 12, day: 31, .. })
+
+  self == years_span(year_of(@first), year_of(@first))
+}
 
 // Cuts off the years after the one that has this day.
 pub fn Span.up_to_year_of(self, day: Day) -> Span {

@@ -140,40 +140,41 @@ Each proof is about one step, and says nothing of a survey that crashes or is cu
 ### Proved
 
 **Your list**
-- A list is only accepted if every line that gives a date is kept, under a picture that has that path or name, or under its occasion or its camera. No line holds a carriage return or a line feed, so none can hide behind one in a comment. That a good list is accepted, and that a mistyped picture isn't taken for an occasion, are only tested. So is what the words of a date or a clock mean, apart from the two readings below.
-- Every picture that was found is in the survey, and carries the date that your list gives it. Other clues can only choose among that date's readings. They can't move or narrow it.
+- If your list is accepted, every line that gives a date is kept, under a picture that has that path or name, or under its occasion or its camera. A line that begins with `#` is a comment, and never hides the line after it. It's only tested that a good list is accepted, that a mistyped picture isn't taken for an occasion, and that a date or a clock is understood as you meant it.
+- Every picture that was found is in the survey, and carries the date that your list gives it. Other clues can only choose among that date's readings. They can't move or narrow it. That no picture is in the survey twice is only tested.
 
 **Two readings**
-- A date like 03-04-2005, 3/4/05 or 03042005 is read both ways, if both are real days. That holds for a whole date in your list, and for one that the reader reaches in a name, unless what follows could make it the start of a stretch, as a dash or "to" can. If it's loosened, or begins a series, both days are still in the range. Finding it among the other words and numbers of a name is only tested.
-- Each date that's found in a picture's name or folders is weighed with all of its readings, unless it's taken for the date of a scan or a backup. So is each occasion that it's matched to. A yearly one is only proved to be put aside until there's a year.
+- A date like 03-04-2005, 3/4/05 or 03042005 is read both ways, if both are real days. That's proved where it's the whole date on a line of your list, or is found in a name, alone or at the start of a series. Finding it in a name is only tested. So is reading it after a word like "about", later in a series, or beside a dash or a "to". A day and month with no year at the end of a stretch, like the 6/8 of `14/5/1998 to 6/8`, are only read month first.
+- Each date that's found in a picture's name or folders is weighed with all of its readings, unless it's taken for the date of a scan or a backup. So is each occasion that it's matched to. That a yearly one is weighed once the picture has a year is only tested.
 - A day is only ever missing from a range because a clue among the picture's reasons rules it out. That the right clues are drawn from file times and from the other pictures in a folder is only tested.
 - A heading shows every reading, if there are no more than three.
 
 **Dates that say less**
 - Once a date or a stretch has been read, the words that loosen it take no day from it. That those words don't change how it's read, and how far they widen it, are only tested.
-- When two members of a series are joined, no day of either is lost. Finding the members is only tested, and so is reading 2009-10.
+- When two dates of a series are joined, no day of either is lost. Finding those dates is only tested, and so is reading 2009-10.
 
 **Dates inside pictures**
-- No contents can crash the search for a picture's date, or keep it going forever. The second is proved of the search over bytes in memory, and says nothing of a disk that stalls. That it's quick, that it finds the right date, and that the rest of the survey copes with any date and camera's name are only tested. The test pictures are made up, and none is from a real camera.
-- Once a picture has been gathered with its date, that date is weighed, or is recorded as not used. Either has a line in the report, and so has a picture that couldn't be opened.
+- Nothing inside a picture can crash the search for its date, or keep it going forever, though a disk that stalls can still hold it up. It's only tested that the search is quick, that it finds the right date, and that the rest of the survey copes with what it finds. The test pictures are made up, and none is from a real camera.
+- Once the survey has been handed a picture's date, it weighs that date or records that it wasn't used. Either has a line in the report, and so has a picture that couldn't be opened.
 - A clock is taken for wrong exactly by the rule above, and otherwise gives its own day, or that day moved by its line's number of days. Matching a picture to that line is only tested.
-- The date inside a scan, a picture whose range is wholly before 1990, or one with a wrong clock is never weighed. That every other date is weighed is only tested, and so are CAMERAS and the order under a heading.
+- The date inside is never weighed if the picture is taken for a scan, its range is wholly before 1990, or its clock is taken for wrong. Recognizing a scan by its name or folders is only tested. So are CAMERAS, the order under a heading, and that every other date is weighed.
 
 **Conflicts**
-- Each clue that's weighed is recorded, and stays so. It's set aside exactly when it shares no day with the range so far, and then it changes nothing.
+- Each clue that's weighed stays on record. It's set aside exactly when it shares no day with the range so far, and then it changes nothing.
 - A picture has a `!` exactly when one of its clues was set aside, no one day fits them all, or it was found to disagree with another picture, about their order or a date that they share. Finding those disagreements is only tested.
 - The report has each picture's line, its heading and all of its reasons, and names each picture that has a `!` among the conflicts. Once it's made, the whole report is printed, or the exit code is 3. That a reason or a heading stands by the right picture is only tested.
 
 **File times**
-- Unless its clock was wrong, a file is marked as copied exactly when a crowd has a file of the same day, whatever order the files come in. Files with a wrong clock, or whose own day it is, don't count toward a crowd. Taking that day from a name or a camera is only tested, and so is that a camera's wrong clock spoils a file time.
-- A picture's own file time can only drop a reading, or cut whole years off its end, so it can't pick a day out of a year. The one exception is for a picture with no earlier clue, whose file time is neither on a copying day nor from its arrival on this disk.
+- Unless its clock was wrong, a file is marked as copied exactly when a crowd has a file of the same day, whatever order the files come in. A file doesn't count toward a crowd if its clock was wrong, or if it was saved on the day that its name or camera gives. Finding that day is only tested, and so is noticing that a file's time came from a camera's wrong clock.
+- A picture's own file time can only drop a reading, or cut whole years off its end, so it can't pick a day out of a year. The one exception is for a picture with no earlier clue, whose file time isn't on a copying day, and isn't known to be from its arrival on this disk.
 
 **Neighbors**
-- Suppose that a run was taken in order, that each picture's range holds its real day, and that any file time which is taken for a day is right. Then no picture loses its real day to its neighbors. And unless you dated it, it keeps no day that's before all of an earlier picture's days, or after all of a later one's. Finding the runs is only tested, and so is that the bounds are as tight as they can be.
+- Suppose that a run was taken in order, that each picture's range holds its real day, and that any file time which is taken for a day is right. Then no picture loses its real day to its neighbors. Finding the runs is only tested.
+- In such a run, a picture that you didn't date starts no sooner than those before it, and ends no later than those after it. That goes by the ranges that they had before the run was weighed. So if `Christmas IMG_0002.jpg` gets its year from its neighbors, its day doesn't narrow them in turn. That the ranges are otherwise as narrow as they can be is only tested.
 
 **Labels**
 - The labels are one line for each picture in the survey, and nothing else. Each has that picture's label and path, and the `!` exactly when its clues conflict. No path can put a tab or a line feed in it. That a label has neither, and that the order is the report's, are only tested.
-- A picture gets an "about" day exactly by the rules above. That day is the middle of its range, and is inside it. A picture that you dated, or whose range is one calendar year, never gets one. Putting the day into words is only tested.
+- An "about" day is chosen exactly by the rules above. It's the middle of the picture's range, and is inside it. None is chosen for a picture that you dated, or whose range is one calendar year. That the printed label shows that day, or else the picture's heading, is only tested.
 - The labels are only printed with `--labels`, and the report only without it. Once they're made, all of them are printed, or the exit code is 3.
 
 **Your files**

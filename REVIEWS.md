@@ -68,3 +68,70 @@ Cameras, as README.md warns:
 The list:
 - `#1.jpg = 1975` is taken for a comment, even when there's such a picture.
 - A `dates.txt` that links to a file in the folder is used, though the report says that it "wasn't followed". One that links out of the folder stops the survey, with advice about package.stet that she can't act on.
+
+## 8 January 2027, a second look, at 58c7ade
+
+The code is unchanged, so the six bugs above still stand. I read it, and ran the built program on:
+- names with a time of day in them, backups' folders, and occasions that overlap
+- raw and JPEG pairs under a wrong clock, two cameras in one folder, and file times from 1601 to far in the future
+- 3,000 random numbered runs with true clues. All 21,188 ranges held the real day, with no conflict. Another 3,000 had a fifth of their clues shifted at random, to look for a crash.
+- a picture that can't be opened, a JPEG cut at every length, and 500 surveys while pictures were being cut short or replaced by pipes and links
+- folders 1,500 deep, lists that aren't UTF-8, and 50,000 pictures with 5,000 occasions or 50,000 dates, each in under 2 seconds
+
+Nothing crashed or hung. I had no real camera's files either.
+
+### Bugs, worst first
+
+Unless it says otherwise, each file was saved on a copying day, 12 March 2015, and the exit code was 0.
+
+7. **A time from 18:26 to 20:27 is taken for a year.**
+   - Input: `Backup 2015-03-12 1945/IMG_0001.jpg`, `061409_1945.jpg` and `IMG00012-20090614-1945.jpg`, each with an exposure time and 14 June 2009 inside. Also `Scan 2009-06-14 1945.jpg`, with nothing inside.
+   - Right: 14 June 2009 with no conflict, and "2015 or earlier" for the scan. Every clue is true (NOTES.md, rule 6). With 1745 for 1945, the first two and the scan come out right.
+   - Got: "1945" for the first two and the scan, with no `!` or "(probably)". The camera's date is dropped as a photograph of an old print, so one such folder misdates a whole backup. The third is marked `!`, since "Its name says 1945".
+
+8. **A backup's date becomes its pictures' date if it's spelled "Back up".**
+   - Input: `Back up 2015/Gran.jpg`, `BackUp 2015/Gran.jpg` and `Back-up March 2015/Gran.jpg`.
+   - Right: "2015 or earlier", as `Backup 2015/Gran.jpg` gets. A date isn't used beside "backup" (NOTES.md, under Names, and rules 5 and 6).
+   - Got: "2015", "2015" and the label "about 16 March 2015", with no `!`. With 14 June 2009 inside, a picture in `Back up 2015` is "2015 (probably)", and its camera is set aside. `Backup of old PC 2015` and `2015 PC backup` also give "2015", much as in bug 5.
+
+9. **A clock that she called wrong still dates her pictures, through their raw twins.**
+   - Input: the list has `camera: EOS R6 = wrong`. `IMG_0001.JPG` to `IMG_0003.JPG` have that camera and 3, 3 and 4 January 2000 inside. Each has a `.CR3` of the same number (empty files here, since that kind isn't read). Each pair was saved on its clock's day, an hour or more from the other pairs.
+   - Right: none of the JPEGs is placed in January 2000. README.md says that where a clock is wrong or moved, a file time on the very day that it showed isn't used.
+   - Got: `IMG_0001.JPG` is "3 January 2000 (probably)", the very day that its own reasons say "isn't used". The other five are placed by that clock too. With `= 3 January 2000 was 14 June 2021`, `IMG_0001.JPG` is "14 June 2021" and `IMG_0001.CR3` stays "3 January 2000 (probably)", with no `!` on either.
+
+10. **An occasion with a name like McKay is missed in any other letter case.**
+    - Input: the list has `McKay wedding = 12 June 1976`, and the pictures are in `mckay wedding`, `Mckay wedding` and `MCKAY WEDDING`.
+    - Right: 12 June 1976, since each folder has the occasion's words in order. `RUTH WEDDING` does match `Ruth wedding`.
+    - Got: "2015 or earlier". If the list also has her own `Wedding = 3 May 1952`, then `mckay wedding/a.jpg` is "3 May 1952", with no `!` or "(probably)".
+
+11. **A picture that can't be opened gets the day that it came to this disk.**
+    - Input: `box/Gran.jpg`, made today with no older time, on a disk that keeps births, and in no crowd. Permissions don't stop root, so I made the opening fail with a limit of 5 open files.
+    - Right: "2027 or earlier", as it gets when it opens. A file time only becomes the date if the file brought it from another disk (NOTES.md, under File times, and rule 5).
+    - Got: "8 January 2027 (probably)", "which may be the day it was taken". It does say that the picture couldn't be opened, and exits with 1.
+
+### For the owner to decide
+
+These may be deliberate, but each could put a wrong date in the scrapbook, or lose a good one. I saw them all.
+
+The list:
+- **A stretch or a pair that falls is moved back a year, and isn't refused.** `a.jpg = June 28-3, 1998` is "28 June 1997 to 3 June 1998", which has none of the days that she meant. In a name, that's labeled "about 15 December 1997". `August & July 1998` is August 1997 to July 1998.
+- **A `dates.txt` in a subfolder is ignored without a word,** and so is `Dates.txt`. If she dates `Shoebox` and later surveys the folder above it, her dates no longer win.
+
+Occasions:
+- **A folder's longer occasion silences the one in the picture's own name.** With both in the list, `Ruth's wedding anniversary/Ruth's wedding.jpg` is the anniversary's "12 June 2001", with no `!`. The report says that no picture was matched to the wedding.
+- Since numbers may come between an occasion's words, `Ruth's 2nd wedding.jpg` gets the day of the first, though its camera says 2004. `scan1 = 1968`, written with no extension, also dates `scan14 (1).jpg`.
+- Since a last "s" is dropped, `France` dates `Frances.jpg`, and `Luca's baptism` dates `Lucas's baptism.jpg`.
+
+Runs:
+- **One copy under another name breaks up a run.** `scan2.jpg` and `scan3.jpg`, between `1968 scan1.jpg` and `1970 scan4.jpg`, are "1968 to 1970 (probably)". Add `Copy of scan2.jpg`, and they're "2015 or earlier".
+- Two cameras that both count `IMG_` in one folder are one run. Six such pictures with true dates were all marked `!`, though their models differ.
+- Under one heading, pictures with no camera's time go by name and not by number, so `Beach IMG_0002.jpg` comes before `Zoo IMG_0001.jpg`.
+
+File times:
+- Only pictures count toward a crowd. Four that were copied in the same second as 40 videos are "12 March 2015 (probably)".
+- A file time of midnight on 1 January 2000 is believed, though a camera's 1 January isn't. A crowd of those is "2000 or earlier", and one with a true 2009 inside is marked `!`.
+
+Names, none of which gets a warning:
+- `beach_1920_1080.jpg` and `beach-1920w.jpg` are "1920", and a memory card's folder named `1975-A301` makes its pictures "1975". Each beats a camera's 2009.
+- `Cape May 1975` is May, and `Del Mar 1975` is March.
+- `until 1980` and `1980-present` are "1980". `14 till 21 June 1998`, and `14—21 June 1998` with a long dash, are 21 June.

@@ -318,3 +318,20 @@ test "a moved day counts, but ties and days that aren't used or don't fit keep t
   expect under("2004", printed(pictures, list))
     == ["e.jpg", "f.jpg", "d.jpg", "a.jpg", "b.jpg", "c.jpg"]
 }
+
+test "a backup's date doesn't date its pictures, but an older one or a folder inside does" {
+  for folder in [
+    "Back up 2015",
+    "BackUp 2015",
+    "Back-up March 2015",
+    "Backed up 2015",
+    "Backup of old PC 2015",
+    "2015 PC backup",
+  ] {
+    expect date_of(plain("{folder}/Gran.jpg")) == "2015 or earlier"
+  }
+
+  expect date_of(taken("Back up 2015/IMG_0001.jpg", "2009-06-14")) == "14 June 2009"
+  expect date_of(plain("Back up 2015/Paris 2004/a.jpg")) == "2004"
+  expect date_of(plain("Backup of wedding 1976/a.jpg")) == "1976"
+}

@@ -328,6 +328,60 @@ test "a backup or an import may stand on either side of its date" {
   expect dates_in("{date} {word} 2015") == "13 June 1955; copied 2015"
 }
 
+// Dates on each side of the end of 1989, and whether all of their days are after it.
+const around_1990: [(Str, Bool)] = [
+  ("1976", false),
+  ("31 December 1989", false),
+  ("1985-1995", false),
+  ("c. 1991", false),
+  ("before 2015", false),
+  ("30-03-12", false),  // This may be in 1930.
+  ("1 January 1990", true),
+  ("1990s", true),
+  ("c. 1992", true),
+  ("after 1990", true),
+  ("March 2015", true),
+  ("03-04-2005", true),
+  ("20150312", true),
+]
+
+fn expect_use(name: Str, date: Str, is_used: Bool) {
+  expect (name, dates_in(name)) == (name, "{if is_used { "" } else { "copied " }}{dates_in(date)}")
+}
+
+// The bits of `capitals` say which letters are capitals.
+fn in_mixed_case(word: Str, capitals: u16) -> Text {
+  var text = ""
+  for at in 0..word.size {
+    letter = word[at..at + 1]
+    text.add(if (capitals >> at) % 2 == 1 { letter.upper_ascii() } else { letter })
+  }
+
+  text
+}
+
+test "however and wherever a name says backup, only an old date apart from it is used" (
+  capitals: u16,
+) {
+  for spelling in ["backup", "back up", "back-up", "back_up", "backed up", "backed-up", "backups"] {
+    word = in_mixed_case(spelling, capitals)
+    for (date, is_recent) in around_1990 {
+      for name in ["{word} of old PC {date}", "{date} PC {word}", "My {word} (Tom's, {date})"] {
+        expect_use(name, date, is_used: not is_recent)
+      }
+
+      for name in ["{word} {date}", "{word} of {date}", "{word} on {date}", "{date} {word}"] {
+        expect_use(name, date, is_used: false)
+      }
+    }
+  }
+}
+
+test "words that only look like a backup cost no date" {
+  words = each("back upstairs", "hatchback up", "Welcome back, up north", "back lit up", "up back")
+  expect dates_in(each("{words} 2004", "2004 {words}", "Import of Paris 2004")) == "2004"
+}
+
 test "a loosening word before the year puts the whole year in doubt" {
   expect dates_in(each("June c. 1975", "14 June ~1975", "June 14-16, about 1975")) == "1973 to 1977"
   expect dates_in("June pre-1980") == "1980 or earlier"

@@ -20,6 +20,7 @@
 13. If every picture opens, none has a date inside, and my list names no camera, then what's in the pictures makes no difference to the report.
 14. With `--labels`, every picture has exactly one line.
 15. The day in an "about" label is always inside that picture's range.
+16. A date that's taken for a backup's or a scan's never dates a picture.
 
 ## Other rules
 Her list:
@@ -48,6 +49,7 @@ Names:
 - "June's", "Aunt June" and "Tom and June" are people, but "May and June 1998" has months, and 1920x1080 is a size.
 - In a name with a hash or a very long number, a date has to stand between spaces, or have a day in three parts.
 - A date isn't used after "scan", "scanned", "copied" or the like, even as "Scan c. 1920", or on either side of "backup" or "import". It is used in "1974 scan" and "Scan of 1974", and a dated folder inside "Scans" or "Backup" dates its pictures.
+- "Backups", "back-ups" and "back_up" mean "backup" too. A date right beside any spelling isn't used however old it is, so "Back up 1976" is like "Backup 1976".
 - "Holiday 1998-06" is June, unless it's in a run with one like "Holiday 1998-13".
 - The surveyed folder's own name is a clue, and those above it aren't. 1998/06/14 may be three folders.
 - A picture with a date of its own settles which way its folder's date is read, unless another disagrees. How other names in the folder are written settles nothing, and no picture settles an occasion's date for the others.

@@ -82,6 +82,16 @@ Where a clock is wrong or moved, a file time on the very day that it showed isn'
 
 A line about a camera covers every picture of that model. It can't tell two such cameras apart, or a clock that was wrong only for a while, and it moves days but not hours.
 
+## Numbers that aren't the picture's date
+
+These rules about names are guesses. Each can lose a good date, and other spellings may still mislead. A date in your list puts either right.
+
+| Taken for | When | Its limits |
+|-|-|-|
+| A backup's date | It's wholly after 1989, and the name has "backup", "back up" or "backed up" anywhere, with a hyphen or not, and in any letter case. | `Backup of Paris 2004` loses a good date. `Bkup 2015` is still 2015, and `Backup of PC 30-03-15` is used, since it may be in 1930. |
+
+An older date isn't used either if it's right beside the word, as in `Backup 1976`. A dated folder inside still dates its pictures.
+
 ## Dates that say less
 
 These rules are the same for pictures, folders and your list.

@@ -69,6 +69,24 @@ pub fn is_gap_before(tokens: [Token], at: Int, gaps: [Str]) -> Bool {
   tokens.get(at) is some(token) and gaps.has(token.gap)
 }
 
+// Returns where these words end, if they're spelled here in any letter case. Unlike `is_word_at`,
+// this finds a word that capitals have split, as in "bACK". A hyphen or an underscore is a space.
+pub fn after_spelling(tokens: [Token], at: Int, words: Str) -> Int? {
+  var rest = words, end = at
+  while not rest.is_empty() {
+    token = try tokens.get(end)
+    if end > at and not token.gap.is_empty() {
+      if token.gap is not " " | "-" | "_" { return none }
+      rest = try rest.strip_prefix(" ")
+    }
+
+    rest = try rest.strip_prefix(token.text)
+    end += 1
+  }
+
+  end
+}
+
 // Says whether the number is a size in pixels, as in 1920x1080 or 2000px.
 pub fn is_measure(words: [Token], at: Int) -> Bool {
   if number_at(words, at, 4, 4) is none { return false }

@@ -335,3 +335,18 @@ test "a backup's date doesn't date its pictures, but an older one or a folder in
   expect date_of(plain("Back up 2015/Paris 2004/a.jpg")) == "2004"
   expect date_of(plain("Backup of wedding 1976/a.jpg")) == "1976"
 }
+
+test "nor does the date of a scan or a copy, with other words before it" {
+  (path, date) = each(
+    ("Scanned Image 2009-06-14.jpg", "2015 or earlier"),
+    ("Scanned by Tom 14 June 2009/Gran.jpg", "2015 or earlier"),
+    ("Copied from Tom 2012/Gran.jpg", "2015 or earlier"),
+    ("Copied from Tom 2012/Paris 2004/a.jpg", "2004"),
+    ("Paris 2004 scanned by Tom 2009.jpg", "2004"),
+    ("Scanned photos 1974/a.jpg", "1974"),
+    ("Scanned photos 1985-1995/a.jpg", "1985 to 1995"),
+    ("Scan of 1994.jpg", "1994"),
+  )
+
+  expect date_of(plain(path)) == date
+}

@@ -382,6 +382,22 @@ test "words that only look like a backup cost no date" {
   expect dates_in(each("{words} 2004", "2004 {words}", "Import of Paris 2004")) == "2004"
 }
 
+test "after scanned or copied only an old date is used, and before it any date is" {
+  word = each("scanned", "Scanned", "SCANNED", "copied", "Copied")
+  for (date, is_recent) in around_1990 {
+    for between in ["Image", "from", "by Tom", "by Tom, at the library on"] {
+      expect_use("{word} {between} {date}", date, is_used: not is_recent)
+      expect_use("Gran ({word} {between} {date}) cropped", date, is_used: not is_recent)
+      expect_use("Paris {date} {word} {between}", date, is_used: true)
+    }
+
+    expect_use("{word} {date}", date, is_used: false)
+    expect_use("{word} in {date}", date, is_used: false)
+    expect read("{word} 2009, Gran {date}", 2027).mentions.map(mention => mention.is_about_copying)
+      == [true, is_recent]
+  }
+}
+
 test "a loosening word before the year puts the whole year in doubt" {
   expect dates_in(each("June c. 1975", "14 June ~1975", "June 14-16, about 1975")) == "1973 to 1977"
   expect dates_in("June pre-1980") == "1980 or earlier"

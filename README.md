@@ -89,8 +89,9 @@ These rules about names are guesses. Each can lose a good date, and other spelli
 | Taken for | When | Its limits |
 |-|-|-|
 | A backup's date | It's wholly after 1989, and the name has "backup", "back up" or "backed up" anywhere, with a hyphen or not, and in any letter case. | `Backup of Paris 2004` loses a good date. `Bkup 2015` is still 2015, and `Backup of PC 30-03-15` is used, since it may be in 1930. |
+| A scan's date | It's wholly after 1989, and comes anywhere after "scanned" or "copied" in the same name. | `Scanned photos 1995` loses a good date. `Scans 2009` and `2009 scanned` are still 2009. |
 
-An older date isn't used either if it's right beside the word, as in `Backup 1976`. A dated folder inside still dates its pictures.
+An older date isn't used either where nothing parts it from the word, as in `Backup 1976` or `Scanned 1974`. A dated folder inside still dates its pictures.
 
 ## Dates that say less
 

@@ -187,7 +187,10 @@ fn is_about_copying(reader: phrases.Reader, at: Int, phrase: Phrase) -> Bool {
   if is_beside_copying_word(reader, at, phrase.end) { return true }
   words = reader.tokens
   dates.year_of(dates.hull(phrase.readings).first) >= first_copying_year
-    and any place in 0..words.size { after_backup(words, place) is not none }
+    and any place in 0..words.size {
+      after_backup(words, place) is not none
+        or (place < at and is_word_at(words, place, ["scanned", "copied"]))
+    }
 }
 
 // "Backup of 2015" has the date of the copy, but "Scan of 1974" has that of the picture.

@@ -206,6 +206,51 @@ test "a time of day adds nothing to its date, however they're written" {
   }
 }
 
+test "four digits after a day in digits are a year exactly when they can't be a time" {
+  // Each day is too late to begin a stretch.
+  day = each(
+    "20270114",
+    "14012027",
+    "2027-01-14",
+    "14.1.2027",
+    "1_14_27",
+    "011427",
+    "140127",
+    "270114",
+  )
+  (prefix, gap) = (each("", "IMG00012-", "Scan "), each(" ", "-", "–", "_"))
+  alone = read("{prefix}{day}", 2027).mentions
+  for number in 1826..=2027 {
+    // After a longer day and an underscore, they may be a count.
+    is_year = number % 100 >= 60 and (gap != "_" or day.size == 6)
+    year = if is_year { read("{number}", 2027).mentions } else { [] }
+    for rest in ["", " (2)", " Gran"] {
+      name = "{prefix}{day}{gap}{number}{rest}"
+      expect (name, read(name, 2027).mentions) == (name, alone + year)
+    }
+  }
+}
+
+test "nothing after a time makes a month or a rough year of it" {
+  expect dates_in("061409_1945{each("-01", ".05", " June", " or so", " onwards")}") == ""
+  expect dates_in("061409_1945 June 2009") == "June 2009"
+}
+
+test "a stretch or a whole day is no time, and nor is a year that's set apart from the day" {
+  for date in ["1945-1950", "1945 to 50", "1930s", "2009-10", "1945 June-August", "1945-05-08"] {
+    expect dates_in("Scan 2009-06-14 {date}") == "copied 14 June 2009; {dates_in(date)}"
+  }
+
+  for between in ["  ", " - ", ", ", " (", " Gran "] {
+    expect dates_in("Scan 2009-06-14{between}1945") == "copied 14 June 2009; 1945"
+  }
+
+  // None of these ends in a day in digits.
+  for start in ["14 June 2009", "2009-06", "654321", "2009-06-14 10.11.12", "20090614_101112"] {
+    expect dates_in("{start} 1945").ends_with("1945")
+  }
+}
+
 test "a date is found after any short word, but those that loosen it or that only cameras use" {
   letters = "abcdefghijklmnopqrstuvwxyz".char_list()
   pairs = letters.flat_map(first => letters.map(second => "{first}{second}"))

@@ -66,3 +66,9 @@ test "a count that passes 12 is no month and no range, in any year" {
     }
   }
 }
+
+test "what could be a time is only a count in a run of counts" {
+  expect runs_of(["2009-06-14 2027", "2009-06-14 2028"]) == [[0, 1]]
+  expect runs_of(["123 2009-06-14 1945", "124 2009-06-15 1930"]) == [[0, 1]]
+  expect runs_of(["Scan 2009-06-14 1959", "Scan 2009-06-14 1974"]).is_empty()
+}

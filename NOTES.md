@@ -3,6 +3,7 @@
 ## Open questions
 - **Should a picture that's known only by its year get an "about" label?** A year is under 400 days, so the rule for labels would make 1998 "about 2 July 1998", which rule 4 forbids. For now rule 4 wins: a range that's exactly one calendar year keeps its heading, "1998" or "1998 (probably)".
 - **May an "about" day be later than the day that the file was saved?** A file time only cuts whole years off a range, so "March 2015" is "about 16 March 2015" even if the file was copied on the 12th, and this year's labels may be in the future. For now it may, since it's the middle of the report's range.
+- **Is the 1945 of `14-06-09-1945` a time?** With the same sign all through, that's also a count before 06-09-1945, and rules 2 and 6 forbid dropping those readings. For now they win over rule 17: the name is read both ways, and a camera's day settles it. So is `IMG_2009-06-14-1945`, whose 2009 may be a count.
 
 ## Rules that must always hold
 1. A date that I give a picture always wins.
@@ -21,6 +22,7 @@
 14. With `--labels`, every picture has exactly one line.
 15. The day in an "about" label is always inside that picture's range.
 16. A date that's taken for a backup's or a scan's never dates a picture.
+17. A time of day, in the forms that README.md gives, is never taken for the picture's year.
 
 ## Other rules
 Her list:
@@ -45,6 +47,7 @@ Names:
 - A member of a series may be in digits, or be a stretch or a decade: "14, 15.06.1998", "14, 16-18 June 1998", "1960s, 1970s". Two digits are only a year there if it's the very next, as in "1974 or 75". A reading that makes no series is kept beside the one that does.
 - 10.11.12 after a day is its time, unless the two are written alike and a dash sets them apart, as in 13.06.05-20.06.05, or a comma does and only one number differs.
 - 5-03-04-2005 is read both as 5-03-04, and as a count before 03-04-2005. IMG_1999_03_04_2005 is read both ways too. In a name, 03.04-2005 only gives its year.
+- A day of six digits has to be a real day, with its day, its month or its year first. It shows that a time follows, but dates nothing itself. A day has only one time, so "2009-06-14 10.11.12 1945" ends in a year.
 - IMG_1998, IMG_E1998, DJI_1998, SAM_1998 and Sam_1998 are counts, but "Sam 1998" has a year.
 - "June's", "Aunt June" and "Tom and June" are people, but "May and June 1998" has months, and 1920x1080 is a size.
 - In a name with a hash or a very long number, a date has to stand between spaces, or have a day in three parts.

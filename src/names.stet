@@ -16,7 +16,11 @@ pub data Mention {
 // A picture's place in a series. "Fair IMG_0012" is 12 in "img", and has the label "fair".
 pub data Counter { series: Text, number: Int, label: Text = "" }
 
-pub data Name { mentions: List<Mention> = [], counter: Counter? = none }
+pub data Name {
+  mentions: List<Mention> = [],
+  counter: Counter? = none,
+  ends_in_time: Bool = false,  // one that looks like a year, and like a year may be a count
+}
 
 pub fn Name.exact_day(self) -> dates.Day? {
   mention = try @mentions.first()
@@ -55,6 +59,12 @@ pub fn read(name: Str, this_year: Int) -> Name {
   while at < words.size {
     phrase = date_at(reader, at, has_hash) else {
       undated.push(at)
+      at += 1
+      continue
+    }
+
+    if reader.is_time_of_day(at) {
+      found.ends_in_time = words[at].end == name.size
       at += 1
       continue
     }
@@ -99,12 +109,14 @@ fn counter_at(words: [Token], at: Int) -> Counter? {
 
 fn joined(words: [Token]) -> Text { words.map(word => word.text).join(" ") }
 
-// If a name ends in a year or a month that's all digits, reads it again with its last number as a
-// count. `usual` is what `read` made of it.
+// If a name ends in a time, a year or a month that's all digits, reads it again with its last
+// number as a count. `usual` is what `read` made of it.
 pub fn read_as_counted(name: Str, usual: Name, this_year: Int) -> Name? {
-  mention = try usual.mentions.last()
-  if usual.counter is not none or not name.ends_with(mention.text) { return none }
-  if not may_end_in_count(mention) { return none }
+  if usual.counter is not none { return none }
+  ends_in_short_date = usual.mentions.last() is some(mention)
+    and name.ends_with(mention.text)
+    and may_end_in_count(mention)
+  if not ends_in_short_date and not usual.ends_in_time { return none }
   words = tokens.split(name)
   counter = try counter_at(words, words.size - 1)
   Name { mentions: read(name[..words[words.size - 1].start], this_year).mentions, counter }

@@ -31,6 +31,7 @@ test "dates among other words" {
 test "a count before a date doesn't hide the date's two readings" {
   expect dates_in("5-03-04-2005") == "5 March 2004 or 3 May 2004 or 4 March 2005 or 3 April 2005"
   expect dates_in("IMG_25_12_25_1998") == "25 December 1998 or 25 December 2025"
+  expect dates_in("1-25-12-2005") == "25 December 2005 or 25 January 2012"
   expect dates_in("25-12-98-1999") == "25 December 1998 to 1999"
   expect dates_in("3-4-05 1998") == "4 March 2005 or 3 April 2005; 1998"
 }
@@ -218,15 +219,21 @@ test "four digits after a day in digits are a year exactly when they can't be a 
     "140127",
     "270114",
   )
-  (prefix, gap) = (each("", "IMG00012-", "Scan "), each(" ", "-", "–", "_"))
-  alone = read("{prefix}{day}", 2027).mentions
+  (prefix, gap) = (each("", "IMG00012-", "Scan ", "IMG_"), each(" ", "-", "–", "_"))
   for number in 1826..=2027 {
     // After a longer day and an underscore, they may be a count.
     is_year = number % 100 >= 60 and (gap != "_" or day.size == 6)
-    year = if is_year { read("{number}", 2027).mentions } else { [] }
+    var expected = dates_in(if is_year { "{prefix}{day} Gran {number}" } else { "{prefix}{day}" })
+
+    // IMG_2027-01-14-1945 may also be a count and a day, and is read both ways.
+    if prefix is "Scan " | "IMG_" and (day, gap) == ("2027-01-14", "-") {
+      other = if number < 2027 { "14 January {number} or " } else { "" }
+      expected = "{if prefix == "Scan " { "copied " } else { "" }}{other}14 January 2027"
+    }
+
     for rest in ["", " (2)", " Gran"] {
       name = "{prefix}{day}{gap}{number}{rest}"
-      expect (name, read(name, 2027).mentions) == (name, alone + year)
+      expect (name, dates_in(name)) == (name, expected)
     }
   }
 }

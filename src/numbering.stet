@@ -76,5 +76,6 @@ pub fn read_together(stems: [Str], this_year: Int) -> List<Name> {
 
 // "Holiday 2009-10" may, though it's read as two years.
 fn may_end_in_month(name: Name, counter: Counter?) -> Bool {
+  if name.ends_in_time { return false }
   counter?.number is some(1..=12) or name.mentions.last()?.grain is some(:day | :month)
 }

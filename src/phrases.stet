@@ -1,5 +1,5 @@
 // Reads dates as people and cameras write them, such as 03-04-2005, "14 June 1998" or "1970s".
-part series
+part series, times
 
 import time
 import ./dates { Grain, Span, allows }

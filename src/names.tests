@@ -326,6 +326,40 @@ test "no camera's count and no size in pixels is a year" {
   }
 }
 
+test "digits are read as after IMG_, whatever capitals a camera begins its names with" (
+  codes: [u8; 4],
+  has_underscore: Bool,
+  count: u8,
+) {
+  letters = codes.map(code => "{Char('A' + code % 26)}").join("")
+  word = if has_underscore { letters.first_bytes(3) } else { letters[..] }
+  prefix = word.pad_end(4, '_')
+  is_month = word is "JUNE" | "JULY" | "SEPT"
+    or wording.month_names.any(month => month.first_bytes(3).upper_ascii() == word)
+  number = 1800 + Int(count)
+  for rest in ["{number}", "{number} (2)", "{number}-06", "{number} Fair 1974", "14 March 1974"] {
+    usual = if is_month { "{word} {rest}" } else { "IMG_{rest}" }
+    expect dates_in("{prefix}{rest}") == dates_in(usual)
+    expect read("{prefix}{rest}", 2027).counter?.number == read(usual, 2027).counter?.number
+  }
+}
+
+test "capitals that spell a month are no camera's, but those that could loosen a date are" {
+  for month in wording.month_names {
+    expect dates_in("{month.first_bytes(3).upper_ascii()}_1975") == "{month} 1975"
+  }
+
+  expect dates_in("JULY1975") == "July 1975" and dates_in("SEPT1975") == "September 1975"
+  expect dates_in(each("POST1975", "PRE_1975", "ABT_1975")) == ""
+  expect dates_in("PRE_2004-06-14") == "14 June 2004 or earlier"
+}
+
+test "a name that's only nearly like a camera's keeps its year" {
+  prefix =
+    each("USA", "XMAS_", "XMAS-", "PARIS", "XMAs", "Usa_", "USA__", "My XMAS", "_XMAS", "NOËL")
+  expect dates_in("{prefix}1975") == "1975"
+}
+
 test "somebody's name isn't a month, on either side of a date" {
   person = "{each("Jan", "April", "May", "June", "August")}{each("'s", "’s")}"
   date = each("1998", "March 1998")

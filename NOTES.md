@@ -22,7 +22,7 @@
 14. With `--labels`, every picture has exactly one line.
 15. The day in an "about" label is always inside that picture's range.
 16. A date that's taken for a backup's or a scan's never dates a picture.
-17. A time of day, in the forms that README.md gives, is never taken for the picture's year.
+17. A time of day or a camera's count, in the forms that README.md gives, is never taken for the picture's year.
 
 ## Other rules
 Her list:
@@ -49,6 +49,7 @@ Names:
 - 5-03-04-2005 is read both as 5-03-04, and as a count before 03-04-2005. IMG_1999_03_04_2005 is read both ways too. In a name, 03.04-2005 only gives its year.
 - A day of six digits has to be a real day, with its day, its month or its year first. It shows that a time follows, but dates nothing itself. A day has only one time, so "2009-06-14 10.11.12 1945" ends in a year.
 - IMG_1998, IMG_E1998, DJI_1998, SAM_1998 and Sam_1998 are counts, but "Sam 1998" has a year.
+- A camera's capitals are A to Z, so NOËL1975 has a year. POST1975 and PRE_1975 are counts. So is Xmas1976 beside XMAS1975, since they make a run.
 - "June's", "Aunt June" and "Tom and June" are people, but "May and June 1998" has months, and 1920x1080 is a size.
 - In a name with a hash or a very long number, a date has to stand between spaces, or have a day in three parts.
 - A date isn't used after "scan", "scanned", "copied" or the like, even as "Scan c. 1920", or on either side of "backup" or "import". It is used in "1974 scan" and "Scan of 1974", and a dated folder inside "Scans" or "Backup" dates its pictures.

@@ -91,6 +91,7 @@ These rules about names are guesses. Each can lose a good date, and other spelli
 | A backup's date | It's wholly after 1989, and the name has "backup", "back up" or "backed up" anywhere, with a hyphen or not, and in any letter case. | `Backup of Paris 2004` loses a good date. `Bkup 2015` is still 2015, and `Backup of PC 30-03-15` is used, since it may be in 1930. |
 | A scan's date | It's wholly after 1989, and comes anywhere after "scanned" or "copied" in the same name. | `Scanned photos 1995` loses a good date. `Scans 2009` and `2009 scanned` are still 2009. |
 | A time of day | Four digits could be a time, and a single space, dash or underscore parts them from a day in digits just before, as in `2009-06-14 1945` or `061409_1945`. | `Scan 2009-06-14 1945` loses a good date if the print is from 1945. `14 June 2009 1945` still has that year. So does a stretch or a whole day that the digits are part of, as in `061409_1945-50` or `14-06-09-1945`. |
+| A camera's count | A picture's name begins with four capitals, or three and an underscore, and digits follow at once, as in `DSCI1950.JPG` or `CRW_1950.JPG`. The letters mustn't spell a month. As after `IMG_`, a whole day is still read, as in `PIC_2004-06-14.jpg`. | `XMAS1975.JPG` loses a good date, which `Xmas1975.jpg`, `XMAS 1975.jpg` and a folder keep. `dsci1950.jpg` is still 1950. |
 
 A date before 1990 isn't used either where nothing parts it from the word, as in `Backup 1976` or `Scanned 1974`. A dated folder inside still dates its pictures.
 

@@ -34,7 +34,7 @@ pub fn levels(top_name: Str, folder: Str, listed: [Occasion], this_year: Int) ->
       mentions: if nested is some(mention) {
         [mention]
       } else {
-        names.read(name, this_year).mentions
+        names.read(name, this_year, is_folder: true).mentions
       },
       matches: occasions.search(listed, name, name),
       mentions_scanning: names.mentions_scanning(name),

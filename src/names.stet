@@ -50,14 +50,15 @@ pub fn file_name(path: Str) -> Str { path.cut_last('/').1 else path }
 // Returns a picture's name without its folders and its extension.
 pub fn stem(path: Str) -> Str { file_name(path).cut_last('.').0 }
 
-pub fn read(name: Str, this_year: Int) -> Name {
+pub fn read(name: Str, this_year: Int, is_folder: Bool = false) -> Name {
   words = tokens.split(name)
   var found = Name {}
   has_hash = is_made_by_machine(name)
   reader = phrases.Reader { tokens: words, this_year }
+  has_prefix = not is_folder and has_camera_prefix(name, reader)
   var at = 0, undated = List<Int>()
   while at < words.size {
-    phrase = date_at(reader, at, has_hash) else {
+    phrase = date_at(reader, at, has_hash, has_prefix) else {
       undated.push(at)
       at += 1
       continue
@@ -82,14 +83,14 @@ pub fn read(name: Str, this_year: Int) -> Name {
     at = phrase.end
   }
 
-  if not has_hash { found.counter = counter_among(words, undated) }
+  if not has_hash { found.counter = counter_among(words, undated, has_prefix) }
   found
 }
 
 // `undated` has the positions of the tokens that aren't part of a date.
-fn counter_among(words: [Token], undated: [Int]) -> Counter? {
+fn counter_among(words: [Token], undated: [Int], has_prefix: Bool) -> Counter? {
   numbers = undated.filter(at => number_at(words, at, 1, 9) is not none)
-  if numbers.first_where(at => follows_camera_word(words, at)) is some(at) {
+  if numbers.first_where(at => follows_camera_word(words, at, has_prefix)) is some(at) {
     // WhatsApp counts afresh each day, so the date in IMG-20150312-WA0001 is part of its series.
     if words[at - 1].text == "wa" { return counter_at(words, at) }
     counter = try counter_at(words[at - 1..], 1)
@@ -136,14 +137,14 @@ fn start_of(date: [Token]) -> Int {
   date[0].start - date[0].gap.size + loosening.plain_gap(date[0]).size
 }
 
-fn date_at(reader: phrases.Reader, at: Int, has_hash: Bool) -> Phrase? {
+fn date_at(reader: phrases.Reader, at: Int, has_hash: Bool, has_prefix: Bool) -> Phrase? {
   // The c that ends a hash doesn't mean "about".
   start = loosening.after_leading(reader.tokens, at)
   if has_hash and 0 < at < start and is_gap_before(reader.tokens, at, [""]) { return none }
 
-  if follows_camera_word(reader.tokens, at) and not is_day_of_scan(reader, at) {
-    day = try reader.day_in_digits(at)
-    if day_after_count(reader, at) is some(other) {
+  if follows_camera_word(reader.tokens, start, has_prefix) and not is_day_of_scan(reader, start) {
+    day = try reader.day_in_digits(start)
+    if day_after_count(reader, start) is some(other) {
       readings = Set.of(day.readings + other.readings).keys().sorted_by(span => span.first)
       return reader.loosened(at, Phrase { ..other, readings })
     }
@@ -168,10 +169,16 @@ fn day_after_count(reader: phrases.Reader, at: Int) -> Phrase? {
   if has_two_years { reader.day_in_digits(at + 1) } else { none }
 }
 
+// Says whether the name begins as DSCI1950 and CRW_1950 do. Its first word is then a camera's.
+fn has_camera_prefix(name: Str, reader: phrases.Reader) -> Bool {
+  name.bytes is ['A'..='Z', 'A'..='Z', 'A'..='Z', 'A'..='Z' | '_', '0'..='9', ..]
+    and reader.month_at(0) is none
+}
+
 // Some cameras use a folder's number for a word, as in 100_1998. A phone names an edit IMG_E1998.
-fn follows_camera_word(words: [Token], at: Int) -> Bool {
+fn follows_camera_word(words: [Token], at: Int, has_prefix: Bool) -> Bool {
   if number_at(words, at, 1, 17) is none { return false }
-  if is_word_at(words, at - 1, camera_words) { return true }
+  if is_word_at(words, at - 1, camera_words) or (has_prefix and at == 1) { return true }
   if number_at(words, at, 4, 4) is none or not is_gap_before(words, at, ["", "_"]) { return false }
   is_word_at(words, at - 1, shared_camera_words)
     or (is_word_at(words, at - 2, ["img"]) and is_word_at(words, at - 1, ["e"]))

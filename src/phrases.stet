@@ -364,7 +364,7 @@ const titles: [Str] = [
   "aunt", "auntie", "aunty", "cousin", "grandma", "granny", "nana", "with", "and",
 ]
 
-fn Reader.month_at(self, at: Int) -> Int? {
+pub fn Reader.month_at(self, at: Int) -> Int? {
   token = try @tokens.get(at)
   is_possessive = is_word_at(@tokens, at + 1, ["s"]) and is_gap_before(@tokens, at + 1, ["'", "’"])
   if token.is_number or is_possessive { return none }

@@ -582,3 +582,18 @@ test "the year that's written on a stretch's last month isn't replaced" {
   expect date_by("", "fair June 1998 and July 1999.jpg") == "June 1998 to July 1999"
   expect date_by("a.jpg = June 1998 & July 1999", "a.jpg") == "June 1998 to July 1999"
 }
+
+test "the short end of a stretch is read in the order of the other end" {
+  (path, list, date) = each(
+    ("canoe.jpg", "canoe.jpg = 14/5/1998 to 6/8", "14 May 1998 to 6 August 1998"),
+    ("tent.jpg", "tent.jpg = 5/14/1998 to 6/8", "14 May 1998 to 8 June 1998"),
+    ("oar.jpg", "oar.jpg = 1998-05-14 to 06-08", "14 May 1998 to 8 June 1998"),
+    ("lake.jpg", "lake.jpg = 3/4/1998 to 6/8", "4 March 1998 to 6 August 1998"),
+    ("Lake trip/a.jpg", "Lake trip = 14/5/1998 to 6/8", "14 May 1998 to 6 August 1998"),
+    ("fair 14.05.1998 to 06.08.jpg", "", "14 May 1998 to 6 August 1998"),
+    ("fair 14.05.1998 to 21.08.jpg", "", "14 May 1998 to 21 August 1998"),
+    ("fair 28.06 to 15.07.1998.jpg", "", "28 June 1998 to 15 July 1998"),
+  )
+
+  expect date_alone("{path}@2015-03-12", list) == date
+}

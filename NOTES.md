@@ -4,6 +4,7 @@
 - **Should a picture that's known only by its year get an "about" label?** A year is under 400 days, so the rule for labels would make 1998 "about 2 July 1998", which rule 4 forbids. For now rule 4 wins: a range that's exactly one calendar year keeps its heading, "1998" or "1998 (probably)".
 - **May an "about" day be later than the day that the file was saved?** A file time only cuts whole years off a range, so "March 2015" is "about 16 March 2015" even if the file was copied on the 12th, and this year's labels may be in the future. For now it may, since it's the middle of the report's range.
 - **Is the 1945 of `14-06-09-1945` a time?** With the same sign all through, that's also a count before 06-09-1945, and rules 2 and 6 forbid dropping those readings. For now they win over rule 17: the name is read both ways, and a camera's day settles it. So is `IMG_2009-06-14-1945`, whose 2009 may be a count.
+- **Are a stretch's ends "in order" if its short end has to be in another year?** If so, every way is in order. If not, `5/12/1998 to 6/1` loses 5 December to 6 January, against rules 2 and 6. For now such a way counts if it's no longer than 183 days, or if no way stays in one year. So `3/4/1998 to 2/5` is just 3 April to 2 May.
 
 ## Rules that must always hold
 1. A date that I give a picture always wins.
@@ -42,6 +43,7 @@ Names:
 - In "June c. 1975" or "June pre-1980", the whole year is loosened. In "June-ish 1975", the month is.
 - The ends of "12-03-2005 to 14-03-2005" are read in each way that puts them in order, and the stretch covers all of those.
 - Either end of a stretch may leave out what they share: 14-21.07.1998, "1998-07-14 to 21", "July and August 1998", "1998 June-August", 1960-75, 1970s-80s. But the 21 of 1998-07-14-21 and the 14 of 14-21-07-1998 are counts.
+- A day and month in digits may be either end of a stretch, as in "28.06 to 15.07.1998", if "to", "until" or "through" joins them to the other. "14 May 1998" is day first, and "May 14, 1998" month first. A last end like 8/21, which can only be month first, is read so after "14/5/1998" too.
 - Two months joined by "and" or "&" are a stretch even across years, as in "June 1998 and July 1999".
 - 2009-10 is also two years at either end of a stretch of years, as in "2007 to 2009-10", and after "about". 2009.10 and 2009/10 are October.
 - A member of a series may be in digits, or be a stretch or a decade: "14, 15.06.1998", "14, 16-18 June 1998", "1960s, 1970s". Two digits are only a year there if it's the very next, as in "1974 or 75". A reading that makes no series is kept beside the one that does.

@@ -62,6 +62,8 @@ Put it in `dates.txt` in the folder, or name it with `--list`. Its lines may end
 
 A date may also be written as `1998`, `June 1998`, `1998-06-14`, `14/6/1998`, `1970s`, `1974 to 1978`, `before 1980` or `after 1980`. Signs, as in `<1980` or `~1975`, are refused. A name with no picture's extension is taken for an occasion.
 
+Here and in names, the short end of a stretch is read in the same order as the other end, so `14/5/1998 to 6/8` ends on 6 August. If the other end can be read both ways, the stretch covers each way that puts the ends in order, so `3/4/1998 to 6/8` is 4 March to 6 August.
+
 Name a camera as the report does under CAMERAS, in any letter case, and only once. Each side of "was" has to be one day with one reading. The first may be as late as 2099, and the second as late as tomorrow.
 
 ## Dates inside pictures
@@ -157,7 +159,7 @@ Each proof is about one step, and says nothing of a survey that crashes or is cu
 - Every picture that was found is in the survey, and carries the date that your list gives it. Other clues can only choose among that date's readings. They can't move or narrow it. That no picture is in the survey twice is only tested.
 
 **Two readings**
-- A date like 03-04-2005, 3/4/05 or 03042005 is read both ways, if both are real days. That's proved where it's the whole date on a line of your list, or is found in a name, alone or at the start of a series. Finding it in a name is only tested. So is reading it after a word like "about", later in a series, or beside a dash or a "to". A day and month with no year at the end of a stretch, like the 6/8 of `14/5/1998 to 6/8`, are only read month first.
+- A date like 03-04-2005, 3/4/05 or 03042005 is read both ways, if both are real days. That's proved where it's the whole date on a line of your list, or is found in a name, alone or at the start of a series. Finding it in a name is only tested. So is reading it after a word like "about", later in a series, or beside a dash or a "to". Reading the short end of a stretch, like the 6/8 of `14/5/1998 to 6/8`, is only tested too.
 - Each date that's found in a picture's name or folders is weighed with all of its readings, unless it's taken for the date of a scan or a backup. So is each occasion that it's matched to. That a yearly one is weighed once the picture has a year is only tested.
 - A day is only ever missing from a range because a clue among the picture's reasons rules it out. That the right clues are drawn from file times and from the other pictures in a folder is only tested.
 - A heading shows every reading, if there are no more than three.

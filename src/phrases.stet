@@ -1,5 +1,5 @@
 // Reads dates as people and cameras write them, such as 03-04-2005, "14 June 1998" or "1970s".
-part series, times
+part series, short_ends, times
 
 import time
 import ./dates { Grain, Span, allows }
@@ -104,7 +104,7 @@ fn Reader.date_or_range(self, at: Int) -> Phrase? {
     @after_joiner(day.end) is not none or result == day
   }
 
-  @shortened_range(at) else @days_in_digits(at) else @range_or_single(at)
+  @shortened_range(at) else @days_in_digits(at) else @range_or_single(at) else @with_short_start(at)
 }
 
 fn Reader.single(self, at: Int) -> Phrase? {
@@ -142,14 +142,14 @@ pub fn Reader.day_in_digits(self, at: Int) -> Phrase? {
 // Returns the days that those orders make, earliest first.
 fn Reader.real_days(self, orders: Orders) -> List<Span> {
   claim every order in orders {
-    if @is_year(order.0) and dates.day_span(order.0, order.1, order.2) is some(span) {
+    if @is_year(order.year) and dates.day_span(order.year, order.month, order.day) is some(span) {
       result.has(span)
     }
   }
 
   var readings = List<Span>()
-  for (year, month, day) in orders {
-    if @is_year(year) and dates.day_span(year, month, day) is some(span) {
+  for order in orders {
+    if @is_year(order.year) and dates.day_span(order.year, order.month, order.day) is some(span) {
       readings.push_unique(span)
     }
   }
@@ -158,15 +158,19 @@ fn Reader.real_days(self, orders: Orders) -> List<Span> {
   readings
 }
 
-// Each way to take some digits as a year, a month and a day.
-type Orders = List<(Int, Int, Int)>
+// One way to take some digits as a year, a month and a day.
+data Order { year: Int, month: Int, day: Int, is_day_first: Bool = false }
+
+type Orders = List<Order>
 
 // Reads 20040304 or 03042004, or the first of those with a time joined to it.
 fn Reader.packed_orders(self, at: Int) -> (Orders, Int)? {
   token = try @tokens.get(at)
   if not token.is_number or token.text.size is not 8 | 12 | 14 | 17 { return none }
   digits = try token.text.first_bytes(8).to_int()
-  var orders: Orders = [(digits / 10_000, digits / 100 % 100, digits % 100)]
+  var orders: Orders = [
+    Order { year: digits / 10_000, month: digits / 100 % 100, day: digits % 100 },
+  ]
   if token.text.size == 8 {
     orders.append(both_orders(digits / 1_000_000, digits / 10_000 % 100, digits % 10_000))
   }
@@ -182,7 +186,7 @@ fn Reader.separated_orders(self, at: Int) -> (Orders, Int)? {
   }
 
   if @year_at(at) is some(year) {
-    return ([(year, middle, try number_at(@tokens, at + 2, 1, 2))], at + 3)
+    return ([Order { year, month: middle, day: try number_at(@tokens, at + 2, 1, 2) }], at + 3)
   }
 
   first = try number_at(@tokens, at, 1, 2)
@@ -193,7 +197,7 @@ fn Reader.separated_orders(self, at: Int) -> (Orders, Int)? {
   last = try number_at(@tokens, at + 2, 2, 2)
   var orders = both_orders(first, middle, @full_year(last))
   if @tokens[at].text.size == 2 and @tokens[at + 1].text.size == 2 {
-    orders.push((@full_year(first), middle, last))
+    orders.push(Order { year: @full_year(first), month: middle, day: last })
   }
 
   // In 5-03-04-2005, the first number may be a count.
@@ -206,7 +210,10 @@ fn Reader.separated_orders(self, at: Int) -> (Orders, Int)? {
 }
 
 fn both_orders(first: Int, second: Int, year: Int) -> Orders {
-  [(year, first, second), (year, second, first)]
+  [
+    Order { year, month: first, day: second },
+    Order { year, month: second, day: first, is_day_first: true },
+  ]
 }
 
 // Returns the days that the digits here could stand for, if any.
@@ -447,7 +454,7 @@ fn Reader.follows_gap(self, start: Int, gaps: [Str]) -> Bool {
 
 fn Reader.range_or_single(self, at: Int) -> Phrase? {
   from = try @single(at)
-  years = @two_years(at) else return @range_from(from) else from
+  years = @two_years(at) else return @range_from(from) else @with_short_finish(at, from) else from
 
   // 2004-05 is only taken for May if it begins a range that has months, as in "2004-05 to 2004-08".
   start = if from.grain is :month { from } else { years }
@@ -503,13 +510,14 @@ fn Reader.number_after_word(self, at: Int) -> Int? {
   if is_word_at(@tokens, before, joining_words) { number_at(@tokens, at, 1, 2) } else { none }
 }
 
-// Reads the end of "14 July 1998 - 2 August", "1998-07-14 to 08-02" or "1998-07-14 to 21".
+// Reads the end of "14 July 1998 - 2 August", "1998-07-14 to 08-21" or "1998-07-14 to 21".
 fn Reader.last_day(self, start: Span, at: Int) -> Phrase? {
   parts = @parts_at(at)
   if parts.month is not none and parts.day is not none { return parts.next_from(start) }
   number = try @number_after_word(at)
-  if number_at(@tokens, at + 1, 1, 2) is some(day) and @tokens[at + 1].gap is "-" | "." | "/" {
-    return Parts { month: number, day, end: at + 2 }.next_from(start)
+  if @number_pair(at) is some((month, day)) {
+    // 08-21 is month first after any start. Other pairs are left to `with_short_finish`.
+    return if day > 12 { Parts { month, day, end: at + 2 }.next_from(start) } else { none }
   }
 
   first = time.Date.from_day_number(start.first)

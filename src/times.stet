@@ -24,7 +24,8 @@ fn Reader.follows_day_in_digits(self, at: Int) -> Bool {
 fn Reader.six_digit_orders(self, at: Int) -> (Orders, Int)? {
   digits = try number_at(@tokens, at, 6, 6)
   (first, middle, last) = (digits / 10_000, digits / 100 % 100, digits % 100)
-  (both_orders(first, middle, @full_year(last)) + [(@full_year(first), middle, last)], at + 1)
+  year_first = Order { year: @full_year(first), month: middle, day: last }
+  (both_orders(first, middle, @full_year(last)) + [year_first], at + 1)
 }
 
 // The 10.11.12 of "2009-06-14 10.11.12" looks like a day, but is the time of the one before it.

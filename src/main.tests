@@ -249,6 +249,25 @@ test "labels a picture between two that a camera dated" with scenarios {
   })
 }
 
+test "a label isn't after the day that its file was saved, unless all of its range is"
+    with scenarios {
+  snow: List<Str> = ["snow February 2015.jpg", "snow March 2015.jpg", "snow April 2015.jpg"]
+  with_pictures(snow + ["IMG_0002.jpg", "barn 2015.jpg"], () => {
+    save_picture("IMG_0001.jpg", Tags { taken: "2015:03:01 10:00:00" }.jpeg())
+    expect run_command("pics --labels") == CommandResult {
+      stdout: "2015\tbarn 2015.jpg\n"
+        + "about 14 February 2015\tsnow February 2015.jpg\n"
+        + "1 March 2015\tIMG_0001.jpg\n"
+        + "about 6 March 2015\tsnow March 2015.jpg\n"
+        + "about 6 March 2015\tIMG_0002.jpg\n"
+        + "about 15 April 2015\tsnow April 2015.jpg\t!\n",
+    }
+
+    expect run_command("pics").stdout
+      .contains("\nMarch 2015 to December 2015 (probably)\n  IMG_0002.jpg\n")
+  })
+}
+
 test "labels go by her list, wherever it is" with scenarios {
   (list, option) = each(("pics/dates.txt", ""), ("mine.txt", " --list mine.txt"))
   with_pictures(["Lake trip/tent.jpg", "canoe.jpg"], () => {

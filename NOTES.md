@@ -1,8 +1,6 @@
 # Notes
 
 ## Open questions
-- **Should a picture that's known only by its year get an "about" label?** A year is under 400 days, so the rule for labels would make 1998 "about 2 July 1998", which rule 4 forbids. For now rule 4 wins: a range that's exactly one calendar year keeps its heading, "1998" or "1998 (probably)".
-- **May an "about" day be later than the day that the file was saved?** A file time only cuts whole years off a range, so "March 2015" is "about 16 March 2015" even if the file was copied on the 12th, and this year's labels may be in the future. For now it may, since it's the middle of the report's range.
 - **Is the 1945 of `14-06-09-1945` a time?** With the same sign all through, that's also a count before 06-09-1945, and rules 2 and 6 forbid dropping those readings. For now they win over rule 17: the name is read both ways, and a camera's day settles it. So is `IMG_2009-06-14-1945`, whose 2009 may be a count.
 - **Are a stretch's ends "in order" if its short end has to be in another year?** If so, every way is in order. If not, `5/12/1998 to 6/1` loses 5 December to 6 January, against rules 2 and 6. For now such a way counts if it's no longer than 183 days, or if no way stays in one year. So `3/4/1998 to 2/5` is just 3 April to 2 May.
 
@@ -21,7 +19,7 @@
 12. No picture's contents, however damaged, can stop or hang the survey.
 13. If every picture opens, none has a date inside, and my list names no camera, then what's in the pictures makes no difference to the report.
 14. With `--labels`, every picture has exactly one line.
-15. The day in an "about" label is always inside that picture's range.
+15. The day in an "about" label is always inside that picture's range, and is never after a file time that's used, unless the whole range is.
 16. A date that's taken for a backup's or a scan's never dates a picture.
 17. A time of day or a camera's count, in the forms that README.md gives, is never taken for the picture's year.
 
@@ -93,7 +91,9 @@ File times:
 - A date that's the same as its file's copying day is marked "probably", since it may be the day of an import.
 
 Labels:
-- A middle day that happens to be a copying day is still given, since it comes from the range and not from the copy.
+- A middle day that happens to be a copying day is still given, as when the range begins on that day.
+- A range that's wholly after its file's time gets the middle of all of it, even if that's after today.
+- A range that begins tomorrow, in a file that was saved tomorrow, is labeled with that day (rule 15).
 - Readings that touch or overlap are still several, so their picture keeps its heading.
 - A stretch whose ends could be day first or month first is one range, as in the report, so its label is the middle of all that it covers.
 

@@ -37,10 +37,13 @@ Among other things, that prints:
     about 17 June 2004	IMG_0002.jpg
 
 - A range that's one stretch of 2 to 400 days, counting both ends, gets "about" and its middle day, or the earlier of two. That never adds "(probably)".
+- That's the middle of only the days up to and including the one on which the file was saved, or today, if that's earlier or the file's time isn't used. So `snow March 2015.jpg`, saved on the 12th, is "about 6 March 2015". If none of the range is that early, all of it counts.
 - Any other picture's label is its heading in the report: one whose day is known, one that you dated yourself, and one whose range is longer, is open at an end or has several readings. An occasion's date does get a middle day.
 - **A range that's exactly one calendar year keeps its heading too,** since a picture known only by its year is never given a day.
 
 Mistakes, messages and exit codes are as without the option. A folder with no pictures prints nothing.
+
+**Read the report's LEFT OUT before you use the labels.** Only there are you told of a line of your list that matches nothing, such as a mistyped occasion.
 
 ## Your list
 
@@ -189,7 +192,7 @@ Each proof is about one step, and says nothing of a survey that crashes or is cu
 
 **Labels**
 - The labels are one line for each picture in the survey, and nothing else. Each has that picture's label and path, and the `!` exactly when its clues conflict. No path can put a tab or a line feed in it. That a label has neither, and that the order is the report's, are only tested.
-- An "about" day is chosen exactly by the rules above. It's the middle of the picture's range, and is inside it. None is chosen for a picture that you dated, or whose range is one calendar year. That the printed label shows that day, or else the picture's heading, is only tested.
+- An "about" day is chosen exactly by the rules above. It's the middle of the days that count, and is inside the picture's range. It's never after a file time that's used, unless the whole range is. None is chosen for a picture that you dated, or whose range is one calendar year. That the printed label shows that day, or else the picture's heading, is only tested, and so is finding today's date.
 - The labels are only printed with `--labels`, and the report only without it. Once they're made, all of them are printed, or the exit code is 3.
 
 **Your files**

@@ -53,7 +53,7 @@ fn main() -> u8 {
     last survey.survey returned made and identical(made, shown)
   }
 
-  claim before labels.sheet(shown) {
+  claim before labels.sheet(shown, _) {
     last survey.survey returned made and identical(made.entries, shown)
   }
 
@@ -63,7 +63,7 @@ fn main() -> u8 {
 
   // It's the labels exactly when she asks for them.
   claim before report.report(_, _) { last cli.read<Options> returned asked and not asked.labels }
-  claim before labels.sheet(_) { last cli.read<Options> returned asked and asked.labels }
+  claim before labels.sheet(_, _) { last cli.read<Options> returned asked and asked.labels }
 
   options = cli.read<Options>("when-was") catch e { return cli.report(e) }
   local_zone = zone.local(system.time_zone()) catch e { return complain(2, "{e}") }
@@ -85,7 +85,7 @@ fn main() -> u8 {
   found =
     survey.survey(collection, list, Circumstances { local_zone, today, crowd_size: options.crowd })
   text = if options.labels {
-    labels.sheet(found.entries)
+    labels.sheet(found.entries, today)
   } else {
     report.report(found, collection.omissions)
   }

@@ -3,6 +3,7 @@ import time
 import ./histories { FileTime, History, Label, Shot, Sketch, World, Writing }
 import ./labels as picture_labels
 import ./phrases
+import ./samples { today }
 
 fn expect_the_truth(history: History) {
   world = World.new(history)
@@ -77,7 +78,7 @@ test "pictures that are known only by their years get no month or day" (history:
     expect not wording.month_names.any(month => heading(entry).contains(month))
   }
 
-  sheet = picture_labels.sheet(found.entries)
+  sheet = picture_labels.sheet(found.entries, today)
   expect not wording.month_names.any(month => sheet.contains(month))
 }
 
@@ -257,14 +258,15 @@ test "a heading only drops a reading that's written if it says probably" (
   expect_guesses_marked(World.new(history))
 }
 
-// Works a label out from the heading, as she did by hand, by counting in from both ends.
-fn Printed.label(self) -> Text {
+// Works a label out from the heading, as she did by hand, by counting in from both ends. She leaves
+// out the days after the picture is known to have existed.
+fn Printed.label(self, existed_by: dates.Day) -> Text {
   date = @heading.trim_suffix(" (probably)")
   if date == "no date" or date.contains(" or ") or date.contains("in a year") { return @heading }
   span = spans_of(date)[0]
   if date.to_int() is not none or span.day_count() is not 2..=400 { return @heading }
 
-  var early = span.first, late = span.last
+  var early = span.first, late = if span.has(existed_by) { existed_by } else { span.last }
   while late - early > 1 {
     early += 1
     late -= 1
@@ -277,12 +279,19 @@ fn expect_labels_match_report(world: World) {
   found = world.survey()
   expected = read_report(report(found, [])).map((path, picture) => {
     is_told = world.list.lines().any(line => line.trim_end().starts_with("{path} = "))
-    label = if is_told { picture.heading } else { picture.label() }
+    file = world.pictures.first_where(other => other.path == path) else panic("no such file")
+    saved = time.date(file.modified)
+    has_wrong_clock = found.entries.any(entry => {
+      entry.path == path and entry.remarks.has(:wrong_clock(saved.day_number()))
+    })
+
+    existed_by = if has_wrong_clock { today } else { min(saved, today) }
+    label = if is_told { picture.heading } else { picture.label(existed_by.day_number()) }
     "{label}\t{path}{if picture.is_listed_as_conflict { "\t!" } else { "" }}\n"
   })
 
   expect expected.size == world.pictures.size
-  expect picture_labels.sheet(found.entries) == expected.join("")
+  expect picture_labels.sheet(found.entries, today) == expected.join("")
 }
 
 test "the labels are what she'd work out from the report, in its order" (

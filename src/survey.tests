@@ -597,3 +597,10 @@ test "the short end of a stretch is read in the order of the other end" {
 
   expect date_alone("{path}@2015-03-12", list) == date
 }
+
+test "a day that's listed twice is said once" {
+  found = surveyed(["fair 2001.jpg@2015-03-12"], "fair = 3 May\nfair = 3 May")
+  expect found.date("fair 2001.jpg") == "3 May 2001?"
+  expect reasons.reasons(found.entries[0]).last()?.text
+    == "Its name mentions fair, which your list puts at 3 May each year."
+}

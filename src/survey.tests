@@ -604,3 +604,17 @@ test "a day that's listed twice is said once" {
   expect reasons.reasons(found.entries[0]).last()?.text
     == "Its name mentions fair, which your list puts at 3 May each year."
 }
+
+test "each of an occasion's days is said once, as she first wrote it" (lines: List<(u8, Bool)>) {
+  var list = "", said = Map<Int, Text>()
+  for (number, is_day_first) in lines.first_items(6) {
+    day = Int(number) % 3 + 1
+    date = if is_day_first { "{day} May" } else { "May {day}" }
+    list.add("fair = {date}\n")
+    if not said.has(day) { said[day] = date }
+  }
+
+  if said.is_empty() { return }
+  expect reasons.reasons(surveyed(["fair 2001.jpg@2015-03-12"], list).entries[0]).last()?.text
+    == "Its name mentions fair, which your list puts at {said.values().join(" or ")} each year."
+}

@@ -28,7 +28,7 @@ Her list:
 - Her date is shown as she gave it. A name that's more exact doesn't narrow it. It only says "probably" if one of its readings was dropped, by a guess or amid a conflict.
 - A line that can't be read, names a missing picture, or gives a picture a second date stops the survey. A line with nothing after its `=` is skipped.
 - A date with a sign before or after it (<1980, 1975+), or a ~ anywhere, can't be read, and nor can a picture's name with anything after it. A sentence's punctuation is passed over, so "1975?" is 1975.
-- An occasion that's listed twice may be either date. If "wedding" and "Ruth's wedding" both match, only the longer counts. One that matches nothing is reported.
+- An occasion that's listed twice may be either date. A reason gives a repeated date once, as it was first written. If "wedding" and "Ruth's wedding" both match, only the longer counts. One that matches nothing is reported.
 - Lines with the same words in any order are one occasion, and a name may follow the order of either.
 - A number in an occasion's line is one of its words, so "1985 reunion" doesn't mention "Reunion 1985".
 - In "X of Y", X and Y may be several words and have an "of" or a "to" of their own, but only the occasion's words are turned around. So "wedding cake of Ruth" doesn't mention Ruth's wedding.

@@ -43,10 +43,10 @@ pub fn Occasion.merge(edit self, other: Occasion) {
   claim every span in (old @readings) + other.readings { @readings.has(span) }
 
   if other.readings != @readings { @is_listed_twice = true }
+  if other.readings.any(span => not @readings.has(span)) { @date.add(" or {other.date}") }
   for span in other.readings { @readings.push_unique(span) }
   @readings.sort_by(span => span.first)
   for line in other.lines { @lines.push_unique(line) }
-  @date.add(" or {other.date}")
   @is_yearly = @is_yearly or other.is_yearly
 }
 

@@ -133,6 +133,10 @@ pub fn Reader.day_in_digits(self, at: Int) -> Phrase? {
       and (date.end < @tokens.size or phrase.end == date.end)
   }
 
+  claim if result is some(phrase) {
+    every span in phrase.readings { span.first == span.last }
+  }
+
   (orders, end) = try (@packed_orders(at) else @separated_orders(at))
   readings = @real_days(orders)
   if readings.is_empty() { return none }
@@ -453,6 +457,8 @@ fn Reader.follows_gap(self, start: Int, gaps: [Str]) -> Bool {
 }
 
 fn Reader.range_or_single(self, at: Int) -> Phrase? {
+  claim if @day_in_digits(at) is some(day) and @after_joiner(day.end) is none { result == day }
+
   from = try @single(at)
   years = @two_years(at) else return @range_from(from) else @with_short_finish(at, from) else from
 
@@ -480,6 +486,11 @@ fn Reader.with_later_years(self, from: Phrase) -> Phrase? {
 }
 
 fn Reader.range_from(self, from: Phrase) -> Phrase? {
+  claim if @after_joiner(from.end) is none
+      and every span in from.readings { span.first == span.last } {
+    result is none
+  }
+
   to = try @other_end(from)
   if spells_out(from, to) or spells_out(to, from) { return none }
 

@@ -3,6 +3,8 @@
 part of phrases
 
 fn Reader.with_short_finish(self, at: Int, from: Phrase) -> Phrase? {
+  claim if @after_joiner(from.end) is none { result is none }
+
   second = try @after_joining_word(from.end)
   if from.grain is not :day or @single(second) is not none { return none }
   whole = try stretch_from(@orders_of_day(at), try @number_pair(second), :later)

@@ -167,6 +167,9 @@ Each proof is about one step, and says nothing of a survey that crashes or is cu
 - A day is only ever missing from a range because a clue among the picture's reasons rules it out. That the right clues are drawn from file times and from the other pictures in a folder is only tested.
 - A heading shows every reading, if there are no more than three.
 
+**Numbers that aren't the picture's date**
+- When a picture's name and folders are weighed, a date that's taken for a backup's or a scan's rules out no day. Recognizing those dates is only tested, and so is telling a time or a camera's count from a year.
+
 **Dates that say less**
 - Once a date or a stretch has been read, the words that loosen it take no day from it. That those words don't change how it's read, and how far they widen it, are only tested.
 - When two dates of a series are joined, no day of either is lost. Finding those dates is only tested, and so is reading 2009-10.
@@ -206,7 +209,7 @@ The tests make up family histories, with dated names and folders, numbered runs 
 - True clues give no conflict, and a range that holds the real day.
 - If no day fits a picture's clues, or no order fits a run's, a conflict is shown.
 - Both readings are printed when nothing settles them, and "(probably)" when only a guess does.
-- The labels are what you would work out from the report by hand.
+- The labels are what you would work out by hand from the report and the file times.
 
 They also answer for each picture in turn, survey again, and see which others were narrowed. No question may promise more than that. Except in the runs that NOTES.md names, each has to give the exact count, and be one that helps the most.
 

@@ -1,5 +1,7 @@
 # Reviews
 
+Bugs 1, 5, 7 and 8 below have since been fixed, and so has the label that was after its file's time. Of bug 2, `119-1975_IMG` and `IMG_1975-2-2.jpg` remain. Bug 3 remains where a dash joins the ends. Bugs 4, 6, 9, 10 and 11 still stand.
+
 ## 8 January 2027, at 383cf54
 
 I read the code, and ran the built program on:

@@ -1,68 +1,19 @@
 // These tests survey pictures that have dates inside.
-import zone { Zone }
-import ./entries { Entry }
-import ./family_list
-import ./gather { Collection }
-import ./reasons
 import ./report
-import ./stamps { Circumstances }
-import ./survey { Survey }
-import ./wording
-
-const today = time.Date { year: 2027, month: 1, day: 7 }
-
-// Without a time, it's noon.
-fn moment(text: Str) -> Moment {
-  (day, hour) = text.cut(' ')
-  time.parse("{day}T{hour else "12:00"}:00Z") else panic("not a time")
+import ./sample_surveys {
+  crowd, date_with_crowd, dates_with_crowd, entries_with_crowd, plain, reason_texts, surveyed,
+  taken,
 }
-
-// Unless it's given another time, a picture was saved on the copying day.
-fn plain(path: Str) -> Picture { Picture { path, modified: moment("2015-03-12") } }
+import ./samples { moment }
 
 fn saved(picture: Picture, when: Str) -> Picture { Picture { ..picture, modified: moment(when) } }
 
-fn taken(
-  path: Str,
-  when: Str,
-  camera: Str = "PowerShot A70",
-  has_exposure: Bool = true,
-) -> Picture {
-  day = time.date(moment(when)).day_number()
-  ms_since_midnight = time.time_of_day(moment(when)).ms_since_midnight()
-  Picture { ..plain(path), inside: :dated(Exif { camera, day, ms_since_midnight, has_exposure }) }
-}
-
-fn surveyed(pictures: [Picture], list: Str = "") -> Survey {
-  all = pictures + ["v.png", "w.png", "x.png", "y.png", "z.png"].map(plain)
-  parsed = family_list.parse(list, all.map(picture => picture.path), today, among(all))
-  given = Circumstances { local_zone: Zone.new_utc(), today }
-  survey.survey(Collection { top_name: "Pictures", pictures: all }, parsed, given)
-}
-
-fn entries_of(pictures: [Picture], list: Str = "") -> List<Entry> {
-  all = surveyed(pictures, list).entries
-  pictures.map(picture => all.first_where(entry => entry.path == picture.path) else panic("lost"))
-}
-
-// Each ends with "?" for a guess, and with "!" if a conflict is shown.
-fn dates_of(pictures: [Picture], list: Str = "") -> List<Text> {
-  entries_of(pictures, list).map(entry => {
-    var text = wording.readings_text(entry.estimate.readings)
-    if entry.estimate.is_guess() { text.add("?") }
-    if reasons.reasons(entry).any(reason => reason.is_conflict) { text.add("!") }
-    text
-  })
-}
-
-fn date_of(picture: Picture, list: Str = "") -> Text { dates_of([picture], list)[0] }
-
 fn reasons_of(picture: Picture, list: Str = "") -> List<Text> {
-  reasons.reasons(entries_of([picture], list)[0]).map(reason => reason.text)
+  reason_texts(entries_with_crowd([picture], list)[0])
 }
 
 test "the camera's day dates a picture, and a reason names the camera safely" {
-  expect date_of(taken("a.jpg", "2004-06-14 23:30")) == "14 June 2004"
+  expect date_with_crowd(taken("a.jpg", "2004-06-14 23:30")) == "14 June 2004"
   expect reasons_of(taken("a.jpg", "2004-06-14", "A\n70"))[0]
     == `The camera "A\x0a70" says 14 June 2004.`
 }
@@ -79,7 +30,7 @@ test "it narrows, settles readings and conflicts, just after the folders" {
     ("fair.jpg", "Fair = 2003", "2003?!"),
     ("fair.jpg", "Fair = 3 May", "3 April 2005?!"),
   )
-  expect date_of(taken(path, "2005-04-03"), list) == date
+  expect date_with_crowd(taken(path, "2005-04-03"), list) == date
 }
 
 test "it bounds its neighbors, and settles its folder's date" {
@@ -88,14 +39,14 @@ test "it bounds its neighbors, and settles its folder's date" {
     plain("IMG_0002.jpg"),
     taken("IMG_0003.jpg", "2004-06-20"),
   ]
-  expect dates_of(run)[1] == "14 June 2004 to 20 June 2004?"
-  expect dates_of([taken("03-04-2005/a.jpg", "2005-04-03"), plain("03-04-2005/b.jpg")])
+  expect dates_with_crowd(run)[1] == "14 June 2004 to 20 June 2004?"
+  expect dates_with_crowd([taken("03-04-2005/a.jpg", "2005-04-03"), plain("03-04-2005/b.jpg")])
     == ["3 April 2005", "3 April 2005?"]
 }
 
 test "like a name's day, it's doubted on the copying day and conflicts after it" {
-  expect date_of(taken("a.jpg", "2015-03-12")) == "12 March 2015?"
-  expect date_of(taken("a.jpg", "2015-03-14")) == "14 March 2015?!"
+  expect date_with_crowd(taken("a.jpg", "2015-03-12")) == "12 March 2015?"
+  expect date_with_crowd(taken("a.jpg", "2015-03-14")) == "14 March 2015?!"
 }
 
 test "the date inside a scan or an old print isn't used, and a reason says why" {
@@ -112,7 +63,7 @@ test "the date inside a scan or an old print isn't used, and a reason says why" 
     (taken("Gran 1952.jpg", "2009-06-14"), "1952", "an old print"),
     (taken("Gran before 1989.jpg", "2009-06-14"), "1989 or earlier", "an old print"),
   )
-  expect date_of(picture) == date
+  expect date_with_crowd(picture) == date
   expect reasons_of(picture).any(text => {
     text.starts_with(`The camera "PowerShot A70" says 14 June 2009, but `)
       and text.contains(why)
@@ -122,27 +73,27 @@ test "the date inside a scan or an old print isn't used, and a reason says why" 
 
 test "a scan's file time doesn't choose between its readings either" {
   scan = taken("03-04-2005.jpg", "2005-04-03", has_exposure: false)
-  expect date_of(saved(scan, "2005-04-03")) == "4 March 2005 or 3 April 2005"
+  expect date_with_crowd(saved(scan, "2005-04-03")) == "4 March 2005 or 3 April 2005"
 }
 
 test "a picture that may be from 1990 isn't taken for an old print" {
-  expect date_of(taken("Mum c. 1988.jpg", "2009-06-14")) == "1986 to 1990?!"
-  expect date_of(taken("Mum.jpg", "2009-06-14"), "Mum.jpg = c. 1988") == "1986 to 1990!"
-  expect date_of(taken("1987/Mum.jpg", "2009-06-14"), "Mum.jpg = c. 1988") == "1986 to 1990"
+  expect date_with_crowd(taken("Mum c. 1988.jpg", "2009-06-14")) == "1986 to 1990?!"
+  expect date_with_crowd(taken("Mum.jpg", "2009-06-14"), "Mum.jpg = c. 1988") == "1986 to 1990!"
+  expect date_with_crowd(taken("1987/Mum.jpg", "2009-06-14"), "Mum.jpg = c. 1988") == "1986 to 1990"
 }
 
 test "a clock was wrong before 1990, after tomorrow and on any 1 January" {
   picture =
     taken("a.jpg", each("0001-02-03", "1989-12-31", "2009-01-01", "2027-01-09", "9999-12-31"))
-  expect date_of(picture) == "2015 or earlier"
+  expect date_with_crowd(picture) == "2015 or earlier"
   expect reasons_of(picture)[1]
     .ends_with("clock seems to have been wrong, so that date isn't used.")
 }
 
 test "it was right on the days next to those" {
-  expect date_of(taken("a.jpg", "1990-01-02")) == "2 January 1990"
-  expect date_of(taken("a.jpg", "2008-12-31")) == "31 December 2008"
-  expect date_of(saved(taken("a.jpg", "2027-01-08"), "2027-01-07")) == "8 January 2027"
+  expect date_with_crowd(taken("a.jpg", "1990-01-02")) == "2 January 1990"
+  expect date_with_crowd(taken("a.jpg", "2008-12-31")) == "31 December 2008"
+  expect date_with_crowd(saved(taken("a.jpg", "2027-01-08"), "2027-01-07")) == "8 January 2027"
 }
 
 // Seven pictures that were saved 40 seconds apart on 2 August 2009.
@@ -154,11 +105,11 @@ fn burst(prefix: Str, shown: Str = "2009-08-02", has_exposure: Bool = true) -> L
 }
 
 fn copy_count(pictures: [Picture], list: Str = "") -> Int {
-  entries_of(pictures, list).count(entry => entry.stamp.kind is :copied)
+  entries_with_crowd(pictures, list).count(entry => entry.stamp.kind is :copied)
 }
 
 test "pictures that were saved on their camera's day are no crowd" {
-  expect dates_of(burst("Party/")).all(date => date == "2 August 2009")
+  expect dates_with_crowd(burst("Party/")).all(date => date == "2 August 2009")
   expect copy_count(burst(each("Party/", "1999/", "1 May 2003 "))) == 0
   expect copy_count(burst("2 August 2009 ", "2003-05-01")) == 0
 }
@@ -171,10 +122,10 @@ test "they are if that's another day, or isn't used" {
 
 test "a file time on the day that a wrong clock showed isn't used" {
   reset = taken("c.jpg", "2000-01-01", has_exposure: each(true, false))
-  expect date_of(saved(reset, "2000-01-01")) == "no date"
+  expect date_with_crowd(saved(reset, "2000-01-01")) == "no date"
   expect reasons_of(saved(reset, "2000-01-01"))
     .has("The file's time, 1 January 2000, is from a clock that was wrong.")
-  expect entries_of([saved(reset, "2000-01-02")])[0].stamp.kind is :lone
+  expect entries_with_crowd([saved(reset, "2000-01-02")])[0].stamp.kind is :lone
 }
 
 test "such files make no crowd, and belong to no other" {
@@ -182,11 +133,11 @@ test "such files make no crowd, and belong to no other" {
   others = reset.map(picture => saved(plain("other/{picture.path}"), "2000-01-01"))
   expect copy_count(reset + others[..4]) == 0
   expect copy_count(reset + others) == 7
-  expect dates_of(reset + others)[0] == "no date"
+  expect dates_with_crowd(reset + others)[0] == "no date"
 }
 
 fn printed(pictures: [Picture], list: Str = "") -> Text {
-  report.report(surveyed(pictures, list), [])
+  report.report(surveyed(pictures + crowd(5), list), [])
 }
 
 test "CAMERAS counts the pictures that have a date and an exposure time, used or not" {
@@ -226,11 +177,12 @@ const reset_line = "\n  PowerShot A70: 3 pictures, 1 January 2000 to 3 January 2
 
 test "her list can call one camera's clock wrong" {
   (pictures, list) = (after_a_reset(), "\ncamera: powershot a70 = wrong")
-  expect dates_of(pictures) == ["2015 or earlier", "3 January 2000", "no date", "3 January 2000"]
-  expect dates_of(pictures, list)
+  expect dates_with_crowd(pictures)
+    == ["2015 or earlier", "3 January 2000", "no date", "3 January 2000"]
+  expect dates_with_crowd(pictures, list)
     == ["2015 or earlier", "2015 or earlier", "no date", "3 January 2000"]
   expect printed(pictures).contains(reset_line) and printed(pictures, list).contains(reset_line)
-  expect date_of(saved(pictures[1], "2000-01-03"), list) == "no date"
+  expect date_with_crowd(saved(pictures[1], "2000-01-03"), list) == "no date"
   expect reasons_of(pictures[1], list)[1]
     .contains("line 2 of your list says that its clock was wrong")
 }
@@ -238,7 +190,7 @@ test "her list can call one camera's clock wrong" {
 test "any camera can be named as CAMERAS shows it" (model: Text) {
   for name in ["x{model}", "{model}.jpg", "a.jpg = #{model}", "unnamed"] {
     picture = taken("a.jpg", "2004-06-14", name)
-    expect date_of(picture, "camera: {names.shown(name).upper_ascii()} = wrong")
+    expect date_with_crowd(picture, "camera: {names.shown(name).upper_ascii()} = wrong")
       == "2015 or earlier"
   }
 }
@@ -247,7 +199,7 @@ const moved = "camera: PowerShot A70 = 3 January 2000 was 14 June 2004"
 
 test "her list can move one camera's days" {
   pictures = after_a_reset()
-  expect dates_of(pictures, moved)
+  expect dates_with_crowd(pictures, moved)
     == ["12 June 2004", "14 June 2004", "12 June 2004", "3 January 2000"]
   expect printed(pictures, moved).contains(reset_line)
   expect reasons_of(pictures[2], "\n{moved}") == [
@@ -269,13 +221,13 @@ test "a moved day is only wrong before 1990 or after tomorrow" {
   )
   (picture, list) =
     (saved(taken("a.jpg", on_clock), "2027-01-07"), "camera: PowerShot A70 = {value}")
-  expect date_of(picture, list) == date
+  expect date_with_crowd(picture, list) == date
   expect reasons_of(picture, list).any(text => text.contains("which line 1 of your list moves"))
 }
 
 test "a moved clock doesn't date a scan or an old print" {
   pictures = [taken("Scans/a.jpg", "2000-01-03"), taken("Gran 1952.jpg", "2000-01-03")]
-  expect dates_of(pictures, moved) == ["2015 or earlier", "1952"]
+  expect dates_with_crowd(pictures, moved) == ["2015 or earlier", "1952"]
 }
 
 test "it's the moved day that keeps a file out of a crowd" {
@@ -328,12 +280,12 @@ test "a backup's date doesn't date its pictures, but an older one or a folder in
     "Backup of old PC 2015",
     "2015 PC backup",
   ] {
-    expect date_of(plain("{folder}/Gran.jpg")) == "2015 or earlier"
+    expect date_with_crowd(plain("{folder}/Gran.jpg")) == "2015 or earlier"
   }
 
-  expect date_of(taken("Back up 2015/IMG_0001.jpg", "2009-06-14")) == "14 June 2009"
-  expect date_of(plain("Back up 2015/Paris 2004/a.jpg")) == "2004"
-  expect date_of(plain("Backup of wedding 1976/a.jpg")) == "1976"
+  expect date_with_crowd(taken("Back up 2015/IMG_0001.jpg", "2009-06-14")) == "14 June 2009"
+  expect date_with_crowd(plain("Back up 2015/Paris 2004/a.jpg")) == "2004"
+  expect date_with_crowd(plain("Backup of wedding 1976/a.jpg")) == "1976"
 }
 
 test "nor does the date of a scan or a copy, with other words before it" {
@@ -348,7 +300,7 @@ test "nor does the date of a scan or a copy, with other words before it" {
     ("Scan of 1994.jpg", "1994"),
   )
 
-  expect date_of(plain(path)) == date
+  expect date_with_crowd(plain(path)) == date
 }
 
 test "a time of day isn't a year, and doesn't beat the camera" {
@@ -358,17 +310,17 @@ test "a time of day isn't a year, and doesn't beat the camera" {
     "IMG00012-20090614-1945.jpg",
     "2009-06-14 2005.jpg",
   ] {
-    expect date_of(taken(path, "2009-06-14")) == "14 June 2009"
+    expect date_with_crowd(taken(path, "2009-06-14")) == "14 June 2009"
   }
 
-  expect date_of(plain("Scan 2009-06-14 1945.jpg")) == "2015 or earlier"
-  expect date_of(plain("Scan 2009-06-14 1974.jpg")) == "1974"
-  expect date_of(plain("14.06.1998-2001.jpg")) == "14 June 1998 to 2001"
+  expect date_with_crowd(plain("Scan 2009-06-14 1945.jpg")) == "2015 or earlier"
+  expect date_with_crowd(plain("Scan 2009-06-14 1974.jpg")) == "1974"
+  expect date_with_crowd(plain("14.06.1998-2001.jpg")) == "14 June 1998 to 2001"
 }
 
 test "nor is a camera's count" {
   for path in ["DSCI1950.JPG", "SANY1975.JPG", "CRW_1950.JPG"] {
-    expect date_of(taken(path, "2008-06-14")) == "14 June 2008"
+    expect date_with_crowd(taken(path, "2008-06-14")) == "14 June 2008"
   }
 
   for (path, date) in [
@@ -380,6 +332,6 @@ test "nor is a camera's count" {
     ("XMAS1975/a.jpg", "1975"),
     ("PIC_2004-06-14.jpg", "14 June 2004"),
   ] {
-    expect date_of(plain(path)) == date
+    expect date_with_crowd(plain(path)) == date
   }
 }

@@ -1,15 +1,13 @@
 // Makes up a family's real history, and leaves clues to it for a survey to find.
 import time
-import zone { Zone }
 import ./dates { Span }
 import ./exif { Exif }
-import ./family_list
-import ./gather { Collection, Picture }
-import ./stamps { Circumstances }
+import ./gather { Picture }
+import ./sample_surveys
+import ./samples { today }
 import ./survey { Survey }
 import ./wording
 
-const today = time.Date { year: 2027, month: 1, day: 7 }
 const copying_day = time.Date { year: 2026, month: 3, day: 12 }
 
 pub table Wait | days: Int {
@@ -274,8 +272,4 @@ fn World.occasion(edit self, listed: List<Text>) -> Text {
   name
 }
 
-pub fn World.survey(self) -> Survey {
-  list = family_list.parse(@list, @pictures.map(picture => picture.path), today)
-  given = Circumstances { local_zone: Zone.new_utc(), today }
-  survey.survey(Collection { top_name: "Pictures", pictures: @pictures }, list, given)
-}
+pub fn World.survey(self) -> Survey { sample_surveys.surveyed(@pictures, @list) }

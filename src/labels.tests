@@ -1,22 +1,11 @@
-import zone { Zone }
-import ./family_list
-import ./gather { Collection, Picture }
+import ./sample_surveys { entries_of }
 import ./samples { today }
-import ./stamps { Circumstances }
-import ./survey
 
-// Unless there's a day on which they were saved, the files' clocks were never set.
-fn surveyed(paths: [Str], list: Str = "", saved: Str = "1970-01-01") -> List<Entry> {
-  modified = time.Date.from_day_number(samples.day(saved)).start_of_day()
-  pictures = paths.map(path => Picture { path, modified })
-  parsed = family_list.parse(list, pictures.map(picture => picture.path), today)
-  given = Circumstances { local_zone: Zone.new_utc(), today }
-  survey.survey(Collection { top_name: "Pictures", pictures }, parsed, given).entries
+fn labels_of(paths: [Text], list: Str = "") -> List<Text> {
+  entries_of(paths, list).map(entry => label(entry, today))
 }
 
-fn label_of(path: Str, list: Str = "", saved: Str = "1970-01-01") -> Text {
-  label(surveyed([path], list, saved)[0], today)
-}
+fn label_of(path: Str, list: Str = "") -> Text { labels_of([Text(path)], list)[0] }
 
 test "a stretch gets its middle day, or the earlier of two" {
   expect label_of("snow February 2004.jpg") == "about 15 February 2004"
@@ -53,15 +42,13 @@ test "a picture that's known only by its year gets no day" {
   expect label_of("barn January to December 1998.jpg") == "1998"
   expect label_of("fair.jpg", "Fair = 1998") == "1998"
   expect label_of("2003/barn 1998.jpg") == "1998 (probably)"
-  expect label(surveyed(["scan1 1998.jpg", "scan2.jpg", "scan3 1998.jpg"])[1], today)
-    == "1998 (probably)"
+  expect labels_of(["scan1 1998.jpg", "scan2.jpg", "scan3 1998.jpg"])[1] == "1998 (probably)"
 }
 
 test "one that's known by more than its year does" {
   expect label_of("posting July 1998 to June 1999.jpg") == "about 30 December 1998"
   expect label_of("posting January to November 1998.jpg") == "about 16 June 1998"
-  expect label(surveyed(["scan1 1 December 1998.jpg", "scan2 1998.jpg"])[1], today)
-    == "about 16 December 1998"
+  expect labels_of(["scan1 1 December 1998.jpg", "scan2 1998.jpg"])[1] == "about 16 December 1998"
 }
 
 // Today is 7 January 2027.
@@ -78,10 +65,10 @@ test "only the days up to the file's count, or up to today if that's earlier" {
     ("snow 8-30 January 2027.jpg", "1970-01-01", "about 19 January 2027"),
   )
 
-  expect label_of(path, saved: saved) == expected
+  expect label_of("{path}@{saved}") == expected
 }
 
 test "a picture that was copied yesterday isn't labeled with a day to come" {
   paths: List<Str> = ["IMG_01 2 January 2027.jpg", "IMG_02.jpg", "x.jpg", "y.jpg", "z.jpg"]
-  expect label(surveyed(paths, saved: "2027-01-06")[1], today) == "about 4 January 2027"
+  expect labels_of(paths.map(path => "{path}@2027-01-06"))[1] == "about 4 January 2027"
 }

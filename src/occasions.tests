@@ -1,12 +1,7 @@
 // These tests survey every short caption that an occasion's words can make.
 import random
-import time
-import zone { Zone }
-import ./family_list
-import ./gather { Collection, Picture }
 import ./reasons
-import ./stamps { Circumstances }
-import ./survey { Survey }
+import ./sample_surveys { pictures_at, surveyed }
 import ./wording
 
 // A line of her list, and every way to mention it, worked out by hand. A > stands for "of" or "to".
@@ -72,18 +67,6 @@ fn written(caption: [Text], edit rng: random.Rng) -> Text {
 
 fn one_of(choices: [Str], edit rng: random.Rng) -> Text { choices[rng.below(choices.size)] }
 
-// The top folder gives every picture the year 1991, and the file times say nothing.
-fn surveyed(paths: [Text], list: Str) -> Survey {
-  today = time.Date { year: 2027, month: 1, day: 7 }
-  pictures = paths.map(path => Picture { path, modified: Moment.epoch() })
-  given = Circumstances { local_zone: Zone.new_utc(), today }
-  survey.survey(
-    Collection { top_name: "1991", pictures },
-    family_list.parse(list, paths, today),
-    given,
-  )
-}
-
 test "a picture of a known year gets an occasion's day exactly when the occasion is mentioned" {
   line = each(lines)
   date = each("3 May 1991", "3 May")
@@ -93,7 +76,9 @@ test "a picture of a known year gets an occasion's day exactly when the occasion
     by_path[name + one_of([".jpg", "/cake.jpg", "/more/cake.jpg"], edit rng)] = caption
   }
 
-  for entry in surveyed(by_path.keys(), "{line.name} = {date}").entries {
+  // The top folder gives every picture the year 1991, and the file times say nothing.
+  found = surveyed(pictures_at(by_path.keys()), "{line.name} = {date}", top_name: "1991")
+  for entry in found.entries {
     caption = by_path.get(entry.path) else panic("no such picture")
     expected = if line.is_meant_by(caption) { "3 May 1991" } else { "1991" }
     expect "{entry.path}: {wording.readings_text(entry.estimate.readings)}"

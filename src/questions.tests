@@ -3,10 +3,11 @@ import time
 import ./dates { Span }
 import ./gather { Picture }
 import ./histories { History, Label, Sketch, World, Writing }
+import ./samples
 import ./survey { Survey }
 
 const earliest_answer = time.Date { year: 1900, month: 1, day: 1 }.day_number()
-const latest_answer = time.Date { year: 2027, month: 1, day: 7 }.day_number()
+const latest_answer = samples.today.day_number()
 
 fn needs_placing(entry: Entry) -> Bool {
   readings = entry.estimate.readings

@@ -1,43 +1,7 @@
-import time
-import zone { Zone }
-import ./gather { Picture }
-import ./reasons
-import ./wording
-
-const today = time.Date { year: 2027, month: 1, day: 7 }
-
-// A path may end with its file's day, as in "a.jpg@2009-06-14". Otherwise its clock was wrong.
-fn picture(description: Str) -> Picture {
-  (path, day) = description.cut('@')
-  Picture {
-    path,
-    modified: time.parse("{day else "1970-01-01"}T12:00:00Z") else panic("not a day"),
-  }
+import ./sample_surveys {
+  date_alone, date_if_copied, dates_of, entries_of, entry_if_copied, pictures_at, reason_texts,
+  surveyed,
 }
-
-fn surveyed(paths: [Str], list: Str = "", top_name: Str = "Pictures") -> Survey {
-  pictures = paths.map(picture)
-  parsed = family_list.parse(list, pictures.map(each_one => each_one.path), today)
-  survey(Collection { top_name, pictures }, parsed, Circumstances {
-    local_zone: Zone.new_utc(),
-    today,
-  })
-}
-
-fn Survey.entry(self, path: Str) -> Entry {
-  @entries.first_where(entry => entry.path == path) else panic("no such picture")
-}
-
-// Ends with "?" for a guess, and with "!" if a conflict is shown.
-fn Survey.date(self, path: Str) -> Text {
-  entry = @entry(path)
-  var text = wording.readings_text(entry.estimate.readings)
-  if entry.estimate.is_guess() { text.add("?") }
-  if reasons.reasons(entry).any(reason => reason.is_conflict) { text.add("!") }
-  text
-}
-
-fn date_alone(path: Str, list: Str = "") -> Text { surveyed([path], list).date(path.cut('@').0) }
 
 test "folders date their pictures, and the nearest name counts most" {
   expect date_alone("1970s/Summer 1974/a.jpg") == "1974"
@@ -55,7 +19,7 @@ test "a date may be spread over folders" {
 }
 
 test "the top folder's name is a clue" {
-  expect surveyed(["06/a.jpg"], top_name: "1998").date("06/a.jpg") == "June 1998"
+  expect dates_of(["06/a.jpg"], top_name: "1998") == ["June 1998"]
 }
 
 test "her date wins, and what disagrees is still shown" {
@@ -107,7 +71,7 @@ test "an occasion dates the pictures and folders that name it" {
   expect date_alone("Ruth.jpg", family) == "no date"
   expect date_alone("lake trip.jpg", family) == "July 1998 or August 2001"
   expect date_alone("2001/lake trip.jpg", family) == "August 2001"
-  expect surveyed(["lake trip.jpg"], family).unseen_occasions
+  expect surveyed(pictures_at(["lake trip.jpg"]), family).unseen_occasions
     == ["wedding", "Ruth's wedding", "Christmas"]
 }
 
@@ -125,14 +89,6 @@ test "a yearly occasion that runs into January also begins in this year" {
   expect date_alone("December 2027/holidays.jpg", list) == "20 December 2027 to 31 December 2027?"
 }
 
-// Surveys a picture that was saved in a crowd on this day.
-fn surveyed_if_copied(path: Str, day: Str, list: Str = "") -> Survey {
-  paths = [path, "b.png", "c.png", "d.png", "e.png"].map(name => "{name}@{day}")
-  surveyed(paths.map(text => text[..]), list)
-}
-
-fn date_if_copied(path: Str, day: Str) -> Text { surveyed_if_copied(path, day).date(path) }
-
 test "a lone file time dates a picture that has nothing else" {
   expect date_alone("a.jpg@2009-06-14") == "14 June 2009?"
   expect date_alone(each("Scans/a.jpg@2009-06-14", "Backup 2009/a.jpg@2009-06-14"))
@@ -147,7 +103,7 @@ test "a person called Sam, or letters that could be a hash, don't hide a name's 
 }
 
 test "the day of a scan or a backup isn't passed off as a picture's" {
-  expect surveyed(["a.jpg@2009-06-14"], top_name: "Scans").date("a.jpg") == "2009 or earlier"
+  expect dates_of(["a.jpg@2009-06-14"], top_name: "Scans") == ["2009 or earlier"]
   expect date_alone(each("Backup of 2015-03-12/a.jpg", "2015-03-12 import/a.jpg")) == "no date"
 }
 
@@ -156,30 +112,27 @@ test "a folder's pictures get the same dates, whether it or its parent is survey
   (below, name) = (each("", "06/", "1970s/", "scanned/"), each("", "2009", "03-04-2005", "wedding"))
   saved = each("2005-04-03", "2009-12-25")
   paths = ["{below}IMG_1 {name}.jpg@{saved}", "{below}IMG_2.jpg@2010-01-01", "a {name}.jpg@{saved}"]
-  from_above = paths.map(path => "{top}/{path}")
-  found = surveyed(paths.map(path => path[..]), family, top)
-  expect paths.map(path => found.date(path.cut('@').0))
-    == dates_of(from_above.map(path => path[..]), family)
+  expect dates_of(paths, family, top) == dates_of(paths.map(path => "{top}/{path}"), family)
 }
 
 test "a file time never turns a year into a day" {
   expect date_alone(each("2009/a.jpg@2009-06-14", "2009/a.jpg@2009-01-01", "2009/a.jpg@2015-01-01"))
     == "2009"
-  expect date_if_copied("2009/a.jpg", each("2008-12-31", "2009-01-01", "2009-06-14")) == "2009"
-  expect date_if_copied("2010s/a.jpg", "2015-03-12") == "2010 to 2015"
+  expect date_if_copied("2009/a.jpg", day: each("2008-12-31", "2009-01-01", "2009-06-14")) == "2009"
+  expect date_if_copied("2010s/a.jpg") == "2010 to 2015"
 }
 
 test "a copying day only says how late a picture can be" {
-  expect date_if_copied("a.jpg", "2015-03-12") == "2015 or earlier"
-  expect date_if_copied("2015-03-12/a.jpg", "2015-03-12") == "12 March 2015?"
-  expect date_if_copied("03-04-2005.jpg", "2005-04-03") == "4 March 2005 or 3 April 2005"
-  expect date_if_copied("03-04-2005.jpg", "2005-03-20") == "4 March 2005"
+  expect date_if_copied("a.jpg") == "2015 or earlier"
+  expect date_if_copied("2015-03-12/a.jpg") == "12 March 2015?"
+  expect date_if_copied("03-04-2005.jpg", day: "2005-04-03") == "4 March 2005 or 3 April 2005"
+  expect date_if_copied("03-04-2005.jpg", day: "2005-03-20") == "4 March 2005"
 }
 
 test "a camera's burst isn't a copy, but files that are named for another day are" {
   for (named, kind) in [("20150312", stamps.Kind.lone), ("20150311", :copied)] {
     paths = List.filled_by(5, at => "IMG_{named}_WA000{at}.jpg@2015-03-12")
-    expect surveyed(paths.map(path => path[..])).entries.all(entry => entry.stamp.kind == kind)
+    expect entries_of(paths).all(entry => entry.stamp.kind == kind)
   }
 }
 
@@ -188,12 +141,6 @@ test "a file time can settle two readings, or conflict with a name" {
   expect date_alone("03-04-2005.jpg@2005-04-09") == "4 March 2005 or 3 April 2005"
   expect date_alone("2019.jpg@2015-03-12") == "2019?!"
   expect date_alone("2015-03-13.jpg@2015-03-12") == "13 March 2015"
-}
-
-// Returns the pictures' dates, in the order given.
-fn dates_of(paths: [Str], list: Str = "") -> List<Text> {
-  found = surveyed(paths, list)
-  paths.map(path => found.date(path.cut('@').0))
 }
 
 test "numbered neighbors bound a picture" {
@@ -268,7 +215,7 @@ test "file times in a run date their neighbors, unless they're out of step" {
 }
 
 test "one picture settles its folder's date, unless another disagrees" {
-  paths: List<Str> = [
+  paths: List<Text> = [
     "03-04-2005/a.jpg", "03-04-2005/b.jpg", "03-04-2005/more/c.jpg", "x/03-04-2005/d.jpg",
   ]
   both = "4 March 2005 or 3 April 2005"
@@ -311,13 +258,12 @@ test "a date that pictures share is in conflict exactly when they need different
   (toms, tom_lines) = each(Evidence.all).of_month(tom_folder, "Tom", tom_month)
   (anns, ann_lines) = each(Evidence.all).of_month(ann_folder, "Ann", ann_month)
   paths = toms + anns
-  marked = dates_of(paths.map(path => path[..]), tom_lines + ann_lines + line)
-    .count(date => date.ends_with("!"))
+  marked = dates_of(paths, tom_lines + ann_lines + line).count(date => date.ends_with("!"))
   expect marked == if is_one_day and tom_month != ann_month { 2 } else { 0 }
 }
 
 fn asked(paths: [Text], list: Str = "") -> List<Text> {
-  found = surveyed(paths.map(path => path[..]), list)
+  found = surveyed(pictures_at(paths), list)
   found.questions.map(question => "{found.entries[question.entry].path} {question.helps}")
 }
 
@@ -406,43 +352,43 @@ const ruth_as_guest: [Str] = [
   "Ruth at Bob's wedding/cake.jpg",
 ]
 
-fn date_by(list: Str, path: Str) -> Text { surveyed_if_copied(path, "2015-03-12", list).date(path) }
-
 test "a guest isn't given the date of her own occasion" {
   path = each(ruth_as_guest)
-  expect date_by(her_list, path) == "2015 or earlier"
-  expect surveyed([path], her_list).unseen_occasions.has("Ruth's wedding")
-  expect date_by(her_list, "Tom at Ann's birthday 1991.jpg") == "1991"
+  expect date_if_copied(path, her_list) == "2015 or earlier"
+  expect surveyed(pictures_at([Text(path)]), her_list).unseen_occasions.has("Ruth's wedding")
+  expect date_if_copied("Tom at Ann's birthday 1991.jpg", her_list) == "1991"
 }
 
 test "a guest is given the date of her host's occasion" {
   list = each(her_list + bobs_wedding, bobs_wedding + her_list)
-  expect date_by(list, each(ruth_as_guest)) == "4 September 1982"
-  expect date_by(list, "Bob at Ruth's wedding.jpg") == "12 June 1976"
+  expect date_if_copied(each(ruth_as_guest), list) == "4 September 1982"
+  expect date_if_copied("Bob at Ruth's wedding.jpg", list) == "12 June 1976"
 }
 
 test "only little words and numbers may come between an occasion's words" {
-  expect date_by(her_list, "Tom's 5th birthday 1985.jpg") == "3 May 1985?"
-  expect date_by(
-    her_list,
+  expect date_if_copied("Tom's 5th birthday 1985.jpg", her_list) == "3 May 1985?"
+  expect date_if_copied(
     each("RuthsWedding.jpg", "Ruth's wedding/cake.jpg", "Ruth - the 1976 wedding.jpg"),
+    her_list,
   ) == "12 June 1976"
-  expect date_by(her_list, each("Ruth and Tom's wedding.jpg", "Ruth 21 St wedding.jpg"))
+  expect date_if_copied(each("Ruth and Tom's wedding.jpg", "Ruth 21 St wedding.jpg"), her_list)
     == "2015 or earlier"
-  expect date_by(her_list + "Ruth and Tom's wedding = 12 June 1976", "Ruth and Tom's wedding.jpg")
-    == "12 June 1976"
+  expect date_if_copied(
+    "Ruth and Tom's wedding.jpg",
+    her_list + "Ruth and Tom's wedding = 12 June 1976",
+  ) == "12 June 1976"
 }
 
 test "X of Y and X to Y also count as Y X" {
   list = her_list + "Lake trip = July 1998\nVisit to Rome = 2003"
-  expect date_by(list, "the wedding of Ruth.jpg") == "12 June 1976"
-  expect date_by(list, "trip to the lake.jpg") == "July 1998"
-  expect date_by(list, "Rome visit.jpg") == "2003"
+  expect date_if_copied("the wedding of Ruth.jpg", list) == "12 June 1976"
+  expect date_if_copied("trip to the lake.jpg", list) == "July 1998"
+  expect date_if_copied("Rome visit.jpg", list) == "2003"
 }
 
 test "an occasion that's listed twice is mentioned in either line's order" {
   list = "Lake trip = July 1998\nTrip, lake = August 2001"
-  expect date_by(list, each("lake trip.jpg", "trip lake.jpg")) == "July 1998 or August 2001"
+  expect date_if_copied(each("lake trip.jpg", "trip lake.jpg"), list) == "July 1998 or August 2001"
 }
 
 test "an anniversary, or a time before or after, isn't the occasion itself" {
@@ -452,31 +398,31 @@ test "an anniversary, or a time before or after, isn't the occasion itself" {
     "Ruth's wedding, 25th anniversary 2001/cake.jpg",
   )
 
-  expect date_by(her_list, anniversary) == "2001"
-  expect date_by(her_list, "before Ruth's wedding.jpg") == "2015 or earlier"
+  expect date_if_copied(anniversary, her_list) == "2001"
+  expect date_if_copied("before Ruth's wedding.jpg", her_list) == "2015 or earlier"
 }
 
 test "Christmas Eve isn't Christmas, but can be an occasion of its own" {
-  expect date_by(her_list, "Christmas Eve 1990.jpg") == "1990"
+  expect date_if_copied("Christmas Eve 1990.jpg", her_list) == "1990"
 
   list = her_list + "Christmas Eve = 24 December"
-  expect date_by(list, each("Christmas Eve 1990.jpg", "the eve of Christmas 1990.jpg"))
+  expect date_if_copied(each("Christmas Eve 1990.jpg", "the eve of Christmas 1990.jpg"), list)
     == "24 December 1990?"
-  expect date_by(list, "day before Christmas Eve 1990.jpg") == "1990"
+  expect date_if_copied("day before Christmas Eve 1990.jpg", list) == "1990"
 }
 
 // Returns the occasions that a picture's reasons say it may not be.
-fn doubts_by(list: Str, path: Str) -> List<Text> {
-  reasons.reasons(surveyed_if_copied(path, "2015-03-12", list).entry(path)).filter_map(reason => {
-    rest = try reason.text.strip_prefix("It may not be ")
+fn doubts_of(path: Str, list: Str) -> List<Text> {
+  reason_texts(entry_if_copied(path, list)).filter_map(text => {
+    rest = try text.strip_prefix("It may not be ")
     Text(try rest.strip_suffix(" itself, so that date isn't used."))
   })
 }
 
 test "she's told when a name has an occasion's words but doesn't mention it" {
-  expect doubts_by(her_list, each(ruth_as_guest)) == ["Ruth's wedding"]
-  expect doubts_by(her_list, "Tom at Ann's birthday 1991.jpg") == ["Tom's birthday"]
-  expect doubts_by(her_list, "Christmas Eve 1990.jpg") == ["Christmas"]
+  expect doubts_of(each(ruth_as_guest), her_list) == ["Ruth's wedding"]
+  expect doubts_of("Tom at Ann's birthday 1991.jpg", her_list) == ["Tom's birthday"]
+  expect doubts_of("Christmas Eve 1990.jpg", her_list) == ["Christmas"]
 
   path = each(
     "Ruth's wedding anniversary 2001.jpg",
@@ -485,26 +431,26 @@ test "she's told when a name has an occasion's words but doesn't mention it" {
     "Ruth and Tom's wedding.jpg",
   )
 
-  expect doubts_by(her_list, path) == ["Ruth's wedding"]
+  expect doubts_of(path, her_list) == ["Ruth's wedding"]
 }
 
 test "she's told once for each occasion whose words are all in one name" {
-  expect doubts_by(her_list, "Christmas Eve/before Ruth's wedding/wedding - Ruth.jpg")
+  expect doubts_of("Christmas Eve/before Ruth's wedding/wedding - Ruth.jpg", her_list)
     == ["Ruth's wedding", "Christmas"]
-  expect doubts_by(family, "lake before the trip.jpg") == ["Lake trip"]
-  expect doubts_by(her_list, "Ruth/wedding.jpg").is_empty()
+  expect doubts_of("lake before the trip.jpg", family) == ["Lake trip"]
+  expect doubts_of("Ruth/wedding.jpg", her_list).is_empty()
 }
 
 test "she isn't told about a picture that's matched to an occasion" {
   list = each(her_list + bobs_wedding, bobs_wedding + her_list)
-  expect doubts_by(list, each(ruth_as_guest)).is_empty()
-  expect doubts_by(list, "Bob at Ruth's wedding.jpg").is_empty()
-  expect doubts_by(her_list + "Christmas Eve = 24 December", "Christmas Eve 1990.jpg").is_empty()
+  expect doubts_of(each(ruth_as_guest), list).is_empty()
+  expect doubts_of("Bob at Ruth's wedding.jpg", list).is_empty()
+  expect doubts_of("Christmas Eve 1990.jpg", her_list + "Christmas Eve = 24 December").is_empty()
 }
 
 test "a folder's mention counts, whatever the picture's own name has" {
   path = "Ruth's wedding/Ruth cuts the wedding cake.jpg"
-  expect date_by(her_list, path) == "12 June 1976" and doubts_by(her_list, path).is_empty()
+  expect date_if_copied(path, her_list) == "12 June 1976" and doubts_of(path, her_list).is_empty()
 }
 
 test "only a picture that mentions an occasion passes its date to its neighbors" {
@@ -522,65 +468,67 @@ test "a word or a sign that loosens a year isn't passed over" {
     "Gran 1920ish",
     "ca 1920/Gran",
   )
-  expect date_by("", "{stem}.jpg") == "1918 to 1922"
-  expect date_by("", each("house pre-1980.jpg", "house 1980 or earlier.jpg")) == "1980 or earlier"
-  expect date_by("", each("house post-1980.jpg", "house 1980 onwards.jpg")) == "1980 to 2015"
-  expect date_by("", "pre-school 1980.jpg") == "1980"
+  expect date_if_copied("{stem}.jpg") == "1918 to 1922"
+  expect date_if_copied(each("house pre-1980.jpg", "house 1980 or earlier.jpg"))
+    == "1980 or earlier"
+  expect date_if_copied(each("house post-1980.jpg", "house 1980 onwards.jpg")) == "1980 to 2015"
+  expect date_if_copied("pre-school 1980.jpg") == "1980"
 }
 
 test "nor is one that loosens a month, a day or a stretch" {
-  expect date_by("", "Gran about June 1975.jpg") == "April 1975 to August 1975"
-  expect date_by("", "Gran about 1 March 1976.jpg") == "28 February 1976 to 3 March 1976"
-  expect date_by("", "Gran about 1970s.jpg") == "1968 to 1981"
-  expect date_by("", "Gran c. 1974-78.jpg") == "1972 to 1980"
-  expect date_by("", "picnic about 03-04-2005.jpg")
+  expect date_if_copied("Gran about June 1975.jpg") == "April 1975 to August 1975"
+  expect date_if_copied("Gran about 1 March 1976.jpg") == "28 February 1976 to 3 March 1976"
+  expect date_if_copied("Gran about 1970s.jpg") == "1968 to 1981"
+  expect date_if_copied("Gran c. 1974-78.jpg") == "1972 to 1980"
+  expect date_if_copied("picnic about 03-04-2005.jpg")
     == "2 March 2005 to 6 March 2005 or 1 April 2005 to 5 April 2005"
 }
 
 test "a year and the next aren't taken for a month" {
-  expect date_by("", "School year 2009-10/class.jpg") == "2009 to 2010"
-  expect date_by("", "School year 2009-10/play 14 March 2010.jpg") == "14 March 2010"
+  expect date_if_copied("School year 2009-10/class.jpg") == "2009 to 2010"
+  expect date_if_copied("School year 2009-10/play 14 March 2010.jpg") == "14 March 2010"
   path = each("Winter 2004–05/snow.jpg", "Winter 2004 to 05/snow.jpg", "2004-05 Rome/forum.jpg")
-  expect date_by("", path) == "2004 to 2005"
-  expect date_by("", "Winter 1904-05/snow.jpg") == "1904 to 1905"
+  expect date_if_copied(path) == "2004 to 2005"
+  expect date_if_copied("Winter 1904-05/snow.jpg") == "1904 to 1905"
 }
 
 test "but nested folders, other months, whole days and stretches of months are what they say" {
-  expect date_by("", "2004/05/forum.jpg") == "May 2004"
-  expect date_by("", "Rome 2004-06/forum.jpg") == "June 2004"
-  expect date_by("", "Family 2001-09/a.jpg") == "September 2001"
-  expect date_by("", "forum 2004-05-14.jpg") == "14 May 2004"
-  expect date_by("", "Rome 2004-05 to 2004-08/forum.jpg") == "May 2004 to August 2004"
+  expect date_if_copied("2004/05/forum.jpg") == "May 2004"
+  expect date_if_copied("Rome 2004-06/forum.jpg") == "June 2004"
+  expect date_if_copied("Family 2001-09/a.jpg") == "September 2001"
+  expect date_if_copied("forum 2004-05-14.jpg") == "14 May 2004"
+  expect date_if_copied("Rome 2004-05 to 2004-08/forum.jpg") == "May 2004 to August 2004"
 }
 
 test "a list of days, months or years isn't dated by just one of them" {
   days = each("14, 15, 16 June 1998", "14, 15 and 16 June 1998", "June 14, 15, 16, 1998")
-  expect date_by("", "fair {days}.jpg") == "14 June 1998 to 16 June 1998"
-  expect date_by("", "fair June, July, August 1998.jpg") == "June 1998 to August 1998"
-  expect date_by("", "fair 1974 or 1975.jpg") == "1974 to 1975"
-  expect date_by("", "fair 1974, 1975 & 1978.jpg") == "1974 to 1978"
-  expect date_by("", each("IMG_14, 16 June 1998.jpg", "fair June 16, 1998.jpg")) == "16 June 1998"
+  expect date_if_copied("fair {days}.jpg") == "14 June 1998 to 16 June 1998"
+  expect date_if_copied("fair June, July, August 1998.jpg") == "June 1998 to August 1998"
+  expect date_if_copied("fair 1974 or 1975.jpg") == "1974 to 1975"
+  expect date_if_copied("fair 1974, 1975 & 1978.jpg") == "1974 to 1978"
+  expect date_if_copied(each("IMG_14, 16 June 1998.jpg", "fair June 16, 1998.jpg"))
+    == "16 June 1998"
 }
 
 test "Mrs Smith's funeral isn't Mr Smith's" {
   his = "Mr Smith's funeral = 3 March 1981\n"
   both = his + "Mrs Smith's funeral = 9 October 1994"
-  expect date_by(his, "Mrs Smith's funeral.jpg") == "2015 or earlier"
-  expect date_by(both, "Mrs Smith's funeral.jpg") == "9 October 1994"
-  expect date_by(each(his, both), "Mr Smiths funeral.jpg") == "3 March 1981"
+  expect date_if_copied("Mrs Smith's funeral.jpg", his) == "2015 or earlier"
+  expect date_if_copied("Mrs Smith's funeral.jpg", both) == "9 October 1994"
+  expect date_if_copied("Mr Smiths funeral.jpg", each(his, both)) == "3 March 1981"
 }
 
 test "the day in a scanner's name for a print isn't a count and a month" {
   path = each("Scan 14 June 2009.jpg", "Scan 4th Jun 2009.jpg", "Scan 14 June 2009/Gran.jpg")
-  expect date_by("", path) == "2015 or earlier"
+  expect date_if_copied(path) == "2015 or earlier"
 
   count = each("Scan 014", "scan14", "Scan 14 -", "Scan 45")
-  expect date_by("", "{count} June 1974.jpg") == "June 1974"
+  expect date_if_copied("{count} June 1974.jpg") == "June 1974"
 }
 
 test "the year that's written on a stretch's last month isn't replaced" {
-  expect date_by("", "fair June 1998 and July 1999.jpg") == "June 1998 to July 1999"
-  expect date_by("a.jpg = June 1998 & July 1999", "a.jpg") == "June 1998 to July 1999"
+  expect date_if_copied("fair June 1998 and July 1999.jpg") == "June 1998 to July 1999"
+  expect date_if_copied("a.jpg", "a.jpg = June 1998 & July 1999") == "June 1998 to July 1999"
 }
 
 test "the short end of a stretch is read in the order of the other end" {
@@ -599,9 +547,9 @@ test "the short end of a stretch is read in the order of the other end" {
 }
 
 test "a day that's listed twice is said once" {
-  found = surveyed(["fair 2001.jpg@2015-03-12"], "fair = 3 May\nfair = 3 May")
-  expect found.date("fair 2001.jpg") == "3 May 2001?"
-  expect reasons.reasons(found.entries[0]).last()?.text
+  entry = entries_of(["fair 2001.jpg@2015-03-12"], "fair = 3 May\nfair = 3 May")[0]
+  expect sample_surveys.marked_date(entry) == "3 May 2001?"
+  expect reason_texts(entry).last()
     == "Its name mentions fair, which your list puts at 3 May each year."
 }
 
@@ -615,6 +563,6 @@ test "each of an occasion's days is said once, as she first wrote it" (lines: Li
   }
 
   if said.is_empty() { return }
-  expect reasons.reasons(surveyed(["fair 2001.jpg@2015-03-12"], list).entries[0]).last()?.text
+  expect reason_texts(entries_of(["fair 2001.jpg@2015-03-12"], list)[0]).last()
     == "Its name mentions fair, which your list puts at {said.values().join(" or ")} each year."
 }

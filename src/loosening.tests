@@ -2,9 +2,9 @@
 import time { Date }
 import ./dates
 import ./family_list
-import ./names
-import ./wording
+import ./sample_names { read_name }
 import ./samples
+import ./wording
 
 // A date or a stretch as it's written, with its real days. A | marks each side of a joiner.
 data Written { text: Text, first: Date, last: Date, grain: dates.Grain }
@@ -93,7 +93,7 @@ fn Written.loosenings(self) -> List<(Text, dates.Span)> {
 }
 
 fn readings_in(name: Str) -> List<List<dates.Span>> {
-  names.read(name, 2027).mentions.map(mention => mention.readings)
+  read_name(name).mentions.map(mention => mention.readings)
 }
 
 fn told(date: Str) -> List<dates.Span>? {
@@ -131,6 +131,6 @@ test "a yearly occasion is loosened in each year" {
   (pattern, date) = (each("about *", "c. *", "*ish", "* or so"), each("1 March", "June", "May 3-5"))
   occasion =
     family_list.parse("Fair = {pattern.replace("*", date)}", [], samples.today).occasions[0]
-  expect occasion.is_yearly and occasion.readings.size == 2027 - 1825
+  expect occasion.is_yearly and occasion.readings.size == samples.today.year - 1825
   expect told("about {date} 1976") == [occasion.readings[1976 - 1826]]
 }

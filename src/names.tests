@@ -1,14 +1,6 @@
-import ./samples { on }
+import ./sample_names { dates_in, read_name, spellings }
+import ./samples { on, today }
 import ./wording
-
-fn dates_in(name: Str) -> Text {
-  read(name, 2027).mentions
-    .map(mention => {
-      text = wording.readings_text(mention.readings)
-      if mention.is_about_copying { "copied {text}" } else { text }
-    })
-    .join("; ")
-}
 
 expect is_picture(each("a.JPG", "b.c.tiff"))
 expect not is_picture(each("dates.txt", "jpg"))
@@ -25,7 +17,7 @@ test "dates among other words" {
     == "14 June 1998 to 15 June 1998"
   expect dates_in("School 2012-13 March 2013") == "2012 to 2013; March 2013"
   expect dates_in("Ann 1974 and Tom 1998") == "1974; 1998"
-  expect read("Zoë, 3 Mar 1998!", 2027).mentions[0].text == "3 Mar 1998"
+  expect read_name("Zoë, 3 Mar 1998!").mentions[0].text == "3 Mar 1998"
 }
 
 test "a count before a date doesn't hide the date's two readings" {
@@ -41,7 +33,7 @@ test "whatever count comes before a date, both of its readings are kept" {
   either_way = [on("2005-03-04"), on("2005-04-03")]
   for count in 0..100 {
     name = "{prefix}{count.zero_pad(width)}{gap}03{gap}04{gap}2005"
-    found = read(name, 2027).mentions
+    found = read_name(name).mentions
     expect found.size == 1 and not found[0].is_about_copying
     expect dates.common(found[0].readings, either_way) == either_way
   }
@@ -49,7 +41,7 @@ test "whatever count comes before a date, both of its readings are kept" {
 
 fn keeps_both_readings(name: Str) -> Bool {
   either_way = [on("2005-03-04"), on("2005-04-03")]
-  [mention] = read(name, 2027).mentions else return false
+  [mention] = read_name(name).mentions else return false
   dates.common(mention.readings, either_way) == either_way
 }
 
@@ -64,12 +56,6 @@ test "so they are after any camera's count, and whatever stands between their pa
   }
 }
 
-// Each way to write a day of June 1955, whose year could also be the seconds of a time.
-fn spellings(day: Int) -> List<Text> {
-  ["195506{day}", "{day}061955", "1955-06-{day}", "{day}.06.1955", "{day}.06.55", "06_{day}_55"]
-    + ["{day}/06/55", "{day} June 1955", "Jun {day}, 1955"]
-}
-
 test "a stretch has both of its ends, however they're written and joined" {
   (style, joiner) = (each(0..spellings(13).size), each("-", " - ", "–", "..", " to "))
   for last in 14..=30 {
@@ -82,7 +68,7 @@ test "a stretch has both of its ends, however they're written and joined" {
 fn too_narrow(written: [Text], first: Str, last: Str) -> List<Text> {
   whole = samples.span(first, last)
   written.filter(name => {
-    [mention] = read(name, 2027).mentions else return true
+    [mention] = read_name(name).mentions else return true
     not mention.readings.any(span => span.has(whole.first) and span.has(whole.last))
   })
 }
@@ -133,7 +119,7 @@ test "two months with their years are both kept, whatever their order and whatev
   for year in 1996..=2001 {
     for month in [2, 7, 8, 12] {
       name = "July 1998{joiner}{wording.month_names[month - 1]} {year}"
-      found = read(name, 2027).mentions.flat_map(mention => mention.readings)
+      found = read_name(name).mentions.flat_map(mention => mention.readings)
       for day in [on("1998-07-15"), on("{year}-{month.zero_pad(2)}-15")] {
         expect (name, dates.common(found, [day])) == (name, [day])
       }
@@ -220,14 +206,14 @@ test "four digits after a day in digits are a year exactly when they can't be a 
     "270114",
   )
   (prefix, gap) = (each("", "IMG00012-", "Scan ", "IMG_"), each(" ", "-", "–", "_"))
-  for number in 1826..=2027 {
+  for number in 1826..=today.year {
     // After a longer day and an underscore, they may be a count.
     is_year = number % 100 >= 60 and (gap != "_" or day.size == 6)
     var expected = dates_in(if is_year { "{prefix}{day} Gran {number}" } else { "{prefix}{day}" })
 
     // IMG_2027-01-14-1945 may also be a count and a day, and is read both ways.
     if prefix is "Scan " | "IMG_" and (day, gap) == ("2027-01-14", "-") {
-      other = if number < 2027 { "14 January {number} or " } else { "" }
+      other = if number < today.year { "14 January {number} or " } else { "" }
       expected = "{if prefix == "Scan " { "copied " } else { "" }}{other}14 January 2027"
     }
 
@@ -318,7 +304,7 @@ test "no camera's count and no size in pixels is a year" {
   )
 
   for number in 1800..2100 {
-    name = read("{camera}{number}", 2027)
+    name = read_name("{camera}{number}")
     expect name.mentions == [] and name.counter?.number == number
     for sign in ["x", "×", " x ", " × "] {
       expect dates_in("sunset {number}{sign}1080") + dates_in("640{sign}{number}") == ""
@@ -340,7 +326,7 @@ test "digits are read as after IMG_, whatever capitals a camera begins its names
   for rest in ["{number}", "{number} (2)", "{number}-06", "{number} Fair 1974", "14 March 1974"] {
     usual = if is_month { "{word} {rest}" } else { "IMG_{rest}" }
     expect dates_in("{prefix}{rest}") == dates_in(usual)
-    expect read("{prefix}{rest}", 2027).counter?.number == read(usual, 2027).counter?.number
+    expect read_name("{prefix}{rest}").counter?.number == read_name(usual).counter?.number
   }
 }
 
@@ -379,7 +365,7 @@ test "after scan and a space, each real day in words is the scan's, and any othe
   for day in 0..=40 {
     is_real = dates.day_span(year, month, day) is not none
     for date in ["{day} {name}", "{day.zero_pad(2)}-{name.first_bytes(3)}", "{day}th of {name}"] {
-      found = read("Scan {date} {year}", 2027)
+      found = read_name("Scan {date} {year}")
       expect found.mentions.map(mention => mention.is_about_copying) == [is_real]
       expect found.counter?.number == if is_real { none } else { day }
       expect found.exact_day() is none
@@ -393,7 +379,7 @@ test "after scan and a space, each real day in words is the scan's, and any othe
       "IMG {day}",
     ] {
       expect dates_in("{count} {name} {year}") == "{name} {year}"
-      expect read("{count} {name} {year}", 2027).counter?.number == day
+      expect read_name("{count} {name} {year}").counter?.number == day
     }
   }
 }
@@ -401,7 +387,7 @@ test "after scan and a space, each real day in words is the scan's, and any othe
 test "the day of a scan hides neither the print's own date nor its count" {
   expect dates_in("Gran 1974 scan 14 June 2009") == "1974; copied 14 June 2009"
   expect dates_in("Scan 14 June 2009 - Gran c. 1920") == "copied 14 June 2009; 1918 to 1922"
-  expect read("Scan 14 June 2009 (3)", 2027).counter?.number == 3
+  expect read_name("Scan 14 June 2009 (3)").counter?.number == 3
 }
 
 test "a backup or an import may stand on either side of its date" {
@@ -479,7 +465,7 @@ test "after scanned or copied only an old date is used, and before it any date i
 
     expect_use("{word} {date}", date, is_used: false)
     expect_use("{word} in {date}", date, is_used: false)
-    expect read("{word} 2009, Gran {date}", 2027).mentions.map(mention => mention.is_about_copying)
+    expect read_name("{word} 2009, Gran {date}").mentions.map(mention => mention.is_about_copying)
       == [true, is_recent]
   }
 }
@@ -504,7 +490,7 @@ test "a date is loosened beside a hash, and after a camera's count" {
   expect dates_in(each("a1b2c3d4 ~1920", "c1920 a1b2c3d4")) == "1918 to 1922"
   expect dates_in("Gran_c14Dec1998") == "12 December 1998 to 16 December 1998"
   expect dates_in("IMG_1999_03_04_2005 or earlier") == "3 April 2005 or earlier"
-  expect read("Gran ~1920", 2027).mentions[0].text == "~1920"
+  expect read_name("Gran ~1920").mentions[0].text == "~1920"
 }
 
 table Piece | text: Str {
@@ -529,7 +515,7 @@ table Piece | text: Str {
 }
 
 test "any name can be read, and each date in it has a reading" (pieces: List<Piece>, extra: Text) {
-  for mention in read(pieces.map(piece => piece.text).join("") + extra, 2027).mentions {
+  for mention in read_name(pieces.map(piece => piece.text).join("") + extra).mentions {
     expect not mention.readings.is_empty()
   }
 }

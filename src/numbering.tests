@@ -1,12 +1,13 @@
+import ./samples { today }
 import ./wording
 
 fn runs_of(stems: [Str]) -> List<List<Int>> {
-  runs(read_together(stems, 2027).map(name => name.counter))
+  runs(read_together(stems, today.year).map(name => name.counter))
 }
 
 fn first_date(stems: [Str]) -> Text {
   wording.readings_text(
-    (read_together(stems, 2027)[0].mentions.first() else return "none").readings
+    (read_together(stems, today.year)[0].mentions.first() else return "none").readings
   )
 }
 
@@ -59,9 +60,9 @@ test "a year and the next make no counts of the months beside them, and no dates
 
 test "a count that passes 12 is no month and no range, in any year" {
   size = each(13, 14, 21, 27)
-  for year in 1900..=2027 {
+  for year in 1900..=today.year {
     stems = List.filled_by(size, at => "Holiday {year}-{(at + 1).zero_pad(2)}")
-    for name in read_together(stems.map(stem => stem[..]), 2027) {
+    for name in read_together(stems.map(stem => stem[..]), today.year) {
       expect name.mentions.map(mention => wording.readings_text(mention.readings)) == ["{year}"]
     }
   }

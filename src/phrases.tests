@@ -1,8 +1,6 @@
 import time
-
-fn reading(text: Str) -> Text {
-  wording.readings_text(read_whole(text, 2027) else return "not a date")
-}
+import ./sample_names { reading }
+import ./samples { today }
 
 test "digits keep every reading that's a real date" {
   expect reading("03-04-2005") == "4 March 2005 or 3 April 2005"
@@ -50,7 +48,7 @@ test "day first or month first, the real day is always a reading" {
       "{day}{month}2004",
       "{date.month}.{date.day}.2004",
     ] {
-      readings = read_whole(text, 2027) else panic("not read")
+      readings = read_whole(text, today.year) else panic("not read")
       expect readings.has(dates.only(date.day_number()))
       expect readings.size == if date.day <= 12 and date.day != date.month { 2 } else { 1 }
     }
@@ -90,7 +88,7 @@ test "written either way, such a stretch has all of its real days" {
       "{first.day}/{first.month}/{first.year} to {last.day}/{last.month}/{last.year}",
       "{first.month}/{first.day}/{first.year} to {last.month}/{last.day}/{last.year}",
     ] {
-      readings = read_whole(text, 2027) else panic("{text} isn't read")
+      readings = read_whole(text, today.year) else panic("{text} isn't read")
       expect readings.any(span => span.has(first.day_number()) and span.has(last.day_number()))
     }
   }
@@ -126,7 +124,7 @@ test "a stretch with a short end has all of its real days, and no others if its 
     for long in in_order(full, is_day_first).0 {
       for brief in in_order(short, is_day_first).1 {
         text = if is_start_short { "{brief} to {long}" } else { "{long} to {brief}" }
-        readings = read_whole(text, 2027) else panic("{text} isn't read")
+        readings = read_whole(text, today.year) else panic("{text} isn't read")
         expect (text, dates.common(readings, [real])) == (text, [real])
         if full.day > 12 or short.day > 12 { expect (text, readings) == (text, [real]) }
       }
@@ -154,7 +152,7 @@ test "a short end that doesn't fit the other" {
 }
 
 fn grain_of(text: Str) -> Grain? {
-  Reader { tokens: tokens.split(text), this_year: 2027 }.read_at(0)?.grain
+  Reader { tokens: tokens.split(text), this_year: today.year }.read_at(0)?.grain
 }
 
 test "a date's grain is the smallest part that's written, however long the date is" {
@@ -180,5 +178,5 @@ test "a span that's put into words reads back the same" (start: u16, length: u16
   }
 
   span = made else panic("backward")
-  expect read_whole(wording.span_text(span), 2027) == [span]
+  expect read_whole(wording.span_text(span), today.year) == [span]
 }

@@ -1,6 +1,6 @@
 // These tests write out series of days, months and years, in each style and with each joiner.
 import ./family_list
-import ./names
+import ./sample_names { dates_in, read_name }
 import ./samples
 import ./wording
 
@@ -28,10 +28,6 @@ fn written(pattern: Str, members: [Text], joiner: Joiner, last: Joiner) -> Text 
   pattern.replace("*", "{most}{last.text}{members[members.size - 1]}")
 }
 
-fn dates_in(name: Str) -> Text {
-  names.read(name, 2027).mentions.map(mention => wording.readings_text(mention.readings)).join("; ")
-}
-
 fn expect_stretch(text: Str, first: Str, last: Str) {
   whole = samples.span(first, last)
   expect "{text}: {dates_in("fair {text} at home")}" == "{text}: {wording.span_text(whole)}"
@@ -39,9 +35,8 @@ fn expect_stretch(text: Str, first: Str, last: Str) {
     == [whole]
 
   // A loosening word applies to all of it.
-  expect names.read("pre {text}", 2027).mentions.map(date => date.readings[0].last) == [whole.last]
-  expect names.read("{text} or later", 2027).mentions.map(date => date.readings[0].first)
-    == [whole.first]
+  expect read_name("pre {text}").mentions.map(date => date.readings[0].last) == [whole.last]
+  expect read_name("{text} or later").mentions.map(date => date.readings[0].first) == [whole.first]
 }
 
 test "days of one month are one stretch" {
@@ -145,5 +140,5 @@ test "nor is a count, a time, an age, a size or a person a member" {
       "Aunt May and June 1998",
     )
   ) == "1998"
-  expect names.read("IMG_14, 16 June 1998", 2027).counter?.number == 14
+  expect read_name("IMG_14, 16 June 1998").counter?.number == 14
 }

@@ -14,6 +14,15 @@ import ./wording
 
 const copying_day = "2015-03-12"
 
+// A list with an occasion inside another, one that took place twice, and a yearly one.
+pub const family = """
+  wedding = 1950
+  Ruth's wedding = 12 June 1976
+  Lake trip = July 1998
+  Trip to the lake = August 2001
+  Christmas = 25 December
+  """
+
 // A path may end with its file's day, as in "a.jpg@2009-06-14". Otherwise its clock was wrong.
 pub fn pictures_at(paths: [Text]) -> List<Picture> {
   paths.map(described => {

@@ -3,6 +3,7 @@ import time { Date }
 import ./dates
 import ./family_list
 import ./sample_names { read_name }
+import ./sample_surveys { date_if_copied }
 import ./samples
 import ./wording
 
@@ -133,4 +134,29 @@ test "a yearly occasion is loosened in each year" {
     family_list.parse("Fair = {pattern.replace("*", date)}", [], samples.today).occasions[0]
   expect occasion.is_yearly and occasion.readings.size == samples.today.year - 1825
   expect told("about {date} 1976") == [occasion.readings[1976 - 1826]]
+}
+
+test "a word or a sign that loosens a year isn't passed over" {
+  stem = each(
+    "Gran c. 1920",
+    "Gran c1920",
+    "Gran abt 1920",
+    "Gran ~1920",
+    "Gran 1920ish",
+    "ca 1920/Gran",
+  )
+  expect date_if_copied("{stem}.jpg") == "1918 to 1922"
+  expect date_if_copied(each("house pre-1980.jpg", "house 1980 or earlier.jpg"))
+    == "1980 or earlier"
+  expect date_if_copied(each("house post-1980.jpg", "house 1980 onwards.jpg")) == "1980 to 2015"
+  expect date_if_copied("pre-school 1980.jpg") == "1980"
+}
+
+test "nor is one that loosens a month, a day or a stretch" {
+  expect date_if_copied("Gran about June 1975.jpg") == "April 1975 to August 1975"
+  expect date_if_copied("Gran about 1 March 1976.jpg") == "28 February 1976 to 3 March 1976"
+  expect date_if_copied("Gran about 1970s.jpg") == "1968 to 1981"
+  expect date_if_copied("Gran c. 1974-78.jpg") == "1972 to 1980"
+  expect date_if_copied("picnic about 03-04-2005.jpg")
+    == "2 March 2005 to 6 March 2005 or 1 April 2005 to 5 April 2005"
 }

@@ -1,10 +1,89 @@
-// These tests answer for each picture in turn, survey again, and see which others were narrowed.
 import time
 import ./dates { Span }
 import ./gather { Picture }
 import ./histories { History, Label, Sketch, World, Writing }
+import ./sample_surveys { pictures_at, surveyed }
 import ./samples
 import ./survey { Survey }
+
+// Returns each question's picture, and how many others it's said to help.
+fn asked(paths: [Text], list: Str = "") -> List<Text> {
+  found = surveyed(pictures_at(paths), list)
+  found.questions.map(question => "{found.entries[question.entry].path} {question.helps}")
+}
+
+fn series(prefix: Str, count: Size) -> List<Text> {
+  List.filled_by(count, at => "{prefix}{at + 1}.jpg")
+}
+
+test "asks about the middle of the longest stretches first" {
+  paths = series("a", 3) + series("b", 9) + ["alone.jpg", "03-04-2005/x.jpg", "03-04-2005/y.jpg"]
+  expect asked(paths) == ["b5.jpg 8", "a2.jpg 2", "03-04-2005/x.jpg 1"]
+}
+
+test "an answer splits its stretch, and isn't asked for again" {
+  expect asked(series("b", 9), "b4.jpg = 14 June 1998") == ["b7.jpg 4", "b2.jpg 2"]
+  expect asked(series("b", 3), "b2.jpg = 1998") == ["b1.jpg 1"]
+  expect asked(series("June 1998/b", 9)).is_empty()
+}
+
+test "an answer that rules out a reading also helps those that the other reading narrows" {
+  paths: List<Text> = [
+    "IMG_1 January-February 2005.jpg",
+    "IMG_2 1 January to 20 March 2005.jpg",
+    "IMG_3 03-04-2005.jpg",
+    "IMG_4 25 March to 30 June 2005.jpg",
+  ]
+  expect asked(paths) == ["IMG_2 1 January to 20 March 2005.jpg 3"]
+}
+
+test "but not through a yearly occasion that takes its year from its neighbors" {
+  paths: List<Text> = [
+    "IMG_1 January-March 1999.jpg",
+    "IMG_2 1999.jpg",
+    "IMG_3 fair.jpg",
+    "IMG_4 2000s.jpg",
+  ]
+  expect asked(paths, "Fair = 3 May") == ["IMG_2 1999.jpg 2"]
+}
+
+test "no question offers an answer that would only move a conflict" {
+  expect asked(["IMG_1 03-04-2005.jpg", "IMG_2 25 March to 30 June 2005.jpg", "IMG_3 1990.jpg"])
+    == ["IMG_2 25 March to 30 June 2005.jpg 1"]
+  expect asked(series("b", 7), "b6.jpg = 1980\nb7.jpg = 1960") == ["b3.jpg 4"]
+
+  paths: List<Text> = [
+    "IMG_1.jpg", "IMG_2 2000.jpg", "IMG_3 fair.jpg", "IMG_4 2000.jpg", "IMG_5 1999.jpg",
+  ]
+  expect asked(paths, "Fair = 17 January") == ["IMG_2 2000.jpg 1"]
+}
+
+test "nor does it count on an answer that lies between the picture's readings" {
+  paths: List<Text> = [
+    "IMG_1 1998.jpg",
+    "IMG_2 fair.jpg",
+    "IMG_3 2000s.jpg",
+    "IMG_4 February 2000.jpg",
+    "IMG_5 1990.jpg",
+  ]
+  expect asked(paths, "Fair = 2 February") == ["IMG_1 1998.jpg 1"]
+}
+
+test "each folder that could be read either way gets a question" {
+  paths = series("03-04-2005/a", 1)
+    + series("03-04-2005/b", 1)
+    + series("05-06-2005/a", 2)
+    + series("05-06-2005/b", 1)
+  expect asked(paths) == ["05-06-2005/a2.jpg 2", "03-04-2005/a1.jpg 1"]
+}
+
+test "asks only a few questions" {
+  paths = ["a", "b", "c", "d", "e", "f", "g"].flat_map(prefix => series(prefix, 2))
+  expect asked(paths).size == 5
+}
+
+// The rest of these tests answer for each picture in turn, survey again, and see which others were
+// narrowed.
 
 const earliest_answer = time.Date { year: 1900, month: 1, day: 1 }.day_number()
 const latest_answer = samples.today.day_number()

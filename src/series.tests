@@ -1,6 +1,7 @@
 // These tests write out series of days, months and years, in each style and with each joiner.
 import ./family_list
 import ./sample_names { dates_in, read_name }
+import ./sample_surveys { date_if_copied }
 import ./samples
 import ./wording
 
@@ -141,4 +142,14 @@ test "nor is a count, a time, an age, a size or a person a member" {
     )
   ) == "1998"
   expect read_name("IMG_14, 16 June 1998").counter?.number == 14
+}
+
+test "a list of days, months or years isn't dated by just one of them" {
+  days = each("14, 15, 16 June 1998", "14, 15 and 16 June 1998", "June 14, 15, 16, 1998")
+  expect date_if_copied("fair {days}.jpg") == "14 June 1998 to 16 June 1998"
+  expect date_if_copied("fair June, July, August 1998.jpg") == "June 1998 to August 1998"
+  expect date_if_copied("fair 1974 or 1975.jpg") == "1974 to 1975"
+  expect date_if_copied("fair 1974, 1975 & 1978.jpg") == "1974 to 1978"
+  expect date_if_copied(each("IMG_14, 16 June 1998.jpg", "fair June 16, 1998.jpg"))
+    == "16 June 1998"
 }

@@ -1,3 +1,4 @@
+import ./sample_surveys { date_alone, date_if_copied, entries_of, family }
 import ./samples { day, moment, today }
 
 fn stamps_in(local_zone: Zone, pictures: [Picture], named_day: Day? = none) -> List<Stamp> {
@@ -53,4 +54,40 @@ test "days are local" {
   picture = Picture { path: "a.jpg", modified: moment("2009-06-14 20:00") }
   expect stamps_in(zone.parse_posix("JST-9") else panic("no zone"), [picture])[0].day
     == day("2009-06-15")
+}
+
+test "a lone file time dates a picture that has nothing else" {
+  expect date_alone("a.jpg@2009-06-14") == "14 June 2009?"
+  expect date_alone(each("Scans/a.jpg@2009-06-14", "Backup 2009/a.jpg@2009-06-14"))
+    == "2009 or earlier"
+  expect date_alone("Christmas.jpg@2009-12-25", family) == "25 December 2009?"
+  expect date_alone("Christmas.jpg@2009-06-14", family) == "2009 or earlier"
+}
+
+test "a file time never turns a year into a day" {
+  expect date_alone(each("2009/a.jpg@2009-06-14", "2009/a.jpg@2009-01-01", "2009/a.jpg@2015-01-01"))
+    == "2009"
+  expect date_if_copied("2009/a.jpg", day: each("2008-12-31", "2009-01-01", "2009-06-14")) == "2009"
+  expect date_if_copied("2010s/a.jpg") == "2010 to 2015"
+}
+
+test "a copying day only says how late a picture can be" {
+  expect date_if_copied("a.jpg") == "2015 or earlier"
+  expect date_if_copied("2015-03-12/a.jpg") == "12 March 2015?"
+  expect date_if_copied("03-04-2005.jpg", day: "2005-04-03") == "4 March 2005 or 3 April 2005"
+  expect date_if_copied("03-04-2005.jpg", day: "2005-03-20") == "4 March 2005"
+}
+
+test "a camera's burst isn't a copy, but files that are named for another day are" {
+  for (named, kind) in [("20150312", Kind.lone), ("20150311", :copied)] {
+    paths = List.filled_by(5, at => "IMG_{named}_WA000{at}.jpg@2015-03-12")
+    expect entries_of(paths).all(entry => entry.stamp.kind == kind)
+  }
+}
+
+test "a file time can settle two readings, or conflict with a name" {
+  expect date_alone("03-04-2005.jpg@2005-04-03") == "3 April 2005?"
+  expect date_alone("03-04-2005.jpg@2005-04-09") == "4 March 2005 or 3 April 2005"
+  expect date_alone("2019.jpg@2015-03-12") == "2019?!"
+  expect date_alone("2015-03-13.jpg@2015-03-12") == "13 March 2015"
 }

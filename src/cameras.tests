@@ -187,6 +187,14 @@ test "her list can call one camera's clock wrong" {
     .contains("line 2 of your list says that its clock was wrong")
 }
 
+test "models that differ only in case are listed apart, but one line covers both" {
+  pictures = [taken("a.jpg", "2004-06-14", "Lumix"), taken("b.jpg", "2004-06-15", "LUMIX")]
+  expect printed(pictures)
+    .contains("  LUMIX: 1 picture, 15 June 2004\n  Lumix: 1 picture, 14 June 2004\n")
+  expect dates_with_crowd(pictures, "camera: lumix = wrong")
+    == ["2015 or earlier", "2015 or earlier"]
+}
+
 test "any camera can be named as CAMERAS shows it" (model: Text) {
   for name in ["x{model}", "{model}.jpg", "a.jpg = #{model}", "unnamed"] {
     picture = taken("a.jpg", "2004-06-14", name)

@@ -1,4 +1,4 @@
-import ./sample_surveys { dates_of }
+import ./sample_surveys { dates_of, entries_with_crowd, marked_date, plain, reason_texts }
 
 test "one picture settles its folder's date, unless another disagrees" {
   paths: List<Text> = [
@@ -9,6 +9,13 @@ test "one picture settles its folder's date, unless another disagrees" {
     == ["3 April 2005", "3 April 2005?", "3 April 2005?", both]
   expect dates_of(paths, "a.jpg = 3 April 2005\nb.jpg = March 2005")[2] == both
   expect dates_of(paths, "a.jpg = 1974")[1] == both
+}
+
+test "a reason names the picture that settled it" {
+  pictures = [plain("03-04-2005/a.jpg"), plain("03-04-2005/b.jpg")]
+  entry = entries_with_crowd(pictures, "03-04-2005/a.jpg = 3 April 2005")[1]
+  expect marked_date(entry) == "3 April 2005?"
+  expect reason_texts(entry).has("a.jpg shows that the folder's date means 3 April 2005.")
 }
 
 test "pictures that read their folder's date in opposite ways are shown as a conflict" {

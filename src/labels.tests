@@ -17,6 +17,11 @@ test "a stretch gets its middle day, or the earlier of two" {
   expect label_of("party 31 December 1969 to 1 January 1970.jpg") == "about 31 December 1969"
 }
 
+test "so does a month in digits, and a stretch that covers both ways to read its ends" {
+  expect label_of("fair 2009.10.jpg") == "about 16 October 2009"
+  expect label_of("trip 01-06-2005 to 03-06-2005.jpg") == "about 21 March 2005"
+}
+
 test "a stretch of over 400 days keeps its heading" {
   expect label_of("posting 10 March 2003 to 12 April 2004.jpg") == "about 25 September 2003"
   expect label_of("voyage 10 March 2003 to 13 April 2004.jpg") == "10 March 2003 to 13 April 2004"

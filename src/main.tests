@@ -109,6 +109,16 @@ test "a mistake in her list stops the survey" with scenarios {
   })
 }
 
+test "so does a second date for a picture, by its other name" with scenarios {
+  with_pictures(["box/dog.jpg"], () => {
+    write_file("pics/dates.txt", "box/dog.jpg = 1998\ndog.jpg = 1999\n")
+    expect run_command("pics") == CommandResult {
+      exit_code: 2,
+      stderr: "when-was: line 2 of your list: line 1 gives this picture a different date\n",
+    }
+  })
+}
+
 test "her list is read whatever ends its lines" with scenarios {
   end = each("\r", "\n", "\r\n")
   lines = ["# mine", "cake.jpg = c. 1975", "barn.jpg = 1974 or 1975", "snow.jpg = 2004-05"]
@@ -177,6 +187,20 @@ test "the timeline keeps a run in its order" with scenarios {
       .filter(line => line.starts_with("  scan"))
       .map(line => Text(line))
     expect lines == ["  scan1 1968.jpg", "  scan2.jpg", "  scan3 1981.jpg", "  scan2.jpg ="]
+  })
+}
+
+test "the conflicts go by their earliest days, whether or not they're on the timeline"
+    with scenarios {
+  with_pictures(["1970/gate.jpg", "2003/pier 1999.jpg"], () => {
+    write_file("pics/dates.txt", "gate.jpg = after 1980")
+    expect run_command("pics").stdout.ends_with("""
+      == CONFLICTING CLUES (marked ! above) ==
+
+        1970/gate.jpg, under "1980 or later"
+        2003/pier 1999.jpg, under "1999 (probably)"
+
+      """)
   })
 }
 
@@ -295,6 +319,28 @@ test "labels mark conflicts, and end with the pictures that aren't placed" with 
         + "4 March 2005 or 3 April 2005\tpicnic 03-04-2005.jpg\n"
         + "1980 or later\tgate.jpg\n"
         + "2015 or earlier\tbarn.jpg\n",
+    }
+  })
+}
+
+test "names that mislead are labeled as README.md warns" with scenarios {
+  paths: List<Str> = [
+    "Washington D.C. 1980.jpg",
+    "Tom aged 5, 16 June 1998.jpg",
+    "roughly 1975.jpg",
+    "dsci1950.jpg",
+    "2009 scanned/a.jpg",
+    "Bkup 2015/a.jpg",
+  ]
+
+  with_pictures(paths, () => {
+    expect run_command("--labels pics") == CommandResult {
+      stdout: "1950\tdsci1950.jpg\n"
+        + "1975\troughly 1975.jpg\n"
+        + "1978 to 1982\tWashington D.C. 1980.jpg\n"
+        + "about 10 June 1998\tTom aged 5, 16 June 1998.jpg\n"
+        + "2009\t2009 scanned/a.jpg\n"
+        + "2015\tBkup 2015/a.jpg\n",
     }
   })
 }

@@ -28,6 +28,11 @@ test "a count before a date doesn't hide the date's two readings" {
   expect dates_in("3-4-05 1998") == "4 March 2005 or 3 April 2005; 1998"
 }
 
+test "a day and a time that could also be a count and a day keep all of their readings" {
+  expect dates_in("14-06-09-1945")
+    == "9 June 1945 or 6 September 1945 or 14 June 2009 or 9 June 2014"
+}
+
 test "whatever count comes before a date, both of its readings are kept" {
   (prefix, width, gap) = (each("", "IMG_", "Lake "), each(1, 2, 4), each("-", "_", "."))
   either_way = [on("2005-03-04"), on("2005-04-03")]

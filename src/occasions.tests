@@ -25,6 +25,12 @@ test "a yearly occasion needs a year from somewhere else" {
   expect date_alone("Christmas.jpg", family) == "no date"
 }
 
+test "without one, a reason says so" {
+  entry = entry_if_copied("Christmas.jpg", "Christmas = 25 December")
+  expect marked_date(entry) == "2015 or earlier"
+  expect reason_texts(entry).has("It looks like Christmas, but nothing says which year.")
+}
+
 test "a yearly occasion that runs into January also begins in this year" {
   list = "Holidays = 20 December to 5 January"
   expect date_alone("2026/holidays.jpg", list)

@@ -1,4 +1,5 @@
-import ./sample_surveys { dates_of, family }
+import ./reasons { Reason }
+import ./sample_surveys { dates_of, entries_with_crowd, family, marked_date, plain }
 
 test "numbered neighbors bound a picture" {
   expect dates_of(
@@ -21,6 +22,19 @@ test "neighbors settle two readings, and give a yearly occasion its year" {
 test "numbers that are out of order are shown, and date nothing" {
   expect dates_of(["scan1 1980.jpg", "scan2.jpg", "scan3 1960.jpg"])
     == ["1980!", "no date!", "1960!"]
+}
+
+test "each picture from the one to the other says which two are out of order" {
+  pictures = ["IMG_0001 June 1998.jpg", "IMG_0002.jpg", "IMG_0003 May 1998.jpg"].map(plain)
+  found = entries_with_crowd(pictures)
+  expect found.map(marked_date) == ["June 1998!", "2015 or earlier!", "May 1998!"]
+  clash = Reason {
+    text: "IMG_0001 June 1998.jpg is numbered before IMG_0003 May 1998.jpg but dated after it, "
+      + "so the numbers between them aren't used.",
+    is_conflict: true,
+  }
+
+  expect found.all(entry => reasons.reasons(entry).has(clash))
 }
 
 test "two pictures that their weaker clues put out of order are shown, and keep their dates" {

@@ -55,6 +55,13 @@ before=$(stat -c '%x %y %z' zones/a.jpg; ls -A zones)
 expect_exit 0 "$PROGRAM" zones
 [ "$before" = "$(stat -c '%x %y %z' zones/a.jpg; ls -A zones)" ]
 
+# Output that's lost on a full disk is an error.
+to_full_disk() { "$PROGRAM" "$@" > /dev/full; }
+expect_exit 3 to_full_disk zones
+expect_text err 'the report is incomplete'
+expect_exit 3 to_full_disk --labels zones
+expect_text err 'the report is incomplete'
+
 expect_exit 2 "$PROGRAM" missing
 expect_text err 'no such file or folder'
 

@@ -4,7 +4,7 @@ import unicode
 import ./dates { Day, Span }
 import ./exif { Exif }
 import ./gather { Picture }
-import ./names
+import ./file_paths
 
 // Why the date inside a picture isn't used.
 pub type Doubt = named_as_scan | no_exposure | old_print | wrong_clock
@@ -60,4 +60,4 @@ pub fn among(pictures: [Picture]) -> List<Camera> {
 }
 
 // Returns a camera's name as it's shown, but without its letter case.
-pub fn key(name: Str) -> Text { unicode.name_key(names.shown(name)) }
+pub fn key(name: Str) -> Text { unicode.name_key(file_paths.shown(name)) }

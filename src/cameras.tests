@@ -5,6 +5,7 @@ import ./sample_surveys {
   taken,
 }
 import ./samples { moment }
+import ./file_paths
 
 fn saved(picture: Picture, when: Str) -> Picture { Picture { ..picture, modified: moment(when) } }
 
@@ -198,7 +199,7 @@ test "models that differ only in case are listed apart, but one line covers both
 test "any camera can be named as CAMERAS shows it" (model: Text) {
   for name in ["x{model}", "{model}.jpg", "a.jpg = #{model}", "unnamed"] {
     picture = taken("a.jpg", "2004-06-14", name)
-    expect date_with_crowd(picture, "camera: {names.shown(name).upper_ascii()} = wrong")
+    expect date_with_crowd(picture, "camera: {file_paths.shown(name).upper_ascii()} = wrong")
       == "2015 or earlier"
   }
 }

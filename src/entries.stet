@@ -9,6 +9,7 @@ import ./gather { Inside }
 import ./names { Mention, Name }
 import ./occasions { Occasion, Sighting }
 import ./stamps { Stamp }
+import ./file_paths
 
 // Something that's worth telling the owner, but isn't weighed.
 pub type Remark =
@@ -111,7 +112,7 @@ pub fn Entry.new(path: Str, stamp: Stamp, name: Name, levels: [Level], list: Fam
     Estimate.unknown()
   }
 
-  var matches = occasions.search(list.occasions, names.stem(path), none)
+  var matches = occasions.search(list.occasions, file_paths.stem(path), none)
   for level in levels { matches.add(level.matches) }
   sightings = occasions.most_specific(list.occasions, matches.sightings)
   is_in_scans = levels.any(level => level.mentions_scanning)
@@ -208,7 +209,7 @@ fn Entry.weigh_camera(edit self, date: CameraDate, today: time.Date) {
   // The day of a scan, of a photograph of an old print or of a wrong clock gives no date or
   // conflict.
   claim if @is_in_scans
-      or names.mentions_scanning(names.stem(@path))
+      or names.mentions_scanning(file_paths.stem(@path))
       or not date.exif.has_exposure
       or (every span in (old self).estimate.readings { dates.year_of(span.last) < 1990 })
       or date.real_day(today) is none {
@@ -271,7 +272,7 @@ pub fn Entry.can_go_by_file_time(self) -> Bool {
 pub fn Entry.is_older_than_its_file(self) -> Bool { @estimate.hull().last + 1 < @stamp.day }
 
 fn Entry.is_named_as_scan(self) -> Bool {
-  @is_in_scans or names.mentions_scanning(names.stem(@path))
+  @is_in_scans or names.mentions_scanning(file_paths.stem(@path))
 }
 
 fn Entry.is_copy_of_older(self) -> Bool {

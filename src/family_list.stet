@@ -7,7 +7,7 @@ import time
 import unicode
 import ./cameras { Camera, Correction, Fault }
 import ./dates { Day, Span }
-import ./names { shown }
+import ./file_paths { file_name, is_picture, shown }
 import ./occasions { Occasion }
 import ./phrases
 import ./tokens
@@ -65,7 +65,7 @@ pub fn parse(text: Str, paths: [Text], today: time.Date, known: [Camera] = []) -
         if camera_in(name, known) is some(camera) {
           read_fault(date, today) is some(fault)
             and result.clocks.get(unicode.name_key(camera))?.fault == fault
-        } else if names.is_picture(name) {
+        } else if is_picture(name) {
           meaning(Index.new(paths), name, date, today.year) is some((path, readings))
             and result.told.get(path)?.readings == readings
         } else {
@@ -86,7 +86,7 @@ pub fn parse(text: Str, paths: [Text], today: time.Date, known: [Camera] = []) -
           if camera_in(name, known) is some(camera) {
             read_fault(date, today) is some(fault)
               and list.clocks.get(unicode.name_key(camera))?.fault == fault
-          } else if names.is_picture(name) {
+          } else if is_picture(name) {
             meaning(index, name, date, today.year) is some((path, readings))
               and list.told.get(path)?.readings == readings
           } else {
@@ -156,7 +156,7 @@ fn FamilyList.add_line(
     if camera_in(name, known) is some(camera) {
       read_fault(date, today) is some(fault)
         and @clocks.get(unicode.name_key(camera))?.fault == fault
-    } else if names.is_picture(name) {
+    } else if is_picture(name) {
       meaning(index, name, date, today.year) is some((path, readings))
         and @told.get(path)?.readings == readings
     } else {
@@ -175,7 +175,7 @@ fn FamilyList.add_line(
   if has_picture_inside(name) { fail Problem.no_such_picture(name) }
   if date.is_empty() { return }  // This is a question that she hasn't answered yet.
   if has_sign(date) { fail Problem.not_a_date(date) }
-  if not names.is_picture(name) { return @add_occasion(name, date, today.year) }
+  if not is_picture(name) { return @add_occasion(name, date, today.year) }
 
   path = index.find(name)
   readings = phrases.read_whole(date, today.year) else fail Problem.not_a_date(date)
@@ -185,8 +185,7 @@ fn FamilyList.add_line(
 
 // Says whether something follows a picture's name, such as a quote or a second equals sign.
 fn has_picture_inside(name: Str) -> Bool {
-  not names.is_picture(name)
-    and tokens.split(name).any(token => names.is_picture(name[..token.end]))
+  not is_picture(name) and tokens.split(name).any(token => is_picture(name[..token.end]))
 }
 
 // The reader only sees words and numbers, so it would take <1980, 1980+ or 1980... for 1980.
@@ -222,7 +221,7 @@ fn camera_in(name: Str, known: [Camera]) -> Text? {
   (word, rest) = name.cut(':')
   if not word.equals_no_case_ascii("camera") { return none }
   camera = unicode.trim(try rest)
-  if names.is_picture(name) and not is_known(camera, known) { none } else { camera }
+  if is_picture(name) and not is_known(camera, known) { none } else { camera }
 }
 
 fn is_known(camera: Str, known: [Camera]) -> Bool {
@@ -275,7 +274,7 @@ pub fn spelling(path: Str) -> Text {
 type Index { by_path: Map<Text, Text>, by_name: Map<Text, List<Text>> }
   claim every key, path in @by_path { key == shown(path) }
   claim every key, paths in @by_name {
-    every path in paths { key == shown(names.file_name(path)) }
+    every path in paths { key == shown(file_name(path)) }
   }
 
 spec fn Index.has(self, path: Str) -> Bool {
@@ -289,14 +288,13 @@ fn Index.new(paths: [Text]) -> Index {
 
   Index {
     by_path: Map.of(paths, path => (shown(path), path)),
-    by_name: paths.group_by(path => shown(names.file_name(path))),
+    by_name: paths.group_by(path => shown(file_name(path))),
   }
 }
 
 fn Index.find(self, name: Str) -> Text {
   claim if succeeds {
-    @has(result)
-      and (shown(result) == name.trim_prefix("./") or shown(names.file_name(result)) == name)
+    @has(result) and (shown(result) == name.trim_prefix("./") or shown(file_name(result)) == name)
   }
 
   if @by_path.get(name.trim_prefix("./")) is some(path) { return path }

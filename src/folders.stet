@@ -14,11 +14,6 @@ pub data Level {
   mentions_scanning: Bool,
 }
 
-pub fn parent(path: Str) -> Text {
-  (folder, name) = path.cut_last('/')
-  if name is none { "" } else { folder }
-}
-
 // Returns the folder and those above it up to the top, nearest first.
 pub fn levels(top_name: Str, folder: Str, listed: [Occasion], this_year: Int) -> List<Level> {
   var chain: List<Text> = [top_name]

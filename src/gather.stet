@@ -5,8 +5,8 @@ import io
 import system
 import unix { FileInfo }
 import ./exif { Exif }
-import ./names
 import ./picture_files
+import ./file_paths
 
 pub type Inside = no_date | dated(Exif) | unreadable(why: Text)
 
@@ -49,7 +49,7 @@ fn Collection.visit(edit self, entry: file_trees.WalkEntry) {
   if entry.event is :found(:link) { @omissions.push(:link(path_of(entry))) }
   if entry.event is not :found(:file) { return }
   path = path_of(entry)
-  if not names.is_picture(path) { return }
+  if not file_paths.is_picture(path) { return }
 
   details = file_trees.metadata_of(entry) else return  // It has just been removed.
   var picture = Picture { path, modified: details.modified.moment() }

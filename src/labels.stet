@@ -2,7 +2,7 @@
 import time
 import ./dates { Day, Span, allows }
 import ./entries { Entry }
-import ./names { shown }
+import ./file_paths { shown }
 import ./reasons
 import ./report
 import ./stamps { Stamp }

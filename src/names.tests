@@ -2,10 +2,6 @@ import ./sample_names { dates_in, read_name, spellings }
 import ./samples { on, today }
 import ./wording
 
-expect is_picture(each("a.JPG", "b.c.tiff"))
-expect not is_picture(each("dates.txt", "jpg"))
-expect stem("1998.5/beach 2.jpg") == "beach 2"
-
 test "dates among other words" {
   expect dates_in(each("IMG_20050304_101112", "IMG-20050304-WA1998", "Lake 2005-03-04 10.11.12"))
     == "4 March 2005"
@@ -524,6 +520,3 @@ test "any name can be read, and each date in it has a reading" (pieces: List<Pie
     expect not mention.readings.is_empty()
   }
 }
-
-expect shown("a\nb\\" + system.decode_file_name([0xe9])) == `a\x0ab\x5c\xe9`
-expect sort_key("scan 9") < sort_key("Scan 010")

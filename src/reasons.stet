@@ -3,7 +3,7 @@ import ./cameras { CameraDate, Correction, Doubt }
 import ./dates { allows }
 import ./entries { Entry, Remark }
 import ./estimates { Clue, Finding, fits_all }
-import ./names { shown }
+import ./file_paths { file_name, shown }
 import ./wording { day_text, readings_text }
 
 pub data Reason { text: Text, is_conflict: Bool = false }
@@ -105,7 +105,7 @@ fn file_time_worth(clue: Clue) -> Str? {
   }
 }
 
-fn neighbor_text(path: Str) -> Text { shown(names.file_name(path)) }
+fn neighbor_text(path: Str) -> Text { shown(file_name(path)) }
 
 fn place_text(earlier: Text?, later: Text?) -> Text {
   var sides = List<Text>()

@@ -3,8 +3,8 @@ import ./cameras { Camera }
 import ./dates
 import ./entries { Entry }
 import ./family_list
+import ./file_paths { shown }
 import ./gather { Omission }
-import ./names { shown }
 import ./reasons { Reason }
 import ./survey { Survey }
 import ./wording

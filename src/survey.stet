@@ -10,6 +10,7 @@ import ./numbering
 import ./questions { Group, Question }
 import ./runs
 import ./stamps { Circumstances, CrowdSize }
+import ./file_paths
 
 // The entries are in order of their folders and names.
 pub data Survey {
@@ -73,12 +74,12 @@ fn read_entries(collection: Collection, list: FamilyList, given: Circumstances) 
 
   this_year = Int(given.today.year)
   pictures = collection.pictures.sorted_by(picture => {
-    (folders.parent(picture.path), names.sort_key(names.stem(picture.path)))
+    (file_paths.parent(picture.path), file_paths.sort_key(file_paths.stem(picture.path)))
   })
 
-  by_folder = pictures.chunks_by(picture => folders.parent(picture.path))
+  by_folder = pictures.chunks_by(picture => file_paths.parent(picture.path))
   own_names = by_folder.flat_map(in_folder => {
-    numbering.read_together(in_folder.map(picture => names.stem(picture.path)), this_year)
+    numbering.read_together(in_folder.map(picture => file_paths.stem(picture.path)), this_year)
   })
 
   var all = List<Entry>()
@@ -89,7 +90,7 @@ fn read_entries(collection: Collection, list: FamilyList, given: Circumstances) 
       }
     }
 
-    folder = folders.parent(in_folder[0].path)
+    folder = file_paths.parent(in_folder[0].path)
     levels = folders.levels(collection.top_name, folder, list.occasions, this_year)
     for at, picture in in_folder {
       invariant every done in by_folder[..count] {
@@ -132,7 +133,7 @@ fn mark_copies(edit all: [Entry], pictures: [Picture], own_names: [Name], crowd_
 
 fn numbered_runs(all: [Entry]) -> List<List<Int>> {
   var found = List<List<Int>>(), start = 0
-  for in_folder in all.chunks_by(entry => folders.parent(entry.path)) {
+  for in_folder in all.chunks_by(entry => file_paths.parent(entry.path)) {
     for run in numbering.runs(in_folder.map(entry => entry.counter)) {
       found.push(run.map(at => start + at))
     }

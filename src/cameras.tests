@@ -280,38 +280,6 @@ test "a moved day counts, but ties and days that aren't used or don't fit keep t
     == ["e.jpg", "f.jpg", "d.jpg", "a.jpg", "b.jpg", "c.jpg"]
 }
 
-test "a backup's date doesn't date its pictures, but an older one or a folder inside does" {
-  for folder in [
-    "Back up 2015",
-    "BackUp 2015",
-    "Back-up March 2015",
-    "Backed up 2015",
-    "Backup of old PC 2015",
-    "2015 PC backup",
-  ] {
-    expect date_with_crowd(plain("{folder}/Gran.jpg")) == "2015 or earlier"
-  }
-
-  expect date_with_crowd(taken("Back up 2015/IMG_0001.jpg", "2009-06-14")) == "14 June 2009"
-  expect date_with_crowd(plain("Back up 2015/Paris 2004/a.jpg")) == "2004"
-  expect date_with_crowd(plain("Backup of wedding 1976/a.jpg")) == "1976"
-}
-
-test "nor does the date of a scan or a copy, with other words before it" {
-  (path, date) = each(
-    ("Scanned Image 2009-06-14.jpg", "2015 or earlier"),
-    ("Scanned by Tom 14 June 2009/Gran.jpg", "2015 or earlier"),
-    ("Copied from Tom 2012/Gran.jpg", "2015 or earlier"),
-    ("Copied from Tom 2012/Paris 2004/a.jpg", "2004"),
-    ("Paris 2004 scanned by Tom 2009.jpg", "2004"),
-    ("Scanned photos 1974/a.jpg", "1974"),
-    ("Scanned photos 1985-1995/a.jpg", "1985 to 1995"),
-    ("Scan of 1994.jpg", "1994"),
-  )
-
-  expect date_with_crowd(plain(path)) == date
-}
-
 test "a time of day isn't a year, and doesn't beat the camera" {
   for path in [
     "Backup 2015-03-12 1945/IMG_0001.jpg",

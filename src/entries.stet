@@ -1,6 +1,7 @@
 // Gathers the clues that belong to one picture, and weighs them in order of strength.
 import time
 import ./cameras { CameraDate, Doubt }
+import ./copying
 import ./dates { Day, Span, allows }
 import ./estimates { Clue, Estimate, Source }
 import ./family_list { FamilyList }
@@ -209,7 +210,7 @@ fn Entry.weigh_camera(edit self, date: CameraDate, today: time.Date) {
   // The day of a scan, of a photograph of an old print or of a wrong clock gives no date or
   // conflict.
   claim if @is_in_scans
-      or names.mentions_scanning(file_paths.stem(@path))
+      or copying.mentions_scanning(file_paths.stem(@path))
       or not date.exif.has_exposure
       or (every span in (old self).estimate.readings { dates.year_of(span.last) < 1990 })
       or date.real_day(today) is none {
@@ -272,7 +273,7 @@ pub fn Entry.can_go_by_file_time(self) -> Bool {
 pub fn Entry.is_older_than_its_file(self) -> Bool { @estimate.hull().last + 1 < @stamp.day }
 
 fn Entry.is_named_as_scan(self) -> Bool {
-  @is_in_scans or names.mentions_scanning(file_paths.stem(@path))
+  @is_in_scans or copying.mentions_scanning(file_paths.stem(@path))
 }
 
 fn Entry.is_copy_of_older(self) -> Bool {

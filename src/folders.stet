@@ -1,4 +1,5 @@
 // Reads the names of the folders that a picture is in.
+import ./copying
 import ./dates { Span }
 import ./names { Mention }
 import ./occasions { Matches, Occasion }
@@ -32,7 +33,7 @@ pub fn levels(top_name: Str, folder: Str, listed: [Occasion], this_year: Int) ->
         names.read(name, this_year, is_folder: true).mentions
       },
       matches: occasions.search(listed, name, name),
-      mentions_scanning: names.mentions_scanning(name),
+      mentions_scanning: copying.mentions_scanning(name),
     })
   }
 

@@ -1,4 +1,5 @@
 // Finds the dates and the running number in the name of a picture or a folder.
+import ./copying
 import ./dates { Grain, Span }
 import ./loosening
 import ./phrases { Phrase }
@@ -61,7 +62,7 @@ pub fn read(name: Str, this_year: Int, is_folder: Bool = false) -> Name {
         text: name[start_of(date)..words[phrase.end - 1].end],
         readings: phrase.readings,
         grain: phrase.grain,
-        is_about_copying: is_about_copying(reader, at, phrase),
+        is_about_copying: copying.is_date_of_copy(reader, at, phrase),
       })
     }
 
@@ -182,48 +183,4 @@ fn is_made_by_machine(name: Str) -> Bool {
 fn is_deliberate(name: Str, date: [Token], grain: Grain) -> Bool {
   (start, end) = (start_of(date), date[date.size - 1].end)
   (date.size >= 3 and grain is :day) or [start - 1, end].all(at => name.get(at) is none | some(' '))
-}
-
-// A date that may be older than this is only taken for a copy's if it's beside a word for copying.
-const first_copying_year = 1990
-
-fn is_about_copying(reader: phrases.Reader, at: Int, phrase: Phrase) -> Bool {
-  if is_beside_copying_word(reader, at, phrase.end) { return true }
-  words = reader.tokens
-  dates.year_of(dates.hull(phrase.readings).first) >= first_copying_year
-    and any place in 0..words.size {
-      after_backup(words, place) is not none
-        or (place < at and is_word_at(words, place, ["scanned", "copied"]))
-    }
-}
-
-// "Backup of 2015" has the date of the copy, but "Scan of 1974" has that of the picture.
-fn is_beside_copying_word(reader: phrases.Reader, at: Int, end: Int) -> Bool {
-  words = reader.tokens
-  before = if is_word_at(words, at - 1, ["on", "in"]) { at - 2 } else { at - 1 }
-  link = if is_word_at(words, at - 1, ["on", "in", "of", "from"]) { at - 1 } else { at }
-  is_word_at(words, before, ["copied", "downloaded", "imported", "scan", "scanned"])
-    or (any place in 0..link { after_backup_or_import(words, place) == link })
-    or (after_backup_or_import(words, end) is some(next) and reader.read_at(next) is none)
-}
-
-// The plurals come first, so that "BackupS" is taken whole.
-const backup_spellings: [Str] = [
-  "backups", "back ups", "backup", "back up", "backedup", "backed up",
-]
-
-fn after_backup(words: [Token], at: Int) -> Int? {
-  for spelling in backup_spellings {
-    if tokens.after_spelling(words, at, spelling) is some(end) { return end }
-  }
-
-  none
-}
-
-fn after_backup_or_import(words: [Token], at: Int) -> Int? {
-  if is_word_at(words, at, ["import", "imports"]) { at + 1 } else { after_backup(words, at) }
-}
-
-pub fn mentions_scanning(name: Str) -> Bool {
-  tokens.split(name).any(token => token.text is "scan" | "scans" | "scanned" | "scanner" | "slides")
 }

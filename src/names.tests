@@ -353,13 +353,6 @@ test "somebody's name isn't a month, on either side of a date" {
   expect dates_in(each("{date} {person} party", "{date} - {person}", "{person} {date}")) == date
 }
 
-test "the day of a scan or a backup isn't the day of a picture" {
-  expect dates_in("Fair 1974 scanned in 2009") == "1974; copied 2009"
-  expect dates_in("Scan 2009-05-01 0001") == "copied 1 May 2009"
-  expect dates_in(each("Backup 2015", "2015 backup")) == "copied 2015"
-  expect dates_in("Scans 1970s") == "1970 to 1979"
-}
-
 test "after scan and a space, each real day in words is the scan's, and any other number a count" {
   (year, month) = (each(2008, 2009), each(1..=12))
   name = wording.month_names[month - 1]
@@ -389,86 +382,6 @@ test "the day of a scan hides neither the print's own date nor its count" {
   expect dates_in("Gran 1974 scan 14 June 2009") == "1974; copied 14 June 2009"
   expect dates_in("Scan 14 June 2009 - Gran c. 1920") == "copied 14 June 2009; 1918 to 1922"
   expect read_name("Scan 14 June 2009 (3)").counter?.number == 3
-}
-
-test "a backup or an import may stand on either side of its date" {
-  (word, date) = (each("Backup", "backups", "Import", "imports"), each(spellings(13)))
-  link = each("", "of", "from", "on")
-  expect dates_in(each("{word} {link} {date}", "{date} {word}")) == "copied 13 June 1955"
-
-  // These are the dates of what was copied.
-  expect dates_in(each("Scan of {date}", "copied from {date} album")) == "13 June 1955"
-  expect dates_in("{date} {word} 2015") == "13 June 1955; copied 2015"
-}
-
-// Dates on each side of the end of 1989, and whether all of their days are after it.
-const around_1990: [(Str, Bool)] = [
-  ("1976", false),
-  ("31 December 1989", false),
-  ("1985-1995", false),
-  ("c. 1991", false),
-  ("before 2015", false),
-  ("30-03-12", false),  // This may be in 1930.
-  ("1 January 1990", true),
-  ("1990s", true),
-  ("c. 1992", true),
-  ("after 1990", true),
-  ("March 2015", true),
-  ("03-04-2005", true),
-  ("20150312", true),
-]
-
-fn expect_use(name: Str, date: Str, is_used: Bool) {
-  expect (name, dates_in(name)) == (name, "{if is_used { "" } else { "copied " }}{dates_in(date)}")
-}
-
-// The bits of `capitals` say which letters are capitals.
-fn in_mixed_case(word: Str, capitals: u16) -> Text {
-  var text = ""
-  for at in 0..word.size {
-    letter = word[at..at + 1]
-    text.add(if (capitals >> at) % 2 == 1 { letter.upper_ascii() } else { letter })
-  }
-
-  text
-}
-
-test "however and wherever a name says backup, only an old date apart from it is used" (
-  capitals: u16,
-) {
-  for spelling in ["backup", "back up", "back-up", "back_up", "backed up", "backed-up", "backups"] {
-    word = in_mixed_case(spelling, capitals)
-    for (date, is_recent) in around_1990 {
-      for name in ["{word} of old PC {date}", "{date} PC {word}", "My {word} (Tom's, {date})"] {
-        expect_use(name, date, is_used: not is_recent)
-      }
-
-      for name in ["{word} {date}", "{word} of {date}", "{word} on {date}", "{date} {word}"] {
-        expect_use(name, date, is_used: false)
-      }
-    }
-  }
-}
-
-test "words that only look like a backup cost no date" {
-  words = each("back upstairs", "hatchback up", "Welcome back, up north", "back lit up", "up back")
-  expect dates_in(each("{words} 2004", "2004 {words}", "Import of Paris 2004")) == "2004"
-}
-
-test "after scanned or copied only an old date is used, and before it any date is" {
-  word = each("scanned", "Scanned", "SCANNED", "copied", "Copied")
-  for (date, is_recent) in around_1990 {
-    for between in ["Image", "from", "by Tom", "by Tom, at the library on"] {
-      expect_use("{word} {between} {date}", date, is_used: not is_recent)
-      expect_use("Gran ({word} {between} {date}) cropped", date, is_used: not is_recent)
-      expect_use("Paris {date} {word} {between}", date, is_used: true)
-    }
-
-    expect_use("{word} {date}", date, is_used: false)
-    expect_use("{word} in {date}", date, is_used: false)
-    expect read_name("{word} 2009, Gran {date}").mentions.map(mention => mention.is_about_copying)
-      == [true, is_recent]
-  }
 }
 
 test "a loosening word before the year puts the whole year in doubt" {

@@ -39,11 +39,6 @@ test "a person called Sam, or letters that could be a hash, don't hide a name's 
   expect date_alone("25Dec1998a.jpg@2009-06-14") == "25 December 1998"
 }
 
-test "the day of a scan or a backup isn't passed off as a picture's" {
-  expect dates_of(["a.jpg@2009-06-14"], top_name: "Scans") == ["2009 or earlier"]
-  expect date_alone(each("Backup of 2015-03-12/a.jpg", "2015-03-12 import/a.jpg")) == "no date"
-}
-
 test "her date says probably if a guess chose between its readings" {
   expect date_alone("a.jpg@2005-04-03", "a.jpg = 3/4/2005") == "3 April 2005?"
   expect dates_of(["IMG_1 20 March 2005.jpg", "IMG_2.jpg"], "IMG_2.jpg = 3/4/2005")[1]

@@ -294,21 +294,3 @@ test "a time of day isn't a year, and doesn't beat the camera" {
   expect date_with_crowd(plain("Scan 2009-06-14 1974.jpg")) == "1974"
   expect date_with_crowd(plain("14.06.1998-2001.jpg")) == "14 June 1998 to 2001"
 }
-
-test "nor is a camera's count" {
-  for path in ["DSCI1950.JPG", "SANY1975.JPG", "CRW_1950.JPG"] {
-    expect date_with_crowd(taken(path, "2008-06-14")) == "14 June 2008"
-  }
-
-  for (path, date) in [
-    ("DSCI1950.JPG", "2015 or earlier"),
-    ("JUNE1975.jpg", "June 1975"),
-    ("DEC_1975.jpg", "December 1975"),
-    ("Xmas1975.jpg", "1975"),
-    ("XMAS 1975.jpg", "1975"),
-    ("XMAS1975/a.jpg", "1975"),
-    ("PIC_2004-06-14.jpg", "14 June 2004"),
-  ] {
-    expect date_with_crowd(plain(path)) == date
-  }
-}

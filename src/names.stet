@@ -28,6 +28,108 @@ pub fn Name.exact_day(self) -> dates.Day? {
   if whole.day_count() == 1 and not mention.is_about_copying { whole.first } else { none }
 }
 
+// A name that's being read, and what its shape says about the numbers in it.
+data NameReader {
+  name: Str,
+  words: [Token],
+  phrase_reader: phrases.Reader,
+  has_hash: Bool,           // It may have a date by accident, and has no count.
+  has_camera_prefix: Bool,  // Its first word is a camera's, as in DSCI1950 and CRW_1950.
+}
+
+pub fn read(name: Str, this_year: Int, is_folder: Bool = false) -> Name {
+  words = tokens.split(name)
+  phrase_reader = phrases.Reader { tokens: words, this_year }
+  has_camera_prefix = not is_folder
+    and name.bytes is ['A'..='Z', 'A'..='Z', 'A'..='Z', 'A'..='Z' | '_', '0'..='9', ..]
+    and phrase_reader.month_at(0) is none
+  has_hash = is_made_by_machine(name)
+  NameReader { name, words, phrase_reader, has_hash, has_camera_prefix }.read_all()
+}
+
+// Websites name their files with long numbers and hashes, where a date may be an accident.
+fn is_made_by_machine(name: Str) -> Bool {
+  name.bytes.split_where(c => not c.is_digit() and not c.is_letter()).any(chunk => {
+    if chunk.all(c => c.is_digit()) { return chunk.size >= 15 and chunk.size != 17 }
+    chunk.chunks_by(c => c.is_digit()).size >= 4 and chunk.all(c => c.to_digit(16) is not none)
+  })
+}
+
+fn NameReader.read_all(self) -> Name {
+  var found = Name {}, at = 0, undated = List<Int>()
+  while at < @words.size {
+    phrase = @date_at(at) else {
+      undated.push(at)
+      at += 1
+      continue
+    }
+
+    if @phrase_reader.is_time_of_day(at) {
+      found.ends_in_time = @words[at].end == @name.size
+      at += 1
+      continue
+    }
+
+    if @mention(at, phrase) is some(mention) { found.mentions.push(mention) }
+    at = phrase.end
+  }
+
+  found.counter = @counter_among(undated)
+  found
+}
+
+fn NameReader.date_at(self, at: Int) -> Phrase? {
+  // The c that ends a hash doesn't mean "about".
+  start = loosening.after_leading(@words, at)
+  if @has_hash and 0 < at < start and is_gap_before(@words, at, [""]) { return none }
+
+  if @follows_camera_word(start) and not @is_day_of_scan(start) {
+    day = try @phrase_reader.day_in_digits(start)
+    if @day_after_count(start) is some(other) {
+      readings = Set.of(day.readings + other.readings).keys().sorted_by(span => span.first)
+      return @phrase_reader.loosened(at, Phrase { ..other, readings })
+    }
+  }
+
+  if tokens.is_measure(@words, start) { return none }
+  @phrase_reader.read_at(at)
+}
+
+// The 14 of "Scan 14 June 2009" is a day, though that of "scan14 June 1974" is a count.
+fn NameReader.is_day_of_scan(self, at: Int) -> Bool {
+  is_word_at(@words, at - 1, ["scan"])
+    and loosening.plain_gap(@words[at]) == " "
+    and @phrase_reader.is_day_in_words(at)
+}
+
+// IMG_1999_03_04_2005 may be a day and a time, or a count and a day. This reads it the second way.
+fn NameReader.day_after_count(self, at: Int) -> Phrase? {
+  has_two_years = [at, at + 3].all(place => number_at(@words, place, 4, 4) is not none)
+    and @words[at + 3].gap == @words[at + 2].gap
+  if has_two_years { @phrase_reader.day_in_digits(at + 1) } else { none }
+}
+
+// Returns none for a date that may be part of a hash. It isn't if it has a day in three parts, or
+// stands between spaces.
+fn NameReader.mention(self, at: Int, date: Phrase) -> Mention? {
+  (start, end) = (start_of(@words[at]), @words[date.end - 1].end)
+  is_deliberate = not @has_hash
+    or (date.end - at >= 3 and date.grain is :day)
+    or [start - 1, end].all(place => @name.get(place) is none | some(' '))
+  if not is_deliberate { return none }
+  Mention {
+    text: @name[start..end],
+    readings: date.readings,
+    grain: date.grain,
+    is_about_copying: copying.is_date_of_copy(@phrase_reader, at, date),
+  }
+}
+
+// Returns where a date's text begins in its name. That includes a ~.
+fn start_of(first: Token) -> Int {
+  first.start - first.gap.size + loosening.plain_gap(first).size
+}
+
 // The number after one of these counts pictures, even if it's 1998.
 const camera_words: [Str] = [
   "cimg", "dcp", "dsc", "dscf", "dscn", "gopr", "hpim", "imag", "img", "imgp", "pict", "scan",
@@ -36,47 +138,25 @@ const camera_words: [Str] = [
 // These may be a name or initials, as in "Sam 1998", so they only count as in SAM_1998 or WA1998.
 const shared_camera_words: [Str] = ["dji", "dsf", "mg", "pic", "sam", "wa"]
 
-pub fn read(name: Str, this_year: Int, is_folder: Bool = false) -> Name {
-  words = tokens.split(name)
-  var found = Name {}
-  has_hash = is_made_by_machine(name)
-  reader = phrases.Reader { tokens: words, this_year }
-  has_prefix = not is_folder and has_camera_prefix(name, reader)
-  var at = 0, undated = List<Int>()
-  while at < words.size {
-    phrase = date_at(reader, at, has_hash, has_prefix) else {
-      undated.push(at)
-      at += 1
-      continue
-    }
-
-    if reader.is_time_of_day(at) {
-      found.ends_in_time = words[at].end == name.size
-      at += 1
-      continue
-    }
-
-    date = words[at..phrase.end]
-    if not has_hash or is_deliberate(name, date, phrase.grain) {
-      found.mentions.push(Mention {
-        text: name[start_of(date)..words[phrase.end - 1].end],
-        readings: phrase.readings,
-        grain: phrase.grain,
-        is_about_copying: copying.is_date_of_copy(reader, at, phrase),
-      })
-    }
-
-    at = phrase.end
+// Some cameras use a folder's number for a word, as in 100_1998. A phone names an edit IMG_E1998.
+fn NameReader.follows_camera_word(self, at: Int) -> Bool {
+  if number_at(@words, at, 1, 17) is none { return false }
+  if is_word_at(@words, at - 1, camera_words) or (@has_camera_prefix and at == 1) { return true }
+  if number_at(@words, at, 4, 4) is none or not is_gap_before(@words, at, ["", "_"]) {
+    return false
   }
 
-  if not has_hash { found.counter = counter_among(words, undated, has_prefix) }
-  found
+  is_word_at(@words, at - 1, shared_camera_words)
+    or (is_word_at(@words, at - 2, ["img"]) and is_word_at(@words, at - 1, ["e"]))
+    or (at == 1 and number_at(@words, 0, 3, 3) is some(folder) and folder >= 100)
 }
 
 // `undated` has the positions of the tokens that aren't part of a date.
-fn counter_among(words: [Token], undated: [Int], has_prefix: Bool) -> Counter? {
+fn NameReader.counter_among(self, undated: [Int]) -> Counter? {
+  if @has_hash { return none }
+  words = @words
   numbers = undated.filter(at => number_at(words, at, 1, 9) is not none)
-  if numbers.first_where(at => follows_camera_word(words, at, has_prefix)) is some(at) {
+  if numbers.first_where(at => @follows_camera_word(at)) is some(at) {
     // WhatsApp counts afresh each day, so the date in IMG-20150312-WA0001 is part of its series.
     if words[at - 1].text == "wa" { return counter_at(words, at) }
     counter = try counter_at(words[at - 1..], 1)
@@ -116,71 +196,4 @@ fn may_end_in_count(mention: Mention) -> Bool {
   date = words[loosening.after_leading(words, 0)..]
   mention.text.size - date[0].start <= 7
     or (date.size == 2 and number_at(date, 1, 2, 2) is some(1..=12))
-}
-
-// Returns where a date's text begins in its name. That includes a ~.
-fn start_of(date: [Token]) -> Int {
-  date[0].start - date[0].gap.size + loosening.plain_gap(date[0]).size
-}
-
-fn date_at(reader: phrases.Reader, at: Int, has_hash: Bool, has_prefix: Bool) -> Phrase? {
-  // The c that ends a hash doesn't mean "about".
-  start = loosening.after_leading(reader.tokens, at)
-  if has_hash and 0 < at < start and is_gap_before(reader.tokens, at, [""]) { return none }
-
-  if follows_camera_word(reader.tokens, start, has_prefix) and not is_day_of_scan(reader, start) {
-    day = try reader.day_in_digits(start)
-    if day_after_count(reader, start) is some(other) {
-      readings = Set.of(day.readings + other.readings).keys().sorted_by(span => span.first)
-      return reader.loosened(at, Phrase { ..other, readings })
-    }
-  }
-
-  if tokens.is_measure(reader.tokens, start) { return none }
-  reader.read_at(at)
-}
-
-// The 14 of "Scan 14 June 2009" is a day, though that of "scan14 June 1974" is a count.
-fn is_day_of_scan(reader: phrases.Reader, at: Int) -> Bool {
-  is_word_at(reader.tokens, at - 1, ["scan"])
-    and loosening.plain_gap(reader.tokens[at]) == " "
-    and reader.is_day_in_words(at)
-}
-
-// IMG_1999_03_04_2005 may be a day and a time, or a count and a day. This reads it the second way.
-fn day_after_count(reader: phrases.Reader, at: Int) -> Phrase? {
-  words = reader.tokens
-  has_two_years = [at, at + 3].all(place => number_at(words, place, 4, 4) is not none)
-    and words[at + 3].gap == words[at + 2].gap
-  if has_two_years { reader.day_in_digits(at + 1) } else { none }
-}
-
-// Says whether the name begins as DSCI1950 and CRW_1950 do. Its first word is then a camera's.
-fn has_camera_prefix(name: Str, reader: phrases.Reader) -> Bool {
-  name.bytes is ['A'..='Z', 'A'..='Z', 'A'..='Z', 'A'..='Z' | '_', '0'..='9', ..]
-    and reader.month_at(0) is none
-}
-
-// Some cameras use a folder's number for a word, as in 100_1998. A phone names an edit IMG_E1998.
-fn follows_camera_word(words: [Token], at: Int, has_prefix: Bool) -> Bool {
-  if number_at(words, at, 1, 17) is none { return false }
-  if is_word_at(words, at - 1, camera_words) or (has_prefix and at == 1) { return true }
-  if number_at(words, at, 4, 4) is none or not is_gap_before(words, at, ["", "_"]) { return false }
-  is_word_at(words, at - 1, shared_camera_words)
-    or (is_word_at(words, at - 2, ["img"]) and is_word_at(words, at - 1, ["e"]))
-    or (at == 1 and number_at(words, 0, 3, 3) is some(folder) and folder >= 100)
-}
-
-// Websites name their files with long numbers and hashes, where a date may be an accident.
-fn is_made_by_machine(name: Str) -> Bool {
-  name.bytes.split_where(c => not c.is_digit() and not c.is_letter()).any(chunk => {
-    if chunk.all(c => c.is_digit()) { return chunk.size >= 15 and chunk.size != 17 }
-    chunk.chunks_by(c => c.is_digit()).size >= 4 and chunk.all(c => c.to_digit(16) is not none)
-  })
-}
-
-// A date is no part of a hash if it has a day in three parts, or stands between spaces.
-fn is_deliberate(name: Str, date: [Token], grain: Grain) -> Bool {
-  (start, end) = (start_of(date), date[date.size - 1].end)
-  (date.size >= 3 and grain is :day) or [start - 1, end].all(at => name.get(at) is none | some(' '))
 }

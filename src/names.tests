@@ -1,4 +1,5 @@
 import ./sample_names { dates_in, read_name, spellings }
+import ./sample_surveys { date_alone, date_if_copied, date_with_crowd, dates_of, plain, taken }
 import ./samples { on, today }
 import ./wording
 
@@ -55,6 +56,11 @@ test "so they are after any camera's count, and whatever stands between their pa
   for other in ["-", "_", ".", " ", ", ", " - "] {
     expect keeps_both_readings("03{gap}04{other}2005")
   }
+}
+
+test "both readings stay after a count that looks like a year, or with mixed separators" {
+  expect date_alone("IMG_1999_03_04_2005.jpg") == "4 March 1999 or 4 March 2005 or 3 April 2005"
+  expect date_alone("03.04-2005.jpg") == "2005"
 }
 
 test "a stretch has both of its ends, however they're written and joined" {
@@ -263,6 +269,11 @@ test "a hash elsewhere in a name doesn't hide its date" {
   expect dates_in("Screenshot_1955-06-13-10-11-12_{hash}") == "13 June 1955"
 }
 
+test "a person called Sam, or letters that could be a hash, don't hide a name's date" {
+  expect date_alone("Uncle Sam 1974.jpg@2009-06-14") == "1974"
+  expect date_alone("25Dec1998a.jpg@2009-06-14") == "25 December 1998"
+}
+
 test "a day is found whatever its month, and whatever letter follows it" {
   for month in wording.month_names {
     for letter in "abcdefg".chars {
@@ -347,10 +358,34 @@ test "a name that's only nearly like a camera's keeps its year" {
   expect dates_in("{prefix}1975") == "1975"
 }
 
+test "a camera's count isn't a year, and doesn't beat the date inside" {
+  for path in ["DSCI1950.JPG", "SANY1975.JPG", "CRW_1950.JPG"] {
+    expect date_with_crowd(taken(path, "2008-06-14")) == "14 June 2008"
+  }
+
+  for (path, date) in [
+    ("DSCI1950.JPG", "2015 or earlier"),
+    ("JUNE1975.jpg", "June 1975"),
+    ("DEC_1975.jpg", "December 1975"),
+    ("Xmas1975.jpg", "1975"),
+    ("XMAS 1975.jpg", "1975"),
+    ("XMAS1975/a.jpg", "1975"),
+    ("PIC_2004-06-14.jpg", "14 June 2004"),
+  ] {
+    expect date_with_crowd(plain(path)) == date
+  }
+}
+
 test "somebody's name isn't a month, on either side of a date" {
   person = "{each("Jan", "April", "May", "June", "August")}{each("'s", "’s")}"
   date = each("1998", "March 1998")
   expect dates_in(each("{date} {person} party", "{date} - {person}", "{person} {date}")) == date
+}
+
+test "a count, a size or a person isn't taken for a date" {
+  expect date_alone(each("2019/IMG_E1998.jpg", "2019/sunset 1920×1080.jpg")) == "2019"
+  expect date_alone("1998 June's wedding.jpg") == "1998"
+  expect dates_of(["Holiday 2005-12.jpg", "Holiday 2005-13.jpg"]) == ["2005", "2005"]
 }
 
 test "after scan and a space, each real day in words is the scan's, and any other number a count" {
@@ -382,6 +417,14 @@ test "the day of a scan hides neither the print's own date nor its count" {
   expect dates_in("Gran 1974 scan 14 June 2009") == "1974; copied 14 June 2009"
   expect dates_in("Scan 14 June 2009 - Gran c. 1920") == "copied 14 June 2009; 1918 to 1922"
   expect read_name("Scan 14 June 2009 (3)").counter?.number == 3
+}
+
+test "the day in a scanner's name for a print isn't a count and a month" {
+  path = each("Scan 14 June 2009.jpg", "Scan 4th Jun 2009.jpg", "Scan 14 June 2009/Gran.jpg")
+  expect date_if_copied(path) == "2015 or earlier"
+
+  count = each("Scan 014", "scan14", "Scan 14 -", "Scan 45")
+  expect date_if_copied("{count} June 1974.jpg") == "June 1974"
 }
 
 test "a loosening word before the year puts the whole year in doubt" {

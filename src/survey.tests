@@ -23,22 +23,6 @@ test "a folder that names a stretch isn't dated by just one end of it" {
   expect date_alone("Family 1960-75/a.jpg") == "1960 to 1975"
 }
 
-test "a count, a size or a person isn't taken for a date" {
-  expect date_alone(each("2019/IMG_E1998.jpg", "2019/sunset 1920×1080.jpg")) == "2019"
-  expect date_alone("1998 June's wedding.jpg") == "1998"
-  expect dates_of(["Holiday 2005-12.jpg", "Holiday 2005-13.jpg"]) == ["2005", "2005"]
-}
-
-test "both readings stay after a count that looks like a year, or with mixed separators" {
-  expect date_alone("IMG_1999_03_04_2005.jpg") == "4 March 1999 or 4 March 2005 or 3 April 2005"
-  expect date_alone("03.04-2005.jpg") == "2005"
-}
-
-test "a person called Sam, or letters that could be a hash, don't hide a name's date" {
-  expect date_alone("Uncle Sam 1974.jpg@2009-06-14") == "1974"
-  expect date_alone("25Dec1998a.jpg@2009-06-14") == "25 December 1998"
-}
-
 test "her date says probably if a guess chose between its readings" {
   expect date_alone("a.jpg@2005-04-03", "a.jpg = 3/4/2005") == "3 April 2005?"
   expect dates_of(["IMG_1 20 March 2005.jpg", "IMG_2.jpg"], "IMG_2.jpg = 3/4/2005")[1]
@@ -69,14 +53,6 @@ test "but nested folders, other months, whole days and stretches of months are w
   expect date_if_copied("Family 2001-09/a.jpg") == "September 2001"
   expect date_if_copied("forum 2004-05-14.jpg") == "14 May 2004"
   expect date_if_copied("Rome 2004-05 to 2004-08/forum.jpg") == "May 2004 to August 2004"
-}
-
-test "the day in a scanner's name for a print isn't a count and a month" {
-  path = each("Scan 14 June 2009.jpg", "Scan 4th Jun 2009.jpg", "Scan 14 June 2009/Gran.jpg")
-  expect date_if_copied(path) == "2015 or earlier"
-
-  count = each("Scan 014", "scan14", "Scan 14 -", "Scan 45")
-  expect date_if_copied("{count} June 1974.jpg") == "June 1974"
 }
 
 test "the year that's written on a stretch's last month isn't replaced" {

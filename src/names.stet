@@ -19,8 +19,12 @@ pub data Counter { series: Text, number: Int, label: Text = "" }
 pub data Name {
   mentions: List<Mention> = [],
   counter: Counter? = none,
-  ends_in_time: Bool = false,  // one that looks like a year, and like a year may be a count
+  doubtful_end: EndNumber? = none,
 }
+
+// What a name's last number was taken for, where it could be a count instead. Only the names beside
+// it can tell, so `numbering.read_together` decides, and asks `read_as_counted` for the other way.
+pub type EndNumber = time | year | month_or_day
 
 pub fn Name.exact_day(self) -> dates.Day? {
   mention = try @mentions.first()
@@ -56,7 +60,7 @@ fn is_made_by_machine(name: Str) -> Bool {
 }
 
 fn NameReader.read_all(self) -> Name {
-  var found = Name {}, at = 0, undated = List<Int>()
+  var found = Name {}, at = 0, undated = List<Int>(), ends_in_time = false
   while at < @words.size {
     phrase = @date_at(at) else {
       undated.push(at)
@@ -65,7 +69,7 @@ fn NameReader.read_all(self) -> Name {
     }
 
     if @phrase_reader.is_time_of_day(at) {
-      found.ends_in_time = @words[at].end == @name.size
+      ends_in_time = @words[at].end == @name.size
       at += 1
       continue
     }
@@ -75,6 +79,10 @@ fn NameReader.read_all(self) -> Name {
   }
 
   found.counter = @counter_among(undated)
+  if found.counter is none {
+    found.doubtful_end = if ends_in_time { :time } else { @doubtful_date(found.mentions) }
+  }
+
   found
 }
 
@@ -176,24 +184,31 @@ fn counter_at(words: [Token], at: Int) -> Counter? {
 
 fn joined(words: [Token]) -> Text { words.map(word => word.text).join(" ") }
 
-// If a name ends in a time, a year or a month that's all digits, reads it again with its last
-// number as a count. `usual` is what `read` made of it.
-pub fn read_as_counted(name: Str, usual: Name, this_year: Int) -> Name? {
-  if usual.counter is not none { return none }
-  ends_in_short_date = usual.mentions.last() is some(mention)
-    and name.ends_with(mention.text)
-    and may_end_in_count(mention)
-  if not ends_in_short_date and not usual.ends_in_time { return none }
-  words = tokens.split(name)
-  counter = try counter_at(words, words.size - 1)
-  Name { mentions: read(name[..words[words.size - 1].start], this_year).mentions, counter }
-}
-
-// That's a date no longer than 1998-06, or one like "2009 - 10", after any loosening words.
-fn may_end_in_count(mention: Mention) -> Bool {
-  if mention.grain is :day and mention.readings.size == 1 { return false }
+// Says what the name's last number is, if it ends a date that's short enough to end in a count.
+// That's one no longer than 1998-06, or one like "2009 - 10", after any loosening words.
+fn NameReader.doubtful_date(self, mentions: [Mention]) -> EndNumber? {
+  mention = try mentions.last()
+  number = try number_at(@words, @words.size - 1, 1, 9)
+  if not @name.ends_with(mention.text) { return none }
+  if mention.grain is :day and mention.readings.size == 1 { return none }
   words = tokens.split(mention.text)
   date = words[loosening.after_leading(words, 0)..]
-  mention.text.size - date[0].start <= 7
+  is_short = mention.text.size - date[0].start <= 7
     or (date.size == 2 and number_at(date, 1, 2, 2) is some(1..=12))
+  if not is_short { return none }
+
+  // "Holiday 2009-10" may end in a month, though it's read as two years.
+  if mention.grain is :year and number is not 1..=12 { :year } else { :month_or_day }
+}
+
+// Reads a name again with its last number as a count, if that's in doubt. `usual` is what `read`
+// made of it.
+pub fn read_as_counted(name: Str, usual: Name, this_year: Int) -> Name? {
+  if usual.doubtful_end is none { return none }
+  words = tokens.split(name)
+  last = words.size - 1
+  Name {
+    mentions: read(name[..words[last].start], this_year).mentions,
+    counter: counter_at(words, last),
+  }
 }

@@ -1,5 +1,5 @@
 // Finds the pictures in a folder that were numbered one after another.
-import ./names { Counter, Name }
+import ./names { Counter, EndNumber, Name }
 
 // A bigger jump in the numbers suggests another camera, or another box of prints.
 const widest_gap = 20
@@ -59,13 +59,7 @@ pub fn read_together(stems: [Str], this_year: Int) -> List<Name> {
   })
 
   for run in runs(counters) {
-    // "Holiday 2005-13" could be a range of years, but not beside "Holiday 2005-12".
-    are_dates = run.all(at => recounted[at] is not none)
-      and run.all(
-        at => may_end_in_month(found[at], counters[at])
-          == may_end_in_month(found[run[0]], counters[run[0]])
-      )
-    if are_dates { continue }
+    if are_dates(run.map(at => found[at].doubtful_end)) { continue }
     for at in run {
       if recounted[at] is some(name) { found[at] = name }
     }
@@ -74,8 +68,8 @@ pub fn read_together(stems: [Str], this_year: Int) -> List<Name> {
   found
 }
 
-// "Holiday 2009-10" may, though it's read as two years.
-fn may_end_in_month(name: Name, counter: Counter?) -> Bool {
-  if name.ends_in_time { return false }
-  counter?.number is some(1..=12) or name.mentions.last()?.grain is some(:day | :month)
+// A run's last numbers stay dates if each could be one, and all or none of them could be months.
+// "Holiday 2005-13" could be a stretch of years, but not beside "Holiday 2005-12".
+fn are_dates(ends: [EndNumber?]) -> Bool {
+  ends.all(end => end is some(:month_or_day)) or ends.all(end => end is some(:year | :time))
 }

@@ -232,6 +232,9 @@ fn Entry.weigh_camera(edit self, date: CameraDate, today: time.Date) {
   @estimate.weigh(Clue { source: :camera(date), readings: [dates.only(day)] })
 }
 
+// A picture that's known to be older than this was taken on film, so its file is of a print.
+const first_digital_day = time.Date { year: 1990, month: 1, day: 1 }.day_number()
+
 // A scan or a photograph of a print has the date on which that copy was made.
 fn Entry.sign_of_print(self, date: CameraDate) -> Doubt? {
   claim if every span in @estimate.readings { dates.year_of(span.last) < 1990 } {
@@ -240,7 +243,7 @@ fn Entry.sign_of_print(self, date: CameraDate) -> Doubt? {
 
   if @is_named_as_scan() { return :named_as_scan }
   if not date.exif.has_exposure { return :no_exposure }
-  is_old = @estimate.likely_days().all(span => span.last < dates.earliest_real_day)
+  is_old = @estimate.likely_days().all(span => span.last < first_digital_day)
   if is_old { :old_print } else { none }
 }
 

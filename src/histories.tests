@@ -30,7 +30,7 @@ pub type Writing =
   | week(is_day_first: Bool)  // from three days before to three days after
 
 // How a name gives a date: by itself, or by an occasion that's in her list.
-pub type Label = plain(Writing) | occasion(Writing) | held_twice | yearly_day | yearly_month
+pub type Naming = plain(Writing) | occasion(Writing) | held_twice | yearly_day | yearly_month
 
 pub type FileTime = real | copied | brought_later | unset
 
@@ -39,20 +39,20 @@ pub type Device = nothing | camera | reset_camera | scanner
 
 pub data Shot {
   wait: Wait = :same_day,
-  name: Label = :plain(:nothing),
-  folder: Label = :plain(:nothing),  // not used if it's numbered
+  name: Naming = :plain(:nothing),
+  folder: Naming = :plain(:nothing),  // not used if it's numbered
   told: Writing = :nothing,
   file_time: FileTime = :unset,
   is_numbered: Bool = false,
   device: Device = :nothing,
 }
 
-// `roll` labels the folders of the numbered pictures. Those whose labels come out alike are a run.
-pub data History { shots: List<Shot>, roll: Label = :plain(:nothing) }
+// `roll` names the folders of the numbered pictures. Those whose folders come out alike are a run.
+pub data History { shots: List<Shot>, roll: Naming = :plain(:nothing) }
 
 // A generated Shot nearly always has an exact date somewhere. A Sketch has one vague clue at most,
 // so it leaves more to its neighbors.
-pub table Hint    | name: Label        | told: Writing {
+pub table Hint    | name: Naming       | told: Writing {
   blank           | :plain(:nothing)   | :nothing
   decade          | :plain(:decade)    | :nothing
   year            | :plain(:year)      | :nothing
@@ -69,7 +69,7 @@ pub data Sketch { hint: Hint, wait: Wait, file_time: FileTime, is_loose: (Bool, 
 
 pub fn Sketch.is_numbered(self) -> Bool { @is_loose != (true, true) }
 
-pub fn History.sketched(sketches: [Sketch], roll: Label) -> History {
+pub fn History.sketched(sketches: [Sketch], roll: Naming) -> History {
   shots = sketches.map(sketch => Shot {
     wait: sketch.wait,
     name: sketch.hint.name,
@@ -144,9 +144,9 @@ fn meaning(writing: Writing, date: time.Date) -> List<Span> {
   }
 }
 
-fn label_meaning(label: Label, date: time.Date) -> List<Span> {
+fn naming_meaning(naming: Naming, date: time.Date) -> List<Span> {
   years = List.filled_by(today.year - 1899, at => 1900 + at)
-  match label {
+  match naming {
     :plain(writing) | :occasion(writing) => meaning(writing, date)
     :held_twice => meaning(:month, moved(date, -400)) + meaning(:month, date)
     :yearly_day => years.filter_map(year => time.Date.of(year, date.month, date.day)).map(one_day)
@@ -163,10 +163,10 @@ pub data Clues {
   latest: Int = dates.no_end,  // by its file's time
 }
 
-fn Clues.add(edit self, label: Label, date: time.Date) {
-  spans = label_meaning(label, date)
+fn Clues.add(edit self, naming: Naming, date: time.Date) {
+  spans = naming_meaning(naming, date)
   if spans.is_empty() { return }
-  if label is :yearly_day | :yearly_month { @yearly.push(spans) } else { @dated.push(spans) }
+  if naming is :yearly_day | :yearly_month { @yearly.push(spans) } else { @dated.push(spans) }
 }
 
 fn Device.inside(self, date: time.Date) -> gather.Inside {
@@ -220,9 +220,14 @@ pub fn World.new(history: History, lie: Int = 0) -> World {
     date = moved(date, shot.wait.days)
     said = [at % 3, -(at % 2), at % 4 - 1].map(times => moved(date, lie * times))
     name = if shot.is_numbered { "IMG_{at.zero_pad(4)} taken" } else { "a".repeat(at + 1) }
-    (label, labeled) = if shot.is_numbered { (history.roll, date) } else { (shot.folder, said[1]) }
-    folder = world.label(label, labeled)
-    path = "Box {folder}/{name} {world.label(shot.name, said[0])}.jpg"
+    (naming, folder_date) = if shot.is_numbered {
+      (history.roll, date)
+    } else {
+      (shot.folder, said[1])
+    }
+
+    folder = world.words_for(naming, folder_date)
+    path = "Box {folder}/{name} {world.words_for(shot.name, said[0])}.jpg"
     modified = match shot.file_time {
       :real => said[2].start_of_day()
       :copied => copying_day.start_of_day()
@@ -239,7 +244,7 @@ pub fn World.new(history: History, lie: Int = 0) -> World {
     var clues = Clues { path, run: if shot.is_numbered { folder } else { none } }
     clues.add(:plain(shot.told), date)
     clues.add(shot.name, said[0])
-    clues.add(label, labeled)
+    clues.add(naming, folder_date)
     if shot.file_time is not :unset { clues.latest = time.date(modified).day_number() + 1 }
     if inside is :dated(found) { clues.add_inside(shot.device, found.day) }
     world.clues.push(clues)
@@ -253,9 +258,9 @@ pub fn World.new(history: History, lie: Int = 0) -> World {
 }
 
 // Returns the words for a name, and lists the occasion that they mention.
-fn World.label(edit self, label: Label, date: time.Date) -> Text {
+fn World.words_for(edit self, naming: Naming, date: time.Date) -> Text {
   month = wording.month_names[date.month - 1]
-  match label {
+  match naming {
     :plain(writing) => written(writing, date)
     :occasion(writing) => @occasion([written(writing, date)])
     :held_twice => @occasion([written(:month, moved(date, -400)), written(:month, date)])

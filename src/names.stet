@@ -13,8 +13,8 @@ pub data Mention {
   is_about_copying: Bool,  // as in "Backup 2015", which says nothing of when a picture was taken
 }
 
-// A picture's place in a series. "Fair IMG_0012" is 12 in "img", and has the label "fair".
-pub data Counter { series: Text, number: Int, label: Text = "" }
+// A picture's place in a series. "Fair IMG_0012" is 12 in "img", and has the lead-in "fair".
+pub data Counter { series: Text, number: Int, lead_in: Text = "" }
 
 pub data Name {
   mentions: List<Mention> = [],
@@ -168,7 +168,7 @@ fn NameReader.counter_among(self, undated: [Int]) -> Counter? {
     // WhatsApp counts afresh each day, so the date in IMG-20150312-WA0001 is part of its series.
     if words[at - 1].text == "wa" { return counter_at(words, at) }
     counter = try counter_at(words[at - 1..], 1)
-    return Counter { ..counter, label: joined(words[..at - 1]) }
+    return Counter { ..counter, lead_in: joined(words[..at - 1]) }
   }
 
   // A number among words, as in "Ann 5 years", only counts pictures if it's padded with zeros.

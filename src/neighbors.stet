@@ -1,7 +1,8 @@
 // Works out what the order of a run says of each picture in it: none was taken before one with a
 // lower number.
 //
-// A run is given as each picture's own readings, and pictures are named by their places in it.
+// A run is given as each picture's own readings, and pictures are named by their places in it. A
+// streak is a part of a run whose dates are in order.
 import ./dates { Day, Span, allows }
 
 // The earliest or the latest day that a picture's neighbors allow, and the nearest one that says
@@ -82,9 +83,9 @@ pub fn clashes(run: [List<Span>]) -> List<Clash> {
   found
 }
 
-// Returns the start and the end of each stretch that's in order. The pictures between the two that
-// clash are in none of them.
-pub fn stretches(size: Int, found: [Clash]) -> List<(Int, Int)> {
+// Returns the start and the end of each streak. The pictures between two that clash are in none of
+// them.
+pub fn streaks(size: Int, found: [Clash]) -> List<(Int, Int)> {
   var all = List<(Int, Int)>(), start = 0
   for clash in found {
     all.push((start, clash.earlier + 1))
@@ -95,89 +96,87 @@ pub fn stretches(size: Int, found: [Clash]) -> List<(Int, Int)> {
   all
 }
 
-// Returns what the others allow for each picture of a stretch.
-pub fn windows(stretch: [List<Span>]) -> List<Window> {
+// Returns what the others allow for each picture of a streak.
+pub fn windows(streak: [List<Span>]) -> List<Window> {
   // Whatever the real days were, each is inside its window.
-  claim result.size == stretch.size
+  claim result.size == streak.size
   claim every days: List<Int> {
-    if is_history(days, stretch) {
-      every at in 0..stretch.size { result[at].floor.day <= days[at] <= result[at].ceiling.day }
+    if is_history(days, streak) {
+      every at in 0..streak.size { result[at].floor.day <= days[at] <= result[at].ceiling.day }
     }
   }
 
   // A window begins no sooner than any earlier picture does, and ends no later than any later one.
-  claim every at in 0..stretch.size {
-    (every earlier in 0..at { starts_by(stretch[earlier], result[at].floor.day) })
-      and every later in at + 1..stretch.size {
-        lasts_until(stretch[later], result[at].ceiling.day)
-      }
+  claim every at in 0..streak.size {
+    (every earlier in 0..at { starts_by(streak[earlier], result[at].floor.day) })
+      and every later in at + 1..streak.size { lasts_until(streak[later], result[at].ceiling.day) }
   }
 
-  (below, above) = (floors(stretch), ceilings(stretch))
-  List.filled_by(stretch.size, at => Window { floor: below[at], ceiling: above[at] })
+  (below, above) = (floors(streak), ceilings(streak))
+  List.filled_by(streak.size, at => Window { floor: below[at], ceiling: above[at] })
 }
 
-fn floors(stretch: [List<Span>]) -> List<Bound> {
-  claim result.size == stretch.size
+fn floors(streak: [List<Span>]) -> List<Bound> {
+  claim result.size == streak.size
   claim every days: List<Int> {
-    if is_history(days, stretch) {
-      every at in 0..stretch.size { result[at].day <= days[at] }
+    if is_history(days, streak) {
+      every at in 0..streak.size { result[at].day <= days[at] }
     }
   }
 
-  claim every at in 0..stretch.size {
-    every earlier in 0..at { starts_by(stretch[earlier], result[at].day) }
+  claim every at in 0..streak.size {
+    every earlier in 0..at { starts_by(streak[earlier], result[at].day) }
   }
 
   var found = List<Bound>(), floor = Bound { day: dates.no_start }
-  for at, readings in stretch {
-    invariant every earlier in 0..at { starts_by(stretch[earlier], floor.day) }
+  for at, readings in streak {
+    invariant every earlier in 0..at { starts_by(streak[earlier], floor.day) }
 
     invariant every days: List<Int> {
-      if is_history(days, stretch) {
-        (at == stretch.size or floor.day <= days[at])
+      if is_history(days, streak) {
+        (at == streak.size or floor.day <= days[at])
           and every done in 0..at { found[done].day <= days[done] }
       }
     }
 
     found.push(floor)
-    floor = raised(floor, readings, at) else panic("a stretch is in order")
+    floor = raised(floor, readings, at) else panic("a streak is in order")
   }
 
   found
 }
 
-fn ceilings(stretch: [List<Span>]) -> List<Bound> {
-  claim result.size == stretch.size
+fn ceilings(streak: [List<Span>]) -> List<Bound> {
+  claim result.size == streak.size
   claim every days: List<Int> {
-    if is_history(days, stretch) {
-      every at in 0..stretch.size { result[at].day >= days[at] }
+    if is_history(days, streak) {
+      every at in 0..streak.size { result[at].day >= days[at] }
     }
   }
 
-  claim every at in 0..stretch.size {
-    every later in at + 1..stretch.size { lasts_until(stretch[later], result[at].day) }
+  claim every at in 0..streak.size {
+    every later in at + 1..streak.size { lasts_until(streak[later], result[at].day) }
   }
 
   var ceiling = Bound { day: dates.no_end }
-  var found = List.filled(stretch.size, ceiling)
-  for at in reverse 0..stretch.size {
-    invariant every later in at..stretch.size { lasts_until(stretch[later], ceiling.day) }
+  var found = List.filled(streak.size, ceiling)
+  for at in reverse 0..streak.size {
+    invariant every later in at..streak.size { lasts_until(streak[later], ceiling.day) }
 
     invariant every days: List<Int> {
-      if is_history(days, stretch) {
+      if is_history(days, streak) {
         (at == 0 or ceiling.day >= days[at - 1])
-          and every done in at..stretch.size { found[done].day >= days[done] }
+          and every done in at..streak.size { found[done].day >= days[done] }
       }
     }
 
     found[at] = ceiling
-    ceiling = lowered(ceiling, stretch[at], at) else panic("a stretch is in order")
+    ceiling = lowered(ceiling, streak[at], at) else panic("a streak is in order")
   }
 
   found
 }
 
 pub fn Window.span(self) -> Span {
-  dates.between(@floor.day, @ceiling.day) else panic("a stretch is in order")
+  dates.between(@floor.day, @ceiling.day) else panic("a streak is in order")
 }

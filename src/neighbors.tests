@@ -11,7 +11,7 @@ test "a picture lies between its nearest dated neighbors" {
 test "the pictures between two that clash are left out" {
   found = clashes([unknown, [year(2001)], unknown, [year(1990)], unknown, [year(2002)]])
   expect found == [Clash { earlier: 1, later: 3 }]
-  expect stretches(6, found) == [(0, 2), (3, 6)]
+  expect streaks(6, found) == [(0, 2), (3, 6)]
 }
 
 // The model lives in a world of five days, and tries every way to give each picture one of them.
@@ -44,7 +44,7 @@ test "windows allow exactly the days that some history has" (smalls: List<Small>
   run = smalls.first_items(8).map(readings_of)
   found = clashes(run)
   expect found.is_empty() == not histories(run).is_empty()
-  for (start, end) in stretches(run.size, found) {
+  for (start, end) in streaks(run.size, found) {
     possible = histories(run[start..end])
     expect not possible.is_empty()
     for at, window in windows(run[start..end]) {

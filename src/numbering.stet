@@ -16,7 +16,7 @@ pub fn runs(counters: [Counter?]) -> List<List<Int>> {
 
   numbered.sort_by(((counter, _)) => (counter.series[..], counter.number))
   split_at_jumps(numbered)
-    .flat_map(run => split_by_label(run))
+    .flat_map(run => split_by_lead_in(run))
     .filter(run => run.size > 1)
     .map(run => run.map(((_, at)) => at))
 }
@@ -31,15 +31,15 @@ fn split_at_jumps(numbered: [Numbered]) -> List<List<Numbered>> {
   found
 }
 
-// A label is usually a caption that was added to a camera's name. But if two labels have the same
-// number, as "Mum scan 1" and "Dad scan 1" do, then each label has a count of its own.
-fn split_by_label(run: [Numbered]) -> List<List<Numbered>> {
+// A lead-in is usually a caption that was added to a camera's name. But if two of them have the
+// same number, as "Mum scan 1" and "Dad scan 1" do, then each has a count of its own.
+fn split_by_lead_in(run: [Numbered]) -> List<List<Numbered>> {
   is_one_count = every at in 1..run.size {
-    run[at].0.number != run[at - 1].0.number or run[at].0.label == run[at - 1].0.label
+    run[at].0.number != run[at - 1].0.number or run[at].0.lead_in == run[at - 1].0.lead_in
   }
 
   if is_one_count { return [run] }
-  run.group_by(((counter, _)) => counter.label).values().flat_map(part => split_at_jumps(part))
+  run.group_by(((counter, _)) => counter.lead_in).values().flat_map(part => split_at_jumps(part))
 }
 
 fn follows(before: Counter, next: Counter) -> Bool {

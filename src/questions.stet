@@ -21,7 +21,7 @@ pub fn Group.of_folder(members: [Int]) -> Group {
 
 // A date narrows the earlier pictures that could be later than it, and the later ones that could be
 // earlier. If it rules out one of their readings, the reading that's left narrows others in turn.
-pub fn Group.of_stretch(all: [Entry], members: [Int]) -> Group {
+pub fn Group.of_streak(all: [Entry], members: [Int]) -> Group {
   var ranges = members.map(at => Range.of(all[at].estimate))
   for place in 1..ranges.size {
     ranges[place].first = max(ranges[place].first, ranges[place - 1].first)

@@ -1,7 +1,7 @@
 import time
 import ./dates { Span }
 import ./gather { Picture }
-import ./histories { History, Label, Sketch, World, Writing }
+import ./histories { History, Naming, Sketch, World, Writing }
 import ./sample_surveys { pictures_at, surveyed }
 import ./samples
 import ./survey { Survey }
@@ -16,12 +16,12 @@ fn series(prefix: Str, count: Size) -> List<Text> {
   List.filled_by(count, at => "{prefix}{at + 1}.jpg")
 }
 
-test "asks about the middle of the longest stretches first" {
+test "asks about the middle of the longest streaks first" {
   paths = series("a", 3) + series("b", 9) + ["alone.jpg", "03-04-2005/x.jpg", "03-04-2005/y.jpg"]
   expect asked(paths) == ["b5.jpg 8", "a2.jpg 2", "03-04-2005/x.jpg 1"]
 }
 
-test "an answer splits its stretch, and isn't asked for again" {
+test "an answer splits its streak, and isn't asked for again" {
   expect asked(series("b", 9), "b4.jpg = 14 June 1998") == ["b7.jpg 4", "b2.jpg 2"]
   expect asked(series("b", 3), "b2.jpg = 1998") == ["b1.jpg 1"]
   expect asked(series("June 1998/b", 9)).is_empty()
@@ -166,7 +166,7 @@ fn expect_no_false_promise(world: World) {
 
 // A picture with no year of its own has its file time and its yearly occasion weighed after its
 // run, so what they say doesn't reach its neighbors.
-fn may_be_narrowed_late(sketch: Sketch, roll: Label) -> Bool {
+fn may_be_narrowed_late(sketch: Sketch, roll: Naming) -> Bool {
   if not sketch.is_numbered() or roll is not :plain(:nothing) { return false }
   sketch.hint is :yearly or (sketch.hint is :blank and sketch.file_time is :real | :brought_later)
 }
@@ -175,19 +175,19 @@ test "each question helps as many as it says, and no other would help more" (
   sketches: List<Sketch>,
   roll: Writing,
 ) {
-  for label in [Label.plain(roll), :plain(:nothing)] {
-    kept = sketches.filter(sketch => not may_be_narrowed_late(sketch, label))
-    expect_best_questions(World.new(History.sketched(kept.first_items(6), label)))
+  for naming in [Naming.plain(roll), :plain(:nothing)] {
+    kept = sketches.filter(sketch => not may_be_narrowed_late(sketch, naming))
+    expect_best_questions(World.new(History.sketched(kept.first_items(6), naming)))
   }
 }
 
 test "whatever the clues, no question promises more than an answer can give" (
   sketches: List<Sketch>,
-  roll: Label,
+  roll: Naming,
   lie: u8,
 ) {
-  for label in [roll, :plain(:nothing)] {
-    expect_no_false_promise(World.new(History.sketched(sketches.first_items(5), label), Int(lie)))
+  for naming in [roll, :plain(:nothing)] {
+    expect_no_false_promise(World.new(History.sketched(sketches.first_items(5), naming), Int(lie)))
   }
 }
 

@@ -1,7 +1,7 @@
 // These tests survey made-up histories, and compare the report with what really happened.
 import time
-import ./histories { FileTime, History, Label, Shot, Sketch, World, Writing }
-import ./labels as picture_labels
+import ./histories { FileTime, History, Naming, Shot, Sketch, World, Writing }
+import ./labels
 import ./phrases
 import ./samples { today }
 
@@ -23,12 +23,12 @@ test "true clues never conflict, and the real day is always in the range" (histo
   expect_the_truth(history)
 }
 
-test "nor do they in one long run, under any folder" (shots: List<Shot>, roll: Label) {
+test "nor do they in one long run, under any folder" (shots: List<Shot>, roll: Naming) {
   expect_the_truth(History { shots: shots.map(shot => Shot { ..shot, is_numbered: true }), roll })
 }
 
-test "nor where few pictures have dates of their own" (sketches: List<Sketch>, roll: Label) {
-  for label in [roll, :plain(:nothing)] { expect_the_truth(History.sketched(sketches, label)) }
+test "nor where few pictures have dates of their own" (sketches: List<Sketch>, roll: Naming) {
+  for naming in [roll, :plain(:nothing)] { expect_the_truth(History.sketched(sketches, naming)) }
 }
 
 test "however wrong the other clues are, her date wins and each picture is listed once" (
@@ -50,13 +50,13 @@ test "however wrong the other clues are, her date wins and each picture is liste
   }
 }
 
-// Returns a label of the same kind that gives no more than this.
-fn blurred(label: Label, writing: Writing) -> Label {
-  if label is :plain(_) { :plain(writing) } else { :occasion(writing) }
+// Returns a naming of the same kind that gives no more than this.
+fn blurred(naming: Naming, writing: Writing) -> Naming {
+  if naming is :plain(_) { :plain(writing) } else { :occasion(writing) }
 }
 
-fn decade_at_most(label: Label) -> Label {
-  if label is :plain(:decade) | :occasion(:decade) { label } else { :plain(:nothing) }
+fn decade_at_most(naming: Naming) -> Naming {
+  if naming is :plain(:decade) | :occasion(:decade) { naming } else { :plain(:nothing) }
 }
 
 test "pictures that are known only by their years get no month or day" (history: History, lie: u8) {
@@ -78,7 +78,7 @@ test "pictures that are known only by their years get no month or day" (history:
     expect not wording.month_names.any(month => heading(entry).contains(month))
   }
 
-  sheet = picture_labels.sheet(found.entries, today)
+  sheet = labels.sheet(found.entries, today)
   expect not wording.month_names.any(month => sheet.contains(month))
 }
 
@@ -155,7 +155,7 @@ test "clues that can't all be true are shown as a conflict" (history: History, l
   expect_disagreements_shown(World.new(history, Int(lie) * 3))
 }
 
-test "so are those of a run that can't be in order" (shots: List<Shot>, roll: Label, lie: u8) {
+test "so are those of a run that can't be in order" (shots: List<Shot>, roll: Naming, lie: u8) {
   numbered = shots.first_items(6).map(shot => Shot { ..shot, is_numbered: true })
   expect_disagreements_shown(World.new(History { shots: numbered, roll }, Int(lie)))
 }
@@ -165,7 +165,7 @@ test "and where few pictures have dates of their own" (sketches: List<Sketch>, l
   expect_disagreements_shown(World.new(history, Int(lie)))
 }
 
-const labels: [Label] = [
+const namings: [Naming] = [
   :plain(:nothing),
   :plain(:year),
   :plain(:month),
@@ -178,8 +178,8 @@ const labels: [Label] = [
 test "every mix of one picture's clues shows a conflict if no day fits them" {
   shot = Shot {
     wait: :months,
-    name: each(labels),
-    folder: each(labels),
+    name: each(namings),
+    folder: each(namings),
     told: each(Writing.nothing, :year, :day_first),
     file_time: each(FileTime.real, :brought_later, :unset),
   }
@@ -202,8 +202,8 @@ test "both readings reach the timeline from wherever the date is written" {
   (shot, roll) = each(
     (Shot { ..vague, name: :plain(style) }, vague.folder),
     (Shot { ..vague, name: :occasion(style) }, vague.folder),
-    (Shot { ..vague, folder: :plain(style) }, Label.plain(style)),
-    (Shot { ..vague, folder: :occasion(style) }, Label.occasion(style)),
+    (Shot { ..vague, folder: :plain(style) }, Naming.plain(style)),
+    (Shot { ..vague, folder: :occasion(style) }, Naming.occasion(style)),
     (Shot { ..vague, told: style }, vague.folder),
   )
 
@@ -291,7 +291,7 @@ fn expect_labels_match_report(world: World) {
   })
 
   expect expected.size == world.pictures.size
-  expect picture_labels.sheet(found.entries, today) == expected.join("")
+  expect labels.sheet(found.entries, today) == expected.join("")
 }
 
 test "the labels are what she'd work out from the report, in its order" (

@@ -1,5 +1,5 @@
 // Dates the pictures of a numbered run by each other. A run is a list of positions among the
-// entries.
+// entries, and a streak is a part of one whose dates are in order.
 import ./dates { Span, allows }
 import ./entries { Entry, all_continue }
 import ./estimates { Clue, Estimate }
@@ -23,7 +23,7 @@ spec fn are_guesses_right(all: [Entry], days: [Int]) -> Bool {
   }
 }
 
-// Returns the stretches of the run that are in order.
+// Returns the run's streaks.
 pub fn place(edit all: [Entry], run: [Int]) -> List<List<Int>> {
   claim all_continue(all, old all)
 
@@ -38,19 +38,19 @@ pub fn place(edit all: [Entry], run: [Int]) -> List<List<Int>> {
   }
 
   // File times have to fit the written dates before they can date their own neighbors.
-  for stretch in stretches(all, run) { go_by_file_times(edit all, stretch) }
+  for streak in streaks(all, run) { go_by_file_times(edit all, streak) }
 
   spec timed = all
   note_clashes(edit all, run)
   spec noted = all
-  in_order = stretches(all, run)
+  in_order = streaks(all, run)
   prove every days: List<Int> {
     if holds(old all, days) and are_guesses_right(all, days) {
       are_guesses_right(timed, days) and holds(all, days)
     }
   }
 
-  for count, stretch in in_order {
+  for count, streak in in_order {
     invariant count > 0 or all == noted
     invariant every days: List<Int> {
       if count > 0 and holds(noted, days) and is_in_order(run, days) {
@@ -59,7 +59,7 @@ pub fn place(edit all: [Entry], run: [Int]) -> List<List<Int>> {
       }
     }
 
-    narrow(edit all, stretch)
+    narrow(edit all, streak)
   }
 
   prove every days: List<Int> {
@@ -109,14 +109,14 @@ fn note_clashes(edit all: [Entry], run: [Int]) {
   }
 }
 
-// Shows where a finished stretch is out of order by clues that `place` didn't go by. Those are
+// Shows where a finished streak is out of order by clues that `place` didn't go by. Those are
 // yearly occasions, the days of file times, and names that say more than the owner's date does.
-pub fn check_order(edit all: [Entry], stretch: [Int]) {
+pub fn check_order(edit all: [Entry], streak: [Int]) {
   claim all_continue(all, old all)
 
-  fitting = stretch.map(at => all[at].estimate.likely_days())
+  fitting = streak.map(at => all[at].estimate.likely_days())
   for clash in neighbors.clashes(fitting) {
-    (earlier, later) = (stretch[clash.earlier], stretch[clash.later])
+    (earlier, later) = (streak[clash.earlier], streak[clash.later])
     remark = entries.Remark.still_out_of_order(all[earlier].path, all[later].path)
     for at in [earlier, later] { all[at].remarks.push(remark) }
   }
@@ -126,7 +126,7 @@ fn readings_of(all: [Entry], run: [Int]) -> List<List<Span>> {
   run.map(at => all[at].estimate.readings)
 }
 
-fn stretches(all: [Entry], run: [Int]) -> List<List<Int>> {
+fn streaks(all: [Entry], run: [Int]) -> List<List<Int>> {
   claim every days: List<Int> {
     if holds(all, days) and is_in_order(run, days) { result == [run] }
   }
@@ -139,10 +139,10 @@ fn stretches(all: [Entry], run: [Int]) -> List<List<Int>> {
   }
 
   found = neighbors.clashes(readings)
-  neighbors.stretches(run.size, found).map(((start, end)) => copy run[start..end])
+  neighbors.streaks(run.size, found).map(((start, end)) => copy run[start..end])
 }
 
-fn go_by_file_times(edit all: [Entry], stretch: [Int]) {
+fn go_by_file_times(edit all: [Entry], streak: [Int]) {
   claim all_continue(all, old all) and only_narrows(all, old all)
   claim every days: List<Int> {
     if holds(old all, days) and are_guesses_right(all, days) { holds(all, days) }
@@ -150,63 +150,63 @@ fn go_by_file_times(edit all: [Entry], stretch: [Int]) {
 
   // A file that's newer than one with a higher number was edited or copied after it was taken.
   var in_step = List<Int>(), oldest_ahead: Int = dates.no_end
-  for place in reverse 0..stretch.size {
-    stamp = all[stretch[place]].stamp
+  for place in reverse 0..streak.size {
+    stamp = all[streak[place]].stamp
     if stamp.kind is :wrong_clock or stamp.day > oldest_ahead { continue }
     oldest_ahead = stamp.day
     if stamp.kind is :lone { in_step.push(place) }
   }
 
   // If one of the rest is known to be older than its file, these were scanned one by one.
-  if in_step.any(place => all[stretch[place]].is_older_than_its_file()) { return }
+  if in_step.any(place => all[streak[place]].is_older_than_its_file()) { return }
 
-  windows = neighbors.windows(readings_of(all, stretch))
+  windows = neighbors.windows(readings_of(all, streak))
   for place in in_step {
-    edit entry = all[stretch[place]]
+    edit entry = all[streak[place]]
     if entry.can_go_by_file_time() and windows[place].span().has(entry.stamp.day) {
       entry.go_by_file_time()
     }
   }
 }
 
-fn narrow(edit all: [Entry], stretch: [Int]) {
+fn narrow(edit all: [Entry], streak: [Int]) {
   claim all_continue(all, old all)
   claim every days: List<Int> {
-    if holds(old all, days) and is_in_order(stretch, days) { holds(all, days) }
+    if holds(old all, days) and is_in_order(streak, days) { holds(all, days) }
   }
 
   // The pictures do get their bounds.
   claim every days: List<Int> {
-    if holds(old all, days) and is_in_order(stretch, days) {
-      every place in 0..stretch.size { is_bounded(all[stretch[place]], old all, stretch, place) }
+    if holds(old all, days) and is_in_order(streak, days) {
+      every place in 0..streak.size { is_bounded(all[streak[place]], old all, streak, place) }
     }
   }
 
-  readings = readings_of(all, stretch)
+  readings = readings_of(all, streak)
   windows = neighbors.windows(readings)
   prove every days: List<Int> {
-    if holds(all, days) and is_in_order(stretch, days) {
-      every place in 0..stretch.size {
-        windows[place].floor.day <= days[stretch[place]] <= windows[place].ceiling.day
+    if holds(all, days) and is_in_order(streak, days) {
+      every place in 0..streak.size {
+        windows[place].floor.day <= days[streak[place]] <= windows[place].ceiling.day
       }
     }
   } by {
-    prove if holds(all, days) and is_in_order(stretch, days) {
-      neighbors.is_history(stretch.map(at => days[at]), readings)
+    prove if holds(all, days) and is_in_order(streak, days) {
+      neighbors.is_history(streak.map(at => days[at]), readings)
     }
   }
 
   for place, window in windows {
     invariant every days: List<Int> {
-      if holds(old all, days) and is_in_order(stretch, days) {
+      if holds(old all, days) and is_in_order(streak, days) {
         holds(all, days)
-          and every done in 0..place { is_within(all[stretch[done]].estimate, windows[done]) }
+          and every done in 0..place { is_within(all[streak[done]].estimate, windows[done]) }
       }
     }
 
-    earlier = window.floor.set_by.map(other => all[stretch[other]].path)
-    later = window.ceiling.set_by.map(other => all[stretch[other]].path)
-    apply(edit all[stretch[place]].estimate, window, earlier, later)
+    earlier = window.floor.set_by.map(other => all[streak[other]].path)
+    later = window.ceiling.set_by.map(other => all[streak[other]].path)
+    apply(edit all[streak[place]].estimate, window, earlier, later)
   }
 }
 
@@ -218,10 +218,10 @@ spec fn is_within(estimate: Estimate, window: Window) -> Bool {
 
 // Says whether a picture has no day left that's before all of an earlier one's, or after all of a
 // later one's.
-spec fn is_bounded(entry: Entry, before: [Entry], stretch: [Int], place: Int) -> Bool {
+spec fn is_bounded(entry: Entry, before: [Entry], streak: [Int], place: Int) -> Bool {
   not entry.estimate.told.is_empty() or every day: Int {
     if allows(entry.estimate.readings, day) {
-      every other, at in stretch {
+      every other, at in streak {
         if 0 <= at < before.size {
           (other >= place or neighbors.starts_by(before[at].estimate.readings, day))
             and (other <= place or neighbors.lasts_until(before[at].estimate.readings, day))

@@ -27,14 +27,14 @@ pub fn Stamp.so_far(self) -> Span { Span { first: dates.no_start, last: @day + 1
 pub data Circumstances { local_zone: Zone, today: time.Date, crowd_size: CrowdSize = usual_crowd }
 
 // Returns the pictures' stamps, with those on copying days marked. A picture's entry in
-// `named_days` is a day that its own name or its camera gives, if there is one.
+// `own_days` is a day that its own name or its camera gives, if there is one.
 pub fn with_copying_days(
   pictures: [Picture],
   alone: [Stamp],
-  named_days: [Day?],
+  own_days: [Day?],
   crowd_size: CrowdSize,
 ) -> List<Stamp> {
-  require alone.size == pictures.size, named_days.size == pictures.size
+  require alone.size == pictures.size, own_days.size == pictures.size
   require alone.all(stamp => stamp.kind is not :copied)
   claim result.size == pictures.size
 
@@ -44,7 +44,7 @@ pub fn with_copying_days(
     (stamp.kind is :copied)
       == (stamp.kind is not :wrong_clock
         and is_copying_day(
-          suspects_among(pictures, named_days, result, result.size),
+          suspects_among(pictures, own_days, result, result.size),
           stamp.day,
           crowd_size,
         ))
@@ -62,9 +62,9 @@ pub fn with_copying_days(
   // Files that are stamped with their own day are a burst from a camera, not a copy.
   var suspects = List<(Moment, Day)>()
   for at, stamp in found {
-    invariant suspects == suspects_among(pictures, named_days, found, at)
+    invariant suspects == suspects_among(pictures, own_days, found, at)
 
-    if stamp.kind is not :wrong_clock and named_days[at] != stamp.day {
+    if stamp.kind is not :wrong_clock and own_days[at] != stamp.day {
       suspects.push((earliest_time(pictures[at]), stamp.day))
     }
   }
@@ -76,7 +76,7 @@ pub fn with_copying_days(
 // The time and the day of each of the first `count` files that could be part of a copy.
 spec fn suspects_among(
   pictures: [Picture],
-  named_days: [Day?],
+  own_days: [Day?],
   found: [Stamp],
   count: Int,
 ) -> List<(Moment, Day)> {
@@ -86,9 +86,9 @@ spec fn suspects_among(
   }
 
   at = count - 1
-  if not 0 <= at < min(pictures.size, min(named_days.size, found.size)) { return [] }
-  before = suspects_among(pictures, named_days, found, at)
-  if found[at].kind is :wrong_clock or named_days[at] == found[at].day { return before }
+  if not 0 <= at < min(pictures.size, min(own_days.size, found.size)) { return [] }
+  before = suspects_among(pictures, own_days, found, at)
+  if found[at].kind is :wrong_clock or own_days[at] == found[at].day { return before }
   before + [(saved_at(pictures[at]), found[at].day)]
 }
 

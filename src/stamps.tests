@@ -1,14 +1,14 @@
 import ./sample_surveys { date_alone, date_if_copied, entries_of, family }
 import ./samples { day, moment, today }
 
-fn stamps_in(local_zone: Zone, pictures: [Picture], named_day: Day? = none) -> List<Stamp> {
+fn stamps_in(local_zone: Zone, pictures: [Picture], own_day: Day? = none) -> List<Stamp> {
   alone = pictures.map(picture => stamp_alone(picture, Circumstances { local_zone, today }))
-  with_copying_days(pictures, alone, List.filled(pictures.size, named_day), usual_crowd)
+  with_copying_days(pictures, alone, List.filled(pictures.size, own_day), usual_crowd)
 }
 
-fn kinds(times: [Moment], named_day: Day? = none) -> List<Kind> {
+fn kinds(times: [Moment], own_day: Day? = none) -> List<Kind> {
   pictures = times.map(modified => Picture { path: "a.jpg", modified })
-  stamps_in(Zone.new_utc(), pictures, named_day).map(stamp => stamp.kind)
+  stamps_in(Zone.new_utc(), pictures, own_day).map(stamp => stamp.kind)
 }
 
 fn burst(start: Str, count: Size, apart: Duration) -> List<Moment> {

@@ -47,14 +47,14 @@ pub fn survey(collection: Collection, list: FamilyList, given: Circumstances) ->
   }
 
   open_folders = folder_mates.settle(edit all)
-  var stretches = List<List<Int>>()
-  for run in numbered { stretches.append(runs.place(edit all, run)) }
+  var streaks = List<List<Int>>()
+  for run in numbered { streaks.append(runs.place(edit all, run)) }
   for edit entry in all { entry.finish() }
-  for stretch in stretches { runs.check_order(edit all, stretch) }
+  for streak in streaks { runs.check_order(edit all, streak) }
   prove all_continue(all, written)
   folder_mates.check_agreement(edit all, list.occasions)
 
-  groups = stretches.map(members => Group.of_stretch(all, members))
+  groups = streaks.map(members => Group.of_streak(all, members))
     + open_folders.map(members => Group.of_folder(members))
   Survey {
     cameras: cameras.among(collection.pictures),
@@ -122,12 +122,12 @@ fn read_entries(collection: Collection, list: FamilyList, given: Circumstances) 
 
 // This has to wait until it's known which cameras' days are used.
 fn mark_copies(edit all: [Entry], pictures: [Picture], own_names: [Name], crowd_size: CrowdSize) {
-  named_days = List.filled_by(all.size, at => {
+  own_days = List.filled_by(all.size, at => {
     camera_day = all[at].camera_day()
     if camera_day == all[at].stamp.day { camera_day } else { own_names[at].exact_day() }
   })
 
-  times = stamps.with_copying_days(pictures, all.map(entry => entry.stamp), named_days, crowd_size)
+  times = stamps.with_copying_days(pictures, all.map(entry => entry.stamp), own_days, crowd_size)
   for at, edit entry in all { entry.stamp = times[at] }
 }
 

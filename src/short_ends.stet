@@ -29,9 +29,7 @@ fn Reader.number_pair(self, at: Int) -> (Int, Int)? {
 
 // Returns the ways to take the whole day that's here, in digits or in words.
 fn Reader.orders_of_day(self, at: Int) -> Orders {
-  if (@packed_orders(at) else @separated_orders(at)) is some((orders, _)) {
-    return orders.filter(order => @is_year(order.year))
-  }
+  if @orders_at(at) is some((orders, _)) { return orders.filter(order => @is_year(order.year)) }
 
   Parts { year: some(year), month: some(month), day: some(day), .. } = @parts_at(at) else return []
   [Order { year, month, day, is_day_first: number_at(@tokens, at, 1, 2) is not none }]

@@ -13,7 +13,7 @@ pub fn Reader.is_time_of_day(self, at: Int) -> Bool {
 
 fn Reader.follows_day_in_digits(self, at: Int) -> Bool {
   start = if number_at(@tokens, at - 1, 6, 8) is none { at - 3 } else { at - 1 }
-  found = @six_digit_orders(start) else @packed_orders(start) else @separated_orders(start)
+  found = @six_digit_orders(start) else @orders_at(start)
   found is some((orders, end))
     and end >= at
     and not @real_days(orders).is_empty()

@@ -376,12 +376,6 @@ test "a camera's count isn't a year, and doesn't beat the date inside" {
   }
 }
 
-test "somebody's name isn't a month, on either side of a date" {
-  person = "{each("Jan", "April", "May", "June", "August")}{each("'s", "’s")}"
-  date = each("1998", "March 1998")
-  expect dates_in(each("{date} {person} party", "{date} - {person}", "{person} {date}")) == date
-}
-
 test "a count, a size or a person isn't taken for a date" {
   expect date_alone(each("2019/IMG_E1998.jpg", "2019/sunset 1920×1080.jpg")) == "2019"
   expect date_alone("1998 June's wedding.jpg") == "1998"

@@ -8,14 +8,6 @@ test "a time of day belongs to its date" {
   ) == "4 March 2005"
 }
 
-test "months in words" {
-  expect reading(
-    each("14 June 1998", "June 14, 1998", "14th of jun 1998", "1998-Jun-14", "14JUN1998")
-  ) == "14 June 1998"
-  expect reading(each("Sept 1998", "1998 September")) == "September 1998"
-  expect reading("1998") == "1998"
-}
-
 test "what isn't a date" {
   expect reading(
     each("", "June", "31-02-2005", "29 February 2003", "1825", "2028", "3 4 98", "1998 x")

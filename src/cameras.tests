@@ -279,18 +279,3 @@ test "a moved day counts, but ties and days that aren't used or don't fit keep t
   expect under("2004", printed(pictures, list))
     == ["e.jpg", "f.jpg", "d.jpg", "a.jpg", "b.jpg", "c.jpg"]
 }
-
-test "a time of day isn't a year, and doesn't beat the camera" {
-  for path in [
-    "Backup 2015-03-12 1945/IMG_0001.jpg",
-    "061409_1945.jpg",
-    "IMG00012-20090614-1945.jpg",
-    "2009-06-14 2005.jpg",
-  ] {
-    expect date_with_crowd(taken(path, "2009-06-14")) == "14 June 2009"
-  }
-
-  expect date_with_crowd(plain("Scan 2009-06-14 1945.jpg")) == "2015 or earlier"
-  expect date_with_crowd(plain("Scan 2009-06-14 1974.jpg")) == "1974"
-  expect date_with_crowd(plain("14.06.1998-2001.jpg")) == "14 June 1998 to 2001"
-}

@@ -1,6 +1,6 @@
 import ./sample_names { dates_in, read_name, spellings }
 import ./sample_surveys { date_alone, date_if_copied, date_with_crowd, dates_of, plain, taken }
-import ./samples { on, today }
+import ./samples { on }
 import ./wording
 
 test "dates among other words" {
@@ -23,11 +23,6 @@ test "a count before a date doesn't hide the date's two readings" {
   expect dates_in("1-25-12-2005") == "25 December 2005 or 25 January 2012"
   expect dates_in("25-12-98-1999") == "25 December 1998 to 1999"
   expect dates_in("3-4-05 1998") == "4 March 2005 or 3 April 2005; 1998"
-}
-
-test "a day and a time that could also be a count and a day keep all of their readings" {
-  expect dates_in("14-06-09-1945")
-    == "9 June 1945 or 6 September 1945 or 14 June 2009 or 9 June 2014"
 }
 
 test "whatever count comes before a date, both of its readings are kept" {
@@ -191,64 +186,6 @@ test "a count, an age or a person after a date doesn't make it a stretch" {
   expect dates_in(each("1998-07-14-21", "1998-07-14 - Jan visits", "14 July 1998 and 2 dogs"))
     == "14 July 1998"
   expect dates_in(each("2005 - 25 years married", "2005-40")) == "2005"
-}
-
-test "a time of day adds nothing to its date, however they're written" {
-  (date, joiner) = (each(spellings(13)), each(" ", "_", ", ", " at "))
-  for time in ["10.11.12", "9.05.01 PM", "10-11-12", "10_11_12", "101112", "10111234"] {
-    expect dates_in("{date}{joiner}{time}") == "13 June 1955"
-  }
-}
-
-test "four digits after a day in digits are a year exactly when they can't be a time" {
-  // Each day is too late to begin a stretch.
-  day = each(
-    "20270114",
-    "14012027",
-    "2027-01-14",
-    "14.1.2027",
-    "1_14_27",
-    "011427",
-    "140127",
-    "270114",
-  )
-  (prefix, gap) = (each("", "IMG00012-", "Scan ", "IMG_"), each(" ", "-", "–", "_"))
-  for number in 1826..=today.year {
-    // After a longer day and an underscore, they may be a count.
-    is_year = number % 100 >= 60 and (gap != "_" or day.size == 6)
-    var expected = dates_in(if is_year { "{prefix}{day} Gran {number}" } else { "{prefix}{day}" })
-
-    // IMG_2027-01-14-1945 may also be a count and a day, and is read both ways.
-    if prefix is "Scan " | "IMG_" and (day, gap) == ("2027-01-14", "-") {
-      other = if number < today.year { "14 January {number} or " } else { "" }
-      expected = "{if prefix == "Scan " { "copied " } else { "" }}{other}14 January 2027"
-    }
-
-    for rest in ["", " (2)", " Gran"] {
-      name = "{prefix}{day}{gap}{number}{rest}"
-      expect (name, dates_in(name)) == (name, expected)
-    }
-  }
-}
-
-test "nothing after a time makes a month or a rough year of it" {
-  expect dates_in("061409_1945{each("-01", ".05", " June", " or so", " onwards")}") == ""
-  expect dates_in("061409_1945 June 2009") == "June 2009"
-}
-
-test "a stretch or a whole day is no time, and nor is a year that's set apart from the day" {
-  for date in ["1945-1950", "1945 to 50", "1930s", "2009-10", "1945 June-August", "1945-05-08"] {
-    expect dates_in("Scan 2009-06-14 {date}") == "copied 14 June 2009; {dates_in(date)}"
-  }
-
-  for between in ["  ", " - ", ", ", " (", " Gran "] {
-    expect dates_in("Scan 2009-06-14{between}1945") == "copied 14 June 2009; 1945"
-  }
-
-  // None of these ends in a day in digits.
-  for start in ["14 June 2009", "2009-06", "654321", "2009-06-14 10.11.12", "20090614_101112"] {
-    expect dates_in("{start} 1945").ends_with("1945")
-  }
 }
 
 test "a date is found after any short word, but those that loosen it or that only cameras use" {

@@ -122,52 +122,6 @@ fn Reader.year_at(self, at: Int) -> Int? {
   if @is_year(year) { year } else { none }
 }
 
-// Steps over a time of day that follows this day's digits, so that it isn't read as another date.
-fn Reader.after_time(self, end: Int, day: Span) -> Int {
-  if @is_second_date(end, day) { return end }
-  if @after_clock_time(end) is some(next) { return next }
-  at = @time_start(end)
-  if number_at(@tokens, at, 6, 9) is not none and @days_at(at).is_empty() { return at + 1 }
-
-  // In 20040304_1945, the last number is a time or a count, but not a year.
-  if number_at(@tokens, at, 4, 4) is not none and is_gap_before(@tokens, at, ["", "_"]) {
-    at + 1
-  } else {
-    end
-  }
-}
-
-// In 13.06.55-20.06.55, what could be a time is a later day that's written just like the first.
-// After a comma, only its day may differ.
-fn Reader.is_second_date(self, at: Int, first: Span) -> Bool {
-  is_joined = @after_joiner(at) == at
-    or (@after_comma(at) == at
-      and [0, 1, 2].count(part => {
-        number_at(@tokens, at + part, 1, 2) != number_at(@tokens, at + part - 3, 1, 2)
-      }) == 1)
-
-  if not is_joined or not @days_at(at).any(day => is_before(first, day)) { return false }
-  gap = @tokens[at - 1].gap
-  [1, 2, 3].all(back => number_at(@tokens, at - back, 1, 2) is not none)
-    and is_gap_before(@tokens, at + 1, [gap])
-    and @tokens[at].gap != gap
-}
-
-fn Reader.time_start(self, end: Int) -> Int {
-  if is_word_at(@tokens, end, ["at", "t"]) { end + 1 } else { end }
-}
-
-// Returns the end of a time such as 10.11.12, if one follows the date that ends here.
-fn Reader.after_clock_time(self, end: Int) -> Int? {
-  at = @time_start(end)
-  is_time = number_at(@tokens, at, 1, 2) is some(hour)
-    and hour < 24
-    and [1, 2].all(part => number_at(@tokens, at + part, 2, 2) is some(value) and value < 60)
-    and not is_gap_before(@tokens, at + 1, ["/"])
-    and @after_comma(at + 1) is none
-  if is_time { at + 3 } else { none }
-}
-
 // Applies the loosening words in and around a phrase. It starts at `at`, with any that lead it.
 pub fn Reader.loosened(self, at: Int, take phrase: Phrase) -> Phrase {
   // The phrase loses no day, and doesn't change at all if there are no such words.

@@ -2,12 +2,6 @@ import time
 import ./sample_names { reading }
 import ./samples { today }
 
-test "a time of day belongs to its date" {
-  expect reading(
-    each("20050304_101112", "20050304101112", "2005-03-04 at 10.11.12", "20050304_1945")
-  ) == "4 March 2005"
-}
-
 test "what isn't a date" {
   expect reading(
     each("", "June", "31-02-2005", "29 February 2003", "1825", "2028", "3 4 98", "1998 x")

@@ -85,9 +85,7 @@ fn Parts.day_in(self, month: Int?) -> Phrase? {
 fn Reader.with_next_member(self, series: Phrase, has_comma: Bool) -> Phrase? {
   at = try (@after_comma(series.end) else if has_comma { @after_joiner(series.end) } else { none })
   if @whole_member(at, series.grain) is some(member) { return joined(series, member) }
-  is_time = @after_clock_time(at) is not none
-    or (is_gap_before(@tokens, at + 1, [":", "."]) and number_at(@tokens, at + 1, 2, 2) is not none)
-  if is_time and @tokens[at].is_number { return none }
+  if @may_be_hour(at) { return none }
   edges = series.readings.map(span => span.last)
   joined(series, try @short_member(at, series.grain, edges, series.end - 1))
 }

@@ -12,10 +12,6 @@ test "a stretch in digits keeps its last day, in her list or in a name" {
   expect date_alone("20050304-20050310/a.jpg") == "4 March 2005 to 10 March 2005"
 }
 
-test "a time of day isn't a second date" {
-  expect date_alone("Mar 4, 2005 at 10.11.12 PM.jpg") == "4 March 2005"
-}
-
 test "a folder that names a stretch isn't dated by just one end of it" {
   expect date_alone("July and August 1998/a.jpg") == "July 1998 to August 1998"
   expect date_alone("1998 June-August/a.jpg") == "June 1998 to August 1998"

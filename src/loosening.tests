@@ -2,7 +2,7 @@
 import time { Date }
 import ./dates
 import ./family_list
-import ./sample_names { read_name }
+import ./sample_names { dates_in, read_name, reading }
 import ./sample_surveys { date_if_copied }
 import ./samples
 import ./wording
@@ -159,4 +159,33 @@ test "nor is one that loosens a month, a day or a stretch" {
   expect date_if_copied("Gran c. 1974-78.jpg") == "1972 to 1980"
   expect date_if_copied("picnic about 03-04-2005.jpg")
     == "2 March 2005 to 6 March 2005 or 1 April 2005 to 5 April 2005"
+}
+
+test "rough dates" {
+  expect reading("about 1975") == "1973 to 1977"
+  expect reading("before 1980") == "1980 or earlier"
+  expect reading("after June 1998") == "June 1998 or later"
+}
+
+test "a loosening word before the year puts the whole year in doubt" {
+  expect dates_in(each("June c. 1975", "14 June ~1975", "June 14-16, about 1975")) == "1973 to 1977"
+  expect dates_in("June pre-1980") == "1980 or earlier"
+  expect dates_in("1974 to June c. 1975") == "1972 to 1977"
+}
+
+test "after one date and before another is the time between them" {
+  expect dates_in(each("after 1970 - before 1980", "post-1970 to pre-1980")) == "1970 to 1980"
+}
+
+test "a loosening word makes no date of a count, a size, an age, a surname or a hash" {
+  expect dates_in(each("IMG_1998 or so", "post 1920x1080", "c1987a4f3")) == ""
+  expect dates_in(each("2005 - about 25 years", "Janish 2005", "9f3a7c 2005")) == "2005"
+  expect dates_in("scanned c. 2009") == "copied 2007 to 2011"
+}
+
+test "a date is loosened beside a hash, and after a camera's count" {
+  expect dates_in(each("a1b2c3d4 ~1920", "c1920 a1b2c3d4")) == "1918 to 1922"
+  expect dates_in("Gran_c14Dec1998") == "12 December 1998 to 16 December 1998"
+  expect dates_in("IMG_1999_03_04_2005 or earlier") == "3 April 2005 or earlier"
+  expect read_name("Gran ~1920").mentions[0].text == "~1920"
 }

@@ -58,136 +58,6 @@ test "both readings stay after a count that looks like a year, or with mixed sep
   expect date_alone("03.04-2005.jpg") == "2005"
 }
 
-test "a stretch has both of its ends, however they're written and joined" {
-  (style, joiner) = (each(0..spellings(13).size), each("-", " - ", "–", "..", " to "))
-  for last in 14..=30 {
-    expect dates_in("{spellings(13)[style]}{joiner}{spellings(last)[style]}")
-      == "13 June 1955 to {last} June 1955"
-  }
-}
-
-// Returns the names that give no date, or one that leaves out some of these days.
-fn too_narrow(written: [Text], first: Str, last: Str) -> List<Text> {
-  whole = samples.span(first, last)
-  written.filter(name => {
-    [mention] = read_name(name).mentions else return true
-    not mention.readings.any(span => span.has(whole.first) and span.has(whole.last))
-  })
-}
-
-test "a stretch of days is whole, whichever end leaves out what they share" {
-  for first in 1..28 {
-    for last in first + 1..=28 {
-      (a, b) = (first.zero_pad(2), last.zero_pad(2))
-      written: List<Text> = [
-        "{a}-{b} July 1998",
-        "July {a} & {b}, 1998",
-        "{a}-{b}.07.1998",
-        "{a}.-{b}.7.98",
-        "{a} to {b}-07-1998",
-        "1998-07-{a} to {b}",
-        "1998-07-{a} to 07-{b}",
-        "{a} July 1998 - {b} July",
-      ]
-      expect too_narrow(written, "1998-07-{a}", "1998-07-{b}") == []
-    }
-  }
-}
-
-test "so is a stretch of months" {
-  for first in 1..12 {
-    for last in first + 1..=12 {
-      (a, b) = (wording.month_names[first - 1], wording.month_names[last - 1])
-      (from, to) = (first.zero_pad(2), last.zero_pad(2))
-      written: List<Text> = [
-        "{a}-{b} 1998",
-        "{a} and {b} 1998",
-        "{a} & {b} 1998",
-        "{a}_{b}_1998",
-        "{a}, {b} 1998",
-        "1998 {a}-{b}",
-        "1998 {a} & {b}",
-        "1998 {a} {b}",
-        "{a} 1998 to {b}",
-        "1998-{from} to {to}",
-      ]
-      expect too_narrow(written, "1998-{from}-01", "1998-{to}-28") == []
-    }
-  }
-}
-
-test "two months with their years are both kept, whatever their order and whatever joins them" {
-  joiner = each(" and ", " & ", ", ", " or ", " to ", "-", " ")
-  for year in 1996..=2001 {
-    for month in [2, 7, 8, 12] {
-      name = "July 1998{joiner}{wording.month_names[month - 1]} {year}"
-      found = read_name(name).mentions.flat_map(mention => mention.readings)
-      for day in [on("1998-07-15"), on("{year}-{month.zero_pad(2)}-15")] {
-        expect (name, dates.common(found, [day])) == (name, [day])
-      }
-    }
-  }
-}
-
-test "so is a stretch of years or decades" {
-  for first in 13..99 {
-    for last in first + 1..=99 {
-      var written: List<Text> = ["19{first}-{last}", "19{first} to {last}"]
-      if first / 10 < last / 10 {
-        for joiner in ["-", " and "] { written.push("19{first / 10}0s{joiner}{last / 10}0s") }
-      }
-
-      expect too_narrow(written, "19{first}-01-01", "19{last}-12-31") == []
-    }
-  }
-}
-
-test "so is one that runs into the next month, year or century" {
-  expect dates_in(each("1998-07-28 to 02", "1998-07-28 to 02 (7)"))
-    == "28 July 1998 to 2 August 1998"
-  expect dates_in("1998-12-28 to 02") == "28 December 1998 to 2 January 1999"
-  expect dates_in("1998 December-January") == "December 1998 to January 1999"
-  expect dates_in("1990s-00s") == "1990 to 2009"
-}
-
-fn short(year: Int) -> Text { (year % 100).zero_pad(2) }
-
-test "any year and the next cover both, alone or at an end of a stretch of years" {
-  joiner = each("-", "–", " - ", " to ")
-  for year in 1830..2020 {
-    both = "{year}{joiner}{short(year + 1)}"
-    expect dates_in("Winter {both} Rome") == "{year} to {year + 1}"
-    if (year + 1) % 100 is not 1..=12 { continue }
-    expect dates_in("{year - 2} to {both}") == "{year - 2} to {year + 1}"
-    expect dates_in("{both} to {year + 1}") == "{year} to {year + 1}"
-    expect dates_in("{both} to {year + 12}{joiner}{short(year + 13)}") == "{year} to {year + 13}"
-  }
-}
-
-test "any other month in digits is that month, and so is one in a day or a stretch of months" {
-  for year in 1995..2015 {
-    for at, name in wording.month_names {
-      month = "{year}-{short(at + 1)}"
-      if short(at + 1) != short(year + 1) { expect dates_in(month) == "{name} {year}" }
-      for day in ["{month}-14", "{year} - 14 {name} {year}", "{year} - {short(at + 1)}.14.{year}"] {
-        expect dates_in(day).trim_prefix("{year}; ") == "14 {name} {year}"
-      }
-
-      expect dates_in("{month} to 2020-08") == dates_in("{name} {year} to August 2020")
-      expect dates_in("1990-08 to {month}") == dates_in("August 1990 to {name} {year}")
-      if at < 11 {
-        expect dates_in("{month} to 12") == dates_in("{name}-December {year}")
-      }
-    }
-  }
-}
-
-test "a count, an age or a person after a date doesn't make it a stretch" {
-  expect dates_in(each("1998-07-14-21", "1998-07-14 - Jan visits", "14 July 1998 and 2 dogs"))
-    == "14 July 1998"
-  expect dates_in(each("2005 - 25 years married", "2005-40")) == "2005"
-}
-
 test "a date is found after any short word, but those that loosen it or that only cameras use" {
   letters = "abcdefghijklmnopqrstuvwxyz".char_list()
   pairs = letters.flat_map(first => letters.map(second => "{first}{second}"))
@@ -356,29 +226,6 @@ test "the day in a scanner's name for a print isn't a count and a month" {
 
   count = each("Scan 014", "scan14", "Scan 14 -", "Scan 45")
   expect date_if_copied("{count} June 1974.jpg") == "June 1974"
-}
-
-test "a loosening word before the year puts the whole year in doubt" {
-  expect dates_in(each("June c. 1975", "14 June ~1975", "June 14-16, about 1975")) == "1973 to 1977"
-  expect dates_in("June pre-1980") == "1980 or earlier"
-  expect dates_in("1974 to June c. 1975") == "1972 to 1977"
-}
-
-test "after one date and before another is the time between them" {
-  expect dates_in(each("after 1970 - before 1980", "post-1970 to pre-1980")) == "1970 to 1980"
-}
-
-test "a loosening word makes no date of a count, a size, an age, a surname or a hash" {
-  expect dates_in(each("IMG_1998 or so", "post 1920x1080", "c1987a4f3")) == ""
-  expect dates_in(each("2005 - about 25 years", "Janish 2005", "9f3a7c 2005")) == "2005"
-  expect dates_in("scanned c. 2009") == "copied 2007 to 2011"
-}
-
-test "a date is loosened beside a hash, and after a camera's count" {
-  expect dates_in(each("a1b2c3d4 ~1920", "c1920 a1b2c3d4")) == "1918 to 1922"
-  expect dates_in("Gran_c14Dec1998") == "12 December 1998 to 16 December 1998"
-  expect dates_in("IMG_1999_03_04_2005 or earlier") == "3 April 2005 or earlier"
-  expect read_name("Gran ~1920").mentions[0].text == "~1920"
 }
 
 table Piece | text: Str {

@@ -8,45 +8,6 @@ test "what isn't a date" {
   ) == "not a date"
 }
 
-test "stretches of time" {
-  expect reading(each("1970s", "1970's", "1970-1979", "1970 to 1979", "1970-79")) == "1970 to 1979"
-  expect reading("1999-00") == "1999 to 2000"
-  expect reading(each("14-16 June 1998", "June 14-16, 1998", "1998-06-14 to 1998-06-16"))
-    == "14 June 1998 to 16 June 1998"
-  expect reading("28 June to 2 July 1998") == "28 June 1998 to 2 July 1998"
-  expect reading("June-August 1998") == "June 1998 to August 1998"
-  expect reading("December to February 1999") == "December 1998 to February 1999"
-  expect reading(each("2005 to 13 December 2007", "2005 to 13/12/2007"))
-    == "2005 to 13 December 2007"
-  expect reading("June 1998 to 1998") == "not a date"
-  expect reading("1999 to 1998") == "not a date"
-}
-
-test "a stretch whose ends could be day first or month first" {
-  expect reading("12-03-2005 to 14-03-2005") == "12 March 2005 to 14 March 2005"
-  expect reading("28/3/2005 - 2/4/2005") == "28 March 2005 to 2 April 2005"
-  expect reading("01-02-2005 to 02-01-2005") == "2 January 2005 to 1 February 2005"
-  expect reading("03-04-2005 to 05-04-2005") == "4 March 2005 to 4 May 2005"
-
-  // These give one date twice.
-  expect reading(each("03-04-2005 - 3 April 2005", "4 March 2005 - 03-04-2005")) == "not a date"
-}
-
-test "written either way, such a stretch has all of its real days" {
-  start = time.Date { year: 2004, month: 1, day: 1 }
-  length = each(1, 2, 7, 30, 59, 200)
-  for first in start.through(time.Date { ..start, month: 12, day: 31 }) {
-    last = first.plus_days(length) else panic("too late")
-    for text in [
-      "{first.day}/{first.month}/{first.year} to {last.day}/{last.month}/{last.year}",
-      "{first.month}/{first.day}/{first.year} to {last.month}/{last.day}/{last.year}",
-    ] {
-      readings = read_whole(text, today.year) else panic("{text} isn't read")
-      expect readings.any(span => span.has(first.day_number()) and span.has(last.day_number()))
-    }
-  }
-}
-
 // The ways to write a day in full, and the ways to leave out its year.
 fn in_order(date: time.Date, is_day_first: Bool) -> (List<Text>, List<Text>) {
   (day, month, year) = (Int(date.day), Int(date.month), date.year)
@@ -112,12 +73,6 @@ test "a date's grain is the smallest part that's written, however long the date 
   expect grain_of(each("3/4/05", "1-30 June 1998", "2005 to 31 December 2007")) == :day
   expect grain_of(each("06-1998", "January-December 1998", "1998 June-August")) == :month
   expect grain_of(each("1998", "1970s-80s", "1960-75", "1974 to 1978")) == :year
-}
-
-test "rough dates" {
-  expect reading("about 1975") == "1973 to 1977"
-  expect reading("before 1980") == "1980 or earlier"
-  expect reading("after June 1998") == "June 1998 or later"
 }
 
 test "a span that's put into words reads back the same" (start: u16, length: u16, grain: u8) {

@@ -4,7 +4,7 @@ part of phrases
 
 fn Reader.series_or_one(self, at: Int) -> Phrase? {
   // A date keeps its days as a series' first member, and is left alone if no comma follows it.
-  claim if @two_months(at) is none and @date_or_range(at) is some(first) {
+  claim if @two_months(at) is none and @date_or_stretch(at) is some(first) {
     result is some(whole)
       and (every day: Int {
         if allows(first.readings, day) { allows(whole.readings, day) }
@@ -12,7 +12,7 @@ fn Reader.series_or_one(self, at: Int) -> Phrase? {
       and (@may_go_on(first.end) or whole == first)
   }
 
-  var series = try (@two_months(at) else @date_or_range(at) else @up_to_year(at))
+  var series = try (@two_months(at) else @date_or_stretch(at) else @up_to_year(at))
   var has_comma = any place in at + 1..series.end { @after_comma(place) is not none }
   while @with_next_member(series, has_comma) is some(longer) {
     series = longer
@@ -46,7 +46,7 @@ fn Reader.two_months(self, at: Int) -> Phrase? {
 // Reads a member that has a year of its own, in a series of this grain.
 fn Reader.whole_member(self, at: Int, grain: Grain) -> Phrase? {
   if tokens.is_measure(@tokens, at) { return none }
-  member = try @for_member(at).date_or_range(at)
+  member = try @for_member(at).date_or_stretch(at)
   if grain is :month and member.grain is :year { @month_in_digits(at) } else { member }
 }
 
@@ -61,7 +61,7 @@ fn Reader.up_to_year(self, at: Int) -> Phrase? {
     has_comma = has_comma or @after_comma(parts.end) is not none
     next = try (@after_comma(parts.end) else @after_joiner(parts.end))
     parts = @for_member(next).parts_at(next)
-    found = @for_member(next).date_or_range(next) else parts.day_in(month)
+    found = @for_member(next).date_or_stretch(next) else parts.day_in(month)
   }
 
   if not has_comma { return none }

@@ -7,7 +7,7 @@ fn Reader.with_short_finish(self, at: Int, from: Phrase) -> Phrase? {
 
   second = try @after_joining_word(from.end)
   if from.grain is not :day or @single(second) is not none { return none }
-  whole = try stretch_from(@orders_of_day(at), try @number_pair(second), :later)
+  whole = try stretch_of_all_ways(@orders_of_day(at), try @number_pair(second), :later)
   one_reading(whole, :day, second + 2)
 }
 
@@ -16,7 +16,7 @@ fn Reader.with_short_start(self, at: Int) -> Phrase? {
   second = try @after_joining_word(at + 2)
   to = try @single(second)
   if to.grain is not :day { return none }
-  one_reading(try stretch_from(@orders_of_day(second), short, :earlier), :day, to.end)
+  one_reading(try stretch_of_all_ways(@orders_of_day(second), short, :earlier), :day, to.end)
 }
 
 // A dash won't do, since the numbers beyond it may be counts.
@@ -44,7 +44,7 @@ table Side | step: Int {
 const days_in_half_a_year = 183
 
 // Covers each way to read the two ends that puts them in order.
-fn stretch_from(full: Orders, short: (Int, Int), side: Side) -> Span? {
+fn stretch_of_all_ways(full: Orders, short: (Int, Int), side: Side) -> Span? {
   var ways = full.filter_map(order => order.stretch_to(short, side))
   if ways.all(way => way.day_count() == 1) { return none }  // It may give one day twice.
 

@@ -7,8 +7,15 @@ fn Reader.with_short_finish(self, at: Int, from: Phrase) -> Phrase? {
 
   second = try @after_joining_word(from.end)
   if from.grain is not :day or @single(second) is not none { return none }
-  whole = try stretch_of_all_ways(@orders_of_day(at), try @number_pair(second), :later)
-  one_reading(whole, :day, second + 2)
+  short = try @number_pair(second)
+  var orders = @orders_of_day(at)
+
+  // 8/21 can only be month first, so it's read that way after any day that has one reading.
+  if short.1 > 12 and from.readings.size == 1 {
+    for edit order in orders { order.is_day_first = false }
+  }
+
+  one_reading(try stretch_of_all_ways(orders, short, :later), :day, second + 2)
 }
 
 fn Reader.with_short_start(self, at: Int) -> Phrase? {

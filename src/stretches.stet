@@ -75,16 +75,12 @@ fn Reader.number_after_word(self, at: Int) -> Int? {
   if is_word_at(@tokens, before, joining_words) { number_at(@tokens, at, 1, 2) } else { none }
 }
 
-// Reads the end of "14 July 1998 - 2 August", "1998-07-14 to 08-21" or "1998-07-14 to 21".
+// Reads the end of "14 July 1998 - 2 August" or "1998-07-14 to 21".
 fn Reader.last_day(self, start: Span, at: Int) -> Phrase? {
   parts = @parts_at(at)
   if parts.month is not none and parts.day is not none { return parts.next_from(start) }
   number = try @number_after_word(at)
-  if @number_pair(at) is some((month, day)) {
-    // 08-21 is month first after any start. Other pairs are left to `with_short_finish`.
-    return if day > 12 { Parts { month, day, end: at + 2 }.next_from(start) } else { none }
-  }
-
+  if @number_pair(at) is not none { return none }  // `with_short_finish` reads that.
   first = time.Date.from_day_number(start.first)
   month: Int = if number < first.day { first.month % 12 + 1 } else { first.month }
   Parts { ..parts, month }.next_from(start)

@@ -1,3 +1,5 @@
+// These tests weigh her date against the other clues. Each kind of clue has its tests beside the
+// module that finds it.
 import ./sample_surveys { date_alone, date_if_copied, dates_of, family }
 
 test "her date wins, and what disagrees is still shown" {
@@ -20,19 +22,4 @@ test "clues that each fit the range, but not each other, are shown and change no
   expect date_alone("Christmas 2009.jpg@2009-12-28", family) == "25 December 2009?"
   expect dates_of(["IMG_1 June 2009.jpg", "IMG_2 2009.jpg@2009-03-12"])
     == ["June 2009", "June 2009 to December 2009?!"]
-}
-
-test "the short end of a stretch is read in the order of the other end" {
-  (path, list, date) = each(
-    ("canoe.jpg", "canoe.jpg = 14/5/1998 to 6/8", "14 May 1998 to 6 August 1998"),
-    ("tent.jpg", "tent.jpg = 5/14/1998 to 6/8", "14 May 1998 to 8 June 1998"),
-    ("oar.jpg", "oar.jpg = 1998-05-14 to 06-08", "14 May 1998 to 8 June 1998"),
-    ("lake.jpg", "lake.jpg = 3/4/1998 to 6/8", "4 March 1998 to 6 August 1998"),
-    ("Lake trip/a.jpg", "Lake trip = 14/5/1998 to 6/8", "14 May 1998 to 6 August 1998"),
-    ("fair 14.05.1998 to 06.08.jpg", "", "14 May 1998 to 6 August 1998"),
-    ("fair 14.05.1998 to 21.08.jpg", "", "14 May 1998 to 21 August 1998"),
-    ("fair 28.06 to 15.07.1998.jpg", "", "28 June 1998 to 15 July 1998"),
-  )
-
-  expect date_alone("{path}@2015-03-12", list) == date
 }

@@ -4,18 +4,18 @@ import ./dates { Day, Span, allows }
 import ./entries { Entry }
 import ./file_paths { shown }
 import ./reasons
-import ./report
 import ./stamps { Stamp }
+import ./timeline { Timeline }
 import ./wording
 
 const max_stretch_days = 400
 
 // Returns a line for each picture, in the report's order.
 pub fn sheet(all: [Entry], today: time.Date) -> Text {
-  claim result.bytes == report.picture_order(all).flat_map(at => line(all[at], today).bytes)
+  claim result.bytes == Timeline.new(all).picture_order().flat_map(at => line(all[at], today).bytes)
 
   var text = ""
-  for at in report.picture_order(all) { text.add(line(all[at], today)) }
+  for at in Timeline.new(all).picture_order() { text.add(line(all[at], today)) }
   text
 }
 
@@ -23,12 +23,12 @@ fn line(entry: Entry, today: time.Date) -> Text {
   claim result
     == "{label(entry, today)}\t{shown(entry.path)}{if reasons.is_disputed(entry) { "\t!" } else { "" }}\n"
 
-  mark = if reasons.reasons(entry).any(reason => reason.is_conflict) { "\t!" } else { "" }
+  mark = if reasons.has_conflict(entry) { "\t!" } else { "" }
   "{label(entry, today)}\t{shown(entry.path)}{mark}\n"
 }
 
 fn label(entry: Entry, today: time.Date) -> Text {
-  day = rough_day(entry, today) else return report.heading(entry)
+  day = rough_day(entry, today) else return timeline.heading(entry)
   "about {wording.day_text(day)}"
 }
 

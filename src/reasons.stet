@@ -34,6 +34,13 @@ pub fn reasons(entry: Entry) -> List<Reason> {
   all
 }
 
+// Says whether one of the picture's reasons is marked.
+pub fn has_conflict(entry: Entry) -> Bool {
+  claim result == is_disputed(entry)
+
+  reasons(entry).any(reason => reason.is_conflict)
+}
+
 // Says whether a clue was set aside, the picture is at odds with another, or no day fits all of its
 // clues.
 pub spec fn is_disputed(entry: Entry) -> Bool {

@@ -1,12 +1,12 @@
 // Lays a survey out as text.
 import ./cameras { Camera }
-import ./dates
 import ./entries { Entry }
 import ./family_list
 import ./file_paths { shown }
 import ./gather { Omission }
 import ./reasons { Reason }
 import ./survey { Survey }
+import ./timeline { Timeline, heading }
 import ./wording
 
 pub fn report(found: Survey, omissions: [Omission]) -> Text {
@@ -24,11 +24,8 @@ pub fn report(found: Survey, omissions: [Omission]) -> Text {
     if reasons.is_disputed(entry) { result.contains(conflict_line(entry)) }
   }
 
-  order = in_time_order(found.entries)
-  placed = order.filter(at => is_placed(found.entries[at]))
-  unplaced = order.filter(at => not is_placed(found.entries[at]))
-  disputed =
-    order.filter(at => reasons.reasons(found.entries[at]).any(reason => reason.is_conflict))
+  Timeline { by_date, placed, unplaced } = Timeline.new(found.entries)
+  disputed = by_date.filter(at => reasons.has_conflict(found.entries[at]))
 
   var text = "{found.entries.size.with_noun("picture", "pictures")}: {placed.size.with_commas()} on the timeline, "
   text.add(
@@ -36,8 +33,8 @@ pub fn report(found: Survey, omissions: [Omission]) -> Text {
   )
   add_section(edit text, "COPYING DAYS", copying_days(found.entries))
   add_section(edit text, "CAMERAS", found.cameras.map(camera_line).join(""))
-  add_section(edit text, "TIMELINE", by_date(found.entries, placed))
-  add_section(edit text, "NOT YET PLACED", by_date(found.entries, unplaced))
+  add_section(edit text, "TIMELINE", under_headings(found.entries, placed))
+  add_section(edit text, "NOT YET PLACED", under_headings(found.entries, unplaced))
   add_section(edit text, "CONFLICTING CLUES (marked ! above)", conflicts(found.entries, disputed))
   unseen = found.unseen_occasions.map(
     name => "  {shown(name)} is in your list, but no picture was matched to it.\n"
@@ -113,46 +110,7 @@ fn questions_text(found: Survey) -> Text {
   text
 }
 
-fn is_placed(entry: Entry) -> Bool {
-  whole = entry.estimate.hull()
-  whole.first != dates.no_start and whole.last != dates.no_end
-}
-
-// Returns the entries' positions as the report has them: the timeline, then those not yet placed.
-pub fn picture_order(all: [Entry]) -> List<Int> {
-  // No picture is left out, and none comes twice.
-  claim is_permutation(result, range_list(0, all.size))
-
-  order = in_time_order(all)
-  order.filter(at => is_placed(all[at])) + order.filter(at => not is_placed(all[at]))
-}
-
-// Returns the entries' positions, by their earliest days. That keeps a run in its order. The
-// pictures that have no earliest day come last. Under a heading, those with a camera's time are
-// first.
-fn in_time_order(all: [Entry]) -> List<Int> {
-  claim every at in 0..all.size { result.has(at) }
-  claim is_permutation(result, range_list(0, all.size))
-
-  keys = all.map(entry => {
-    whole = entry.estimate.hull()
-    is_open = whole.first == dates.no_start
-    (is_open, whole.first, whole.last, heading(entry), entry.camera_time() else (dates.no_end, 0))
-  })
-
-  var order = List.filled_by(all.size, at => Int(at))
-  order.sort_with((a, b) => keys[a] < keys[b])
-  order
-}
-
-pub fn heading(entry: Entry) -> Text {
-  claim result.starts_with(wording.readings_text(entry.estimate.readings))
-
-  date = wording.readings_text(entry.estimate.readings)
-  if entry.estimate.is_guess() { "{date} (probably)" } else { date }
-}
-
-fn by_date(all: [Entry], order: [Int]) -> Text {
+fn under_headings(all: [Entry], order: [Int]) -> Text {
   claim every at in order {
     0 <= at < all.size
       and result.contains(picture_line(all[at]))

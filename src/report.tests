@@ -1,5 +1,6 @@
 // These tests survey made-up histories, and compare the report with what really happened.
 import time
+import ./dates
 import ./histories { FileTime, History, Naming, Shot, Sketch, World, Writing }
 import ./labels
 import ./phrases

@@ -61,18 +61,7 @@ pub fn parse(text: Str, paths: [Text], today: time.Date, known: [Camera] = []) -
   // No line that gives a date is skipped or overwritten.
   claim if succeeds {
     every line in lines_of(text) {
-      if sides(unicode.trim(line)) is some((name, date)) {
-        if camera_in(name, known) is some(camera) {
-          read_fault(date, today) is some(fault)
-            and result.clocks.get(unicode.name_key(camera))?.fault == fault
-        } else if is_picture(name) {
-          meaning(Index.new(paths), name, date, today.year) is some((path, readings))
-            and result.told.get(path)?.readings == readings
-        } else {
-          Occasion.read(name, date, today.year) is some(occasion)
-            and is_listed(occasion, result.occasions)
-        }
-      }
+      result.keeps(unicode.trim(line), Index.new(paths), known, today)
     }
   }
 
@@ -81,20 +70,7 @@ pub fn parse(text: Str, paths: [Text], today: time.Date, known: [Camera] = []) -
   lines = lines_of(text)
   for at, line in lines {
     invariant if mistakes.is_empty() {
-      every done in lines[..at] {
-        if sides(unicode.trim(done)) is some((name, date)) {
-          if camera_in(name, known) is some(camera) {
-            read_fault(date, today) is some(fault)
-              and list.clocks.get(unicode.name_key(camera))?.fault == fault
-          } else if is_picture(name) {
-            meaning(index, name, date, today.year) is some((path, readings))
-              and list.told.get(path)?.readings == readings
-          } else {
-            Occasion.read(name, date, today.year) is some(occasion)
-              and is_listed(occasion, list.occasions)
-          }
-        }
-      }
+      every done in lines[..at] { list.keeps(unicode.trim(done), index, known, today) }
     }
 
     list.add_line(at + 1, unicode.trim(line), index, known, today) catch problem {
@@ -106,17 +82,18 @@ pub fn parse(text: Str, paths: [Text], today: time.Date, known: [Camera] = []) -
   list
 }
 
-// A line ends with a carriage return, a line feed or the pair.
-fn lines_of(text: Str) -> List<Str> {
-  // No line can hide inside another, such as a comment.
-  claim every line in result { not line.has('\r') and not line.has('\n') }
-
-  // Nor is any left out.
-  claim every piece in text.trim_prefix("\u{feff}").lines() {
-    every line in piece.split('\r').list() { result.has(line) }
+// Says whether the list has what a line gives, under its camera, its picture or its occasion. A
+// line that gives no date has nothing to keep.
+spec fn FamilyList.keeps(self, line: Str, index: Index, known: [Camera], today: time.Date) -> Bool {
+  (name, date) = sides(line) else return true
+  if camera_in(name, known) is some(camera) {
+    read_fault(date, today) is some(fault) and @clocks.get(unicode.name_key(camera))?.fault == fault
+  } else if is_picture(name) {
+    meaning(index, name, date, today.year) is some((path, readings))
+      and @told.get(path)?.readings == readings
+  } else {
+    Occasion.read(name, date, today.year) is some(occasion) and is_listed(occasion, @occasions)
   }
-
-  text.trim_prefix("\u{feff}").lines().flat_map(piece => piece.split('\r').list())
 }
 
 // Returns the name and the date of a line that gives a date. Only claims use this.
@@ -138,6 +115,19 @@ fn meaning(index: Index, name: Str, date: Str, this_year: Int) -> (Text, List<Sp
   (path, try phrases.read_whole(date, this_year))
 }
 
+// A line ends with a carriage return, a line feed or the pair.
+fn lines_of(text: Str) -> List<Str> {
+  // No line can hide inside another, such as a comment.
+  claim every line in result { not line.has('\r') and not line.has('\n') }
+
+  // Nor is any left out.
+  claim every piece in text.trim_prefix("\u{feff}").lines() {
+    every line in piece.split('\r').list() { result.has(line) }
+  }
+
+  text.trim_prefix("\u{feff}").lines().flat_map(piece => piece.split('\r').list())
+}
+
 fn FamilyList.add_line(
   edit self,
   line: Int,
@@ -152,17 +142,7 @@ fn FamilyList.add_line(
     if is_listed(occasion, old @occasions) { is_listed(occasion, @occasions) }
   }
 
-  claim if succeeds and sides(text) is some((name, date)) {
-    if camera_in(name, known) is some(camera) {
-      read_fault(date, today) is some(fault)
-        and @clocks.get(unicode.name_key(camera))?.fault == fault
-    } else if is_picture(name) {
-      meaning(index, name, date, today.year) is some((path, readings))
-        and @told.get(path)?.readings == readings
-    } else {
-      Occasion.read(name, date, today.year) is some(occasion) and is_listed(occasion, @occasions)
-    }
-  }
+  claim if succeeds { @keeps(text, index, known, today) }
 
   if text.is_empty() or text.starts_with("#") { return }
   (left, some(right)) = text.cut_last('=') else fail Problem.no_equals

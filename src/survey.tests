@@ -1,6 +1,6 @@
 // These tests weigh her date against the other clues. Each kind of clue has its tests beside the
 // module that finds it.
-import ./sample_surveys { date_alone, date_if_copied, dates_of, family }
+import ./sample_surveys { date_alone, dates_of, family }
 
 test "her date wins, and what disagrees is still shown" {
   expect date_alone("2003/1998-06-14.jpg", "1998-06-14.jpg = 1974") == "1974!"

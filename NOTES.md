@@ -1,6 +1,8 @@
 # Notes
 
 ## Rules that must always hold
+README.md's limits say where the program is known to fall short of these.
+
 1. A date that I give a picture always wins.
 2. A date that could be day first or month first keeps both readings until other evidence settles it.
 3. When clues disagree, I'm shown the disagreement.
@@ -16,7 +18,6 @@
 ## Other rules
 Her list:
 - Her date only says "probably" if one of its readings was dropped, by a guess or amid a conflict.
-- A line that can't be read, names a missing picture, or gives a picture a second date stops the survey. A line with nothing after its `=` is skipped.
 - A sign after a date (1975+), a ~ anywhere in it, or anything after a picture's name can't be read. A sentence's punctuation is passed over, so "1975?" is 1975.
 - Lines with the same words in any order are one occasion, which may be on any of their dates, and a name may follow the order of any. A reason gives a repeated date once, as it was first written.
 - If "wedding" and "Ruth's wedding" both match, only the longer counts.
@@ -35,7 +36,7 @@ Dates:
 
 Stretches and series:
 - The ends of "12-03-2005 to 14-03-2005" are read in each way that puts them in order, and the stretch is one range that covers all of those.
-- Either end may leave out what they share: 14-21.07.1998, "1998-07-14 to 21", "July and August 1998", "1998 June-August", 1960-75, 1970s-80s. But the 21 of 1998-07-14-21 and the 14 of 14-21-07-1998 are counts.
+- Either end may leave out what they share, as in 14-21.07.1998, "1998-07-14 to 21", "July and August 1998", "1998 June-August", 1960-75, 1970s-80s. But the 21 of 1998-07-14-21 and the 14 of 14-21-07-1998 are counts.
 - A day and month in digits may be either end, as in "28.06 to 15.07.1998", if "to", "until" or "through" joins them to the other. "14 May 1998" is day first, and "May 14, 1998" month first. A last end like 8/21, which can only be month first, is read so after "14/5/1998" too.
 - A way to read such an end that runs over New Year counts if it's at most 183 days, or if no way stays in one year. So "5/12/1998 to 6/1" keeps 5 December to 6 January, but "3/4/1998 to 2/5" is just 3 April to 2 May.
 - Two months joined by "and" or "&" are a stretch even across years, as in "June 1998 and July 1999".
@@ -87,7 +88,7 @@ Labels:
 - Readings that touch or overlap are still several, so their picture keeps its heading.
 
 Files and questions:
-- Pictures are known by their extensions. Hidden files and folders are skipped, and links are listed but not followed.
+- Pictures are known by their extensions. Hidden files and folders are skipped, and a link to a picture or a folder is listed but not followed.
 - Control characters, backslashes and bytes that aren't UTF-8 are shown as `\xNN`, and are written that way in the list.
-- There are at most five questions. They count pictures that have two readings or a range of over 31 days, and never ask about one that she has dated.
+- The questions count pictures that have two readings or a range of over 31 days, and never ask about one that she has dated.
 - A question counts the others that some answer in its range would narrow, leaving out those of earlier questions. The count may be low in a run that's out of order, or beside a numbered picture that has no year of its own, but has a yearly occasion or an earlier file time than its neighbors suggest.
